@@ -1,0 +1,106 @@
+// The vine's plumbing: nodes that have a pressure, and the veins that join them. It's all in whole
+// numbers, and knows nothing of where things are in the picture.
+
+// The pressure that one grain of sugar builds up in an organ.
+pub const grain_pressure = 10_000
+
+// An organ that holds this many grains is at the highest pressure there is.
+pub const full_organ = 40
+pub const max_pressure = full_organ * grain_pressure
+
+pub type Pressure = Int where 0 <= it <= max_pressure
+pub type NodeId = Size
+pub type VeinId = Size
+
+// Sugar draws water into an organ, and the water leaves as the sugar does. `push` says how hard an
+// organ that's rich in sugar raises its pressure, and `pull` how hard a poor one lowers it, which
+// botanists call its sink strength. A joint only passes pressure on.
+pub table Organ | push: Size | pull: Size {
+  joint         | 0          | 0
+  leaf          | 200        | 1
+  root          | 20         | 2
+  fruit         | 20         | 7
+  tuber         | 300        | 120
+}
+
+// `veins` are those that meet here.
+pub data Node { organ: Organ, pressure: Pressure = 0, veins: List<VeinId> = [] }
+
+// A vein is `length` steps long. The wider its bore, the more sap the same pressure drives through.
+pub data Vein { from: NodeId, to: NodeId, length: Size, bore: Size, is_pinched: Bool = false }
+  where from != to and length > 0 and bore > 0
+
+pub fn Vein.other_end(self, node: NodeId) -> NodeId {
+  if node == @from { @to } else { @from }
+}
+
+pub fn Vein.joins(self, a: NodeId, b: NodeId) -> Bool {
+  (@from == a and @to == b) or (@from == b and @to == a)
+}
+
+pub type Network { pub readonly nodes: List<Node>, pub readonly veins: List<Vein> }
+  claim every vein in @veins { vein.from < @nodes.size and vein.to < @nodes.size }
+
+pub fn Network.new() -> Network { Network { nodes: [], veins: [] } }
+
+pub fn Network.add_node(edit self, organ: Organ) -> NodeId {
+  @nodes.push(Node { organ })
+  @nodes.size - 1
+}
+
+pub fn Network.add_vein(edit self, vein: Vein) {
+  require vein.from < @nodes.size and vein.to < @nodes.size
+  claim @veins == old @veins + [vein]
+
+  @nodes[vein.from].veins.push(@veins.size)
+  @nodes[vein.to].veins.push(@veins.size)
+  @veins.push(vein)
+}
+
+// Pinches an open vein, or lets go of a pinched one.
+pub fn Network.toggle_pinch(edit self, id: VeinId) {
+  require id < @veins.size
+  claim @veins.size == old @veins.size
+  claim every k, vein in old @veins { @veins[k].is_pinched == (vein.is_pinched != (k == id)) }
+
+  @veins[id].is_pinched = not @veins[id].is_pinched
+}
+
+// How much sap runs through a vein. It's negative if the sap runs backward, from `to` to `from`.
+pub fn Network.current(self, id: VeinId) -> Int {
+  vein = @veins[id]
+  if vein.is_pinched { return 0 }
+  (@nodes[vein.from].pressure - @nodes[vein.to].pressure) * vein.bore
+}
+
+// How much sap leaves a node by this vein, which is 0 if the vein is bringing sap in.
+pub fn Network.outflow(self, node: NodeId, id: VeinId) -> Int {
+  if node == @veins[id].from { return max(@current(id), 0) }
+  if node == @veins[id].to { max(-@current(id), 0) } else { 0 }
+}
+
+// How much a node's pressure resists change, which smooths over the arrival of single grains.
+const inertia = 400
+
+// Moves each pressure a little toward a balance between the node's own sugar and its neighbors.
+// `sugar` has the number of grains that are resting in each node.
+pub fn Network.settle(edit self, sugar: [Size]) {
+  claim @veins == old @veins
+
+  for id in 0..@nodes.size { @nodes[id].pressure = @balance(id, sugar[id]) }
+}
+
+fn Network.balance(self, id: NodeId, sugar: Size) -> Pressure {
+  node = @nodes[id]
+  osmotic = min(sugar, full_organ) * grain_pressure
+  strength = if osmotic > node.pressure { node.organ.push } else { node.organ.pull }
+  var total = node.pressure * inertia + osmotic * strength, weight = inertia + strength
+  for vein_id in node.veins {
+    vein = @veins[vein_id]
+    if vein.is_pinched { continue }
+    total += @nodes[vein.other_end(id)].pressure * vein.bore
+    weight += vein.bore
+  }
+
+  total / weight
+}

@@ -1,0 +1,47 @@
+// Organs in a row, where vein k runs from node k to node k + 1.
+pub fn chain(organs: [Organ]) -> Network {
+  var network = Network()
+  for organ in organs {
+    id = network.add_node(organ)
+    if id > 0 {
+      network.add_vein(Vein { from: id - 1, to: id, length: 1000, bore: 20 })
+    }
+  }
+
+  network
+}
+
+pub fn settled(take network: Network, sugar: [Size]) -> Network {
+  for _ in 0..600 { network.settle(sugar) }
+  network
+}
+
+test "sap runs away from whichever leaf has the sugar" {
+  forward = settled(chain([:leaf, :joint, :leaf]), [20, 0, 0])
+  expect forward.current(0) > 0 and forward.current(1) > 0
+  expect forward.outflow(1, 0) == 0 and forward.outflow(1, 1) == forward.current(1)
+
+  backward = settled(forward, [0, 0, 20])
+  expect backward.current(0) < 0 and backward.current(1) < 0
+}
+
+test "a fruit pulls harder than a shaded leaf" {
+  network = settled(chain([:fruit, :leaf, :leaf]), [0, 20, 0])
+  expect network.outflow(1, 0) > 3 * network.outflow(1, 1) > 0
+}
+
+test "no pressure crosses a pinch until it's let go" {
+  var network = chain([:leaf, :joint, :root])
+  network.toggle_pinch(1)
+  network = settled(network, [20, 0, 0])
+  expect network.nodes[1].pressure > 19 * grain_pressure
+  expect network.nodes[2].pressure == 0 and network.current(1) == 0
+
+  network.toggle_pinch(1)
+  expect settled(network, [20, 0, 0]).nodes[2].pressure > 10 * grain_pressure
+}
+
+test "no pressure is higher than the richest organ's sugar makes it" (a: u8, b: u8, organ: Organ) {
+  network = settled(chain([:leaf, organ, :tuber]), [a, 0, b])
+  expect network.nodes.all(node => node.pressure <= Int(max(a, b)) * grain_pressure)
+}
