@@ -1,20 +1,4 @@
-// Organs in a row, where vein k runs from node k to node k + 1.
-pub fn chain(organs: [Organ]) -> Network {
-  var network = Network()
-  for organ in organs {
-    id = network.add_node(organ)
-    if id > 0 {
-      network.add_vein(Vein { from: id - 1, to: id, length: 1000, bore: 20 })
-    }
-  }
-
-  network
-}
-
-pub fn settled(take network: Network, sugar: [Size]) -> Network {
-  for _ in 0..600 { network.settle(sugar) }
-  network
-}
+import ./fixtures { chain, settled }
 
 test "sap runs away from whichever leaf has the sugar" {
   forward = settled(chain([:leaf, :joint, :leaf]), [20, 0, 0])

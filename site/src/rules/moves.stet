@@ -1,0 +1,101 @@
+// Where one grain of sugar can be, and where it goes in one tick. laws.stet says what it may do.
+import ./laws
+import ./network { Network, NodeId, VeinId, grain_pressure }
+
+// A flowing grain is `along` steps from its vein's `from` end. A resting one is loose in the sap of
+// an organ or a joint, and a stored one is locked up in a tuber as starch.
+pub type Place = flowing(vein: VeinId, along: Size) | resting(node: NodeId) | stored(tuber: NodeId)
+
+// A tuber banks sugar while its vein is above one mark, and releases it while it's below the other.
+pub const high_mark = 8 * grain_pressure
+pub const low_mark = 6 * grain_pressure
+
+// Each grain gets one roll of the dice in each tick. Chances are out of `luck_range`.
+pub const luck_range = 65_536
+pub type Luck = Int where 0 <= it < luck_range
+
+const banking_chance = 2500
+const release_chance = 70
+const best_leaving_chance = 1600
+
+// A grain takes this many steps in a tick, in the weakest and the strongest of currents.
+const slowest_stride = 45
+const fastest_stride = 270
+
+// The current that's half as effective as the strongest.
+const brisk_current = 150 * grain_pressure
+
+pub fn next_place(network: Network, place: Place, luck: Luck) -> Place {
+  claim laws.is_lawful(network, place, result)
+
+  match place {
+    :flowing(vein, along) => drift(network, vein, along)
+    :resting(node) => stir(network, node, luck)
+    :stored(tuber) => {
+      is_low = network.nodes[tuber].pressure < low_mark
+      if is_low and luck < release_chance { :resting(tuber) } else { place }
+    }
+  }
+}
+
+// How many steps this current carries a grain in one tick, toward the vein's `to` end.
+pub fn stride(current: Int) -> Int {
+  claim (result > 0) == (current > 0) and (result < 0) == (current < 0)
+
+  if current == 0 { return 0 }
+  steps = slowest_stride + share_of(fastest_stride - slowest_stride, current.abs())
+  if current > 0 { steps } else { -steps }
+}
+
+// This rises from 0 toward `most` as the current grows.
+fn share_of(most: Size, current: Int) -> Int {
+  require current >= 0
+  claim 0 <= result <= most
+
+  most * current / (current + brisk_current)
+}
+
+fn drift(network: Network, id: VeinId, along: Size) -> Place {
+  require along <= network.veins[id].length
+
+  // A grain in a current never stands still.
+  claim (result == :flowing(id, along)) == (network.current(id) == 0)
+
+  vein = network.veins[id]
+  reached = along + stride(network.current(id))
+  if reached < 0 { return :resting(vein.from) }
+  if reached > vein.length { :resting(vein.to) } else { :flowing(id, reached) }
+}
+
+// A resting grain may be banked, or be swept into a vein. It leaves a joint at once, and leaves an
+// organ sooner the more sap is running out of it.
+fn stir(network: Network, id: NodeId, luck: Luck) -> Place {
+  node = network.nodes[id]
+  if node.organ == :tuber and node.pressure > high_mark and luck >= luck_range - banking_chance {
+    return :stored(id)
+  }
+
+  outflow = node.veins.sum(vein => network.outflow(id, vein))
+  chance = if node.organ == :joint { luck_range } else { share_of(best_leaving_chance, outflow) }
+  if luck >= chance { return :resting(id) }
+
+  outlet = pick_outlet(network, id, outflow * luck / chance) else return :resting(id)
+  vein = network.veins[outlet]
+  :flowing(outlet, if vein.from == id { 0 } else { vein.length })
+}
+
+// Each vein holds as many lottery tickets as it carries sap away, so sugar divides as the sap does.
+fn pick_outlet(network: Network, node: NodeId, ticket: Int) -> VeinId? {
+  require ticket >= 0
+  claim if result is some(vein) { network.outflow(node, vein) > 0 }
+
+  var tickets_passed = 0
+  for vein in network.nodes[node].veins {
+    invariant tickets_passed <= ticket
+
+    tickets_passed += network.outflow(node, vein)
+    if ticket < tickets_passed { return vein }
+  }
+
+  none
+}
