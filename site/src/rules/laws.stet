@@ -4,10 +4,11 @@ import ./moves { Place, low_mark }
 import ./network { Network }
 
 pub spec fn is_lawful(network: Network, before: Place, after: Place) -> Bool {
-  before == after
-    or (goes_downhill(network, before, after)
-      and avoids_pinches(network, before, after)
-      and minds_the_store(network, before, after))
+  if not exists(network, before) or not exists(network, after) { return false }
+  if before == after { return true }
+  goes_downhill(network, before, after)
+    and avoids_pinches(network, before, after)
+    and minds_the_store(network, before, after)
 }
 
 // No grain moves toward higher pressure, and none jumps: it keeps to one vein and that vein's ends,
@@ -56,5 +57,31 @@ spec fn minds_the_store(network: Network, before: Place, after: Place) -> Bool {
     (_, :stored(tuber)) =>
       network.nodes[tuber].organ == :tuber and network.nodes[tuber].pressure >= low_mark
     else => true
+  }
+}
+
+// What the laws mean for someone who rings part of the vine with pinches: no sugar gets in or out.
+// `is_inside` says which nodes are in that part.
+pub proof fn pinches_seal_off(network: Network, is_inside: [Bool], before: Place, after: Place) {
+  require is_inside.size == network.nodes.size
+  require every vein in network.veins {
+    vein.is_pinched or is_inside[vein.from] == is_inside[vein.to]
+  }
+
+  require is_lawful(network, before, after)
+  claim is_inside[node_of(network, before)] == is_inside[node_of(network, after)]
+}
+
+spec fn exists(network: Network, place: Place) -> Bool {
+  match place {
+    :flowing(id, _) => id < network.veins.size
+    :resting(node) | :stored(node) => node < network.nodes.size
+  }
+}
+
+spec fn node_of(network: Network, place: Place) -> Int {
+  match place {
+    :flowing(id, _) => network.veins[id].from
+    :resting(node) | :stored(node) => node
   }
 }

@@ -1,0 +1,88 @@
+// Every grain of sugar in the vine, and the ledger that accounts for them. Other modules can only
+// change a Sap by `make`, `use` and `flow`, so what's claimed here holds whatever they do.
+import random
+import ./laws
+import ./moves { Place, luck_range }
+import ./network { Network, NodeId }
+
+// A grain remembers the leaf that made it. `serial` counts the grains that were made before it.
+pub data Grain { serial: Int, leaf: NodeId, place: Place }
+
+pub fn Grain.is_stored(self) -> Bool { @place is :stored(_) }
+
+pub type Sap { pub readonly grains: List<Grain> = [], made: Int = 0, used: Int = 0 }
+  claim @made == @grains.size + @used
+
+pub fn Sap.new() -> Sap { Sap {} }
+
+// `moving` is all the sugar that's loose in the sap, even if it's waiting in an organ or a pinch.
+pub data Ledger { made: Int = 0, moving: Int = 0, stored: Int = 0, used: Int = 0 }
+
+// The grains are counted afresh, so that no figure is worked out from the others.
+pub fn Sap.ledger(self) -> Ledger {
+  claim result.made == result.moving + result.stored + result.used
+  claim result.made == @made and result.used == @used
+  claim result.stored == @grains.count(grain => grain.place is :stored(_))
+
+  Ledger {
+    made: @made,
+    moving: @grains.count(grain => not grain.is_stored()),
+    stored: @grains.count(grain => grain.is_stored()),
+    used: @used,
+  }
+}
+
+pub fn Sap.make(edit self, leaf: NodeId) {
+  claim @grains == old @grains + [Grain { serial: old @made, leaf, place: :resting(leaf) }]
+  claim @used == old @used
+
+  @grains.push(Grain { serial: @made, leaf, place: :resting(leaf) })
+  @made += 1
+}
+
+// Uses up a grain, and puts the last one at its index. It has to be resting in a node, so nothing
+// can eat out of a tuber's store or a pinched stem.
+pub fn Sap.use(edit self, index: Size) {
+  proved require index < @grains.size and @grains[index].place is :resting(_)
+  claim @made == old @made and @used == old @used + 1
+  claim every k, grain in @grains {
+    grain == (old @grains)[if k == index { @grains.size } else { k }]
+  }
+
+  _ = @grains.swap_remove(index)
+  @used += 1
+}
+
+// Moves all the grains on by one tick.
+pub fn Sap.flow(edit self, network: Network, edit dice: random.Rng) {
+  claim @made == old @made and @used == old @used
+  claim every k, before in old @grains { follows(network, before, @grains[k]) }
+
+  for at, edit grain in @grains {
+    invariant every k, before in old @grains {
+      if k < at { follows(network, before, @grains[k]) } else { @grains[k] == before }
+    }
+
+    grain.place = moves.next_place(network, grain.place, dice.below(luck_range))
+  }
+}
+
+// Whether this is the same grain, after one lawful move.
+spec fn follows(network: Network, before: Grain, after: Grain) -> Bool {
+  after.serial == before.serial
+    and after.leaf == before.leaf
+    and laws.is_lawful(network, before.place, after.place)
+}
+
+// How many grains are resting in each node, and how many are stored there.
+pub data Census { resting: List<Size>, stored: List<Size> }
+
+pub fn Sap.census(self, node_count: Size) -> Census {
+  var census = Census { resting: List.filled(node_count, 0), stored: List.filled(node_count, 0) }
+  for grain in @grains {
+    if grain.place is :resting(node) { census.resting[node] += 1 }
+    if grain.place is :stored(tuber) { census.stored[tuber] += 1 }
+  }
+
+  census
+}
