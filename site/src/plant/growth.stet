@@ -1,0 +1,95 @@
+// Grows the whole vine from its plan, once, before the world begins.
+import shading { Vec2, direction, mix, random, vec2 }
+import ../rules/network { NodeId, Organ }
+import ../sinkhole
+import ./curve { Curve }
+import ./plan { Cane, Tint }
+import ./vine { Site, Stem, Vine }
+
+const joint_spacing: F32 = 5.2
+const tip_radius: F32 = 0.55
+const root_tip_radius: F32 = 0.28
+const leaf_stalk_length: F32 = 3.2
+const down: Vec2 = vec2(0, 1)
+
+pub fn grow() -> Vine {
+  var vine = Vine(Site { at: plan.crown, heading: -down, size: 1.25 })
+  var buds = List<(NodeId, Tint)>()
+  for cane in plan.canes {
+    joints = add_cane(edit vine, cane)
+    if cane.tint is some(tint) { buds.extend(joints[1..].map(joint => (joint, tint))) }
+  }
+
+  for at in plan.fruit {
+    hang(edit vine, :fruit, Site { at, heading: down, size: 8.4 }, 0.42)
+  }
+
+  for at in plan.tubers {
+    heading = vec2(if at.x < 0 { -0.85 } else { 0.85 }, 0.6).normalize_or_zero()
+    hang(edit vine, :tuber, Site { at, heading, size: 13 }, 0.66)
+  }
+
+  // The leaves come last, so that they can fit into the gaps.
+  for (joint, tint) in buds { add_leaf(edit vine, joint, tint) }
+  vine
+}
+
+// Returns the cane's new nodes, from its base to its tip.
+fn add_cane(edit vine: Vine, cane: Cane) -> List<NodeId> {
+  count = (cane.curve.length() / joint_spacing).round().to_int_clamped(2, 100)
+  is_root = cane.tint is none
+  var parent = vine.nearest_joint(cane.curve.start), nodes = List<NodeId>()
+  var last = Site { at: vine.sites[parent].at, heading: cane.curve.heading(0), size: cane.girth }
+  for k in 1..=count {
+    t = F32(k) / F32(count)
+    radius = mix(cane.girth, if is_root { root_tip_radius } else { tip_radius }, t * t)
+    site = Site { at: cane.curve.at(t), heading: cane.curve.heading(t), size: radius }
+    curve = Curve.between(last.at, last.heading, site.at, site.heading)
+    stem = Stem { curve, start_radius: last.size, end_radius: radius }
+    parent = vine.sprout(parent, stem, if is_root and k == count { :root } else { :joint }, site)
+    nodes.push(parent)
+    last = site
+  }
+
+  nodes
+}
+
+fn hang(edit vine: Vine, organ: Organ, site: Site, radius: F32) {
+  add_organ(edit vine, vine.nearest_joint(site.at - site.heading * 4), organ, site, radius)
+}
+
+fn add_organ(edit vine: Vine, joint: NodeId, organ: Organ, site: Site, radius: F32) {
+  base = vine.sites[joint].at
+  leaving = ((site.at - base).normalize_or_zero() * 1.7 - site.heading).normalize_or_zero()
+  curve = Curve.between(base, leaving, site.at, site.heading)
+  _ = vine.sprout(
+    joint,
+    Stem { curve, start_radius: radius * 1.2, end_radius: radius },
+    organ,
+    site,
+  )
+}
+
+// A leaf turns to wherever it has the most room, and isn't grown if there's too little.
+fn add_leaf(edit vine: Vine, joint: NodeId, tint: Tint) {
+  base = vine.sites[joint]
+  size = 6 + random(joint) * 1.6 + base.size * 1.4
+  choices = List.filled_by(13, k => {
+    outward = base.heading.rotate(direction(F32(k - 6) * 0.24))
+    heading = (outward - down * 0.35).normalize_or_zero()
+    Site { at: base.at + outward * leaf_stalk_length, heading, size, tint }
+  })
+
+  best = choices.max_by(site => room_at(vine, site.center())) else return
+  if room_at(vine, best.center()) > 1.8 { add_organ(edit vine, joint, :leaf, best, 0.32) }
+}
+
+// The distance to the nearest organ, joint or piece of floor.
+fn room_at(vine: Vine, point: Vec2) -> F32 {
+  var room = sinkhole.floor_y(point.x) - point.y
+  for site in vine.sites {
+    room = min(room, (site.center() - point).length() - site.size * 0.45)
+  }
+
+  room
+}

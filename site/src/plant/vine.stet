@@ -1,0 +1,64 @@
+// The vine as it lies in the sinkhole: its network, with a place for each node and each vein.
+import shading { Vec2 }
+import ../rules/network { Network, NodeId, Organ, Vein, VeinId }
+import ./curve { Curve }
+import ./plan { Tint }
+
+// A grain takes this many steps to cover one unit of the world.
+pub const steps_per_unit = 1000
+
+// An organ starts `at` the end of its stalk, and reaches `size` further along `heading`. A joint's
+// size is the radius of its stem. Only a leaf's tint matters.
+pub data Site { at: Vec2, heading: Vec2, size: F32, tint: Tint = :lime }
+
+pub fn Site.center(self) -> Vec2 { @at + @heading * (@size / 2) }
+
+pub data Stem { curve: Curve, start_radius: F32, end_radius: F32 }
+
+pub type Vine {
+  pub readonly network: Network,
+  pub readonly sites: List<Site>,
+  pub readonly stems: List<Stem> = [],
+}
+
+// A vine that's only a single joint so far.
+pub fn Vine.new(crown: Site) -> Vine {
+  var network = Network()
+  _ = network.add_node(:joint)
+  Vine { network, sites: [crown] }
+}
+
+pub fn Vine.sprout(edit self, parent: NodeId, stem: Stem, organ: Organ, site: Site) -> NodeId {
+  id = @network.add_node(organ)
+  @sites.push(site)
+  @join(parent, id, stem)
+  id
+}
+
+// A thick stem carries far more sap than a thin one.
+fn Vine.join(edit self, from: NodeId, to: NodeId, stem: Stem) {
+  length = (stem.curve.length() * steps_per_unit).to_int_clamped(1, 1_000_000)
+  bore = (stem.end_radius.powi(3) * 500).to_int_clamped(1, 10_000)
+  @network.add_vein(Vein { from, to, length, bore })
+  @stems.push(stem)
+}
+
+pub fn Vine.settle(edit self, sugar: [Size]) { @network.settle(sugar) }
+
+pub fn Vine.organ(self, id: NodeId) -> Organ { @network.nodes[id].organ }
+
+pub fn Vine.all(self, organ: Organ) -> List<NodeId> {
+  var found = List<NodeId>()
+  for id, node in @network.nodes {
+    if node.organ == organ { found.push(id) }
+  }
+
+  found
+}
+
+// The first vein that reached a node. An organ has no other.
+pub fn Vine.stalk(self, id: NodeId) -> VeinId { @network.nodes[id].veins[0] }
+
+pub fn Vine.nearest_joint(self, point: Vec2) -> NodeId {
+  @all(:joint).min_by(id => (@sites[id].at - point).length()) else panic("the crown is a joint")
+}
