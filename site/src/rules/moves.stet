@@ -1,22 +1,25 @@
 // Where one grain of sugar can be, and where it goes in one tick. laws.stet says what it may do.
 import ./laws
-import ./network { Network, NodeId, VeinId, grain_pressure }
+import ./network { Network, Node, NodeId, VeinId, grain_pressure }
 
 // A flowing grain is `along` steps from its vein's `from` end. A resting one is loose in the sap of
 // an organ or a joint, and a stored one is locked up in a tuber as starch.
 pub type Place = flowing(vein: VeinId, along: Size) | resting(node: NodeId) | stored(tuber: NodeId)
 
 // A tuber banks sugar while its vein is above one mark, and releases it while it's below the other.
-pub const high_mark = 8 * grain_pressure
-pub const low_mark = 6 * grain_pressure
+pub const high_mark = grain_pressure * 15 / 2
+pub const low_mark = grain_pressure * 13 / 2
+
+// A tuber that has stored this many grains has no room for more.
+pub const tuber_capacity = 800
 
 // Each grain gets one roll of the dice in each tick. Chances are out of `luck_range`.
 pub const luck_range = 65_536
 pub type Luck = Int where 0 <= it < luck_range
 
-const banking_chance = 2500
-const release_chance = 70
-const best_leaving_chance = 1600
+const banking_chance = 1200
+const release_chance = 110
+const best_leaving_chance = 1900
 
 // A grain takes this many steps in a tick, in the weakest and the strongest of currents.
 const slowest_stride = 45
@@ -25,17 +28,26 @@ const fastest_stride = 270
 // The current that's half as effective as the strongest.
 const brisk_current = 150 * grain_pressure
 
-pub fn next_place(network: Network, place: Place, luck: Luck) -> Place {
+// `stores` has the number of grains that are stored in each node.
+pub fn next_place(network: Network, stores: [Size], place: Place, luck: Luck) -> Place {
   claim laws.is_lawful(network, place, result)
 
   match place {
     :flowing(vein, along) => drift(network, vein, along)
-    :resting(node) => stir(network, node, luck)
+    :resting(node) => {
+      is_banked =
+        can_bank(network.nodes[node], stores[node]) and luck >= luck_range - banking_chance
+      if is_banked { :stored(node) } else { sweep(network, node, luck) }
+    }
     :stored(tuber) => {
       is_low = network.nodes[tuber].pressure < low_mark
       if is_low and luck < release_chance { :resting(tuber) } else { place }
     }
   }
+}
+
+pub fn can_bank(node: Node, store: Size) -> Bool {
+  node.organ == :tuber and node.pressure > high_mark and store < tuber_capacity
 }
 
 // How many steps this current carries a grain in one tick, toward the vein's `to` end.
@@ -67,14 +79,10 @@ fn drift(network: Network, id: VeinId, along: Size) -> Place {
   if reached > vein.length { :resting(vein.to) } else { :flowing(id, reached) }
 }
 
-// A resting grain may be banked, or be swept into a vein. It leaves a joint at once, and leaves an
+// A resting grain may be swept into a vein. It leaves a joint at once, and leaves an
 // organ sooner the more sap is running out of it.
-fn stir(network: Network, id: NodeId, luck: Luck) -> Place {
+fn sweep(network: Network, id: NodeId, luck: Luck) -> Place {
   node = network.nodes[id]
-  if node.organ == :tuber and node.pressure > high_mark and luck >= luck_range - banking_chance {
-    return :stored(id)
-  }
-
   outflow = node.veins.sum(vein => network.outflow(id, vein))
   chance = if node.organ == :joint { luck_range } else { share_of(best_leaving_chance, outflow) }
   if luck >= chance { return :resting(id) }

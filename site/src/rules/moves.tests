@@ -1,4 +1,7 @@
 import ./fixtures { chain, settled }
+import ./network { Organ }
+
+const empty_stores: List<Size> = [0, 0, 0]
 
 // A leaf that's full of sugar feeds a root, through a joint.
 fn feeding_root() -> Network { settled(chain([:leaf, :joint, :root]), [30, 0, 0]) }
@@ -7,7 +10,7 @@ fn feeding_root() -> Network { settled(chain([:leaf, :joint, :root]), [30, 0, 0]
 fn rolls_leading(network: Network, from: Place, to: Place) -> Int {
   var rolls = 0
   for luck in 0..luck_range {
-    if next_place(network, from, luck) == to { rolls += 1 }
+    if next_place(network, empty_stores, from, luck) == to { rolls += 1 }
   }
 
   rolls
@@ -16,23 +19,25 @@ fn rolls_leading(network: Network, from: Place, to: Place) -> Int {
 test "a grain travels from a rich leaf to a root, and stays there" {
   network = feeding_root()
   var place = Place.resting(0)
-  for _ in 0..60 { place = next_place(network, place, 0) }
+  for _ in 0..60 { place = next_place(network, empty_stores, place, 0) }
   expect place == :resting(2)
 }
 
 test "a grain turns around in the middle of a vein when the pressure does" {
   forward = settled(chain([:leaf, :leaf]), [30, 0])
-  expect next_place(forward, :flowing(0, 500), 0) is :flowing(0, along) and along > 500
+  expect next_place(forward, empty_stores, :flowing(0, 500), 0) is :flowing(0, along)
+    and along > 500
 
   backward = settled(forward, [0, 30])
-  expect next_place(backward, :flowing(0, 500), 0) is :flowing(0, along) and along < 500
+  expect next_place(backward, empty_stores, :flowing(0, 500), 0) is :flowing(0, along)
+    and along < 500
 }
 
 test "a pinch holds the grains that are in it, and lets no more in" (luck: Luck) {
   var network = feeding_root()
   network.toggle_pinch(1)
-  expect next_place(network, :flowing(1, 999), luck) == :flowing(1, 999)
-  expect next_place(network, :resting(1), luck) == :resting(1)
+  expect next_place(network, empty_stores, :flowing(1, 999), luck) == :flowing(1, 999)
+  expect next_place(network, empty_stores, :resting(1), luck) == :resting(1)
 }
 
 test "at a fork, grains divide as the sap does" {
@@ -45,7 +50,7 @@ test "at a fork, grains divide as the sap does" {
 
 test "a tuber banks above the high mark, releases below the low one, and rests between" {
   (sugar, banks, releases) = each((12, true, false), (7, false, false), (3, false, true))
-  network = settled(chain([:leaf, :tuber]), [sugar, sugar])
+  network = settled(chain([:leaf, :tuber]), [sugar, sugar * Organ.tuber.volume])
   expect (rolls_leading(network, :resting(1), :stored(1)) > 0) == banks
   expect (rolls_leading(network, :stored(1), :resting(1)) > 0) == releases
 }
@@ -53,7 +58,7 @@ test "a tuber banks above the high mark, releases below the low one, and rests b
 test "a tuber goes by its own vein, even if the rest of the vine is starving" {
   var network = chain([:tuber, :joint, :tuber])
   network.toggle_pinch(0)
-  network = settled(network, [7, 0, 0])
+  network = settled(network, [7 * Organ.tuber.volume, 0, 0])
   expect rolls_leading(network, :stored(0), :stored(0)) == luck_range
   expect rolls_leading(network, :stored(2), :resting(2)) > 0
 }

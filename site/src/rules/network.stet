@@ -1,12 +1,12 @@
 // The vine's plumbing: nodes that have a pressure, and the veins that join them. It's all in whole
 // numbers, and knows nothing of where things are in the picture.
 
-// The pressure that one grain of sugar builds up in an organ.
+// The pressure that one grain of sugar builds up in an organ whose volume is 1.
 pub const grain_pressure = 10_000
 
-// An organ that holds this many grains is at the highest pressure there is.
-pub const full_organ = 40
-pub const max_pressure = full_organ * grain_pressure
+// A leaf that holds this many grains is at the highest pressure there is.
+pub const full_leaf = 40
+pub const max_pressure = full_leaf * grain_pressure
 
 pub type Pressure = Int where 0 <= it <= max_pressure
 pub type NodeId = Size
@@ -15,12 +15,12 @@ pub type VeinId = Size
 // Sugar draws water into an organ, and the water leaves as the sugar does. `push` says how hard an
 // organ that's rich in sugar raises its pressure, and `pull` how hard a poor one lowers it, which
 // botanists call its sink strength. A joint only passes pressure on.
-pub table Organ | push: Size | pull: Size {
-  joint         | 0          | 0
-  leaf          | 200        | 1
-  root          | 20         | 2
-  fruit         | 20         | 7
-  tuber         | 300        | 120
+pub table Organ | volume: Size | push: Size | pull: Size {
+  joint         | 1            | 0          | 0
+  leaf          | 1            | 200        | 1
+  root          | 1            | 20         | 2
+  fruit         | 1            | 20         | 7
+  tuber         | 5            | 300        | 200
 }
 
 // `veins` are those that meet here.
@@ -92,7 +92,7 @@ pub fn Network.settle(edit self, sugar: [Size]) {
 
 fn Network.balance(self, id: NodeId, sugar: Size) -> Pressure {
   node = @nodes[id]
-  osmotic = min(sugar, full_organ) * grain_pressure
+  osmotic = min(sugar * grain_pressure / node.organ.volume, max_pressure)
   strength = if osmotic > node.pressure { node.organ.push } else { node.organ.pull }
   var total = node.pressure * inertia + osmotic * strength, weight = inertia + strength
   for vein_id in node.veins {

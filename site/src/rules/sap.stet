@@ -58,12 +58,15 @@ pub fn Sap.flow(edit self, network: Network, edit dice: random.Rng) {
   claim @made == old @made and @used == old @used
   claim every k, before in old @grains { follows(network, before, @grains[k]) }
 
+  var stores = @census(network.nodes.size).stored
   for at, edit grain in @grains {
     invariant every k, before in old @grains {
       if k < at { follows(network, before, @grains[k]) } else { @grains[k] == before }
     }
 
-    grain.place = moves.next_place(network, grain.place, dice.below(luck_range))
+    next = moves.next_place(network, stores, grain.place, dice.below(luck_range))
+    if next is :stored(tuber) and not grain.is_stored() { stores[tuber] += 1 }
+    grain.place = next
   }
 }
 

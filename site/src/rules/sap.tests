@@ -28,10 +28,10 @@ test "the ledger counts what's made and what's used" {
 test "a tuber banks a leaf's surplus, and gives it back to a hungry fruit" {
   var sap = Sap(), network = chain([:leaf, :tuber, :fruit])
   network.toggle_pinch(1)
-  for _ in 0..100 { sap.make(0) }
+  for _ in 0..200 { sap.make(0) }
   run(edit sap, edit network, 2000)
   banked = sap.ledger().stored
-  expect banked > 70 and sap.census(3).stored == [0, banked, 0]
+  expect banked > 140 and sap.census(3).stored == [0, banked, 0]
 
   network.toggle_pinch(1)
   for _ in 0..10 {
@@ -40,4 +40,11 @@ test "a tuber banks a leaf's surplus, and gives it back to a hungry fruit" {
   }
 
   expect sap.ledger().stored < banked - 30
+}
+
+test "a tuber fills to its capacity and no further" {
+  var sap = Sap(), network = chain([:leaf, :tuber])
+  for _ in 0..1200 { sap.make(0) }
+  run(edit sap, edit network, 2000)
+  expect sap.ledger() == Ledger { made: 1200, moving: 400, stored: 800, used: 0 }
 }

@@ -1,0 +1,110 @@
+// The living vine. Lit leaves make sugar, the sap carries it, and the other organs use it. This
+// only decides when those happen. The modules in rules/ see that they happen lawfully.
+import random
+import shading { saturate }
+import ../rules/network { NodeId, Organ, full_leaf }
+import ../rules/sap { Census, Sap }
+import ../sun { Beam }
+import ./growth
+import ./vine { Vine }
+
+pub const ticks_per_second = 60
+pub const tick_seconds: F32 = 1.0 / 60.0
+
+// How many grains a leaf makes each second, in full sun.
+const best_yield: F32 = 15
+
+// A leaf that has more light than this makes sugar, and one that has less uses it.
+const break_even_light: F32 = 0.15
+
+// The most grains that an organ can use each second.
+table appetite(organ: Organ) -> F32 {
+  :leaf            => 1.6
+  :root            => 3
+  :fruit           => 9
+  :joint or :tuber => 0
+}
+
+// An organ that gets nothing wilts in this long, and each grain restores this much of its vigor.
+const wilting_seconds: F32 = 30
+const vigor_per_grain: F32 = 0.25
+
+// Both run from 0 to 1.
+pub data Condition { light: F32 = 0, vigor: F32 = 1 }
+
+pub fn Condition.is_lit(self) -> Bool { @light > break_even_light }
+
+// `conditions` has one for each node.
+pub type Plant {
+  pub readonly vine: Vine,
+  pub readonly sap: Sap,
+  pub readonly census: Census,
+  pub readonly conditions: List<Condition>,
+  dice: random.Rng,
+}
+
+pub fn Plant.new(seed: Int) -> Plant {
+  vine = growth.grow()
+  conditions = List.filled(vine.sites.size, Condition {})
+  Plant {
+    sap: Sap(),
+    census: Sap().census(vine.sites.size),
+    vine,
+    conditions,
+    dice: random.new(seed),
+  }
+}
+
+pub fn Plant.tick(edit self, beam: Beam) {
+  for edit condition in @conditions {
+    condition.vigor = saturate(condition.vigor - tick_seconds / wilting_seconds)
+  }
+
+  @make_sugar(beam)
+  @use_sugar()
+  @vine.settle(@census.resting)
+  @sap.flow(@vine.network, edit @dice)
+  @census = @sap.census(@vine.sites.size)
+}
+
+// A leaf that can't get rid of its sugar stops making more, as a real one does.
+fn Plant.make_sugar(edit self, beam: Beam) {
+  for leaf in @vine.all(:leaf) {
+    light = beam.light_at(@vine.sites[leaf].center())
+    @conditions[leaf].light = light
+    can_make = @conditions[leaf].is_lit() and not @is_full(leaf)
+    if can_make and happens(best_yield * light, edit @dice) {
+      @sap.make(leaf)
+      @revive(leaf)
+    }
+  }
+}
+
+pub fn Plant.is_full(self, leaf: NodeId) -> Bool { @census.resting[leaf] >= full_leaf }
+
+// An organ's appetite is shared among the grains that are resting in it.
+fn Plant.use_sugar(edit self) {
+  var index = 0
+  while index < @sap.grains.size {
+    if @sap.grains[index].place is :resting(node)
+        and happens(@hunger(node) / F32(max(@census.resting[node], 1)), edit @dice) {
+      @sap.use(index)
+      @revive(node)
+    } else {
+      index += 1
+    }
+  }
+}
+
+fn Plant.hunger(self, node: NodeId) -> F32 {
+  if @conditions[node].is_lit() { 0 } else { appetite(@vine.organ(node)) }
+}
+
+fn Plant.revive(edit self, node: NodeId) {
+  @conditions[node].vigor = saturate(@conditions[node].vigor + vigor_per_grain)
+}
+
+// Whether something that happens this many times a second does so in this tick.
+fn happens(per_second: F32, edit dice: random.Rng) -> Bool {
+  dice.float() < F64(per_second * tick_seconds)
+}
