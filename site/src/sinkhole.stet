@@ -1,8 +1,14 @@
-// The shape of the sinkhole. Places are measured from the top middle of the stage, with y down.
-import shading { Vec2, exp, sin, smoothstep, vec2 }
+// The shape of the sinkhole. Places are measured from just above its mouth, with y down.
+import shading { Camera2d, Vec2, exp, sin, smoothstep, vec2 }
 
 // This much of the world is always in view.
-pub const stage: Vec2 = vec2(168, 100)
+pub const stage = Camera2d { top_left: vec2(-84, -6), size: vec2(168, 106) }
+
+// The part of the world that a window shows, given its width over its height.
+pub fn camera(aspect: F32) -> Camera2d {
+  size = vec2(aspect, 1) * max(stage.size.y, stage.size.x / aspect)
+  Camera2d { top_left: stage.top_left + (stage.size - size) / 2, size }
+}
 
 // The middle of the opening in the roof.
 pub const mouth: Vec2 = vec2(0, 10)

@@ -44,6 +44,6 @@ pub fn Beam.across(self, point: Vec2) -> F32 {
 
 // How much sunlight falls on a point, from 0 to 1. The leaves and the shaders both go by this.
 pub fn Beam.light_at(self, point: Vec2) -> F32 {
-  past_mouth = smoothstep(-6, 2, (point - sinkhole.mouth).dot(@heading))
+  past_mouth = smoothstep(-12, 3, (point - sinkhole.mouth).dot(@heading))
   smoothstep(1.15, 0.8, @across(point).abs()) * past_mouth * @strength
 }

@@ -22,7 +22,7 @@ test "leaves and fruit are in the air, and roots and tubers are in the soil" {
     if vine.organ(id) == :joint { continue }
     at = site.center()
     expect (at.y > sinkhole.floor_y(at.x)) == (vine.organ(id) is :root | :tuber)
-    expect at.x.abs() + site.size / 2 < min(sinkhole.half_width(at.y), sinkhole.stage.x / 2)
+    expect at.x.abs() + site.size / 2 < min(sinkhole.half_width(at.y), sinkhole.stage.size.x / 2)
     expect vine.network.nodes[id].veins.size == 1
   }
 }

@@ -1,0 +1,78 @@
+import shading { Vec2, vec2 }
+import test_tabs { BrowserTab, TestColor, css, open_blank_tab, open_tab, wait }
+
+with test_tabs
+
+// The window shows just the stage, at this many pixels for each of the world's units.
+const scale = 5
+
+fn open_world() -> BrowserTab {
+  tab = open_blank_tab()
+  tab.add_gpu()
+  tab.resize(168 * scale, 106 * scale)
+  tab.set_frame_rate(10)
+  tab.visit("/")
+  wait(300ms)
+  tab
+}
+
+// The GPU is drawn in software, so only the last frames of a long wait are drawn.
+fn pass_time(tab: BrowserTab, time: Duration) {
+  tab.set_gpu_drawing(false)
+  wait(time - 200ms)
+  tab.set_gpu_drawing(true)
+  wait(200ms)
+}
+
+fn on_screen(at: Vec2) -> (F64, F64) { (F64((at.x + 84) * scale), F64((at.y + 6) * scale)) }
+
+fn color(tab: BrowserTab, at: Vec2) -> TestColor {
+  (x, y) = on_screen(at)
+  tab.color_at(css("canvas"), x, y)
+}
+
+fn brightness(tab: BrowserTab, at: Vec2) -> Int {
+  seen = color(tab, at)
+  (seen.r + seen.g + seen.b) / 3
+}
+
+// Two places in the open air above the vine.
+const left_air: Vec2 = vec2(-13, 23)
+const right_air: Vec2 = vec2(13, 23)
+
+test "the beam crosses a dark chamber, and goes out at night" {
+  set_time_limit(120s)
+  tab = open_world()
+  expect brightness(tab, vec2(-9, 23)) > 120 and brightness(tab, right_air) < 70
+  (sky, soil) = (color(tab, vec2(-25, -5)), color(tab, vec2(-25, 96)))
+  expect sky.b > 150 and sky.b > sky.r and soil.r > soil.g > soil.b
+
+  pass_time(tab, 38s)
+  expect brightness(tab, left_air) < 70 and brightness(tab, right_air) > 120
+
+  pass_time(tab, 20s)
+  expect brightness(tab, right_air) < 40 and color(tab, vec2(-25, -5)).b < sky.b - 40
+}
+
+test "a window of another shape shows the same stage" {
+  set_time_limit(120s)
+  tab = open_world()
+  tab.resize(336, 612)
+  wait(200ms)
+  (sky, soil) =
+    (tab.color_at(css("canvas"), 30.0, 190.0), tab.color_at(css("canvas"), 118.0, 404.0))
+  expect sky.b > 150 and soil.r > soil.g > soil.b
+}
+
+test "the picture comes back after the GPU is lost" {
+  set_time_limit(120s)
+  tab = open_world()
+  tab.lose_gpu(missing_for: 1s)
+  wait(2500ms)
+  expect brightness(tab, vec2(-9, 23)) > 120
+}
+
+test "a browser with no GPU is told what it needs" {
+  tab = open_tab("/")
+  expect tab.is_visible("This page needs a browser that has WebGPU.")
+}

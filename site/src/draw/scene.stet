@@ -1,0 +1,47 @@
+// Puts one frame together, from far to near.
+import browser
+import graphics { Fragment, Frame }
+import shading { Rgb, black, exp, transparent }
+import ../plant/plant { tick_seconds, ticks_per_second }
+import ../sinkhole
+import ../world { World }
+import ./cave { Cave }
+import ./light { Light }
+import ./sky
+
+// The shaders' clock starts again each hour, before an F32 gets too coarse to animate by.
+const ticks_per_hour = 3600 * ticks_per_second
+
+// `kept` holds the painted cave from frame to frame.
+pub fn draw(canvas: HTMLCanvasElement, world: World, edit kept: Cave?) {
+  var frame = Frame.new(canvas)
+  (width, height) = (frame.width, frame.height)
+  camera = sinkhole.camera(F32(width) / F32(height))
+  time = F32(world.ticks % ticks_per_hour) * tick_seconds
+  light = Light(world.sun, time, camera.size.y / F32(height))
+  if kept?.far.width != width or kept?.far.height != height { kept = none }
+  rock = kept else Cave(width, height, camera)
+  kept = rock
+
+  scene = frame.render_to_texture(width, height, transparent, (edit pass) => {
+    pass.camera = camera
+    pass.fill(pixel => backdrop(pixel, rock, light))
+  })
+
+  frame.render_to_screen(black, (edit pass) => {
+    pass.fill(pixel => pixel.sample(scene, pixel.uv).rgb().map(expose))
+  })
+}
+
+fn backdrop(pixel: Fragment, rock: Cave, light: Light) -> Rgb {
+  at = pixel.position_2d()
+  var color = rock.far.sample(pixel.uv).rgb() * light.ambient(at)
+  if sky.share_at(at) > 0 { color = color.mix(sky.color_at(at, light), sky.share_at(at)) }
+  color += sky.haze(at, light)
+
+  near = rock.near.sample(pixel.uv)
+  color.mix(cave.lit_near(near.rgb(), at, light), near.a)
+}
+
+// Shadows deepen and bright colors ease toward white, as they do on film.
+fn expose(amount: F32) -> F32 { (1 - exp(-max(amount, 0) * 1.7)).pow(1.22) }
