@@ -1,5 +1,7 @@
 import shading { Vec2, vec2 }
 import test_tabs { BrowserTab, TestColor, css, open_blank_tab, open_tab, wait }
+import ./plant/growth
+import ./plant/vine { Stem }
 
 with test_tabs
 
@@ -52,6 +54,44 @@ test "the beam crosses a dark chamber, and goes out at night" {
 
   pass_time(tab, 20s)
   expect brightness(tab, right_air) < 40 and color(tab, vec2(-25, -5)).b < sky.b - 40
+}
+
+// The stem of a cane that ends nearest to a point.
+fn stem_near(point: Vec2) -> Stem {
+  vine = growth.grow()
+  vine.stems[vine.stalk(vine.nearest_joint(point))]
+}
+
+fn is_gold(seen: TestColor) -> Bool {
+  seen.r > 225 and 170 < seen.g < seen.r and seen.b < seen.g - 40
+}
+
+// How many of 20 points in a line along a stem show a grain.
+fn grains_seen(tab: BrowserTab, stem: Stem, off_center: F32 = 0) -> Int {
+  List.filled_by(20, k => color(tab, stem.beside(F32(k) / 20, off_center))).count(is_gold)
+}
+
+fn wall_color(tab: BrowserTab, stem: Stem) -> TestColor {
+  color(tab, stem.beside(0.5, stem.radius(0.5) * 0.82))
+}
+
+test "golden grains crowd the trunk, and none are outside it" {
+  set_time_limit(120s)
+  tab = open_world()
+  trunk = stem_near(vec2(-6, 67))
+  expect grains_seen(tab, trunk) >= 3 and grains_seen(tab, trunk, off_center: -2) == 0
+}
+
+test "a stem turns from teal to amber when its sap turns toward the crown" {
+  set_time_limit(120s)
+  tab = open_world()
+  right_trunk = stem_near(vec2(10, 68))
+  morning = wall_color(tab, right_trunk)
+  expect morning.g > morning.r and morning.g > 110
+
+  pass_time(tab, 36s)
+  afternoon = wall_color(tab, right_trunk)
+  expect afternoon.r > afternoon.g and afternoon.r > 150
 }
 
 test "a window of another shape shows the same stage" {

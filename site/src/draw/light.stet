@@ -3,7 +3,7 @@ import shading { Rgb, Vec2, exp, noise, rgb, smoothstep, vec2 }
 import ../sinkhole
 import ../sun { Beam, Sun }
 
-pub const gold: Rgb = rgb(1, 0.56, 0.1)
+pub const gold: Rgb = rgb(1, 0.5, 0.07)
 
 // `pixel` is the size of one of the screen's pixels, in the world's units.
 pub data Light { time: F32, pixel: F32, beam: Beam, sunlight: Rgb, skylight: Rgb }

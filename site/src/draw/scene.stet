@@ -6,8 +6,11 @@ import ../plant/plant { tick_seconds, ticks_per_second }
 import ../sinkhole
 import ../world { World }
 import ./cave { Cave }
+import ./glow
+import ./grains
 import ./light { Light }
 import ./sky
+import ./stems
 
 // The shaders' clock starts again each hour, before an F32 gets too coarse to animate by.
 const ticks_per_hour = 3600 * ticks_per_second
@@ -26,10 +29,13 @@ pub fn draw(canvas: HTMLCanvasElement, world: World, edit kept: Cave?) {
   scene = frame.render_to_texture(width, height, transparent, (edit pass) => {
     pass.camera = camera
     pass.fill(pixel => backdrop(pixel, rock, light))
+    stems.draw(edit pass, world.plant.vine, light)
+    grains.draw(edit pass, world.plant, light)
   })
 
+  halo = glow.of(edit frame, scene, camera.size)
   frame.render_to_screen(black, (edit pass) => {
-    pass.fill(pixel => pixel.sample(scene, pixel.uv).rgb().map(expose))
+    pass.fill(pixel => (scene.sample(pixel.uv) + halo.sample(pixel.uv) * 0.45).rgb().map(expose))
   })
 }
 

@@ -7,8 +7,8 @@ import ./light { Light, rough }
 pub fn color_at(at: Vec2, light: Light) -> Rgb {
   sun_at = mouth - light.beam.heading * (12 + 16 * abs(light.beam.heading.x).powi(3))
   from_sun = (at - sun_at).length()
-  glare = smoothstep(2, 1.6, from_sun) * 6 + exp(-from_sun / 4) * 1.5 + exp(-from_sun / 30) * 0.4
-  blue = light.skylight * light.skylight * rgb(0.9, 1, 1.4) * (0.3 + 0.6 * exp(min(at.y, 0) / 25))
+  glare = smoothstep(2, 1.6, from_sun) * 6 + exp(-from_sun / 3) + exp(-from_sun / 25) * 0.35
+  blue = light.skylight * light.skylight * rgb(0.9, 1, 1.4) * (0.2 + 0.4 * exp(min(at.y, 0) / 25))
   stars = smoothstep(0.93, 1, noise(at.rotate(vec2(2.3, 1.1))) * noise(at * 0.7).sqrt()) * 4
   sky = blue + light.sunlight * (glare * light.beam.strength) + stars * light.night()
 

@@ -9,7 +9,8 @@ import ./vine { Site, Stem, Vine }
 const joint_spacing: F32 = 5.2
 const tip_radius: F32 = 0.55
 const root_tip_radius: F32 = 0.28
-const leaf_stalk_length: F32 = 3.2
+const leaf_stalk_length: F32 = 3.8
+const leaf_angles: [F32; _] = [-1.5, -1.25, -1, -0.75, 0.75, 1, 1.25, 1.5]
 const down: Vec2 = vec2(0, 1)
 
 pub fn grow() -> Vine {
@@ -39,11 +40,11 @@ fn add_cane(edit vine: Vine, cane: Cane) -> List<NodeId> {
   count = (cane.curve.length() / joint_spacing).round().to_int_clamped(2, 100)
   is_root = cane.tint is none
   var parent = vine.nearest_joint(cane.curve.start), nodes = List<NodeId>()
-  var last = Site { at: vine.sites[parent].at, heading: cane.curve.heading(0), size: cane.girth }
+  var last = Site { at: vine.sites[parent].at, heading: cane.heading(0), size: cane.girth }
   for k in 1..=count {
     t = F32(k) / F32(count)
     radius = mix(cane.girth, if is_root { root_tip_radius } else { tip_radius }, t * t)
-    site = Site { at: cane.curve.at(t), heading: cane.curve.heading(t), size: radius }
+    site = Site { at: cane.at(t), heading: cane.heading(t), size: radius }
     curve = Curve.between(last.at, last.heading, site.at, site.heading)
     stem = Stem { curve, start_radius: last.size, end_radius: radius }
     parent = vine.sprout(parent, stem, if is_root and k == count { :root } else { :joint }, site)
@@ -74,8 +75,8 @@ fn add_organ(edit vine: Vine, joint: NodeId, organ: Organ, site: Site, radius: F
 fn add_leaf(edit vine: Vine, joint: NodeId, tint: Tint) {
   base = vine.sites[joint]
   size = 6 + random(joint) * 1.6 + base.size * 1.4
-  choices = List.filled_by(13, k => {
-    outward = base.heading.rotate(direction(F32(k - 6) * 0.24))
+  choices = leaf_angles.map(angle => {
+    outward = base.heading.rotate(direction(angle))
     heading = (outward - down * 0.35).normalize_or_zero()
     Site { at: base.at + outward * leaf_stalk_length, heading, size, tint }
   })

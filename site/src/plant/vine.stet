@@ -1,5 +1,6 @@
 // The vine as it lies in the sinkhole: its network, with a place for each node and each vein.
-import shading { Vec2 }
+import shading { Vec2, mix }
+import ../rules/moves
 import ../rules/network { Network, NodeId, Organ, Vein, VeinId }
 import ./curve { Curve }
 import ./plan { Tint }
@@ -14,6 +15,12 @@ pub data Site { at: Vec2, heading: Vec2, size: F32, tint: Tint = :lime }
 pub fn Site.center(self) -> Vec2 { @at + @heading * (@size / 2) }
 
 pub data Stem { curve: Curve, start_radius: F32, end_radius: F32 }
+
+pub fn Stem.radius(self, t: F32) -> F32 { mix(@start_radius, @end_radius, t) }
+
+pub fn Stem.beside(self, t: F32, off_center: F32) -> Vec2 {
+  @curve.at(t) + @curve.heading(t).perpendicular() * off_center
+}
 
 pub type Vine {
   pub readonly network: Network,
@@ -44,6 +51,11 @@ fn Vine.join(edit self, from: NodeId, to: NodeId, stem: Stem) {
 }
 
 pub fn Vine.settle(edit self, sugar: [Size]) { @network.settle(sugar) }
+
+// How fast grains move in a vein, from -1 to 1. Veins point away from the crown of the vine.
+pub fn Vine.flow(self, id: VeinId) -> F32 {
+  F32(moves.stride(@network.current(id))) / moves.fastest_stride
+}
 
 pub fn Vine.organ(self, id: NodeId) -> Organ { @network.nodes[id].organ }
 

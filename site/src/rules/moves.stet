@@ -23,7 +23,7 @@ const best_leaving_chance = 1900
 
 // A grain takes this many steps in a tick, in the weakest and the strongest of currents.
 const slowest_stride = 45
-const fastest_stride = 270
+pub const fastest_stride = 270
 
 // The current that's half as effective as the strongest.
 const brisk_current = 150 * grain_pressure

@@ -1,0 +1,8 @@
+// A draft that rocks the vine. It only moves the picture, and too little for the pointer to miss.
+import shading { Vec2, sin, smoothstep, vec2 }
+
+// Neighboring points move together, so grains stay in their stems and leaves on their stalks.
+pub fn sway(at: Vec2, time: F32) -> Vec2 {
+  gust = vec2(sin(time * 0.7 + at.x * 0.05 + at.y * 0.06), sin(time * 0.9 + at.x * 0.11) * 0.45)
+  at + gust * (0.5 * smoothstep(70, 28, at.y))
+}

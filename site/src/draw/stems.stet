@@ -1,0 +1,87 @@
+// Stems, drawn as clear tubes. They glow with their pressure, and their color and their chevrons
+// show which way the sap runs: amber toward the crown of the vine, and teal away from it.
+import gpu
+import graphics { RenderPass }
+import shading { Rgb, Rgba, Vec2, abs, fract, mix, noise, rgb, saturate, sign, smoothstep, vec2 }
+import ../plant/vine { Stem, Vine, steps_per_unit }
+import ../rules/network { VeinId, max_pressure }
+import ../sinkhole
+import ./breeze
+import ./light { Light, gold }
+
+const inward_color: Rgb = rgb(1.5, 0.33, 0.03)
+const outward_color: Rgb = rgb(0.02, 0.55, 0.6)
+
+// Each stem is a strip of this many quads.
+const pieces = 20
+
+// The strip is this much wider than the stem, which leaves room for a soft edge.
+const margin: F32 = 0.5
+
+// `pressures` are at the start and the end, from 0 to 1. `flow` runs from -1 to 1.
+data Tube { stem: Stem, length: F32, pressures: Vec2, flow: F32 }
+
+fn Tube.new(vine: Vine, id: VeinId) -> Tube {
+  (vein, nodes) = (vine.network.veins[id], vine.network.nodes[..])
+  Tube {
+    stem: vine.stems[id],
+    length: F32(vein.length) / steps_per_unit,
+    pressures: vec2(F32(nodes[vein.from].pressure), F32(nodes[vein.to].pressure))
+      / F32(max_pressure),
+    flow: vine.flow(id),
+  }
+}
+
+pub fn draw(edit pass: RenderPass, vine: Vine, light: Light) {
+  // Branches are drawn before the stems that they come from, which hide their cut ends.
+  count = vine.stems.size
+  tubes = gpu.Buffer.of(List.filled_by(count, k => Tube(vine, count - 1 - k)))
+  camera = pass.camera
+  pass.draw(
+    :triangle_strip,
+    2 * (pieces + 1),
+    count,
+    :alpha,
+    (corner, k) => {
+      (stem, t) = (tubes.items()[k].stem, F32(corner / 2) / pieces)
+      off_center = (F32(corner % 2) * 2 - 1) * (stem.radius(t) + margin)
+      at = breeze.sway(stem.beside(t, off_center), light.time)
+      (camera.project(at), Spot { at, t, off_center })
+    },
+    (_, spot, k) => tubes.items()[k].color_at(spot, light),
+  )
+}
+
+// A point on a stem, both in the world and measured along and across the stem.
+data Spot { at: Vec2, t: F32, off_center: F32 }
+
+fn Tube.color_at(self, spot: Spot, light: Light) -> Rgba {
+  (radius, along) = (@stem.radius(spot.t), spot.t * @length)
+  across = abs(spot.off_center) / radius
+  wall = smoothstep(0.5, 0.85, across)
+  color = @sap_color(spot, along, light.time).mix(@skin_color(spot, light), 0.3 + wall * 0.7)
+  color.with_alpha(light.coverage(abs(spot.off_center) - radius))
+}
+
+fn Tube.flow_color(self) -> Rgb {
+  (if @flow < 0 { inward_color } else { outward_color }) * smoothstep(0.1, 0.6, abs(@flow))
+}
+
+fn Tube.sap_color(self, spot: Spot, along: F32, time: F32) -> Rgb {
+  pressure = mix(@pressures.x, @pressures.y, spot.t)
+  wave = fract((along * sign(@flow) + abs(spot.off_center) * 1.2) / 2.6 - time * 1.3)
+  chevron = smoothstep(0.55, 0.9, wave) * smoothstep(1, 0.92, wave)
+  gold * (pressure * pressure * 0.6) + @flow_color() * (0.03 + chevron * 0.4)
+}
+
+// A stem is green in the air, and pale where it runs underground.
+fn Tube.skin_color(self, spot: Spot, light: Light) -> Rgb {
+  fibers = 0.65 + 0.7 * noise(vec2(spot.off_center * 6, (spot.at.x + spot.at.y) * 0.4))
+  falling = light.ambient(spot.at) + light.sunlight * (light.beam.light_at(spot.at) * 1.3)
+  buried = saturate(spot.at.y - sinkhole.floor_y(spot.at.x))
+  skin = (rgb(0.13, 0.24, 0.07) * falling).mix(
+    rgb(0.17, 0.1, 0.055) * (light.skylight * 0.5 + 0.4),
+    buried,
+  )
+  skin * fibers + @flow_color() * 0.2
+}
