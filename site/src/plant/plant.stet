@@ -1,7 +1,7 @@
 // The living vine. Lit leaves make sugar, the sap carries it, and the other organs use it. This
 // only decides when those happen. The modules in rules/ see that they happen lawfully.
-import random
 import shading { saturate }
+import ../rules/dice { Dice, luck_range }
 import ../rules/network { NodeId, Organ, full_leaf }
 import ../rules/sap { Census, Sap }
 import ../sun { Beam }
@@ -40,19 +40,13 @@ pub type Plant {
   pub readonly sap: Sap,
   pub readonly census: Census,
   pub readonly conditions: List<Condition>,
-  dice: random.Rng,
+  dice: Dice,
 }
 
-pub fn Plant.new(seed: Int) -> Plant {
+pub fn Plant.new(seed: u16) -> Plant {
   vine = growth.grow()
   conditions = List.filled(vine.sites.size, Condition {})
-  Plant {
-    sap: Sap(),
-    census: Sap().census(vine.sites.size),
-    vine,
-    conditions,
-    dice: random.new(seed),
-  }
+  Plant { sap: Sap(), census: Sap().census(vine.sites.size), vine, conditions, dice: Dice(seed) }
 }
 
 pub fn Plant.tick(edit self, beam: Beam) {
@@ -105,6 +99,6 @@ fn Plant.revive(edit self, node: NodeId) {
 }
 
 // Whether something that happens this many times a second does so in this tick.
-fn happens(per_second: F32, edit dice: random.Rng) -> Bool {
-  dice.float() < F64(per_second * tick_seconds)
+fn happens(per_second: F32, edit dice: Dice) -> Bool {
+  F32(dice.roll()) < per_second * tick_seconds * luck_range
 }

@@ -1,4 +1,5 @@
 // Where one grain of sugar can be, and where it goes in one tick. laws.stet says what it may do.
+import ./dice { Luck, luck_range }
 import ./laws
 import ./network { Network, Node, NodeId, VeinId, grain_pressure }
 
@@ -13,10 +14,7 @@ pub const low_mark = grain_pressure * 13 / 2
 // A tuber that has stored this many grains has no room for more.
 pub const tuber_capacity = 800
 
-// Each grain gets one roll of the dice in each tick. Chances are out of `luck_range`.
-pub const luck_range = 65_536
-pub type Luck = Int where 0 <= it < luck_range
-
+// Each grain gets one roll of the dice in each tick. These chances are out of `luck_range`.
 const banking_chance = 1200
 const release_chance = 110
 const best_leaving_chance = 1900

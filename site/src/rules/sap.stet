@@ -1,8 +1,8 @@
 // Every grain of sugar in the vine, and the ledger that accounts for them. Other modules can only
 // change a Sap by `make`, `use` and `flow`, so what's claimed here holds whatever they do.
-import random
+import ./dice { Dice }
 import ./laws
-import ./moves { Place, luck_range }
+import ./moves { Place }
 import ./network { Network, NodeId }
 
 // A grain remembers the leaf that made it. `serial` counts the grains that were made before it.
@@ -54,7 +54,7 @@ pub fn Sap.use(edit self, index: Size) {
 }
 
 // Moves all the grains on by one tick.
-pub fn Sap.flow(edit self, network: Network, edit dice: random.Rng) {
+pub fn Sap.flow(edit self, network: Network, edit dice: Dice) {
   claim @made == old @made and @used == old @used
   claim every k, before in old @grains { follows(network, before, @grains[k]) }
 
@@ -64,7 +64,7 @@ pub fn Sap.flow(edit self, network: Network, edit dice: random.Rng) {
       if k < at { follows(network, before, @grains[k]) } else { @grains[k] == before }
     }
 
-    next = moves.next_place(network, stores, grain.place, dice.below(luck_range))
+    next = moves.next_place(network, stores, grain.place, dice.roll())
     if next is :stored(tuber) and not grain.is_stored() { stores[tuber] += 1 }
     grain.place = next
   }

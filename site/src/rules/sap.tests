@@ -1,7 +1,7 @@
 import ./fixtures { chain }
 
 fn run(edit sap: Sap, edit network: Network, ticks: Size) {
-  var dice = random.new(1)
+  var dice = Dice(1)
   for _ in 0..ticks {
     network.settle(sap.census(network.nodes.size).resting)
     sap.flow(network, edit dice)
