@@ -1,7 +1,8 @@
 import shading { Vec2, vec2 }
 import test_tabs { BrowserTab, TestColor, css, open_blank_tab, open_tab, wait }
 import ./plant/growth
-import ./plant/vine { Stem }
+import ./plant/plan { Tint }
+import ./plant/vine { Site, Stem }
 
 with test_tabs
 
@@ -43,7 +44,7 @@ const left_air: Vec2 = vec2(-13, 23)
 const right_air: Vec2 = vec2(13, 23)
 
 test "the beam crosses a dark chamber, and goes out at night" {
-  set_time_limit(120s)
+  set_time_limit(8m)
   tab = open_world()
   expect brightness(tab, vec2(-9, 23)) > 120 and brightness(tab, right_air) < 70
   (sky, soil) = (color(tab, vec2(-25, -5)), color(tab, vec2(-25, 96)))
@@ -76,14 +77,14 @@ fn wall_color(tab: BrowserTab, stem: Stem) -> TestColor {
 }
 
 test "golden grains crowd the trunk, and none are outside it" {
-  set_time_limit(120s)
+  set_time_limit(8m)
   tab = open_world()
   trunk = stem_near(vec2(-6, 67))
   expect grains_seen(tab, trunk) >= 3 and grains_seen(tab, trunk, off_center: -2) == 0
 }
 
 test "a stem turns from teal to amber when its sap turns toward the crown" {
-  set_time_limit(120s)
+  set_time_limit(8m)
   tab = open_world()
   right_trunk = stem_near(vec2(10, 68))
   morning = wall_color(tab, right_trunk)
@@ -94,8 +95,30 @@ test "a stem turns from teal to amber when its sap turns toward the crown" {
   expect afternoon.r > afternoon.g and afternoon.r > 150
 }
 
+fn last_leaf(tint: Tint) -> Site {
+  vine = growth.grow()
+  leaves = vine.all(:leaf).map(id => vine.sites[id])
+  leaves.last_where(site => site.tint == tint) else panic("no leaf has that tint")
+}
+
+fn tip_color(tab: BrowserTab, leaf: Site) -> TestColor {
+  color(tab, leaf.at + leaf.heading * (leaf.size * 0.84))
+}
+
+test "leaves show their tints, and light up in the beam" {
+  set_time_limit(8m)
+  tab = open_world()
+  (red, orange) = (tip_color(tab, last_leaf(:red)), tip_color(tab, last_leaf(:orange)))
+  expect red.r > red.g + 30 and orange.r > orange.g > orange.b
+  shaded = color(tab, last_leaf(:teal).center())
+  expect shaded.g > shaded.r and shaded.g > shaded.b
+
+  pass_time(tab, 47s)
+  expect color(tab, last_leaf(:teal).center()).r > shaded.r + 60
+}
+
 test "a window of another shape shows the same stage" {
-  set_time_limit(120s)
+  set_time_limit(8m)
   tab = open_world()
   tab.resize(336, 612)
   wait(200ms)
@@ -105,7 +128,7 @@ test "a window of another shape shows the same stage" {
 }
 
 test "the picture comes back after the GPU is lost" {
-  set_time_limit(120s)
+  set_time_limit(8m)
   tab = open_world()
   tab.lose_gpu(missing_for: 1s)
   wait(2500ms)

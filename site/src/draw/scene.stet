@@ -1,6 +1,6 @@
 // Puts one frame together, from far to near.
 import browser
-import graphics { Fragment, Frame }
+import graphics { Fragment, Frame, Texture }
 import shading { Rgb, black, exp, transparent }
 import ../plant/plant { tick_seconds, ticks_per_second }
 import ../sinkhole
@@ -8,7 +8,9 @@ import ../world { World }
 import ./cave { Cave }
 import ./glow
 import ./grains
+import ./leaves
 import ./light { Light }
+import ./shadows
 import ./sky
 import ./stems
 
@@ -26,9 +28,11 @@ pub fn draw(canvas: HTMLCanvasElement, world: World, edit kept: Cave?) {
   rock = kept else Cave(width, height, camera)
   kept = rock
 
+  shade = shadows.of(edit frame, world.plant, camera, light)
   scene = frame.render_to_texture(width, height, transparent, (edit pass) => {
     pass.camera = camera
-    pass.fill(pixel => backdrop(pixel, rock, light))
+    pass.fill(pixel => backdrop(pixel, rock, shade, light))
+    leaves.draw(edit pass, world.plant, light)
     stems.draw(edit pass, world.plant.vine, light)
     grains.draw(edit pass, world.plant, light)
   })
@@ -39,11 +43,11 @@ pub fn draw(canvas: HTMLCanvasElement, world: World, edit kept: Cave?) {
   })
 }
 
-fn backdrop(pixel: Fragment, rock: Cave, light: Light) -> Rgb {
+fn backdrop(pixel: Fragment, rock: Cave, shade: Texture, light: Light) -> Rgb {
   at = pixel.position_2d()
   var color = rock.far.sample(pixel.uv).rgb() * light.ambient(at)
   if sky.share_at(at) > 0 { color = color.mix(sky.color_at(at, light), sky.share_at(at)) }
-  color += sky.haze(at, light)
+  color += sky.haze(at, shade.sample(pixel.uv).r, light)
 
   near = rock.near.sample(pixel.uv)
   color.mix(cave.lit_near(near.rgb(), at, light), near.a)

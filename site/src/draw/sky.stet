@@ -30,12 +30,12 @@ fn treetops(at: Vec2, from_mouth: F32, height: F32) -> F32 {
 pub fn share_at(at: Vec2) -> F32 { smoothstep(mouth.y + 10, 0, at.y).powi(3) }
 
 // The light that damp air scatters out of the beam, in slowly shifting rays.
-pub fn haze(at: Vec2, light: Light) -> Rgb {
+pub fn haze(at: Vec2, unshaded: F32, light: Light) -> Rgb {
   (across, distance) = (light.beam.across(at), (at - mouth).length())
   rays =
     noise(vec2(across * 3.5, light.time * 0.25)) + noise(vec2(across * 11, light.time * 0.4)) / 2
   drift = noise(at * 0.07 + vec2(0.05, 0.09) * light.time)
-  density = (0.4 + rays * 0.6) * (0.7 + drift * 0.6) * (0.09 + 0.6 * exp(-distance / 15))
+  density = (0.4 + rays * 0.6) * (0.7 + drift * 0.6) * (0.11 + 0.6 * exp(-distance / 15))
   halo = light.beam.strength * 0.012 / (1 + across * across * 0.4)
-  light.sunlight * (light.beam.light_at(at) * density + halo)
+  light.sunlight * (light.beam.light_at(at) * unshaded * density + halo)
 }

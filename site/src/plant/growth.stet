@@ -85,12 +85,13 @@ fn add_leaf(edit vine: Vine, joint: NodeId, tint: Tint) {
   if room_at(vine, best.center()) > 1.8 { add_organ(edit vine, joint, :leaf, best, 0.32) }
 }
 
-// The distance to the nearest organ, joint or piece of floor.
+// The distance to the nearest organ, stem or piece of floor.
 fn room_at(vine: Vine, point: Vec2) -> F32 {
   var room = sinkhole.floor_y(point.x) - point.y
   for site in vine.sites {
     room = min(room, (site.center() - point).length() - site.size * 0.45)
   }
 
+  for stem in vine.stems { room = min(room, (stem.curve.at(0.5) - point).length()) }
   room
 }

@@ -11,9 +11,9 @@ fn Plant.bask(edit self, sun: Sun, seconds: Size) {
 // The current in an organ's stalk, which is positive if it runs into the organ.
 fn Plant.intake(self, organ: NodeId) -> Int { @vine.network.current(@vine.stalk(organ)) }
 
-fn Plant.top_leaf(self) -> NodeId {
+fn Plant.middle_leaf(self) -> NodeId {
   blue = @vine.all(:leaf).filter(leaf => @vine.sites[leaf].tint == :blue)
-  blue.last() else panic("there are no blue leaves")
+  blue.first() else panic("there are no blue leaves")
 }
 
 test "only lit leaves make sugar" {
@@ -39,12 +39,12 @@ test "the beam can reach every leaf" {
 
 test "a leaf turns from a feeder into a dependent when the beam moves on" {
   var plant = Plant(1)
-  leaf = plant.top_leaf()
+  leaf = plant.middle_leaf()
   plant.bask(noon, 8)
-  expect plant.intake(leaf) < 0
+  expect plant.conditions[leaf].is_lit() and plant.intake(leaf) < 0
 
   plant.bask(evening, 12)
-  expect plant.intake(leaf) > 0
+  expect not plant.conditions[leaf].is_lit() and plant.intake(leaf) > 0
 }
 
 test "tubers bank sugar by day, and keep the vine fed at night" {

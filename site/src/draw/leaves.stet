@@ -1,0 +1,83 @@
+// Heart-shaped leaves, each with its cane's tint around the edge. A feeder's veins shine gold, and
+// pulses run along them the way that the sap does.
+import gpu
+import graphics { Fragment, RenderPass }
+import shading {
+  Rgb, Rgba, Vec2, abs, direction, fract, mix, noise, rgb, saturate, sign, sin, smoothstep, sqrt,
+  vec2,
+}
+import ../plant/plant { Plant }
+import ../plant/vine { Site }
+import ../rules/network { NodeId }
+import ./light { Light, gold }
+import ./organs
+
+// `flow` is the stalk's, so it's negative while the leaf is a feeder.
+data Blade { site: Site, tint: Rgb, vigor: F32, flow: F32 }
+
+// A leaf flutters a little, and droops as it starves.
+fn Blade.new(plant: Plant, id: NodeId, time: F32) -> Blade {
+  (site, vigor) = (plant.vine.sites[id], smoothstep(0, 0.6, plant.conditions[id].vigor))
+  drooped = (site.heading + vec2(sign(site.heading.x) * 0.4, 1) * (1 - vigor)).normalize_or_zero()
+  Blade {
+    site: Site {
+      ..site,
+      heading: drooped.rotate(direction(sin(time * 1.1 + F32(id) * 2.3) * 0.05)),
+    },
+    tint: organs.tint_colors[Int(site.tint)],
+    vigor,
+    flow: plant.vine.flow(plant.vine.stalk(id)),
+  }
+}
+
+pub fn draw(edit pass: RenderPass, plant: Plant, light: Light) {
+  pass.draw_quads(
+    gpu.Buffer.of(plant.vine.all(:leaf).map(id => Blade(plant, id, light.time))),
+    :alpha,
+    blade => organs.quad(blade.site, light.time),
+    (pixel, blade) => blade.color_at(pixel, light),
+  )
+}
+
+fn Blade.color_at(self, pixel: Fragment, light: Light) -> Rgba? {
+  // A wilted leaf curls up, and so looks narrower.
+  on_leaf = organs.local(pixel.uv) * vec2(1, mix(1.7, 1, @vigor))
+  inside = depth_inside(on_leaf)
+  coverage = light.coverage(-inside * @site.size)
+  if coverage == 0 { return none }
+
+  (at, from_vein) = (pixel.position_2d(), distance_to_vein(on_leaf))
+  falling = light.ambient(at) * 0.72 + light.sunlight * (light.beam.light_at(at) * 1.5)
+  quilting = (0.72 + 0.28 * smoothstep(0, 0.07, from_vein)) * (0.9 + sign(on_leaf.y) * 0.14)
+  blade = @tissue_color(on_leaf, inside) * falling * quilting
+  on_vein = light.coverage((from_vein - 0.011 * (1.2 - on_leaf.length())) * @site.size)
+  blade.mix(@vein_color(on_leaf, falling, light.time), on_vein * smoothstep(0, 0.06, inside))
+    .with_alpha(coverage)
+}
+
+fn depth_inside(on_leaf: Vec2) -> F32 {
+  t = (on_leaf.x + 0.16) / 1.16
+  half_width = 1.2 * sqrt(saturate(t)) * (1 - t) * (1 - 0.5 * smoothstep(0.5, 1, t))
+  notch = on_leaf.x + abs(on_leaf.y) * 0.9
+  min(half_width - abs(on_leaf.y) + sin(t * 26) * 0.006, notch * 1.5)
+}
+
+// The side veins leave the midrib in pairs, and curve toward the tip.
+fn distance_to_vein(on_leaf: Vec2) -> F32 {
+  side = abs(on_leaf.y)
+  rib = (on_leaf.x - side * (0.15 + side * 0.7 + on_leaf.x * 1.5)) * 5.5
+  min(side, abs(fract(rib + 0.5) - 0.5) / 6.5)
+}
+
+fn Blade.tissue_color(self, on_leaf: Vec2, inside: F32) -> Rgb {
+  mottle = noise(on_leaf * 13 + @site.at)
+  green = rgb(0.02, 0.12, 0.05).mix(rgb(0.05, 0.19, 0.045), mottle)
+  healthy = green.mix(@tint * 0.8, smoothstep(0.3, 0, inside + (mottle - 0.5) * 0.1).powi(2))
+  rgb(0.16, 0.09, 0.035).mix(healthy, 0.12 + @vigor * 0.88)
+}
+
+fn Blade.vein_color(self, on_leaf: Vec2, falling: Rgb, time: F32) -> Rgb {
+  pulse = 0.6 + 0.4 * sin(on_leaf.length() * 16 * sign(@flow) - time * 6)
+  rgb(0.22, 0.36, 0.12) * falling * (0.3 + @vigor * pulse)
+    + gold * (smoothstep(0, -0.8, @flow) * pulse * 2.6)
+}
