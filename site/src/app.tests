@@ -3,6 +3,7 @@ import test_tabs { BrowserTab, TestColor, css, open_blank_tab, open_tab, wait }
 import ./plant/growth
 import ./plant/plan { Tint }
 import ./plant/vine { Site, Stem }
+import ./world { World }
 
 with test_tabs
 
@@ -115,6 +116,23 @@ test "leaves show their tints, and light up in the beam" {
 
   pass_time(tab, 47s)
   expect color(tab, last_leaf(:teal).center()).r > shaded.r + 60
+}
+
+test "a fruit takes the tint of the leaves that feed it, and drops when it's ripe" {
+  set_time_limit(8m)
+  tab = open_world()
+
+  // This one hangs among the pink leaves, which had the early sun.
+  seen = color(tab, plan.fruit[0] + vec2(0.9, 3))
+  expect seen.r > 130 and seen.r > seen.b > seen.g
+
+  var twin = World()
+  for _ in 0..75 * 60 { twin.tick() }
+  landing = twin.plant.orchard.fallen[0].site.center() + vec2(0, 2.8)
+  before = color(tab, landing)
+  pass_time(tab, 75s)
+  after = color(tab, landing)
+  expect max(after.r - before.r, max(after.g - before.g, after.b - before.b)) > 20
 }
 
 test "a window of another shape shows the same stage" {

@@ -5,8 +5,8 @@ import graphics { RenderPass }
 import math { tau }
 import shading { Quad, Rgb, Rgba, Vec2, direction, random, rgb, saturate, smoothstep }
 import ../plant/plant { Plant }
-import ../plant/vine { Vine }
-import ../rules/network { NodeId, VeinId }
+import ../plant/vine { Site, Vine }
+import ../rules/network { VeinId }
 import ../rules/sap { Grain }
 import ./breeze
 import ./light { Light, gold }
@@ -17,7 +17,7 @@ const radius: F32 = 0.165
 data Spark { at: Vec2, tail: Vec2 = Vec2.zero() }
 
 pub fn draw(edit pass: RenderPass, plant: Plant, light: Light) {
-  sparks = gpu.Buffer.of(plant.sap.grains.filter_map(grain => spark_for(grain, plant.vine)))
+  sparks = gpu.Buffer.of(plant.sap.grains.filter_map(grain => spark_for(grain, plant)))
   pass.draw_quads(
     sparks,
     :alpha,
@@ -32,14 +32,15 @@ pub fn draw(edit pass: RenderPass, plant: Plant, light: Light) {
   )
 }
 
-fn spark_for(grain: Grain, vine: Vine) -> Spark? {
+fn spark_for(grain: Grain, plant: Plant) -> Spark? {
+  vine = plant.vine
   match grain.place {
     :flowing(id, along) => in_vein(grain, vine, id, F32(along) / F32(vine.network.veins[id].length))
     :resting(id) if vine.organ(id) == :joint => {
       stalk = vine.stalk(id)
       in_vein(grain, vine, stalk, if vine.network.veins[stalk].from == id { 0 } else { 1 })
     }
-    :resting(id) => in_organ(grain, vine, id)
+    :resting(id) => in_organ(grain, plant.site(id))
     :stored(_) => none
   }
 }
@@ -51,8 +52,7 @@ fn in_vein(grain: Grain, vine: Vine, id: VeinId, t: F32) -> Spark {
   Spark { at: stem.beside(t, lane), tail: stem.curve.heading(t) * (vine.flow(id) * -1.3) }
 }
 
-fn in_organ(grain: Grain, vine: Vine, id: NodeId) -> Spark {
-  site = vine.sites[id]
+fn in_organ(grain: Grain, site: Site) -> Spark {
   scatter = direction(random(grain.serial) * tau) * random(-grain.serial).sqrt()
   Spark { at: site.at + (site.heading * 0.36 + scatter * 0.24) * site.size }
 }

@@ -7,6 +7,7 @@ import ../sinkhole
 import ../world { World }
 import ./cave { Cave }
 import ./glow
+import ./gourds
 import ./grains
 import ./leaves
 import ./light { Light }
@@ -32,8 +33,10 @@ pub fn draw(canvas: HTMLCanvasElement, world: World, edit kept: Cave?) {
   scene = frame.render_to_texture(width, height, transparent, (edit pass) => {
     pass.camera = camera
     pass.fill(pixel => backdrop(pixel, rock, shade, light))
+    gourds.draw_fallen(edit pass, world.plant.orchard, light)
     leaves.draw(edit pass, world.plant, light)
     stems.draw(edit pass, world.plant.vine, light)
+    gourds.draw_hanging(edit pass, world.plant.orchard, light)
     grains.draw(edit pass, world.plant, light)
   })
 

@@ -6,7 +6,8 @@ import ../rules/network { NodeId, Organ, full_leaf }
 import ../rules/sap { Census, Sap }
 import ../sun { Beam }
 import ./growth
-import ./vine { Vine }
+import ./orchard { Orchard }
+import ./vine { Site, Vine }
 
 pub const ticks_per_second = 60
 pub const tick_seconds: F32 = 1.0 / 60.0
@@ -40,13 +41,26 @@ pub type Plant {
   pub readonly sap: Sap,
   pub readonly census: Census,
   pub readonly conditions: List<Condition>,
+  pub readonly orchard: Orchard,
   dice: Dice,
 }
 
 pub fn Plant.new(seed: u16) -> Plant {
   vine = growth.grow()
   conditions = List.filled(vine.sites.size, Condition {})
-  Plant { sap: Sap(), census: Sap().census(vine.sites.size), vine, conditions, dice: Dice(seed) }
+  Plant {
+    sap: Sap(),
+    census: Sap().census(vine.sites.size),
+    orchard: Orchard(vine),
+    vine,
+    conditions,
+    dice: Dice(seed),
+  }
+}
+
+// Where a node is, at the size that it has now.
+pub fn Plant.site(self, node: NodeId) -> Site {
+  @orchard.hanging.get(node)?.grown_site() else @vine.sites[node]
 }
 
 pub fn Plant.tick(edit self, beam: Beam) {
@@ -56,6 +70,7 @@ pub fn Plant.tick(edit self, beam: Beam) {
 
   @make_sugar(beam)
   @use_sugar()
+  @orchard.age(tick_seconds)
   @vine.settle(@census.resting)
   @sap.flow(@vine.network, edit @dice)
   @census = @sap.census(@vine.sites.size)
@@ -82,7 +97,9 @@ fn Plant.use_sugar(edit self) {
   while index < @sap.grains.size {
     if @sap.grains[index].place is :resting(node)
         and happens(@hunger(node) / F32(max(@census.resting[node], 1)), edit @dice) {
+      leaf = @sap.grains[index].leaf
       @sap.use(index)
+      @orchard.feed(node, leaf, @vine.sites[leaf].tint)
       @revive(node)
     } else {
       index += 1

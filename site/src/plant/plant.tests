@@ -1,4 +1,5 @@
 import ../sun { Sun }
+import ./plan { Tint }
 
 const noon = Sun { clock: 40 }
 const evening = Sun { clock: 72 }
@@ -64,4 +65,18 @@ test "in endless dark, the vine wilts" {
   var plant = Plant(1)
   plant.bask(midnight, 31)
   expect plant.conditions.all(condition => condition.vigor == 0)
+}
+
+test "fruit takes on the tints of the leaves that were lit, and no others" {
+  var plant = Plant(1)
+  plant.bask(evening, 40)
+  for _, fruit in plant.orchard.hanging {
+    expect fruit.grains() > 0
+    for leaf in fruit.feeders { expect plant.conditions[leaf].is_lit() }
+    for tint in Tint.all {
+      is_fed_by_it = plant.vine.all(:leaf)
+        .any(leaf => fruit.feeders.has(leaf) and plant.vine.sites[leaf].tint == tint)
+      expect (fruit.diet[Int(tint)] > 0) == is_fed_by_it
+    }
+  }
 }
