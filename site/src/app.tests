@@ -135,6 +135,22 @@ test "a fruit takes the tint of the leaves that feed it, and drops when it's rip
   expect max(after.r - before.r, max(after.g - before.g, after.b - before.b)) > 20
 }
 
+test "a tuber fills with gold by day, and empties overnight" {
+  set_time_limit(8m)
+  tab = open_world()
+  vine = growth.grow()
+  tuber = vine.sites[vine.all(:tuber)[2]]
+  far_end = tuber.at + tuber.heading * (tuber.size * 0.8)
+  skin = color(tab, tuber.at + tuber.heading * (tuber.size * 1.01))
+  expect skin.r > 60 and skin.r > skin.g * 3 / 2 and color(tab, far_end).r < 90
+
+  pass_time(tab, 50s)
+  expect color(tab, far_end).r > 200 and color(tab, far_end).g > 140
+
+  pass_time(tab, 38s)
+  expect color(tab, far_end).r < 130
+}
+
 test "a window of another shape shows the same stage" {
   set_time_limit(8m)
   tab = open_world()

@@ -52,9 +52,10 @@ fn in_vein(grain: Grain, vine: Vine, id: VeinId, t: F32) -> Spark {
   Spark { at: stem.beside(t, lane), tail: stem.curve.heading(t) * (vine.flow(id) * -1.3) }
 }
 
+// Loose grains gather near the stalk.
 fn in_organ(grain: Grain, site: Site) -> Spark {
   scatter = direction(random(grain.serial) * tau) * random(-grain.serial).sqrt()
-  Spark { at: site.at + (site.heading * 0.36 + scatter * 0.24) * site.size }
+  Spark { at: site.at + (site.heading * 0.24 + scatter * 0.19) * site.size }
 }
 
 fn Spark.color_at(self, offset: Vec2, light: Light) -> Rgba {

@@ -14,6 +14,7 @@ import ./light { Light }
 import ./shadows
 import ./sky
 import ./stems
+import ./tubers
 
 // The shaders' clock starts again each hour, before an F32 gets too coarse to animate by.
 const ticks_per_hour = 3600 * ticks_per_second
@@ -33,10 +34,11 @@ pub fn draw(canvas: HTMLCanvasElement, world: World, edit kept: Cave?) {
   scene = frame.render_to_texture(width, height, transparent, (edit pass) => {
     pass.camera = camera
     pass.fill(pixel => backdrop(pixel, rock, shade, light))
-    gourds.draw_fallen(edit pass, world.plant.orchard, light)
     leaves.draw(edit pass, world.plant, light)
+    gourds.draw_fallen(edit pass, world.plant.orchard, light)
     stems.draw(edit pass, world.plant.vine, light)
     gourds.draw_hanging(edit pass, world.plant.orchard, light)
+    tubers.draw(edit pass, world.plant, light)
     grains.draw(edit pass, world.plant, light)
   })
 
