@@ -2,7 +2,7 @@
 // only decides when those happen. The modules in rules/ see that they happen lawfully.
 import shading { saturate }
 import ../rules/dice { Dice, luck_range }
-import ../rules/network { NodeId, Organ, full_leaf }
+import ../rules/network { NodeId, Organ, VeinId, full_leaf }
 import ../rules/sap { Census, Sap }
 import ../sun { Beam }
 import ./growth
@@ -57,6 +57,10 @@ pub fn Plant.new(seed: u16) -> Plant {
     dice: Dice(seed),
   }
 }
+
+pub fn Plant.toggle_pinch(edit self, vein: VeinId) { @vine.toggle_pinch(vein) }
+
+pub fn Plant.graft(edit self, from: NodeId, to: NodeId) { @vine.graft(from, to) }
 
 // Where a node is, at the size that it has now.
 pub fn Plant.site(self, node: NodeId) -> Site {

@@ -1,3 +1,6 @@
+import shading { vec2 }
+import ../rules/moves { Place, low_mark, tuber_capacity }
+import ../rules/network { Network }
 import ../sun { Sun }
 import ./plan { Tint }
 
@@ -79,4 +82,100 @@ test "fruit takes on the tints of the leaves that were lit, and no others" {
       expect (fruit.diet[Int(tint)] > 0) == is_fed_by_it
     }
   }
+}
+
+// The lowest stem of the pink cane, which is far from the beam at noon.
+fn Plant.pink_base(self) -> VeinId { @vine.stalk(@vine.nearest_joint(vec2(-39, 63))) }
+
+fn Plant.pink_vigors(self) -> List<F32> {
+  @vine.all(:leaf)
+    .filter(leaf => @vine.sites[leaf].tint == :pink)
+    .map(leaf => @conditions[leaf].vigor)
+}
+
+test "a pinched cane starves, and a graft around the pinch revives it" {
+  var plant = Plant(1)
+  plant.toggle_pinch(plant.pink_base())
+  plant.bask(noon, 35)
+  expect plant.pink_vigors().all(vigor => vigor == 0)
+
+  plant.graft(plant.vine.nearest_joint(vec2(0, 45)), plant.vine.nearest_joint(vec2(-48, 47)))
+  plant.bask(noon, 35)
+  expect plant.pink_vigors().all(vigor => vigor > 0.5)
+}
+
+test "a lit leaf whose stalk is pinched fills up, and stops making sugar" {
+  var plant = Plant(1)
+  leaf = plant.middle_leaf()
+  plant.toggle_pinch(plant.vine.stalk(leaf))
+  plant.bask(noon, 10)
+  expect plant.census.resting[leaf] == plant.sap.grains.count(grain => grain.leaf == leaf) == 40
+}
+
+test "joints are only grafted if they aren't joined yet, and twelve times at most" {
+  var plant = Plant(1)
+  (grown, joints) = (plant.vine.stems.size, plant.vine.all(:joint))
+  for to in [0, 1, 5, 5] { plant.graft(0, to) }
+  plant.graft(5, 0)
+  expect plant.vine.stems.size == grown + 1
+
+  for joint in joints { plant.graft(0, joint) }
+  expect plant.vine.stems.size == plant.vine.network.veins.size == grown + 12
+}
+
+// The pressure at a place, which changes evenly along a vein.
+fn pressure_at(network: Network, place: Place) -> F64 {
+  match place {
+    :resting(node) | :stored(node) => F64(network.nodes[node].pressure)
+    :flowing(id, along) => {
+      vein = network.veins[id]
+      (start, end) = (network.nodes[vein.from].pressure, network.nodes[vein.to].pressure)
+      F64(start) + F64((end - start) * along) / F64(vein.length)
+    }
+  }
+}
+
+// Ticks once, and follows every grain through that tick by its serial number.
+fn Plant.tick_watched(edit self, sun: Sun) {
+  places = Map.of(@sap.grains, grain => (grain.serial, grain.place))
+  @tick(sun.beam())
+  network = @vine.network
+  for grain in @sap.grains {
+    before = places.get(grain.serial) else Place.resting(grain.leaf)
+    if before == grain.place { continue }
+    expect pressure_at(network, grain.place) <= pressure_at(network, before)
+    if before is :stored(tuber) { expect network.nodes[tuber].pressure < low_mark }
+    for place in [before, grain.place] {
+      if place is :flowing(vein, _) { expect not network.veins[vein].is_pinched }
+    }
+  }
+}
+
+type Meddling = pinch(vein: u8) | graft(from: u8, to: u8) | move_sun(seconds: u8)
+
+test "the whole vine keeps the laws, whatever is done to it" (steps: [Meddling; 8]) {
+  set_time_limit(2m)
+  var plant = Plant(1), sun = noon
+  joints = plant.vine.all(:joint)
+  plant.bask(sun, 8)
+  for step in steps {
+    match step {
+      :pinch(vein) => plant.toggle_pinch(vein % plant.vine.stems.size)
+      :graft(from, to) => plant.graft(joints[from % joints.size], joints[to % joints.size])
+      :move_sun(seconds) => sun = sun.after(F32(seconds))
+    }
+
+    for _ in 0..20 { plant.tick_watched(sun) }
+  }
+}
+
+test "sugar doesn't pile up without end, even if the sun never sets and the fruit is cut off" {
+  var plant = Plant(1)
+  for fruit in plant.vine.all(:fruit) { plant.toggle_pinch(plant.vine.stalk(fruit)) }
+  plant.bask(noon, 150)
+  saturated = plant.sap.grains.size
+
+  plant.bask(noon, 150)
+  expect plant.sap.grains.size <= saturated
+  expect plant.census.stored.all(store => store <= tuber_capacity)
 }

@@ -1,5 +1,5 @@
 // The vine as it lies in the sinkhole: its network, with a place for each node and each vein.
-import shading { Vec2, mix }
+import shading { Vec2, mix, vec2 }
 import ../rules/moves
 import ../rules/network { Network, NodeId, Organ, Vein, VeinId }
 import ./curve { Curve }
@@ -14,7 +14,7 @@ pub data Site { at: Vec2, heading: Vec2, size: F32, tint: Tint = :lime }
 
 pub fn Site.center(self) -> Vec2 { @at + @heading * (@size / 2) }
 
-pub data Stem { curve: Curve, start_radius: F32, end_radius: F32 }
+pub data Stem { curve: Curve, start_radius: F32, end_radius: F32, is_graft: Bool = false }
 
 pub fn Stem.radius(self, t: F32) -> F32 { mix(@start_radius, @end_radius, t) }
 
@@ -48,6 +48,37 @@ fn Vine.join(edit self, from: NodeId, to: NodeId, stem: Stem) {
   bore = (stem.end_radius.powi(3) * 500).to_int_clamped(1, 10_000)
   @network.add_vein(Vein { from, to, length, bore })
   @stems.push(stem)
+}
+
+pub fn Vine.toggle_pinch(edit self, id: VeinId) { @network.toggle_pinch(id) }
+
+pub const most_grafts = 12
+const graft_radius: F32 = 0.72
+
+pub type GraftRefusal = already_joined | too_many
+
+pub fn Vine.graft_refusal(self, from: NodeId, to: NodeId) -> GraftRefusal? {
+  if @stems.count(stem => stem.is_graft) >= most_grafts { return :too_many }
+  if from == to or @network.veins.any(vein => vein.joins(from, to)) {
+    :already_joined
+  } else {
+    none
+  }
+}
+
+// Joins two joints by a new stem, unless there's a reason to refuse.
+pub fn Vine.graft(edit self, from: NodeId, to: NodeId) {
+  if @graft_refusal(from, to) is none {
+    @join(from, to, Stem.graft(@sites[from].at, @sites[to].at))
+  }
+}
+
+// A graft bows upward, which sets it apart from the stems that it crosses.
+pub fn Stem.graft(start: Vec2, end: Vec2) -> Stem {
+  straight = (end - start).normalize_or_zero()
+  lift = vec2(0, -0.45)
+  curve = Curve.between(start, straight + lift, end, straight - lift)
+  Stem { curve, start_radius: graft_radius, end_radius: graft_radius, is_graft: true }
 }
 
 pub fn Vine.settle(edit self, sugar: [Size]) { @network.settle(sugar) }
