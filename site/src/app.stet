@@ -1,10 +1,13 @@
-// The page: it ticks the world 60 times a second, and draws it on each frame.
+// The page: it passes the pointer to the world, ticks it 60 times a second, and draws it.
 import browser
 import gpu
 import graphics
+import shading { vec2 }
 import ./draw/cave { Cave }
 import ./draw/scene
+import ./hand { Touch }
 import ./plant/plant { ticks_per_second }
+import ./sinkhole
 import ./world { World }
 
 // A hidden tab gets no frames, so the world doesn't try to catch up by more than this.
@@ -13,6 +16,9 @@ const most_ticks_per_frame = 6.25
 var screen: HTMLCanvasElement? = none
 var has_gpu: Bool? = none
 var world = World()
+
+// The pointer that's down, if any. Other fingers are ignored until it lifts.
+var pressed_pointer: Int? = none
 
 // A browser may take its GPU away, as after a long sleep, and then have none for a while.
 task find_gpu {
@@ -47,12 +53,46 @@ task play {
   }
 }
 
+fn touch_of(event: PointerEvent) -> Touch {
+  window = vec2(F32(max(event.width, 1.0)), F32(max(event.height, 1.0)))
+  camera = sinkhole.camera(window.x / window.y)
+  pixel = camera.size.y / window.y
+  at = camera.top_left + vec2(F32(event.x), F32(event.y)) * pixel
+  Touch { at, reach: pixel * (if event.touch { 14 } else { 7 }) }
+}
+
+fn is_followed(event: PointerEvent) -> Bool { (@pressed_pointer else event.id) == event.id }
+
+fn press(event: PointerEvent) {
+  if event.button != 0 or not is_followed(event) { return }
+  @pressed_pointer = event.id
+  @world.press(touch_of(event))
+}
+
+fn release(event: PointerEvent) {
+  if not is_followed(event) { return }
+  @pressed_pointer = none
+  @world.release()
+}
+
+fn withdraw(event: PointerEvent) {
+  if not is_followed(event) { return }
+  @pressed_pointer = none
+  @world.withdraw()
+}
+
 view Page() {
   <main>
     <canvas
       role="img"
       aria-label="A vine in a sinkhole, crossed by a sunbeam."
       on.mount={@screen = element}
+      on.pointerdown={press(event)}
+      on.pointermove={if is_followed(event) { @world.move(touch_of(event)) }}
+      on.pointerup={release(event)}
+      on.pointercancel={withdraw(event)}
+      // A finger leaves as soon as it lifts, and what it tapped should stay chosen.
+      on.pointerleave={if not event.touch { withdraw(event) }}
     ></canvas>
     if @has_gpu == false { <p>"This page needs a browser that has WebGPU."</p> }
   </main>

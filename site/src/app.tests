@@ -40,6 +40,18 @@ fn brightness(tab: BrowserTab, at: Vec2) -> Int {
   (seen.r + seen.g + seen.b) / 3
 }
 
+fn point(tab: BrowserTab, at: Vec2) {
+  (x, y) = on_screen(at)
+  tab.point_at(css("canvas"), x, y)
+}
+
+// This leaves the pointer down.
+fn drag(tab: BrowserTab, from: Vec2, to: Vec2) {
+  point(tab, from)
+  tab.pointer_down()
+  point(tab, to)
+}
+
 // Two places in the open air above the vine.
 const left_air: Vec2 = vec2(-13, 23)
 const right_air: Vec2 = vec2(13, 23)
@@ -149,6 +161,15 @@ test "a tuber fills with gold by day, and empties overnight" {
 
   pass_time(tab, 38s)
   expect color(tab, far_end).r < 130
+}
+
+test "the pointer drags the beam" {
+  set_time_limit(8m)
+  tab = open_world()
+  unlit = brightness(tab, right_air)
+  drag(tab, vec2(-6, 20), right_air)
+  pass_time(tab, 1s)
+  expect brightness(tab, vec2(-9, 23)) < 70 and brightness(tab, right_air) > unlit + 60
 }
 
 test "a window of another shape shows the same stage" {

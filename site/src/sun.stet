@@ -1,5 +1,5 @@
 // The time of day, and the beam that the sun sends through the mouth of the sinkhole.
-import shading { Vec2, clamp, cos, modulo, sin, smoothstep, vec2 }
+import shading { Vec2, clamp, cos, mix, modulo, sin, smoothstep, vec2 }
 import ./sinkhole
 
 pub const day_seconds: F32 = 80
@@ -23,6 +23,13 @@ pub fn Sun.shining_on(point: Vec2) -> Sun {
   offset = point - sinkhole.mouth
   clock = (offset.x.atan2(max(offset.y, 1)) / widest_slant + 1) / 2 * day_seconds
   Sun { clock: clamp(clock, twilight_seconds, day_seconds - twilight_seconds) }
+}
+
+// One tick's worth of hurrying. A sun that has set comes back over the nearer horizon.
+pub fn Sun.toward(self, goal: Sun) -> Sun {
+  horizon = if goal.clock < day_seconds / 2 { 0 } else { day_seconds }
+  clock = if goal.is_up() and not @is_up() { horizon } else { @clock }
+  if (goal.clock - clock).abs() < 0.05 { goal } else { Sun { clock: mix(clock, goal.clock, 0.14) } }
 }
 
 // `strength` runs from 0 at night to 1 by day.

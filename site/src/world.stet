@@ -1,20 +1,53 @@
 // Everything that changes as time passes. None of it is on the GPU, so it outlasts the loss of one.
+import ./hand { Hand, Touch }
 import ./plant/plant { Plant, tick_seconds, ticks_per_second }
 import ./sun { Sun }
 
-pub type World { pub readonly plant: Plant, pub readonly sun: Sun, pub readonly ticks: Int = 0 }
+// The sun hurries to `sun_goal` if it has one, and otherwise keeps its own pace.
+pub type World {
+  pub readonly plant: Plant,
+  pub readonly sun: Sun,
+  pub readonly hand: Hand,
+  pub readonly ticks: Int = 0,
+  sun_goal: Sun? = none,
+}
 
 // The vine has been awake since sunrise, so that sap is already running in the first picture.
 const head_start_seconds = 28
 
 pub fn World.new() -> World {
-  var world = World { plant: Plant(1), sun: Sun { clock: 0 } }
+  var world = World { plant: Plant(1), sun: Sun { clock: 0 }, hand: Hand() }
   for _ in 0..head_start_seconds * ticks_per_second { world.tick() }
   world
 }
 
 pub fn World.tick(edit self) {
   @ticks += 1
-  @sun = @sun.after(tick_seconds)
+  @move_sun()
   @plant.tick(@sun.beam())
 }
+
+fn World.move_sun(edit self) {
+  if @hand.grip is :on_beam(aim) { @sun_goal = Sun.shining_on(aim) }
+  if @sun_goal is some(goal) {
+    @sun = @sun.toward(goal)
+    if @sun == goal { @sun_goal = none }
+  } else {
+    @sun = @sun.after(tick_seconds)
+  }
+}
+
+pub fn World.press(edit self, touch: Touch) { @hand.press(touch, @plant) }
+
+pub fn World.move(edit self, touch: Touch) { @hand.move(touch, @plant) }
+
+pub fn World.release(edit self) {
+  match @hand.release() {
+    some(:pinch(vein)) => @plant.toggle_pinch(vein)
+    some(:graft(from, to)) => @plant.graft(from, to)
+    none => {}
+  }
+}
+
+// The pointer has gone, so whatever it had begun comes to nothing.
+pub fn World.withdraw(edit self) { @hand = Hand() }

@@ -1,0 +1,74 @@
+import shading { Vec2, vec2 }
+
+fn touch(at: Vec2) -> Touch { Touch { at, reach: 1 } }
+
+fn World.run(edit self, seconds: Size) {
+  for _ in 0..seconds * ticks_per_second { @tick() }
+}
+
+fn World.drag(edit self, from: Vec2, to: Vec2) {
+  @press(touch(from))
+  @move(touch(from.mix(to, 0.5)))
+  @move(touch(to))
+}
+
+fn World.pinches(self) -> Int { @plant.vine.network.veins.count(vein => vein.is_pinched) }
+
+fn World.grafts(self) -> Int { @plant.vine.stems.count(stem => stem.is_graft) }
+
+const open_air: Vec2 = vec2(-10, 18)
+
+test "a drag through the air holds the beam, and the day goes on from where it's let go" {
+  var world = World()
+  world.drag(open_air, vec2(50, 60))
+  world.run(10)
+  expect world.sun.beam().across(vec2(50, 60)).abs() < 0.01
+
+  held = world.sun.clock
+  world.release()
+  world.run(2)
+  expect (world.sun.clock - held - 2).abs() < 0.05 and world.pinches() + world.grafts() == 0
+}
+
+test "a drag at night brings back the sun, but a click doesn't" {
+  var world = World()
+  world.sun = Sun { clock: 90 }
+  world.drag(open_air, open_air)
+  world.release()
+  world.run(1)
+  expect not world.sun.is_up()
+
+  aim = vec2(F32(each(-40, 40)), 60)
+  world.drag(open_air, aim)
+  world.run(1)
+  expect world.sun.beam().light_at(aim) == 1
+}
+
+test "a click pinches a stem even if the hand shakes, and another lets it go" {
+  var world = World()
+  on_stem = world.plant.vine.stems[1].curve.at(0.5)
+  for pinches in [1, 0] {
+    world.drag(on_stem, on_stem + vec2(0.5, 0.5))
+    world.release()
+    expect world.pinches() == pinches
+      and world.plant.vine.network.veins[1].is_pinched == (pinches == 1)
+  }
+}
+
+test "a drag from one stem to another grafts them" {
+  var world = World()
+  world.drag(world.plant.vine.sites[4].at, world.plant.vine.sites[20].at + vec2(1, 0))
+  world.release()
+  expect world.grafts() == 1 and world.pinches() == 0
+  expect world.plant.vine.network.veins.last()?.joins(4, 20) == true
+}
+
+test "a graft that's dropped in the air, or interrupted, does nothing" {
+  var world = World()
+  world.drag(world.plant.vine.sites[4].at, open_air)
+  world.release()
+  world.drag(world.plant.vine.sites[4].at, world.plant.vine.sites[20].at)
+  world.withdraw()
+  world.release()
+  expect world.grafts() == 0 and world.pinches() == 0
+}
