@@ -172,6 +172,39 @@ test "the pointer drags the beam" {
   expect brightness(tab, vec2(-9, 23)) < 70 and brightness(tab, right_air) > unlit + 60
 }
 
+test "a click puts a clip on a stem, and the stem beyond it runs dry" {
+  set_time_limit(8m)
+  tab = open_world()
+
+  // The teal cane has no tuber, and the beam stays off it until after noon.
+  (pinched, beyond) = (stem_near(vec2(19, 57)), stem_near(vec2(21, 52)))
+  jaw = pinched.beside(0.5, -1.9)
+  expect color(tab, jaw).b < 120 and grains_seen(tab, beyond) > 0 and pinched != beyond
+
+  drag(tab, pinched.curve.at(0.5), pinched.curve.at(0.5))
+  tab.pointer_up()
+  point(tab, left_air)
+  pass_time(tab, 12s)
+  expect color(tab, jaw).b > 200 and grains_seen(tab, beyond) == 0
+}
+
+test "a graft shows while it's dragged, and then is tied on and carries grains" {
+  set_time_limit(8m)
+  tab = open_world()
+  graft = Stem.graft(stem_near(vec2(-1, 81)).curve.end, stem_near(vec2(47, 80)).curve.end)
+  bare = brightness(tab, graft.curve.at(0.75))
+  drag(tab, graft.curve.start, graft.curve.end)
+  wait(200ms)
+  expect brightness(tab, graft.curve.at(0.75)) > bare + 60
+
+  twine = graft.beside(0, 1)
+  untied = brightness(tab, twine)
+  tab.pointer_up()
+  pass_time(tab, 8s)
+  expect wall_color(tab, graft).b > 80 and brightness(tab, twine) > untied + 20
+  expect grains_seen(tab, graft) > 0
+}
+
 test "a window of another shape shows the same stage" {
   set_time_limit(8m)
   tab = open_world()

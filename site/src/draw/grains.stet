@@ -10,6 +10,7 @@ import ../rules/network { VeinId }
 import ../rules/sap { Grain }
 import ./breeze
 import ./light { Light, gold }
+import ./stems
 
 const radius: F32 = 0.165
 
@@ -48,7 +49,8 @@ fn spark_for(grain: Grain, plant: Plant) -> Spark? {
 // Each grain keeps to its own lane.
 fn in_vein(grain: Grain, vine: Vine, id: VeinId, t: F32) -> Spark {
   stem = vine.stems[id]
-  lane = (random(grain.serial) * 2 - 1) * max(stem.radius(t) * 0.8 - radius, 0)
+  width = stem.radius(t) * stems.waist(t, vine.network.veins[id].is_pinched)
+  lane = (random(grain.serial) * 2 - 1) * max(width * 0.8 - radius, 0)
   Spark { at: stem.beside(t, lane), tail: stem.curve.heading(t) * (vine.flow(id) * -1.3) }
 }
 

@@ -79,5 +79,5 @@ fn Blade.tissue_color(self, on_leaf: Vec2, inside: F32) -> Rgb {
 fn Blade.vein_color(self, on_leaf: Vec2, falling: Rgb, time: F32) -> Rgb {
   pulse = 0.6 + 0.4 * sin(on_leaf.length() * 16 * sign(@flow) - time * 6)
   rgb(0.22, 0.36, 0.12) * falling * (0.3 + @vigor * pulse)
-    + gold * (smoothstep(0, -0.8, @flow) * pulse * 2.6)
+    + gold * (smoothstep(-0.18, -0.7, @flow) * pulse * 2.6)
 }

@@ -11,6 +11,7 @@ import ./gourds
 import ./grains
 import ./leaves
 import ./light { Light }
+import ./marks
 import ./shadows
 import ./sky
 import ./stems
@@ -36,10 +37,11 @@ pub fn draw(canvas: HTMLCanvasElement, world: World, edit kept: Cave?) {
     pass.fill(pixel => backdrop(pixel, rock, shade, light))
     leaves.draw(edit pass, world.plant, light)
     gourds.draw_fallen(edit pass, world.plant.orchard, light)
-    stems.draw(edit pass, world.plant.vine, light)
+    stems.draw(edit pass, world.plant.vine, world.hand.grip, light)
     gourds.draw_hanging(edit pass, world.plant.orchard, light)
     tubers.draw(edit pass, world.plant, light)
     grains.draw(edit pass, world.plant, light)
+    marks.draw(edit pass, world.plant.vine, world.hand, light)
   })
 
   halo = glow.of(edit frame, scene, camera.size)

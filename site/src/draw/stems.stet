@@ -3,6 +3,7 @@
 import gpu
 import graphics { RenderPass }
 import shading { Rgb, Rgba, Vec2, abs, fract, mix, noise, rgb, saturate, sign, smoothstep, vec2 }
+import ../hand { Grip }
 import ../plant/vine { Stem, Vine, steps_per_unit }
 import ../rules/network { VeinId, max_pressure }
 import ../sinkhole
@@ -11,6 +12,7 @@ import ./light { Light, gold }
 
 const inward_color: Rgb = rgb(1.5, 0.33, 0.03)
 const outward_color: Rgb = rgb(0.02, 0.55, 0.6)
+const graft_color: Rgb = rgb(0.95, 0.6, 1.3)
 
 // Each stem is a strip of this many quads.
 const pieces = 20
@@ -19,7 +21,7 @@ const pieces = 20
 const margin: F32 = 0.5
 
 // `pressures` are at the start and the end, from 0 to 1. `flow` runs from -1 to 1.
-data Tube { stem: Stem, length: F32, pressures: Vec2, flow: F32 }
+data Tube { stem: Stem, length: F32, pressures: Vec2, flow: F32, is_pinched: Bool = false }
 
 fn Tube.new(vine: Vine, id: VeinId) -> Tube {
   (vein, nodes) = (vine.network.veins[id], vine.network.nodes[..])
@@ -29,18 +31,40 @@ fn Tube.new(vine: Vine, id: VeinId) -> Tube {
     pressures: vec2(F32(nodes[vein.from].pressure), F32(nodes[vein.to].pressure))
       / F32(max_pressure),
     flow: vine.flow(id),
+    is_pinched: vein.is_pinched,
   }
 }
 
-pub fn draw(edit pass: RenderPass, vine: Vine, light: Light) {
-  // Branches are drawn before the stems that they come from, which hide their cut ends.
+// The graft that's being dragged. It stays a thread until it has found a joint that will take it.
+fn Tube.offered(vine: Vine, grip: Grip) -> Tube? {
+  :grafting(from, to, loose_end) = grip else return none
+  will_take = to is some(joint) and vine.graft_refusal(from, joint) is none
+  var stem = Stem.graft(vine.sites[from].at, loose_end)
+  if not will_take { (stem.start_radius, stem.end_radius) = (0.4, 0.15) }
+  Tube { stem, length: stem.curve.length(), pressures: vec2(1, 1), flow: 0 }
+}
+
+// The share of its usual width that a stem has at t. A pinch closes it in the middle.
+pub fn waist(t: F32, is_pinched: Bool) -> F32 {
+  if is_pinched { 0.15 + 0.85 * smoothstep(0, 0.4, abs(t - 0.5)) } else { 1 }
+}
+
+pub fn draw(edit pass: RenderPass, vine: Vine, grip: Grip, light: Light) {
+  // Branches are drawn before the stems that they come from, which hide their cut ends. Grafts
+  // lie over them all.
   count = vine.stems.size
-  tubes = gpu.Buffer.of(List.filled_by(count, k => Tube(vine, count - 1 - k)))
+  var tubes = List.filled_by(count, k => Tube(vine, count - 1 - k))
+  tubes.sort_by(tube => tube.stem.is_graft)
+  if Tube.offered(vine, grip) is some(tube) { tubes.push(tube) }
+  draw_tubes(edit pass, gpu.Buffer.of(tubes), light)
+}
+
+fn draw_tubes(edit pass: RenderPass, tubes: gpu.Buffer<Tube>, light: Light) {
   camera = pass.camera
   pass.draw(
     :triangle_strip,
     2 * (pieces + 1),
-    count,
+    tubes.size,
     :alpha,
     (corner, k) => {
       (stem, t) = (tubes.items()[k].stem, F32(corner / 2) / pieces)
@@ -56,21 +80,23 @@ pub fn draw(edit pass: RenderPass, vine: Vine, light: Light) {
 data Spot { at: Vec2, t: F32, off_center: F32 }
 
 fn Tube.color_at(self, spot: Spot, light: Light) -> Rgba {
-  (radius, along) = (@stem.radius(spot.t), spot.t * @length)
+  (radius, along) = (@stem.radius(spot.t) * waist(spot.t, @is_pinched), spot.t * @length)
   across = abs(spot.off_center) / radius
   wall = smoothstep(0.5, 0.85, across)
   color = @sap_color(spot, along, light.time).mix(@skin_color(spot, light), 0.3 + wall * 0.7)
   color.with_alpha(light.coverage(abs(spot.off_center) - radius))
 }
 
+// A graft leads neither toward the crown nor away from it, so it has a color of its own.
 fn Tube.flow_color(self) -> Rgb {
+  if @stem.is_graft { return graft_color }
   (if @flow < 0 { inward_color } else { outward_color }) * smoothstep(0.1, 0.6, abs(@flow))
 }
 
 fn Tube.sap_color(self, spot: Spot, along: F32, time: F32) -> Rgb {
   pressure = mix(@pressures.x, @pressures.y, spot.t)
   wave = fract((along * sign(@flow) + abs(spot.off_center) * 1.2) / 2.6 - time * 1.3)
-  chevron = smoothstep(0.55, 0.9, wave) * smoothstep(1, 0.92, wave)
+  chevron = smoothstep(0.55, 0.9, wave) * smoothstep(1, 0.92, wave) * abs(sign(@flow))
   gold * (pressure * pressure * 0.6) + @flow_color() * (0.03 + chevron * 0.4)
 }
 

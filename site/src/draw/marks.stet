@@ -1,0 +1,66 @@
+// The marks of the hand: a clip on each pinch, twine at each end of a graft, and a faint clip on
+// the stem that a click would pinch.
+import gpu
+import graphics { RenderPass }
+import shading { Quad, Rgba, Vec2, abs, clamp, rgb, sin, smoothstep, vec2 }
+import ../hand { Hand }
+import ../plant/vine { Stem, Vine }
+import ./breeze
+import ./light { Light }
+
+// `radius` is that of the stem that the mark is on.
+data Mark { at: Vec2, heading: Vec2, radius: F32, opacity: F32 }
+
+fn Mark.new(stem: Stem, t: F32, opacity: F32 = 1) -> Mark {
+  Mark { at: stem.curve.at(t), heading: stem.curve.heading(t), radius: stem.radius(t), opacity }
+}
+
+// Half the width of a mark's quad.
+const reach: F32 = 4
+
+pub fn draw(edit pass: RenderPass, vine: Vine, hand: Hand, light: Light) {
+  var clips = List<Mark>(), twines = List<Mark>()
+  for id, stem in vine.stems {
+    if stem.is_graft { twines.extend([Mark(stem, 0), Mark(stem, 1)]) }
+    if vine.network.veins[id].is_pinched {
+      clips.push(Mark(stem, 0.5))
+    } else if hand.target == :stem(id) {
+      clips.push(Mark(stem, 0.5, opacity: 0.2))
+    }
+  }
+
+  pass.draw_quads(
+    gpu.Buffer.of(twines),
+    :alpha,
+    mark => mark.quad(light.time),
+    (pixel, mark) => mark.twine_color((pixel.uv * 2 - 1) * reach, light),
+  )
+  pass.draw_quads(
+    gpu.Buffer.of(clips),
+    :alpha,
+    mark => mark.quad(light.time),
+    (pixel, mark) => mark.clip_color((pixel.uv * 2 - 1) * reach, light),
+  )
+}
+
+fn Mark.quad(self, time: F32) -> Quad {
+  Quad {
+    center: breeze.sway(@at, time),
+    across: @heading * reach,
+    down: @heading.perpendicular() * reach,
+  }
+}
+
+// Two jaws that close on the stem. x runs along the stem, and y across it.
+fn Mark.clip_color(self, offset: Vec2, light: Light) -> Rgba {
+  along_jaw = clamp(abs(offset.y), 0.3, @radius + 1.1)
+  outside = vec2(offset.x, abs(offset.y) - along_jaw).length() - along_jaw * 0.4
+  steel = rgb(0.8, 0.95, 1.2) * (light.coverage(outside) * (0.5 - outside * 1.2))
+  steel.with_alpha(smoothstep(0.45, 0, outside) * @opacity)
+}
+
+fn Mark.twine_color(self, offset: Vec2, light: Light) -> Rgba {
+  outside = (offset.abs() - @radius * 0.9).max(Vec2.zero()).length() - 0.6
+  turns = 0.35 + 0.65 * abs(sin(offset.x * 7 + offset.y * 2))
+  (rgb(0.62, 0.48, 0.3) * (turns * (1.1 - abs(offset.y) * 0.3))).with_alpha(light.coverage(outside))
+}
