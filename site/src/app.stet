@@ -3,10 +3,14 @@ import browser
 import gpu
 import graphics
 import shading { vec2 }
+import widgets/shortcuts
+import ./commands
 import ./draw/cave { Cave }
 import ./draw/scene
 import ./hand { Touch }
+import ./panels { Accounts, Controls }
 import ./plant/plant { ticks_per_second }
+import ./readout { Readout }
 import ./sinkhole
 import ./world { World }
 
@@ -16,6 +20,8 @@ const most_ticks_per_frame = 6.25
 var screen: HTMLCanvasElement? = none
 var has_gpu: Bool? = none
 var world = World()
+var readout = Readout(@world)
+var keys = shortcuts.Listener()
 
 // The pointer that's down, if any. Other fingers are ignored until it lifts.
 var pressed_pointer: Int? = none
@@ -53,6 +59,16 @@ task play {
   }
 }
 
+// Figures that changed on every frame would be too quick to read.
+task refresh_readout {
+  run while @has_gpu == true
+
+  loop {
+    await sleep(125ms)
+    @readout = Readout(@world)
+  }
+}
+
 fn touch_of(event: PointerEvent) -> Touch {
   window = vec2(F32(max(event.width, 1.0)), F32(max(event.height, 1.0)))
   camera = sinkhole.camera(window.x / window.y)
@@ -82,7 +98,12 @@ fn withdraw(event: PointerEvent) {
 }
 
 view Page() {
-  <main>
+  <main
+    class="dark"
+    on.keydown={
+      if @keys.press(event, commands.key_bindings()) is some(command) { @world.obey(command) }
+    }
+  >
     <canvas
       role="img"
       aria-label="A vine in a sinkhole, crossed by a sunbeam."
@@ -94,6 +115,11 @@ view Page() {
       // A finger leaves as soon as it lifts, and what it tapped should stay chosen.
       on.pointerleave={if not event.touch { withdraw(event) }}
     ></canvas>
-    if @has_gpu == false { <p>"This page needs a browser that has WebGPU."</p> }
+    if @has_gpu == false {
+      <p class="caption" role="alert">"This page needs a browser that has WebGPU."</p>
+    } else {
+      <Accounts readout={@readout}/>
+      <Controls readout={@readout} on.command={@world.obey(value)}/>
+    }
   </main>
 }

@@ -205,6 +205,59 @@ test "a graft shows while it's dragged, and then is tied on and carries grains" 
   expect grains_seen(tab, graft) > 0
 }
 
+// The page's ledger, as made, moving, stored and used.
+fn figures(tab: BrowserTab) -> List<Int> {
+  tab.texts(css(".ledger dd"))
+    .map(text => text.replace(",", "").to_int() else panic("not a number"))
+}
+
+test "the ledger shows the vine's own figures, which add up by day and by night" {
+  set_time_limit(8m)
+  tab = open_world()
+  tab.set_gpu_drawing(false)
+  expect tab.texts(css(".ledger dt")) == ["sugar made", "moving", "stored", "used"]
+
+  // The page has run for a moment longer than this world has.
+  first = World().plant.sap.ledger()
+  for k, figure in [first.made, first.moving, first.stored, first.used] {
+    expect (figures(tab)[k] - figure).abs() < 60
+  }
+
+  tab.click("Skip to night")
+  wait(3s)
+  dusk = figures(tab)
+  expect dusk[0] == dusk[1..].sum()
+  expect tab.texts(css(".roles")) == ["Leaves: 0 feeders, 54 dependents"]
+
+  wait(15s)
+  late = figures(tab)
+  expect late[0] == dusk[0] == late[1..].sum() and late[2] < dusk[2] and late[3] > dusk[3]
+
+  tab.click("Start over")
+  wait(200ms)
+  expect figures(tab)[3] < first.used + 60 and tab.is_visible("Skip to night")
+}
+
+test "the keys move the sun, and the guide lists them" {
+  set_time_limit(8m)
+  tab = open_world()
+  tab.set_gpu_drawing(false)
+  tab.click("Hold the sun")
+  tab.press("n")
+  wait(40s)
+  expect tab.attribute("Hold the sun", "aria-pressed") == "true"
+
+  tab.click("Skip to morning")
+  for _ in 0..12 { tab.press("right") }
+  wait(2s)
+  expect tab.texts(css(".roles")) == ["Leaves: 10 feeders, 44 dependents"]
+
+  tab.click("How it works")
+  expect tab.is_visible("Sap runs both ways") and tab.is_visible("Move the beam left")
+  tab.click("Back to the vine")
+  expect not tab.is_visible("Sap runs both ways")
+}
+
 test "a window of another shape shows the same stage" {
   set_time_limit(8m)
   tab = open_world()

@@ -12,16 +12,23 @@ const widest_slant: F32 = 1.2
 // `clock` is the number of seconds since sunrise.
 pub data Sun { clock: F32 }
 
+pub const morning = Sun { clock: twilight_seconds }
+pub const nightfall = Sun { clock: day_seconds + 1 }
+
 pub fn Sun.after(self, seconds: F32) -> Sun {
   Sun { clock: modulo(@clock + seconds, day_seconds + night_seconds) }
 }
 
 pub fn Sun.is_up(self) -> Bool { @clock < day_seconds }
 
-// The sun whose beam comes nearest to a point, while it's still at full strength.
+// The sun whose beam comes nearest to a point.
 pub fn Sun.shining_on(point: Vec2) -> Sun {
   offset = point - sinkhole.mouth
-  clock = (offset.x.atan2(max(offset.y, 1)) / widest_slant + 1) / 2 * day_seconds
+  Sun.shining_at((offset.x.atan2(max(offset.y, 1)) / widest_slant + 1) / 2 * day_seconds)
+}
+
+// The sun at the nearest time to this one when it's at full strength.
+pub fn Sun.shining_at(clock: F32) -> Sun {
   Sun { clock: clamp(clock, twilight_seconds, day_seconds - twilight_seconds) }
 }
 

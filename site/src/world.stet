@@ -1,14 +1,16 @@
 // Everything that changes as time passes. None of it is on the GPU, so it outlasts the loss of one.
+import ./commands { Command }
 import ./hand { Hand, Touch }
 import ./plant/plant { Plant, tick_seconds, ticks_per_second }
 import ./sun { Sun }
 
-// The sun hurries to `sun_goal` if it has one, and otherwise keeps its own pace.
+// The sun hurries to `sun_goal` if it has one, and otherwise keeps its own pace unless it's held.
 pub type World {
   pub readonly plant: Plant,
   pub readonly sun: Sun,
   pub readonly hand: Hand,
   pub readonly ticks: Int = 0,
+  pub readonly is_sun_held: Bool = false,
   sun_goal: Sun? = none,
 }
 
@@ -32,8 +34,22 @@ fn World.move_sun(edit self) {
   if @sun_goal is some(goal) {
     @sun = @sun.toward(goal)
     if @sun == goal { @sun_goal = none }
-  } else {
+  } else if not @is_sun_held {
     @sun = @sun.after(tick_seconds)
+  }
+}
+
+// An arrow key moves the sun by this many seconds of its day.
+const nudge_seconds: F32 = 3
+
+pub fn World.obey(edit self, command: Command) {
+  bound_for = @sun_goal else @sun
+  match command {
+    :beam_left => @sun_goal = Sun.shining_at(bound_for.clock - nudge_seconds)
+    :beam_right => @sun_goal = Sun.shining_at(bound_for.clock + nudge_seconds)
+    :hold_sun => @is_sun_held = not @is_sun_held
+    :skip => @sun_goal = if bound_for.is_up() { sun.nightfall } else { sun.morning }
+    :start_over => self = World()
   }
 }
 

@@ -72,3 +72,12 @@ test "a graft that's dropped in the air, or interrupted, does nothing" {
   world.release()
   expect world.grafts() == 0 and world.pinches() == 0
 }
+
+test "a held sun stays put, but can still be moved" {
+  var world = World()
+  start = world.sun.clock
+  world.obey(:hold_sun)
+  for command in [Command.beam_right, :beam_right, :beam_right, :beam_left] { world.obey(command) }
+  world.run(5)
+  expect (world.sun.clock - start - 6).abs() < 0.001
+}

@@ -1,0 +1,81 @@
+// What lies over the picture: the ledger, the buttons and the guide.
+import icons { Icon }
+import widgets/dialog
+import widgets/shortcuts
+import ./commands { Command }
+import ./readout { Readout }
+
+pub view Accounts(readout: Readout) {
+  ledger = readout.ledger
+
+  <header class="accounts">
+    <h1>"Sap Follows the Sun"</h1>
+    <dl class="ledger" aria-label="Grains of sugar">
+      <div><dt>"sugar made"</dt><dd>{ledger.made.with_commas()}</dd></div>
+      <div><dt>"moving"</dt><dd>{ledger.moving.with_commas()}</dd></div>
+      <div><dt>"stored"</dt><dd>{ledger.stored.with_commas()}</dd></div>
+      <div><dt>"used"</dt><dd>{ledger.used.with_commas()}</dd></div>
+    </dl>
+    <p class="roles">
+      "Leaves: {readout.feeders.with_noun("feeder", "feeders")}, "
+      {readout.dependents.with_noun("dependent", "dependents")}
+    </p>
+  </header>
+}
+
+pub view Controls(readout: Readout, on.command: Command) {
+  var shows_guide = false
+
+  <aside class="controls">
+    <div class="buttons">
+      <button
+        class="ghost small"
+        aria-pressed={readout.is_sun_held}
+        on.click={on.command(:hold_sun)}
+      >
+        <Icon name={icons.pause}/>"Hold the sun"
+      </button>
+      <button class="ghost small" on.click={on.command(:skip)}>
+        if readout.is_day {
+          <Icon name={icons.moon}/>"Skip to night"
+        } else {
+          <Icon name={icons.sunrise}/>"Skip to morning"
+        }
+      </button>
+      <button class="ghost small" on.click={on.command(:start_over)}>
+        <Icon name={icons.rotate_ccw}/>"Start over"
+      </button>
+      <button class="ghost small" on.click={@shows_guide = true}>
+        <Icon name={icons.book_open}/>"How it works"
+      </button>
+    </div>
+    <ul class="legend">
+      <li class="inward">"Sap running toward the base"</li>
+      <li class="outward">"Sap running toward the tips"</li>
+    </ul>
+  </aside>
+  if @shows_guide { <Guide on.close={@shows_guide = false}/> }
+}
+
+view Guide(on.close) {
+  <dialog.Dialog aria-label="Guide" on.close={on.close()}>
+    <div class="stack">
+      <h2>"Sap runs both ways"</h2>
+      <p>
+        "A lit leaf makes sugar, which draws in water and raises the pressure in its veins. "
+        "Shaded leaves, roots and fruit use sugar up, which lowers theirs. "
+        "Sap just runs from high pressure to low, so it turns around as the beam moves on. "
+        "Tubers bank the surplus, and give it back when their own veins run low."
+      </p>
+      <h3>"Things to try"</h3>
+      <ul>
+        <li>"Drag the beam from side to side, and watch the trunk reverse."</li>
+        <li>"Hold the sun on one cane, and grow fruit of a single color."</li>
+        <li>"Pinch a shaded cane till it wilts, and then save it with a graft."</li>
+        <li>"Pinch off all four tubers, and see how the vine bears the night."</li>
+      </ul>
+      <shortcuts.Sheet commands={commands.key_bindings()}/>
+      <button class="primary" on.click={on.close()}>"Back to the vine"</button>
+    </div>
+  </dialog.Dialog>
+}

@@ -1,0 +1,17 @@
+// The figures and the words that the page shows about the world.
+import ./rules/sap { Ledger }
+import ./world { World }
+
+pub data Readout { ledger: Ledger, feeders: Int, dependents: Int, is_day: Bool, is_sun_held: Bool }
+
+pub fn Readout.new(world: World) -> Readout {
+  leaves = world.plant.vine.all(:leaf)
+  feeders = leaves.count(leaf => world.plant.conditions[leaf].is_lit())
+  Readout {
+    ledger: world.plant.sap.ledger(),
+    feeders,
+    dependents: leaves.size - feeders,
+    is_day: world.sun.is_up(),
+    is_sun_held: world.is_sun_held,
+  }
+}
