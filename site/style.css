@@ -4,6 +4,10 @@
 :root { --font-heading: "Iowan Old Style", Palatino, Georgia, serif; }
 html, body { margin: 0; height: 100%; overflow: hidden; background: black; }
 canvas { position: fixed; inset: 0; width: 100%; height: 100%; touch-action: none; }
+.reaching { cursor: grab; }
+.holding { cursor: grabbing; }
+.pointing { cursor: pointer; }
+.aiming { cursor: crosshair; }
 
 /* The words lie on the rock and the soil, so they're sized by the picture, and let the pointer through. */
 .accounts, .controls, .caption {

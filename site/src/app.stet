@@ -7,7 +7,7 @@ import widgets/shortcuts
 import ./commands
 import ./draw/cave { Cave }
 import ./draw/scene
-import ./hand { Touch }
+import ./hand { Grip, Target, Touch }
 import ./panels { Accounts, Controls }
 import ./plant/plant { ticks_per_second }
 import ./readout { Readout }
@@ -97,6 +97,13 @@ fn withdraw(event: PointerEvent) {
   @world.withdraw()
 }
 
+table cursor(grip: Grip, target: Target) -> Literal {
+  :on_beam(_)        | _        => "holding"
+  :grafting(_, _, _) | _        => "aiming"
+  _                  | :stem(_) => "pointing"
+  _                  | _        => "reaching"
+}
+
 view Page() {
   <main
     class="dark"
@@ -105,6 +112,7 @@ view Page() {
     }
   >
     <canvas
+      class={cursor(@world.hand.grip, @world.hand.target)}
       role="img"
       aria-label="A vine in a sinkhole, crossed by a sunbeam."
       on.mount={@screen = element}
@@ -119,6 +127,7 @@ view Page() {
       <p class="caption" role="alert">"This page needs a browser that has WebGPU."</p>
     } else {
       <Accounts readout={@readout}/>
+      <p class="caption">{@readout.caption}</p>
       <Controls readout={@readout} on.command={@world.obey(value)}/>
     }
   </main>

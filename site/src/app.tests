@@ -258,6 +258,25 @@ test "the keys move the sun, and the guide lists them" {
   expect not tab.is_visible("Sap runs both ways")
 }
 
+test "the caption follows the pointer, and a finger works as a mouse does" {
+  set_time_limit(8m)
+  tab = open_world()
+  tab.set_gpu_drawing(false)
+  expect tab.has_text(css(".caption"), "Drag the sunbeam.")
+
+  point(tab, last_leaf(:orange).center())
+  wait(200ms)
+  expect tab.is_visible(
+    "This orange leaf is a dependent, using sugar in the shade. It has 0 grains on the move."
+  )
+
+  (x, y) = on_screen(stem_near(vec2(10, 68)).curve.at(0.5))
+  tab.finger_down(css("canvas"), x, y)
+  tab.finger_up()
+  wait(200ms)
+  expect tab.is_visible("Nothing gets through this pinch. Click to let it go.")
+}
+
 test "a window of another shape shows the same stage" {
   set_time_limit(8m)
   tab = open_world()

@@ -1,8 +1,16 @@
 // The figures and the words that the page shows about the world.
+import ./captions
 import ./rules/sap { Ledger }
 import ./world { World }
 
-pub data Readout { ledger: Ledger, feeders: Int, dependents: Int, is_day: Bool, is_sun_held: Bool }
+pub data Readout {
+  ledger: Ledger,
+  feeders: Int,
+  dependents: Int,
+  is_day: Bool,
+  is_sun_held: Bool,
+  caption: Text,
+}
 
 pub fn Readout.new(world: World) -> Readout {
   leaves = world.plant.vine.all(:leaf)
@@ -13,5 +21,6 @@ pub fn Readout.new(world: World) -> Readout {
     dependents: leaves.size - feeders,
     is_day: world.sun.is_up(),
     is_sun_held: world.is_sun_held,
+    caption: captions.caption(world.hand, world.plant),
   }
 }

@@ -20,6 +20,8 @@ pub data Fruit { site: Site, diet: Diet = [0; 7], feeders: Set<NodeId> = Set() }
 
 pub fn Fruit.grains(self) -> Int { @diet.sum(count => Int(count)) }
 
+pub fn Fruit.grains_of(self, tint: Tint) -> Int { @diet[Int(tint)] }
+
 pub fn Fruit.ripeness(self) -> F32 { F32(@grains()) / ripe_grains }
 
 pub fn Fruit.grown_site(self) -> Site {

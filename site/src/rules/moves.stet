@@ -44,7 +44,7 @@ pub fn next_place(network: Network, stores: [Size], place: Place, luck: Luck) ->
   }
 }
 
-pub fn can_bank(node: Node, store: Size) -> Bool {
+fn can_bank(node: Node, store: Size) -> Bool {
   node.organ == :tuber and node.pressure > high_mark and store < tuber_capacity
 }
 

@@ -1,0 +1,100 @@
+// The line under the picture, which says what the pointer is on and what it's doing.
+import ./hand { Hand }
+import ./plant/orchard { Fruit }
+import ./plant/plan { Tint }
+import ./plant/plant { Plant }
+import ./plant/vine { Vine, most_grafts }
+import ./rules/moves
+import ./rules/network { NodeId, VeinId }
+
+const invitation = "Drag the sunbeam. Click a stem to pinch it, or drag from stem to stem to graft. Point at a leaf to follow its sugar."
+
+pub fn caption(hand: Hand, plant: Plant) -> Text {
+  match (hand.grip, hand.target) {
+    (:on_beam(_), _) => "Watch the stems change color as the sap turns around."
+    (:grafting(from, to, _), _) => about_graft(plant.vine, from, to)
+    (_, :stem(id)) => about_stem(plant.vine, id)
+    (_, :organ(id)) => about_organ(plant, id)
+    (_, :air) => invitation
+  }
+}
+
+fn about_graft(vine: Vine, from: NodeId, to: NodeId?) -> Text {
+  joint = to else return "Carry the graft to another stem."
+  match vine.graft_refusal(from, joint) {
+    some(:already_joined) => "These two are already joined."
+    some(:too_many) =>
+      "The vine can't take more than {most_grafts} grafts. Start over to try others."
+    none => "Let go to graft them together."
+  }
+}
+
+fn about_stem(vine: Vine, id: VeinId) -> Text {
+  if vine.network.veins[id].is_pinched {
+    return "Nothing gets through this pinch. Click to let it go."
+  }
+
+  current = vine.network.current(id)
+  motion = if current == 0 {
+    "is still"
+  } else if vine.stems[id].is_graft {
+    "is crossing a graft"
+  } else if current < 0 {
+    "runs toward the base"
+  } else {
+    "runs toward the tips"
+  }
+
+  "The sap here {motion}. Click to pinch it, or drag to graft."
+}
+
+fn about_organ(plant: Plant, id: NodeId) -> Text {
+  if plant.orchard.hanging.get(id) is some(fruit) { return about_fruit(fruit) }
+  match plant.vine.organ(id) {
+    :leaf => about_leaf(plant, id)
+    :tuber => about_tuber(plant, id)
+    else => "A root never sees the sun, so it's always a dependent."
+  }
+}
+
+fn about_leaf(plant: Plant, id: NodeId) -> Text {
+  condition = plant.conditions[id]
+  role = leaf_role(condition.is_lit(), plant.is_full(id), condition.vigor < 0.3)
+  grains = plant.sap.grains.count(grain => grain.leaf == id and not grain.is_stored())
+  "This {plant.vine.sites[id].tint.name} leaf {role}. It has {grains.with_noun("grain", "grains")} on the move."
+}
+
+table leaf_role(is_lit: Bool, is_full: Bool, is_wilting: Bool) -> Str {
+  true  | true | _    => "is too full of sugar to make more"
+  true  | _    | _    => "is a feeder, making sugar in the sun"
+  false | _    | true => "is a dependent, and is going hungry"
+  false | _    | _    => "is a dependent, using sugar in the shade"
+}
+
+// A busy tuber holds its vein right at one mark or the other, and crosses it many times a second.
+// So this goes by the nearer mark, which keeps the words still.
+fn about_tuber(plant: Plant, id: NodeId) -> Text {
+  store = plant.census.stored[id]
+  is_low = plant.vine.network.nodes[id].pressure < (moves.low_mark + moves.high_mark) / 2
+  role = tuber_role(is_low, store == 0, store == moves.tuber_capacity)
+  "This tuber holds {store} of {moves.tuber_capacity} grains. {role}"
+}
+
+table tuber_role(is_low: Bool, is_empty: Bool, is_full: Bool) -> Str {
+  true  | true | _    => "Its vein runs low, but it has nothing to give."
+  true  | _    | _    => "It's releasing them whenever its vein runs low."
+  false | _    | true => "It releases none until its own vein runs low."
+  false | _    | _    => "Its vein is well supplied, so it's banking any surplus."
+}
+
+fn about_fruit(fruit: Fruit) -> Text {
+  if fruit.grains() == 0 {
+    return "This fruit has just set, and no leaf has fed it yet."
+  }
+
+  tints =
+    Tint.all.filter(tint => fruit.grains_of(tint) > 0).sorted_by(tint => -fruit.grains_of(tint))
+  diet = tints.map(tint => "{fruit.grains_of(tint)} {tint.name}").join(", ")
+  leaves = fruit.feeders.size.with_noun("leaf", "leaves")
+  "This fruit is {fruit.grains() * 100 / orchard.ripe_grains}% ripe, on grains from {leaves}: {diet}."
+}

@@ -1,0 +1,53 @@
+import shading { Vec2 }
+import ./hand { Touch }
+import ./sun { Sun }
+
+fn basked(clock: F32, seconds: Size, take plant: Plant = Plant(1)) -> Plant {
+  for _ in 0..seconds * 60 { plant.tick(Sun { clock }.beam()) }
+  plant
+}
+
+fn caption_at(at: Vec2, plant: Plant) -> Text {
+  var hand = Hand()
+  hand.move(Touch { at, reach: 1 }, plant)
+  caption(hand, plant)
+}
+
+test "a stem's caption follows its sap" {
+  on_trunk = Plant(1).vine.stems[0].curve.at(0.7)
+  expect caption_at(on_trunk, Plant(1)).starts_with("The sap here is still.")
+  expect caption_at(on_trunk, basked(15, 5)).starts_with("The sap here runs toward the base.")
+  expect caption_at(on_trunk, basked(65, 5)).starts_with("The sap here runs toward the tips.")
+}
+
+test "a tuber's caption says what it's doing" {
+  tuber = Plant(1).vine.all(:tuber)[0]
+  expect about_tuber(Plant(1), tuber)
+    == "This tuber holds 0 of 800 grains. Its vein runs low, but it has nothing to give."
+  expect about_tuber(basked(15, 30), tuber).ends_with("so it's banking any surplus.")
+
+  full = basked(15, 90)
+  expect about_tuber(full, tuber)
+    == "This tuber holds 800 of 800 grains. It releases none until its own vein runs low."
+  expect about_tuber(basked(90, 35, plant: full), tuber)
+    .ends_with("releasing them whenever its vein runs low.")
+}
+
+test "a fruit's caption lists its tints, with the largest share first" {
+  fruit = Fruit {
+    site: Plant(1).vine.sites[0],
+    diet: [5, 0, 0, 60, 0, 0, 15],
+    feeders: Set.of([1, 2, 3, 4]),
+  }
+
+  expect about_fruit(fruit)
+    == "This fruit is 25% ripe, on grains from 4 leaves: 60 blue, 15 orange, 5 red."
+}
+
+test "a graft's caption says whether it will take" {
+  var plant = Plant(1)
+  expect about_graft(plant.vine, 0, 1) == "These two are already joined."
+  expect about_graft(plant.vine, 1, 5) == "Let go to graft them together."
+  for joint in plant.vine.all(:joint) { plant.graft(0, joint) }
+  expect about_graft(plant.vine, 1, 5).starts_with("The vine can't take more than 12 grafts.")
+}
