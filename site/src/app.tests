@@ -80,9 +80,14 @@ fn is_gold(seen: TestColor) -> Bool {
   seen.r > 225 and 170 < seen.g < seen.r and seen.b < seen.g - 40
 }
 
-// How many of 20 points in a line along a stem show a grain.
+fn is_violet(seen: TestColor) -> Bool { seen.b > 220 and seen.b > seen.g + 20 }
+
+fn colors_along(tab: BrowserTab, stem: Stem, off_center: F32 = 0) -> List<TestColor> {
+  List.filled_by(20, k => color(tab, stem.beside(F32(k) / 20, off_center)))
+}
+
 fn grains_seen(tab: BrowserTab, stem: Stem, off_center: F32 = 0) -> Int {
-  List.filled_by(20, k => color(tab, stem.beside(F32(k) / 20, off_center))).count(is_gold)
+  colors_along(tab, stem, off_center: off_center).count(is_gold)
 }
 
 fn wall_color(tab: BrowserTab, stem: Stem) -> TestColor {
@@ -275,6 +280,25 @@ test "the caption follows the pointer, and a finger works as a mouse does" {
   tab.finger_up()
   wait(200ms)
   expect tab.is_visible("Nothing gets through this pinch. Click to let it go.")
+}
+
+test "pointing at a leaf traces its grains in its tint, and pointing at a fruit outlines its feeders" {
+  set_time_limit(8m)
+  tab = open_world()
+  twin = World().plant
+  leaf = twin.vine.all(:leaf).first_where(id => twin.vine.sites[id].tint == :violet)
+    else panic("it has none")
+  stalk = twin.vine.stems[twin.vine.stalk(leaf)]
+  expect not colors_along(tab, stalk).any(is_violet)
+  point(tab, twin.vine.sites[leaf].center())
+  wait(200ms)
+  expect colors_along(tab, stalk).any(is_violet)
+
+  feeder = last_leaf(:pink)
+  plain = tip_color(tab, feeder)
+  point(tab, plan.fruit[0] + vec2(0, 3))
+  wait(200ms)
+  expect tip_color(tab, feeder).r > plain.r + 50
 }
 
 test "a window of another shape shows the same stage" {

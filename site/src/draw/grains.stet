@@ -6,10 +6,11 @@ import math { tau }
 import shading { Quad, Rgb, Rgba, Vec2, direction, random, rgb, saturate, smoothstep }
 import ../plant/plant { Plant }
 import ../plant/vine { Site, Vine }
-import ../rules/network { VeinId }
+import ../rules/network { NodeId, VeinId }
 import ../rules/sap { Grain }
 import ./breeze
 import ./light { Light, gold }
+import ./organs
 import ./stems
 
 const radius: F32 = 0.165
@@ -30,6 +31,22 @@ pub fn draw(edit pass: RenderPass, plant: Plant, light: Light) {
       pixel.position_2d() - breeze.sway(spark.at, light.time),
       light,
     ),
+  )
+}
+
+// Draws one leaf's grains again, as large beads in its tint.
+pub fn draw_traced(edit pass: RenderPass, plant: Plant, leaf: NodeId, light: Light) {
+  traced = plant.sap.grains.filter(grain => grain.leaf == leaf)
+  tint = organs.tint_colors[Int(plant.vine.sites[leaf].tint)]
+  pass.draw_quads(
+    gpu.Buffer.of(traced.filter_map(grain => spark_for(grain, plant))),
+    :alpha,
+    spark => Quad.square(breeze.sway(spark.at, light.time), 0.8),
+    (pixel, _) => {
+      distance = (pixel.uv * 2 - 1).length()
+      bead = tint * (2.5 * smoothstep(0.62, 0.5, distance)) + smoothstep(0.3, 0, distance)
+      bead.with_alpha(smoothstep(1, 0.6, distance))
+    },
   )
 }
 

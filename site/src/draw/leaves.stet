@@ -13,10 +13,10 @@ import ./light { Light, gold }
 import ./organs
 
 // `flow` is the stalk's, so it's negative while the leaf is a feeder.
-data Blade { site: Site, tint: Rgb, vigor: F32, flow: F32 }
+data Blade { site: Site, tint: Rgb, vigor: F32, flow: F32, is_traced: Bool }
 
 // A leaf flutters a little, and droops as it starves.
-fn Blade.new(plant: Plant, id: NodeId, time: F32) -> Blade {
+fn Blade.new(plant: Plant, id: NodeId, is_traced: Bool, time: F32) -> Blade {
   (site, vigor) = (plant.vine.sites[id], smoothstep(0, 0.6, plant.conditions[id].vigor))
   drooped = (site.heading + vec2(sign(site.heading.x) * 0.4, 1) * (1 - vigor)).normalize_or_zero()
   Blade {
@@ -27,12 +27,13 @@ fn Blade.new(plant: Plant, id: NodeId, time: F32) -> Blade {
     tint: organs.tint_colors[Int(site.tint)],
     vigor,
     flow: plant.vine.flow(plant.vine.stalk(id)),
+    is_traced,
   }
 }
 
-pub fn draw(edit pass: RenderPass, plant: Plant, light: Light) {
+pub fn draw(edit pass: RenderPass, plant: Plant, traced: Set<NodeId>, light: Light) {
   pass.draw_quads(
-    gpu.Buffer.of(plant.vine.all(:leaf).map(id => Blade(plant, id, light.time))),
+    gpu.Buffer.of(plant.vine.all(:leaf).map(id => Blade(plant, id, traced.has(id), light.time))),
     :alpha,
     blade => organs.quad(blade.site, light.time),
     (pixel, blade) => blade.color_at(pixel, light),
@@ -45,6 +46,7 @@ fn Blade.color_at(self, pixel: Fragment, light: Light) -> Rgba? {
   inside = depth_inside(on_leaf)
   coverage = light.coverage(-inside * @site.size)
   if coverage == 0 { return none }
+  if @is_traced and inside < 0.04 { return (@tint * 2.5 + 0.7).with_alpha(coverage) }
 
   (at, from_vein) = (pixel.position_2d(), distance_to_vein(on_leaf))
   falling = light.ambient(at) * 0.72 + light.sunlight * (light.beam.light_at(at) * 1.5)

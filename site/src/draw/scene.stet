@@ -4,6 +4,7 @@ import graphics { Fragment, Frame, Texture }
 import shading { Rgb, black, exp, transparent }
 import ../plant/plant { tick_seconds, ticks_per_second }
 import ../sinkhole
+import ../tracer
 import ../world { World }
 import ./cave { Cave }
 import ./glow
@@ -35,12 +36,16 @@ pub fn draw(canvas: HTMLCanvasElement, world: World, edit kept: Cave?) {
   scene = frame.render_to_texture(width, height, transparent, (edit pass) => {
     pass.camera = camera
     pass.fill(pixel => backdrop(pixel, rock, shade, light))
-    leaves.draw(edit pass, world.plant, light)
+    leaves.draw(edit pass, world.plant, tracer.leaves_for(world.hand.target, world.plant), light)
     gourds.draw_fallen(edit pass, world.plant.orchard, light)
     stems.draw(edit pass, world.plant.vine, world.hand.grip, light)
     gourds.draw_hanging(edit pass, world.plant.orchard, light)
     tubers.draw(edit pass, world.plant, light)
     grains.draw(edit pass, world.plant, light)
+    if tracer.source_for(world.hand.target, world.plant) is some(leaf) {
+      grains.draw_traced(edit pass, world.plant, leaf, light)
+    }
+
     marks.draw(edit pass, world.plant.vine, world.hand, light)
   })
 
