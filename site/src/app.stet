@@ -5,8 +5,7 @@ import graphics
 import shading { vec2 }
 import widgets/shortcuts
 import ./commands
-import ./draw/cave { Cave }
-import ./draw/scene
+import ./draw/scene { Scene }
 import ./hand { Grip, Target, Touch }
 import ./panels { Accounts, Controls }
 import ./plant/plant { ticks_per_second }
@@ -42,7 +41,7 @@ task find_gpu {
 task play {
   run while @has_gpu == true and @screen is some(canvas)
 
-  var cave: Cave? = none
+  var scene = Scene(@world.plant.vine)
   var last_frame = await Window.next_frame(), ticks_due = 0.25
   loop {
     now = await Window.next_frame()
@@ -55,7 +54,7 @@ task play {
     }
 
     graphics.resize_to_display(canvas)
-    scene.draw(canvas, @world, edit cave)
+    scene.draw(canvas, @world)
   }
 }
 

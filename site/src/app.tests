@@ -1,5 +1,7 @@
 import shading { Vec2, vec2 }
 import test_tabs { BrowserTab, TestColor, css, open_blank_tab, open_tab, wait }
+import ./draw/specks
+import ./draw/threads
 import ./plant/growth
 import ./plant/plan { Tint }
 import ./plant/vine { Site, Stem }
@@ -299,6 +301,21 @@ test "pointing at a leaf traces its grains in its tint, and pointing at a fruit 
   point(tab, plan.fruit[0] + vec2(0, 3))
   wait(200ms)
   expect tip_color(tab, feeder).r > plain.r + 50
+}
+
+test "creepers hang from the roof, and glowworms come out at night" {
+  set_time_limit(8m)
+  tab = open_world()
+  leaflet = threads.grow(growth.grow())[13]
+  across = List.filled_by(12, k => color(tab, leaflet.start + vec2(F32(k - 6) * 0.2, 0)))
+  expect across.any(seen => seen.g > seen.b + 8 and seen.g > seen.r + 8)
+
+  glowworms = specks.scatter().filter(speck => speck.is_glowworm)
+  largest = glowworms.max_by(speck => speck.radius) else panic("there are none")
+  by_day = color(tab, largest.home)
+  tab.click("Skip to night")
+  pass_time(tab, 2s)
+  expect color(tab, largest.home).b > by_day.b + 50
 }
 
 test "a window of another shape shows the same stage" {

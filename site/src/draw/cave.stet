@@ -52,10 +52,17 @@ fn spikes(x: F32) -> F32 {
 }
 
 // How far a point is inside the walls or the roof. It's negative in the open chamber.
-pub fn depth_in_rock(at: Vec2) -> F32 {
+fn depth_in_rock(at: Vec2) -> F32 {
   y = at.y - spikes(at.x * 0.75) * 10 * smoothstep(14, 24, abs(at.x))
   slope = half_width(at.y + 0.5) - half_width(at.y - 0.5)
   (abs(at.x) - half_width(y)) / vec2(1, slope).length() + (rough(at * vec2(0.14, 0.3)) - 0.5) * 4
+}
+
+// Where the open air begins, on the way down through the roof.
+pub fn roof_y(x: F32) -> F32 {
+  var y = sinkhole.mouth.y
+  while y < floor_y(x) and depth_in_rock(vec2(x, y)) > 0 { y += 0.5 }
+  y
 }
 
 fn paint_near(at: Vec2, pixel: F32) -> Rgba {

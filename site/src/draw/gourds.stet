@@ -61,7 +61,7 @@ fn Gourd.color_at(self, pixel: Fragment, light: Light) -> Rgba? {
   rib = abs(cos(on_ball.y.atan2(facing + 0.001) * 5))
   skin = @band_color(local.x + (noise(on_ball * 4 + @site.size) - 0.5) * 0.06 + (0.6 - rib) * 0.06)
   at = pixel.position_2d()
-  falling = light.ambient(at) * 0.6 + light.sunlight * light.beam.light_at(at)
+  falling = light.ambient(at) * 0.6 + light.direct(at)
   lit = skin * (falling * (1.05 - local.x * 0.7) + facing * facing * @glow)
     * (0.6 + 0.4 * sqrt(rib))
   (lit + falling * (gloss(on_ball) * rib)).with_alpha(coverage * @opacity)

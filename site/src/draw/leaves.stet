@@ -49,7 +49,7 @@ fn Blade.color_at(self, pixel: Fragment, light: Light) -> Rgba? {
   if @is_traced and inside < 0.04 { return (@tint * 2.5 + 0.7).with_alpha(coverage) }
 
   (at, from_vein) = (pixel.position_2d(), distance_to_vein(on_leaf))
-  falling = light.ambient(at) * 0.72 + light.sunlight * (light.beam.light_at(at) * 1.5)
+  falling = light.ambient(at) * 0.72 + light.direct(at) * 1.5
   quilting = (0.72 + 0.28 * smoothstep(0, 0.07, from_vein)) * (0.9 + sign(on_leaf.y) * 0.14)
   blade = @tissue_color(on_leaf, inside) * falling * quilting
   on_vein = light.coverage((from_vein - 0.011 * (1.2 - on_leaf.length())) * @site.size)

@@ -31,6 +31,11 @@ pub fn Light.ambient(self, at: Vec2) -> Rgb {
   @skylight * openness + @sunlight * spill
 }
 
+// The beam's own light, which stops at the floor.
+pub fn Light.direct(self, at: Vec2) -> Rgb {
+  @sunlight * (@beam.light_at(at) * smoothstep(2, 0, at.y - sinkhole.floor_y(at.x)))
+}
+
 // How much of a pixel a shape covers, given the distance to its outline, which is negative inside.
 pub fn Light.coverage(self, distance: F32) -> F32 { smoothstep(@pixel, -@pixel, distance * 1.4) }
 

@@ -1,8 +1,10 @@
 // Puts one frame together, from far to near.
 import browser
-import graphics { Fragment, Frame, Texture }
-import shading { Rgb, black, exp, transparent }
+import gpu
+import graphics { Extent, Fragment, Frame, RenderPass, Texture }
+import shading { Camera2d, Rgb, black, exp, transparent }
 import ../plant/plant { tick_seconds, ticks_per_second }
+import ../plant/vine { Vine }
 import ../sinkhole
 import ../tracer
 import ../world { World }
@@ -15,44 +17,65 @@ import ./light { Light }
 import ./marks
 import ./shadows
 import ./sky
+import ./specks { Speck }
 import ./stems
+import ./threads { Stroke }
 import ./tubers
 
 // The shaders' clock starts again each hour, before an F32 gets too coarse to animate by.
 const ticks_per_hour = 3600 * ticks_per_second
 
-// `kept` holds the painted cave from frame to frame.
-pub fn draw(canvas: HTMLCanvasElement, world: World, edit kept: Cave?) {
+// What stays on the GPU from frame to frame.
+pub type Scene { strokes: gpu.Buffer<Stroke>, specks: gpu.Buffer<Speck>, rock: Cave? = none }
+
+pub fn Scene.new(vine: Vine) -> Scene {
+  Scene { strokes: gpu.Buffer.of(threads.grow(vine)), specks: gpu.Buffer.of(specks.scatter()) }
+}
+
+pub fn Scene.draw(edit self, canvas: HTMLCanvasElement, world: World) {
   var frame = Frame.new(canvas)
   (width, height) = (frame.width, frame.height)
   camera = sinkhole.camera(F32(width) / F32(height))
   time = F32(world.ticks % ticks_per_hour) * tick_seconds
   light = Light(world.sun, time, camera.size.y / F32(height))
-  if kept?.far.width != width or kept?.far.height != height { kept = none }
-  rock = kept else Cave(width, height, camera)
-  kept = rock
+  rock = @rock_for(width, height, camera)
 
   shade = shadows.of(edit frame, world.plant, camera, light)
-  scene = frame.render_to_texture(width, height, transparent, (edit pass) => {
+  picture = frame.render_to_texture(width, height, transparent, (edit pass) => {
     pass.camera = camera
     pass.fill(pixel => backdrop(pixel, rock, shade, light))
-    leaves.draw(edit pass, world.plant, tracer.leaves_for(world.hand.target, world.plant), light)
-    gourds.draw_fallen(edit pass, world.plant.orchard, light)
-    stems.draw(edit pass, world.plant.vine, world.hand.grip, light)
-    gourds.draw_hanging(edit pass, world.plant.orchard, light)
-    tubers.draw(edit pass, world.plant, light)
-    grains.draw(edit pass, world.plant, light)
-    if tracer.source_for(world.hand.target, world.plant) is some(leaf) {
-      grains.draw_traced(edit pass, world.plant, leaf, light)
-    }
-
-    marks.draw(edit pass, world.plant.vine, world.hand, light)
+    specks.draw(edit pass, @specks, light)
+    threads.draw(edit pass, @strokes, light)
+    draw_vine(edit pass, world, light)
   })
 
-  halo = glow.of(edit frame, scene, camera.size)
+  halo = glow.of(edit frame, picture, camera.size)
   frame.render_to_screen(black, (edit pass) => {
-    pass.fill(pixel => (scene.sample(pixel.uv) + halo.sample(pixel.uv) * 0.45).rgb().map(expose))
+    pass.fill(pixel => (picture.sample(pixel.uv) + halo.sample(pixel.uv) * 0.45).rgb().map(expose))
   })
+}
+
+// The cave is only painted again when the canvas changes size.
+fn Scene.rock_for(edit self, width: Extent, height: Extent, camera: Camera2d) -> Cave {
+  if @rock is some(kept) and kept.far.width == width and kept.far.height == height { return kept }
+  painted = Cave(width, height, camera)
+  @rock = painted
+  painted
+}
+
+fn draw_vine(edit pass: RenderPass, world: World, light: Light) {
+  target = world.hand.target
+  leaves.draw(edit pass, world.plant, tracer.leaves_for(target, world.plant), light)
+  gourds.draw_fallen(edit pass, world.plant.orchard, light)
+  stems.draw(edit pass, world.plant.vine, world.hand.grip, light)
+  gourds.draw_hanging(edit pass, world.plant.orchard, light)
+  tubers.draw(edit pass, world.plant, light)
+  grains.draw(edit pass, world.plant, light)
+  if tracer.source_for(target, world.plant) is some(leaf) {
+    grains.draw_traced(edit pass, world.plant, leaf, light)
+  }
+
+  marks.draw(edit pass, world.plant.vine, world.hand, light)
 }
 
 fn backdrop(pixel: Fragment, rock: Cave, shade: Texture, light: Light) -> Rgb {

@@ -103,7 +103,7 @@ fn Tube.sap_color(self, spot: Spot, along: F32, time: F32) -> Rgb {
 // A stem is green in the air, and pale where it runs underground.
 fn Tube.skin_color(self, spot: Spot, light: Light) -> Rgb {
   fibers = 0.65 + 0.7 * noise(vec2(spot.off_center * 6, (spot.at.x + spot.at.y) * 0.4))
-  falling = light.ambient(spot.at) + light.sunlight * (light.beam.light_at(spot.at) * 1.3)
+  falling = light.ambient(spot.at) + light.direct(spot.at) * 0.5
   buried = saturate(spot.at.y - sinkhole.floor_y(spot.at.x))
   skin = (rgb(0.13, 0.24, 0.07) * falling).mix(
     rgb(0.17, 0.1, 0.055) * (light.skylight * 0.5 + 0.4),
