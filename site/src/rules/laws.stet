@@ -1,11 +1,11 @@
 // The laws that every move of every grain obeys, in the words of SPEC.md. Only claims use these,
-// and they share no code with moves.stet, which is proved to keep them.
+// and they share no function with moves.stet, which is proved to keep them.
 import ./moves { Place, low_mark }
 import ./network { Network }
 
 pub spec fn is_lawful(network: Network, before: Place, after: Place) -> Bool {
   if not exists(network, before) or not exists(network, after) { return false }
-  if before == after { return true }
+  if before == after { return not is_in_current(network, before) }
   goes_downhill(network, before, after)
     and avoids_pinches(network, before, after)
     and minds_the_store(network, before, after)
@@ -38,6 +38,12 @@ spec fn falls(network: Network, id: Int) -> Bool {
 spec fn rises(network: Network, id: Int) -> Bool {
   vein = network.veins[id]
   network.nodes[vein.to].pressure > network.nodes[vein.from].pressure
+}
+
+// Standing still would obey all the other laws, so a grain that's in a current may not.
+spec fn is_in_current(network: Network, place: Place) -> Bool {
+  :flowing(id, _) = place else return false
+  not is_in_pinch(network, place) and (falls(network, id) or rises(network, id))
 }
 
 // No grain moves into a pinched stem, along it or out of it.

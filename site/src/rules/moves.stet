@@ -68,9 +68,6 @@ fn share_of(most: Size, current: Int) -> Int {
 fn drift(network: Network, id: VeinId, along: Size) -> Place {
   require along <= network.veins[id].length
 
-  // A grain in a current never stands still.
-  claim (result == :flowing(id, along)) == (network.current(id) == 0)
-
   vein = network.veins[id]
   reached = along + stride(network.current(id))
   if reached < 0 { return :resting(vein.from) }
