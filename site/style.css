@@ -46,6 +46,8 @@ canvas { position: fixed; inset: 0; width: 100%; height: 100%; touch-action: non
 .caption { inset: auto 1em 0.9em; font-size: clamp(12px, min(1.8vh, 1.15vw), 24px); text-align: center; }
 .caption[role="alert"] { bottom: 50%; }
 
+dialog h2:focus { outline: none; }
+
 /* A tall window has spare sky above the vine, and spare soil below it. */
 @media (max-aspect-ratio: 1) {
   .accounts, .controls, .caption { font-size: 14px; }

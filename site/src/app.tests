@@ -261,6 +261,7 @@ test "the keys move the sun, and the guide lists them" {
 
   tab.click("How it works")
   expect tab.is_visible("Sap runs both ways") and tab.is_visible("Move the beam left")
+  expect tab.is_focused(css("dialog h2"))
   tab.click("Back to the vine")
   expect not tab.is_visible("Sap runs both ways")
 }
@@ -284,7 +285,7 @@ test "the caption follows the pointer, and a finger works as a mouse does" {
   expect tab.is_visible("Nothing gets through this pinch. Click to let it go.")
 }
 
-test "pointing at a leaf traces its grains in its tint, and pointing at a fruit outlines its feeders" {
+test "pointing traces a leaf's grains in its tint, and outlines the leaves that fed a fruit" {
   set_time_limit(8m)
   tab = open_world()
   twin = World().plant
@@ -326,6 +327,13 @@ test "a window of another shape shows the same stage" {
   (sky, soil) =
     (tab.color_at(css("canvas"), 30.0, 190.0), tab.color_at(css("canvas"), 118.0, 404.0))
   expect sky.b > 150 and soil.r > soil.g > soil.b
+
+  // The words fit above and below the vine, which runs from 230 to 400 pixels down.
+  for panel in [".accounts", ".controls", ".caption"] {
+    box = tab.bounding_box(css(panel))
+    expect 0.0 <= box.x and box.x + box.width <= 336.0
+    expect box.y + box.height < 230.0 or 400.0 < box.y <= 612.0 - box.height
+  }
 }
 
 test "the picture comes back after the GPU is lost" {

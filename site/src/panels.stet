@@ -60,7 +60,8 @@ pub view Controls(readout: Readout, on.command: Command) {
 view Guide(on.close) {
   <dialog.Dialog aria-label="Guide" on.close={on.close()}>
     <div class="stack">
-      <h2>"Sap runs both ways"</h2>
+      // Without this, the focus would start on the last button, and scroll a short window to it.
+      <h2 tabindex="-1" autofocus>"Sap runs both ways"</h2>
       <p>
         "A lit leaf makes sugar, which draws in water and raises the pressure in its veins. "
         "Shaded leaves, roots and fruit use sugar up, which lowers theirs. "
