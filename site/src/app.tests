@@ -1,62 +1,22 @@
+// The GPU is drawn in software here, which is why these tests have long time limits.
 import shading { Vec2, vec2 }
-import test_tabs { BrowserTab, TestColor, css, open_blank_tab, open_tab, wait }
+import test_tabs { css, open_tab, wait }
 import ./draw/specks
 import ./draw/threads
 import ./plant/growth
-import ./plant/plan { Tint }
-import ./plant/vine { Site, Stem }
+import ./plant/plan
+import ./plant/vine { Stem }
+import ./viewer {
+  brightness, color, colors_along, drag, figures, grains_seen, is_violet, last_leaf, on_screen,
+  open_world, pass_time, point, stem_near, tip_color, wall_color,
+}
 import ./world { World }
 
 with test_tabs
 
-// The window shows just the stage, at this many pixels for each of the world's units.
-const scale = 5
-
-fn open_world() -> BrowserTab {
-  tab = open_blank_tab()
-  tab.add_gpu()
-  tab.resize(168 * scale, 106 * scale)
-  tab.set_frame_rate(10)
-  tab.visit("/")
-  wait(300ms)
-  tab
-}
-
-// The GPU is drawn in software, so only the last frames of a long wait are drawn.
-fn pass_time(tab: BrowserTab, time: Duration) {
-  tab.set_gpu_drawing(false)
-  wait(time - 200ms)
-  tab.set_gpu_drawing(true)
-  wait(200ms)
-}
-
-fn on_screen(at: Vec2) -> (F64, F64) { (F64((at.x + 84) * scale), F64((at.y + 6) * scale)) }
-
-fn color(tab: BrowserTab, at: Vec2) -> TestColor {
-  (x, y) = on_screen(at)
-  tab.color_at(css("canvas"), x, y)
-}
-
-fn brightness(tab: BrowserTab, at: Vec2) -> Int {
-  seen = color(tab, at)
-  (seen.r + seen.g + seen.b) / 3
-}
-
-fn point(tab: BrowserTab, at: Vec2) {
-  (x, y) = on_screen(at)
-  tab.point_at(css("canvas"), x, y)
-}
-
-// This leaves the pointer down.
-fn drag(tab: BrowserTab, from: Vec2, to: Vec2) {
-  point(tab, from)
-  tab.pointer_down()
-  point(tab, to)
-}
-
-// Two places in the open air above the vine.
-const left_air: Vec2 = vec2(-13, 23)
-const right_air: Vec2 = vec2(13, 23)
+// Two places in the open air above the vine, clear of the creepers.
+const left_air: Vec2 = vec2(-10, 20)
+const right_air: Vec2 = vec2(10, 20)
 
 test "the beam crosses a dark chamber, and goes out at night" {
   set_time_limit(8m)
@@ -70,30 +30,6 @@ test "the beam crosses a dark chamber, and goes out at night" {
 
   pass_time(tab, 20s)
   expect brightness(tab, right_air) < 40 and color(tab, vec2(-25, -5)).b < sky.b - 40
-}
-
-// The stem of a cane that ends nearest to a point.
-fn stem_near(point: Vec2) -> Stem {
-  vine = growth.grow()
-  vine.stems[vine.stalk(vine.nearest_joint(point))]
-}
-
-fn is_gold(seen: TestColor) -> Bool {
-  seen.r > 225 and 170 < seen.g < seen.r and seen.b < seen.g - 40
-}
-
-fn is_violet(seen: TestColor) -> Bool { seen.b > 220 and seen.b > seen.g + 20 }
-
-fn colors_along(tab: BrowserTab, stem: Stem, off_center: F32 = 0) -> List<TestColor> {
-  List.filled_by(20, k => color(tab, stem.beside(F32(k) / 20, off_center)))
-}
-
-fn grains_seen(tab: BrowserTab, stem: Stem, off_center: F32 = 0) -> Int {
-  colors_along(tab, stem, off_center: off_center).count(is_gold)
-}
-
-fn wall_color(tab: BrowserTab, stem: Stem) -> TestColor {
-  color(tab, stem.beside(0.5, stem.radius(0.5) * 0.82))
 }
 
 test "golden grains crowd the trunk, and none are outside it" {
@@ -113,16 +49,6 @@ test "a stem turns from teal to amber when its sap turns toward the crown" {
   pass_time(tab, 36s)
   afternoon = wall_color(tab, right_trunk)
   expect afternoon.r > afternoon.g and afternoon.r > 150
-}
-
-fn last_leaf(tint: Tint) -> Site {
-  vine = growth.grow()
-  leaves = vine.all(:leaf).map(id => vine.sites[id])
-  leaves.last_where(site => site.tint == tint) else panic("no leaf has that tint")
-}
-
-fn tip_color(tab: BrowserTab, leaf: Site) -> TestColor {
-  color(tab, leaf.at + leaf.heading * (leaf.size * 0.84))
 }
 
 test "leaves show their tints, and light up in the beam" {
@@ -210,12 +136,6 @@ test "a graft shows while it's dragged, and then is tied on and carries grains" 
   pass_time(tab, 8s)
   expect wall_color(tab, graft).b > 80 and brightness(tab, twine) > untied + 20
   expect grains_seen(tab, graft) > 0
-}
-
-// The page's ledger, as made, moving, stored and used.
-fn figures(tab: BrowserTab) -> List<Int> {
-  tab.texts(css(".ledger dd"))
-    .map(text => text.replace(",", "").to_int() else panic("not a number"))
 }
 
 test "the ledger shows the vine's own figures, which add up by day and by night" {

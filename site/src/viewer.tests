@@ -1,0 +1,91 @@
+// Helpers for app.tests, which open the page with a GPU, and look and point in the world's units.
+import shading { Vec2 }
+import test_tabs { BrowserTab, TestColor, css, open_blank_tab, wait }
+import ./plant/growth
+import ./plant/plan { Tint }
+import ./plant/vine { Site, Stem }
+
+// The window shows just the stage, at this many pixels for each of the world's units.
+const scale = 5
+
+pub fn open_world() -> BrowserTab {
+  tab = open_blank_tab()
+  tab.add_gpu()
+  tab.resize(168 * scale, 106 * scale)
+  tab.set_frame_rate(10)
+  tab.visit("/")
+  wait(300ms)
+  tab
+}
+
+// The GPU is drawn in software, so only the last frames of a long wait are drawn.
+pub fn pass_time(tab: BrowserTab, time: Duration) {
+  tab.set_gpu_drawing(false)
+  wait(time - 200ms)
+  tab.set_gpu_drawing(true)
+  wait(200ms)
+}
+
+pub fn on_screen(at: Vec2) -> (F64, F64) { (F64((at.x + 84) * scale), F64((at.y + 6) * scale)) }
+
+pub fn color(tab: BrowserTab, at: Vec2) -> TestColor {
+  (x, y) = on_screen(at)
+  tab.color_at(css("canvas"), x, y)
+}
+
+pub fn brightness(tab: BrowserTab, at: Vec2) -> Int {
+  seen = color(tab, at)
+  (seen.r + seen.g + seen.b) / 3
+}
+
+pub fn point(tab: BrowserTab, at: Vec2) {
+  (x, y) = on_screen(at)
+  tab.point_at(css("canvas"), x, y)
+}
+
+// This leaves the pointer down.
+pub fn drag(tab: BrowserTab, from: Vec2, to: Vec2) {
+  point(tab, from)
+  tab.pointer_down()
+  point(tab, to)
+}
+
+// The stem of a cane that ends nearest to a point.
+pub fn stem_near(point: Vec2) -> Stem {
+  vine = growth.grow()
+  vine.stems[vine.stalk(vine.nearest_joint(point))]
+}
+
+fn is_gold(seen: TestColor) -> Bool {
+  seen.r > 225 and 170 < seen.g < seen.r and seen.b < seen.g - 40
+}
+
+pub fn is_violet(seen: TestColor) -> Bool { seen.b > 220 and seen.b > seen.g + 20 }
+
+pub fn colors_along(tab: BrowserTab, stem: Stem, off_center: F32 = 0) -> List<TestColor> {
+  List.filled_by(20, k => color(tab, stem.beside(F32(k) / 20, off_center)))
+}
+
+pub fn grains_seen(tab: BrowserTab, stem: Stem, off_center: F32 = 0) -> Int {
+  colors_along(tab, stem, off_center: off_center).count(is_gold)
+}
+
+pub fn wall_color(tab: BrowserTab, stem: Stem) -> TestColor {
+  color(tab, stem.beside(0.5, stem.radius(0.5) * 0.82))
+}
+
+pub fn last_leaf(tint: Tint) -> Site {
+  vine = growth.grow()
+  leaves = vine.all(:leaf).map(id => vine.sites[id])
+  leaves.last_where(site => site.tint == tint) else panic("no leaf has that tint")
+}
+
+pub fn tip_color(tab: BrowserTab, leaf: Site) -> TestColor {
+  color(tab, leaf.at + leaf.heading * (leaf.size * 0.84))
+}
+
+// The page's ledger, as made, moving, stored and used.
+pub fn figures(tab: BrowserTab) -> List<Int> {
+  tab.texts(css(".ledger dd"))
+    .map(text => text.replace(",", "").to_int() else panic("not a number"))
+}
