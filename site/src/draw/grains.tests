@@ -1,0 +1,30 @@
+import ../rules/moves { Place }
+import ../sun { Sun }
+
+fn spark_at(place: Place, plant: Plant) -> Spark {
+  spark_for(Grain { serial: 7, leaf: 0, place }, plant) else panic("it isn't drawn")
+}
+
+test "a grain is drawn at the end of the vein that the rules have it at" {
+  plant = Plant(1)
+  for id, vein in plant.vine.network.veins {
+    expect (spark_at(:flowing(id, 0), plant).at - plant.vine.sites[vein.from].at).length() < 1
+    expect (spark_at(:flowing(id, vein.length), plant).at - plant.vine.sites[vein.to].at).length()
+      < 1
+  }
+
+  for id, site in plant.vine.sites {
+    expect (spark_at(:resting(id), plant).at - site.at).length() < site.size
+  }
+}
+
+test "a grain's tail points back toward the higher pressure" {
+  var plant = Plant(1)
+  for _ in 0..300 { plant.tick(Sun { clock: 40 }.beam()) }
+  (sites, nodes) = (plant.vine.sites, plant.vine.network.nodes)
+  for id, vein in plant.vine.network.veins {
+    forward = sites[vein.to].at - sites[vein.from].at
+    tail = spark_at(:flowing(id, vein.length / 2), plant).tail
+    expect (tail.dot(forward) > 0) == (nodes[vein.to].pressure > nodes[vein.from].pressure)
+  }
+}

@@ -1,0 +1,13 @@
+import ../sun
+
+test "a starved leaf droops and turns brown" {
+  var plant = Plant(1)
+  leaf = plant.vine.all(:leaf).last() else panic("there are no leaves")
+  fresh = Blade(plant, leaf, false, 0)
+  for _ in 0..31 * 60 { plant.tick(sun.nightfall.beam()) }
+  starved = Blade(plant, leaf, false, 0)
+  expect starved.site.heading.y > fresh.site.heading.y + 0.2
+
+  (green, brown) = (fresh.tissue_color(vec2(0.3, 0), 0.4), starved.tissue_color(vec2(0.3, 0), 0.4))
+  expect green.g > green.r and brown.r > brown.g
+}
