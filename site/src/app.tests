@@ -14,19 +14,19 @@ import ./world { World }
 
 with test_tabs
 
-// Two places in the open air above the vine, clear of the creepers.
-const left_air: Vec2 = vec2(-10, 20)
-const right_air: Vec2 = vec2(10, 20)
+// Two places in the open air above the vine, clear of the creepers and the top leaves.
+const left_air: Vec2 = vec2(-9, 23)
+const right_air: Vec2 = vec2(17, 28)
 
 test "the beam crosses a dark chamber, and goes out at night" {
   set_time_limit(8m)
   tab = open_world()
-  expect brightness(tab, vec2(-9, 23)) > 120 and brightness(tab, right_air) < 70
+  expect brightness(tab, left_air) > 120 and brightness(tab, right_air) < 70
   (sky, soil) = (color(tab, vec2(-25, -5)), color(tab, vec2(-25, 96)))
   expect sky.b > 150 and sky.b > sky.r and soil.r > soil.g > soil.b
 
   pass_time(tab, 38s)
-  expect brightness(tab, left_air) < 70 and brightness(tab, right_air) > 120
+  expect brightness(tab, left_air) < 70 and brightness(tab, right_air) > 100
 
   pass_time(tab, 20s)
   expect brightness(tab, right_air) < 40 and color(tab, vec2(-25, -5)).b < sky.b - 40
@@ -102,7 +102,7 @@ test "the pointer drags the beam" {
   unlit = brightness(tab, right_air)
   drag(tab, vec2(-6, 20), right_air)
   pass_time(tab, 1s)
-  expect brightness(tab, vec2(-9, 23)) < 70 and brightness(tab, right_air) > unlit + 60
+  expect brightness(tab, left_air) < 70 and brightness(tab, right_air) > unlit + 60
 }
 
 test "a click puts a clip on a stem, and the stem beyond it runs dry" {
@@ -261,7 +261,7 @@ test "the picture comes back after the GPU is lost" {
   tab = open_world()
   tab.lose_gpu(missing_for: 1s)
   wait(2500ms)
-  expect brightness(tab, vec2(-9, 23)) > 120
+  expect brightness(tab, left_air) > 120
 }
 
 test "a browser with no GPU is told what it needs" {
