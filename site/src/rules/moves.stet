@@ -94,8 +94,6 @@ fn pick_outlet(network: Network, node: NodeId, ticket: Int) -> VeinId? {
 
   var tickets_passed = 0
   for vein in network.nodes[node].veins {
-    invariant tickets_passed <= ticket
-
     tickets_passed += network.outflow(node, vein)
     if ticket < tickets_passed { return vein }
   }

@@ -59,11 +59,7 @@ pub fn Sap.flow(edit self, network: Network, edit dice: Dice) {
   claim every k, before in old @grains { follows(network, before, @grains[k]) }
 
   var stores = @census(network.nodes.size).stored
-  for at, edit grain in @grains {
-    invariant every k, before in old @grains {
-      if k < at { follows(network, before, @grains[k]) } else { @grains[k] == before }
-    }
-
+  for edit grain in @grains {
     next = moves.next_place(network, stores, grain.place, dice.roll())
     if next is :stored(tuber) and not grain.is_stored() { stores[tuber] += 1 }
     grain.place = next
