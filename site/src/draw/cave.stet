@@ -77,7 +77,7 @@ fn paint_near(at: Vec2, pixel: F32) -> Rgba {
 fn limestone(at: Vec2, depth: F32) -> Rgb {
   bed = vec2(at.x * 0.035, at.y * 0.38 + rough(at * 0.05) * 3)
   ledges = max(0.75 + (rough(bed) - rough(bed - vec2(0, 0.14))) * 4, 0.2)
-  stone = rgb(0.02, 0.017, 0.019) * (ledges * (0.5 + rough(at * 0.9) * 0.6))
+  stone = rgb(0.03, 0.026, 0.028) * (ledges * (0.5 + rough(at * 0.9) * 0.6))
   moss = rgb(0.03, 0.075, 0.022) * rough(at * 1.6)
   stone + moss * (exp(-max(depth, 0) * 1.1) * (0.35 + 1.6 * exp(-abs(at.x) / 22)))
 }
@@ -95,10 +95,11 @@ fn soil(at: Vec2, depth: F32) -> Rgb {
   moss.mix(earth, smoothstep(0.2, 1.2, depth - rough(at * 0.5) * 1.4))
 }
 
-// The beam doesn't reach into the ground, so it only lights the floor's skin.
+// The beam doesn't reach into the ground or the walls, so it only lights the floor's skin.
 pub fn lit_near(paint: Rgb, at: Vec2, light: Light) -> Rgb {
   depth = at.y - floor_y(at.x)
-  on_floor = smoothstep(-2, -0.5, depth) * exp(-max(depth, 0) * 0.75)
+  in_chamber = smoothstep(2, -2, abs(at.x) - half_width(at.y))
+  on_floor = in_chamber * smoothstep(-2, -0.5, depth) * exp(-max(depth, 0) * 0.75)
   sun = light.sunlight * (light.beam.light_at(vec2(at.x, floor_y(at.x))) * on_floor * 11)
   paint * (light.skylight * 0.45 + rgb(0.2, 0.16, 0.14) + sun)
 }
