@@ -40,10 +40,46 @@ pub fn Vein.joins(self, a: NodeId, b: NodeId) -> Bool {
 
 pub type Network { pub readonly nodes: List<Node>, pub readonly veins: List<Vein> }
   claim every vein in @veins { vein.from < @nodes.size and vein.to < @nodes.size }
+  // A node lists only the veins that meet there, lists them all, and lists none twice.
+  claim every id, node in @nodes {
+    every k in node.veins {
+      k < @veins.size and (@veins[k].from == id or @veins[k].to == id)
+    }
+  }
+  claim every k, vein in @veins {
+    @nodes[vein.from].veins.has(k) and @nodes[vein.to].veins.has(k)
+  }
+  claim every node in @nodes {
+    every k in 1..node.veins.size { node.veins[k - 1] < node.veins[k] }
+  }
+
+// Whether each of the earlier nodes is still the same organ, at the same pressure.
+pub spec fn Network.keeps_nodes(self, earlier: Network) -> Bool {
+  @nodes.size >= earlier.nodes.size and every id, node in earlier.nodes {
+    @nodes[id].organ == node.organ and @nodes[id].pressure == node.pressure
+  }
+}
+
+// Whether nothing differs but the pressures.
+pub spec fn Network.has_plumbing_of(self, other: Network) -> Bool {
+  @veins == other.veins and @nodes.size == other.nodes.size and every id, node in other.nodes {
+    @nodes[id].organ == node.organ and @nodes[id].veins == node.veins
+  }
+}
+
+// Whether nothing differs but that one vein has been pinched, or let go.
+pub spec fn Network.is_toggled(self, earlier: Network, id: VeinId) -> Bool {
+  @nodes == earlier.nodes and @veins.size == earlier.veins.size and every k, vein in earlier.veins {
+    @veins[k] == Vein { ..vein, is_pinched: vein.is_pinched != (k == id) }
+  }
+}
 
 pub fn Network.new() -> Network { Network { nodes: [], veins: [] } }
 
 pub fn Network.add_node(edit self, organ: Organ) -> NodeId {
+  claim result == old @nodes.size and @nodes == old @nodes + [Node { organ }]
+  claim @veins == old @veins
+
   @nodes.push(Node { organ })
   @nodes.size - 1
 }
@@ -51,6 +87,7 @@ pub fn Network.add_node(edit self, organ: Organ) -> NodeId {
 pub fn Network.add_vein(edit self, vein: Vein) {
   require vein.from < @nodes.size and vein.to < @nodes.size
   claim @veins == old @veins + [vein]
+  claim @nodes.size == old @nodes.size and @keeps_nodes(old self)
 
   @nodes[vein.from].veins.push(@veins.size)
   @nodes[vein.to].veins.push(@veins.size)
@@ -60,8 +97,7 @@ pub fn Network.add_vein(edit self, vein: Vein) {
 // Pinches an open vein, or lets go of a pinched one.
 pub fn Network.toggle_pinch(edit self, id: VeinId) {
   require id < @veins.size
-  claim @veins.size == old @veins.size
-  claim every k, vein in old @veins { @veins[k].is_pinched == (vein.is_pinched != (k == id)) }
+  claim @is_toggled(old self, id)
 
   @veins[id].is_pinched = not @veins[id].is_pinched
 }
@@ -85,7 +121,7 @@ const inertia = 400
 // Moves each pressure a little toward a balance between the node's own sugar and its neighbors.
 // `sugar` has the number of grains that are resting in each node.
 pub fn Network.settle(edit self, sugar: [Size]) {
-  claim @veins == old @veins
+  claim @has_plumbing_of(old self)
 
   for id in 0..@nodes.size { @nodes[id].pressure = @balance(id, sugar[id]) }
 }
