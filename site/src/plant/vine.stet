@@ -27,27 +27,44 @@ pub type Vine {
   pub readonly sites: List<Site>,
   pub readonly stems: List<Stem> = [],
 }
+  // There's a site for each node, and a stem for each vein.
+  claim @sites.size == @network.nodes.size and @stems.size == @network.veins.size
+  claim @network.has(0, :joint)
+  // Only a bare crown has no vein. An organ has just one, so a tuber has one to call its own.
+  claim every node in @network.nodes { node.veins.size > 0 or @sites.size == 1 }
+  claim every node in @network.nodes { node.organ == :joint or node.veins.size == 1 }
+  claim @stems.count(stem => stem.is_graft) <= 12
 
 // A vine that's only a single joint so far.
 pub fn Vine.new(crown: Site) -> Vine {
+  claim result.sites.size == 1 and result.stems.is_empty()
+
   var network = Network()
   _ = network.add_node(:joint)
   Vine { network, sites: [crown] }
 }
 
 pub fn Vine.sprout(edit self, parent: NodeId, stem: Stem, organ: Organ, site: Site) -> NodeId {
+  require @network.has(parent, :joint) and not stem.is_graft
+  claim result == old @sites.size and @network.has(result, organ)
+  claim @sites.size == old @sites.size + 1 and @stems.size == old @stems.size + 1
+  claim @network.keeps_nodes(old @network)
+
   id = @network.add_node(organ)
   @sites.push(site)
-  @join(parent, id, stem)
+  @network.add_vein(stem.vein(parent, id))
+  @stems.push(stem)
   id
 }
 
 // A thick stem carries far more sap than a thin one.
-fn Vine.join(edit self, from: NodeId, to: NodeId, stem: Stem) {
-  length = (stem.curve.length() * steps_per_unit).to_int_clamped(1, 1_000_000)
-  bore = (stem.end_radius.powi(3) * 500).to_int_clamped(1, 10_000)
-  @network.add_vein(Vein { from, to, length, bore })
-  @stems.push(stem)
+fn Stem.vein(self, from: NodeId, to: NodeId) -> Vein {
+  require from != to
+  claim result.from == from and result.to == to and not result.is_pinched
+
+  length = (@curve.length() * steps_per_unit).to_int_clamped(1, 1_000_000)
+  bore = (@end_radius.powi(3) * 500).to_int_clamped(1, 10_000)
+  Vein { from, to, length, bore }
 }
 
 pub fn Vine.toggle_pinch(edit self, id: VeinId) { @network.toggle_pinch(id) }
@@ -68,9 +85,12 @@ pub fn Vine.graft_refusal(self, from: NodeId, to: NodeId) -> GraftRefusal? {
 
 // Joins two joints by a new stem, unless there's a reason to refuse.
 pub fn Vine.graft(edit self, from: NodeId, to: NodeId) {
-  if @graft_refusal(from, to) is none {
-    @join(from, to, Stem.graft(@sites[from].at, @sites[to].at))
-  }
+  require @network.has(from, :joint) and @network.has(to, :joint)
+
+  if @graft_refusal(from, to) is not none { return }
+  stem = Stem.graft(@sites[from].at, @sites[to].at)
+  @network.add_vein(stem.vein(from, to))
+  @stems.push(stem)
 }
 
 // A graft bows upward, which sets it apart from the stems that it crosses.
@@ -91,6 +111,9 @@ pub fn Vine.flow(self, id: VeinId) -> F32 {
 pub fn Vine.organ(self, id: NodeId) -> Organ { @network.nodes[id].organ }
 
 pub fn Vine.all(self, organ: Organ) -> List<NodeId> {
+  claim every id in result { @network.has(id, organ) }
+  claim every id, node in @network.nodes { node.organ != organ or result.has(id) }
+
   var found = List<NodeId>()
   for id, node in @network.nodes {
     if node.organ == organ { found.push(id) }
@@ -103,5 +126,8 @@ pub fn Vine.all(self, organ: Organ) -> List<NodeId> {
 pub fn Vine.stalk(self, id: NodeId) -> VeinId { @network.nodes[id].veins[0] }
 
 pub fn Vine.nearest_joint(self, point: Vec2) -> NodeId {
+  claim @network.has(result, :joint)
+  claim never panics
+
   @all(:joint).min_by(id => (@sites[id].at - point).length()) else panic("the crown is a joint")
 }

@@ -76,6 +76,11 @@ pub spec fn Network.is_toggled(self, earlier: Network, id: VeinId) -> Bool {
 
 pub fn Network.new() -> Network { Network { nodes: [], veins: [] } }
 
+// Whether there's such a node, and it's this kind of organ.
+pub fn Network.has(self, id: NodeId, organ: Organ) -> Bool {
+  id < @nodes.size and @nodes[id].organ == organ
+}
+
 pub fn Network.add_node(edit self, organ: Organ) -> NodeId {
   claim result == old @nodes.size and @nodes == old @nodes + [Node { organ }]
   claim @veins == old @veins
