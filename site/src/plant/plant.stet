@@ -35,7 +35,6 @@ pub data Condition { light: F32 = 0, vigor: F32 = 1 }
 
 pub fn Condition.is_lit(self) -> Bool { @light > break_even_light }
 
-// `conditions` has one for each node.
 pub type Plant {
   pub readonly vine: Vine,
   pub readonly sap: Sap,
@@ -44,6 +43,9 @@ pub type Plant {
   pub readonly orchard: Orchard,
   dice: Dice,
 }
+  // Each grain came from a leaf of this vine, and is at a place that exists.
+  claim @sap.is_in(@vine.network)
+  claim @conditions.size == @census.resting.size == @census.stored.size == @vine.sites.size
 
 pub fn Plant.new(seed: u16) -> Plant {
   vine = growth.grow()

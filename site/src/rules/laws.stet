@@ -78,10 +78,12 @@ pub proof fn pinches_seal_off(network: Network, is_inside: [Bool], before: Place
   claim is_inside[node_of(network, before)] == is_inside[node_of(network, after)]
 }
 
-spec fn exists(network: Network, place: Place) -> Bool {
+// A place is between the ends of a vein, in a node, or in the store of a tuber.
+pub spec fn exists(network: Network, place: Place) -> Bool {
   match place {
-    :flowing(id, _) => id < network.veins.size
-    :resting(node) | :stored(node) => node < network.nodes.size
+    :flowing(id, along) => id < network.veins.size and along <= network.veins[id].length
+    :resting(node) => node < network.nodes.size
+    :stored(node) => node < network.nodes.size and network.nodes[node].organ == :tuber
   }
 }
 

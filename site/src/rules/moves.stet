@@ -28,6 +28,7 @@ const brisk_current = 150 * grain_pressure
 
 // `stores` has the number of grains that are stored in each node.
 pub fn next_place(network: Network, stores: [Size], place: Place, luck: Luck) -> Place {
+  proved require laws.exists(network, place)
   claim laws.is_lawful(network, place, result)
 
   match place {

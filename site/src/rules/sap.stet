@@ -15,6 +15,13 @@ pub type Sap { pub readonly grains: List<Grain> = [], made: Int = 0, used: Int =
 
 pub fn Sap.new() -> Sap { Sap {} }
 
+// Whether each grain came from one of this network's leaves, and is at one of its places.
+pub spec fn Sap.is_in(self, network: Network) -> Bool {
+  every grain in @grains {
+    network.has(grain.leaf, :leaf) and laws.exists(network, grain.place)
+  }
+}
+
 // `moving` is all the sugar that's loose in the sap, even if it's waiting in an organ or a pinch.
 pub data Ledger { made: Int = 0, moving: Int = 0, stored: Int = 0, used: Int = 0 }
 
@@ -55,6 +62,8 @@ pub fn Sap.use(edit self, index: Size) {
 
 // Moves all the grains on by one tick.
 pub fn Sap.flow(edit self, network: Network, edit dice: Dice) {
+  proved require @is_in(network)
+  claim @is_in(network)
   claim @made == old @made and @used == old @used
   claim every k, before in old @grains { follows(network, before, @grains[k]) }
 
@@ -77,6 +86,8 @@ spec fn follows(network: Network, before: Grain, after: Grain) -> Bool {
 pub data Census { resting: List<Size>, stored: List<Size> }
 
 pub fn Sap.census(self, node_count: Size) -> Census {
+  claim result.resting.size == node_count and result.stored.size == node_count
+
   var census = Census { resting: List.filled(node_count, 0), stored: List.filled(node_count, 0) }
   for grain in @grains {
     if grain.place is :resting(node) { census.resting[node] += 1 }
