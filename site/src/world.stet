@@ -13,6 +13,8 @@ pub type World {
   pub readonly is_sun_held: Bool = false,
   sun_goal: Sun? = none,
 }
+  // The census goes stale partway through a tick, but the page never sees it then.
+  claim @plant.census.counts(@plant.sap.grains)
 
 // The vine has been awake since sunrise, so that sap is already running in the first picture.
 const head_start_seconds = 28

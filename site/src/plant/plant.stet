@@ -48,6 +48,8 @@ pub type Plant {
   claim @conditions.size == @census.resting.size == @census.stored.size == @vine.sites.size
 
 pub fn Plant.new(seed: u16) -> Plant {
+  claim result.census.counts(result.sap.grains)
+
   vine = growth.grow()
   conditions = List.filled(vine.sites.size, Condition {})
   Plant {
@@ -70,6 +72,8 @@ pub fn Plant.site(self, node: NodeId) -> Site {
 }
 
 pub fn Plant.tick(edit self, beam: Beam) {
+  claim @census.counts(@sap.grains)
+
   for edit condition in @conditions {
     condition.vigor = saturate(condition.vigor - tick_seconds / wilting_seconds)
   }

@@ -30,6 +30,7 @@ const brisk_current = 150 * grain_pressure
 pub fn next_place(network: Network, stores: [Size], place: Place, luck: Luck) -> Place {
   proved require laws.exists(network, place)
   claim laws.is_lawful(network, place, result)
+  claim if result is :stored(tuber) and result != place { stores[tuber] < tuber_capacity }
 
   match place {
     :flowing(vein, along) => drift(network, vein, along)

@@ -12,6 +12,12 @@ pub fn Grain.is_stored(self) -> Bool { @place is :stored(_) }
 
 pub type Sap { pub readonly grains: List<Grain> = [], made: Int = 0, used: Int = 0 }
   claim @made == @grains.size + @used
+  // No tuber ever holds more than 800 grains, however many reach it in one tick.
+  claim every tuber: NodeId { count_at(@grains, :stored(tuber)) <= 800 }
+
+pub spec fn count_at(grains: [Grain], place: Place) -> Int {
+  grains.count(grain => grain.place == place)
+}
 
 pub fn Sap.new() -> Sap { Sap {} }
 
@@ -69,6 +75,8 @@ pub fn Sap.flow(edit self, network: Network, edit dice: Dice) {
 
   var stores = @census(network.nodes.size).stored
   for edit grain in @grains {
+    invariant every tuber, store in stores { 800 >= store >= count_at(@grains, :stored(tuber)) }
+
     next = moves.next_place(network, stores, grain.place, dice.roll())
     if next is :stored(tuber) and not grain.is_stored() { stores[tuber] += 1 }
     grain.place = next
@@ -85,8 +93,14 @@ spec fn follows(network: Network, before: Grain, after: Grain) -> Bool {
 // How many grains are resting in each node, and how many are stored there.
 pub data Census { resting: List<Size>, stored: List<Size> }
 
+pub spec fn Census.counts(self, grains: [Grain]) -> Bool {
+  (every node, count in @resting { count == count_at(grains, :resting(node)) })
+    and (every tuber, count in @stored { count == count_at(grains, :stored(tuber)) })
+}
+
 pub fn Sap.census(self, node_count: Size) -> Census {
   claim result.resting.size == node_count and result.stored.size == node_count
+  claim result.counts(@grains)
 
   var census = Census { resting: List.filled(node_count, 0), stored: List.filled(node_count, 0) }
   for grain in @grains {
