@@ -2,6 +2,9 @@
 import ./commands { Command }
 import ./hand { Hand, Touch }
 import ./plant/plant { Plant, tick_seconds, ticks_per_second }
+import ./plant/tick_laws
+import ./rules/network { Network }
+import ./rules/sap { Sap }
 import ./sun { Sun }
 
 // The sun hurries to `sun_goal` if it has one, and otherwise keeps its own pace unless it's held.
@@ -26,6 +29,13 @@ pub fn World.new() -> World {
 }
 
 pub fn World.tick(edit self) {
+  claim tick_laws.is_lawful(old @plant, @plant)
+
+  // The pressures take one step toward the sugar that's resting in each node, and the sap runs
+  // once.
+  claim Network.settle.calls.size == 1 and Sap.flow.calls.size == 1
+  claim before Network.settle(_, sugar) { sugar == old @plant.census.resting }
+
   @ticks += 1
   @move_sun()
   @plant.tick(@sun.beam())

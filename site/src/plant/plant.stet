@@ -7,6 +7,7 @@ import ../rules/sap { Census, Sap }
 import ../sun { Beam }
 import ./growth
 import ./orchard { Orchard }
+import ./tick_laws
 import ./vine { Site, Vine }
 
 pub const ticks_per_second = 60
@@ -72,6 +73,7 @@ pub fn Plant.site(self, node: NodeId) -> Site {
 }
 
 pub fn Plant.tick(edit self, beam: Beam) {
+  claim tick_laws.is_lawful(old self, self)
   claim @census.counts(@sap.grains)
 
   for edit condition in @conditions {
@@ -88,6 +90,11 @@ pub fn Plant.tick(edit self, beam: Beam) {
 
 // A leaf that can't get rid of its sugar stops making more, as a real one does.
 fn Plant.make_sugar(edit self, beam: Beam) {
+  claim @sap.grains.starts_with(old @sap.grains) and @sap.eaten == old @sap.eaten
+  claim every grain in @sap.grains[old @sap.grains.size..] {
+    grain.serial >= old @sap.made and grain.place == :resting(grain.leaf)
+  }
+
   for leaf in @vine.all(:leaf) {
     light = beam.light_at(@vine.sites[leaf].center())
     @conditions[leaf].light = light
@@ -103,6 +110,9 @@ pub fn Plant.is_full(self, leaf: NodeId) -> Bool { @census.resting[leaf] >= full
 
 // An organ's appetite is shared among the grains that are resting in it.
 fn Plant.use_sugar(edit self) {
+  claim @sap.made == old @sap.made and every grain in @sap.grains { (old @sap.grains).has(grain) }
+  claim tick_laws.loses_no_grain(old self, self)
+
   var index = 0
   while index < @sap.grains.size {
     if @sap.grains[index].place is :resting(node)

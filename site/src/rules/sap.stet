@@ -10,8 +10,20 @@ pub data Grain { serial: Int, leaf: NodeId, place: Place }
 
 pub fn Grain.is_stored(self) -> Bool { @place is :stored(_) }
 
-pub type Sap { pub readonly grains: List<Grain> = [], made: Int = 0, used: Int = 0 }
-  claim @made == @grains.size + @used
+// `eaten` is for proofs alone. It has each grain that was ever used, at the place where it was
+// used.
+pub type Sap {
+  pub readonly grains: List<Grain> = [],
+  pub readonly made: Int = 0,
+  pub readonly used: Int = 0,
+  pub readonly eaten: ProofOnly<List<Grain>> = proof_only([]),
+}
+  claim @made == @grains.size + @used and @used == @eaten.size
+  // No two grains have the same serial number.
+  claim every grain in @grains { 0 <= grain.serial < @made }
+  claim every j, a in @grains {
+    every k, b in @grains { j == k or a.serial != b.serial }
+  }
   // No tuber ever holds more than 800 grains, however many reach it in one tick.
   claim every tuber: NodeId { count_at(@grains, :stored(tuber)) <= 800 }
 
@@ -47,7 +59,7 @@ pub fn Sap.ledger(self) -> Ledger {
 
 pub fn Sap.make(edit self, leaf: NodeId) {
   claim @grains == old @grains + [Grain { serial: old @made, leaf, place: :resting(leaf) }]
-  claim @used == old @used
+  claim @eaten == old @eaten
 
   @grains.push(Grain { serial: @made, leaf, place: :resting(leaf) })
   @made += 1
@@ -58,10 +70,12 @@ pub fn Sap.make(edit self, leaf: NodeId) {
 pub fn Sap.use(edit self, index: Size) {
   proved require index < @grains.size and @grains[index].place is :resting(_)
   claim @made == old @made and @used == old @used + 1
+  claim @eaten == old @eaten + [old @grains[index]]
   claim every k, grain in @grains {
     grain == (old @grains)[if k == index { @grains.size } else { k }]
   }
 
+  @eaten = proof_only(@eaten + [@grains[index]])
   _ = @grains.swap_remove(index)
   @used += 1
 }
@@ -70,7 +84,7 @@ pub fn Sap.use(edit self, index: Size) {
 pub fn Sap.flow(edit self, network: Network, edit dice: Dice) {
   proved require @is_in(network)
   claim @is_in(network)
-  claim @made == old @made and @used == old @used
+  claim @made == old @made and @used == old @used and @eaten == old @eaten
   claim every k, before in old @grains { follows(network, before, @grains[k]) }
 
   var stores = @census(network.nodes.size).stored
@@ -84,7 +98,7 @@ pub fn Sap.flow(edit self, network: Network, edit dice: Dice) {
 }
 
 // Whether this is the same grain, after one lawful move.
-spec fn follows(network: Network, before: Grain, after: Grain) -> Bool {
+pub spec fn follows(network: Network, before: Grain, after: Grain) -> Bool {
   after.serial == before.serial
     and after.leaf == before.leaf
     and laws.is_lawful(network, before.place, after.place)
