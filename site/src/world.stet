@@ -29,7 +29,7 @@ pub fn World.new() -> World {
 }
 
 pub fn World.tick(edit self) {
-  claim tick_laws.is_lawful(old @plant, @plant)
+  claim tick_laws.is_lawful(old @plant, @plant, @sun.beam())
 
   // The pressures take one step toward the sugar that's resting in each node, and the sap runs
   // once.

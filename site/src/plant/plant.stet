@@ -73,7 +73,7 @@ pub fn Plant.site(self, node: NodeId) -> Site {
 }
 
 pub fn Plant.tick(edit self, beam: Beam) {
-  claim tick_laws.is_lawful(old self, self)
+  claim tick_laws.is_lawful(old self, self, beam)
   claim @census.counts(@sap.grains)
 
   for edit condition in @conditions {
@@ -92,10 +92,19 @@ pub fn Plant.tick(edit self, beam: Beam) {
 fn Plant.make_sugar(edit self, beam: Beam) {
   claim @sap.grains.starts_with(old @sap.grains) and @sap.eaten == old @sap.eaten
   claim every grain in @sap.grains[old @sap.grains.size..] {
-    grain.serial >= old @sap.made and grain.place == :resting(grain.leaf)
+    grain.serial >= old @sap.made
+      and grain.place == :resting(grain.leaf)
+      and tick_laws.can_make(old self, grain.leaf, beam)
   }
 
-  for leaf in @vine.all(:leaf) {
+  claim tick_laws.knows_its_light(self, beam)
+
+  leaves = @vine.all(:leaf)
+  for done, leaf in leaves {
+    invariant every id in leaves[..done] {
+      @conditions[id].is_lit() == tick_laws.is_in_beam(@vine, id, beam)
+    }
+
     light = beam.light_at(@vine.sites[leaf].center())
     @conditions[leaf].light = light
     can_make = @conditions[leaf].is_lit() and not @is_full(leaf)
@@ -112,11 +121,24 @@ pub fn Plant.is_full(self, leaf: NodeId) -> Bool { @census.resting[leaf] >= full
 fn Plant.use_sugar(edit self) {
   claim @sap.made == old @sap.made and every grain in @sap.grains { (old @sap.grains).has(grain) }
   claim tick_laws.loses_no_grain(old self, self)
+  claim @sap.comes_after(old @sap)
+  claim every grain in @sap.eaten[old @sap.eaten.size..] {
+    (old @sap.grains).has(grain) and grain.place is :resting(node) and old @hunger(node) != 0
+  }
+
+  claim every id, condition in old @conditions { @conditions[id].is_lit() == condition.is_lit() }
 
   var index = 0
   while index < @sap.grains.size {
+    invariant @sap.comes_after(old @sap)
+    invariant every grain in old @sap.grains {
+      @sap.grains.has(grain)
+        or any k in old @sap.eaten.size..@sap.eaten.size { @sap.eaten[k] == grain }
+    }
+
     if @sap.grains[index].place is :resting(node)
         and happens(@hunger(node) / F32(max(@census.resting[node], 1)), edit @dice) {
+      prove @hunger(node) != 0
       leaf = @sap.grains[index].leaf
       @sap.use(index)
       @orchard.feed(node, leaf, @vine.sites[leaf].tint)
@@ -137,5 +159,7 @@ fn Plant.revive(edit self, node: NodeId) {
 
 // Whether something that happens this many times a second does so in this tick.
 fn happens(per_second: F32, edit dice: Dice) -> Bool {
+  claim if per_second == 0 { not result }
+
   F32(dice.roll()) < per_second * tick_seconds * luck_range
 }

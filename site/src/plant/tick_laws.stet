@@ -1,12 +1,18 @@
 // What one tick of the whole plant may do. Only claims use these.
 import ../rules/laws
 import ../rules/sap { Grain, follows }
+import ../rules/network { NodeId }
+import ../sun { Beam }
 import ./plant { Plant }
+import ./vine { Vine }
 
-pub spec fn is_lawful(before: Plant, after: Plant) -> Bool {
+pub spec fn is_lawful(before: Plant, after: Plant, beam: Beam) -> Bool {
   keeps_the_vine(before, after)
     and moves_each_grain_once(before, after)
     and loses_no_grain(before, after)
+    and only_lit_leaves_make(before, after, beam)
+    and only_dependents_use(before, after, beam)
+    and knows_its_light(after, beam)
 }
 
 // Time changes the pressures, but no pinch, graft or organ.
@@ -35,4 +41,44 @@ pub spec fn loses_no_grain(before: Plant, after: Plant) -> Bool {
     (any grain in after.sap.grains { grain.serial == earlier.serial })
       or (any k in before.sap.eaten.size..after.sap.eaten.size { after.sap.eaten[k] == earlier })
   }
+}
+
+// Each new grain comes from a leaf that's in the beam, and that wasn't full.
+spec fn only_lit_leaves_make(before: Plant, after: Plant, beam: Beam) -> Bool {
+  every grain in after.sap.grains {
+    grain.serial < before.sap.made or can_make(before, grain.leaf, beam)
+  }
+}
+
+pub spec fn can_make(plant: Plant, leaf: NodeId, beam: Beam) -> Bool {
+  plant.vine.network.has(leaf, :leaf)
+    and is_in_beam(plant.vine, leaf, beam)
+    and plant.census.resting[leaf] < 40
+}
+
+// Each grain that's used was resting in a dependent when the tick began, and what was used before
+// stays used.
+spec fn only_dependents_use(before: Plant, after: Plant, beam: Beam) -> Bool {
+  after.sap.comes_after(before.sap) and every grain in after.sap.eaten[before.sap.eaten.size..] {
+    before.sap.grains.has(grain)
+      and grain.place is :resting(node)
+      and is_dependent(before.vine, node, beam)
+  }
+}
+
+spec fn is_dependent(vine: Vine, node: NodeId, beam: Beam) -> Bool {
+  if vine.network.has(node, :leaf) { return not is_in_beam(vine, node, beam) }
+  vine.network.has(node, :root) or vine.network.has(node, :fruit)
+}
+
+// Whether the leaves that the page calls feeders are just those that are in the beam.
+pub spec fn knows_its_light(plant: Plant, beam: Beam) -> Bool {
+  every id, node in plant.vine.network.nodes {
+    node.organ != :leaf or plant.conditions[id].is_lit() == is_in_beam(plant.vine, id, beam)
+  }
+}
+
+// A leaf is lit if its middle gets more than 15% of full sun.
+pub spec fn is_in_beam(vine: Vine, leaf: NodeId, beam: Beam) -> Bool {
+  beam.light_at(vine.sites[leaf].center()) > 0.15
 }

@@ -40,6 +40,11 @@ pub spec fn Sap.is_in(self, network: Network) -> Bool {
   }
 }
 
+// Whether all that had been used earlier is still on record.
+pub spec fn Sap.comes_after(self, earlier: Sap) -> Bool {
+  @eaten.size >= earlier.eaten.size and @eaten[..earlier.eaten.size] == earlier.eaten
+}
+
 // `moving` is all the sugar that's loose in the sap, even if it's waiting in an organ or a pinch.
 pub data Ledger { made: Int = 0, moving: Int = 0, stored: Int = 0, used: Int = 0 }
 
@@ -71,6 +76,7 @@ pub fn Sap.use(edit self, index: Size) {
   proved require index < @grains.size and @grains[index].place is :resting(_)
   claim @made == old @made and @used == old @used + 1
   claim @eaten == old @eaten + [old @grains[index]]
+  claim every k, grain in old @grains { k == index or @grains.has(grain) }
   claim every k, grain in @grains {
     grain == (old @grains)[if k == index { @grains.size } else { k }]
   }
