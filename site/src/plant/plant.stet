@@ -3,10 +3,10 @@
 import shading { saturate }
 import ../rules/dice { Dice, luck_range }
 import ../rules/network { NodeId, Organ, VeinId, full_leaf }
-import ../rules/sap { Census, Sap }
+import ../rules/sap { Census, Grain, Sap }
 import ../sun { Beam }
 import ./growth
-import ./orchard { Orchard }
+import ./orchard { Meal, Orchard }
 import ./tick_laws
 import ./vine { Site, Vine }
 
@@ -47,6 +47,18 @@ pub type Plant {
   // Each grain came from a leaf of this vine, and is at a place that exists.
   claim @sap.is_in(@vine.network)
   claim @conditions.size == @census.resting.size == @census.stored.size == @vine.sites.size
+  // A fruit hangs at each fruit's node, and the orchard has been told of each grain that was used:
+  // where, from which leaf, and with that leaf's own tint.
+  claim every id: NodeId { @orchard.hanging.has(id) == @vine.network.has(id, :fruit) }
+  claim @orchard.meals.size == @sap.eaten.size
+  claim every k, meal in @orchard.meals { is_meal_of(@sap.eaten[k], meal, @vine.sites) }
+
+spec fn is_meal_of(grain: Grain, meal: Meal, sites: [Site]) -> Bool {
+  grain.place == :resting(meal.node)
+    and grain.leaf == meal.leaf
+    and grain.leaf < sites.size
+    and sites[grain.leaf].tint == meal.tint
+}
 
 pub fn Plant.new(seed: u16) -> Plant {
   claim result.census.counts(result.sap.grains)

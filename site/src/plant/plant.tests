@@ -84,6 +84,40 @@ test "fruit takes on the tints of the leaves that were lit, and no others" {
   }
 }
 
+// Ticks once, and returns the grains that have gone.
+fn Plant.tick_for_losses(edit self, sun: Sun) -> List<Grain> {
+  resting = @sap.grains.filter(grain => grain.place is :resting(_))
+  @tick(sun.beam())
+  left = Set.of(@sap.grains.map(grain => grain.serial))
+  resting.filter(grain => not left.has(grain.serial))
+}
+
+fn Plant.tally(self, leaves: [NodeId]) -> List<Int> {
+  Tint.all.map(tint => leaves.count(leaf => @vine.sites[leaf].tint == tint))
+}
+
+test "each fruit has exactly the tints of the grains that vanished in it, and drops with them" {
+  set_time_limit(2m)
+  var plant = Plant(1), fed_by = Map<NodeId, List<NodeId>>(), dropped = List<List<Int>>()
+  for tick in 0..60 * ticks_per_second {
+    for grain in plant.tick_for_losses(Sun { clock: 10 + F32(tick) * tick_seconds }) {
+      :resting(node) = grain.place else continue
+      if plant.vine.organ(node) != :fruit { continue }
+      edit leaves = fed_by.get_or_insert(node, [])
+      leaves.push(grain.leaf)
+      if leaves.size == 320 { dropped.push(plant.tally(replace(edit leaves, []))) }
+    }
+  }
+
+  expect fed_by.size == 8 and dropped.any(diet => diet.count(grains => grains > 0) > 2)
+  expect plant.orchard.fallen.map(windfall => windfall.diet.map(grains => Int(grains))) == dropped
+  for node, leaves in fed_by {
+    fruit = plant.orchard.hanging.get(node) else panic("no fruit hangs there")
+    expect Tint.all.map(tint => fruit.grains_of(tint)) == plant.tally(leaves)
+    expect fruit.feeders == Set.of(leaves)
+  }
+}
+
 // The lowest stem of the pink cane, which is far from the beam at noon.
 fn Plant.pink_base(self) -> VeinId { @vine.stalk(@vine.nearest_joint(vec2(-39, 63))) }
 
