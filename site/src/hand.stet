@@ -23,6 +23,22 @@ pub type Hand { pub readonly target: Target = :air, pub readonly grip: Grip = :o
 
 pub fn Hand.new() -> Hand { Hand {} }
 
+// Whether the vine has whatever the hand is on. A graft is only ever held between joints.
+pub spec fn Hand.is_on(self, vine: Vine) -> Bool { @target.is_on(vine) and @grip.is_on(vine) }
+
+pub spec fn Target.is_on(self, vine: Vine) -> Bool {
+  match self {
+    :air => true
+    :stem(id) => id < vine.stems.size
+    :organ(id) => id < vine.sites.size
+  }
+}
+
+pub spec fn Grip.is_on(self, vine: Vine) -> Bool {
+  :grafting(from, to, _) = self else return true
+  vine.network.has(from, :joint) and vine.network.has(to else from, :joint)
+}
+
 pub fn Hand.press(edit self, touch: Touch, plant: Plant) {
   self = Hand { target: target_of(touch, plant), grip: :pressing(touch.at) }
 }
@@ -69,6 +85,8 @@ fn reach_from(from: NodeId, touch: Touch, vine: Vine) -> Grip {
 
 // Stems lie over leaves, so a stem wins if the pointer is right on it.
 fn target_of(touch: Touch, plant: Plant) -> Target {
+  claim result.is_on(plant.vine)
+
   var nearest = Target.air, least_gap = touch.reach
   for id, stem in plant.vine.stems {
     gap = stem.curve.distance_to(touch.at) - stem.radius(0.5)

@@ -13,6 +13,8 @@ pub data Readout {
 }
 
 pub fn Readout.new(world: World) -> Readout {
+  claim result.ledger == world.plant.sap.ledger()
+
   leaves = world.plant.vine.all(:leaf)
   feeders = leaves.count(leaf => world.plant.conditions[leaf].is_lit())
   Readout {

@@ -18,6 +18,11 @@ pub type World {
 }
   // The census goes stale partway through a tick, but the page never sees it then.
   claim @plant.census.counts(@plant.sap.grains)
+  claim @hand.is_on(@plant.vine)
+  // Only time or starting over changes the sugar, and only those or a finished gesture change the
+  // vine. Each of the exceptions has claims of its own.
+  claim every method except [tick, obey] { @plant.has_sugar_of(old @plant) }
+  claim every method except [tick, obey, release] { identical(@plant, old @plant) }
 
 // The vine has been awake since sunrise, so that sap is already running in the first picture.
 const head_start_seconds = 28
@@ -55,6 +60,8 @@ fn World.move_sun(edit self) {
 const nudge_seconds: F32 = 3
 
 pub fn World.obey(edit self, command: Command) {
+  claim command == :start_over or identical(@plant, old @plant)
+
   bound_for = @sun_goal else @sun
   match command {
     :beam_left => @sun_goal = Sun.shining_at(bound_for.clock - nudge_seconds)
@@ -70,6 +77,13 @@ pub fn World.press(edit self, touch: Touch) { @hand.press(touch, @plant) }
 pub fn World.move(edit self, touch: Touch) { @hand.move(touch, @plant) }
 
 pub fn World.release(edit self) {
+  // A click changes just the stem that was clicked, and a drag between joints adds just that graft.
+  claim match (old @hand.grip, old @hand.target) {
+    (:pressing(_), :stem(id)) => @plant.vine.is_toggled(old @plant.vine, id)
+    (:grafting(from, some(to), _), _) => @plant.vine.is_grafted(old @plant.vine, from, to)
+    else => identical(@plant, old @plant)
+  }
+
   match @hand.release() {
     some(:pinch(vein)) => @plant.toggle_pinch(vein)
     some(:graft(from, to)) => @plant.graft(from, to)

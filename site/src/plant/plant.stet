@@ -79,6 +79,14 @@ pub fn Plant.toggle_pinch(edit self, vein: VeinId) { @vine.toggle_pinch(vein) }
 
 pub fn Plant.graft(edit self, from: NodeId, to: NodeId) { @vine.graft(from, to) }
 
+// Whether the grains, the ledger, the fruit and the state of each organ are all the same.
+pub spec fn Plant.has_sugar_of(self, other: Plant) -> Bool {
+  identical(@sap, other.sap)
+    and identical(@census, other.census)
+    and identical(@conditions, other.conditions)
+    and identical(@orchard, other.orchard)
+}
+
 // Where a node is, at the size that it has now.
 pub fn Plant.site(self, node: NodeId) -> Site {
   @orchard.hanging.get(node)?.grown_site() else @vine.sites[node]

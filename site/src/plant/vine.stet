@@ -67,7 +67,19 @@ fn Stem.vein(self, from: NodeId, to: NodeId) -> Vein {
   Vein { from, to, length, bore }
 }
 
-pub fn Vine.toggle_pinch(edit self, id: VeinId) { @network.toggle_pinch(id) }
+pub fn Vine.toggle_pinch(edit self, id: VeinId) {
+  require id < @network.veins.size
+  claim @is_toggled(old self, id)
+
+  @network.toggle_pinch(id)
+}
+
+// Whether nothing differs but that one stem has been pinched, or let go.
+pub spec fn Vine.is_toggled(self, earlier: Vine, id: VeinId) -> Bool {
+  @network.is_toggled(earlier.network, id)
+    and identical(@sites, earlier.sites)
+    and identical(@stems, earlier.stems)
+}
 
 pub const most_grafts = 12
 const graft_radius: F32 = 0.72
@@ -75,6 +87,8 @@ const graft_radius: F32 = 0.72
 pub type GraftRefusal = already_joined | too_many
 
 pub fn Vine.graft_refusal(self, from: NodeId, to: NodeId) -> GraftRefusal? {
+  claim (result is none) == @can_graft(from, to)
+
   if @stems.count(stem => stem.is_graft) >= most_grafts { return :too_many }
   if from == to or @network.veins.any(vein => vein.joins(from, to)) {
     :already_joined
@@ -83,9 +97,31 @@ pub fn Vine.graft_refusal(self, from: NodeId, to: NodeId) -> GraftRefusal? {
   }
 }
 
+spec fn Vine.can_graft(self, from: NodeId, to: NodeId) -> Bool {
+  from != to and @stems.count(stem => stem.is_graft) < 12 and every vein in @network.veins {
+    (vein.from, vein.to) != (from, to) and (vein.from, vein.to) != (to, from)
+  }
+}
+
+// Whether nothing differs but that a new, open graft joins these two, if the vine could take it.
+pub spec fn Vine.is_grafted(self, earlier: Vine, from: NodeId, to: NodeId) -> Bool {
+  if not earlier.can_graft(from, to) { return identical(self, earlier) }
+  id = earlier.stems.size
+  if @stems.size != id + 1 { return false }
+  graft = @network.veins[id]
+  (graft.from, graft.to) == (from, to)
+    and not graft.is_pinched
+    and @stems[id].is_graft
+    and @network.veins[..id] == earlier.network.veins
+    and @network.keeps_nodes(earlier.network)
+    and identical(@stems[..id], earlier.stems)
+    and identical(@sites, earlier.sites)
+}
+
 // Joins two joints by a new stem, unless there's a reason to refuse.
 pub fn Vine.graft(edit self, from: NodeId, to: NodeId) {
   require @network.has(from, :joint) and @network.has(to, :joint)
+  claim @is_grafted(old self, from, to)
 
   if @graft_refusal(from, to) is not none { return }
   stem = Stem.graft(@sites[from].at, @sites[to].at)
