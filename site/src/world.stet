@@ -28,6 +28,8 @@ pub type World {
 const head_start_seconds = 28
 
 pub fn World.new() -> World {
+  claim never panics except [World.tick, Sap.make]
+
   var world = World { plant: Plant(1), sun: Sun { clock: 0 }, hand: Hand() }
   for _ in 0..head_start_seconds * ticks_per_second { world.tick() }
   world
@@ -40,6 +42,10 @@ pub fn World.tick(edit self) {
   // once.
   claim Network.settle.calls.size == 1 and Sap.flow.calls.size == 1
   claim before Network.settle(_, sugar) { sugar == old @plant.census.resting }
+
+  // The exceptions are for the counts of ticks and of grains, which would overflow at 2^63.
+  claim never panics except [World.tick, Sap.make]
+  claim terminates
 
   @ticks += 1
   @move_sun()
@@ -61,6 +67,7 @@ const nudge_seconds: F32 = 3
 
 pub fn World.obey(edit self, command: Command) {
   claim command == :start_over or identical(@plant, old @plant)
+  claim never panics except [World.tick, Sap.make]
 
   bound_for = @sun_goal else @sun
   match command {
@@ -72,9 +79,17 @@ pub fn World.obey(edit self, command: Command) {
   }
 }
 
-pub fn World.press(edit self, touch: Touch) { @hand.press(touch, @plant) }
+pub fn World.press(edit self, touch: Touch) {
+  claim never panics
 
-pub fn World.move(edit self, touch: Touch) { @hand.move(touch, @plant) }
+  @hand.press(touch, @plant)
+}
+
+pub fn World.move(edit self, touch: Touch) {
+  claim never panics
+
+  @hand.move(touch, @plant)
+}
 
 pub fn World.release(edit self) {
   // A click changes just the stem that was clicked, and a drag between joints adds just that graft.
@@ -83,6 +98,8 @@ pub fn World.release(edit self) {
     (:grafting(from, some(to), _), _) => @plant.vine.is_grafted(old @plant.vine, from, to)
     else => identical(@plant, old @plant)
   }
+
+  claim never panics
 
   match @hand.release() {
     some(:pinch(vein)) => @plant.toggle_pinch(vein)

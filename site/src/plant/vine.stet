@@ -1,7 +1,7 @@
 // The vine as it lies in the sinkhole: its network, with a place for each node and each vein.
 import shading { Vec2, mix, vec2 }
 import ../rules/moves
-import ../rules/network { Network, NodeId, Organ, Vein, VeinId }
+import ../rules/network { Network, NodeId, Organ, Vein, VeinId, max_bore, max_veins }
 import ./curve { Curve }
 import ./plan { Tint }
 
@@ -22,6 +22,9 @@ pub fn Stem.beside(self, t: F32, off_center: F32) -> Vec2 {
   @curve.at(t) + @curve.heading(t).perpendicular() * off_center
 }
 
+// Each node but the crown has a vein that it sprouted by, and this leaves room for the grafts.
+pub const max_nodes = max_veins - most_grafts
+
 pub type Vine {
   pub readonly network: Network,
   pub readonly sites: List<Site>,
@@ -34,6 +37,7 @@ pub type Vine {
   claim every node in @network.nodes { node.veins.size > 0 or @sites.size == 1 }
   claim every node in @network.nodes { node.organ == :joint or node.veins.size == 1 }
   claim @stems.count(stem => stem.is_graft) <= 12
+  claim @stems.size - @stems.count(stem => stem.is_graft) + 1 == @sites.size <= max_nodes
 
 // A vine that's only a single joint so far.
 pub fn Vine.new(crown: Site) -> Vine {
@@ -45,7 +49,7 @@ pub fn Vine.new(crown: Site) -> Vine {
 }
 
 pub fn Vine.sprout(edit self, parent: NodeId, stem: Stem, organ: Organ, site: Site) -> NodeId {
-  require @network.has(parent, :joint) and not stem.is_graft
+  require @network.has(parent, :joint) and not stem.is_graft and @sites.size < max_nodes
   claim result == old @sites.size and @network.has(result, organ)
   claim @sites.size == old @sites.size + 1 and @stems.size == old @stems.size + 1
   claim @network.keeps_nodes(old @network)
@@ -63,7 +67,7 @@ fn Stem.vein(self, from: NodeId, to: NodeId) -> Vein {
   claim result.from == from and result.to == to and not result.is_pinched
 
   length = (@curve.length() * steps_per_unit).to_int_clamped(1, 1_000_000)
-  bore = (@end_radius.powi(3) * 500).to_int_clamped(1, 10_000)
+  bore = (@end_radius.powi(3) * 500).to_int_clamped(1, max_bore)
   Vein { from, to, length, bore }
 }
 
@@ -137,7 +141,11 @@ pub fn Stem.graft(start: Vec2, end: Vec2) -> Stem {
   Stem { curve, start_radius: graft_radius, end_radius: graft_radius, is_graft: true }
 }
 
-pub fn Vine.settle(edit self, sugar: [Size]) { @network.settle(sugar) }
+pub fn Vine.settle(edit self, sugar: [Size]) {
+  require sugar.size == @sites.size
+
+  @network.settle(sugar)
+}
 
 // How fast grains move in a vein, from -1 to 1. Veins point away from the crown of the vine.
 pub fn Vine.flow(self, id: VeinId) -> F32 {

@@ -1,7 +1,7 @@
 // Where one grain of sugar can be, and where it goes in one tick. laws.stet says what it may do.
 import ./dice { Luck, luck_range }
 import ./laws
-import ./network { Network, Node, NodeId, VeinId, grain_pressure }
+import ./network { Current, Network, Node, NodeId, VeinId, grain_pressure, max_current, max_veins }
 
 // A flowing grain is `along` steps from its vein's `from` end. A resting one is loose in the sap of
 // an organ or a joint, and a stored one is locked up in a tuber as starch.
@@ -28,7 +28,7 @@ const brisk_current = 150 * grain_pressure
 
 // `stores` has the number of grains that are stored in each node.
 pub fn next_place(network: Network, stores: [Size], place: Place, luck: Luck) -> Place {
-  proved require laws.exists(network, place)
+  proved require laws.exists(network, place) and stores.size == network.nodes.size
   claim laws.is_lawful(network, place, result)
   claim if result is :stored(tuber) and result != place { stores[tuber] < tuber_capacity }
 
@@ -51,7 +51,7 @@ fn can_bank(node: Node, store: Size) -> Bool {
 }
 
 // How many steps this current carries a grain in one tick, toward the vein's `to` end.
-pub fn stride(current: Int) -> Int {
+pub fn stride(current: Current) -> Int {
   claim (result > 0) == (current > 0) and (result < 0) == (current < 0)
 
   if current == 0 { return 0 }
@@ -61,7 +61,7 @@ pub fn stride(current: Int) -> Int {
 
 // This rises from 0 toward `most` as the current grows.
 fn share_of(most: Size, current: Int) -> Int {
-  require current >= 0
+  require most <= luck_range and 0 <= current <= max_current * max_veins
   claim 0 <= result <= most
 
   most * current / (current + brisk_current)
@@ -79,6 +79,8 @@ fn drift(network: Network, id: VeinId, along: Size) -> Place {
 // A resting grain may be swept into a vein. It leaves a joint at once, and leaves an
 // organ sooner the more sap is running out of it.
 fn sweep(network: Network, id: NodeId, luck: Luck) -> Place {
+  require id < network.nodes.size
+
   node = network.nodes[id]
   outflow = node.veins.sum(vein => network.outflow(id, vein))
   chance = if node.organ == :joint { luck_range } else { share_of(best_leaving_chance, outflow) }
@@ -92,6 +94,7 @@ fn sweep(network: Network, id: NodeId, luck: Luck) -> Place {
 // Each vein holds as many lottery tickets as it carries sap away, so sugar divides as the sap does.
 fn pick_outlet(network: Network, node: NodeId, ticket: Int) -> VeinId? {
   require ticket >= 0
+  require node < network.nodes.size
   claim if result is some(vein) { network.outflow(node, vein) > 0 }
 
   var tickets_passed = 0

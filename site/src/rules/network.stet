@@ -8,6 +8,10 @@ pub const grain_pressure = 10_000
 pub const full_leaf = 40
 pub const max_pressure = full_leaf * grain_pressure
 
+// These are far more than the vine needs, and keep the sums of currents from overflowing.
+pub const max_veins = 10_000
+pub const max_bore = 10_000
+
 pub type Pressure = Int where 0 <= it <= max_pressure
 pub type NodeId = Size
 pub type VeinId = Size
@@ -28,7 +32,7 @@ pub data Node { organ: Organ, pressure: Pressure = 0, veins: List<VeinId> = [] }
 
 // A vein is `length` steps long. The wider its bore, the more sap the same pressure drives through.
 pub data Vein { from: NodeId, to: NodeId, length: Size, bore: Size, is_pinched: Bool = false }
-  where from != to and length > 0 and bore > 0
+  where from != to and length > 0 and 0 < bore <= max_bore
 
 pub fn Vein.other_end(self, node: NodeId) -> NodeId {
   if node == @from { @to } else { @from }
@@ -52,6 +56,7 @@ pub type Network { pub readonly nodes: List<Node>, pub readonly veins: List<Vein
   claim every node in @nodes {
     every k in 1..node.veins.size { node.veins[k - 1] < node.veins[k] }
   }
+  claim @veins.size <= max_veins and every node in @nodes { node.veins.size <= @veins.size }
 
 // Whether each of the earlier nodes is still the same organ, at the same pressure.
 pub spec fn Network.keeps_nodes(self, earlier: Network) -> Bool {
@@ -91,6 +96,7 @@ pub fn Network.add_node(edit self, organ: Organ) -> NodeId {
 
 pub fn Network.add_vein(edit self, vein: Vein) {
   require vein.from < @nodes.size and vein.to < @nodes.size
+  require @veins.size < max_veins
   claim @veins == old @veins + [vein]
   claim @nodes.size == old @nodes.size and @keeps_nodes(old self)
 
@@ -107,15 +113,22 @@ pub fn Network.toggle_pinch(edit self, id: VeinId) {
   @veins[id].is_pinched = not @veins[id].is_pinched
 }
 
+pub const max_current = max_pressure * max_bore
+pub type Current = Int where -max_current <= it <= max_current
+
 // How much sap runs through a vein. It's negative if the sap runs backward, from `to` to `from`.
-pub fn Network.current(self, id: VeinId) -> Int {
+pub fn Network.current(self, id: VeinId) -> Current {
+  require id < @veins.size
+
   vein = @veins[id]
   if vein.is_pinched { return 0 }
   (@nodes[vein.from].pressure - @nodes[vein.to].pressure) * vein.bore
 }
 
 // How much sap leaves a node by this vein, which is 0 if the vein is bringing sap in.
-pub fn Network.outflow(self, node: NodeId, id: VeinId) -> Int {
+pub fn Network.outflow(self, node: NodeId, id: VeinId) -> Current {
+  require id < @veins.size
+
   if node == @veins[id].from { return max(@current(id), 0) }
   if node == @veins[id].to { max(-@current(id), 0) } else { 0 }
 }
@@ -126,14 +139,17 @@ const inertia = 400
 // Moves each pressure a little toward a balance between the node's own sugar and its neighbors.
 // `sugar` has the number of grains that are resting in each node.
 pub fn Network.settle(edit self, sugar: [Size]) {
+  require sugar.size == @nodes.size
   claim @has_plumbing_of(old self)
 
   for id in 0..@nodes.size { @nodes[id].pressure = @balance(id, sugar[id]) }
 }
 
 fn Network.balance(self, id: NodeId, sugar: Size) -> Pressure {
+  require id < @nodes.size
+
   node = @nodes[id]
-  osmotic = min(sugar * grain_pressure / node.organ.volume, max_pressure)
+  osmotic = min(sugar, full_leaf * node.organ.volume) * grain_pressure / node.organ.volume
   strength = if osmotic > node.pressure { node.organ.push } else { node.organ.pull }
   var total = node.pressure * inertia + osmotic * strength, weight = inertia + strength
   for vein_id in node.veins {

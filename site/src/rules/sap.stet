@@ -90,6 +90,7 @@ pub fn Sap.use(edit self, index: Size) {
 pub fn Sap.flow(edit self, network: Network, edit dice: Dice) {
   proved require @is_in(network)
   claim @is_in(network)
+  claim never panics
   claim @made == old @made and @used == old @used and @eaten == old @eaten
   claim every k, before in old @grains { follows(network, before, @grains[k]) }
 
@@ -119,6 +120,10 @@ pub spec fn Census.counts(self, grains: [Grain]) -> Bool {
 }
 
 pub fn Sap.census(self, node_count: Size) -> Census {
+  proved require every grain in @grains {
+    if grain.place is :resting(node) | :stored(node) { node < node_count }
+  }
+
   claim result.resting.size == node_count and result.stored.size == node_count
   claim result.counts(@grains)
 
