@@ -1,4 +1,7 @@
 // The page: it passes the pointer to the world, ticks it 60 times a second, and draws it.
+must only panic explicitly
+must be proved
+
 import browser
 import gpu
 import graphics

@@ -10,6 +10,8 @@ import ./rules/network { NodeId, VeinId }
 const invitation = "Drag the sunbeam. Click a stem to pinch it, or drag from stem to stem to graft. Point at a leaf to follow its sugar."
 
 pub fn caption(hand: Hand, plant: Plant) -> Text {
+  proved require hand.is_on(plant.vine)
+
   match (hand.grip, hand.target) {
     (:on_beam(_), _) => "Watch the stems change color as the sap turns around."
     (:grafting(from, to, _), _) => about_graft(plant.vine, from, to)
@@ -30,6 +32,8 @@ fn about_graft(vine: Vine, from: NodeId, to: NodeId?) -> Text {
 }
 
 fn about_stem(vine: Vine, id: VeinId) -> Text {
+  require id < vine.stems.size
+
   if vine.network.veins[id].is_pinched {
     return "Nothing gets through this pinch. Click to let it go."
   }
@@ -49,6 +53,8 @@ fn about_stem(vine: Vine, id: VeinId) -> Text {
 }
 
 fn about_organ(plant: Plant, id: NodeId) -> Text {
+  require id < plant.vine.sites.size
+
   if plant.orchard.hanging.get(id) is some(fruit) { return about_fruit(fruit) }
   match plant.vine.organ(id) {
     :leaf => about_leaf(plant, id)
@@ -58,6 +64,8 @@ fn about_organ(plant: Plant, id: NodeId) -> Text {
 }
 
 fn about_leaf(plant: Plant, id: NodeId) -> Text {
+  require id < plant.vine.sites.size
+
   condition = plant.conditions[id]
   role = leaf_role(condition.is_lit(), plant.is_full(id), condition.vigor < 0.3)
   grains = plant.sap.grains.count(grain => grain.leaf == id and not grain.is_stored())
@@ -74,6 +82,8 @@ table leaf_role(is_lit: Bool, is_full: Bool, is_wilting: Bool) -> Str {
 // A busy tuber holds its vein right at one mark or the other, and crosses it many times a second.
 // So this goes by the nearer mark, which keeps the words still.
 fn about_tuber(plant: Plant, id: NodeId) -> Text {
+  require id < plant.vine.sites.size
+
   store = plant.census.stored[id]
   is_low = plant.vine.network.nodes[id].pressure < (moves.low_mark + moves.high_mark) / 2
   role = tuber_role(is_low, store == 0, store == moves.tuber_capacity)

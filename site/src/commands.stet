@@ -1,7 +1,7 @@
 // What the buttons and the keys can do.
 import widgets/shortcuts
 
-pub table Command | label: Str                    | keys: Str {
+pub table Command | label: Str                    | keys: shortcuts.Keys {
   beam_left       | "Move the beam left"          | "left"
   beam_right      | "Move the beam right"         | "right"
   hold_sun        | "Hold the sun, or let it go"  | "h"

@@ -14,6 +14,7 @@ pub data Readout {
 
 pub fn Readout.new(world: World) -> Readout {
   claim result.ledger == world.plant.sap.ledger()
+  claim never panics
 
   leaves = world.plant.vine.all(:leaf)
   feeders = leaves.count(leaf => world.plant.conditions[leaf].is_lit())

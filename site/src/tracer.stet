@@ -6,6 +6,8 @@ import ./rules/network { NodeId }
 
 // The leaves to pick out.
 pub fn leaves_for(target: Target, plant: Plant) -> Set<NodeId> {
+  proved require target.is_on(plant.vine)
+
   :organ(id) = target else return Set()
   match plant.vine.organ(id) {
     :leaf => Set.of([id])
@@ -18,5 +20,7 @@ pub fn leaves_for(target: Target, plant: Plant) -> Set<NodeId> {
 
 // The leaf whose grains to pick out, if any.
 pub fn source_for(target: Target, plant: Plant) -> NodeId? {
+  proved require target.is_on(plant.vine)
+
   if target is :organ(id) and plant.vine.organ(id) == :leaf { id } else { none }
 }

@@ -6,6 +6,7 @@ import math { tau }
 import shading { Quad, Rgb, Rgba, Vec2, direction, random, rgb, saturate, smoothstep }
 import ../plant/plant { Plant }
 import ../plant/vine { Site, Vine }
+import ../rules/laws
 import ../rules/network { NodeId, VeinId }
 import ../rules/sap { Grain }
 import ./breeze
@@ -36,6 +37,8 @@ pub fn draw(edit pass: RenderPass, plant: Plant, light: Light) {
 
 // Draws one leaf's grains again, as large beads in its tint.
 pub fn draw_traced(edit pass: RenderPass, plant: Plant, leaf: NodeId, light: Light) {
+  require leaf < plant.vine.sites.size
+
   traced = plant.sap.grains.filter(grain => grain.leaf == leaf)
   tint = organs.tint_colors[Int(plant.vine.sites[leaf].tint)]
   pass.draw_quads(
@@ -51,6 +54,8 @@ pub fn draw_traced(edit pass: RenderPass, plant: Plant, leaf: NodeId, light: Lig
 }
 
 fn spark_for(grain: Grain, plant: Plant) -> Spark? {
+  proved require laws.exists(plant.vine.network, grain.place) and grain.serial >= 0
+
   vine = plant.vine
   match grain.place {
     :flowing(id, along) => in_vein(grain, vine, id, F32(along) / F32(vine.network.veins[id].length))
@@ -65,6 +70,8 @@ fn spark_for(grain: Grain, plant: Plant) -> Spark? {
 
 // Each grain keeps to its own lane.
 fn in_vein(grain: Grain, vine: Vine, id: VeinId, t: F32) -> Spark {
+  require id < vine.stems.size
+
   stem = vine.stems[id]
   width = stem.radius(t) * stems.waist(t, vine.network.veins[id].is_pinched)
   lane = (random(grain.serial) * 2 - 1) * max(width * 0.8 - radius, 0)
@@ -73,6 +80,8 @@ fn in_vein(grain: Grain, vine: Vine, id: VeinId, t: F32) -> Spark {
 
 // Loose grains gather near the stalk.
 fn in_organ(grain: Grain, site: Site) -> Spark {
+  require grain.serial >= 0
+
   scatter = direction(random(grain.serial) * tau) * random(-grain.serial).sqrt()
   Spark { at: site.at + (site.heading * 0.24 + scatter * 0.19) * site.size }
 }

@@ -17,6 +17,8 @@ data Blade { site: Site, tint: Rgb, vigor: F32, flow: F32, is_traced: Bool }
 
 // A leaf flutters a little, and droops as it starves.
 fn Blade.new(plant: Plant, id: NodeId, is_traced: Bool, time: F32) -> Blade {
+  require id < plant.vine.sites.size
+
   (site, vigor) = (plant.vine.sites[id], smoothstep(0, 0.6, plant.conditions[id].vigor))
   drooped = (site.heading + vec2(sign(site.heading.x) * 0.4, 1) * (1 - vigor)).normalize_or_zero()
   Blade {

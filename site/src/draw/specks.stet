@@ -16,7 +16,7 @@ pub fn scatter() -> List<Speck> {
   dust + glowworms.filter(worm => worm.home.x.abs() > sinkhole.mouth_radius + 4)
 }
 
-fn Speck.new(seed: Int, is_glowworm: Bool) -> Speck {
+fn Speck.new(seed: Size, is_glowworm: Bool) -> Speck {
   (x, depth) = (random(seed * 3) * 156 - 78, random(seed * 3 + 1))
   roof = cave.roof_y(x)
   y = if is_glowworm {

@@ -24,6 +24,8 @@ const margin: F32 = 0.5
 data Tube { stem: Stem, length: F32, pressures: Vec2, flow: F32, is_pinched: Bool = false }
 
 fn Tube.new(vine: Vine, id: VeinId) -> Tube {
+  require id < vine.stems.size
+
   (vein, nodes) = (vine.network.veins[id], vine.network.nodes[..])
   Tube {
     stem: vine.stems[id],
@@ -37,6 +39,8 @@ fn Tube.new(vine: Vine, id: VeinId) -> Tube {
 
 // The graft that's being dragged. It stays a thread until it has found a joint that will take it.
 fn Tube.offered(vine: Vine, grip: Grip) -> Tube? {
+  proved require grip.is_on(vine)
+
   :grafting(from, to, loose_end) = grip else return none
   will_take = to is some(joint) and vine.graft_refusal(from, joint) is none
   var stem = Stem.graft(vine.sites[from].at, loose_end)
@@ -50,6 +54,8 @@ pub fn waist(t: F32, is_pinched: Bool) -> F32 {
 }
 
 pub fn draw(edit pass: RenderPass, vine: Vine, grip: Grip, light: Light) {
+  proved require grip.is_on(vine)
+
   // Branches are drawn before the stems that they come from, which hide their cut ends. Grafts
   // lie over them all.
   count = vine.stems.size
@@ -67,13 +73,18 @@ fn draw_tubes(edit pass: RenderPass, tubes: gpu.Buffer<Tube>, light: Light) {
     tubes.size,
     :alpha,
     (corner, k) => {
-      (stem, t) = (tubes.items()[k].stem, F32(corner / 2) / pieces)
+      (stem, t) = (tube_at(tubes, k).stem, F32(corner / 2) / pieces)
       off_center = (F32(corner % 2) * 2 - 1) * (stem.radius(t) + margin)
       at = breeze.sway(stem.beside(t, off_center), light.time)
       (camera.project(at), Spot { at, t, off_center })
     },
-    (_, spot, k) => tubes.items()[k].color_at(spot, light),
+    (_, spot, k) => tube_at(tubes, k).color_at(spot, light),
   )
+}
+
+// No proof can see which instances the GPU is asked for, so this is checked as it draws.
+fn tube_at(tubes: gpu.Buffer<Tube>, instance: Size) -> Tube {
+  tubes.items().get(instance) else panic("there's a tube for each instance")
 }
 
 // A point on a stem, both in the world and measured along and across the stem.

@@ -5,7 +5,7 @@ import graphics { RenderPass }
 import math { pi }
 import shading { Quad, Rgb, Vec2, direction, mix, random, rgb, sign, sin, vec2 }
 import ../plant/curve { distance_to_line }
-import ../plant/vine { Site, Vine }
+import ../plant/vine { Site, Vine, max_nodes }
 import ../sinkhole
 import ./breeze
 import ./cave
@@ -46,16 +46,18 @@ pub fn grow(vine: Vine) -> List<Stroke> {
 }
 
 // A number from -1 to 1 that depends on the seed alone.
-fn wobble(seed: Int) -> F32 { random(seed + 5000) * 2 - 1 }
+fn wobble(seed: Size) -> F32 { random(seed + 5000) * 2 - 1 }
 
-fn tendril(joint: Site, seed: Int) -> List<Stroke> {
+fn tendril(joint: Site, seed: Size) -> List<Stroke> {
   side = sign(wobble(seed))
   heading = joint.heading.rotate(direction(side * (joint.size - 0.55) * -2))
   color = rgb(0.17, 0.32, 0.09)
   Thread { start: joint.at, heading, length: 11, curl: side * 13, radius: 0.24, color }.strokes(44)
 }
 
-fn root_hair(joint: Site, seed: Int) -> List<Stroke> {
+fn root_hair(joint: Site, seed: Size) -> List<Stroke> {
+  require seed < max_nodes * 4
+
   heading = (joint.heading.rotate(direction(wobble(seed) * 1.5)) + vec2(0, 0.5)).normalize_or_zero()
   (length, color) = (2 + random(seed) * 3, rgb(0.4, 0.17, 0.07))
   Thread { start: joint.at, heading, length, curl: wobble(seed + 1), radius: 0.11, color }.strokes(
@@ -64,7 +66,7 @@ fn root_hair(joint: Site, seed: Int) -> List<Stroke> {
 }
 
 // Ferns grow in clumps of five fronds.
-fn fern(seed: Int) -> List<Stroke> {
+fn fern(seed: Size) -> List<Stroke> {
   x = F32(seed / 5) * 9.5 - 81 + wobble(seed / 5) * 3
   (lean, length) =
     (F32(seed % 5 - 2) * 0.42 + wobble(seed) * 0.2, 2 + random(seed) * 2 + x * x / 1200)
@@ -80,7 +82,7 @@ fn fern(seed: Int) -> List<Stroke> {
   with_leaflets(frond.strokes(11), length * 0.19, 0.12)
 }
 
-fn creeper(seed: Int) -> List<Stroke> {
+fn creeper(seed: Size) -> List<Stroke> {
   x = (13.5 + random(seed + 100).powi(2) * 38) * F32(seed % 2 * 2 - 1)
   rope = Thread {
     start: vec2(x, cave.roof_y(x) - 0.8),

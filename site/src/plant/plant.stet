@@ -47,6 +47,7 @@ pub type Plant {
   // Each grain came from a leaf of this vine, and is at a place that exists.
   claim @sap.is_in(@vine.network)
   claim @conditions.size == @census.resting.size == @census.stored.size == @vine.sites.size
+  claim @vine.sites.size > 1
   // A fruit hangs at each fruit's node, and the orchard has been told of each grain that was used:
   // where, from which leaf, and with that leaf's own tint.
   claim every id: NodeId { @orchard.hanging.has(id) == @vine.network.has(id, :fruit) }
@@ -75,9 +76,17 @@ pub fn Plant.new(seed: u16) -> Plant {
   }
 }
 
-pub fn Plant.toggle_pinch(edit self, vein: VeinId) { @vine.toggle_pinch(vein) }
+pub fn Plant.toggle_pinch(edit self, vein: VeinId) {
+  require vein < @vine.stems.size
 
-pub fn Plant.graft(edit self, from: NodeId, to: NodeId) { @vine.graft(from, to) }
+  @vine.toggle_pinch(vein)
+}
+
+pub fn Plant.graft(edit self, from: NodeId, to: NodeId) {
+  require @vine.network.has(from, :joint) and @vine.network.has(to, :joint)
+
+  @vine.graft(from, to)
+}
 
 // Whether the grains, the ledger, the fruit and the state of each organ are all the same.
 pub spec fn Plant.has_sugar_of(self, other: Plant) -> Bool {
@@ -89,6 +98,8 @@ pub spec fn Plant.has_sugar_of(self, other: Plant) -> Bool {
 
 // Where a node is, at the size that it has now.
 pub fn Plant.site(self, node: NodeId) -> Site {
+  require node < @vine.sites.size
+
   @orchard.hanging.get(node)?.grown_site() else @vine.sites[node]
 }
 
@@ -135,7 +146,11 @@ fn Plant.make_sugar(edit self, beam: Beam) {
   }
 }
 
-pub fn Plant.is_full(self, leaf: NodeId) -> Bool { @census.resting[leaf] >= full_leaf }
+pub fn Plant.is_full(self, leaf: NodeId) -> Bool {
+  require leaf < @vine.sites.size
+
+  @census.resting[leaf] >= full_leaf
+}
 
 // An organ's appetite is shared among the grains that are resting in it.
 fn Plant.use_sugar(edit self) {
@@ -170,10 +185,14 @@ fn Plant.use_sugar(edit self) {
 }
 
 fn Plant.hunger(self, node: NodeId) -> F32 {
+  proved require node < @vine.sites.size
+
   if @conditions[node].is_lit() { 0 } else { appetite(@vine.organ(node)) }
 }
 
 fn Plant.revive(edit self, node: NodeId) {
+  proved require node < @vine.sites.size
+
   @conditions[node].vigor = saturate(@conditions[node].vigor + vigor_per_grain)
 }
 

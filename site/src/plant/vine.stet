@@ -149,10 +149,16 @@ pub fn Vine.settle(edit self, sugar: [Size]) {
 
 // How fast grains move in a vein, from -1 to 1. Veins point away from the crown of the vine.
 pub fn Vine.flow(self, id: VeinId) -> F32 {
+  require id < @network.veins.size
+
   F32(moves.stride(@network.current(id))) / moves.fastest_stride
 }
 
-pub fn Vine.organ(self, id: NodeId) -> Organ { @network.nodes[id].organ }
+pub fn Vine.organ(self, id: NodeId) -> Organ {
+  require id < @network.nodes.size
+
+  @network.nodes[id].organ
+}
 
 pub fn Vine.all(self, organ: Organ) -> List<NodeId> {
   claim every id in result { @network.has(id, organ) }
@@ -167,7 +173,11 @@ pub fn Vine.all(self, organ: Organ) -> List<NodeId> {
 }
 
 // The first vein that reached a node. An organ has no other.
-pub fn Vine.stalk(self, id: NodeId) -> VeinId { @network.nodes[id].veins[0] }
+pub fn Vine.stalk(self, id: NodeId) -> VeinId {
+  require id < @sites.size and @sites.size > 1
+
+  @network.nodes[id].veins[0]
+}
 
 pub fn Vine.nearest_joint(self, point: Vec2) -> NodeId {
   claim @network.has(result, :joint)
