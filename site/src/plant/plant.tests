@@ -138,6 +138,24 @@ test "a pinched cane starves, and a graft around the pinch revives it" {
   expect plant.pink_vigors().all(vigor => vigor > 0.5)
 }
 
+test "with every stem pinched, each organ's pressure goes by its own sugar alone" {
+  var vine = growth.grow()
+  for id in 0..vine.stems.size { vine.toggle_pinch(id) }
+  sugar: List<Size> = List.filled_by(vine.sites.size, id => 1 + id % 50)
+  for _ in 0..600 { vine.settle(sugar) }
+
+  // Each step rounds down, so a pressure stops just short.
+  for id, node in vine.network.nodes {
+    goal = match node.organ {
+      :joint => 0
+      :tuber => sugar[id] * 2000
+      else => min(sugar[id], 40) * 10_000
+    }
+
+    expect goal - 21 < node.pressure <= goal
+  }
+}
+
 test "a lit leaf whose stalk is pinched fills up, and stops making sugar" {
   var plant = Plant(1)
   leaf = plant.middle_leaf()

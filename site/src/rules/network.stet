@@ -1,5 +1,6 @@
 // The vine's plumbing: nodes that have a pressure, and the veins that join them. It's all in whole
 // numbers, and knows nothing of where things are in the picture.
+import ./laws
 
 // The pressure that one grain of sugar builds up in an organ whose volume is 1.
 pub const grain_pressure = 10_000
@@ -142,17 +143,34 @@ pub fn Network.settle(edit self, sugar: [Size]) {
   require sugar.size == @nodes.size
   claim @has_plumbing_of(old self)
 
+  // No pressure gets in through a ring of pinches, however high it is outside.
+  claim every is_inside: List<Bool> {
+    every limit: Pressure {
+      if laws.is_cut_off(old self, is_inside, sugar, limit)
+          and laws.is_under(old self, is_inside, limit) {
+        laws.is_under(self, is_inside, limit)
+      }
+    }
+  }
+
   for id in 0..@nodes.size { @nodes[id].pressure = @balance(id, sugar[id]) }
 }
 
 fn Network.balance(self, id: NodeId, sugar: Size) -> Pressure {
   require id < @nodes.size
+  claim every limit: Pressure {
+    if @is_fed_under(id, sugar, limit) { result <= limit }
+  }
 
   node = @nodes[id]
   osmotic = min(sugar, full_leaf * node.organ.volume) * grain_pressure / node.organ.volume
   strength = if osmotic > node.pressure { node.organ.push } else { node.organ.pull }
   var total = node.pressure * inertia + osmotic * strength, weight = inertia + strength
   for vein_id in node.veins {
+    invariant every limit: Pressure {
+      if @is_fed_under(id, sugar, limit) { total <= limit * weight }
+    }
+
     vein = @veins[vein_id]
     if vein.is_pinched { continue }
     total += @nodes[vein.other_end(id)].pressure * vein.bore
@@ -160,4 +178,16 @@ fn Network.balance(self, id: NodeId, sugar: Size) -> Pressure {
   }
 
   total / weight
+}
+
+// Whether a node's own pressure and sugar, and its open neighbors, are all within a limit.
+spec fn Network.is_fed_under(self, id: NodeId, sugar: Size, limit: Int) -> Bool {
+  require id < @nodes.size
+
+  node = @nodes[id]
+  node.pressure <= limit
+    and sugar * grain_pressure / node.organ.volume <= limit
+    and every k in node.veins {
+      @veins[k].is_pinched or @nodes[@veins[k].other_end(id)].pressure <= limit
+    }
 }
