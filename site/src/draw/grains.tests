@@ -28,3 +28,11 @@ test "a grain's tail points back toward the higher pressure" {
     expect (tail.dot(forward) > 0) == (nodes[vein.to].pressure > nodes[vein.from].pressure)
   }
 }
+
+test "as many grains are drawn loose as the ledger calls moving" {
+  var plant = Plant(1)
+  for _ in 0..20 * 60 { plant.tick(Sun { clock: 40 }.beam()) }
+  ledger = plant.sap.ledger()
+  expect ledger.stored > 0
+  expect plant.sap.grains.count(grain => spark_for(grain, plant) is not none) == ledger.moving
+}

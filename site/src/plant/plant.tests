@@ -33,6 +33,42 @@ test "only lit leaves make sugar" {
   }
 }
 
+// The claims only say who may make and use sugar, so a vine that did neither would keep them.
+test "each lit leaf makes sugar in step with its light, and thrives on it" {
+  var plant = Plant(1), made = Map<NodeId, Int>(), working_ticks = Map<NodeId, Int>()
+  for _ in 0..30 * ticks_per_second {
+    first_serial = plant.sap.made
+    for leaf in plant.vine.all(:leaf) {
+      if not plant.is_full(leaf) { working_ticks.get_or_insert(leaf, 0) += 1 }
+    }
+
+    plant.tick(Beam { ..noon.beam(), strength: 0.5 })
+    for grain in plant.sap.grains {
+      if grain.serial >= first_serial { made.get_or_insert(grain.leaf, 0) += 1 }
+    }
+  }
+
+  expect made.size == plant.conditions.count(condition => condition.is_lit()) and made.size > 5
+  for leaf, grains in made {
+    (condition, seconds) = (plant.conditions[leaf], F32(working_ticks.get(leaf) else 0) / 60)
+    mean = 15 * condition.light * seconds
+    expect (F32(grains) - mean).abs() < 4 * mean.sqrt() and condition.vigor > 0.9
+  }
+}
+
+test "every shaded leaf, root and fruit does use sugar" {
+  var plant = Plant(1), users = Set<NodeId>()
+  plant.bask(noon, 40)
+  for _ in 0..20 * ticks_per_second {
+    for grain in plant.tick_for_losses(noon) {
+      if grain.place is :resting(node) { users.add(node) }
+    }
+  }
+
+  shaded = plant.vine.all(:leaf).filter(leaf => not plant.conditions[leaf].is_lit())
+  expect users == Set.of(shaded + plant.vine.all(:root) + plant.vine.all(:fruit))
+}
+
 test "the beam can reach every leaf" {
   vine = growth.grow()
   for leaf in vine.all(:leaf) {
@@ -116,6 +152,17 @@ test "each fruit has exactly the tints of the grains that vanished in it, and dr
     expect Tint.all.map(tint => fruit.grains_of(tint)) == plant.tally(leaves)
     expect fruit.feeders == Set.of(leaves)
   }
+}
+
+test "windfalls rot away as time passes, and new fruit hangs in their places" {
+  var plant = Plant(1)
+  plant.bask(noon, 70)
+  expect not plant.orchard.fallen.is_empty()
+
+  for fruit in plant.vine.all(:fruit) { plant.toggle_pinch(plant.vine.stalk(fruit)) }
+  plant.bask(midnight, 80)
+  expect plant.orchard.fallen.is_empty()
+  for node, fruit in plant.orchard.hanging { expect fruit.site == plant.vine.sites[node] }
 }
 
 // The lowest stem of the pink cane, which is far from the beam at noon.
