@@ -205,6 +205,27 @@ test "the caption follows the pointer, and a finger works as a mouse does" {
   expect tab.is_visible("Nothing gets through this pinch. Click to let it go.")
 }
 
+test "a second finger can't take over a gesture, and an interrupted one does nothing" {
+  set_time_limit(8m)
+  tab = open_world()
+  tab.set_gpu_drawing(false)
+  (x, y) = on_screen(stem_near(vec2(10, 68)).curve.at(0.5))
+  (air_x, air_y) = on_screen(left_air)
+  tab.finger_down(css("canvas"), x, y)
+  tab.cancel_touch()
+
+  tab.finger_down(css("canvas"), x, y)
+  tab.finger_down(css("canvas"), air_x, air_y, finger: 2)
+  tab.finger_move(css("canvas"), air_x + 60.0, air_y, finger: 2)
+  tab.finger_up(finger: 2)
+  wait(200ms)
+  expect tab.has_text(css(".caption"), "Click to pinch it")
+
+  tab.finger_up()
+  wait(200ms)
+  expect tab.is_visible("Nothing gets through this pinch. Click to let it go.")
+}
+
 test "pointing traces a leaf's grains in its tint, and outlines the leaves that fed a fruit" {
   set_time_limit(8m)
   tab = open_world()

@@ -51,3 +51,26 @@ test "a graft's caption says whether it will take" {
   for joint in plant.vine.all(:joint) { plant.graft(0, joint) }
   expect about_graft(plant.vine, 1, 5).starts_with("The vine can't take more than 12 grafts.")
 }
+
+test "a graft's sap runs neither toward the base nor toward the tips" {
+  var plant = Plant(1)
+  plant.graft(4, 20)
+  expect about_stem(basked(15, 5, plant: plant).vine, plant.vine.stems.size - 1)
+    .starts_with("The sap here is crossing a graft.")
+}
+
+test "a leaf's caption follows its role, and leaves out its stored grains" {
+  var plant = basked(40, 20)
+  leaf = plant.vine.all(:leaf).first_where(id => plant.vine.sites[id].tint == :blue)
+    else panic("there are no blue leaves")
+  own = plant.sap.grains.filter(grain => grain.leaf == leaf)
+  stored = own.count(grain => grain.place is :stored(_))
+  expect stored > 0
+  expect about_leaf(plant, leaf)
+    == "This blue leaf is a feeder, making sugar in the sun. It has {own.size - stored} grains on the move."
+
+  plant.toggle_pinch(plant.vine.stalk(leaf))
+  expect about_leaf(basked(40, 10, plant: plant), leaf).contains("is too full of sugar")
+  expect about_leaf(basked(90, 1, plant: plant), leaf).contains("using sugar in the shade")
+  expect about_leaf(basked(90, 60, plant: plant), leaf).contains("is going hungry")
+}

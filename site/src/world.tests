@@ -81,3 +81,50 @@ test "a held sun stays put, but can still be moved" {
   world.run(5)
   expect (world.sun.clock - start - 6).abs() < 0.001
 }
+
+// One red leaf's stalk lies wholly behind the foot of the violet cane, which takes its clicks.
+const hidden_stalk = 117
+const violet_foot = 37
+
+test "a click pinches whichever stem shows there, even over a leaf" {
+  var world = World()
+  for id in 0..world.plant.vine.stems.size {
+    shown = if id == hidden_stalk { violet_foot } else { id }
+    for pinches in [1, 0] {
+      world.press(touch(world.plant.vine.stems[id].curve.at(0.5)))
+      world.release()
+      expect world.pinches() == pinches
+        and world.plant.vine.network.veins[shown].is_pinched == (pinches == 1)
+    }
+  }
+}
+
+test "every organ can be pointed at" {
+  var world = World()
+  for id in 0..world.plant.vine.sites.size {
+    if world.plant.vine.organ(id) == :joint { continue }
+    site = world.plant.site(id)
+    world.move(touch(site.center() + site.heading * 0.5))
+    expect world.hand.target == :organ(id)
+  }
+}
+
+test "a graft doesn't snap to the joint that it began at" {
+  var world = World()
+  start = world.plant.vine.sites[4].at
+  world.drag(start, start + vec2(0, 1.5))
+  expect world.hand.grip is :grafting(4, none, _)
+}
+
+test "starting over while a graft is being clicked leaves nothing to pinch" {
+  var world = World()
+  world.drag(world.plant.vine.sites[4].at, world.plant.vine.sites[20].at)
+  world.release()
+  graft = world.plant.vine.stems.size - 1
+  world.press(touch(world.plant.vine.stems[graft].curve.at(0.7)))
+  expect world.hand.target == :stem(graft)
+
+  world.obey(:start_over)
+  world.release()
+  expect world.grafts() == 0 and world.pinches() == 0
+}
