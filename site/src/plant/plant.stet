@@ -165,6 +165,7 @@ fn Plant.use_sugar(edit self) {
 
   var index = 0
   while index < @sap.grains.size {
+    decreases @sap.grains.size - index
     invariant @sap.comes_after(old @sap)
     invariant every grain in old @sap.grains {
       @sap.grains.has(grain)
