@@ -16,31 +16,47 @@ It's written in Stet, and needs a browser that has WebGPU.
 
 ## The rules
 
-These are **proved** of the code in site/src/rules, for any network of veins, any pressures and any rolls of the dice. No other code can change a grain.
+These are **proved** of the world that the page runs, for any gestures, any beam and any rolls of the dice.
+
+The grains:
 
 - Sugar made always equals sugar moving, stored and used. "Moving" is every grain that isn't in a tuber's store, even if it's waiting in an organ or a pinch.
+- Each tick gives each grain one move, by the pressures and pinches that the vine has at the end of that tick. A grain keeps the name of the leaf that made it, and is only gone if it was used.
 - No grain moves toward higher pressure, and none jumps from one vein to another. A grain in an open vein always moves if the pressures at its ends differ, so it turns around as soon as they do.
-- No grain moves into, along or out of a pinched stem. So none enters or leaves a part of the vine that's ringed by pinches.
-- A tuber releases its store only when its own vein runs low, which means that the pressure where that vein enters it is below `low_mark`. It never banks sugar then, and nothing else stores any.
-- A grain keeps the name of the leaf that made it, and can't be used while it's in a store or a vein.
+- No grain moves into, along or out of a pinched stem. So none enters or leaves a part of the vine that's ringed by pinches. Nor does the pressure in that part rise above the highest that it had, or that its own sugar makes.
+- A tuber releases its store only when its own vein runs low, which means that the pressure where its one vein enters it is below `low_mark`. It never banks sugar then, it holds 800 grains at most, and nothing else stores any.
 
-The proofs are about calls that return, so they don't rule out a panic.
+The organs:
 
-These are **only tested**:
+- Only a lit leaf makes sugar, and not while 40 grains are resting in it. A leaf is lit if its middle gets more than 15% of full sun. How much light the beam puts on a point is only tested.
+- Only a shaded leaf, a root or a fruit uses sugar, and only a grain that's resting in it.
+- A fruit's count of each tint, and its list of the leaves that fed it, are exactly those of the grains that it has used since it set. It drops at its 320th grain, with their tints. Drawing those counts as bands is only tested.
 
-- Pressure follows the sugar, and doesn't cross a pinch. Grains do leave a rich organ, and divide at a fork as the sap does.
-- Only lit leaves make sugar, and a leaf that's full stops. Tubers do bank by day and release at night, and hold 800 grains at most.
-- A fruit's bands match the leaves that fed it.
-- The gestures, buttons, captions and the ledger on the page do what's said above.
+The hand:
+
+- A click changes the pinch on just the stem that the hand is on. A graft adds just one open stem between two joints, unless they're the same, they're already joined or the vine has twelve. Finding the stem or the joint under the pointer is only tested.
+- Neither of those changes a grain, the ledger, a fruit or a pressure. Pointing, moving the beam and every button but Start over leave the whole plant as it was, until the next tick.
+
+Keeping going:
+
+- Each node lists just the veins that meet there, once each. There's a site for each node and a stem for each vein, and each grain is at a place that exists.
+- Starting the world, ticking it, a gesture, a button and working out the ledger and the caption never panic, short of 2^63 ticks or grains. A tick always ends.
+- No index, sum or range fails in the page's own drawing code either, with one exception: the stems' shader **checks at run time** that the GPU asks for a stem that exists. A panic inside Stet's graphics or widgets isn't ruled out, and nor is running out of memory.
+
+Most of those say what may happen, so a vine that made no sugar would keep them. These are **only tested**:
+
+- Pressure follows the sugar, and doesn't drain out through a pinch. Grains do leave a rich organ, and divide at a fork as the sap does.
+- Lit leaves do make sugar, in step with their light, and nothing is lit at night. Shaded leaves, roots and fruit do use it, and leaves wilt without it. Tubers do bank by day and release at night. Fallen fruit rots away.
+- The page ticks the world and passes it the pointer, one finger at a time. The beam, the buttons, the captions, the traces and the figures on the page do what's said above.
 - The picture shows the beam, stems, grains, leaves, fruit, tubers, pinches, grafts and traces. The tests look for each in its pixels.
 
 The dust, the moon, the glow and the shadows in the beam have only been looked at. The page has only been run on Chromium's software GPU.
 
-It's a cartoon of pressure flow, and not a measured model. In particular, a leaf's shadow dims the haze but not the leaves below it.
+It's a cartoon of pressure flow, and not a measured model. In particular, a leaf's shadow dims the haze but not the leaves below it. One red leaf's stalk is hidden behind the foot of the violet cane, so it can't be pinched.
 
 ## The code
 
-It's all in site/src. Start with rules/laws.stet, which states the laws of motion, and rules/sap.stet, which has the ledger.
+It's all in site/src. Start with rules/laws.stet, which states the laws of motion, and rules/sap.stet, which has the ledger. plant/tick_laws.stet says what a whole tick may do, and world.stet holds the page's ticks and gestures to their laws.
 
 | Where | What |
 |-|-|

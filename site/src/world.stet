@@ -38,12 +38,11 @@ pub fn World.new() -> World {
 pub fn World.tick(edit self) {
   claim tick_laws.is_lawful(old @plant, @plant, @sun.beam())
 
-  // The pressures take one step toward the sugar that's resting in each node, and the sap runs
-  // once.
+  // The pressures settle once, by the sugar that each node began with, and the sap runs once.
   claim Network.settle.calls.size == 1 and Sap.flow.calls.size == 1
   claim before Network.settle(_, sugar) { sugar == old @plant.census.resting }
 
-  // The exceptions are for the counts of ticks and of grains, which would overflow at 2^63.
+  // The exceptions, here and in `new` and `obey`, are for two counts that would overflow at 2^63.
   claim never panics except [World.tick, Sap.make]
   claim terminates
 

@@ -113,7 +113,7 @@ proof fn one_more_meal(meals: [Meal], meal: Meal, node: NodeId) {
 }
 
 pub fn Orchard.age(edit self, seconds: F32) {
-  // A fruit keeps its tints as it falls and rots.
+  // Falling and rotting make up no new tints.
   claim every windfall in @fallen {
     any earlier in old @fallen { windfall.diet == earlier.diet }
   }

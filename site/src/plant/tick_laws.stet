@@ -1,7 +1,7 @@
 // What one tick of the whole plant may do. Only claims use these.
 import ../rules/laws
-import ../rules/sap { Grain, follows }
 import ../rules/network { NodeId }
+import ../rules/sap { follows }
 import ../sun { Beam }
 import ./plant { Plant }
 import ./vine { Vine }
