@@ -211,6 +211,14 @@ test "a lit leaf whose stalk is pinched fills up, and stops making sugar" {
   expect plant.census.resting[leaf] == plant.sap.grains.count(grain => grain.leaf == leaf) == 40
 }
 
+test "a lit leaf that's too full to make sugar doesn't starve" {
+  var plant = Plant(1)
+  leaf = plant.middle_leaf()
+  plant.toggle_pinch(plant.vine.stalk(leaf))
+  plant.bask(noon, 35)
+  expect plant.is_full(leaf) and plant.conditions[leaf].vigor > 0.9
+}
+
 test "joints are only grafted if they aren't joined yet, and twelve times at most" {
   var plant = Plant(1)
   (grown, joints) = (plant.vine.stems.size, plant.vine.all(:joint))
