@@ -48,6 +48,7 @@ pub type Plant {
   claim @sap.is_in(@vine.network)
   claim @conditions.size == @census.resting.size == @census.stored.size == @vine.sites.size
   claim @vine.sites.size > 1
+  claim every condition in @conditions { 0 <= condition.vigor <= 1 }
   // A fruit hangs at each fruit's node, and the orchard has been told of each grain that was used:
   // where, from which leaf, and with that leaf's own tint.
   claim every id: NodeId { @orchard.hanging.has(id) == @vine.network.has(id, :fruit) }

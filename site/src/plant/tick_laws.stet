@@ -13,6 +13,7 @@ pub spec fn is_lawful(before: Plant, after: Plant, beam: Beam) -> Bool {
     and only_lit_leaves_make(before, after, beam)
     and only_dependents_use(before, after, beam)
     and knows_its_light(after, beam)
+    and no_feeder_wilts(before, after)
 }
 
 // Time changes the pressures, but no pinch, graft or organ.
@@ -75,6 +76,13 @@ spec fn is_dependent(vine: Vine, node: NodeId, beam: Beam) -> Bool {
 pub spec fn knows_its_light(plant: Plant, beam: Beam) -> Bool {
   every id, node in plant.vine.network.nodes {
     node.organ != :leaf or plant.conditions[id].is_lit() == is_in_beam(plant.vine, id, beam)
+  }
+}
+
+// A leaf in the beam feeds itself, whatever is pinched.
+pub spec fn no_feeder_wilts(before: Plant, after: Plant) -> Bool {
+  every id, condition in after.conditions {
+    not condition.is_lit() or condition.vigor >= before.conditions[id].vigor
   }
 }
 
