@@ -27,7 +27,7 @@ table appetite(organ: Organ) -> F32 {
   :joint or :tuber => 0
 }
 
-// An organ that gets nothing wilts in this long, and each grain restores this much of its vigor.
+// A dependent that gets nothing wilts in this long, and each grain restores this much of its vigor.
 const wilting_seconds: F32 = 30
 const vigor_per_grain: F32 = 0.25
 
@@ -108,11 +108,8 @@ pub fn Plant.tick(edit self, beam: Beam) {
   claim tick_laws.is_lawful(old self, self, beam)
   claim @census.counts(@sap.grains)
 
-  for edit condition in @conditions {
-    condition.vigor = saturate(condition.vigor - tick_seconds / wilting_seconds)
-  }
-
   @make_sugar(beam)
+  @wilt()
   @use_sugar()
   @orchard.age(tick_seconds)
   @vine.settle(@census.resting)
@@ -130,9 +127,11 @@ fn Plant.make_sugar(edit self, beam: Beam) {
   }
 
   claim tick_laws.knows_its_light(self, beam)
+  claim every id, condition in old @conditions { @conditions[id].vigor >= condition.vigor }
 
   leaves = @vine.all(:leaf)
   for done, leaf in leaves {
+    invariant every id, condition in old @conditions { @conditions[id].vigor >= condition.vigor }
     invariant every id in leaves[..done] {
       @conditions[id].is_lit() == tick_laws.is_in_beam(@vine, id, beam)
     }
@@ -163,10 +162,12 @@ fn Plant.use_sugar(edit self) {
   }
 
   claim every id, condition in old @conditions { @conditions[id].is_lit() == condition.is_lit() }
+  claim every id, condition in old @conditions { @conditions[id].vigor >= condition.vigor }
 
   var index = 0
   while index < @sap.grains.size {
     decreases @sap.grains.size - index
+    invariant every id, condition in old @conditions { @conditions[id].vigor >= condition.vigor }
     invariant @sap.comes_after(old @sap)
     invariant every grain in old @sap.grains {
       @sap.grains.has(grain)
@@ -192,8 +193,16 @@ fn Plant.hunger(self, node: NodeId) -> F32 {
   if @conditions[node].is_lit() { 0 } else { appetite(@vine.organ(node)) }
 }
 
+fn Plant.wilt(edit self) {
+  for edit condition in @conditions {
+    if condition.is_lit() { continue }
+    condition.vigor = saturate(condition.vigor - tick_seconds / wilting_seconds)
+  }
+}
+
 fn Plant.revive(edit self, node: NodeId) {
   proved require node < @vine.sites.size
+  claim @conditions[node].vigor >= old @conditions[node].vigor
 
   @conditions[node].vigor = saturate(@conditions[node].vigor + vigor_per_grain)
 }

@@ -80,7 +80,7 @@ pub spec fn knows_its_light(plant: Plant, beam: Beam) -> Bool {
 }
 
 // A leaf in the beam feeds itself, whatever is pinched.
-pub spec fn no_feeder_wilts(before: Plant, after: Plant) -> Bool {
+spec fn no_feeder_wilts(before: Plant, after: Plant) -> Bool {
   every id, condition in after.conditions {
     not condition.is_lit() or condition.vigor >= before.conditions[id].vigor
   }
