@@ -219,6 +219,16 @@ test "a lit leaf that's too full to make sugar doesn't starve" {
   expect plant.is_full(leaf) and plant.conditions[leaf].vigor > 0.9
 }
 
+test "sap stops running into a pinch once the lit cane behind it is full" {
+  var plant = Plant(1)
+  dead_end = plant.vine.nearest_joint(vec2(6, 33))
+  plant.toggle_pinch(plant.vine.stalk(dead_end))
+  plant.bask(noon, 40)
+  for vein in plant.vine.network.nodes[dead_end].veins {
+    expect plant.vine.network.current(vein) == 0
+  }
+}
+
 test "joints are only grafted if they aren't joined yet, and twelve times at most" {
   var plant = Plant(1)
   (grown, joints) = (plant.vine.stems.size, plant.vine.all(:joint))
