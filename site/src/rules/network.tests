@@ -29,3 +29,24 @@ test "no pressure is higher than the richest organ's sugar makes it" (a: u8, b: 
   network = settled(chain([:leaf, organ, :tuber]), [a, 0, b])
   expect network.nodes.all(node => node.pressure <= Int(max(a, b)) * grain_pressure)
 }
+
+// Bores of up to 1,021 cover those of the vine.
+data Shoot { parent: u8, girth: u8 }
+
+test "sap comes to rest wherever it has nowhere to go" (shoots: [Shoot; 5], levels: [u8; 2]) {
+  var network = chain([:tuber])
+  for shoot in shoots {
+    to = network.add_node(:joint)
+    network.add_vein(Vein {
+      from: shoot.parent % to,
+      to,
+      length: 1000,
+      bore: 1 + Int(shoot.girth) * 4,
+    })
+  }
+
+  for grains in levels {
+    for _ in 0..100 { network = settled(network, [grains, 0, 0, 0, 0, 0]) }
+    expect network.nodes.all(node => node.pressure == min(Int(grains), 200) * 2000)
+  }
+}
