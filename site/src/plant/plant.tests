@@ -191,7 +191,6 @@ test "with every stem pinched, each organ's pressure goes by its own sugar alone
   sugar: List<Size> = List.filled_by(vine.sites.size, id => 1 + id % 50)
   for _ in 0..600 { vine.settle(sugar) }
 
-  // Each step rounds down, so a pressure stops just short.
   for id, node in vine.network.nodes {
     goal = match node.organ {
       :joint => 0
@@ -199,7 +198,7 @@ test "with every stem pinched, each organ's pressure goes by its own sugar alone
       else => min(sugar[id], 40) * 10_000
     }
 
-    expect goal - 21 < node.pressure <= goal
+    expect node.pressure == goal
   }
 }
 

@@ -167,6 +167,7 @@ fn Network.balance(self, id: NodeId, sugar: Size) -> Pressure {
   strength = if osmotic > node.pressure { node.organ.push } else { node.organ.pull }
   var total = node.pressure * inertia + osmotic * strength, weight = inertia + strength
   for vein_id in node.veins {
+    invariant 0 <= total <= max_pressure * weight
     invariant every limit: Pressure {
       if @is_fed_under(id, sugar, limit) { total <= limit * weight }
     }
@@ -177,7 +178,9 @@ fn Network.balance(self, id: NodeId, sugar: Size) -> Pressure {
     weight += vein.bore
   }
 
-  total / weight
+  // This rounds away from the present pressure, so that a dead end catches up with its neighbor. If
+  // it stopped just short, sap would run into it for ever.
+  if total / weight < node.pressure { total / weight } else { total.ceil_div(weight) }
 }
 
 // Whether a node's own pressure and sugar, and its open neighbors, are all within a limit.
