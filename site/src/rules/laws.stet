@@ -1,7 +1,7 @@
 // The laws that every move of every grain obeys, in the words of SPEC.md. Only claims use these,
 // and they share no function with moves.stet, which is proved to keep them.
 import ./moves { Place, low_mark }
-import ./network { Network, grain_pressure }
+import ./network { Network, Organ, grain_pressure }
 
 pub spec fn is_lawful(network: Network, before: Place, after: Place) -> Bool {
   if not exists(network, before) or not exists(network, after) { return false }
@@ -78,21 +78,32 @@ pub proof fn pinches_seal_off(network: Network, is_inside: [Bool], before: Place
   claim is_inside[node_of(network, before)] == is_inside[node_of(network, after)]
 }
 
-// Whether a part of the vine is ringed by pinches, and has no sugar that could raise a pressure
-// above the limit.
-pub spec fn is_cut_off(network: Network, is_inside: [Bool], sugar: [Size], limit: Int) -> Bool {
+// Whether a part of the vine is ringed by pinches, and has no organ whose sugar could take a
+// pressure outside these limits.
+pub spec fn is_cut_off(
+  network: Network,
+  is_inside: [Bool],
+  sugar: [Size],
+  low: Int,
+  high: Int,
+) -> Bool {
   is_inside.size == sugar.size == network.nodes.size
     and (every vein in network.veins {
       vein.is_pinched or is_inside[vein.from] == is_inside[vein.to]
     })
     and every id, node in network.nodes {
-      not is_inside[id] or sugar[id] * grain_pressure / node.organ.volume <= limit
+      not is_inside[id] or presses_within(node.organ, sugar[id], low, high)
     }
 }
 
-pub spec fn is_under(network: Network, is_inside: [Bool], limit: Int) -> Bool {
+// Grains that are waiting at a joint make no pressure, however many there are.
+pub spec fn presses_within(organ: Organ, sugar: Size, low: Int, high: Int) -> Bool {
+  organ == :joint or low <= min(sugar, 40 * organ.volume) * grain_pressure / organ.volume <= high
+}
+
+pub spec fn is_within(network: Network, is_inside: [Bool], low: Int, high: Int) -> Bool {
   is_inside.size == network.nodes.size
-    and every id, node in network.nodes { not is_inside[id] or node.pressure <= limit }
+    and every id, node in network.nodes { not is_inside[id] or low <= node.pressure <= high }
 }
 
 // A place is between the ends of a vein, in a node, or in the store of a tuber.

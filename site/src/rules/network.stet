@@ -143,12 +143,14 @@ pub fn Network.settle(edit self, sugar: [Size]) {
   require sugar.size == @nodes.size
   claim @has_plumbing_of(old self)
 
-  // No pressure gets in through a ring of pinches, however high it is outside.
+  // No pressure gets in or out through a ring of pinches, however high or low it is outside.
   claim every is_inside: List<Bool> {
-    every limit: Pressure {
-      if laws.is_cut_off(old self, is_inside, sugar, limit)
-          and laws.is_under(old self, is_inside, limit) {
-        laws.is_under(self, is_inside, limit)
+    every low: Pressure {
+      every high: Pressure {
+        if laws.is_cut_off(old self, is_inside, sugar, low, high)
+            and laws.is_within(old self, is_inside, low, high) {
+          laws.is_within(self, is_inside, low, high)
+        }
       }
     }
   }
@@ -158,8 +160,10 @@ pub fn Network.settle(edit self, sugar: [Size]) {
 
 fn Network.balance(self, id: NodeId, sugar: Size) -> Pressure {
   require id < @nodes.size
-  claim every limit: Pressure {
-    if @is_fed_under(id, sugar, limit) { result <= limit }
+  claim every low: Pressure {
+    every high: Pressure {
+      if @is_fed_within(id, sugar, low, high) { low <= result <= high }
+    }
   }
 
   node = @nodes[id]
@@ -168,8 +172,10 @@ fn Network.balance(self, id: NodeId, sugar: Size) -> Pressure {
   var total = node.pressure * inertia + osmotic * strength, weight = inertia + strength
   for vein_id in node.veins {
     invariant 0 <= total <= max_pressure * weight
-    invariant every limit: Pressure {
-      if @is_fed_under(id, sugar, limit) { total <= limit * weight }
+    invariant every low: Pressure {
+      every high: Pressure {
+        if @is_fed_within(id, sugar, low, high) { low * weight <= total <= high * weight }
+      }
     }
 
     vein = @veins[vein_id]
@@ -183,14 +189,14 @@ fn Network.balance(self, id: NodeId, sugar: Size) -> Pressure {
   if total / weight < node.pressure { total / weight } else { total.ceil_div(weight) }
 }
 
-// Whether a node's own pressure and sugar, and its open neighbors, are all within a limit.
-spec fn Network.is_fed_under(self, id: NodeId, sugar: Size, limit: Int) -> Bool {
+// Whether a node's own pressure and sugar, and its open neighbors, are all within limits.
+spec fn Network.is_fed_within(self, id: NodeId, sugar: Size, low: Int, high: Int) -> Bool {
   require id < @nodes.size
 
   node = @nodes[id]
-  node.pressure <= limit
-    and sugar * grain_pressure / node.organ.volume <= limit
+  low <= node.pressure <= high
+    and laws.presses_within(node.organ, sugar, low, high)
     and every k in node.veins {
-      @veins[k].is_pinched or @nodes[@veins[k].other_end(id)].pressure <= limit
+      @veins[k].is_pinched or low <= @nodes[@veins[k].other_end(id)].pressure <= high
     }
 }
