@@ -1,6 +1,6 @@
 // The laws that every move of every grain obeys, in the words of SPEC.md. Only claims use these,
-// and they share no function with moves.stet, which is proved to keep them.
-import ./moves { Place, low_mark }
+// and they share no function or limit with moves.stet, which is proved to keep them.
+import ./moves { Place }
 import ./network { Network, Organ, grain_pressure }
 
 pub spec fn is_lawful(network: Network, before: Place, after: Place) -> Bool {
@@ -59,11 +59,16 @@ spec fn is_in_pinch(network: Network, place: Place) -> Bool {
 // never takes any from a vein that's running low.
 spec fn minds_the_store(network: Network, before: Place, after: Place) -> Bool {
   match (before, after) {
-    (:stored(tuber), _) => network.nodes[tuber].pressure < low_mark
+    (:stored(tuber), _) => runs_low(network, tuber)
     (_, :stored(tuber)) =>
-      network.nodes[tuber].organ == :tuber and network.nodes[tuber].pressure >= low_mark
+      network.nodes[tuber].organ == :tuber and not runs_low(network, tuber)
     else => true
   }
+}
+
+// Whether a tuber's vein enters it with less pressure than six and a half grains give a leaf.
+spec fn runs_low(network: Network, tuber: Int) -> Bool {
+  network.nodes[tuber].pressure * 2 < grain_pressure * 13
 }
 
 // What the laws mean for someone who rings part of the vine with pinches: no sugar gets in or out.
