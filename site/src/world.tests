@@ -82,19 +82,14 @@ test "a held sun stays put, but can still be moved" {
   expect (world.sun.clock - start - 6).abs() < 0.001
 }
 
-// One red leaf's stalk lies wholly behind the foot of the violet cane, which takes its clicks.
-const hidden_stalk = 117
-const violet_foot = 37
-
-test "a click pinches whichever stem shows there, even over a leaf" {
+test "a click pinches any stem, even over a leaf" {
   var world = World()
   for id in 0..world.plant.vine.stems.size {
-    shown = if id == hidden_stalk { violet_foot } else { id }
     for pinches in [1, 0] {
       world.press(touch(world.plant.vine.stems[id].curve.at(0.5)))
       world.release()
       expect world.pinches() == pinches
-        and world.plant.vine.network.veins[shown].is_pinched == (pinches == 1)
+        and world.plant.vine.network.veins[id].is_pinched == (pinches == 1)
     }
   }
 }
