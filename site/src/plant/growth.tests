@@ -26,3 +26,14 @@ test "leaves and fruit are in the air, and roots and tubers are in the soil" {
     expect vine.network.nodes[id].veins.size == 1
   }
 }
+
+test "no stem is hidden by the older ones, which are drawn over it" {
+  stems = grow().stems
+  for id, stem in stems {
+    points = List.filled_by(11, k => stem.curve.at(F32(k) / 10))
+    in_view = points.count(
+      point => stems[..id].all(older => older.curve.distance_to(point) > older.start_radius)
+    )
+    expect in_view >= 3
+  }
+}
