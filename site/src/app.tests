@@ -154,7 +154,7 @@ test "the ledger shows the vine's own figures, which add up by day and by night"
   wait(3s)
   dusk = figures(tab)
   expect dusk[0] == dusk[1..].sum()
-  expect tab.texts(css(".roles")) == ["Leaves: 0 feeders, 54 dependents"]
+  expect tab.texts(css(".roles")) == ["Leaves: 0 feeders, 53 dependents"]
 
   wait(15s)
   late = figures(tab)
@@ -177,7 +177,7 @@ test "the keys move the sun, and the guide lists them" {
   tab.click("Skip to morning")
   for _ in 0..12 { tab.press("right") }
   wait(2s)
-  expect tab.texts(css(".roles")) == ["Leaves: 10 feeders, 44 dependents"]
+  expect tab.texts(css(".roles")) == ["Leaves: 10 feeders, 43 dependents"]
 
   tab.click("How it works")
   expect tab.is_visible("Sap runs both ways") and tab.is_visible("Move the beam left")

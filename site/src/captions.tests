@@ -2,7 +2,8 @@ import shading { Vec2 }
 import ./hand { Touch }
 import ./sun { Sun }
 
-fn basked(clock: F32, seconds: Size, take plant: Plant = Plant(1)) -> Plant {
+fn basked(clock: F32, seconds: Size, take from: Plant? = none) -> Plant {
+  var plant = from else Plant(1)
   for _ in 0..seconds * 60 { plant.tick(Sun { clock }.beam()) }
   plant
 }
@@ -29,7 +30,7 @@ test "a tuber's caption says what it's doing" {
   full = basked(15, 90)
   expect about_tuber(full, tuber)
     == "This tuber holds 800 of 800 grains. It releases none until its own vein runs low."
-  expect about_tuber(basked(90, 35, plant: full), tuber)
+  expect about_tuber(basked(90, 35, from: full), tuber)
     .ends_with("releasing them whenever its vein runs low.")
 }
 
@@ -55,7 +56,7 @@ test "a graft's caption says whether it will take" {
 test "a graft's sap runs neither toward the base nor toward the tips" {
   var plant = Plant(1)
   plant.graft(4, 20)
-  expect about_stem(basked(15, 5, plant: plant).vine, plant.vine.stems.size - 1)
+  expect about_stem(basked(15, 5, from: plant).vine, plant.vine.stems.size - 1)
     .starts_with("The sap here is crossing a graft.")
 }
 
@@ -70,7 +71,7 @@ test "a leaf's caption follows its role, and leaves out its stored grains" {
     == "This blue leaf is a feeder, making sugar in the sun. It has {own.size - stored} grains on the move."
 
   plant.toggle_pinch(plant.vine.stalk(leaf))
-  expect about_leaf(basked(40, 10, plant: plant), leaf).contains("is too full of sugar")
-  expect about_leaf(basked(90, 1, plant: plant), leaf).contains("using sugar in the shade")
-  expect about_leaf(basked(90, 60, plant: plant), leaf).contains("is going hungry")
+  expect about_leaf(basked(40, 10, from: plant), leaf).contains("is too full of sugar")
+  expect about_leaf(basked(90, 1, from: plant), leaf).contains("using sugar in the shade")
+  expect about_leaf(basked(90, 60, from: plant), leaf).contains("is going hungry")
 }

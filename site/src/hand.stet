@@ -89,7 +89,7 @@ fn target_of(touch: Touch, plant: Plant) -> Target {
 
   var nearest = Target.air, least_gap = touch.reach
   for id, stem in plant.vine.stems {
-    gap = stem.curve.distance_to(touch.at) - stem.radius(0.5)
+    gap = stem.gap_to(touch.at)
     if gap < least_gap { (nearest, least_gap) = (:stem(id), gap) }
   }
 

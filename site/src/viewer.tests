@@ -4,6 +4,7 @@ import test_tabs { BrowserTab, TestColor, css, open_blank_tab, wait }
 import ./plant/growth
 import ./plant/plan { Tint }
 import ./plant/vine { Site, Stem }
+import ./world { World }
 
 // The window shows just the stage, at this many pixels for each of the world's units.
 const scale = 5
@@ -74,9 +75,12 @@ pub fn wall_color(tab: BrowserTab, stem: Stem) -> TestColor {
   color(tab, stem.beside(0.5, stem.radius(0.5) * 0.82))
 }
 
+// The first grains may not have reached the farthest leaves when the page opens, so this is the
+// last that isn't going hungry then.
 pub fn last_leaf(tint: Tint) -> Site {
-  vine = growth.grow()
-  leaves = vine.all(:leaf).map(id => vine.sites[id])
+  plant = World().plant
+  leaves =
+    plant.vine.all(:leaf).filter(id => plant.conditions[id].vigor > 0.4).map(id => plant.site(id))
   leaves.last_where(site => site.tint == tint) else panic("no leaf has that tint")
 }
 

@@ -60,8 +60,7 @@ spec fn is_in_pinch(network: Network, place: Place) -> Bool {
 spec fn minds_the_store(network: Network, before: Place, after: Place) -> Bool {
   match (before, after) {
     (:stored(tuber), _) => runs_low(network, tuber)
-    (_, :stored(tuber)) =>
-      network.nodes[tuber].organ == :tuber and not runs_low(network, tuber)
+    (_, :stored(tuber)) => network.nodes[tuber].organ == :tuber and not runs_low(network, tuber)
     else => true
   }
 }
