@@ -1,4 +1,5 @@
 import shading { Vec2, vec2 }
+import ./hand { Target }
 
 fn touch(at: Vec2) -> Touch { Touch { at, reach: 1 } }
 
@@ -102,6 +103,31 @@ test "every organ can be pointed at" {
     world.move(touch(site.center() + site.heading * 0.5))
     expect world.hand.target == :organ(id)
   }
+}
+
+fn World.target_at(edit self, at: Vec2) -> Target {
+  @move(touch(at))
+  @hand.target
+}
+
+test "a fruit is pointed at, and not the leaf behind it" {
+  var world = World()
+  fruit = world.plant.vine.all(:fruit)[4]
+  site = world.plant.site(fruit)
+  expect world.target_at(site.at + site.heading * (site.size * 0.2)) == :organ(fruit)
+}
+
+test "a click pinches a graft, and not the cane behind it" {
+  var world = World()
+  world.plant.graft(29, 31)
+  graft = world.plant.vine.stems.size - 1
+  expect world.target_at(world.plant.vine.stems[graft].curve.at(0.85)) == :stem(graft)
+}
+
+test "a click on the jaw of a clip lets it go" {
+  var world = World()
+  world.plant.toggle_pinch(1)
+  expect world.target_at(world.plant.vine.stems[1].beside(0.5, F32(each(-2.5, 2.5)))) == :stem(1)
 }
 
 test "a graft doesn't snap to the joint that it began at" {

@@ -1,3 +1,4 @@
+import ../hand { Hand, Touch }
 import ../sun
 
 test "a starved leaf droops and turns brown" {
@@ -10,4 +11,12 @@ test "a starved leaf droops and turns brown" {
 
   (green, brown) = (fresh.tissue_color(vec2(0.3, 0), 0.4), starved.tissue_color(vec2(0.3, 0), 0.4))
   expect green.g > green.r and brown.r > brown.g
+}
+
+test "a starved leaf is pointed at where it hangs" {
+  var plant = Plant(1), hand = Hand()
+  for _ in 0..31 * 60 { plant.tick(sun.nightfall.beam()) }
+  leaf = plant.vine.all(:leaf).min_by(id => plant.site(id).at.y) else panic("there are no leaves")
+  hand.move(Touch { at: Blade(plant, leaf, false, 0).site.center(), reach: 0.7 }, plant)
+  expect hand.target == :organ(leaf)
 }
