@@ -1,4 +1,4 @@
-import shading { Vec2, vec2 }
+import shading { Vec2, direction, vec2 }
 import ./hand { Target }
 
 fn touch(at: Vec2) -> Touch { Touch { at, reach: 1 } }
@@ -105,9 +105,10 @@ test "every organ can be pointed at" {
   }
 }
 
-fn World.target_at(edit self, at: Vec2) -> Target {
-  @move(touch(at))
-  @hand.target
+fn World.target_at(self, at: Vec2) -> Target {
+  var hand = Hand()
+  hand.move(touch(at), @plant)
+  hand.target
 }
 
 test "a fruit is pointed at, and not the leaf behind it" {
@@ -128,6 +129,33 @@ test "a click on the jaw of a clip lets it go" {
   var world = World()
   world.plant.toggle_pinch(1)
   expect world.target_at(world.plant.vine.stems[1].beside(0.5, F32(each(-2.5, 2.5)))) == :stem(1)
+}
+
+test "the whole face of each fruit can be pointed at, as it swells" {
+  var world = World()
+  for _ in 0..5 {
+    for fruit in world.plant.vine.all(:fruit) {
+      site = world.plant.site(fruit)
+      for k in 0..12 {
+        expect world.target_at(site.center() + direction(F32(k)) * (site.size * 0.35))
+          == :organ(fruit)
+      }
+    }
+
+    world.run(10)
+  }
+}
+
+test "only a fruit or a tuber takes a click from a graft" (first: u8, further: u8) {
+  var world = World { plant: Plant(1), sun: sun.morning, hand: Hand() }
+  (joints, graft) = (world.plant.vine.all(:joint), world.plant.vine.stems.size)
+  world.plant.graft(joints[first % joints.size], joints[(Int(first) + further) % joints.size])
+  stem = world.plant.vine.stems.get(graft) else return
+  for k in 1..10 {
+    target = world.target_at(stem.curve.at(F32(k) / 10))
+    is_covered = target is :organ(node) and world.plant.vine.organ(node) is :fruit | :tuber
+    expect target == :stem(graft) or is_covered
+  }
 }
 
 test "a graft doesn't snap to the joint that it began at" {

@@ -20,3 +20,14 @@ test "a starved leaf is pointed at where it hangs" {
   hand.move(Touch { at: Blade(plant, leaf, false, 0).site.center(), reach: 0.7 }, plant)
   expect hand.target == :organ(leaf)
 }
+
+test "each leaf is drawn where the pointer and its grains find it, however far it has wilted" {
+  var plant = Plant(1)
+  for _ in 0..8 {
+    for _ in 0..4 * 60 { plant.tick(sun.nightfall.beam()) }
+    for leaf in plant.vine.all(:leaf) {
+      drawn = Blade(plant, leaf, false, 0).site
+      expect (drawn.center() - plant.site(leaf).center()).length() < 0.3
+    }
+  }
+}

@@ -1,0 +1,22 @@
+import ../hand { Touch }
+import ../plant/plant { Plant }
+import ../sun
+
+test "each clip takes a click wherever it's drawn" {
+  var plant = Plant(1), hand = Hand(), solid_points = 0
+  for id in 0..plant.vine.stems.size {
+    plant.toggle_pinch(id)
+    clip = Mark(plant.vine.stems[id], 0.5)
+    for k in 0..45 {
+      offset = vec2(F32(k % 5 - 2) * 0.35, F32(k / 5 - 4) * 0.75)
+      if clip.clip_color(offset, Light(sun.morning, 0, 0.1)).a < 1 { continue }
+      solid_points += 1
+      hand.move(Touch { at: clip.at + offset.rotate(clip.heading), reach: 0.3 }, plant)
+      expect hand.target == :stem(id)
+    }
+
+    plant.toggle_pinch(id)
+  }
+
+  expect solid_points > 1000
+}
