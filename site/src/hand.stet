@@ -1,9 +1,10 @@
 // Reads the pointer's gestures. A click on a stem pinches it, a drag from a stem grafts it to
 // another, and a drag from anywhere else moves the beam.
 import shading { Vec2 }
+import ./plant/curve { distance_to_line }
 import ./plant/plant { Plant }
-import ./plant/vine { Vine }
-import ./rules/network { NodeId, VeinId }
+import ./plant/vine { Site, Stem, Vine }
+import ./rules/network { NodeId, Organ, VeinId }
 
 // `reach` is how far the pointer may be off and still count, which is more for a finger.
 pub data Touch { at: Vec2, reach: F32 }
@@ -83,23 +84,50 @@ fn reach_from(from: NodeId, touch: Touch, vine: Vine) -> Grip {
   }
 }
 
-// Stems lie over leaves, so a stem wins if the pointer is right on it.
+// The order that the vine's parts are drawn in, from front to back.
+type Layer = clips | fruit_and_tubers | grafts | stems | leaves_and_roots
+
+// The pointer is `gap` outside this part, or inside it if that's negative.
+data Candidate { target: Target, layer: Layer, gap: F32 }
+
+// The front one of the parts that the pointer is right on, or else the nearest that's in reach.
 fn target_of(touch: Touch, plant: Plant) -> Target {
   claim result.is_on(plant.vine)
 
-  var nearest = Target.air, least_gap = touch.reach
+  var best = Candidate { target: :air, layer: :clips, gap: touch.reach }
   for id, stem in plant.vine.stems {
-    gap = stem.gap_to(touch.at)
-    if gap < least_gap { (nearest, least_gap) = (:stem(id), gap) }
+    best.consider(:stem(id), if stem.is_graft { :grafts } else { :stems }, stem.gap_to(touch.at))
+    if plant.vine.network.veins[id].is_pinched {
+      best.consider(:stem(id), :clips, gap_to_clip(stem, touch.at))
+    }
   }
 
-  if least_gap <= 0 { return nearest }
-  for id in 0..plant.vine.sites.size {
-    if plant.vine.organ(id) == :joint { continue }
-    site = plant.site(id)
-    gap = (site.center() - touch.at).length() - max(site.size * 0.4, 1)
-    if gap < least_gap { (nearest, least_gap) = (:organ(id), gap) }
+  for id, node in plant.vine.network.nodes {
+    if node.organ == :joint { continue }
+    layer = if node.organ is :fruit | :tuber { Layer.fruit_and_tubers } else { :leaves_and_roots }
+    best.consider(:organ(id), layer, gap_to_organ(node.organ, plant.site(id), touch.at))
   }
 
-  nearest
+  best.target
+}
+
+fn Candidate.consider(edit self, target: Target, layer: Layer, gap: F32) {
+  is_overlap = gap <= 0 and @gap <= 0 and layer != @layer
+  is_better = if is_overlap { Int(layer) < Int(@layer) } else { gap < @gap }
+  if is_better { self = Candidate { target, layer, gap } }
+}
+
+// How far a clip's jaws stand out from its stem.
+pub const clip_overhang: F32 = 1.1
+
+fn gap_to_clip(stem: Stem, point: Vec2) -> F32 {
+  jaw = stem.radius(0.5) + clip_overhang
+  distance_to_line(point, stem.beside(0.5, -jaw), stem.beside(0.5, jaw)) - jaw * 0.4
+}
+
+// A tuber is long, and the other organs are roughly round.
+fn gap_to_organ(organ: Organ, site: Site, point: Vec2) -> F32 {
+  if organ != :tuber { return (site.center() - point).length() - max(site.size * 0.4, 1) }
+  half_spine = site.heading * (site.size * 0.26)
+  distance_to_line(point, site.center() - half_spine, site.center() + half_spine) - site.size * 0.29
 }

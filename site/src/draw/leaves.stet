@@ -15,16 +15,15 @@ import ./organs
 // `flow` is the stalk's, so it's negative while the leaf is a feeder.
 data Blade { site: Site, tint: Rgb, vigor: F32, flow: F32, is_traced: Bool }
 
-// A leaf flutters a little, and droops as it starves.
+// A leaf flutters a little.
 fn Blade.new(plant: Plant, id: NodeId, is_traced: Bool, time: F32) -> Blade {
   require id < plant.vine.sites.size
 
-  (site, vigor) = (plant.vine.sites[id], smoothstep(0, 0.6, plant.conditions[id].vigor))
-  drooped = (site.heading + vec2(sign(site.heading.x) * 0.4, 1) * (1 - vigor)).normalize_or_zero()
+  (site, vigor) = (plant.site(id), plant.conditions[id].firmness())
   Blade {
     site: Site {
       ..site,
-      heading: drooped.rotate(direction(sin(time * 1.1 + F32(id) * 2.3) * 0.05)),
+      heading: site.heading.rotate(direction(sin(time * 1.1 + F32(id) * 2.3) * 0.05)),
     },
     tint: organs.tint_colors[Int(site.tint)],
     vigor,

@@ -3,7 +3,7 @@
 import gpu
 import graphics { RenderPass }
 import shading { Quad, Rgba, Vec2, abs, clamp, rgb, sin, smoothstep, vec2 }
-import ../hand { Hand }
+import ../hand { Hand, clip_overhang }
 import ../plant/vine { Stem, Vine }
 import ./breeze
 import ./light { Light }
@@ -53,7 +53,7 @@ fn Mark.quad(self, time: F32) -> Quad {
 
 // Two jaws that close on the stem. x runs along the stem, and y across it.
 fn Mark.clip_color(self, offset: Vec2, light: Light) -> Rgba {
-  along_jaw = clamp(abs(offset.y), 0.3, @radius + 1.1)
+  along_jaw = clamp(abs(offset.y), 0.3, @radius + clip_overhang)
   outside = vec2(offset.x, abs(offset.y) - along_jaw).length() - along_jaw * 0.4
   steel = rgb(0.8, 0.95, 1.2) * (light.coverage(outside) * (0.5 - outside * 1.2))
   steel.with_alpha(smoothstep(0.45, 0, outside) * @opacity)

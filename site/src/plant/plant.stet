@@ -1,6 +1,6 @@
 // The living vine. Lit leaves make sugar, the sap carries it, and the other organs use it. This
 // only decides when those happen. The modules in rules/ see that they happen lawfully.
-import shading { saturate }
+import shading { saturate, sign, smoothstep, vec2 }
 import ../rules/dice { Dice, luck_range }
 import ../rules/network { NodeId, Organ, VeinId, full_leaf }
 import ../rules/sap { Census, Grain, Sap }
@@ -35,6 +35,9 @@ const vigor_per_grain: F32 = 0.25
 pub data Condition { light: F32 = 0, vigor: F32 = 1 }
 
 pub fn Condition.is_lit(self) -> Bool { @light > break_even_light }
+
+// A leaf can lose some vigor before it shows.
+pub fn Condition.firmness(self) -> F32 { smoothstep(0, 0.6, @vigor) }
 
 pub type Plant {
   pub readonly vine: Vine,
@@ -97,11 +100,14 @@ pub spec fn Plant.has_sugar_of(self, other: Plant) -> Bool {
     and identical(@orchard, other.orchard)
 }
 
-// Where a node is, at the size that it has now.
+// Where a node is now, since a fruit swells and a leaf droops as it starves.
 pub fn Plant.site(self, node: NodeId) -> Site {
   require node < @vine.sites.size
 
-  @orchard.hanging.get(node)?.grown_site() else @vine.sites[node]
+  site = @vine.sites[node]
+  if @vine.organ(node) != :leaf { return @orchard.hanging.get(node)?.grown_site() else site }
+  sag = vec2(sign(site.heading.x) * 0.4, 1) * (1 - @conditions[node].firmness())
+  Site { ..site, heading: (site.heading + sag).normalize_or_zero() }
 }
 
 pub fn Plant.tick(edit self, beam: Beam) {
