@@ -64,6 +64,15 @@ test "a drag from one stem to another grafts them" {
   expect world.plant.vine.network.veins.last()?.joins(4, 20) == true
 }
 
+test "a graft that's dragged from a fruit's stalk starts on that fruit's own cane" {
+  var world = World()
+  stalk = world.plant.vine.stalk(world.plant.vine.all(:fruit)[6])
+  base = world.plant.vine.network.veins[stalk].from
+  world.drag(world.plant.vine.stems[stalk].curve.at(0.9), world.plant.vine.sites[4].at)
+  world.release()
+  expect world.plant.vine.network.veins.last()?.joins(base, 4) == true
+}
+
 test "a graft that's dropped in the air, or interrupted, does nothing" {
   var world = World()
   world.drag(world.plant.vine.sites[4].at, open_air)
