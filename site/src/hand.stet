@@ -45,6 +45,17 @@ pub fn Hand.press(edit self, touch: Touch, plant: Plant) {
 }
 
 pub fn Hand.move(edit self, touch: Touch, plant: Plant) {
+  proved require @is_on(plant.vine)
+
+  // A graft runs from the stem that was pressed to the stem that the pointer is on.
+  claim if (old @grip, old @target, @grip) is (:pressing(_), :stem(id), :grafting(from, _, _)) {
+    plant.vine.network.nodes[from].veins.has(id)
+  }
+
+  claim if (target_of(touch, plant), @grip) is (:stem(id), :grafting(from, to, _)) {
+    plant.vine.network.nodes[to else from].veins.has(id)
+  }
+
   match @grip {
     :open => @target = target_of(touch, plant)
     :pressing(start) if (touch.at - start).length() < touch.reach => {}
@@ -127,7 +138,10 @@ fn gap_to_clip(stem: Stem, point: Vec2) -> F32 {
 
 // A tuber is long, and the other organs are roughly round.
 fn gap_to_organ(organ: Organ, site: Site, point: Vec2) -> F32 {
-  if organ != :tuber { return (site.center() - point).length() - max(site.size * 0.4, 1) }
+  if organ != :tuber {
+    return (site.center() - point).length() - max(site.size * 0.4, 1)
+  }
+
   half_spine = site.heading * (site.size * 0.26)
   distance_to_line(point, site.center() - half_spine, site.center() + half_spine) - site.size * 0.29
 }
