@@ -60,8 +60,8 @@ pub fn Hand.move(edit self, touch: Touch, plant: Plant) {
     :open => @target = target_of(touch, plant)
     :pressing(start) if (touch.at - start).length() < touch.reach => {}
     :pressing(start) => {
-      @grip = if @target is :stem(_) {
-        reach_from(plant.vine.nearest_joint(start), touch, plant.vine)
+      @grip = if @target is :stem(id) {
+        reach_from(plant.vine.joint_of(id, start), touch, plant)
       } else {
         :on_beam(touch.at)
       }
@@ -69,7 +69,7 @@ pub fn Hand.move(edit self, touch: Touch, plant: Plant) {
       @target = :air
     }
     :on_beam(_) => @grip = :on_beam(touch.at)
-    :grafting(from, _, _) => @grip = reach_from(from, touch, plant.vine)
+    :grafting(from, _, _) => @grip = reach_from(from, touch, plant)
   }
 }
 
@@ -81,18 +81,21 @@ pub fn Hand.release(edit self) -> Deed? {
   }
 }
 
-// Joints are about five units apart, so a graft's end snaps to one from anywhere on a cane.
+// A graft's end that isn't on any stem still snaps to a joint that's this near.
 const snap_distance: F32 = 2.7
 
-fn reach_from(from: NodeId, touch: Touch, vine: Vine) -> Grip {
-  joint = vine.nearest_joint(touch.at)
-  at = vine.sites[joint].at
-  is_near = (at - touch.at).length() < snap_distance + touch.reach
-  if is_near and joint != from {
-    :grafting(from, joint, at)
+fn reach_from(from: NodeId, touch: Touch, plant: Plant) -> Grip {
+  if joint_for(touch, plant) is some(joint) and joint != from {
+    :grafting(from, joint, plant.vine.sites[joint].at)
   } else {
     :grafting(from, none, touch.at)
   }
+}
+
+fn joint_for(touch: Touch, plant: Plant) -> NodeId? {
+  if target_of(touch, plant) is :stem(id) { return plant.vine.joint_of(id, touch.at) }
+  joint = plant.vine.nearest_joint(touch.at)
+  if plant.vine.distance(joint, touch.at) < snap_distance + touch.reach { joint } else { none }
 }
 
 // The order that the vine's parts are drawn in, from front to back.

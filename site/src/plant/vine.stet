@@ -36,6 +36,7 @@ pub type Vine {
   // There's a site for each node, and a stem for each vein.
   claim @sites.size == @network.nodes.size and @stems.size == @network.veins.size
   claim @network.has(0, :joint)
+  claim every vein in @network.veins { @network.has(vein.from, :joint) }
   // Only a bare crown has no vein. An organ has just one, so a tuber has one to call its own.
   claim every node in @network.nodes { node.veins.size > 0 or @sites.size == 1 }
   claim every node in @network.nodes { node.organ == :joint or node.veins.size == 1 }
@@ -186,5 +187,20 @@ pub fn Vine.nearest_joint(self, point: Vec2) -> NodeId {
   claim @network.has(result, :joint)
   claim never panics
 
-  @all(:joint).min_by(id => (@sites[id].at - point).length()) else panic("the crown is a joint")
+  @all(:joint).min_by(id => @distance(id, point)) else panic("the crown is a joint")
+}
+
+// The nearer of a stem's own joints. An organ's stalk has only one.
+pub fn Vine.joint_of(self, id: VeinId, point: Vec2) -> NodeId {
+  require id < @stems.size
+
+  vein = @network.veins[id]
+  is_past_middle = @distance(vein.to, point) < @distance(vein.from, point)
+  if is_past_middle and @organ(vein.to) == :joint { vein.to } else { vein.from }
+}
+
+pub fn Vine.distance(self, id: NodeId, point: Vec2) -> F32 {
+  require id < @sites.size
+
+  (@sites[id].at - point).length()
 }
