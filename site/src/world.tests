@@ -31,6 +31,15 @@ test "a drag through the air holds the beam, and the day goes on from where it's
   expect (world.sun.clock - held - 2).abs() < 0.05 and world.pinches() + world.grafts() == 0
 }
 
+test "a flick moves the beam, even if it's over before the next tick" {
+  var world = World()
+  world.obey(:hold_sun)
+  world.drag(open_air, vec2(50, 60))
+  world.release()
+  world.run(2)
+  expect world.sun.beam().light_at(vec2(50, 60)) == 1
+}
+
 test "a drag at night brings back the sun, but a click doesn't" {
   var world = World()
   world.sun = Sun { clock: 90 }
