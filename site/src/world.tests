@@ -40,6 +40,19 @@ test "a flick moves the beam, even if it's over before the next tick" {
   expect world.sun.beam().light_at(vec2(50, 60)) == 1
 }
 
+test "the beam ends where it's let go, however the ticks fall" (moves: [(i8, Bool); 4]) {
+  var world = World { plant: Plant(1), sun: sun.morning, hand: Hand(), is_sun_held: true }
+  world.press(touch(open_air))
+  for (x, is_ticked) in moves {
+    world.move(touch(vec2(F32(x) / 2, 60)))
+    if is_ticked { world.tick() }
+  }
+
+  world.release()
+  world.run(1)
+  expect world.sun.beam().across(vec2(F32(moves[3].0) / 2, 60)).abs() < 0.01
+}
+
 test "a drag at night brings back the sun, but a click doesn't" {
   var world = World()
   world.sun = Sun { clock: 90 }
