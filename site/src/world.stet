@@ -51,8 +51,12 @@ pub fn World.tick(edit self) {
   @plant.tick(@sun.beam())
 }
 
-fn World.move_sun(edit self) {
+fn World.follow_hand(edit self) {
   if @hand.grip is :on_beam(aim) { @sun_goal = Sun.shining_on(aim) }
+}
+
+fn World.move_sun(edit self) {
+  @follow_hand()
   if @sun_goal is some(goal) {
     @sun = @sun.toward(goal)
     if @sun == goal { @sun_goal = none }
@@ -88,6 +92,7 @@ pub fn World.move(edit self, touch: Touch) {
   claim never panics
 
   @hand.move(touch, @plant)
+  @follow_hand()  // It may let go before the next tick.
 }
 
 pub fn World.release(edit self) {
