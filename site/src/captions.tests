@@ -34,6 +34,14 @@ test "a tuber's caption says what it's doing" {
     .ends_with("releasing them whenever its vein runs low.")
 }
 
+test "a tuber that's pinched off isn't said to be supplied, or to be feeding the vine" {
+  var plant = basked(each(15, 90), 20, from: basked(15, each(0, 30, 90)))
+  tuber = plant.vine.all(:tuber)[0]
+  plant.toggle_pinch(plant.vine.stalk(tuber))
+  said = about_tuber(basked(90, 20, from: plant), tuber)
+  expect said.cut_text("grains. ").1 == "Its stalk is pinched, so no sugar gets in or out."
+}
+
 test "a fruit's caption lists its tints, with the largest share first" {
   fruit = Fruit {
     site: Plant(1).vine.sites[0],
