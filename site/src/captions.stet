@@ -86,15 +86,17 @@ fn about_tuber(plant: Plant, id: NodeId) -> Text {
 
   store = plant.census.stored[id]
   is_low = plant.vine.network.nodes[id].pressure < (moves.low_mark + moves.high_mark) / 2
-  role = tuber_role(is_low, store == 0, store == moves.tuber_capacity)
+  is_pinched = plant.vine.network.veins[plant.vine.stalk(id)].is_pinched
+  role = tuber_role(is_pinched, is_low, store == 0, store == moves.tuber_capacity)
   "This tuber holds {store} of {moves.tuber_capacity} grains. {role}"
 }
 
-table tuber_role(is_low: Bool, is_empty: Bool, is_full: Bool) -> Str {
-  true  | true | _    => "Its vein runs low, but it has nothing to give."
-  true  | _    | _    => "It's releasing them whenever its vein runs low."
-  false | _    | true => "It releases none until its own vein runs low."
-  false | _    | _    => "Its vein is well supplied, so it's banking any surplus."
+table tuber_role(is_pinched: Bool, is_low: Bool, is_empty: Bool, is_full: Bool) -> Str {
+  true | _     | _    | _    => "Its stalk is pinched, so no sugar gets in or out."
+  _    | true  | true | _    => "Its vein runs low, but it has nothing to give."
+  _    | true  | _    | _    => "It's releasing them whenever its vein runs low."
+  _    | false | _    | true => "It releases none until its own vein runs low."
+  _    | false | _    | _    => "Its vein is well supplied, so it's banking any surplus."
 }
 
 fn about_fruit(fruit: Fruit) -> Text {
