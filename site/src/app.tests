@@ -186,6 +186,27 @@ test "the keys move the sun, and the guide lists them" {
   expect not tab.is_visible("Sap runs both ways")
 }
 
+test "a key that switches something does so once, however long it's held" {
+  set_time_limit(8m)
+  tab = open_world()
+  tab.set_gpu_drawing(false)
+  for key in ["h", "n"] {
+    tab.key_down(key)
+    for _ in 0..3 { tab.key_repeat(key) }
+    tab.key_up(key)
+  }
+
+  wait(2s)
+  expect tab.attribute("Hold the sun", "aria-pressed") == "true"
+  expect tab.is_visible("Skip to morning")
+
+  tab.key_down("left")
+  for _ in 0..11 { tab.key_repeat("left") }
+  tab.key_up("left")
+  pass_time(tab, 1s)
+  expect brightness(tab, vec2(1, 22)) > 120
+}
+
 test "the caption follows the pointer, and a finger works as a mouse does" {
   set_time_limit(8m)
   tab = open_world()
