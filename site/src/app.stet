@@ -99,6 +99,11 @@ fn withdraw(event: PointerEvent) {
   @world.withdraw()
 }
 
+fn press_key(event: KeyEvent) {
+  command = @keys.press(event, commands.key_bindings()) else return
+  if command.repeats or not event.repeat { @world.obey(command) }
+}
+
 table cursor(grip: Grip, target: Target) -> Literal {
   :on_beam(_)        | _        => "holding"
   :grafting(_, _, _) | _        => "aiming"
@@ -107,12 +112,7 @@ table cursor(grip: Grip, target: Target) -> Literal {
 }
 
 view Page() {
-  <main
-    class="dark"
-    on.keydown={
-      if @keys.press(event, commands.key_bindings()) is some(command) { @world.obey(command) }
-    }
-  >
+  <main class="dark" on.keydown={press_key(event)}>
     <canvas
       class={cursor(@world.hand.grip, @world.hand.target)}
       role="img"
