@@ -48,8 +48,13 @@ canvas { position: fixed; inset: 0; width: 100%; height: 100%; touch-action: non
 
 dialog h2:focus { outline: none; }
 
+/* The buttons stop shrinking in a narrow window, so they move up to clear the top leaf. */
+@media (max-width: 600px) {
+  .controls { top: calc(50vh - min(28vh, 18vw) - 3.5rem); }
+}
+
 /* A tall window has spare sky above the vine, and spare soil below it. */
-@media (max-aspect-ratio: 1) {
+@media (max-aspect-ratio: 4/5) {
   .accounts, .controls, .caption { font-size: 14px; }
   .accounts { inset: 0 0 auto; display: grid; justify-items: center; padding: 0.8em; background: #071019b0; }
   .controls { inset: auto 0 5.8em; display: grid; justify-items: center; }
