@@ -1,6 +1,6 @@
 // The GPU is drawn in software here, which is why these tests have long time limits.
 import shading { Vec2, vec2 }
-import test_tabs { css, open_tab, wait }
+import test_tabs { BrowserTab, css, open_tab, wait }
 import ./draw/specks
 import ./draw/threads
 import ./plant/growth
@@ -206,6 +206,35 @@ test "a key that switches something does so once, however long it's held" {
   tab.key_up("left")
   pass_time(tab, 1s)
   expect brightness(tab, vec2(1, 22)) > 120
+}
+
+fn type_keys(tab: BrowserTab, keys: Str) {
+  for key in keys.chars { tab.press("{key}") }
+  wait(200ms)
+}
+
+test "the keyboard alone can point, pinch and graft" {
+  set_time_limit(8m)
+  tab = open_world()
+  tab.set_gpu_drawing(false)
+
+  // The ring starts at the crown, and the taproot is just below that.
+  type_keys(tab, "ssp")
+  expect tab.has_text(css(".caption"), "Nothing gets through this pinch.")
+  (ring, (x, y)) = (tab.bounding_box(css(".ring circle")), on_screen(plan.crown + vec2(0, 2)))
+  expect (ring.x + ring.width / 2.0 - x).abs() < 1.0
+    and (ring.y + ring.height / 2.0 - y).abs() < 1.0
+
+  // This carries a graft from there to the trunk on the right, twice.
+  (there, back) = ("w".repeat(5) + "d".repeat(11), "s".repeat(5) + "a".repeat(11))
+  type_keys(tab, "g{there}")
+  expect tab.is_visible("Let go to graft them together.")
+  type_keys(tab, "g{back}g{there}")
+  expect tab.is_visible("These two are already joined.")
+
+  tab.press("escape")
+  wait(200ms)
+  expect tab.has_text(css(".caption"), "Drag the sunbeam.") and tab.count(css(".ring")) == 0
 }
 
 test "the caption follows the pointer, and a finger works as a mouse does" {
