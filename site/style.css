@@ -8,6 +8,8 @@ canvas { position: fixed; inset: 0; width: 100%; height: 100%; touch-action: non
 .holding { cursor: grabbing; }
 .pointing { cursor: pointer; }
 .aiming { cursor: crosshair; }
+.ring { position: fixed; inset: 0; width: 100%; height: 100%; pointer-events: none; }
+.ring circle { fill: none; stroke: white; stroke-width: 0.35; filter: drop-shadow(0 0 0.3px black); }
 
 /* The words lie on the rock and the soil, so they're sized by the picture, and let the pointer through. */
 .accounts, .controls, .caption {

@@ -10,9 +10,10 @@ import widgets/shortcuts
 import ./commands
 import ./draw/scene { Scene }
 import ./hand { Grip, Target, Touch }
-import ./panels { Accounts, Controls }
+import ./panels { Accounts, Controls, RingMark }
 import ./plant/plant { ticks_per_second }
 import ./readout { Readout }
+import ./ring { Ring }
 import ./sinkhole
 import ./world { World }
 
@@ -23,9 +24,10 @@ var screen: HTMLCanvasElement? = none
 var has_gpu: Bool? = none
 var world = World()
 var readout = Readout(@world)
+var ring = Ring()
 var keys = shortcuts.Listener()
 
-// The pointer that's down, if any. Other fingers are ignored until it lifts.
+// The pointer that's down, if any. Other fingers and the ring are ignored until it lifts.
 var pressed_pointer: Int? = none
 
 // A browser may take its GPU away, as after a long sleep, and then have none for a while.
@@ -84,11 +86,12 @@ fn is_followed(event: PointerEvent) -> Bool { (@pressed_pointer else event.id) =
 fn press(event: PointerEvent) {
   if event.button != 0 or not is_followed(event) { return }
   @pressed_pointer = event.id
+  @ring.hide()
   @world.press(touch_of(event))
 }
 
 fn release(event: PointerEvent) {
-  if not is_followed(event) { return }
+  if @pressed_pointer != event.id { return }
   @pressed_pointer = none
   @world.release()
 }
@@ -100,8 +103,12 @@ fn withdraw(event: PointerEvent) {
 }
 
 fn press_key(event: KeyEvent) {
-  command = @keys.press(event, commands.key_bindings()) else return
-  if command.repeats or not event.repeat { @world.obey(command) }
+  shortcut = @keys.press(event, commands.key_bindings()) else return
+  if event.repeat and not shortcut.repeats() { return }
+  match shortcut {
+    :command(command) => @world.obey(command)
+    :ring(key) => if @pressed_pointer is none { @ring.obey(key, edit @world) }
+  }
 }
 
 table cursor(grip: Grip, target: Target) -> Literal {
@@ -128,6 +135,7 @@ view Page() {
     if @has_gpu == false {
       <p class="caption" role="alert">"This page needs a browser that has WebGPU."</p>
     } else {
+      if @ring.is_shown { <RingMark at={@ring.at}/> }
       <Accounts readout={@readout}/>
       <p class="caption">{@readout.caption}</p>
       <Controls readout={@readout} on.command={@world.obey(value)}/>

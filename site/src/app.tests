@@ -221,9 +221,8 @@ test "the keyboard alone can point, pinch and graft" {
   // The ring starts at the crown, and the taproot is just below that.
   type_keys(tab, "ssp")
   expect tab.has_text(css(".caption"), "Nothing gets through this pinch.")
-  (ring, (x, y)) = (tab.bounding_box(css(".ring circle")), on_screen(plan.crown + vec2(0, 2)))
-  expect (ring.x + ring.width / 2.0 - x).abs() < 1.0
-    and (ring.y + ring.height / 2.0 - y).abs() < 1.0
+  (box, (x, y)) = (tab.bounding_box(css(".ring circle")), on_screen(plan.crown + vec2(0, 2)))
+  expect (box.x + box.width / 2.0 - x).abs() < 1.0 and (box.y + box.height / 2.0 - y).abs() < 1.0
 
   // This carries a graft from there to the trunk on the right, twice.
   (there, back) = ("w".repeat(5) + "d".repeat(11), "s".repeat(5) + "a".repeat(11))

@@ -10,6 +10,31 @@ pub table Command | label: Str                    | keys: shortcuts.Keys | repea
   start_over      | "Start over"                  | ""                   | false
 }
 
-pub fn key_bindings() -> List<shortcuts.Command<Command>> {
-  Command.all.map(id => shortcuts.Command { id, label: id.label, keys: id.keys })
+// These do by the keyboard what the pointer does.
+pub table RingKey | label: Str | keys: shortcuts.Keys | repeats: Bool {
+  up | "Point up" | "w" | true
+  left | "Point left" | "a" | true
+  down | "Point down" | "s" | true
+  right | "Point right" | "d" | true
+  pinch | "Pinch a stem, or let it go" | "p" | false
+  graft | "Begin a graft, or tie it on" | "g" | false
+  put_away | "Stop pointing" | "escape" | false
+}
+
+pub type Shortcut = command(Command) | ring(RingKey)
+
+pub fn Shortcut.repeats(self) -> Bool {
+  match self {
+    :command(command) => command.repeats
+    :ring(key) => key.repeats
+  }
+}
+
+pub fn key_bindings() -> List<shortcuts.Command<Shortcut>> {
+  Command.all.map(command => binding(:command(command), command.label, command.keys))
+    + RingKey.all.map(key => binding(:ring(key), key.label, key.keys))
+}
+
+fn binding(id: Shortcut, label: Str, keys: shortcuts.Keys) -> shortcuts.Command<Shortcut> {
+  shortcuts.Command { id, label, keys }
 }

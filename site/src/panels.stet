@@ -1,9 +1,18 @@
-// What lies over the picture: the ledger, the buttons and the guide.
+// What lies over the picture: the keyboard's ring, the ledger, the buttons and the guide.
 import icons { Icon }
+import shading { Vec2 }
 import widgets/dialog
 import widgets/shortcuts
 import ./commands { Command }
 import ./readout { Readout }
+import ./sinkhole { stage }
+
+// A viewBox fits the stage into the window just as the camera does.
+pub view RingMark(at: Vec2) {
+  <svg class="ring" viewBox="0 0 {stage.size.x} {stage.size.y}" aria-hidden="true">
+    <circle cx="{at.x - stage.top_left.x}" cy="{at.y - stage.top_left.y}" r="1.6"/>
+  </svg>
+}
 
 pub view Accounts(readout: Readout) {
   ledger = readout.ledger

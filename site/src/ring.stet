@@ -1,0 +1,56 @@
+// The keyboard's pointer: a ring that keys move over the vine. It makes the same gestures as a
+// mouse does, so the world holds it to the same laws.
+import shading { Vec2, vec2 }
+import ./commands { RingKey }
+import ./hand { Touch }
+import ./plant/plan
+import ./sinkhole { stage }
+import ./world { World }
+
+// A key moves the ring by one unit, so this leaves no point out of its reach.
+const reach: F32 = 0.75
+
+pub type Ring { pub readonly at: Vec2 = plan.crown, pub readonly is_shown: Bool = false }
+
+pub fn Ring.new() -> Ring { Ring {} }
+
+pub fn Ring.hide(edit self) { @is_shown = false }
+
+pub fn Ring.obey(edit self, key: RingKey, edit world: World) {
+  match key {
+    :up => @step(vec2(0, -1), edit world)
+    :left => @step(vec2(-1, 0), edit world)
+    :down => @step(vec2(0, 1), edit world)
+    :right => @step(vec2(1, 0), edit world)
+
+    // A hidden ring shows itself first, so that no key changes a stem that nobody chose.
+    :pinch | :graft if not @is_shown => @step(Vec2.zero(), edit world)
+    :pinch => {
+      world.press(@touch())
+      world.release()
+    }
+    :graft => @graft(edit world)
+    :put_away => {
+      @hide()
+      world.withdraw()
+    }
+  }
+}
+
+fn Ring.touch(self) -> Touch { Touch { at: @at, reach } }
+
+fn Ring.step(edit self, by: Vec2, edit world: World) {
+  @at = (@at + by).max(stage.top_left).min(stage.top_left + stage.size)
+  @is_shown = true
+  world.move(@touch())
+}
+
+// Takes hold of a stem, or lets go. Letting go without having moved would be a click, and pinch it.
+fn Ring.graft(self, edit world: World) {
+  world.move(@touch())
+  match world.hand.grip {
+    :open => if world.hand.target is :stem(_) { world.press(@touch()) }
+    :pressing(_) => world.withdraw()
+    else => world.release()
+  }
+}
