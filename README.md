@@ -3,16 +3,27 @@
 A vine lies in a dark sinkhole, and a sunbeam crosses it. Lit leaves make golden grains of sugar, and shaded leaves, roots and fruit use them. Sap runs from high pressure to low, so it turns around as the beam moves on: a stem is amber while its sap runs toward the base of the vine, and teal while it runs toward the tips. Tubers bank the surplus, and feed the vine through the night. Each fruit is banded with the tints of the leaves that fed it, and drops when it's ripe. A day and a night take 108 seconds.
 
 - **Drag** through the air to move the beam, or use the arrow keys. At night, that brings back the sun.
-- **Click a stem** to pinch it, and again to let it go. Leaves that get no sugar wilt until they're fed.
+- **Click a stem** to pinch it, and click it or its clip to let it go. Shaded leaves that get no sugar wilt until they're fed.
 - **Drag from stem to stem** to graft them. The vine takes twelve grafts, which last until you start over.
 - **Point** at a leaf to trace its grains, or at a fruit or a tuber to see which leaves fed it.
 - **The buttons** hold the sun (H), skip to night or morning (N), and start over.
+- **With no mouse,** W, A, S and D move a ring that points. P pinches, G begins a graft and ties it on, and Escape puts the ring away.
 
 It's written in Stet, and needs a browser that has WebGPU.
 
     stet run      # serves it at http://127.0.0.1:8080
     stet prove    # proves the claims
     stet test     # runs the tests, which take a few minutes on a software GPU
+
+## Questions for the owner
+
+The spec doesn't settle these.
+
+- **Should leaves shade each other?** A leaf's shadow dims the haze but not the leaves below it, so a leaf in a shadow can be a feeder. Six of the nine feeders at noon are behind another, so real shade would mean balancing the sugar again.
+- **Where on its vein does a tuber feel that it's low?** It goes by its own end. So on an ordinary day about 1 release in 200 comes while sap is running in, and a pinched tuber can release into itself. It could ask that both ends be low.
+- **Should pinches and grafts be kept?** A reload loses them, and Start over doesn't ask first.
+- **Should a graft be removable?** About 1 in 20 of the possible grafts covers a short stem, which then can't be pinched until you start over.
+- **Should a stem have room for only so many grains?** Those outside an organ make no pressure. So hundreds can gather at the joint behind a pinch, where they're drawn on top of each other, and nothing proved limits how many are moving. With the sun held and every dependent but one root pinched off, there are some 9,000, and they creep up by about 400 an hour.
 
 ## The rules
 
@@ -23,18 +34,19 @@ The grains:
 - Sugar made always equals sugar moving, stored and used. "Moving" is every grain that isn't in a tuber's store, even if it's waiting in an organ or a pinch.
 - Each tick gives each grain one move, by the pressures and pinches that the vine has at the end of that tick. A grain keeps the name of the leaf that made it, and is only gone if it was used.
 - No grain moves toward higher pressure, and none jumps from one vein to another. A grain in an open vein always moves if the pressures at its ends differ, so it turns around as soon as they do.
-- No grain moves into, along or out of a pinched stem. So none enters or leaves a part of the vine that's ringed by pinches. Nor does the pressure in that part rise above the highest that it had, or that its own sugar makes.
-- A tuber releases its store only when its own vein runs low, which means that the pressure where its one vein enters it is below `low_mark`. It never banks sugar then, it holds 800 grains at most, and nothing else stores any.
+- No grain moves into, along or out of a pinched stem. So none enters or leaves a part of the vine that's ringed by pinches. Nor does pressure get in or out: it stays between the lowest and the highest that the part had, or that its own organs' sugar makes.
+- A tuber releases its store only when its own vein runs low, which means that the pressure where its one vein enters it is below what six and a half grains give a leaf. It never banks sugar then, it holds 800 grains at most, and nothing else stores any.
 
 The organs:
 
 - Only a lit leaf makes sugar, and not while 40 grains are resting in it. A leaf is lit if its middle gets more than 15% of full sun. How much light the beam puts on a point is only tested.
+- A leaf never wilts while it's lit.
 - Only a shaded leaf, a root or a fruit uses sugar, and only a grain that's resting in it.
 - A fruit's count of each tint, and its list of the leaves that fed it, are exactly those of the grains that it has used since it set. It drops at its 320th grain, with their tints. Drawing those counts as bands is only tested.
 
 The hand:
 
-- A click changes the pinch on just the stem that the hand is on. A graft adds just one open stem between two joints, unless they're the same, they're already joined or the vine has twelve. Finding the stem or the joint under the pointer is only tested.
+- A click changes the pinch on just the stem that the hand is on. A graft adds just one open stem between two joints, unless they're the same, they're already joined or the vine has twelve. It's picked up at a joint of the stem that was pressed, and over another stem it only snaps to one of that stem's joints. Finding the stem under the pointer is only tested.
 - Neither of those changes a grain, the ledger, a fruit or a pressure. Pointing, moving the beam and every button but Start over leave the whole plant as it was, until the next tick.
 
 Keeping going:
@@ -45,14 +57,14 @@ Keeping going:
 
 Most of those say what may happen, so a vine that made no sugar would keep them. These are **only tested**:
 
-- Pressure follows the sugar, and doesn't drain out through a pinch. Grains do leave a rich organ, and divide at a fork as the sap does.
+- Pressure follows the sugar, and sap comes to rest where it has nowhere to go. Grains do leave a rich organ, and divide at a fork as the sap does.
 - Lit leaves do make sugar, in step with their light, and nothing is lit at night. Shaded leaves, roots and fruit do use it, and leaves wilt without it. Tubers do bank by day and release at night. Fallen fruit rots away.
-- The page ticks the world and passes it the pointer, one finger at a time. The beam, the buttons, the captions, the traces and the figures on the page do what's said above.
+- The page ticks the world and passes it the pointer, one finger at a time. The pointer finds the front one of the parts that overlap. The beam, the buttons, the keys, the captions, the traces and the figures on the page do what's said above.
 - The picture shows the beam, stems, grains, leaves, fruit, tubers, pinches, grafts and traces. The tests look for each in its pixels.
 
 The dust, the moon, the glow and the shadows in the beam have only been looked at. The page has only been run on Chromium's software GPU.
 
-It's a cartoon of pressure flow, and not a measured model. In particular, a leaf's shadow dims the haze but not the leaves below it. One red leaf's stalk is hidden behind the foot of the violet cane, so it can't be pinched.
+It's a cartoon of pressure flow, and not a measured model.
 
 ## The code
 
@@ -62,7 +74,7 @@ It's all in site/src. Start with rules/laws.stet, which states the laws of motio
 |-|-|
 | rules/ | Pressures and grains, in whole numbers |
 | plant/ | The vine's shape, and when its organs make and use sugar |
-| world.stet, sun.stet, hand.stet | Time, the beam and the pointer's gestures |
+| world.stet, sun.stet, hand.stet, ring.stet | Time, the beam, and gestures by pointer or keyboard |
 | draw/ | The shaders, which scene.stet puts together |
 | app.stet, panels.stet, captions.stet | The page and its words |
 
