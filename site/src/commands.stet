@@ -11,14 +11,14 @@ pub table Command | label: Str                    | keys: shortcuts.Keys | repea
 }
 
 // These do by the keyboard what the pointer does.
-pub table RingKey | label: Str | keys: shortcuts.Keys | repeats: Bool {
-  up | "Point up" | "w" | true
-  left | "Point left" | "a" | true
-  down | "Point down" | "s" | true
-  right | "Point right" | "d" | true
-  pinch | "Pinch a stem, or let it go" | "p" | false
-  graft | "Begin a graft, or tie it on" | "g" | false
-  put_away | "Stop pointing" | "escape" | false
+pub table RingKey | label: Str                    | keys: shortcuts.Keys | repeats: Bool {
+  up              | "Point up"                    | "w"                  | true
+  left            | "Point left"                  | "a"                  | true
+  down            | "Point down"                  | "s"                  | true
+  right           | "Point right"                 | "d"                  | true
+  pinch           | "Pinch a stem, or let it go"  | "p"                  | false
+  graft           | "Begin a graft, or tie it on" | "g"                  | false
+  put_away        | "Stop pointing"               | "escape"             | false
 }
 
 pub type Shortcut = command(Command) | ring(RingKey)

@@ -174,6 +174,8 @@ fn Plant.use_sugar(edit self) {
   while index < @sap.grains.size {
     decreases @sap.grains.size - index
     invariant every id, condition in old @conditions { @conditions[id].vigor >= condition.vigor }
+
+    // The record of what's used only grows, and each grain is either still here or on it.
     invariant @sap.comes_after(old @sap)
     invariant every grain in old @sap.grains {
       @sap.grains.has(grain)
