@@ -9,21 +9,20 @@ A vine lies in a dark sinkhole, and a sunbeam crosses it. Lit leaves make golden
 - **The buttons** hold the sun (H), skip to night or morning (N), and start over.
 - **With no mouse,** W, A, S and D move a ring that points. P pinches, G begins a graft and ties it on, and Escape puts the ring away.
 
+A tuber releases a grain only if its stalk is open and low at both ends. Low is below the pressure that six and a half grains give a leaf, and exactly that isn't low. It doesn't matter which way the sap runs.
+
 It's written in Stet, and needs a browser that has WebGPU.
 
     stet run      # serves it at http://127.0.0.1:8080
     stet prove    # proves the claims
     stet test     # runs the tests, which take a few minutes on a software GPU
 
-## Questions for the owner
+## Limits
 
-The spec doesn't settle these.
-
-- **Should leaves shade each other?** A leaf's shadow dims the haze but not the leaves below it, so a leaf in a shadow can be a feeder. Six of the nine feeders at noon are behind another, so real shade would mean balancing the sugar again.
-- **Where on its vein does a tuber feel that it's low?** It goes by its own end. So on an ordinary day about 1 release in 200 comes while sap is running in, and a pinched tuber can release into itself. It could ask that both ends be low.
-- **Should pinches and grafts be kept?** A reload loses them, and Start over doesn't ask first.
-- **Should a graft be removable?** About 1 in 20 of the possible grafts covers a short stem, which then can't be pinched until you start over.
-- **Should a stem have room for only so many grains?** Those outside an organ make no pressure. So hundreds can gather at the joint behind a pinch, where they're drawn on top of each other, and nothing proved limits how many are moving. With the sun held and every dependent but one root pinched off, there are some 9,000, and they creep up by about 400 an hour.
+- Leaves don't shade each other, so a leaf in another's shadow can be a feeder. A wilted leaf's light is measured where it stood upright.
+- A reload loses pinches and grafts, and Start over doesn't ask first.
+- A graft lasts until Start over.
+- A stem or a joint has room for any number of grains. So hundreds can gather behind a pinch, where they're drawn on top of each other.
 
 ## The rules
 
