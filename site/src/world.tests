@@ -1,5 +1,6 @@
 import shading { Vec2, direction, vec2 }
 import ./hand { Target }
+import ./plant/plan { Tint }
 
 fn touch(at: Vec2) -> Touch { Touch { at, reach: 1 } }
 
@@ -207,4 +208,46 @@ test "starting over while a graft is being clicked leaves nothing to pinch" {
   world.obey(:start_over)
   world.release()
   expect world.grafts() == 0 and world.pinches() == 0
+}
+
+// A mouse in a window of 1344 by 848, where each of the world's units is 8 pixels.
+fn mouse(x: F32, y: F32) -> Touch { Touch { at: vec2(x / 8 - 84, y / 8 - 6), reach: 7.0 / 8.0 } }
+
+fn World.pinched(self) -> List<Int> {
+  var found = List<Int>()
+  for id, vein in @plant.vine.network.veins {
+    if vein.is_pinched { found.push(id) }
+  }
+
+  found
+}
+
+fn World.click(edit self, pointer: Touch) {
+  @press(pointer)
+  @release()
+}
+
+test "a click pinches a leaf's stalk that's under a graft, and another lets it go" {
+  (from, to, on_stalk, tint) = each(
+    (mouse(521, 376), mouse(672, 508), mouse(662, 496), Tint.blue),
+    (mouse(318, 475), mouse(543, 499), mouse(529, 494), Tint.violet),
+    (mouse(780, 586), mouse(1122, 596), mouse(795, 582), Tint.orange),
+  )
+
+  var world = World()
+  vine = copy world.plant.vine
+  leaf = vine.all(:leaf).first_where(id => vine.stems[vine.stalk(id)].gap_to(on_stalk.at) < 0)
+    else panic("there's no stalk there")
+  world.press(from)
+  world.move(to)
+  world.release()
+  graft = world.plant.vine.stems[169]
+  expect vine.sites[leaf].tint == tint and graft.gap_to(on_stalk.at) < 0
+
+  world.click(on_stalk)
+  expect world.pinched() == [vine.stalk(leaf)]
+  world.click(on_stalk)
+  expect world.pinched().is_empty()
+  world.click(Touch { ..on_stalk, at: graft.curve.at(0.5) })
+  expect world.pinched() == [169]
 }
