@@ -108,6 +108,20 @@ data Candidate { target: Target, layer: Layer, gap: F32 }
 fn target_of(touch: Touch, plant: Plant) -> Target {
   claim result.is_on(plant.vine)
 
+  // Within half a unit of a stem's middle, that stem only loses to one whose middle is as near, or
+  // to a fruit or a tuber that's in reach. Half a unit is 4 pixels in a window of 1344 by 848.
+  claim every stem in plant.vine.stems {
+    off_middle = (stem.middle() - touch.at).length()
+    if off_middle <= 0.5 {
+      match result {
+        :air => false
+        :stem(id) => (plant.vine.stems[id].middle() - touch.at).length() <= off_middle
+        :organ(id) => plant.vine.organ(id) is :fruit | :tuber
+          and gap_to_organ(plant.vine.organ(id), plant.site(id), touch.at) <= max(touch.reach, 0)
+      }
+    }
+  }
+
   var best = Candidate { target: :air, layer: :clips, gap: touch.reach }
   for id, stem in plant.vine.stems {
     best.consider(:stem(id), if stem.is_graft { :grafts } else { :stems }, stem.gap_to(touch.at))

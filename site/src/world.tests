@@ -1,6 +1,7 @@
 import shading { Vec2, direction, vec2 }
 import ./hand { Target }
 import ./plant/plan { Tint }
+import ./plant/vine { Stem }
 
 fn touch(at: Vec2) -> Touch { Touch { at, reach: 1 } }
 
@@ -250,4 +251,49 @@ test "a click pinches a leaf's stalk that's under a graft, and another lets it g
   expect world.pinched().is_empty()
   world.click(Touch { ..on_stalk, at: graft.curve.at(0.5) })
   expect world.pinched() == [169]
+}
+
+// Ties on the graft whose middle is the nearest to a stem's, of those that the vine would take.
+fn World.graft_over(edit self, stem: Size) {
+  vine = copy @plant.vine
+  joints = vine.all(:joint)
+  (from, to) = joints
+      .flat_map(a => joints.filter(b => a < b).map(b => (a, b)))
+      .sorted_by(((a, b)) => {
+        graft = Stem.graft(vine.sites[a].at, vine.sites[b].at)
+        (graft.middle() - vine.stems[stem].middle()).length()
+      })
+      .first_where(((a, b)) => vine.graft_refusal(a, b) is none)
+    else panic("the vine takes no more grafts")
+  @plant.graft(from, to)
+}
+
+type OwnStem = u8 where it < 169
+type Grafting = between(u8, u8) | over(OwnStem)
+
+test "a click at any stem's middle pinches just that stem, whatever is grafted or pinched" (
+  grafts: [(Grafting, Bool); 12],
+  pinches: List<OwnStem>,
+) {
+  set_time_limit(2m)
+  var world = World { plant: Plant(1), sun: sun.morning, hand: Hand() }
+  joints = world.plant.vine.all(:joint)
+  for (graft, is_pinched) in grafts {
+    match graft {
+      :between(a, b) => world.plant.graft(joints[a % joints.size], joints[b % joints.size])
+      :over(stem) => world.graft_over(stem)
+    }
+
+    if is_pinched { world.plant.toggle_pinch(world.plant.vine.stems.size - 1) }
+  }
+
+  for id in pinches { world.plant.toggle_pinch(id) }
+  for id in 0..169 {
+    for _ in 0..2 {
+      var expected = copy world.plant.vine.network
+      expected.toggle_pinch(id)
+      world.click(touch(world.plant.vine.stems[id].curve.at(0.5)))
+      expect world.plant.vine.network == expected
+    }
+  }
 }

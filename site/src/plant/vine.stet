@@ -18,6 +18,9 @@ pub data Stem { curve: Curve, start_radius: F32, end_radius: F32, is_graft: Bool
 
 pub fn Stem.radius(self, t: F32) -> F32 { mix(@start_radius, @end_radius, t) }
 
+// Where its clip sits.
+pub fn Stem.middle(self) -> Vec2 { @curve.at(0.5) }
+
 // How far a point is outside the stem. It's negative inside.
 pub fn Stem.gap_to(self, point: Vec2) -> F32 { @curve.distance_to(point) - @radius(0.5) }
 
