@@ -3,7 +3,7 @@
 A vine lies in a dark sinkhole, and a sunbeam crosses it. Lit leaves make golden grains of sugar, and shaded leaves, roots and fruit use them. Sap runs from high pressure to low, so it turns around as the beam moves on: a stem is amber while its sap runs toward the base of the vine, and teal while it runs toward the tips. Tubers bank the surplus, and feed the vine through the night. Each fruit is banded with the tints of the leaves that fed it, and drops when it's ripe. A day and a night take 108 seconds.
 
 - **Drag** through the air to move the beam, or use the arrow keys. At night, that brings back the sun.
-- **Click a stem** to pinch it, and click it or its clip to let it go. Shaded leaves that get no sugar wilt until they're fed.
+- **Click a stem** to pinch it, and click it or its clip to let it go. Shaded leaves that get no sugar wilt until they're fed. The middle of each stem or graft belongs to it, even under a graft or another clip. That spot is 12 pixels across in a window of 1344 by 848, and where two overlap, the nearer middle wins. Elsewhere the front part does, and fruit and tubers keep their clicks.
 - **Drag from stem to stem** to graft them. The vine takes twelve grafts, which last until you start over.
 - **Point** at a leaf to trace its grains, or at a fruit or a tuber to see which leaves fed it.
 - **The buttons** hold the sun (H), skip to night or morning (N), and start over.

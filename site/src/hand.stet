@@ -98,13 +98,8 @@ fn joint_for(touch: Touch, plant: Plant) -> NodeId? {
   if plant.vine.distance(joint, touch.at) < snap_distance + touch.reach { joint } else { none }
 }
 
-// The order that the vine's parts are drawn in, from front to back.
-type Layer = clips | fruit_and_tubers | grafts | stems | leaves_and_roots
-
-// The pointer is `gap` outside this part, or inside it if that's negative.
-data Candidate { target: Target, layer: Layer, gap: F32 }
-
-// The front one of the parts that the pointer is right on, or else the nearest that's in reach.
+// A stem's middle belongs to it, whatever graft or clip lies over it, so that it can always be
+// pinched. Fruit and tubers keep their clicks.
 fn target_of(touch: Touch, plant: Plant) -> Target {
   claim result.is_on(plant.vine)
 
@@ -122,6 +117,33 @@ fn target_of(touch: Touch, plant: Plant) -> Target {
     }
   }
 
+  front = front_part(touch, plant)
+  if front is :organ(id) and plant.vine.organ(id) is :fruit | :tuber { return front }
+  if owner_of_spot(touch.at, plant.vine) is some(id) { :stem(id) } else { front }
+}
+
+// The spot at a stem's middle is about as wide as a graft.
+const spot_radius: F32 = 0.75
+
+// Where spots overlap, the nearer middle wins, and in a tie the older stem does.
+fn owner_of_spot(point: Vec2, vine: Vine) -> VeinId? {
+  var owner: VeinId? = none, nearest = spot_radius
+  for id, stem in vine.stems {
+    off_middle = (stem.middle() - point).length()
+    if off_middle < nearest { (owner, nearest) = (id, off_middle) }
+  }
+
+  owner
+}
+
+// The order that the vine's parts are drawn in, from front to back.
+type Layer = clips | fruit_and_tubers | grafts | stems | leaves_and_roots
+
+// The pointer is `gap` outside this part, or inside it if that's negative.
+data Candidate { target: Target, layer: Layer, gap: F32 }
+
+// The front one of the parts that the pointer is right on, or else the nearest that's in reach.
+fn front_part(touch: Touch, plant: Plant) -> Target {
   var best = Candidate { target: :air, layer: :clips, gap: touch.reach }
   for id, stem in plant.vine.stems {
     best.consider(:stem(id), if stem.is_graft { :grafts } else { :stems }, stem.gap_to(touch.at))

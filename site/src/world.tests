@@ -179,15 +179,26 @@ test "the whole face of each fruit can be pointed at, as it swells" {
   }
 }
 
-test "only a fruit or a tuber takes a click from a graft" (first: u8, further: u8) {
+// The stem whose middle is nearest to a point, if that's within 6 pixels of a window of 1344
+// by 848.
+fn World.spot_at(self, at: Vec2) -> Size? {
+  distances = @plant.vine.stems.map(stem => (stem.curve.at(0.5) - at).length())
+  distances.find(try distances.filter(distance => distance < 0.75).min())
+}
+
+test "only a fruit, a tuber or a stem's middle takes a click from a graft" (
+  first: u8,
+  further: u8,
+) {
   var world = World { plant: Plant(1), sun: sun.morning, hand: Hand() }
   (joints, graft) = (world.plant.vine.all(:joint), world.plant.vine.stems.size)
   world.plant.graft(joints[first % joints.size], joints[(Int(first) + further) % joints.size])
   stem = world.plant.vine.stems.get(graft) else return
   for k in 1..10 {
-    target = world.target_at(stem.curve.at(F32(k) / 10))
+    at = stem.curve.at(F32(k) / 10)
+    target = world.target_at(at)
     is_covered = target is :organ(node) and world.plant.vine.organ(node) is :fruit | :tuber
-    expect target == :stem(graft) or is_covered
+    expect target == :stem(world.spot_at(at) else graft) or is_covered
   }
 }
 
@@ -253,15 +264,17 @@ test "a click pinches a leaf's stalk that's under a graft, and another lets it g
   expect world.pinched() == [169]
 }
 
-// Ties on the graft whose middle is the nearest to a stem's, of those that the vine would take.
-fn World.graft_over(edit self, stem: Size) {
+fn World.graft_over(edit self, stem: Size) { @graft_near(@plant.vine.stems[stem].middle()) }
+
+// Ties on the graft whose middle is the nearest to a point, of those that the vine would take.
+fn World.graft_near(edit self, point: Vec2) {
   vine = copy @plant.vine
   joints = vine.all(:joint)
   (from, to) = joints
       .flat_map(a => joints.filter(b => a < b).map(b => (a, b)))
       .sorted_by(((a, b)) => {
         graft = Stem.graft(vine.sites[a].at, vine.sites[b].at)
-        (graft.middle() - vine.stems[stem].middle()).length()
+        (graft.middle() - point).length()
       })
       .first_where(((a, b)) => vine.graft_refusal(a, b) is none)
     else panic("the vine takes no more grafts")
@@ -296,4 +309,25 @@ test "a click at any stem's middle pinches just that stem, whatever is grafted o
       expect world.plant.vine.network == expected
     }
   }
+}
+
+test "each stem's spot is 8 pixels across, and the nearer middle wins where spots meet" {
+  set_time_limit(2m)
+  crossed = each(0..169)
+  var world = World { plant: Plant(1), sun: sun.morning, hand: Hand() }
+  for _ in 0..3 { world.graft_over(crossed) }
+  for id in 169..172 { world.plant.toggle_pinch(id) }
+  for id in [crossed, 169, 170, 171] {
+    for k in 0..20 {
+      at = world.plant.vine.stems[id].curve.at(0.5) + direction(F32(k)) * (F32(k % 5) / 8)
+      expect world.target_at(at) == :stem(world.spot_at(at) else panic("that's in a spot"))
+    }
+  }
+}
+
+test "a fruit or a tuber keeps its click where a graft's middle is behind it" {
+  var world = World()
+  organ = world.plant.vine.all(each(:fruit, :tuber))[1]
+  world.graft_near(world.plant.site(organ).center())
+  expect world.target_at(world.plant.vine.stems[169].curve.at(0.5)) == :organ(organ)
 }

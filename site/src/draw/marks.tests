@@ -2,7 +2,7 @@ import ../hand { Touch }
 import ../plant/plant { Plant }
 import ../sun
 
-test "each clip takes a click wherever it's drawn" {
+test "each clip takes a click wherever it's drawn, except at another stem's middle" {
   var plant = Plant(1), hand = Hand(), solid_points = 0
   for id in 0..plant.vine.stems.size {
     plant.toggle_pinch(id)
@@ -11,8 +11,10 @@ test "each clip takes a click wherever it's drawn" {
       offset = vec2(F32(k % 5 - 2) * 0.35, F32(k / 5 - 4) * 0.75)
       if clip.clip_color(offset, Light(sun.morning, 0, 0.1)).a < 1 { continue }
       solid_points += 1
-      hand.move(Touch { at: clip.at + offset.rotate(clip.heading), reach: 0.3 }, plant)
-      expect hand.target == :stem(id)
+      at = clip.at + offset.rotate(clip.heading)
+      hand.move(Touch { at, reach: 0.3 }, plant)
+      owner = plant.vine.stems.find_where(stem => (stem.curve.at(0.5) - at).length() < 0.75)
+      expect hand.target == :stem(owner else id)
     }
 
     plant.toggle_pinch(id)
