@@ -2,6 +2,7 @@ import shading { Vec2, direction, vec2 }
 import ./hand { Target }
 import ./plant/plan { Tint }
 import ./plant/vine { Stem }
+import ./ring { Ring }
 
 fn touch(at: Vec2) -> Touch { Touch { at, reach: 1 } }
 
@@ -330,4 +331,42 @@ test "a fruit or a tuber keeps its click where a graft's middle is behind it" {
   organ = world.plant.vine.all(each(:fruit, :tuber))[1]
   world.graft_near(world.plant.site(organ).center())
   expect world.target_at(world.plant.vine.stems[169].curve.at(0.5)) == :organ(organ)
+}
+
+// Takes the ring from the crown to the stop that's nearest to a point.
+fn ring_near(point: Vec2, edit world: World) -> Ring {
+  var ring = Ring()
+  steps = (point - plan.crown).map(x => x.round())
+  for _ in 0..steps.x.abs().to_int_clamped(0, 168) {
+    ring.obey(if steps.x < 0 { :left } else { :right }, edit world)
+  }
+
+  for _ in 0..steps.y.abs().to_int_clamped(0, 106) {
+    ring.obey(if steps.y < 0 { :up } else { :down }, edit world)
+  }
+
+  ring
+}
+
+// Sweeps the ring over a square that's 17 steps wide, and leaves it on the stem if it finds that.
+fn ring_on(stem: Size, edit world: World) -> Ring? {
+  var ring = ring_near(world.plant.vine.stems[stem].middle() - 8, edit world)
+  for row in 0..17 {
+    for _ in 0..17 {
+      if world.hand.target == :stem(stem) { return ring }
+      ring.obey(if row % 2 == 0 { :right } else { :left }, edit world)
+    }
+
+    ring.obey(:down, edit world)
+  }
+
+  none
+}
+
+test "the ring can pinch a leaf's stalk that three grafts cross" {
+  var world = World()
+  for _ in 0..3 { world.graft_over(137) }
+  var ring = ring_on(137, edit world) else panic("the ring can't stop on it")
+  ring.obey(:pinch, edit world)
+  expect world.pinched() == [137]
 }
