@@ -353,8 +353,8 @@ fn ring_on(stem: Size, edit world: World) -> Ring? {
   var ring = ring_near(world.plant.vine.stems[stem].middle() - 8, edit world)
   for row in 0..17 {
     for _ in 0..17 {
-      if world.hand.target == :stem(stem) { return ring }
       ring.obey(if row % 2 == 0 { :right } else { :left }, edit world)
+      if world.hand.target == :stem(stem) { return ring }
     }
 
     ring.obey(:down, edit world)
@@ -369,4 +369,43 @@ test "the ring can pinch a leaf's stalk that three grafts cross" {
   var ring = ring_on(137, edit world) else panic("the ring can't stop on it")
   ring.obey(:pinch, edit world)
   expect world.pinched() == [137]
+}
+
+fn World.crowded(stem: Size) -> World {
+  var world = World { plant: Plant(1), sun: sun.morning, hand: Hand() }
+  for k in 0..12 {
+    world.graft_over(stem)
+    if k % 2 == 0 { world.plant.toggle_pinch(169 + k) }
+  }
+
+  world
+}
+
+fn World.pinch_and_let_go_by_ring(edit self, stem: Size) {
+  for _ in 0..2 {
+    var ring = ring_on(stem, edit self) else panic("the ring can't stop on stem {stem}")
+    var expected = copy @plant.vine.network
+    expected.toggle_pinch(stem)
+    ring.obey(:pinch, edit self)
+    expect @plant.vine.network == expected
+  }
+}
+
+test "the ring can pinch any stem, with twelve grafts as near to its middle as they can be" {
+  set_time_limit(4m)
+  for stem in 0..169 {
+    var world = World.crowded(stem)
+    world.pinch_and_let_go_by_ring(stem)
+  }
+}
+
+test "the ring can pinch each graft in such a crowd, unless a fruit or a tuber hides its middle" (
+  stem: OwnStem,
+) {
+  set_time_limit(4m)
+  var world = World.crowded(stem)
+  for graft in 169..181 {
+    if world.target_at(world.plant.vine.stems[graft].middle()) is :organ(_) { continue }
+    world.pinch_and_let_go_by_ring(graft)
+  }
 }
