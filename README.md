@@ -7,7 +7,7 @@ A vine lies in a dark sinkhole, and a sunbeam crosses it. Lit leaves make golden
 - **Drag from stem to stem** to graft them. The vine takes twelve grafts, which last until you start over.
 - **Point** at a leaf to trace its grains, or at a fruit or a tuber to see which leaves fed it.
 - **The buttons** hold the sun (H), skip to night or morning (N), and start over.
-- **With no mouse,** W, A, S and D move a ring that points. P pinches, G begins a graft and ties it on, and Escape puts the ring away.
+- **With no mouse,** W, A, S and D move a ring that points, and that snaps to each stem's middle as it passes. P pinches, G begins a graft and ties it on, and Escape puts the ring away.
 
 A tuber releases a grain only if its stalk is open and low at both ends. Low is below the pressure that six and a half grains give a leaf, and exactly that isn't low. It doesn't matter which way the sap runs.
 

@@ -4,13 +4,19 @@ import shading { Vec2, vec2 }
 import ./commands { RingKey }
 import ./hand { Touch }
 import ./plant/plan
+import ./plant/vine { Vine }
 import ./sinkhole { stage }
 import ./world { World }
 
 // A key moves the ring by one unit, so this leaves no point out of its reach.
 const reach: F32 = 0.75
 
-pub type Ring { pub readonly at: Vec2 = plan.crown, pub readonly is_shown: Bool = false }
+// The keys move `stop` over a grid of whole units, and the ring is `at` that or a stem's middle.
+pub type Ring {
+  pub readonly at: Vec2 = plan.crown,
+  pub readonly is_shown: Bool = false,
+  stop: Vec2 = plan.crown,
+}
 
 pub fn Ring.new() -> Ring { Ring {} }
 
@@ -40,9 +46,26 @@ pub fn Ring.obey(edit self, key: RingKey, edit world: World) {
 fn Ring.touch(self) -> Touch { Touch { at: @at, reach } }
 
 fn Ring.step(edit self, by: Vec2, edit world: World) {
-  @at = (@at + by).max(stage.top_left).min(stage.top_left + stage.size)
+  @stop = (@stop + by).max(stage.top_left).min(stage.top_left + stage.size)
+  @at = middle_for(@stop, world.plant.vine) else @stop
   @is_shown = true
   world.move(@touch())
+}
+
+// Middles can be closer together than the stops are, so each has a stop that leads right to it.
+// That's the nearest, or if an older stem has taken that, the next free one on its right.
+fn middle_for(stop: Vec2, vine: Vine) -> Vec2? {
+  var taken = List<F32>()
+  for stem in vine.stems {
+    middle = stem.middle()
+    if middle.y.round() != stop.y { continue }
+    var x = middle.x.round()
+    while taken.has(x) { x += 1 }
+    if x == stop.x { return middle }
+    taken.push(x)
+  }
+
+  none
 }
 
 // Takes hold of a stem, or lets go. Letting go without having moved would be a click, and pinch it.

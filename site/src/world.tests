@@ -363,6 +363,16 @@ fn ring_on(stem: Size, edit world: World) -> Ring? {
   none
 }
 
+test "the ring and P pinch a leaf's stalk that's under a graft" {
+  var world = World()
+  world.press(mouse(318, 475))
+  world.move(mouse(543, 499))
+  world.release()
+  var ring = ring_near(mouse(529, 494).at, edit world)
+  ring.obey(:pinch, edit world)
+  expect world.grafts() == 1 and world.pinched() == [143]
+}
+
 test "the ring can pinch a leaf's stalk that three grafts cross" {
   var world = World()
   for _ in 0..3 { world.graft_over(137) }
