@@ -255,6 +255,22 @@ test "the caption follows the pointer, and a finger works as a mouse does" {
   expect tab.is_visible("Nothing gets through this pinch. Click to let it go.")
 }
 
+test "once a click has let go of a clip by its jaw, the caption doesn't offer to pinch the air" {
+  set_time_limit(8m)
+  tab = open_world()
+  tab.set_gpu_drawing(false)
+  stem = stem_near(vec2(-2, 86))
+  for at in [stem.middle(), stem.beside(0.5, stem.radius(0.5) + 1.65)] {
+    drag(tab, at, at)
+    wait(200ms)
+    expect not tab.has_text(css(".caption"), "Drag the sunbeam.")
+    tab.pointer_up()
+  }
+
+  wait(200ms)
+  expect tab.has_text(css(".caption"), "Drag the sunbeam.")
+}
+
 test "a second finger can't take over a gesture, and an interrupted one does nothing" {
   set_time_limit(8m)
   tab = open_world()

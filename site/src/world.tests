@@ -419,3 +419,11 @@ test "the ring can pinch each graft in such a crowd, unless a fruit or a tuber h
     world.pinch_and_let_go_by_ring(graft)
   }
 }
+
+test "once P has let go of a clip by its jaw, the ring is on what the next P would pinch" {
+  var world = World()
+  world.plant.toggle_pinch(1)
+  var ring = ring_near(world.plant.vine.stems[1].beside(0.5, 2.5), edit world)
+  ring.obey(:pinch, edit world)
+  expect world.pinched().is_empty() and world.hand.target != :stem(1)
+}
