@@ -1,4 +1,5 @@
 import shading { Vec2, direction, vec2 }
+import ./commands { RingKey }
 import ./hand { Target }
 import ./plant/plan { Tint }
 import ./plant/vine { Stem }
@@ -426,4 +427,21 @@ test "once P has let go of a clip by its jaw, the ring is on what the next P wou
   var ring = ring_near(world.plant.vine.stems[1].beside(0.5, 2.5), edit world)
   ring.obey(:pinch, edit world)
   expect world.pinched().is_empty() and world.hand.target != :stem(1)
+}
+
+test "after any key, the stem that's shown is the one that P would pinch" (
+  crossed: OwnStem,
+  keys: [RingKey; 30],
+) {
+  set_time_limit(2m)
+  var world = World.crowded(crossed)
+  var ring = ring_near(world.plant.vine.stems[crossed].middle(), edit world)
+  for key in keys {
+    ring.obey(key, edit world)
+    if not ring.is_shown or world.hand.grip != :open { continue }
+    var expected = copy world.plant.vine.network, next_world = copy world, next_ring = copy ring
+    if world.hand.target is :stem(id) { expected.toggle_pinch(id) }
+    next_ring.obey(:pinch, edit next_world)
+    expect next_world.plant.vine.network == expected
+  }
 }
