@@ -94,6 +94,9 @@ fn release(event: PointerEvent) {
   if @pressed_pointer != event.id { return }
   @pressed_pointer = none
   @world.release()
+
+  // A pinch or a graft may have changed what's under a mouse. A finger has gone.
+  if not event.touch { @world.move(touch_of(event)) }
 }
 
 fn withdraw(event: PointerEvent) {

@@ -24,13 +24,13 @@ pub fn Ring.hide(edit self) { @is_shown = false }
 
 pub fn Ring.obey(edit self, key: RingKey, edit world: World) {
   match key {
-    :up => @step(vec2(0, -1), edit world)
-    :left => @step(vec2(-1, 0), edit world)
-    :down => @step(vec2(0, 1), edit world)
-    :right => @step(vec2(1, 0), edit world)
+    :up => @step(vec2(0, -1), world.plant.vine)
+    :left => @step(vec2(-1, 0), world.plant.vine)
+    :down => @step(vec2(0, 1), world.plant.vine)
+    :right => @step(vec2(1, 0), world.plant.vine)
 
     // A hidden ring shows itself first, so that no key changes a stem that nobody chose.
-    :pinch | :graft if not @is_shown => @step(Vec2.zero(), edit world)
+    :pinch | :graft if not @is_shown => @step(Vec2.zero(), world.plant.vine)
     :pinch => {
       world.press(@touch())
       world.release()
@@ -41,15 +41,17 @@ pub fn Ring.obey(edit self, key: RingKey, edit world: World) {
       world.withdraw()
     }
   }
+
+  // Even if it hasn't moved, a pinch or a graft may have changed what it's on.
+  if @is_shown { world.move(@touch()) }
 }
 
 fn Ring.touch(self) -> Touch { Touch { at: @at, reach } }
 
-fn Ring.step(edit self, by: Vec2, edit world: World) {
+fn Ring.step(edit self, by: Vec2, vine: Vine) {
   @stop = (@stop + by).max(stage.top_left).min(stage.top_left + stage.size)
-  @at = middle_for(@stop, world.plant.vine) else @stop
+  @at = middle_for(@stop, vine) else @stop
   @is_shown = true
-  world.move(@touch())
 }
 
 // Middles can be closer together than the stops are, so each has a stop that leads right to it.
