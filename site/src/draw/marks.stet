@@ -3,7 +3,7 @@
 import gpu
 import graphics { RenderPass }
 import shading { Quad, Rgba, Vec2, abs, clamp, rgb, sin, smoothstep, vec2 }
-import ../hand { Hand, clip_overhang }
+import ../hand { Hand, Target, clip_overhang }
 import ../plant/vine { Stem, Vine }
 import ./breeze
 import ./light { Light }
@@ -18,15 +18,26 @@ fn Mark.new(stem: Stem, t: F32, opacity: F32 = 1) -> Mark {
 // Half the width of a mark's quad.
 const reach: F32 = 4
 
-pub fn draw(edit pass: RenderPass, vine: Vine, hand: Hand, light: Light) {
-  var clips = List<Mark>(), twines = List<Mark>()
+// The clip of the stem that the hand is on comes last, so that no other hides it.
+fn clips_on(vine: Vine, target: Target) -> List<Mark> {
+  var clips = List<Mark>(), chosen: Mark? = none
   for id, stem in vine.stems {
-    if stem.is_graft { twines.extend([Mark(stem, 0), Mark(stem, 1)]) }
-    if vine.network.veins[id].is_pinched {
+    is_pinched = vine.network.veins[id].is_pinched
+    if target == :stem(id) {
+      chosen = Mark(stem, 0.5, opacity: if is_pinched { 1 } else { 0.2 })
+    } else if is_pinched {
       clips.push(Mark(stem, 0.5))
-    } else if hand.target == :stem(id) {
-      clips.push(Mark(stem, 0.5, opacity: 0.2))
     }
+  }
+
+  if chosen is some(clip) { clips.push(clip) }
+  clips
+}
+
+pub fn draw(edit pass: RenderPass, vine: Vine, hand: Hand, light: Light) {
+  var twines = List<Mark>()
+  for stem in vine.stems {
+    if stem.is_graft { twines.extend([Mark(stem, 0), Mark(stem, 1)]) }
   }
 
   pass.draw_quads(
@@ -36,7 +47,7 @@ pub fn draw(edit pass: RenderPass, vine: Vine, hand: Hand, light: Light) {
     (pixel, mark) => mark.twine_color((pixel.uv * 2 - 1) * reach, light),
   )
   pass.draw_quads(
-    gpu.Buffer.of(clips),
+    gpu.Buffer.of(clips_on(vine, hand.target)),
     :alpha,
     mark => mark.quad(light.time),
     (pixel, mark) => mark.clip_color((pixel.uv * 2 - 1) * reach, light),

@@ -22,3 +22,13 @@ test "each clip takes a click wherever it's drawn, except at another stem's midd
 
   expect solid_points > 1000
 }
+
+test "the clip of the stem that a click would pinch or let go is drawn over the others" {
+  var plant = Plant(1)
+  for id in [0, 28] { plant.toggle_pinch(id) }
+  (first, faint, last) = (plant.vine.stems[0], plant.vine.stems[1], plant.vine.stems[28])
+  expect clips_on(plant.vine, :air) == [Mark(first, 0.5), Mark(last, 0.5)]
+  expect clips_on(plant.vine, :stem(0)) == [Mark(last, 0.5), Mark(first, 0.5)]
+  expect clips_on(plant.vine, :stem(1))
+    == [Mark(first, 0.5), Mark(last, 0.5), Mark(faint, 0.5, opacity: 0.2)]
+}
