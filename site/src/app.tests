@@ -255,6 +255,56 @@ test "the caption follows the pointer, and a finger works as a mouse does" {
   expect tab.is_visible("Nothing gets through this pinch. Click to let it go.")
 }
 
+test "a mouse, a finger and the ring all reach a stalk that's under a graft" {
+  set_time_limit(8m)
+  tab = open_world()
+  tab.set_gpu_drawing(false)
+  tab.resize(1344, 848)
+  (canvas, caption) = (css("canvas"), css(".caption"))
+  tab.point_at(canvas, 521.0, 376.0)
+  tab.pointer_down()
+  tab.point_at(canvas, 672.0, 508.0)
+  tab.pointer_up()
+  tab.point_at(canvas, 662.0, 496.0)
+  wait(200ms)
+  expect tab.has_text(caption, "The sap here runs toward the base.")
+
+  tab.pointer_down()
+  tab.pointer_up()
+  wait(200ms)
+  expect tab.has_text(caption, "Nothing gets through this pinch.")
+
+  // This is the graft's own middle.
+  tab.point_at(canvas, 596.0, 420.0)
+  wait(200ms)
+  expect tab.has_text(caption, "The sap here is crossing a graft.")
+
+  tab.finger_down(canvas, 662.0, 496.0)
+  tab.finger_up()
+  wait(200ms)
+  expect tab.has_text(caption, "The sap here runs toward the base.")
+
+  type_keys(tab, "w".repeat(15) + "p")
+  expect tab.has_text(caption, "Nothing gets through this pinch.")
+  box = tab.bounding_box(css(".ring circle"))
+  expect (box.x + box.width / 2.0 - 662.0).abs() < 1.0
+  expect (box.y + box.height / 2.0 - 496.0).abs() < 1.0
+}
+
+test "the faint clip is on the stalk under a graft when the pointer is at its middle" {
+  set_time_limit(8m)
+  tab = open_world()
+  stalk = growth.grow().stems[136]
+  drag(tab, stem_near(vec2(-19, 41)).curve.end, stem_near(vec2(0, 57.5)).curve.end)
+  tab.pointer_up()
+  wait(200ms)
+  jaw = stalk.beside(0.5, -1.5)
+  bare = color(tab, jaw)
+  point(tab, stalk.middle())
+  wait(200ms)
+  expect color(tab, jaw).b > bare.b + 30
+}
+
 test "once a click has let go of a clip by its jaw, the caption doesn't offer to pinch the air" {
   set_time_limit(8m)
   tab = open_world()
