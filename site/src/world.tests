@@ -445,3 +445,45 @@ test "after any key, the stem that's shown is the one that P would pinch" (
     expect next_world.plant.vine.network == expected
   }
 }
+
+fn World.stores(self) -> List<Size> { @plant.vine.all(:tuber).map(id => @plant.census.stored[id]) }
+
+fn World.click_tuber_stalks(edit self) {
+  for tuber in @plant.vine.all(:tuber) {
+    @click(touch(@plant.vine.stems[@plant.vine.stalk(tuber)].middle()))
+  }
+}
+
+fn World.run_until_night(edit self) {
+  while not @sun.is_up() { @tick() }
+  while @sun.is_up() { @tick() }
+}
+
+test "pinched tubers keep their stores for two days, and give them up once they're let go" {
+  set_time_limit(4m)
+  var world = World()
+  world.run(82)
+  world.click_tuber_stalks()
+  expect world.pinches() == 4 and world.stores()[0] > 0
+  for _ in 0..2 * 108 * ticks_per_second {
+    before = world.stores()
+    world.tick()
+    for k, store in world.stores() { expect store >= before[k] }
+  }
+
+  world.run_until_night()
+  kept = world.stores()
+  world.click_tuber_stalks()
+  world.run(25)
+  expect not world.sun.is_up()
+  for k, store in world.stores() { expect store < kept[k] }
+}
+
+test "left alone, the tubers give the vine over 1,000 grains in the third night" {
+  set_time_limit(4m)
+  var world = World()
+  for _ in 0..3 { world.run_until_night() }
+  at_dusk = world.stores().sum()
+  while not world.sun.is_up() { world.tick() }
+  expect at_dusk - world.stores().sum() > 1000
+}

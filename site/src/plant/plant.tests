@@ -260,7 +260,12 @@ fn Plant.tick_watched(edit self, sun: Sun) {
     before = places.get(grain.serial) else Place.resting(grain.leaf)
     if before == grain.place { continue }
     expect pressure_at(network, grain.place) <= pressure_at(network, before)
-    if before is :stored(tuber) { expect network.nodes[tuber].pressure < low_mark }
+    if before is :stored(tuber) {
+      stalk = network.veins[@vine.stalk(tuber)]
+      expect not stalk.is_pinched
+      for end in [stalk.from, stalk.to] { expect network.nodes[end].pressure < low_mark }
+    }
+
     for place in [before, grain.place] {
       if place is :flowing(vein, _) { expect not network.veins[vein].is_pinched }
     }

@@ -56,18 +56,27 @@ spec fn is_in_pinch(network: Network, place: Place) -> Bool {
 }
 
 // A tuber releases its store only when its own vein runs low. Only a tuber stores sugar, and it
-// never takes any from a vein that's running low.
+// never takes any while its own end of that vein is low.
 spec fn minds_the_store(network: Network, before: Place, after: Place) -> Bool {
   match (before, after) {
     (:stored(tuber), _) => runs_low(network, tuber)
-    (_, :stored(tuber)) => network.nodes[tuber].organ == :tuber and not runs_low(network, tuber)
+    (_, :stored(tuber)) => network.nodes[tuber].organ == :tuber and not is_low(network, tuber)
     else => true
   }
 }
 
-// Whether a tuber's vein enters it with less pressure than six and a half grains give a leaf.
-spec fn runs_low(network: Network, tuber: Int) -> Bool {
-  network.nodes[tuber].pressure * 2 < grain_pressure * 13
+// Whether a tuber's stalk is open, and low at both ends.
+pub spec fn runs_low(network: Network, tuber: Int) -> Bool {
+  is_low(network, tuber) and every vein in network.veins {
+    if vein.from == tuber or vein.to == tuber {
+      not vein.is_pinched and is_low(network, vein.from) and is_low(network, vein.to)
+    }
+  }
+}
+
+// Whether a node has less pressure than six and a half grains give a leaf.
+spec fn is_low(network: Network, node: Int) -> Bool {
+  network.nodes[node].pressure * 2 < grain_pressure * 13
 }
 
 // What the laws mean for someone who rings part of the vine with pinches: no sugar gets in or out.

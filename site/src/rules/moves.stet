@@ -7,7 +7,8 @@ import ./network { Current, Network, Node, NodeId, VeinId, grain_pressure, max_c
 // an organ or a joint, and a stored one is locked up in a tuber as starch.
 pub type Place = flowing(vein: VeinId, along: Size) | resting(node: NodeId) | stored(tuber: NodeId)
 
-// A tuber banks sugar while its vein is above one mark, and releases it while it's below the other.
+// A tuber banks sugar while its own end of its stalk is above one mark, and releases it while both
+// ends are below the other.
 pub const high_mark = grain_pressure * 15 / 2
 pub const low_mark = grain_pressure * 13 / 2
 
@@ -39,15 +40,26 @@ pub fn next_place(network: Network, stores: [Size], place: Place, luck: Luck) ->
         can_bank(network.nodes[node], stores[node]) and luck >= luck_range - banking_chance
       if is_banked { :stored(node) } else { sweep(network, node, luck) }
     }
-    :stored(tuber) => {
-      is_low = network.nodes[tuber].pressure < low_mark
-      if is_low and luck < release_chance { :resting(tuber) } else { place }
+    :stored(tuber) => if luck < release_chance and can_release(network, tuber) {
+      :resting(tuber)
+    } else {
+      place
     }
   }
 }
 
 fn can_bank(node: Node, store: Size) -> Bool {
   node.organ == :tuber and node.pressure > high_mark and store < tuber_capacity
+}
+
+fn can_release(network: Network, tuber: NodeId) -> Bool {
+  require tuber < network.nodes.size
+
+  node = network.nodes[tuber]
+  node.pressure < low_mark and node.veins.all(id => {
+    stalk = network.veins[id]
+    not stalk.is_pinched and network.nodes[stalk.other_end(tuber)].pressure < low_mark
+  })
 }
 
 // How many steps this current carries a grain in one tick, toward the vein's `to` end.

@@ -9,8 +9,9 @@ fn feeding_root() -> Network { settled(chain([:leaf, :joint, :root]), [30, 0, 0]
 // How many of all the possible rolls send a grain from one place to another.
 fn rolls_leading(network: Network, from: Place, to: Place) -> Int {
   var rolls = 0
+  stores: List<Size> = List.filled(network.nodes.size, 0)
   for luck in 0..luck_range {
-    if next_place(network, empty_stores, from, luck) == to { rolls += 1 }
+    if next_place(network, stores, from, luck) == to { rolls += 1 }
   }
 
   rolls
@@ -56,9 +57,9 @@ test "a tuber banks above the high mark, releases below the low one, and rests b
 }
 
 test "a tuber goes by its own vein, even if the rest of the vine is starving" {
-  var network = chain([:tuber, :joint, :tuber])
-  network.toggle_pinch(0)
-  network = settled(network, [7 * Organ.tuber.volume, 0, 0])
+  var network = chain([:tuber, :joint, :joint, :tuber])
+  network.toggle_pinch(1)
+  network = settled(network, [7 * Organ.tuber.volume, 0, 0, 0])
   expect rolls_leading(network, :stored(0), :stored(0)) == luck_range
-  expect rolls_leading(network, :stored(2), :resting(2)) > 0
+  expect rolls_leading(network, :stored(3), :resting(3)) > 0
 }

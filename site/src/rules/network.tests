@@ -1,4 +1,6 @@
+import ./dice { luck_range }
 import ./fixtures { chain, settled }
+import ./moves { Place }
 
 test "sap runs away from whichever leaf has the sugar" {
   forward = settled(chain([:leaf, :joint, :leaf]), [20, 0, 0])
@@ -49,4 +51,42 @@ test "sap comes to rest wherever it has nowhere to go" (shoots: [Shoot; 5], leve
     for _ in 0..100 { network = settled(network, [grains, 0, 0, 0, 0, 0]) }
     expect network.nodes.all(node => node.pressure == min(Int(grains), 200) * 2000)
   }
+}
+
+// Whether any roll of the dice makes this move in a tuber, given the state of its stalk.
+fn can_move(
+  from: Place,
+  to: Place,
+  own_end: Pressure,
+  other_end: Pressure,
+  is_pinched: Bool,
+) -> Bool {
+  var network = chain([:joint, :tuber])
+  (network.nodes[0].pressure, network.nodes[1].pressure) = (other_end, own_end)
+  if is_pinched { network.toggle_pinch(0) }
+  for luck in 0..luck_range {
+    if moves.next_place(network, [0, 1], from, luck) == to { return true }
+  }
+
+  false
+}
+
+test "a tuber releases just when its stalk is open and both ends are below the mark" {
+  (own_end, other_end, releases) = each(
+    (30_000, 65_000, false),
+    (30_000, 64_999, true),
+    (65_000, 30_000, false),
+    (64_999, 30_000, true),
+    (30_000, 30_000, true),
+    (30_000, 400_000, false),
+  )
+
+  expect can_move(:stored(1), :resting(1), own_end, other_end, false) == releases
+  expect not can_move(:stored(1), :resting(1), own_end, other_end, true)
+}
+
+test "a tuber banks by its own end alone" {
+  (other_end, is_pinched) = (each(0, 400_000), each(false, true))
+  expect can_move(:resting(1), :stored(1), 75_001, other_end, is_pinched)
+  expect not can_move(:resting(1), :stored(1), each(64_999, 75_000), other_end, is_pinched)
 }
