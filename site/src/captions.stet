@@ -85,9 +85,10 @@ fn about_tuber(plant: Plant, id: NodeId) -> Text {
   require id < plant.vine.sites.size
 
   store = plant.census.stored[id]
-  is_low = plant.vine.network.nodes[id].pressure < (moves.low_mark + moves.high_mark) / 2
-  is_pinched = plant.vine.network.veins[plant.vine.stalk(id)].is_pinched
-  role = tuber_role(is_pinched, is_low, store == 0, store == moves.tuber_capacity)
+  (stalk, nodes) = (plant.vine.network.veins[plant.vine.stalk(id)], plant.vine.network.nodes[..])
+  higher_end = max(nodes[stalk.from].pressure, nodes[stalk.to].pressure)
+  is_low = higher_end < (moves.low_mark + moves.high_mark) / 2
+  role = tuber_role(stalk.is_pinched, is_low, store == 0, store == moves.tuber_capacity)
   "This tuber holds {store} of {moves.tuber_capacity} grains. {role}"
 }
 

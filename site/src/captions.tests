@@ -42,6 +42,19 @@ test "a tuber that's pinched off isn't said to be supplied, or to be feeding the
   expect said.cut_text("grains. ").1 == "Its stalk is pinched, so no sugar gets in or out."
 }
 
+test "a tuber's vein isn't said to run low while its other end is well supplied" {
+  var plant = Plant(1)
+  tuber = plant.vine.all(:tuber)[0]
+  stalk = plant.vine.stalk(tuber)
+  plant.toggle_pinch(stalk)
+  plant = basked(15, 30, from: plant)
+  plant.toggle_pinch(stalk)
+  network = plant.vine.network
+  expect network.nodes[tuber].pressure < moves.low_mark
+  expect network.nodes[network.veins[stalk].from].pressure > moves.high_mark
+  expect about_tuber(plant, tuber).ends_with("well supplied, so it's banking any surplus.")
+}
+
 test "a fruit's caption lists its tints, with the largest share first" {
   fruit = Fruit {
     site: Plant(1).vine.sites[0],
