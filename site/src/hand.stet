@@ -111,8 +111,7 @@ fn target_of(touch: Touch, plant: Plant) -> Target {
       match result {
         :air => false
         :stem(id) => (plant.vine.stems[id].middle() - touch.at).length() <= off_middle
-        :organ(id) => plant.vine.organ(id) is :fruit | :tuber
-          and gap_to_organ(plant.vine.organ(id), plant.site(id), touch.at) <= max(touch.reach, 0)
+        :organ(id) => plant.vine.organ(id) is :fruit | :tuber and is_in_reach(id, touch, plant)
       }
     }
   }
@@ -122,6 +121,11 @@ fn target_of(touch: Touch, plant: Plant) -> Target {
   if owner_of_spot(touch.at, plant.vine) is some(id) { :stem(id) } else { front }
 }
 
+spec fn is_in_reach(organ: NodeId, touch: Touch, plant: Plant) -> Bool {
+  gap = gap_to_organ(plant.vine.organ(organ), plant.site(organ), touch.at)
+  gap <= 0 or gap < touch.reach
+}
+
 // The spot at a stem's middle is about as wide as a graft.
 const spot_radius: F32 = 0.75
 
@@ -129,6 +133,17 @@ const spot_radius: F32 = 0.75
 fn owner_of_spot(point: Vec2, vine: Vine) -> VeinId? {
   var owner: VeinId? = none, nearest = spot_radius
   for id, stem in vine.stems {
+    invariant match owner {
+      some(found) => found < id
+        and identical(nearest, (vine.stems[found].middle() - point).length())
+        and nearest < spot_radius
+      none => nearest == spot_radius
+    }
+
+    invariant every earlier in vine.stems[..id] {
+      not ((earlier.middle() - point).length() < nearest)
+    }
+
     off_middle = (stem.middle() - point).length()
     if off_middle < nearest { (owner, nearest) = (id, off_middle) }
   }
@@ -144,8 +159,13 @@ data Candidate { target: Target, layer: Layer, gap: F32 }
 
 // The front one of the parts that the pointer is right on, or else the nearest that's in reach.
 fn front_part(touch: Touch, plant: Plant) -> Target {
+  claim result.is_on(plant.vine)
+  claim if result is :organ(id) { is_in_reach(id, touch, plant) }
+
   var best = Candidate { target: :air, layer: :clips, gap: touch.reach }
   for id, stem in plant.vine.stems {
+    invariant best.gap <= 0 or best.gap < touch.reach or identical(best.gap, touch.reach)
+
     best.consider(:stem(id), if stem.is_graft { :grafts } else { :stems }, stem.gap_to(touch.at))
     if plant.vine.network.veins[id].is_pinched {
       best.consider(:stem(id), :clips, gap_to_clip(stem, touch.at))
@@ -153,6 +173,9 @@ fn front_part(touch: Touch, plant: Plant) -> Target {
   }
 
   for id, node in plant.vine.network.nodes {
+    invariant best.gap <= 0 or best.gap < touch.reach or identical(best.gap, touch.reach)
+    invariant if best.target is :organ(found) { found < id and is_in_reach(found, touch, plant) }
+
     if node.organ == :joint { continue }
     layer = if node.organ is :fruit | :tuber { Layer.fruit_and_tubers } else { :leaves_and_roots }
     best.consider(:organ(id), layer, gap_to_organ(node.organ, plant.site(id), touch.at))

@@ -132,6 +132,7 @@ fn Plant.make_sugar(edit self, beam: Beam) {
       and tick_laws.can_make(old self, grain.leaf, beam)
   }
 
+  claim tick_laws.keeps_the_stores(old self, self)
   claim tick_laws.knows_its_light(self, beam)
   claim every id, condition in old @conditions { @conditions[id].vigor >= condition.vigor }
 
@@ -162,6 +163,7 @@ pub fn Plant.is_full(self, leaf: NodeId) -> Bool {
 fn Plant.use_sugar(edit self) {
   claim @sap.made == old @sap.made and every grain in @sap.grains { (old @sap.grains).has(grain) }
   claim tick_laws.loses_no_grain(old self, self)
+  claim tick_laws.keeps_the_stores(old self, self)
   claim @sap.comes_after(old @sap)
   claim every grain in @sap.eaten[old @sap.eaten.size..] {
     (old @sap.grains).has(grain) and grain.place is :resting(node) and old @hunger(node) != 0

@@ -1,7 +1,7 @@
 // What one tick of the whole plant may do. Only claims use these.
 import ../rules/laws
 import ../rules/network { NodeId }
-import ../rules/sap { follows }
+import ../rules/sap { count_at, follows }
 import ../sun { Beam }
 import ./plant { Plant }
 import ./vine { Vine }
@@ -10,6 +10,7 @@ pub spec fn is_lawful(before: Plant, after: Plant, beam: Beam) -> Bool {
   keeps_the_vine(before, after)
     and moves_each_grain_once(before, after)
     and loses_no_grain(before, after)
+    and stores_fall_only_when_low(before, after)
     and only_lit_leaves_make(before, after, beam)
     and only_dependents_use(before, after, beam)
     and knows_its_light(after, beam)
@@ -41,6 +42,20 @@ pub spec fn loses_no_grain(before: Plant, after: Plant) -> Bool {
   every earlier in before.sap.grains {
     (any grain in after.sap.grains { grain.serial == earlier.serial })
       or (any k in before.sap.eaten.size..after.sap.eaten.size { after.sap.eaten[k] == earlier })
+  }
+}
+
+// However it might happen, a tuber's store falls only while its stalk is open and low at both ends.
+spec fn stores_fall_only_when_low(before: Plant, after: Plant) -> Bool {
+  every tuber in 0..after.vine.sites.size {
+    count_at(after.sap.grains, :stored(tuber)) >= count_at(before.sap.grains, :stored(tuber))
+      or laws.runs_low(after.vine.network, tuber)
+  }
+}
+
+pub spec fn keeps_the_stores(before: Plant, after: Plant) -> Bool {
+  every tuber: NodeId {
+    count_at(after.sap.grains, :stored(tuber)) == count_at(before.sap.grains, :stored(tuber))
   }
 }
 

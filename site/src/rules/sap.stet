@@ -93,6 +93,10 @@ pub fn Sap.flow(edit self, network: Network, edit dice: Dice) {
   claim never panics
   claim @made == old @made and @used == old @used and @eaten == old @eaten
   claim every k, before in old @grains { follows(network, before, @grains[k]) }
+  claim every tuber in 0..network.nodes.size {
+    count_at(@grains, :stored(tuber)) >= count_at(old @grains, :stored(tuber))
+      or laws.runs_low(network, tuber)
+  }
 
   var stores = @census(network.nodes.size).stored
   for edit grain in @grains {
