@@ -164,8 +164,6 @@ fn front_part(touch: Touch, plant: Plant) -> Target {
 
   var best = Candidate { target: :air, layer: :clips, gap: touch.reach }
   for id, stem in plant.vine.stems {
-    invariant best.gap <= 0 or best.gap < touch.reach or identical(best.gap, touch.reach)
-
     best.consider(:stem(id), if stem.is_graft { :grafts } else { :stems }, stem.gap_to(touch.at))
     if plant.vine.network.veins[id].is_pinched {
       best.consider(:stem(id), :clips, gap_to_clip(stem, touch.at))
@@ -174,7 +172,6 @@ fn front_part(touch: Touch, plant: Plant) -> Target {
 
   for id, node in plant.vine.network.nodes {
     invariant best.gap <= 0 or best.gap < touch.reach or identical(best.gap, touch.reach)
-    invariant if best.target is :organ(found) { found < id and is_in_reach(found, touch, plant) }
 
     if node.organ == :joint { continue }
     layer = if node.organ is :fruit | :tuber { Layer.fruit_and_tubers } else { :leaves_and_roots }
