@@ -3,7 +3,8 @@
 A vine lies in a dark sinkhole, and a sunbeam crosses it. Lit leaves make golden grains of sugar, and shaded leaves, roots and fruit use them. Sap runs from high pressure to low, so it turns around as the beam moves on: a stem is amber while its sap runs toward the base of the vine, and teal while it runs toward the tips. Tubers bank the surplus, and feed the vine through the night. Each fruit is banded with the tints of the leaves that fed it, and drops when it's ripe. A day and a night take 108 seconds.
 
 - **Drag** through the air to move the beam, or use the arrow keys. At night, that brings back the sun.
-- **Click a stem** to pinch it, and click it or its clip to let it go. Shaded leaves that get no sugar wilt until they're fed. The middle of each stem or graft belongs to it, even under a graft or another clip. That spot is 12 pixels across in a window of 1344 by 848, and where two overlap, the nearer middle wins. Elsewhere the front part does, and fruit and tubers keep their clicks.
+- **Click a stem** to pinch it, and click it or its clip to let it go. Shaded leaves that get no sugar wilt until they're fed.
+- **A stem's middle** belongs to it, and so does a graft's, even under a graft or another clip. That spot is 12 pixels across in a window of 1344 by 848, and where two overlap, the nearer middle wins. Elsewhere the front part does, and fruit and tubers keep their clicks. A faint clip shows the stem that a click would pinch.
 - **Drag from stem to stem** to graft them. The vine takes twelve grafts, which last until you start over.
 - **Point** at a leaf to trace its grains, or at a fruit or a tuber to see which leaves fed it.
 - **The buttons** hold the sun (H), skip to night or morning (N), and start over.
@@ -34,7 +35,7 @@ The grains:
 - Each tick gives each grain one move, by the pressures and pinches that the vine has at the end of that tick. A grain keeps the name of the leaf that made it, and is only gone if it was used.
 - No grain moves toward higher pressure, and none jumps from one vein to another. A grain in an open vein always moves if the pressures at its ends differ, so it turns around as soon as they do.
 - No grain moves into, along or out of a pinched stem. So none enters or leaves a part of the vine that's ringed by pinches. Nor does pressure get in or out: it stays between the lowest and the highest that the part had, or that its own organs' sugar makes.
-- A tuber releases its store only when its own vein runs low, which means that the pressure where its one vein enters it is below what six and a half grains give a leaf. It never banks sugar then, it holds 800 grains at most, and nothing else stores any.
+- A tuber releases a grain, and its store falls, only while its one stalk is open and both ends of it are below what six and a half grains give a leaf. It never banks sugar while its own end is below that, it holds 800 grains at most, and nothing else stores any.
 
 The organs:
 
@@ -45,8 +46,9 @@ The organs:
 
 The hand:
 
-- A click changes the pinch on just the stem that the hand is on. A graft adds just one open stem between two joints, unless they're the same, they're already joined or the vine has twelve. It's picked up at a joint of the stem that was pressed, and over another stem it only snaps to one of that stem's joints. Finding the stem under the pointer is only tested.
-- Neither of those changes a grain, the ledger, a fruit or a pressure. Pointing, moving the beam and every button but Start over leave the whole plant as it was, until the next tick.
+- A click changes the pinch on just the stem that the hand is on. A graft adds just one open stem between two joints, unless they're the same, they're already joined or the vine has twelve. It's picked up at a joint of the stem that was pressed, and over another stem it only snaps to one of that stem's joints.
+- Within 4 pixels of a stem's middle, in a window of 1344 by 848, the pointer finds that stem or one whose middle is as near, whatever is grafted or pinched. The one exception is a fruit or a tuber that's in its reach. Where the middles and the fruit lie, and what the pointer finds elsewhere, are only tested.
+- Neither a click nor a graft changes a grain, the ledger, a fruit or a pressure. Pointing, moving the beam and every button but Start over leave the whole plant as it was, until the next tick.
 
 Keeping going:
 
@@ -58,7 +60,8 @@ Most of those say what may happen, so a vine that made no sugar would keep them.
 
 - Pressure follows the sugar, and sap comes to rest where it has nowhere to go. Grains do leave a rich organ, and divide at a fork as the sap does.
 - Lit leaves do make sugar, in step with their light, and nothing is lit at night. Shaded leaves, roots and fruit do use it, and leaves wilt without it. Tubers do bank by day and release at night. Fallen fruit rots away.
-- The page ticks the world and passes it the pointer, one finger at a time. The pointer finds the front one of the parts that overlap. The beam, the buttons, the keys, the captions, the traces and the figures on the page do what's said above.
+- The page ticks the world and passes it the pointer, one finger at a time. Away from the stems' middles, the pointer finds the front one of the parts that overlap. The beam, the buttons, the keys, the captions, the traces and the figures on the page do what's said above.
+- Each of the vine's own 169 stems can be pinched and let go, by a click or by the ring, with twelve grafts over it. No fruit or tuber ever covers the middle of one.
 - The picture shows the beam, stems, grains, leaves, fruit, tubers, pinches, grafts and traces. The tests look for each in its pixels.
 
 The dust, the moon, the glow and the shadows in the beam have only been looked at. The page has only been run on Chromium's software GPU.
