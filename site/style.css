@@ -1,7 +1,11 @@
 @import "stet/look";
 @palette { color: #e8a832 }
 
-:root { --font-heading: "Iowan Old Style", Palatino, Georgia, serif; }
+:root {
+  --font-heading: "Iowan Old Style", Palatino, Georgia, serif;
+  --unit: min(100vw / 168, 100vh / 106); /* One of the world's units. */
+}
+
 html, body { margin: 0; height: 100%; overflow: hidden; background: black; }
 canvas { position: fixed; inset: 0; width: 100%; height: 100%; touch-action: none; }
 .reaching { cursor: grab; }
@@ -50,9 +54,10 @@ canvas { position: fixed; inset: 0; width: 100%; height: 100%; touch-action: non
 
 dialog h2:focus { outline: none; }
 
-/* The buttons stop shrinking in a narrow window, so they move up to clear the top leaf. */
-@media (max-width: 600px) {
-  .controls { top: calc(50vh - min(28vh, 18vw) - 3.5rem); }
+/* The buttons stop shrinking in a small window, so they move up to clear the top leaves. */
+@media (max-height: 520px), (max-width: 820px) {
+  .controls { top: max(0px, 50vh - 28 * var(--unit) - 7rem); }
+  .buttons { border-radius: 0.5em; background: #071019b0; }
 }
 
 /* A tall window has spare sky above the vine, and spare soil below it. */
@@ -60,5 +65,7 @@ dialog h2:focus { outline: none; }
   .accounts, .controls, .caption { font-size: 14px; }
   .accounts { inset: 0 0 auto; display: grid; justify-items: center; padding: 0.8em; background: #071019b0; }
   .controls { inset: auto 0 5.8em; display: grid; justify-items: center; }
+  .buttons { grid-template-columns: auto 9.8em auto; font-size: 13px; background: none; }
+  .buttons button { padding-inline: 0.4em; }
   .legend { margin-inline: 0; }
 }

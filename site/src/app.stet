@@ -7,7 +7,7 @@ import gpu
 import graphics
 import shading { vec2 }
 import widgets/shortcuts
-import ./commands
+import ./commands { Command }
 import ./draw/scene { Scene }
 import ./hand { Grip, Target, Touch }
 import ./panels { Accounts, Controls, RingMark }
@@ -54,7 +54,7 @@ task play {
       min(ticks_due + (now - last_frame) / 1000.0 * F64(ticks_per_second), most_ticks_per_frame)
     last_frame = now
     while ticks_due >= 1.0 {
-      @world.tick()
+      @world.keep_time()
       ticks_due -= 1.0
     }
 
@@ -71,6 +71,12 @@ task refresh_readout {
     await sleep(125ms)
     @readout = Readout(@world)
   }
+}
+
+// A button's effect shows at once, so that the figures of a paused vine are never out of date.
+fn obey(command: Command) {
+  @world.obey(command)
+  @readout = Readout(@world)
 }
 
 fn touch_of(event: PointerEvent) -> Touch {
@@ -109,7 +115,7 @@ fn press_key(event: KeyEvent) {
   shortcut = @keys.press(event, commands.key_bindings()) else return
   if event.repeat and not shortcut.repeats() { return }
   match shortcut {
-    :command(command) => @world.obey(command)
+    :command(command) => obey(command)
     :ring(key) => if @pressed_pointer is none { @ring.obey(key, edit @world) }
   }
 }
@@ -141,7 +147,7 @@ view Page() {
       if @ring.is_shown { <RingMark at={@ring.at}/> }
       <Accounts readout={@readout}/>
       <p class="caption">{@readout.caption}</p>
-      <Controls readout={@readout} on.command={@world.obey(value)}/>
+      <Controls readout={@readout} on.command={obey(value)}/>
     }
   </main>
 }

@@ -6,10 +6,21 @@ import ./plant/plant { Plant }
 import ./plant/vine { Vine, most_grafts }
 import ./rules/moves
 import ./rules/network { NodeId, VeinId }
+import ./world { World }
 
 const invitation = "Drag the sunbeam. Click a stem to pinch it, or drag from stem to stem to graft. Point at a leaf to follow its sugar."
 
-pub fn caption(hand: Hand, plant: Plant) -> Text {
+pub fn about_world(world: World) -> Text {
+  if world.is_sun_waiting()
+      and world.hand.target == :air
+      and world.hand.grip is :open | :on_beam(_) {
+    return "The vine is paused. The sun will move once time runs."
+  }
+
+  caption(world.hand, world.plant)
+}
+
+fn caption(hand: Hand, plant: Plant) -> Text {
   proved require hand.is_on(plant.vine)
 
   match (hand.grip, hand.target) {

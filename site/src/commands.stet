@@ -7,6 +7,8 @@ pub table Command | label: Str                    | keys: shortcuts.Keys | repea
   beam_right      | "Move the beam right"         | "right"              | true
   hold_sun        | "Hold the sun, or let it go"  | "h"                  | false
   skip            | "Skip to night or to morning" | "n"                  | false
+  pause           | "Pause, or go on"             | "k"                  | false
+  step            | "Run for one second"          | "l"                  | false
   start_over      | "Start over"                  | ""                   | false
 }
 

@@ -42,14 +42,20 @@ pub view Controls(readout: Readout, on.command: Command) {
         aria-pressed={readout.is_sun_held}
         on.click={on.command(:hold_sun)}
       >
-        <Icon name={icons.pause}/>"Hold the sun"
+        <Icon name={icons.pin}/>"Hold the sun"
       </button>
       <button class="ghost small" on.click={on.command(:skip)}>
-        if readout.is_day {
+        if readout.skips_to_night {
           <Icon name={icons.moon}/>"Skip to night"
         } else {
           <Icon name={icons.sunrise}/>"Skip to morning"
         }
+      </button>
+      <button class="ghost small" aria-pressed={readout.is_paused} on.click={on.command(:pause)}>
+        <Icon name={icons.pause}/>"Pause"
+      </button>
+      <button class="ghost small" on.click={on.command(:step)}>
+        <Icon name={icons.step_forward}/>"Step"
       </button>
       <button class="ghost small" on.click={on.command(:start_over)}>
         <Icon name={icons.rotate_ccw}/>"Start over"

@@ -7,8 +7,9 @@ pub data Readout {
   ledger: Ledger,
   feeders: Int,
   dependents: Int,
-  is_day: Bool,
+  skips_to_night: Bool,
   is_sun_held: Bool,
+  is_paused: Bool,
   caption: Text,
 }
 
@@ -22,8 +23,9 @@ pub fn Readout.new(world: World) -> Readout {
     ledger: world.plant.sap.ledger(),
     feeders,
     dependents: leaves.size - feeders,
-    is_day: world.sun.is_up(),
+    skips_to_night: world.bound_for().is_up(),
     is_sun_held: world.is_sun_held,
-    caption: captions.caption(world.hand, world.plant),
+    is_paused: world.is_paused,
+    caption: captions.about_world(world),
   }
 }

@@ -19,6 +19,20 @@ pub fn open_world() -> BrowserTab {
   tab
 }
 
+// The page at 1344 by 848, after Pause and Start over. Nothing is drawn, which is much quicker.
+pub fn open_paused() -> BrowserTab {
+  tab = open_blank_tab()
+  tab.add_gpu()
+  tab.set_gpu_drawing(false)
+  tab.resize(1344, 848)
+  tab.set_frame_rate(10)
+  tab.visit("/")
+  wait(300ms)
+  tab.click("Pause")
+  tab.click("Start over")
+  tab
+}
+
 // The GPU is drawn in software, so only the last frames of a long wait are drawn.
 pub fn pass_time(tab: BrowserTab, time: Duration) {
   tab.set_gpu_drawing(false)

@@ -14,6 +14,7 @@ pub type World {
   pub readonly hand: Hand,
   pub readonly ticks: Int = 0,
   pub readonly is_sun_held: Bool = false,
+  pub readonly is_paused: Bool = false,
   sun_goal: Sun? = none,
 }
   // The census goes stale partway through a tick, but the page never sees it then.
@@ -21,8 +22,8 @@ pub type World {
   claim @hand.is_on(@plant.vine)
   // Only time or starting over changes the sugar, and only those or a finished gesture change the
   // vine. Each of the exceptions has claims of its own.
-  claim every method except [tick, obey] { @plant.has_sugar_of(old @plant) }
-  claim every method except [tick, obey, release] { identical(@plant, old @plant) }
+  claim every method except [tick, keep_time, step, obey] { @plant.has_sugar_of(old @plant) }
+  claim every method except [tick, keep_time, step, obey, release] { identical(@plant, old @plant) }
 
 // The vine has been awake since sunrise, so that sap is already running in the first picture.
 const head_start_seconds = 28
@@ -51,6 +52,27 @@ pub fn World.tick(edit self) {
   @plant.tick(@sun.beam())
 }
 
+// The page calls this 60 times a second. A pause only withholds ticks, so it can't change one.
+pub fn World.keep_time(edit self) {
+  claim World.tick.calls.size == (if old @is_paused { 0 } else { 1 })
+  claim if old @is_paused { identical(self, old self) }
+
+  if not @is_paused { @tick() }
+}
+
+fn World.step(edit self) {
+  claim @ticks == old @ticks + 60 and @is_paused
+
+  for _ in 0..ticks_per_second { @tick() }
+  @is_paused = true
+}
+
+// Whether the sun has been sent somewhere that it can't go until time runs.
+pub fn World.is_sun_waiting(self) -> Bool { @is_paused and @sun_goal is not none }
+
+// Where the sun is, or will be once it has hurried there.
+pub fn World.bound_for(self) -> Sun { @sun_goal else @sun }
+
 fn World.follow_hand(edit self) {
   if @hand.grip is :on_beam(aim) { @sun_goal = Sun.shining_on(aim) }
 }
@@ -69,16 +91,18 @@ fn World.move_sun(edit self) {
 const nudge_seconds: F32 = 3
 
 pub fn World.obey(edit self, command: Command) {
-  claim command == :start_over or identical(@plant, old @plant)
+  claim command is :start_over | :step or identical(@plant, old @plant)
   claim never panics except [World.tick, Sap.make]
 
-  bound_for = @sun_goal else @sun
+  bound_for = @bound_for()
   match command {
     :beam_left => @sun_goal = Sun.shining_at(bound_for.clock - nudge_seconds)
     :beam_right => @sun_goal = Sun.shining_at(bound_for.clock + nudge_seconds)
     :hold_sun => @is_sun_held = not @is_sun_held
     :skip => @sun_goal = if bound_for.is_up() { sun.nightfall } else { sun.morning }
-    :start_over => self = World()
+    :pause => @is_paused = not @is_paused
+    :step => @step()
+    :start_over => self = World { ..World(), is_paused: @is_paused }
   }
 }
 

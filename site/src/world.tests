@@ -487,3 +487,64 @@ test "left alone, the tubers give the vine over 1,000 grains in the third night"
   while not world.sun.is_up() { world.tick() }
   expect at_dusk - world.stores().sum() > 1000
 }
+
+fn World.wait(edit self, seconds: Size) {
+  for _ in 0..seconds * ticks_per_second { @keep_time() }
+}
+
+fn World.is_like(self, other: World) -> Bool {
+  @sun == other.sun
+    and @plant.sap.grains == other.plant.sap.grains
+    and @plant.sap.ledger() == other.plant.sap.ledger()
+    and @plant.vine.network == other.plant.vine.network
+}
+
+test "a pause holds the sun and the grains, and a skip or a move of the beam waits for a step" {
+  var world = World(), unpaused = World()
+  world.obey(:pause)
+  for command in each([Command.skip], [Command.beam_left], [Command.beam_right]) {
+    world.obey(command)
+    unpaused.obey(command)
+  }
+
+  world.wait(60)
+  expect world.is_like(World()) and world.is_sun_waiting()
+
+  world.obey(:step)
+  unpaused.wait(1)
+  expect world.is_like(unpaused) and world.is_paused
+  expect (world.sun.clock - 29).abs() > 1
+}
+
+test "while it's paused the vine can be pinched and grafted, and a drag of the beam waits" {
+  var world = World()
+  world.obey(:pause)
+  world.click(mouse(614, 581))
+  world.drag(world.plant.vine.sites[4].at, world.plant.vine.sites[20].at)
+  world.release()
+  world.drag(open_air, vec2(50, 60))
+  world.release()
+  world.wait(5)
+  expect world.pinches() == 1 and world.grafts() == 1 and world.sun == World().sun
+
+  world.obey(:pause)
+  world.wait(1)
+  expect world.sun.beam().light_at(vec2(50, 60)) == 1
+}
+
+test "a step pauses a running vine after one second, even from partway through another" {
+  var world = World()
+  for _ in 0..25 { world.keep_time() }
+  world.obey(:step)
+  world.wait(1)
+  expect world.ticks == World().ticks + 85 and world.is_paused
+}
+
+test "starting over keeps a pause, and doesn't make one" {
+  var world = World()
+  is_paused = each(false, true)
+  world.wait(1)
+  if is_paused { world.obey(:pause) }
+  world.obey(:start_over)
+  expect world.is_paused == is_paused and world.is_like(World())
+}
