@@ -2,6 +2,7 @@
 // and they share no function or limit with moves.stet, which is proved to keep them.
 import ./moves { Place }
 import ./network { Network, Organ, grain_pressure }
+import ./passings { Passing }
 
 pub spec fn is_lawful(network: Network, before: Place, after: Place) -> Bool {
   if not exists(network, before) or not exists(network, after) { return false }
@@ -117,6 +118,28 @@ pub spec fn presses_within(organ: Organ, sugar: Size, low: Int, high: Int) -> Bo
 pub spec fn is_within(network: Network, is_inside: [Bool], low: Int, high: Int) -> Bool {
   is_inside.size == network.nodes.size
     and every id, node in network.nodes { not is_inside[id] or low <= node.pressure <= high }
+}
+
+// Whether a move takes a grain from one side of a vein's middle to the other, and that way.
+pub spec fn passes(network: Network, before: Place, after: Place, passing: Passing) -> Bool {
+  id = passing.vein
+  if id >= network.veins.size { return false }
+  if before is not :flowing(_, _) and after is not :flowing(_, _) { return false }
+  match passing.way {
+    :toward_tips => is_base_side(network, id, before) and is_tip_side(network, id, after)
+    :toward_base => is_tip_side(network, id, before) and is_base_side(network, id, after)
+  }
+}
+
+spec fn is_base_side(network: Network, id: Int, place: Place) -> Bool {
+  place == :resting(network.veins[id].from)
+    or (place is :flowing(vein, along) and vein == id and along * 2 < network.veins[id].length)
+}
+
+// Exactly at the middle is the tip side.
+spec fn is_tip_side(network: Network, id: Int, place: Place) -> Bool {
+  place == :resting(network.veins[id].to)
+    or (place is :flowing(vein, along) and vein == id and along * 2 >= network.veins[id].length)
 }
 
 // A place is between the ends of a vein, in a node, or in the store of a tuber.

@@ -4,18 +4,21 @@ import ./dice { Dice }
 import ./laws
 import ./moves { Place }
 import ./network { Network, NodeId }
+import ./passings { Passing, passing_of }
 
 // A grain remembers the leaf that made it. `serial` counts the grains that were made before it.
 pub data Grain { serial: Int, leaf: NodeId, place: Place }
 
 pub fn Grain.is_stored(self) -> Bool { @place is :stored(_) }
 
+// `passings` has one entry for each grain that passed the middle of a vein in the latest flow.
 // `eaten` is for proofs alone. It has each grain that was ever used, at the place where it was
 // used.
 pub type Sap {
   pub readonly grains: List<Grain> = [],
   pub readonly made: Int = 0,
   pub readonly used: Int = 0,
+  pub readonly passings: List<Passing> = [],
   pub readonly eaten: ProofOnly<List<Grain>> = proof_only([]),
 }
   claim @made == @grains.size + @used and @used == @eaten.size
@@ -98,12 +101,14 @@ pub fn Sap.flow(edit self, network: Network, edit dice: Dice) {
       or laws.runs_low(network, tuber)
   }
 
+  @passings.clear()
   var stores = @census(network.nodes.size).stored
   for edit grain in @grains {
     invariant every tuber, store in stores { 800 >= store >= count_at(@grains, :stored(tuber)) }
 
     next = moves.next_place(network, stores, grain.place, dice.roll())
     if next is :stored(tuber) and not grain.is_stored() { stores[tuber] += 1 }
+    if passing_of(network, grain.place, next) is some(passing) { @passings.push(passing) }
     grain.place = next
   }
 }
