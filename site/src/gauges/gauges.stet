@@ -1,0 +1,59 @@
+// The gauges that are on the vine. They're only ever shown the sap, and can't change it.
+import ../rules/network { VeinId }
+import ../rules/passings { Passing }
+import ./tally { Tally }
+
+pub table Letter | label: Str {
+  a              | "A"
+  b              | "B"
+  c              | "C"
+}
+
+pub type Gauge { pub readonly stem: VeinId, pub readonly tally: Tally = Tally() }
+
+fn Gauge.watch(edit self, passings: [Passing]) {
+  for passing in passings {
+    if passing.vein == @stem { @tally.add(passing.way) }
+  }
+}
+
+pub type Gauges { pub readonly by_letter: Map<Letter, Gauge> = Map() }
+  // No stem has two. There are three at most, since there are only three letters.
+  claim every a, first in @by_letter {
+    every b, second in @by_letter { a == b or first.stem != second.stem }
+  }
+
+pub fn Gauges.new() -> Gauges { Gauges {} }
+
+pub spec fn Gauges.are_within(self, stem_count: Int) -> Bool {
+  every _, gauge in @by_letter { gauge.stem < stem_count }
+}
+
+// What comes of setting a gauge on a stem: the letter that it takes, or why it's refused.
+pub type Offer = free(Letter) | already_has(Letter) | too_many
+
+pub fn Gauges.offer(self, stem: VeinId) -> Offer {
+  if Letter.all.first_where(letter => @by_letter.get(letter)?.stem == stem) is some(letter) {
+    return :already_has(letter)
+  }
+
+  letter = Letter.all.first_where(letter => not @by_letter.has(letter)) else return :too_many
+  :free(letter)
+}
+
+pub fn Gauges.set(edit self, stem: VeinId) -> Offer {
+  offer = @offer(stem)
+  if offer is :free(letter) { @by_letter[letter] = Gauge { stem } }
+  offer
+}
+
+pub fn Gauges.zero(edit self, letter: Letter) {
+  if edit @by_letter.get(letter) is some(gauge) { gauge.tally = Tally() }
+}
+
+pub fn Gauges.remove(edit self, letter: Letter) { _ = @by_letter.swap_remove(letter) }
+
+// `passings` are those of one tick, in the whole vine.
+pub fn Gauges.watch(edit self, passings: [Passing]) {
+  for _, edit gauge in @by_letter { gauge.watch(passings) }
+}
