@@ -116,7 +116,9 @@ fn press_key(event: KeyEvent) {
   if event.repeat and not shortcut.repeats() { return }
   match shortcut {
     :command(command) => obey(command)
-    :ring(key) => if @pressed_pointer is none { @ring.obey(key, edit @world) }
+    :ring(key) if @pressed_pointer is none => @ring.obey(key, edit @world)
+    :ring(:put_away) => @world.stop_placing()
+    :ring(_) => {}
   }
 }
 
@@ -130,7 +132,9 @@ table cursor(grip: Grip, target: Target) -> Literal {
 view Page() {
   <main class="dark" on.keydown={press_key(event)}>
     <canvas
-      class={cursor(@world.hand.grip, @world.hand.target)}
+      class={
+        if @world.is_placing { "aiming" } else { cursor(@world.hand.grip, @world.hand.target) }
+      }
       role="img"
       aria-label="A vine in a sinkhole, crossed by a sunbeam."
       on.mount={@screen = element}
@@ -147,7 +151,9 @@ view Page() {
       if @ring.is_shown { <RingMark at={@ring.at}/> }
       <Accounts readout={@readout}/>
       <p class="caption">{@readout.caption}</p>
-      <Controls readout={@readout} on.command={obey(value)}/>
+      <div role="presentation" on.click={@world.stop_placing()}>
+        <Controls readout={@readout} on.command={obey(value)}/>
+      </div>
     }
   </main>
 }

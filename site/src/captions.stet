@@ -1,5 +1,6 @@
 // The line under the picture, which says what the pointer is on and what it's doing.
-import ./hand { Hand }
+import ./gauges/gauges { Gauges }
+import ./hand { Hand, Target }
 import ./plant/orchard { Fruit }
 import ./plant/plan { Tint }
 import ./plant/plant { Plant }
@@ -11,6 +12,11 @@ import ./world { World }
 const invitation = "Drag the sunbeam. Click a stem to pinch it, or drag from stem to stem to graft. Point at a leaf to follow its sugar."
 
 pub fn about_world(world: World) -> Text {
+  if world.refused is some(target) { return about_gauge(world.gauges, target, is_placing: false) }
+  if world.is_placing and world.hand.grip is :open | :pressing(_) {
+    return about_gauge(world.gauges, world.hand.target, is_placing: true)
+  }
+
   if world.is_sun_waiting()
       and world.hand.target == :air
       and world.hand.grip is :open | :on_beam(_) {
@@ -29,6 +35,22 @@ fn caption(hand: Hand, plant: Plant) -> Text {
     (_, :stem(id)) => about_stem(plant.vine, id)
     (_, :organ(id)) => about_organ(plant, id)
     (_, :air) => invitation
+  }
+}
+
+fn about_gauge(gauges: Gauges, target: Target, is_placing: Bool) -> Text {
+  :stem(id) = target else {
+    if not is_placing {
+      return "A gauge only goes on a stem or a graft. Move the ring to one."
+    }
+
+    return "Click a stem or a graft to set a gauge on it. Escape cancels."
+  }
+
+  match gauges.offer(id) {
+    :free(letter) => "Click to set gauge {letter.label} here."
+    :already_has(letter) => "This stem already has gauge {letter.label}, and takes only one."
+    :too_many => "The vine can't take more than three gauges. Remove one to set another."
   }
 }
 

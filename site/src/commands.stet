@@ -9,6 +9,7 @@ pub table Command | label: Str                    | keys: shortcuts.Keys | repea
   skip            | "Skip to night or to morning" | "n"                  | false
   pause           | "Pause, or go on"             | "k"                  | false
   step            | "Run for one second"          | "l"                  | false
+  add_gauge       | "Add a gauge, or cancel that" | ""                   | false
   start_over      | "Start over"                  | ""                   | false
 }
 
@@ -20,7 +21,8 @@ pub table RingKey | label: Str                    | keys: shortcuts.Keys | repea
   right           | "Point right"                 | "d"                  | true
   pinch           | "Pinch a stem, or let it go"  | "p"                  | false
   graft           | "Begin a graft, or tie it on" | "g"                  | false
-  put_away        | "Stop pointing"               | "escape"             | false
+  gauge           | "Set a gauge on a stem"       | "m"                  | false
+  put_away        | "Stop pointing, or cancel"    | "escape"             | false
 }
 
 pub type Shortcut = command(Command) | ring(RingKey)

@@ -57,6 +57,17 @@ pub view Controls(readout: Readout, on.command: Command) {
       <button class="ghost small" on.click={on.command(:step)}>
         <Icon name={icons.step_forward}/>"Step"
       </button>
+      <button
+        id="add-gauge"
+        class="ghost small"
+        aria-pressed={readout.is_placing}
+        on.click={
+          event.stop_propagation()  // Any other click on a button cancels.
+          on.command(:add_gauge)
+        }
+      >
+        <Icon name={icons.gauge}/>"Add a gauge"
+      </button>
       <button class="ghost small" on.click={on.command(:start_over)}>
         <Icon name={icons.rotate_ccw}/>"Start over"
       </button>

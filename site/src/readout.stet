@@ -10,6 +10,7 @@ pub data Readout {
   skips_to_night: Bool,
   is_sun_held: Bool,
   is_paused: Bool,
+  is_placing: Bool,
   caption: Text,
 }
 
@@ -26,6 +27,7 @@ pub fn Readout.new(world: World) -> Readout {
     skips_to_night: world.bound_for().is_up(),
     is_sun_held: world.is_sun_held,
     is_paused: world.is_paused,
+    is_placing: world.is_placing,
     caption: captions.about_world(world),
   }
 }

@@ -30,14 +30,17 @@ pub fn Ring.obey(edit self, key: RingKey, edit world: World) {
     :right => @step(vec2(1, 0), world.plant.vine)
 
     // A hidden ring shows itself first, so that no key changes a stem that nobody chose.
-    :pinch | :graft if not @is_shown => @step(Vec2.zero(), world.plant.vine)
+    :pinch | :graft | :gauge if not @is_shown => @step(Vec2.zero(), world.plant.vine)
     :pinch => {
+      world.stop_placing()
       world.press(@touch())
       world.release()
     }
     :graft => @graft(edit world)
+    :gauge => world.place_gauge(@touch())
     :put_away => {
       @hide()
+      world.stop_placing()
       world.withdraw()
     }
   }

@@ -1,13 +1,15 @@
 // Everything that changes as time passes. None of it is on the GPU, so it outlasts the loss of one.
 import ./commands { Command }
-import ./hand { Hand, Touch }
+import ./gauges/gauges { Gauges, Letter }
+import ./hand { Hand, Target, Touch }
 import ./plant/plant { Plant, tick_seconds, ticks_per_second }
 import ./plant/tick_laws
-import ./rules/network { Network }
+import ./rules/network { Network, VeinId }
 import ./rules/sap { Sap }
 import ./sun { Sun }
 
 // The sun hurries to `sun_goal` if it has one, and otherwise keeps its own pace unless it's held.
+// While it `is_placing`, a click sets a gauge. `refused` is where one has just been turned down.
 pub type World {
   pub readonly plant: Plant,
   pub readonly sun: Sun,
@@ -15,11 +17,14 @@ pub type World {
   pub readonly ticks: Int = 0,
   pub readonly is_sun_held: Bool = false,
   pub readonly is_paused: Bool = false,
+  pub readonly gauges: Gauges = Gauges(),
+  pub readonly is_placing: Bool = false,
+  pub readonly refused: Target? = none,
   sun_goal: Sun? = none,
 }
   // The census goes stale partway through a tick, but the page never sees it then.
   claim @plant.census.counts(@plant.sap.grains)
-  claim @hand.is_on(@plant.vine)
+  claim @hand.is_on(@plant.vine) and @gauges.are_within(@plant.vine.stems.size)
   // Only time or starting over changes the sugar, and only those or a finished gesture change the
   // vine. Each of the exceptions has claims of its own.
   claim every method except [tick, keep_time, step, obey] { @plant.has_sugar_of(old @plant) }
@@ -50,6 +55,7 @@ pub fn World.tick(edit self) {
   @ticks += 1
   @move_sun()
   @plant.tick(@sun.beam())
+  @gauges.watch(@plant.sap.passings)
 }
 
 // The page calls this 60 times a second. A pause only withholds ticks, so it can't change one.
@@ -94,6 +100,7 @@ pub fn World.obey(edit self, command: Command) {
   claim command is :start_over | :step or identical(@plant, old @plant)
   claim never panics except [World.tick, Sap.make]
 
+  @refused = none
   bound_for = @bound_for()
   match command {
     :beam_left => @sun_goal = Sun.shining_at(bound_for.clock - nudge_seconds)
@@ -102,6 +109,7 @@ pub fn World.obey(edit self, command: Command) {
     :skip => @sun_goal = if bound_for.is_up() { sun.nightfall } else { sun.morning }
     :pause => @is_paused = not @is_paused
     :step => @step()
+    :add_gauge => if @is_placing { @stop_placing() } else { @is_placing = true }
     :start_over => self = World { ..World(), is_paused: @is_paused }
   }
 }
@@ -110,6 +118,7 @@ pub fn World.press(edit self, touch: Touch) {
   claim never panics
 
   @hand.press(touch, @plant)
+  @refused = none
 }
 
 pub fn World.move(edit self, touch: Touch) {
@@ -117,19 +126,24 @@ pub fn World.move(edit self, touch: Touch) {
 
   @hand.move(touch, @plant)
   @follow_hand()  // It may let go before the next tick.
+  if @hand.target != :air and @refused != @hand.target { @refused = none }
 }
 
 pub fn World.release(edit self) {
   // A click changes just the stem that was clicked, and a drag between joints adds just that graft.
+  // A click that's meant for a gauge pinches nothing, even if the gauge is refused.
   claim match (old @hand.grip, old @hand.target) {
-    (:pressing(_), :stem(id)) => @plant.vine.is_toggled(old @plant.vine, id)
+    (:pressing(_), :stem(id)) if not old @is_placing => @plant.vine.is_toggled(old @plant.vine, id)
     (:grafting(from, some(to), _), _) => @plant.vine.is_grafted(old @plant.vine, from, to)
     else => identical(@plant, old @plant)
   }
 
   claim never panics
 
+  is_gauging = @is_placing and @hand.grip is :pressing(_)
+  if is_gauging { @is_placing = false }
   match @hand.release() {
+    some(:pinch(vein)) if is_gauging => @set_gauge(vein)
     some(:pinch(vein)) => @plant.toggle_pinch(vein)
     some(:graft(from, to)) => @plant.graft(from, to)
     none => {}
@@ -138,3 +152,36 @@ pub fn World.release(edit self) {
 
 // The pointer has gone, so whatever it had begun comes to nothing.
 pub fn World.withdraw(edit self) { @hand = Hand() }
+
+// Sets a gauge without a click, as M does, in place of any gesture that had begun.
+pub fn World.place_gauge(edit self, touch: Touch) {
+  claim never panics
+
+  (@hand, @is_placing) = (Hand(), false)
+  @hand.move(touch, @plant)
+  if @hand.target is :stem(id) { @set_gauge(id) } else { @refused = @hand.target }
+}
+
+fn World.set_gauge(edit self, stem: VeinId) {
+  proved require stem < @plant.vine.stems.size
+
+  @refused = if @gauges.set(stem) is :free(_) { none } else { :stem(stem) }
+}
+
+// A click that has already begun was meant for the gauge, so it mustn't end as a pinch.
+pub fn World.stop_placing(edit self) {
+  if @is_placing and @hand.grip is :pressing(_) { @withdraw() }
+  (@is_placing, @refused) = (false, none)
+}
+
+pub fn World.zero_gauge(edit self, letter: Letter) { @gauges.zero(letter) }
+
+pub fn World.remove_gauge(edit self, letter: Letter) {
+  @gauges.remove(letter)
+  @refused = none
+}
+
+// What a click would pinch, if it's a stem.
+pub fn World.pinch_target(self) -> Target {
+  if @is_placing { :air } else { @hand.target }
+}

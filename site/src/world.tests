@@ -225,7 +225,9 @@ test "starting over while a graft is being clicked leaves nothing to pinch" {
 }
 
 // A mouse in a window of 1344 by 848, where each of the world's units is 8 pixels.
-fn mouse(x: F32, y: F32) -> Touch { Touch { at: vec2(x / 8 - 84, y / 8 - 6), reach: 7.0 / 8.0 } }
+pub fn mouse(x: F32, y: F32) -> Touch {
+  Touch { at: vec2(x / 8 - 84, y / 8 - 6), reach: 7.0 / 8.0 }
+}
 
 fn World.pinched(self) -> List<Int> {
   var found = List<Int>()
@@ -335,7 +337,7 @@ test "a fruit or a tuber keeps its click where a graft's middle is behind it" {
 }
 
 // Takes the ring from the crown to the stop that's nearest to a point.
-fn ring_near(point: Vec2, edit world: World) -> Ring {
+pub fn ring_near(point: Vec2, edit world: World) -> Ring {
   var ring = Ring()
   steps = (point - plan.crown).map(x => x.round())
   for _ in 0..steps.x.abs().to_int_clamped(0, 168) {
@@ -488,15 +490,15 @@ test "left alone, the tubers give the vine over 1,000 grains in the third night"
   expect at_dusk - world.stores().sum() > 1000
 }
 
-fn World.wait(edit self, seconds: Size) {
-  for _ in 0..seconds * ticks_per_second { @keep_time() }
+pub fn wait(edit world: World, seconds: Size) {
+  for _ in 0..seconds * ticks_per_second { world.keep_time() }
 }
 
-fn World.is_like(self, other: World) -> Bool {
-  @sun == other.sun
-    and @plant.sap.grains == other.plant.sap.grains
-    and @plant.sap.ledger() == other.plant.sap.ledger()
-    and @plant.vine.network == other.plant.vine.network
+pub fn are_alike(world: World, other: World) -> Bool {
+  world.sun == other.sun
+    and world.plant.sap.grains == other.plant.sap.grains
+    and world.plant.sap.ledger() == other.plant.sap.ledger()
+    and world.plant.vine.network == other.plant.vine.network
 }
 
 test "a pause holds the sun and the grains, and a skip or a move of the beam waits for a step" {
@@ -507,12 +509,12 @@ test "a pause holds the sun and the grains, and a skip or a move of the beam wai
     unpaused.obey(command)
   }
 
-  world.wait(60)
-  expect world.is_like(World()) and world.is_sun_waiting()
+  wait(edit world, 60)
+  expect are_alike(world, World()) and world.is_sun_waiting()
 
   world.obey(:step)
-  unpaused.wait(1)
-  expect world.is_like(unpaused) and world.is_paused
+  wait(edit unpaused, 1)
+  expect are_alike(world, unpaused) and world.is_paused
   expect (world.sun.clock - 29).abs() > 1
 }
 
@@ -524,11 +526,11 @@ test "while it's paused the vine can be pinched and grafted, and a drag of the b
   world.release()
   world.drag(open_air, vec2(50, 60))
   world.release()
-  world.wait(5)
+  wait(edit world, 5)
   expect world.pinches() == 1 and world.grafts() == 1 and world.sun == World().sun
 
   world.obey(:pause)
-  world.wait(1)
+  wait(edit world, 1)
   expect world.sun.beam().light_at(vec2(50, 60)) == 1
 }
 
@@ -536,15 +538,15 @@ test "a step pauses a running vine after one second, even from partway through a
   var world = World()
   for _ in 0..25 { world.keep_time() }
   world.obey(:step)
-  world.wait(1)
+  wait(edit world, 1)
   expect world.ticks == World().ticks + 85 and world.is_paused
 }
 
 test "starting over keeps a pause, and doesn't make one" {
   var world = World()
   is_paused = each(false, true)
-  world.wait(1)
+  wait(edit world, 1)
   if is_paused { world.obey(:pause) }
   world.obey(:start_over)
-  expect world.is_paused == is_paused and world.is_like(World())
+  expect world.is_paused == is_paused and are_alike(world, World())
 }

@@ -3,7 +3,7 @@
 import gpu
 import graphics { RenderPass }
 import shading { Quad, Rgba, Vec2, abs, clamp, rgb, sin, smoothstep, vec2 }
-import ../hand { Hand, Target, clip_overhang }
+import ../hand { Target, clip_overhang }
 import ../plant/vine { Stem, Vine }
 import ./breeze
 import ./light { Light }
@@ -34,7 +34,7 @@ fn clips_on(vine: Vine, target: Target) -> List<Mark> {
   clips
 }
 
-pub fn draw(edit pass: RenderPass, vine: Vine, hand: Hand, light: Light) {
+pub fn draw(edit pass: RenderPass, vine: Vine, target: Target, light: Light) {
   var twines = List<Mark>()
   for stem in vine.stems {
     if stem.is_graft { twines.extend([Mark(stem, 0), Mark(stem, 1)]) }
@@ -47,7 +47,7 @@ pub fn draw(edit pass: RenderPass, vine: Vine, hand: Hand, light: Light) {
     (pixel, mark) => mark.twine_color((pixel.uv * 2 - 1) * reach, light),
   )
   pass.draw_quads(
-    gpu.Buffer.of(clips_on(vine, hand.target)),
+    gpu.Buffer.of(clips_on(vine, target)),
     :alpha,
     mark => mark.quad(light.time),
     (pixel, mark) => mark.clip_color((pixel.uv * 2 - 1) * reach, light),

@@ -1,4 +1,4 @@
-import ../hand { Touch }
+import ../hand { Hand, Touch }
 import ../plant/plant { Plant }
 import ../sun
 

@@ -75,7 +75,7 @@ fn draw_vine(edit pass: RenderPass, world: World, light: Light) {
     grains.draw_traced(edit pass, world.plant, leaf, light)
   }
 
-  marks.draw(edit pass, world.plant.vine, world.hand, light)
+  marks.draw(edit pass, world.plant.vine, world.pinch_target(), light)
 }
 
 fn backdrop(pixel: Fragment, rock: Cave, shade: Texture, light: Light) -> Rgb {

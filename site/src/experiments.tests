@@ -1,0 +1,168 @@
+// A student's experiments with gauges, in the pixels of a window of 1344 by 848.
+import ./captions { about_world }
+import ./gauges/gauges { Gauge, Letter }
+import ./hand { Touch }
+import ./ring { Ring }
+import ./rules/sap { Ledger }
+import ./world { World, are_alike, mouse, ring_near, wait }
+
+const trunk = mouse(614, 581)
+const leaf_stalk = mouse(662, 496)
+const tuber_stalk = mouse(593, 692)
+const other_trunk = mouse(740, 580)
+const air = mouse(600, 180)
+
+fn paused() -> World {
+  var world = World()
+  world.obey(:pause)
+  world.obey(:start_over)
+  world
+}
+
+fn click(edit world: World, at: Touch) { drag(edit world, at, at) }
+
+fn pinches(world: World) -> Int {
+  world.plant.vine.network.veins.count(vein => vein.is_pinched)
+}
+
+fn add_gauges(edit world: World, places: [Touch]) {
+  for place in places {
+    world.obey(:add_gauge)
+    click(edit world, place)
+  }
+}
+
+fn drag(edit world: World, from: Touch, to: Touch) {
+  world.press(from)
+  world.move(to)
+  world.release()
+}
+
+fn step(edit world: World, seconds: Size) {
+  for _ in 0..seconds { world.obey(:step) }
+}
+
+fn gauge(world: World, letter: Letter) -> Gauge {
+  world.gauges.by_letter.get(letter) else panic("there's no gauge {letter.label}")
+}
+
+// Toward the base, toward the tips, and turns.
+fn counts(world: World, letter: Letter) -> (Int, Int, Int) {
+  tally = gauge(world, letter).tally
+  (tally.counts.toward_base, tally.counts.toward_tips, tally.turns)
+}
+
+test "three gauges read a whole day, by steps or by running, and change nothing" {
+  set_time_limit(2m)
+  var world = paused(), ungauged = World()
+  expect world.plant.sap.ledger() == Ledger { made: 3100, moving: 1717, stored: 246, used: 1137 }
+  add_gauges(edit world, [trunk, leaf_stalk, tuber_stalk])
+  if each(true, false) {
+    step(edit world, 108)
+  } else {
+    world.obey(:pause)
+    wait(edit world, 108)
+  }
+
+  expect Letter.all.map(letter => counts(world, letter))
+    == [(1778, 1612, 2), (309, 73, 1), (752, 871, 2)]
+  expect world.plant.sap.ledger()
+    == Ledger { made: 12_700, moving: 1488, stored: 711, used: 10_501 }
+  wait(edit ungauged, 108)
+  expect are_alike(world, ungauged)
+}
+
+test "a pinch stops a gauge's counts, and Zero clears them and its direction" {
+  var world = paused()
+  add_gauges(edit world, [trunk])
+  step(edit world, 10)
+  expect counts(world, :a) == (517, 0, 0)
+
+  click(edit world, trunk)
+  step(edit world, 20)
+  expect counts(world, :a) == (517, 0, 0)
+
+  click(edit world, trunk)
+  is_zeroed = each(false, true)
+  if is_zeroed { world.zero_gauge(:a) }
+  step(edit world, 10)
+  expect counts(world, :a) == if is_zeroed { (0, 485, 0) } else { (517, 485, 1) }
+}
+
+test "on a graft, the way that it was dragged counts as toward the tips" {
+  var world = paused()
+  drag(edit world, mouse(521, 376), mouse(672, 508))
+  add_gauges(edit world, [trunk, mouse(596, 419)])
+  step(edit world, 108)
+  expect counts(world, :b) == (752, 584, 2) and counts(world, :a) is (1405, 1026, _)
+}
+
+test "a refused gauge is explained and pinches nothing, and a freed letter starts from 0" {
+  var world = paused()
+  add_gauges(edit world, [trunk, leaf_stalk, tuber_stalk, other_trunk])
+  world.move(air)
+  expect about_world(world)
+    == "The vine can't take more than three gauges. Remove one to set another."
+  step(edit world, 1)
+  world.remove_gauge(:b)
+  add_gauges(edit world, [trunk])
+  expect about_world(world) == "This stem already has gauge A, and takes only one."
+  expect world.gauges.by_letter.size == 2 and pinches(world) == 0
+
+  var ring = ring_near(other_trunk.at, edit world)
+  expect about_world(world).starts_with("The sap here")
+  ring.obey(:gauge, edit world)
+  expect world.hand.target == :stem(gauge(world, :b).stem) and counts(world, :b) == (0, 0, 0)
+
+  click(edit world, trunk)
+  expect pinches(world) == 1 and world.plant.vine.network.veins[gauge(world, :a).stem].is_pinched
+}
+
+type Canceling = click_air | click_leaf | escape | button | start_over
+
+test "once adding a gauge is canceled, a click pinches again" {
+  var world = paused(), ring = Ring()
+  world.obey(:add_gauge)
+  world.move(trunk)
+  expect about_world(world) == "Click to set gauge A here." and world.pinch_target() == :air
+  match each(Canceling.click_air, :click_leaf, :escape, :button, :start_over) {
+    :click_air => click(edit world, air)
+    :click_leaf => click(edit world, mouse(598, 505))
+    :escape => ring.obey(:put_away, edit world)
+    :button => world.obey(:add_gauge)
+    :start_over => world.obey(:start_over)
+  }
+
+  click(edit world, trunk)
+  expect world.gauges.by_letter.is_empty() and pinches(world) == 1
+}
+
+test "a click that's canceled halfway neither sets a gauge nor pinches" {
+  var world = paused()
+  world.obey(:add_gauge)
+  world.press(trunk)
+  world.stop_placing()
+  world.release()
+  expect world.gauges.by_letter.is_empty() and pinches(world) == 0
+}
+
+test "a tap that slips into a drag doesn't turn the next one into a pinch" {
+  var world = paused()
+  world.obey(:add_gauge)
+  drag(edit world, trunk, mouse(614, 571))
+  click(edit world, trunk)
+  expect world.gauges.by_letter.size == 1 and pinches(world) == 0
+}
+
+test "P still pinches while a gauge is being added, and M needs the ring to show on a stem" {
+  var world = paused(), hidden = Ring()
+  hidden.obey(:gauge, edit world)
+  var ring = ring_near(air.at, edit world)
+  ring.obey(:gauge, edit world)
+  expect about_world(world).starts_with("A gauge only goes on a stem or a graft.")
+
+  ring = ring_near(trunk.at, edit world)
+  world.obey(:add_gauge)
+  ring.obey(:pinch, edit world)
+  expect world.gauges.by_letter.is_empty() and pinches(world) == 1 and not world.is_placing
+}
