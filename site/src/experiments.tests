@@ -1,6 +1,7 @@
 // A student's experiments with gauges, in the pixels of a window of 1344 by 848.
 import ./captions { about_world }
-import ./gauges/gauges { Gauge, Letter }
+import ./gauges/diary { Mark }
+import ./gauges/gauges { Bar, Gauge, Letter }
 import ./hand { Touch }
 import ./ring { Ring }
 import ./rules/sap { Ledger }
@@ -52,6 +53,16 @@ fn counts(world: World, letter: Letter) -> (Int, Int, Int) {
   (tally.counts.toward_base, tally.counts.toward_tips, tally.turns)
 }
 
+fn pressures(world: World, letter: Letter) -> Text {
+  read = gauge(world, letter).pressures(world.plant.vine.network)
+  "{read.base} and {read.tip}"
+}
+
+// What the finished bars add up to, toward the base and toward the tips.
+fn charted(bars: [Bar]) -> (Int, Int) {
+  (bars.sum(bar => bar.counts.toward_base), bars.sum(bar => bar.counts.toward_tips))
+}
+
 test "three gauges read a whole day, by steps or by running, and change nothing" {
   set_time_limit(2m)
   var world = paused(), ungauged = World()
@@ -68,6 +79,13 @@ test "three gauges read a whole day, by steps or by running, and change nothing"
     == [(1778, 1612, 2), (309, 73, 1), (752, 871, 2)]
   expect world.plant.sap.ledger()
     == Ledger { made: 12_700, moving: 1488, stored: 711, used: 10_501 }
+  expect Letter.all.map(letter => pressures(world, letter))
+    == ["9.65 and 10.16", "9.39 and 10.85", "8.25 and 7.31"]
+  expect Letter.all.map(letter => charted(gauge(world, letter).bars))
+    == [(1778, 1612), (309, 73), (752, 871)]
+
+  // The page opens 28 seconds into a day of 80, and a night is 28 long.
+  expect world.diary.nights.size == 28 and world.diary.nights.all(second => 52 <= second <= 80)
   wait(edit ungauged, 108)
   expect are_alike(world, ungauged)
 }
@@ -80,13 +98,18 @@ test "a pinch stops a gauge's counts, and Zero clears them and its direction" {
 
   click(edit world, trunk)
   step(edit world, 20)
-  expect counts(world, :a) == (517, 0, 0)
+  expect counts(world, :a) == (517, 0, 0) and pressures(world, :a) == "11.09 and 3.91"
 
   click(edit world, trunk)
   is_zeroed = each(false, true)
   if is_zeroed { world.zero_gauge(:a) }
   step(edit world, 10)
   expect counts(world, :a) == if is_zeroed { (0, 485, 0) } else { (517, 485, 1) }
+
+  bars = gauge(world, :a).bars
+  expect bars.size == 40 and charted(bars) == (517, 485) and charted(bars[10..30]) == (0, 0)
+  expect world.diary.marks
+    == [Mark { tick: 600, act: :pinch }, Mark { tick: 1800, act: :letting_go }]
 }
 
 test "on a graft, the way that it was dragged counts as toward the tips" {
@@ -165,4 +188,42 @@ test "P still pinches while a gauge is being added, and M needs the ring to show
   world.obey(:add_gauge)
   ring.obey(:pinch, edit world)
   expect world.gauges.by_letter.is_empty() and pinches(world) == 1 and not world.is_placing
+}
+
+test "a skip to night skips no seconds, and Start over clears the gauges and the charts" {
+  var world = paused()
+  add_gauges(edit world, [trunk])
+  click(edit world, other_trunk)
+  world.obey(:skip)
+  wait(edit world, 60)
+  expect gauge(world, :a).bars.is_empty() and counts(world, :a) == (0, 0, 0)
+
+  step(edit world, 1)
+  expect not world.sun.is_up() and world.diary.nights == [1]
+  expect gauge(world, :a).bars.map(bar => bar.second) == [1]
+
+  world.obey(:start_over)
+  expect world.gauges.by_letter.is_empty() and world.is_paused
+  expect world.diary.ticks == 0 and world.diary.marks.is_empty() and world.diary.nights.is_empty()
+}
+
+test "a gauge that's set partway through a second has the rest of it, under the vine's number" {
+  var world = World()
+  for _ in 0..150 { world.keep_time() }
+  add_gauges(edit world, [trunk])
+  step(edit world, 1)
+  (bars, unfinished) = (gauge(world, :a).bars, gauge(world, :a).unfinished)
+  expect bars.map(bar => bar.second) == [3] and unfinished.toward_base > 0
+  expect counts(world, :a).0 == charted(bars).0 + unfinished.toward_base
+}
+
+test "only a graft that takes is marked, and marks and nights go off the chart with their seconds" {
+  set_time_limit(2m)
+  var world = paused()
+  for _ in 0..2 { drag(edit world, mouse(521, 376), mouse(672, 508)) }
+  step(edit world, 216)
+  expect world.diary.marks == [Mark { tick: 0, act: :graft }]
+
+  step(edit world, 60)
+  expect world.diary.marks.is_empty() and world.diary.nights.first() == 61
 }

@@ -1,5 +1,6 @@
 // Everything that changes as time passes. None of it is on the GPU, so it outlasts the loss of one.
 import ./commands { Command }
+import ./gauges/diary { Diary }
 import ./gauges/gauges { Gauges, Letter }
 import ./hand { Hand, Target, Touch }
 import ./plant/plant { Plant, tick_seconds, ticks_per_second }
@@ -18,6 +19,7 @@ pub type World {
   pub readonly is_sun_held: Bool = false,
   pub readonly is_paused: Bool = false,
   pub readonly gauges: Gauges = Gauges(),
+  pub readonly diary: Diary = Diary(),
   pub readonly is_placing: Bool = false,
   pub readonly refused: Target? = none,
   sun_goal: Sun? = none,
@@ -38,6 +40,7 @@ pub fn World.new() -> World {
 
   var world = World { plant: Plant(1), sun: Sun { clock: 0 }, hand: Hand() }
   for _ in 0..head_start_seconds * ticks_per_second { world.tick() }
+  world.diary = Diary()  // The charts begin when the page does.
   world
 }
 
@@ -56,6 +59,9 @@ pub fn World.tick(edit self) {
   @move_sun()
   @plant.tick(@sun.beam())
   @gauges.watch(@plant.sap.passings)
+  if @diary.tick(not @sun.is_up()) is some(second) {
+    @gauges.finish_second(second, @plant.vine.network)
+  }
 }
 
 // The page calls this 60 times a second. A pause only withholds ticks, so it can't change one.
@@ -144,8 +150,14 @@ pub fn World.release(edit self) {
   if is_gauging { @is_placing = false }
   match @hand.release() {
     some(:pinch(vein)) if is_gauging => @set_gauge(vein)
-    some(:pinch(vein)) => @plant.toggle_pinch(vein)
-    some(:graft(from, to)) => @plant.graft(from, to)
+    some(:pinch(vein)) => {
+      @diary.mark(if @plant.vine.network.veins[vein].is_pinched { :letting_go } else { :pinch })
+      @plant.toggle_pinch(vein)
+    }
+    some(:graft(from, to)) => {
+      if @plant.vine.graft_refusal(from, to) is none { @diary.mark(:graft) }
+      @plant.graft(from, to)
+    }
     none => {}
   }
 }

@@ -1,7 +1,8 @@
 // The gauges that are on the vine. They're only ever shown the sap, and can't change it.
-import ../rules/network { VeinId }
+import ../rules/network { Network, Pressure, VeinId, grain_pressure }
 import ../rules/passings { Passing }
-import ./tally { Tally }
+import ./diary { chart_seconds }
+import ./tally { Counts, Tally }
 
 pub table Letter | label: Str {
   a              | "A"
@@ -9,11 +10,41 @@ pub table Letter | label: Str {
   c              | "C"
 }
 
-pub type Gauge { pub readonly stem: VeinId, pub readonly tally: Tally = Tally() }
+// A pressure as it's read out, in the unit where a tuber's low mark is 6.50.
+pub type Reading = Decimal(2)
+
+fn reading_of(pressure: Pressure) -> Reading {
+  Reading.units((pressure * 100 + grain_pressure / 2) / grain_pressure)
+}
+
+pub data Pressures { base: Reading, tip: Reading }
+
+// The grains of one finished second, and the pressures at its end.
+pub data Bar { second: Int, counts: Counts, pressures: Pressures }
+
+// `unfinished` has the grains of the second that's under way.
+pub type Gauge {
+  pub readonly stem: VeinId,
+  pub readonly tally: Tally = Tally(),
+  pub readonly bars: List<Bar> = [],
+  pub readonly unfinished: Counts = Counts {},
+}
+
+pub fn Gauge.pressures(self, network: Network) -> Pressures {
+  proved require @stem < network.veins.size
+
+  (vein, nodes) = (network.veins[@stem], network.nodes[..])
+  Pressures {
+    base: reading_of(nodes[vein.from].pressure),
+    tip: reading_of(nodes[vein.to].pressure),
+  }
+}
 
 fn Gauge.watch(edit self, passings: [Passing]) {
   for passing in passings {
-    if passing.vein == @stem { @tally.add(passing.way) }
+    if passing.vein != @stem { continue }
+    @tally.add(passing.way)
+    @unfinished.add(passing.way)
   }
 }
 
@@ -56,4 +87,14 @@ pub fn Gauges.remove(edit self, letter: Letter) { _ = @by_letter.swap_remove(let
 // `passings` are those of one tick, in the whole vine.
 pub fn Gauges.watch(edit self, passings: [Passing]) {
   for _, edit gauge in @by_letter { gauge.watch(passings) }
+}
+
+pub fn Gauges.finish_second(edit self, second: Int, network: Network) {
+  proved require @are_within(network.veins.size)
+
+  for _, edit gauge in @by_letter {
+    counts = replace(edit gauge.unfinished, Counts {})
+    gauge.bars.push(Bar { second, counts, pressures: gauge.pressures(network) })
+    if gauge.bars.size > chart_seconds { _ = gauge.bars.remove(0) }
+  }
 }

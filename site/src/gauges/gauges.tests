@@ -24,3 +24,8 @@ test "a gauge counts just its own stem, and Zero clears just that gauge, directi
   expect seen.map(tally => (tally.counts.toward_base, tally.counts.toward_tips, tally.turns))
     == [(0, 5, 0), (9, 5, 1)]
 }
+
+test "a pressure is read to the nearest hundredth" {
+  expect [0, 49, 50, 65_000, 99_949, 99_950, 400_000].map(pressure => "{reading_of(pressure)}")
+    == ["0.00", "0.00", "0.01", "6.50", "9.99", "10.00", "40.00"]
+}
