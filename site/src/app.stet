@@ -9,6 +9,7 @@ import shading { vec2 }
 import widgets/shortcuts
 import ./commands { Command }
 import ./draw/scene { Scene }
+import ./gauges/readings
 import ./hand { Grip, Target, Touch }
 import ./panels { Accounts, Controls, RingMark }
 import ./plant/plant { ticks_per_second }
@@ -78,6 +79,8 @@ fn obey(command: Command) {
   @world.obey(command)
   @readout = Readout(@world)
 }
+
+fn save_readings() { Files.download(File([readings.to_csv(@world.gauges)], "sap-readings.csv")) }
 
 fn touch_of(event: PointerEvent) -> Touch {
   window = vec2(F32(max(event.width, 1.0)), F32(max(event.height, 1.0)))
@@ -152,7 +155,7 @@ view Page() {
       <Accounts readout={@readout}/>
       <p class="caption">{@readout.caption}</p>
       <div role="presentation" on.click={@world.stop_placing()}>
-        <Controls readout={@readout} on.command={obey(value)}/>
+        <Controls readout={@readout} on.command={obey(value)} on.save={save_readings()}/>
       </div>
     }
   </main>

@@ -2,6 +2,7 @@
 import ./captions { about_world }
 import ./gauges/diary { Mark }
 import ./gauges/gauges { Bar, Gauge, Letter }
+import ./gauges/readings
 import ./hand { Touch }
 import ./ring { Ring }
 import ./rules/sap { Ledger }
@@ -226,4 +227,38 @@ test "only a graft that takes is marked, and marks and nights go off the chart w
 
   step(edit world, 60)
   expect world.diary.marks.is_empty() and world.diary.nights.first() == 61
+}
+
+fn rows(world: World) -> List<Text> {
+  readings.to_csv(world.gauges).lines()[1..].map(row => "{row}")
+}
+
+test "the readings have a row for each finished second on each chart" {
+  set_time_limit(2m)
+  var world = paused()
+  add_gauges(edit world, [trunk, leaf_stalk, tuber_stalk])
+  expect rows(world).is_empty()
+
+  step(edit world, 1)
+  expect rows(world) == ["1,A,70,0,10.04,10.72", "1,B,11,0,10.13,17.74", "1,C,0,15,8.28,7.47"]
+
+  step(edit world, 299)
+  saved = rows(world)
+  expect saved.size == 648
+  for k, row in saved {
+    expect row.starts_with("{85 + k / 3},{Letter.all[k % 3].label},")
+  }
+
+  for _ in 0..59 { world.tick() }
+  expect rows(world) == saved
+}
+
+test "the readings go by second and then by letter, whichever gauge was set first" {
+  var world = paused()
+  add_gauges(edit world, [trunk, leaf_stalk, tuber_stalk])
+  step(edit world, 1)
+  world.remove_gauge(:a)
+  add_gauges(edit world, [other_trunk])
+  step(edit world, 1)
+  expect rows(world).map(row => "{row.first_bytes(3)}") == ["1,B", "1,C", "2,A", "2,B", "2,C"]
 }

@@ -32,7 +32,7 @@ pub view Accounts(readout: Readout) {
   </header>
 }
 
-pub view Controls(readout: Readout, on.command: Command) {
+pub view Controls(readout: Readout, on.command: Command, on.save) {
   var shows_guide = false
 
   <aside class="controls">
@@ -67,6 +67,9 @@ pub view Controls(readout: Readout, on.command: Command) {
         }
       >
         <Icon name={icons.gauge}/>"Add a gauge"
+      </button>
+      <button class="ghost small" on.click={on.save()}>
+        <Icon name={icons.download}/>"Save readings"
       </button>
       <button class="ghost small" on.click={on.command(:start_over)}>
         <Icon name={icons.rotate_ccw}/>"Start over"

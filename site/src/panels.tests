@@ -1,5 +1,5 @@
 import test_tabs { css, wait }
-import ./viewer { figures, open_paused }
+import ./viewer { add_gauges, click_at, figures, open_paused, three_stems }
 
 with test_tabs
 
@@ -28,4 +28,41 @@ test "Pause holds the ledger and a skip, and Step runs one second" {
   expect figures(tab) != stepped and tab.attribute("Pause", "aria-pressed") == "false"
   tab.press("l")
   expect tab.attribute("Pause", "aria-pressed") == "true"
+}
+
+test "Save readings downloads each gauge's seconds" {
+  set_time_limit(8m)
+  tab = open_paused()
+  add_gauges(tab, three_stems)
+  tab.click("Step")
+  tab.click("Save readings")
+  expect tab.downloads().map(file => file.name) == ["sap-readings.csv"]
+  expect tab.downloads()[0].text().lines() == [
+    "second,gauge,toward_base,toward_tips,base_pressure,tip_pressure",
+    "1,A,70,0,10.04,10.72",
+    "1,B,11,0,10.13,17.74",
+    "1,C,0,15,8.28,7.47",
+  ]
+}
+
+test "Escape, the same button, another button or a click in the air cancels Add a gauge" {
+  set_time_limit(8m)
+  tab = open_paused()
+  for way in 0..4 {
+    tab.click("Add a gauge")
+    expect tab.attribute("Add a gauge", "aria-pressed") == "true"
+    expect tab.has_text(css(".caption"), "to set a gauge on it.")
+    match way {
+      0 => tab.press("escape")
+      1 => tab.click("Add a gauge")
+      2 => tab.click("Step")
+      else => click_at(tab, 600.0, 180.0)
+    }
+
+    wait(200ms)
+    expect tab.attribute("Add a gauge", "aria-pressed") == "false"
+  }
+
+  click_at(tab, 614.0, 581.0)
+  expect tab.is_visible("Nothing gets through this pinch. Click to let it go.")
 }

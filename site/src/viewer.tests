@@ -107,3 +107,21 @@ pub fn figures(tab: BrowserTab) -> List<Int> {
   tab.texts(css(".ledger dd"))
     .map(text => text.replace(",", "").to_int() else panic("not a number"))
 }
+
+// These two go by pixels, and wait for the page's words to catch up.
+pub fn click_at(tab: BrowserTab, x: F64, y: F64) {
+  tab.point_at(css("canvas"), x, y)
+  tab.pointer_down()
+  tab.pointer_up()
+  wait(200ms)
+}
+
+pub fn add_gauges(tab: BrowserTab, places: [(F64, F64)]) {
+  for (x, y) in places {
+    tab.click("Add a gauge")
+    click_at(tab, x, y)
+  }
+}
+
+// The trunk, a leaf's stalk and a tuber's stalk, in a window of 1344 by 848.
+pub const three_stems: List<(F64, F64)> = [(614.0, 581.0), (662.0, 496.0), (593.0, 692.0)]
