@@ -12,8 +12,14 @@ canvas { position: fixed; inset: 0; width: 100%; height: 100%; touch-action: non
 .holding { cursor: grabbing; }
 .pointing { cursor: pointer; }
 .aiming { cursor: crosshair; }
-.ring { position: fixed; inset: 0; width: 100%; height: 100%; pointer-events: none; }
+.ring, .tags { position: fixed; inset: 0; width: 100%; height: 100%; pointer-events: none; }
 .ring circle { fill: none; stroke: white; stroke-width: 0.35; filter: drop-shadow(0 0 0.3px black); }
+
+.tag { stroke: #f6ead0; stroke-width: 0.2; fill: #071019; filter: drop-shadow(0 0 0.3px black); }
+.tag.faint { opacity: 0.6; }
+.tag .knot { fill: white; stroke: black; }
+.tag .arrow { fill: none; stroke: white; stroke-width: 0.35; stroke-linecap: round; stroke-linejoin: round; }
+.tag text { font-size: 1.8px; font-weight: 700; text-anchor: middle; dominant-baseline: central; fill: white; stroke: none; }
 
 /* The words lie on the rock and the soil, so they're sized by the picture, and let the pointer through. */
 .accounts, .controls, .caption {
@@ -57,6 +63,7 @@ dialog h2:focus { outline: none; }
 /* The buttons stop shrinking in a small window, so they move up to clear the top leaves. */
 @media (max-height: 520px), (max-width: 820px) {
   .controls { top: max(0px, 50vh - 28 * var(--unit) - 7rem); }
+  .tag { scale: 1.9; }
   .buttons { border-radius: 0.5em; background: #071019b0; }
 }
 

@@ -10,6 +10,7 @@ import widgets/shortcuts
 import ./commands { Command }
 import ./draw/scene { Scene }
 import ./gauges/readings
+import ./gauges/tags { Tags }
 import ./hand { Grip, Target, Touch }
 import ./panels { Accounts, Controls, RingMark }
 import ./plant/plant { ticks_per_second }
@@ -80,7 +81,9 @@ fn obey(command: Command) {
   @readout = Readout(@world)
 }
 
-fn save_readings() { Files.download(File([readings.to_csv(@world.gauges)], "sap-readings.csv")) }
+fn save_readings() {
+  Files.download(File([readings.to_csv(@world.gauges)], "sap-readings.csv"))
+}
 
 fn touch_of(event: PointerEvent) -> Touch {
   window = vec2(F32(max(event.width, 1.0)), F32(max(event.height, 1.0)))
@@ -151,6 +154,7 @@ view Page() {
     if @has_gpu == false {
       <p class="caption" role="alert">"This page needs a browser that has WebGPU."</p>
     } else {
+      <Tags tags={@readout.tags}/>
       if @ring.is_shown { <RingMark at={@ring.at}/> }
       <Accounts readout={@readout}/>
       <p class="caption">{@readout.caption}</p>

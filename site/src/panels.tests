@@ -66,3 +66,29 @@ test "Escape, the same button, another button or a click in the air cancels Add 
   click_at(tab, 614.0, 581.0)
   expect tab.is_visible("Nothing gets through this pinch. Click to let it go.")
 }
+
+test "a gauge's tag is by its stem and lets a click through, and a graft's has an arrow" {
+  set_time_limit(8m)
+  tab = open_paused()
+  tab.point_at(css("canvas"), 521.0, 376.0)
+  tab.pointer_down()
+  tab.point_at(css("canvas"), 672.0, 508.0)
+  tab.pointer_up()
+  add_gauges(tab, [(614.0, 581.0)])
+  expect tab.texts(css(".tag text")) == ["A"] and tab.count(css(".arrow")) == 0
+  tag = tab.bounding_box(css(".tag text"))
+  expect (tag.x - 614.0).abs() < 50.0 and (tag.y - 581.0).abs() < 50.0
+
+  tab.click("Add a gauge")
+  tab.point_at(css("canvas"), 596.0, 419.0)
+  wait(200ms)
+  expect tab.texts(css(".tag.faint text")) == ["B"]
+  tab.finger_down(css("canvas"), 596.0, 419.0)
+  tab.finger_up()
+  wait(200ms)
+  expect tab.texts(css(".tag:not(.faint) text")) == ["A", "B"] and tab.count(css(".arrow")) == 1
+
+  knot = tab.bounding_boxes(css(".knot"))[0]
+  click_at(tab, knot.x + knot.width / 2.0, knot.y + knot.height / 2.0)
+  expect tab.is_visible("Nothing gets through this pinch. Click to let it go.")
+}

@@ -1,5 +1,6 @@
 // The figures and the words that the page shows about the world.
 import ./captions
+import ./gauges/tags { Tag, tags_on }
 import ./rules/sap { Ledger }
 import ./world { World }
 
@@ -12,6 +13,7 @@ pub data Readout {
   is_paused: Bool,
   is_placing: Bool,
   caption: Text,
+  tags: List<Tag>,
 }
 
 pub fn Readout.new(world: World) -> Readout {
@@ -29,5 +31,6 @@ pub fn Readout.new(world: World) -> Readout {
     is_paused: world.is_paused,
     is_placing: world.is_placing,
     caption: captions.about_world(world),
+    tags: tags_on(world),
   }
 }

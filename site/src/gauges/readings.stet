@@ -2,7 +2,9 @@
 import csv
 import ./gauges { Bar, Gauges, Letter }
 
-const header: List<Text> = ["second", "gauge", "toward_base", "toward_tips", "base_pressure", "tip_pressure"]
+const header: List<Text> = [
+  "second", "gauge", "toward_base", "toward_tips", "base_pressure", "tip_pressure",
+]
 
 pub fn to_csv(gauges: Gauges) -> Text {
   var rows = List<(Letter, Bar)>()
