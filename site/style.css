@@ -58,6 +58,40 @@ canvas { position: fixed; inset: 0; width: 100%; height: 100%; touch-action: non
 .caption { inset: auto 1em 0.9em; font-size: clamp(12px, min(1.8vh, 1.15vw), 24px); text-align: center; }
 .caption[role="alert"] { bottom: 50%; }
 
+/* The cards lie on the rock: A under the ledger, and B and C on either side of the mouth. */
+.gauge {
+  position: fixed;
+  box-sizing: border-box;
+  width: 23.5em;
+  padding: 0.2em 0.6em;
+  border: 1px solid #f6ead030;
+  border-radius: 0.5em;
+  font-size: max(10.5px, 1.44 * var(--unit));
+  line-height: 1.2;
+  color: #cfc8b8;
+  background: #071019e6;
+}
+
+.gauge-a { left: 1.2em; top: calc(50vh - 29.1 * var(--unit)); }
+.gauge-b, .gauge-c { bottom: calc(50vh + 28.6 * var(--unit)); }
+.gauge-b { right: calc(50vw + 10 * var(--unit)); }
+.gauge-c { left: calc(50vw + 10 * var(--unit)); }
+.gauge.lone { top: 0.3em; left: calc(50vw - 11.75em); }
+
+.gauge h2, .gauge [role="tablist"] { position: absolute; margin: 0; gap: 0; border: 0; font: inherit; }
+.gauge h2 { font-size: 1.3em; font-weight: 700; line-height: 1.35; color: white; }
+.gauge [role="tabpanel"] { margin: 0; padding: 0; }
+.gauge header { display: flex; align-items: center; padding-left: 1.8em; }
+.gauge.lone header { padding-left: 7.5em; }
+.gauge button { min-height: 0; height: 1.75em; padding: 0 0.7em; font-size: inherit; color: #f6ead0; }
+.gauge .turns { flex: 1; color: #f6ead0; }
+.gauge dl { display: grid; grid: auto auto / 7fr 6fr; grid-auto-flow: column; gap: 0 1em; margin: 0; }
+.gauge dl div { display: flex; justify-content: space-between; white-space: nowrap; }
+.gauge dt { font: inherit; color: inherit; }
+.gauge dd { margin: 0; font-variant-numeric: tabular-nums; color: #f6ead0; }
+.gauge .up { color: #e8902c; }
+.gauge .down { color: #35a9a0; }
+
 dialog h2:focus { outline: none; }
 
 /* The buttons stop shrinking in a small window, so they move up to clear the top leaves. */
@@ -65,6 +99,11 @@ dialog h2:focus { outline: none; }
   .controls { top: max(0px, 50vh - 28 * var(--unit) - 7rem); }
   .tag { scale: 1.9; }
   .buttons { border-radius: 0.5em; background: #071019b0; }
+}
+
+/* There's no room for a card between the ledger and the buttons. */
+@media (max-width: 780px) {
+  .gauge.lone { top: auto; bottom: 3.4em; left: 0.3em; }
 }
 
 /* A tall window has spare sky above the vine, and spare soil below it. */
@@ -75,4 +114,5 @@ dialog h2:focus { outline: none; }
   .buttons { grid-template-columns: auto 9.8em auto; font-size: 13px; background: none; }
   .buttons button { padding-inline: 0.4em; }
   .legend { margin-inline: 0; }
+  .gauge.lone { inset: 128px auto auto calc(50vw - 11.75em); font-size: clamp(10.5px, 1.7vh, 16px); }
 }

@@ -9,6 +9,8 @@ import shading { vec2 }
 import widgets/shortcuts
 import ./commands { Command }
 import ./draw/scene { Scene }
+import ./gauges/cards { Cards }
+import ./gauges/gauges { Letter }
 import ./gauges/readings
 import ./gauges/tags { Tags }
 import ./hand { Grip, Target, Touch }
@@ -79,6 +81,18 @@ task refresh_readout {
 fn obey(command: Command) {
   @world.obey(command)
   @readout = Readout(@world)
+}
+
+fn zero_gauge(letter: Letter) {
+  @world.zero_gauge(letter)
+  @readout = Readout(@world)
+}
+
+// The button that had the focus goes with its card.
+fn remove_gauge(letter: Letter) {
+  @world.remove_gauge(letter)
+  @readout = Readout(@world)
+  Window.focus("add-gauge")
 }
 
 fn save_readings() {
@@ -160,6 +174,7 @@ view Page() {
       <p class="caption">{@readout.caption}</p>
       <div role="presentation" on.click={@world.stop_placing()}>
         <Controls readout={@readout} on.command={obey(value)} on.save={save_readings()}/>
+        <Cards cards={@readout.cards} on.zero={zero_gauge(value)} on.remove={remove_gauge(value)}/>
       </div>
     }
   </main>

@@ -1,5 +1,6 @@
 // The figures and the words that the page shows about the world.
 import ./captions
+import ./gauges/cards { Card, cards_of }
 import ./gauges/tags { Tag, tags_on }
 import ./rules/sap { Ledger }
 import ./world { World }
@@ -14,6 +15,7 @@ pub data Readout {
   is_placing: Bool,
   caption: Text,
   tags: List<Tag>,
+  cards: List<Card>,
 }
 
 pub fn Readout.new(world: World) -> Readout {
@@ -32,5 +34,6 @@ pub fn Readout.new(world: World) -> Readout {
     is_placing: world.is_placing,
     caption: captions.about_world(world),
     tags: tags_on(world),
+    cards: cards_of(world),
   }
 }
