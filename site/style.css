@@ -92,6 +92,17 @@ canvas { position: fixed; inset: 0; width: 100%; height: 100%; touch-action: non
 .gauge .up { color: #e8902c; }
 .gauge .down { color: #35a9a0; }
 
+.chart { display: block; width: 100%; margin-top: 0.1em; font-size: 9.5px; fill: currentColor; }
+.chart rect { fill: currentColor; }
+.chart .night { fill: #323a6e; }
+.chart rect.night { shape-rendering: crispEdges; }
+.chart .rule { stroke: #f6ead038; stroke-width: 0.6; }
+.chart .scale { text-anchor: end; }
+.chart .time { text-anchor: middle; }
+.chart .pinch { fill: white; stroke: white; stroke-width: 0.7; }
+.chart .letting_go { fill: #071019; stroke: white; stroke-width: 0.7; }
+.chart .graft { fill: #c9a0f0; stroke: #c9a0f0; stroke-width: 0.7; }
+
 dialog h2:focus { outline: none; }
 
 /* The buttons stop shrinking in a small window, so they move up to clear the top leaves. */

@@ -1,9 +1,11 @@
 // Each gauge's card: its figures, its chart and its buttons.
 import widgets/tabs
 import ../world { World }
+import ./chart { Chart }
+import ./diary { Diary }
 import ./gauges { Gauge, Letter, Pressures }
 
-pub data Card { key letter: Letter, gauge: Gauge, pressures: Pressures, words: Words }
+pub data Card { key letter: Letter, gauge: Gauge, pressures: Pressures, words: Words, diary: Diary }
 
 // A graft leads neither toward the base nor toward the tips, so it goes by its arrow.
 pub table Words | inward: Str       | outward: Str      | base: Str        | tip: Str {
@@ -17,7 +19,13 @@ pub fn cards_of(world: World) -> List<Card> {
   for letter in Letter.all {
     gauge = world.gauges.by_letter.get(letter) else continue
     words = if vine.stems[gauge.stem].is_graft { Words.graft } else { :stem }
-    cards.push(Card { letter, gauge, pressures: gauge.pressures(vine.network), words })
+    cards.push(Card {
+      letter,
+      gauge,
+      pressures: gauge.pressures(vine.network),
+      words,
+      diary: world.diary,
+    })
   }
 
   cards
@@ -87,4 +95,5 @@ view Face(card: Card, on.zero, on.remove) {
     <div><dt>{words.base}</dt><dd>"{card.pressures.base}"</dd></div>
     <div><dt>{words.tip}</dt><dd>"{card.pressures.tip}"</dd></div>
   </dl>
+  <Chart gauge={card.gauge} diary={card.diary}/>
 }

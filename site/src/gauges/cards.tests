@@ -24,6 +24,12 @@ test "three cards show a whole day" {
   expect read(tab, "B") == "309 73 9.39 10.85 1 turn"
   expect read(tab, "C") == "752 871 8.25 7.31 2 turns"
   expect figures(tab) == [12_700, 1488, 711, 10_501]
+  for (card, up, down) in [
+    (".gauge-a", 1778, 1612), (".gauge-b", 309, 73), (".gauge-c", 752, 871),
+  ] {
+    expect charted(tab, card, "up") == up and charted(tab, card, "down") == down
+    expect tab.count(css("{card} rect.night")) == 28
+  }
 }
 
 test "a card shows the pressures behind a pinch, and Zero clears its counts" {
@@ -39,6 +45,15 @@ test "a card shows the pressures behind a pinch, and Zero clears its counts" {
   tab.press_in("Zero gauge A", "enter")
   step(tab, 10)
   expect read(tab, "A").starts_with("0 485 ") and read(tab, "A").ends_with(" 0 turns")
+
+  // The chart keeps all 40 seconds, and has no bars between its two marks.
+  expect charted(tab, ".gauge-a", "up") == 517 and charted(tab, ".gauge-a", "down") == 485
+  expect tab.count(css(".mark")) == 2
+  (pinch, letting_go) =
+    (tab.bounding_box(css(".mark.pinch")), tab.bounding_box(css(".mark.letting_go")))
+  (from, to) = (pinch.x + pinch.width / 2.0, letting_go.x + letting_go.width / 2.0)
+  expect tab.bounding_boxes(css("rect.up")).all(bar => from - 11.0 < bar.x < from)
+  expect tab.bounding_boxes(css("rect.down")).all(bar => to - 0.5 < bar.x < to + 10.0)
 }
 
 test "a graft's card says back and forward" {
@@ -52,6 +67,7 @@ test "a graft's card says back and forward" {
   step(tab, 108)
   expect tab.texts(css(".gauge-b dt"))[..2] == ["Back", "Forward"]
   expect read(tab, "B").starts_with("752 584 ") and read(tab, "B").ends_with(" 2 turns")
+  expect tab.count(css(".mark.graft")) == 2
 }
 
 test "the caption explains a refusal, and the keyboard can remove a gauge and set another" {
@@ -92,4 +108,33 @@ test "a phone shows one card at a time, and its tabs' arrow keys leave the beam 
 
   tab.click("Remove gauge B")
   expect read(tab, "A") == "70 0 10.04 10.72 0 turns"
+}
+
+// The grains that a chart's bars stand for, going by their heights and its labelled scale.
+fn charted(tab: BrowserTab, card: Str, way: Str) -> Int {
+  scale = tab.texts(css("{card} .scale"))[0].to_float() else panic("the scale isn't a number")
+  rules = tab.bounding_boxes(css("{card} .rule"))
+  bars = tab.bounding_boxes(css("{card} rect.{way}"))
+  expect bars.all(
+    bar => (bar.y + bar.height / 2.0 < rules[1].y + rules[1].height / 2.0) == (way == "up")
+  )
+  bars.sum(bar => (bar.height * scale / (rules[1].y - rules[0].y)).round().to_int_clamped(0, 9999))
+}
+
+test "after two days the chart moves on, and it has the second that's under way" {
+  set_time_limit(8m)
+  tab = open_paused()
+  add_gauges(tab, three_stems[..1])
+  tab.press("k")
+  wait(500ms)
+  tab.press("k")
+  expect read(tab, "A").starts_with("{charted(tab, ".gauge-a", "up")} 0 ")
+    and tab.count(css("rect.up")) == 1
+
+  tab.press("k")
+  wait(300s)
+  tab.press("k")
+  expect tab.texts(css(".time")) == ["100 s", "150 s", "200 s", "250 s", "300 s"]
+  (axis, nights) = (tab.bounding_boxes(css(".rule"))[1], tab.bounding_boxes(css("rect.night")))
+  expect nights.size == 56 and ((nights[0].x - axis.x) / axis.width * 217.0 - 76.0).abs() < 1.5
 }
