@@ -4,6 +4,8 @@
 :root {
   --font-heading: "Iowan Old Style", Palatino, Georgia, serif;
   --unit: min(100vw / 168, 100vh / 106); /* One of the world's units. */
+  --words-size: clamp(11px, min(1.6vh, 1vw), 22px);
+  --words-top: calc(50vh - min(39.5vh, 24.9vw));
 }
 
 html, body { margin: 0; height: 100%; overflow: hidden; background: black; }
@@ -25,14 +27,14 @@ canvas { position: fixed; inset: 0; width: 100%; height: 100%; touch-action: non
 .accounts, .controls, .caption {
   position: fixed;
   margin: 0;
-  font-size: clamp(11px, min(1.6vh, 1vw), 22px);
+  font-size: var(--words-size);
   color: #cfc8b8;
   text-shadow: 0 0 0.4em black, 0 1px 2px black;
   pointer-events: none;
   user-select: none;
 }
 
-.accounts, .controls { top: calc(50vh - min(39.5vh, 24.9vw)); }
+.accounts, .controls { top: var(--words-top); }
 .accounts { left: 1.6em; }
 .accounts h1 { margin: 0; font-size: 1.9em; font-weight: 400; color: #f6ead0; }
 .roles { margin: 0; }
@@ -54,6 +56,7 @@ canvas { position: fixed; inset: 0; width: 100%; height: 100%; touch-action: non
 .legend li::before { content: ""; display: inline-block; width: 1.5em; height: 0.5em; margin-right: 0.6em; border-radius: 1em; }
 .inward::before { background: #e8902c; }
 .outward::before { background: #35a9a0; }
+.grafted::before { background: #c9a0f0; }
 
 .caption { inset: auto 1em 0.9em; font-size: clamp(12px, min(1.8vh, 1.15vw), 24px); text-align: center; }
 .caption[role="alert"] { bottom: 50%; }
@@ -72,7 +75,7 @@ canvas { position: fixed; inset: 0; width: 100%; height: 100%; touch-action: non
   background: #071019e6;
 }
 
-.gauge-a { left: 1.2em; top: calc(50vh - 29.1 * var(--unit)); }
+.gauge-a { left: 1.2em; top: calc(var(--words-top) + 7.5 * var(--words-size)); }
 .gauge-b, .gauge-c { bottom: calc(50vh + 28.6 * var(--unit)); }
 .gauge-b { right: calc(50vw + 10 * var(--unit)); }
 .gauge-c { left: calc(50vw + 10 * var(--unit)); }
@@ -117,13 +120,26 @@ dialog h2:focus { outline: none; }
   .gauge.lone { top: auto; bottom: 3.4em; left: 0.3em; }
 }
 
+@media (max-width: 480px) {
+  .tag { scale: 2.6; }
+}
+
 /* A tall window has spare sky above the vine, and spare soil below it. */
 @media (max-aspect-ratio: 4/5) {
   .accounts, .controls, .caption { font-size: 14px; }
   .accounts { inset: 0 0 auto; display: grid; justify-items: center; padding: 0.8em; background: #071019b0; }
   .controls { inset: auto 0 5.8em; display: grid; justify-items: center; }
-  .buttons { grid-template-columns: auto 9.8em auto; font-size: 13px; background: none; }
+  .buttons { grid-template-columns: auto 9.8em auto; font-size: min(13px, 3.6vw); background: none; }
   .buttons button { padding-inline: 0.4em; }
-  .legend { margin-inline: 0; }
+  .legend { display: grid; grid: auto auto / auto auto; grid-auto-flow: column; column-gap: 1em; margin-inline: 0; }
   .gauge.lone { inset: 128px auto auto calc(50vw - 11.75em); font-size: clamp(10.5px, 1.7vh, 16px); }
+}
+
+/* On a short phone there's less to spare. */
+@media (max-aspect-ratio: 4/5) and (max-height: 680px) {
+  .accounts { padding: 0.2em; }
+  .gauge.lone { top: 111px; font-size: 10.5px; }
+  .controls { bottom: 5.4em; }
+  .buttons button { min-height: 0; height: 24px; }
+  .legend { margin-top: 0.3em; }
 }

@@ -81,6 +81,7 @@ pub view Controls(readout: Readout, on.command: Command, on.save) {
     <ul class="legend">
       <li class="inward">"Sap running toward the base"</li>
       <li class="outward">"Sap running toward the tips"</li>
+      <li class="grafted">"A graft"</li>
     </ul>
   </aside>
   if @shows_guide { <Guide on.close={@shows_guide = false}/> }
@@ -97,12 +98,30 @@ view Guide(on.close) {
         "Sap just runs from high pressure to low, so it turns around as the beam moves on. "
         "Tubers bank the surplus, and give it back when their own veins run low."
       </p>
+      <h3>"Gauges"</h3>
+      <p>
+        "Press Add a gauge, and then click a stem or a graft. You can have three. "
+        "Each counts the grains that pass its stem's middle either way, and shows the pressure at "
+        "both ends. A tuber's vein is low below 6.50. "
+        "Five grains in a row set a gauge's direction, and each change of direction is a turn. "
+        "On a graft, forward is the way that you dragged it."
+      </p>
+      <p>
+        "The chart has a bar for each second: amber up toward the base, and teal down toward the "
+        "tips. Pause to read it, Step to go on by a second, and Save readings for a spreadsheet. "
+        "Start over keeps a pause, so you can repeat an experiment exactly."
+      </p>
       <h3>"Things to try"</h3>
       <ul>
         <li>"Drag the beam from side to side, and watch the trunk reverse."</li>
         <li>"Hold the sun on one cane, and grow fruit of a single color."</li>
         <li>"Pinch a shaded cane till it wilts, and then save it with a graft."</li>
         <li>"Pinch off all four tubers, and see how the vine bears the night."</li>
+        <li>
+          "Pause, start over, and put a gauge on the trunk, just left of the base. "
+          "Step ten seconds, pinch the trunk, and step twenty more. "
+          "From the two pressures, which way will the sap run when you let go? Try it."
+        </li>
       </ul>
       <shortcuts.Sheet commands={commands.key_bindings()}/>
       <button class="primary" on.click={on.close()}>"Back to the vine"</button>

@@ -92,3 +92,16 @@ test "a gauge's tag is by its stem and lets a click through, and a graft's has a
   click_at(tab, knot.x + knot.width / 2.0, knot.y + knot.height / 2.0)
   expect tab.is_visible("Nothing gets through this pinch. Click to let it go.")
 }
+
+test "the legend has a graft, and the guide has gauges and their keys" {
+  set_time_limit(8m)
+  tab = open_paused()
+  expect tab.texts(css(".legend li"))
+    == ["Sap running toward the base", "Sap running toward the tips", "A graft"]
+  tab.click("How it works")
+  for words in ["Gauges", "Pause, or go on", "Run for one second", "Set a gauge on a stem"] {
+    expect tab.is_visible(words)
+  }
+
+  expect tab.has_text(css("dialog ul"), "put a gauge on the trunk")
+}

@@ -32,7 +32,7 @@ pub fn cards_of(world: World) -> List<Card> {
 }
 
 // The smallest window whose rock has room for all three cards.
-const roomy_window = "(min-width: 1240px) and (min-height: 600px) and (min-aspect-ratio: 1)"
+const roomy_window = "(min-width: 1240px) and (min-height: 620px) and (min-aspect-ratio: 1)"
 
 pub view Cards(cards: List<Card>, on.zero: Letter, on.remove: Letter) {
   var is_roomy = Window.matches_media(roomy_window)

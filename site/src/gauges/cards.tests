@@ -1,4 +1,8 @@
-import test_tabs { BrowserTab, css, role, wait }
+import shading { Vec2, direction }
+import test_tabs { BoundingBox, BrowserTab, css, role, wait }
+import ../plant/growth
+import ../plant/vine { Stem }
+import ../sinkhole
 import ../viewer { add_gauges, click_at, figures, open_paused, three_stems }
 
 with test_tabs
@@ -131,10 +135,44 @@ test "after two days the chart moves on, and it has the second that's under way"
   expect read(tab, "A").starts_with("{charted(tab, ".gauge-a", "up")} 0 ")
     and tab.count(css("rect.up")) == 1
 
-  tab.press("k")
-  wait(300s)
-  tab.press("k")
+  step(tab, 300)
   expect tab.texts(css(".time")) == ["100 s", "150 s", "200 s", "250 s", "300 s"]
   (axis, nights) = (tab.bounding_boxes(css(".rule"))[1], tab.bounding_boxes(css("rect.night")))
   expect nights.size == 56 and ((nights[0].x - axis.x) / axis.width * 217.0 - 76.0).abs() < 1.5
+}
+
+// Points round each organ and joint, and along the top of every graft that could be made.
+fn outline_of_vine() -> List<Vec2> {
+  vine = growth.grow()
+  joints = vine.all(:joint).map(id => vine.sites[id].at)
+  vine.sites.flat_map(
+    site => List.filled_by(24, k => site.center() + direction(F32(k)) * (site.size * 0.53))
+  ) + joints.flat_map(from => joints.map(to => Stem.graft(from, to).middle()))
+}
+
+test "no card covers the vine, the ledger, a button or another card, or moves the picture" {
+  set_time_limit(8m)
+  tab = open_paused()
+  add_gauges(tab, three_stems)
+  outline = outline_of_vine()
+  for (width, height, count) in [
+    (1344, 848, 3), (1920, 1080, 3), (1366, 640, 3), (1240, 900, 3), (1024, 768, 1), (768, 1024, 1),
+    (390, 800, 1), (336, 612, 1),
+  ] {
+    tab.resize(width, height)
+    wait(200ms)
+    window = BoundingBox { x: 0.0, y: 0.0, width: F64(width), height: F64(height) }
+    expect tab.bounding_box(css("canvas")) == window and tab.count(css(".gauge")) == count
+
+    camera = sinkhole.camera(F32(width) / F32(height))
+    places = outline.map(at => (at - camera.top_left) * (F32(width) / camera.size.x))
+    boxes = tab.bounding_boxes(css(".gauge, .accounts, .buttons, .legend, .caption"))
+    for box in tab.bounding_boxes(css(".gauge, .buttons")) {
+      expect 0.0 <= box.x <= window.width - box.width and 0.0 <= box.y <= window.height - box.height
+      expect boxes.count(other => other.overlaps(box)) == 1
+      expect not places.any(
+        at => 0.0 < F64(at.x) - box.x < box.width and 0.0 < F64(at.y) - box.y < box.height
+      )
+    }
+  }
 }
