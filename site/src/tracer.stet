@@ -4,18 +4,31 @@ import ./hand { Target }
 import ./plant/plant { Plant }
 import ./rules/network { NodeId }
 
-// The leaves to pick out.
-pub fn leaves_for(target: Target, plant: Plant) -> Set<NodeId> {
+// The leaves to pick out, and how strongly, up to 1.
+pub fn leaves_for(target: Target, plant: Plant) -> Map<NodeId, F32> {
   proved require target.is_on(plant.vine)
 
-  :organ(id) = target else return Set()
+  :organ(id) = target else return Map()
   match plant.vine.organ(id) {
-    :leaf => Set.of([id])
-    :fruit => plant.orchard.hanging.get(id)?.feeders else Set()
-    :tuber =>
-      Set.of(plant.sap.grains.filter(grain => grain.place == :stored(id)).map(grain => grain.leaf))
-    :root | :joint => Set()
+    :leaf => in_full([id])
+    :fruit => in_full((plant.orchard.hanging.get(id)?.feeders else Set()).keys())
+    :tuber => shares_of_store(id, plant)
+    :root | :joint => Map()
   }
+}
+
+fn in_full(leaves: [NodeId]) -> Map<NodeId, F32> { Map.of(leaves, leaf => (leaf, 1)) }
+
+// Some forty leaves share a store, so each share is small, and is measured against the largest.
+fn shares_of_store(tuber: NodeId, plant: Plant) -> Map<NodeId, F32> {
+  var shares = Map<NodeId, F32>()
+  for grain in plant.sap.grains {
+    if grain.place == :stored(tuber) { shares.get_or_insert(grain.leaf, 0) += 1 }
+  }
+
+  largest = shares.values().max() else return shares
+  for _, edit share in shares { share /= largest }
+  shares
 }
 
 // The leaf whose grains to pick out, if any.

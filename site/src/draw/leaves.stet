@@ -12,11 +12,12 @@ import ../rules/network { NodeId }
 import ./light { Light, gold }
 import ./organs
 
-// `flow` is the stalk's, so it's negative while the leaf is a feeder.
-data Blade { site: Site, tint: Rgb, vigor: F32, flow: F32, is_traced: Bool }
+// `flow` is the stalk's, so it's negative while the leaf is a feeder. `outline` is its strength,
+// which is 0 unless the leaf is being traced.
+data Blade { site: Site, tint: Rgb, vigor: F32, flow: F32, outline: F32 }
 
 // A leaf flutters a little.
-fn Blade.new(plant: Plant, id: NodeId, is_traced: Bool, time: F32) -> Blade {
+fn Blade.new(plant: Plant, id: NodeId, outline: F32, time: F32) -> Blade {
   require id < plant.vine.sites.size
 
   (site, vigor) = (plant.site(id), plant.conditions[id].firmness())
@@ -28,13 +29,15 @@ fn Blade.new(plant: Plant, id: NodeId, is_traced: Bool, time: F32) -> Blade {
     tint: organs.tint_colors[Int(site.tint)],
     vigor,
     flow: plant.vine.flow(plant.vine.stalk(id)),
-    is_traced,
+    outline,
   }
 }
 
-pub fn draw(edit pass: RenderPass, plant: Plant, traced: Set<NodeId>, light: Light) {
+pub fn draw(edit pass: RenderPass, plant: Plant, traced: Map<NodeId, F32>, light: Light) {
   pass.draw_quads(
-    gpu.Buffer.of(plant.vine.all(:leaf).map(id => Blade(plant, id, traced.has(id), light.time))),
+    gpu.Buffer.of(
+      plant.vine.all(:leaf).map(id => Blade(plant, id, traced.get(id) else 0, light.time))
+    ),
     :alpha,
     blade => organs.quad(blade.site, light.time),
     (pixel, blade) => blade.color_at(pixel, light),
@@ -47,15 +50,20 @@ fn Blade.color_at(self, pixel: Fragment, light: Light) -> Rgba? {
   inside = depth_inside(on_leaf)
   coverage = light.coverage(-inside * @site.size)
   if coverage == 0 { return none }
-  if @is_traced and inside < 0.04 { return (@tint * 2.5 + 0.7).with_alpha(coverage) }
 
   (at, from_vein) = (pixel.position_2d(), distance_to_vein(on_leaf))
   falling = light.ambient(at) * 0.72 + light.direct(at) * 1.5
   quilting = (0.72 + 0.28 * smoothstep(0, 0.07, from_vein)) * (0.9 + sign(on_leaf.y) * 0.14)
   blade = @tissue_color(on_leaf, inside) * falling * quilting
   on_vein = light.coverage((from_vein - 0.011 * (1.2 - on_leaf.length())) * @site.size)
-  blade.mix(@vein_color(on_leaf, falling, light.time), on_vein * smoothstep(0, 0.06, inside))
-    .with_alpha(coverage)
+  veined =
+    blade.mix(@vein_color(on_leaf, falling, light.time), on_vein * smoothstep(0, 0.06, inside))
+  veined.mix(@tint * 2.5 + 0.7, @outline_at(inside)).with_alpha(coverage)
+}
+
+// A stronger outline is wider and brighter. Even the weakest shows.
+fn Blade.outline_at(self, inside: F32) -> F32 {
+  if @outline > 0 and inside < mix(0.015, 0.04, @outline) { mix(0.08, 1, @outline) } else { 0 }
 }
 
 fn depth_inside(on_leaf: Vec2) -> F32 {

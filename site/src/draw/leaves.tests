@@ -4,9 +4,9 @@ import ../sun
 test "a starved leaf droops and turns brown" {
   var plant = Plant(1)
   leaf = plant.vine.all(:leaf).last() else panic("there are no leaves")
-  fresh = Blade(plant, leaf, false, 0)
+  fresh = Blade(plant, leaf, 0, 0)
   for _ in 0..31 * 60 { plant.tick(sun.nightfall.beam()) }
-  starved = Blade(plant, leaf, false, 0)
+  starved = Blade(plant, leaf, 0, 0)
   expect starved.site.heading.y > fresh.site.heading.y + 0.2
 
   (green, brown) = (fresh.tissue_color(vec2(0.3, 0), 0.4), starved.tissue_color(vec2(0.3, 0), 0.4))
@@ -17,7 +17,7 @@ test "a starved leaf is pointed at where it hangs" {
   var plant = Plant(1), hand = Hand()
   for _ in 0..31 * 60 { plant.tick(sun.nightfall.beam()) }
   leaf = plant.vine.all(:leaf).min_by(id => plant.site(id).at.y) else panic("there are no leaves")
-  hand.move(Touch { at: Blade(plant, leaf, false, 0).site.center(), reach: 0.7 }, plant)
+  hand.move(Touch { at: Blade(plant, leaf, 0, 0).site.center(), reach: 0.7 }, plant)
   expect hand.target == :organ(leaf)
 }
 
@@ -26,8 +26,18 @@ test "each leaf is drawn where the pointer and its grains find it, however far i
   for _ in 0..8 {
     for _ in 0..4 * 60 { plant.tick(sun.nightfall.beam()) }
     for leaf in plant.vine.all(:leaf) {
-      drawn = Blade(plant, leaf, false, 0).site
+      drawn = Blade(plant, leaf, 0, 0).site
       expect (drawn.center() - plant.site(leaf).center()).length() < 0.3
     }
   }
+}
+
+test "an outline grows wider and brighter with its strength" {
+  plant = Plant(1)
+  blades = [F32(0), 0.01, 0.5, 1].map(outline => Blade(plant, plant.vine.all(:leaf)[0], outline, 0))
+  for k in 1..4 {
+    expect blades[k].outline_at(0.01) > blades[k - 1].outline_at(0.01)
+  }
+
+  expect blades.map(blade => blade.outline_at(0.035)) == [0, 0, 0, 1]
 }

@@ -15,7 +15,7 @@ const length: F32 = 30
 pub fn of(edit frame: Frame, plant: Plant, camera: Camera2d, light: Light) -> Texture {
   foliage = frame.render_to_texture(resolution, resolution, transparent, (edit pass) => {
     pass.camera = camera
-    leaves.draw(edit pass, plant, Set(), light)
+    leaves.draw(edit pass, plant, Map(), light)
   })
 
   sunward = -light.beam.heading * length / camera.size
