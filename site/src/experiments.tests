@@ -1,10 +1,13 @@
 // A student's experiments with gauges, in the pixels of a window of 1344 by 848.
+import shading { vec2 }
 import ./captions { about_world }
 import ./gauges/diary { Mark }
 import ./gauges/gauges { Bar, Gauge, Letter }
 import ./gauges/readings
 import ./hand { Touch }
 import ./ring { Ring }
+import ./rules/moves { Place }
+import ./rules/network { NodeId, VeinId }
 import ./rules/sap { Ledger }
 import ./world { World, are_alike, mouse, ring_near, wait }
 
@@ -261,4 +264,91 @@ test "the readings go by second and then by letter, whichever gauge was set firs
   add_gauges(edit world, [other_trunk])
   step(edit world, 1)
   expect rows(world).map(row => "{row.first_bytes(3)}") == ["1,B", "1,C", "2,A", "2,B", "2,C"]
+}
+
+// The nodes that can be reached from a stem's tip without going back through it.
+fn beyond(stem: VeinId, world: World) -> Set<NodeId> {
+  veins = world.plant.vine.network.veins[..]
+  var part = Set.of([veins[stem].to])
+  for id, vein in veins {
+    if id != stem and part.has(vein.from) { part.add(vein.to) }
+  }
+
+  part
+}
+
+fn is_in(part: Set<NodeId>, place: Place, world: World) -> Bool {
+  match place {
+    :resting(node) | :stored(node) => part.has(node)
+    :flowing(id, along) => {
+      vein = world.plant.vine.network.veins[id]
+      part.has(if F64(along) < F64(vein.length) / 2.0 { vein.from } else { vein.to })
+    }
+  }
+}
+
+test "grains in less grains out is what the part beyond gained, plus what it used, less what it made" {
+  set_time_limit(2m)
+  var world = World(), used = 0, made = 0
+  place = each(trunk, leaf_stalk, tuber_stalk)
+  add_gauges(edit world, [place])
+  part = beyond(gauge(world, :a).stem, world)
+  held = world.plant.sap.grains.count(grain => is_in(part, grain.place, world))
+  for tick in 0..40 * 60 {
+    if tick is 500 | 800 { click(edit world, place) }
+    if tick == 1200 { world.obey(:skip) }
+    before = copy world.plant.sap
+    world.tick()
+    left = Set.of(world.plant.sap.grains.map(grain => grain.serial))
+    used += before.grains.count(
+      grain => not left.has(grain.serial) and is_in(part, grain.place, world)
+    )
+    made += world.plant.sap.grains.count(
+      grain => grain.serial >= before.made and part.has(grain.leaf)
+    )
+  }
+
+  gained = world.plant.sap.grains.count(grain => is_in(part, grain.place, world)) - held
+  (out, into, _) = counts(world, :a)
+  expect into - out == gained + used - made and into > 0 and out > 0
+}
+
+type Meddling = pinch(stem: u8) | graft(from: u8, to: u8) | skip | aim(x: i8) | nothing
+type Gauging = add(stem: u8) | zero(Letter) | remove(Letter) | pause
+
+fn middle_of(stem: u8, world: World) -> Touch {
+  stems = world.plant.vine.stems[..]
+  Touch { at: stems[stem % stems.size].middle(), reach: 1 }
+}
+
+fn meddle(edit world: World, meddling: Meddling) {
+  match meddling {
+    :pinch(stem) => click(edit world, middle_of(stem, world))
+    :graft(from, to) => drag(edit world, middle_of(from, world), middle_of(to, world))
+    :skip => world.obey(:skip)
+    :aim(x) => drag(edit world, air, Touch { at: vec2(F32(x) / 2, 60), reach: 1 })
+    :nothing => {}
+  }
+}
+
+test "gauges and pauses change nothing that the vine does" (
+  seconds: [(Meddling, Gauging, Bool); 4],
+) {
+  set_time_limit(4m)
+  var plain = World(), gauged = World()
+  for (meddling, gauging, is_stepped) in seconds {
+    match gauging {
+      :add(stem) => add_gauges(edit gauged, [middle_of(stem, gauged)])
+      :zero(letter) => gauged.zero_gauge(letter)
+      :remove(letter) => gauged.remove_gauge(letter)
+      :pause => gauged.obey(:pause)
+    }
+
+    meddle(edit plain, meddling)
+    meddle(edit gauged, meddling)
+    wait(edit plain, 1)
+    if gauged.is_paused { wait(edit gauged, 3) }
+    if is_stepped or gauged.is_paused { step(edit gauged, 1) } else { wait(edit gauged, 1) }
+    expect are_alike(plain, gauged)
+  }
 }
