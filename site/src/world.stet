@@ -2,10 +2,12 @@
 import ./commands { Command }
 import ./gauges/diary { Diary }
 import ./gauges/gauges { Gauges, Letter }
+import ./gauges/tally { Counts, Tally }
 import ./hand { Hand, Target, Touch }
 import ./plant/plant { Plant, tick_seconds, ticks_per_second }
 import ./plant/tick_laws
-import ./rules/network { Network, VeinId }
+import ./rules/balance
+import ./rules/network { Network, NodeId, VeinId }
 import ./rules/sap { Sap }
 import ./sun { Sun }
 
@@ -31,12 +33,28 @@ pub type World {
   // vine. Each of the exceptions has claims of its own.
   claim every method except [tick, keep_time, step, obey] { @plant.has_sugar_of(old @plant) }
   claim every method except [tick, keep_time, step, obey, release] { identical(@plant, old @plant) }
+  // Nothing that's done to a gauge touches the sun, or the clock.
+  claim every method except [tick, keep_time, step, obey, move, follow_hand, move_sun] {
+    @has_sky_of(old self)
+  }
+
+spec fn World.has_sky_of(self, other: World) -> Bool {
+  identical(@sun, other.sun)
+    and identical(@sun_goal, other.sun_goal)
+    and @is_sun_held == other.is_sun_held
+    and @ticks == other.ticks
+}
+
+// Whether nothing differs but what has to do with gauges and pausing.
+spec fn World.has_vine_of(self, other: World) -> Bool {
+  identical(@plant, other.plant) and identical(@hand, other.hand) and @has_sky_of(other)
+}
 
 // The vine has been awake since sunrise, so that sap is already running in the first picture.
 const head_start_seconds = 28
 
 pub fn World.new() -> World {
-  claim never panics except [World.tick, Sap.make]
+  claim never panics except [World.tick, Sap.make, Diary.tick, Tally.add, Counts.add]
 
   var world = World { plant: Plant(1), sun: Sun { clock: 0 }, hand: Hand() }
   for _ in 0..head_start_seconds * ticks_per_second { world.tick() }
@@ -51,8 +69,27 @@ pub fn World.tick(edit self) {
   claim Network.settle.calls.size == 1 and Sap.flow.calls.size == 1
   claim before Network.settle(_, sugar) { sugar == old @plant.census.resting }
 
-  // The exceptions, here and in `new` and `obey`, are for two counts that would overflow at 2^63.
-  claim never panics except [World.tick, Sap.make]
+  // Each gauge counts the grains that the sap carried past it.
+  claim every letter, was in old @gauges.by_letter {
+    @gauges.by_letter.get(letter) is some(now) and now.has_counted(was, @plant.sap.passings)
+  }
+
+  // So where its stem is the only way into a part of the vine, grains in less grains out is what
+  // that part gained, plus what it used, less what it made.
+  spec veins = old @plant.vine.network.veins
+  claim every letter, was in old @gauges.by_letter {
+    every part: Set<NodeId> {
+      if balance.is_only_way(veins, part, was.stem) and @gauges.by_letter.get(letter) is some(now) {
+        inward = now.tally.counts.toward_base - was.tally.counts.toward_base
+        outward = now.tally.counts.toward_tips - was.tally.counts.toward_tips
+        balance.net_in(veins, part, was.stem, inward, outward)
+          == balance.imports(@plant.sap, veins, part) - balance.imports(old @plant.sap, veins, part)
+      }
+    }
+  }
+
+  // The exceptions, here and elsewhere in this file, are for counts that would overflow at 2^63.
+  claim never panics except [World.tick, Sap.make, Diary.tick, Tally.add, Counts.add]
   claim terminates
 
   @ticks += 1
@@ -64,10 +101,21 @@ pub fn World.tick(edit self) {
   }
 }
 
+// Two worlds that differ only in their gauges and their pauses are still alike after a tick.
+pub fn gauges_change_no_tick(take first: World, take second: World) -> ProofOnly<Bool> {
+  claim result
+
+  spec were_alike = first.has_vine_of(second)
+  first.tick()
+  second.tick()
+  proof_only(if were_alike { first.has_vine_of(second) })
+}
+
 // The page calls this 60 times a second. A pause only withholds ticks, so it can't change one.
 pub fn World.keep_time(edit self) {
   claim World.tick.calls.size == (if old @is_paused { 0 } else { 1 })
   claim if old @is_paused { identical(self, old self) }
+  claim never panics except [World.tick, Sap.make, Diary.tick, Tally.add, Counts.add]
 
   if not @is_paused { @tick() }
 }
@@ -104,7 +152,12 @@ const nudge_seconds: F32 = 3
 
 pub fn World.obey(edit self, command: Command) {
   claim command is :start_over | :step or identical(@plant, old @plant)
-  claim never panics except [World.tick, Sap.make]
+  claim if command == :start_over {
+    @gauges.by_letter.is_empty() and @is_paused == old @is_paused
+  }
+
+  claim if command is :pause | :add_gauge { @has_sky_of(old self) }
+  claim never panics except [World.tick, Sap.make, Diary.tick, Tally.add, Counts.add]
 
   @refused = none
   bound_for = @bound_for()
@@ -182,13 +235,21 @@ fn World.set_gauge(edit self, stem: VeinId) {
 
 // A click that has already begun was meant for the gauge, so it mustn't end as a pinch.
 pub fn World.stop_placing(edit self) {
+  claim never panics
+
   if @is_placing and @hand.grip is :pressing(_) { @withdraw() }
   (@is_placing, @refused) = (false, none)
 }
 
-pub fn World.zero_gauge(edit self, letter: Letter) { @gauges.zero(letter) }
+pub fn World.zero_gauge(edit self, letter: Letter) {
+  claim never panics
+
+  @gauges.zero(letter)
+}
 
 pub fn World.remove_gauge(edit self, letter: Letter) {
+  claim never panics
+
   @gauges.remove(letter)
   @refused = none
 }

@@ -1,4 +1,5 @@
 // The gauges that are on the vine. They're only ever shown the sap, and can't change it.
+import ../rules/balance { count_of }
 import ../rules/network { Network, Pressure, VeinId, grain_pressure }
 import ../rules/passings { Passing }
 import ./diary { chart_seconds }
@@ -14,6 +15,8 @@ pub table Letter | label: Str {
 pub type Reading = Decimal(2)
 
 fn reading_of(pressure: Pressure) -> Reading {
+  claim -50 < result.units * 100 - pressure <= 50
+
   Reading.units((pressure * 100 + grain_pressure / 2) / grain_pressure)
 }
 
@@ -40,7 +43,17 @@ pub fn Gauge.pressures(self, network: Network) -> Pressures {
   }
 }
 
+// Whether it has counted each of these passings that was on its own stem, and nothing else.
+pub spec fn Gauge.has_counted(self, earlier: Gauge, passings: [Passing]) -> Bool {
+  (now, was) = (@tally.counts, earlier.tally.counts)
+  @stem == earlier.stem
+    and now.toward_base == was.toward_base + count_of(passings, @stem, :toward_base)
+    and now.toward_tips == was.toward_tips + count_of(passings, @stem, :toward_tips)
+}
+
 fn Gauge.watch(edit self, passings: [Passing]) {
+  claim @has_counted(old self, passings)
+
   for passing in passings {
     if passing.vein != @stem { continue }
     @tally.add(passing.way)
@@ -73,6 +86,20 @@ pub fn Gauges.offer(self, stem: VeinId) -> Offer {
 }
 
 pub fn Gauges.set(edit self, stem: VeinId) -> Offer {
+  // It's refused only if the stem has one, or there are three. No other gauge is disturbed.
+  claim (result is :free(_))
+    == (every _, gauge in old @by_letter { gauge.stem != stem }
+      and any letter: Letter { not (old @by_letter).has(letter) })
+  claim every letter: Letter {
+    @by_letter.get(letter)
+      == if result == :free(letter) { some(Gauge { stem }) } else { (old @by_letter).get(letter) }
+  }
+
+  claim if result is :free(taken) {
+    not (old @by_letter).has(taken)
+      and every letter: Letter { Int(letter) >= Int(taken) or (old @by_letter).has(letter) }
+  }
+
   offer = @offer(stem)
   if offer is :free(letter) { @by_letter[letter] = Gauge { stem } }
   offer

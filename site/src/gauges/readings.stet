@@ -7,6 +7,8 @@ const header: List<Text> = [
 ]
 
 pub fn to_csv(gauges: Gauges) -> Text {
+  claim never panics
+
   var rows = List<(Letter, Bar)>()
   for letter, gauge in gauges.by_letter { rows.extend(gauge.bars.map(bar => (letter, bar))) }
   rows.sort_by(((letter, bar)) => (bar.second, Int(letter)))

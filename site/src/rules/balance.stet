@@ -1,0 +1,72 @@
+// The books of one part of the vine, which a gauge on the only way in has to agree with. Only
+// claims use these. A part is a set of nodes, with the nearer half of each vein that meets them.
+import ./moves { Place }
+import ./network { NodeId, Vein, VeinId }
+import ./passings { Passing, Way }
+import ./sap { Sap }
+
+// What a part holds, plus what it has used, less what its own leaves have made.
+pub spec fn imports(sap: Sap, veins: [Vein], part: Set<NodeId>) -> Int {
+  held = sap.grains.count(grain => is_in(veins, part, grain.place))
+  used = sap.eaten.count(grain => is_in(veins, part, grain.place))
+  made =
+    sap.grains.count(grain => part.has(grain.leaf)) + sap.eaten.count(grain => part.has(grain.leaf))
+  held + used - made
+}
+
+pub spec fn is_in(veins: [Vein], part: Set<NodeId>, place: Place) -> Bool {
+  match place {
+    :resting(node) | :stored(node) => part.has(node)
+    :flowing(id, along) => veins.get(id) is some(vein)
+      and part.has(if along * 2 < vein.length { vein.from } else { vein.to })
+  }
+}
+
+// Whether a stem leads into a part, and any other that does is pinched.
+pub spec fn is_only_way(veins: [Vein], part: Set<NodeId>, stem: VeinId) -> Bool {
+  stem < veins.size and every id, vein in veins {
+    leads_in = part.has(vein.from) != part.has(vein.to)
+    if id == stem { leads_in } else { vein.is_pinched or not leads_in }
+  }
+}
+
+// Grains in less grains out, whichever end of the stem the part is at.
+pub spec fn net_in(
+  veins: [Vein],
+  part: Set<NodeId>,
+  stem: VeinId,
+  toward_base: Int,
+  toward_tips: Int,
+) -> Int {
+  if veins.get(stem) is some(vein) and part.has(vein.to) {
+    toward_tips - toward_base
+  } else {
+    toward_base - toward_tips
+  }
+}
+
+pub spec fn count_of(passings: [Passing], stem: VeinId, way: Way) -> Int {
+  passings.count(passing => passing.vein == stem and passing.way == way)
+}
+
+// Whether the latest passings account for all that any such part has gained or lost.
+pub spec fn is_kept(before: Sap, after: Sap, veins: [Vein]) -> Bool {
+  every part: Set<NodeId> {
+    every stem: VeinId {
+      if is_only_way(veins, part, stem) {
+        imports(after, veins, part) - imports(before, veins, part) == net_in(
+          veins,
+          part,
+          stem,
+          count_of(after.passings, stem, :toward_base),
+          count_of(after.passings, stem, :toward_tips),
+        )
+      }
+    }
+  }
+}
+
+// Making sugar and using it bring none in, and take none out.
+pub spec fn is_unchanged(before: Sap, after: Sap, veins: [Vein]) -> Bool {
+  every part: Set<NodeId> { imports(after, veins, part) == imports(before, veins, part) }
+}
