@@ -17,7 +17,7 @@ It's written in Stet, and needs a browser that has WebGPU.
 
     stet run      # serves it at http://127.0.0.1:8080
     stet prove    # proves the claims
-    stet test     # runs the tests, which take a few minutes on a software GPU
+    stet test     # runs the tests, which take about a quarter of an hour on a software GPU
 
 ## Gauges
 
@@ -39,6 +39,7 @@ Each gauge has a tag by its stem, which takes no clicks, and a card:
 
 - The picture can't be zoomed, so stems are small on an upright phone.
 - Leaves don't shade each other, so a leaf in another's shadow can be a feeder. A wilted leaf's light is measured where it stood upright.
+- A window that's under 1240 by 620, or taller than it's wide, shows one gauge's card at a time. On a phone that's on its side, or in a window as small, that card covers part of the vine.
 - A reload loses pinches, grafts and gauges, and Start over doesn't ask first.
 - A graft lasts until Start over.
 - A stem or a joint has room for any number of grains. So hundreds can gather behind a pinch, where they're drawn on top of each other.
@@ -64,14 +65,23 @@ The organs:
 
 The hand:
 
-- A click changes the pinch on just the stem that the hand is on. A graft adds just one open stem between two joints, unless they're the same, they're already joined or the vine has twelve. It's picked up at a joint of the stem that was pressed, and over another stem it only snaps to one of that stem's joints.
+- A click changes the pinch on just the stem that the hand is on, unless it's meant for a gauge. Then it pinches nothing, even if the gauge is refused. A graft adds just one open stem between two joints, unless they're the same, they're already joined or the vine has twelve. It's picked up at a joint of the stem that was pressed, and over another stem it only snaps to one of that stem's joints.
 - Within 4 pixels of a stem's middle, in a window of 1344 by 848, the pointer finds that stem or one whose middle is as near, whatever is grafted or pinched. The one exception is a fruit or a tuber that's in its reach. Where the middles and the fruit lie, and what the pointer finds elsewhere, are only tested.
-- Neither a click nor a graft changes a grain, the ledger, a fruit or a pressure. Pointing, moving the beam and every button but Start over leave the whole plant as it was, until the next tick.
+- Neither a click nor a graft changes a grain, the ledger, a fruit or a pressure. Pointing, moving the beam and every button but Step and Start over leave the whole plant as it was, until the next tick.
+
+The gauges:
+
+- In each tick, a gauge counts each grain that passes its stem's middle once, the right way, and counts nothing else.
+- So where its stem is the only open way into a part of the vine, each tick's grains in less grains out is exactly what that part gained, plus what it used, less what it made. The part reaches to the middle of that stem, and of any pinched one that leads into it.
+- Setting, zeroing or removing a gauge, and pausing, leave the plant and the sun as they were. Two vines that differ only in their gauges and their pauses are still alike after a tick.
+- While it's paused, the page's clock changes nothing. A step is exactly 60 ticks, and leaves it paused. Start over removes the gauges and keeps a pause.
+- There are three gauges at most, and one to a stem. A new one starts from 0, takes the first free letter, and is refused only if its stem has one or there are three. That a click or M asks for one on the right stem is only tested.
+- A pressure is rounded to the nearest hundredth. That it's read from the right end, at the right time, is only tested.
 
 Keeping going:
 
 - Each node lists just the veins that meet there, once each. There's a site for each node and a stem for each vein, and each grain is at a place that exists.
-- Starting the world, ticking it, a gesture, a button and working out the ledger and the caption never panic, short of 2^63 ticks or grains. A tick always ends.
+- Starting the world, ticking it, a gesture, a button and working out the ledger, the caption, the cards' figures and the readings never panic, short of 2^63 ticks or grains. A tick always ends.
 - No index, sum or range fails in the page's own drawing code either, with one exception: the stems' shader **checks at run time** that the GPU asks for a stem that exists. A panic inside Stet's graphics or widgets isn't ruled out, and nor is running out of memory.
 
 Most of those say what may happen, so a vine that made no sugar would keep them. These are **only tested**:
@@ -79,6 +89,7 @@ Most of those say what may happen, so a vine that made no sugar would keep them.
 - Pressure follows the sugar, and sap comes to rest where it has nowhere to go. Grains do leave a rich organ, and divide at a fork as the sap does.
 - Lit leaves do make sugar, in step with their light, and nothing is lit at night. Shaded leaves, roots and fruit do use it, and leaves wilt without it. Tubers do bank by day and release at night. Fallen fruit rots away.
 - The page ticks the world and passes it the pointer, one finger at a time. Away from the stems' middles, the pointer finds the front one of the parts that overlap. The beam, the buttons, the keys, the captions, the traces and the figures on the page do what's said above.
+- A gauge's turns, Zero, its chart's bars, nights and marks, its tag and the saved readings are as they're described above. At 1344 by 848 and seven other sizes, no card covers the vine, the ledger or a button.
 - Each of the vine's own 169 stems can be pinched and let go, by a click or by the ring, with twelve grafts over it. No fruit or tuber ever covers the middle of one.
 - The picture shows the beam, stems, grains, leaves, fruit, tubers, pinches, grafts and traces. The tests look for each in its pixels.
 
@@ -88,14 +99,15 @@ It's a cartoon of pressure flow, and not a measured model.
 
 ## The code
 
-It's all in site/src. Start with rules/laws.stet, which states the laws of motion, and rules/sap.stet, which has the ledger. plant/tick_laws.stet says what a whole tick may do, and world.stet holds the page's ticks and gestures to their laws.
+It's all in site/src. Start with rules/laws.stet, which states the laws of motion, and rules/sap.stet, which has the ledger. rules/balance.stet has the books that a gauge must agree with. plant/tick_laws.stet says what a whole tick may do, and world.stet holds the page's ticks and gestures to their laws.
 
 | Where | What |
 |-|-|
 | rules/ | Pressures and grains, in whole numbers |
 | plant/ | The vine's shape, and when its organs make and use sugar |
 | world.stet, sun.stet, hand.stet, ring.stet | Time, the beam, and gestures by pointer or keyboard |
+| gauges/ | The gauges, and their tags, cards, charts and readings |
 | draw/ | The shaders, which scene.stet puts together |
 | app.stet, panels.stet, captions.stet | The page and its words |
 
-The page uses Stet's look, icons, dialog and shortcuts. It leaves out tooltips and toasts, since what it describes is in the canvas and changes all the time, so one caption does that job. It leaves out extra/zoomable, whose drags and arrow keys would take the place of the beam's.
+The page uses Stet's look, icons, dialog, tabs and shortcuts. Stet has no part for charts, so those are plain SVG. It leaves out tooltips and toasts, since what it describes is in the canvas and changes all the time, so one caption does that job. It leaves out extra/zoomable, whose drags and arrow keys would take the place of the beam's.
