@@ -164,6 +164,13 @@ test "once adding a gauge is canceled, a click pinches again" {
   expect world.gauges.by_letter.is_empty() and pinches(world) == 1
 }
 
+test "a second gauge isn't said to be refused by the stem that a finger tapped for the first" {
+  var world = paused()
+  add_gauges(edit world, [trunk])
+  world.obey(:add_gauge)
+  expect about_world(world).starts_with("Click a stem or a graft to set a gauge on it.")
+}
+
 test "a click that's canceled halfway neither sets a gauge nor pinches" {
   var world = paused()
   world.obey(:add_gauge)

@@ -168,7 +168,7 @@ pub fn World.obey(edit self, command: Command) {
     :skip => @sun_goal = if bound_for.is_up() { sun.nightfall } else { sun.morning }
     :pause => @is_paused = not @is_paused
     :step => @step()
-    :add_gauge => if @is_placing { @stop_placing() } else { @is_placing = true }
+    :add_gauge => if @is_placing { @stop_placing() } else { @start_placing() }
     :start_over => self = World { ..World(), is_paused: @is_paused }
   }
 }
@@ -231,6 +231,12 @@ fn World.set_gauge(edit self, stem: VeinId) {
   proved require stem < @plant.vine.stems.size
 
   @refused = if @gauges.set(stem) is :free(_) { none } else { :stem(stem) }
+}
+
+// The stem that a finger last tapped stays chosen, but it isn't where this gauge is meant to go.
+fn World.start_placing(edit self) {
+  if @hand.grip == :open { @withdraw() }
+  @is_placing = true
 }
 
 // A click that has already begun was meant for the gauge, so it mustn't end as a pinch.

@@ -1,5 +1,5 @@
 // The tags that show which stem each gauge is on.
-import shading { Vec2, vec2 }
+import shading { Vec2 }
 import ../plant/vine { Stem }
 import ../sinkhole { stage }
 import ../world { World }
