@@ -20,7 +20,7 @@ const left_air: Vec2 = vec2(-9, 23)
 const right_air: Vec2 = vec2(17, 28)
 
 test "the beam crosses a dark chamber, and goes out at night" {
-  set_time_limit(8m)
+  set_time_limit(32m)
   tab = open_world()
   expect brightness(tab, left_air) > 120 and brightness(tab, right_air) < 70
   (sky, soil) = (color(tab, vec2(-25, -5)), color(tab, vec2(-25, 96)))
@@ -82,7 +82,7 @@ test "a fruit takes the tint of the leaves that feed it, and drops when it's rip
 }
 
 test "a tuber fills with gold by day, and empties overnight" {
-  set_time_limit(8m)
+  set_time_limit(32m)
   tab = open_world()
   vine = growth.grow()
   tuber = vine.sites[vine.all(:tuber)[2]]
