@@ -5,11 +5,11 @@ A vine lies in a dark sinkhole, and a sunbeam crosses it. Lit leaves make golden
 - **Drag** through the air to move the beam, or use the arrow keys. At night, that brings back the sun.
 - **Click a stem** to pinch it, and click it or its clip to let it go. Shaded leaves that get no sugar wilt until they're fed.
 - **A stem's middle** belongs to it, and so does a graft's, even under a graft or another clip. That spot is 12 pixels across in a window of 1344 by 848, and where two overlap, the nearer middle wins. Elsewhere the front part does, and fruit and tubers keep their clicks. A faint clip shows the stem that a click would pinch.
-- **Drag from stem to stem** to graft them. The vine takes twelve grafts, which last until you start over.
+- **Drag from stem to stem** to graft them. The vine takes twelve grafts at a time, and **Cut a graft** takes one off.
 - **Point** at a leaf to trace its grains, or at a fruit or a tuber to see which leaves fed it. For a tuber, the more of its store a leaf made, the stronger that leaf's outline is.
 - **The buttons** hold the sun (H), skip to night or morning (N), and start over.
 - **Pause** (K) stops the sun, the grains and the gauges, and all else still works. A move of the beam, or a skip, waits until time runs. **Step** (L) runs exactly one second, and leaves the vine paused. Start over removes the gauges and keeps a pause, so an experiment can be repeated exactly.
-- **With no mouse,** W, A, S and D move a ring that points, and that snaps to each stem's middle as it passes. P pinches, G begins a graft and ties it on, M sets a gauge, and Escape puts the ring away.
+- **With no mouse,** W, A, S and D move a ring that points, and that snaps to each stem's middle as it passes. P pinches, G begins a graft and ties it on, X cuts one, M sets a gauge, and Escape puts the ring away.
 
 A tuber releases a grain only if its stalk is open and low at both ends. Low is below the pressure that six and a half grains give a leaf, and exactly that isn't low. It doesn't matter which way the sap runs.
 
@@ -28,12 +28,26 @@ Each gauge has a tag by its stem, which takes no clicks, and a card:
 - **Counts** of the grains that have passed the stem's middle toward the base, and toward the tips. Exactly at the middle is the tip side, and a grain that turns back counts each time. On a graft they're "back" and "forward". Forward is the way that it was dragged, which an arrow shows, and stands for "toward the tips" throughout.
 - **Turns.** Five grains in a row one way set the gauge's direction. Each change of that direction is a turn, and the first setting isn't.
 - **The pressure at each end,** even behind a pinch, in the unit where a tuber's low mark is 6.50. It's to the nearest hundredth, and a half rounds up.
-- **A chart** of the last 216 finished seconds and the one that's under way. Amber bars go up for grains toward the base, and teal ones down. It shades each second that ended at night, and marks each pinch, letting go and graft on the vine, even from before the gauge was set. Seconds are the vine's own, numbered from 1 since the page opened or started over. A gauge that's set partway through one has just the rest of it.
+- **A chart** of the last 216 finished seconds and the one that's under way. Amber bars go up for grains toward the base, and teal ones down. It shades each second that ended at night, and marks each pinch, letting go, graft and cut on the vine, even from before the gauge was set. Seconds are the vine's own, numbered from 1 since the page opened or started over. A gauge that's set partway through one has just the rest of it.
 - **Zero** clears the counts, the turns and the direction, and leaves the chart. **Remove** frees the letter.
 
 **Save readings** downloads a CSV file that has a row for each finished second on each chart, by second and then by letter. Its pressures are those at the second's end.
 
     second,gauge,toward_base,toward_tips,base_pressure,tip_pressure
+
+## Cutting a graft
+
+After **Cut a graft**, the next click or tap on a graft cuts it, and doesn't pinch. It's canceled in the same ways as Add a gauge, and each of the two cancels the other. X cuts the graft that the ring is on. Both work while the vine is paused.
+
+The graft comes off at once, with its twine and any clip. It no longer counts among the twelve, and its two joints can be grafted again. Every other stem stays, with its own pinch and gauge.
+
+No sugar is lost. The grains that were in the graft run out into the joint at its lower-pressure end, even during a pause. If its ends are level, each grain goes to the nearer one.
+
+A refusal uses up the click, pinches nothing, and is explained in the caption. These are refused:
+
+- One of the vine's own stems.
+- A graft that has a gauge, until that's removed, so that a slip loses no readings.
+- A pinched graft that has grains in it, until it's let go. They'd have to be lost or leave a pinched stem, and the rules below allow neither. A pinched graft that's empty is cut, clip and all.
 
 ## Limits
 
@@ -41,7 +55,6 @@ Each gauge has a tag by its stem, which takes no clicks, and a card:
 - Leaves don't shade each other, so a leaf in another's shadow can be a feeder. A wilted leaf's light is measured where it stood upright.
 - A window that's under 1240 by 620, or taller than it's wide, shows one gauge's card at a time. On a phone that's on its side, or in a window as small, that card covers part of the vine.
 - A reload loses pinches, grafts and gauges, and Start over doesn't ask first.
-- A graft lasts until Start over.
 - A stem or a joint has room for any number of grains. So hundreds can gather behind a pinch, where they're drawn on top of each other.
 
 ## The rules
