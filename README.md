@@ -87,7 +87,7 @@ The gauges:
 - In each tick, a gauge counts each grain that passes its stem's middle once, the right way, and counts nothing else.
 - So where its stem is the only open way into a part of the vine, each tick's grains in less grains out is exactly what that part gained, plus what it used, less what it made. The part reaches to the middle of that stem, and of any pinched one that leads into it.
 - Setting, zeroing or removing a gauge, and pausing, leave the plant and the sun as they were. Two vines that differ only in their gauges and their pauses are still alike after a tick.
-- While it's paused, the page's clock changes nothing. A step is exactly 60 ticks, and leaves it paused. Start over removes the gauges and keeps a pause.
+- The page's clock and Step change the vine only by whole ticks. Each beat of the clock leaves the world just as one tick would, or changes nothing while it's paused. A step leaves it just as 60 ticks would, and paused, with no refusal in the caption. Start over removes the gauges and keeps a pause.
 - There are three gauges at most, and one to a stem. A new one starts from 0, takes the first free letter, and is refused only if its stem has one or there are three. That a click or M asks for one on the right stem is only tested.
 - A pressure is rounded to the nearest hundredth. That it's read from the right end, at the right time, is only tested.
 

@@ -111,10 +111,21 @@ pub fn gauges_change_no_tick(take first: World, take second: World) -> ProofOnly
   proof_only(if were_alike { first.has_vine_of(second) })
 }
 
+// What a world becomes after this many whole ticks, and nothing else.
+spec fn World.after_ticks(self, count: Int) -> World {
+  if count <= 0 { self } else { @after_ticks(count - 1).ticked() }
+}
+
+// A claim can't call a method that edits, so it calls this.
+fn World.ticked(take self) -> World {
+  @tick()
+  self
+}
+
 // The page calls this 60 times a second. A pause only withholds ticks, so it can't change one.
 pub fn World.keep_time(edit self) {
   claim World.tick.calls.size == (if old @is_paused { 0 } else { 1 })
-  claim if old @is_paused { identical(self, old self) }
+  claim identical(self, if old @is_paused { old self } else { old @ticked() })
   claim never panics except [World.tick, Sap.make, Diary.tick, Tally.add, Counts.add]
 
   if not @is_paused { @tick() }
@@ -122,8 +133,14 @@ pub fn World.keep_time(edit self) {
 
 fn World.step(edit self) {
   claim @ticks == old @ticks + 60 and @is_paused
+  claim identical(self, World { ..old @after_ticks(60), is_paused: true })
 
-  for _ in 0..ticks_per_second { @tick() }
+  for done in 0..ticks_per_second {
+    invariant identical(self, (old self).after_ticks(done))
+
+    @tick()
+  }
+
   @is_paused = true
 }
 
@@ -152,6 +169,13 @@ const nudge_seconds: F32 = 3
 
 pub fn World.obey(edit self, command: Command) {
   claim command is :start_over | :step or identical(@plant, old @plant)
+  claim if command == :step {
+    identical(self, World {
+      ..World { ..old self, refused: none }.after_ticks(60),
+      is_paused: true,
+    })
+  }
+
   claim if command == :start_over {
     @gauges.by_letter.is_empty() and @is_paused == old @is_paused
   }
