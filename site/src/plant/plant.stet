@@ -93,6 +93,16 @@ pub fn Plant.graft(edit self, from: NodeId, to: NodeId) {
   @vine.graft(from, to)
 }
 
+// Takes a graft off, and leaves the vine the sugar that was in it.
+pub fn Plant.cut(edit self, graft: VeinId) {
+  require graft < @vine.stems.size and @vine.stems[graft].is_graft
+  proved require not @sap.is_trapped_in(@vine.network, graft)
+
+  @sap.vacate(@vine.network, graft)
+  @vine.cut(graft)
+  @census = @sap.census(@vine.sites.size)
+}
+
 // Whether the grains, the ledger, the fruit and the state of each organ are all the same.
 pub spec fn Plant.has_sugar_of(self, other: Plant) -> Bool {
   identical(@sap, other.sap)

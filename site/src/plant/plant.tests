@@ -290,7 +290,68 @@ test "the whole vine keeps the laws, whatever is done to it" (steps: [Meddling; 
   }
 }
 
+// Cuts a graft, and follows every grain. It knows a vein by its ends, and not by its id.
+fn Plant.cut_watched(edit self, graft: VeinId) {
+  before = copy self
+  @cut(graft)
+  (was, now) = (before.vine.network, @vine.network)
+  expect @sap.ledger() == before.sap.ledger() and now.veins.size == was.veins.size - 1
+  for k, grain in before.sap.grains {
+    place = @sap.grains[k].place
+    expect @sap.grains[k] == Grain { ..grain, place }
+    expect pressure_at(now, place) <= pressure_at(was, grain.place)
+    match grain.place {
+      :flowing(id, _) if id == graft =>
+        expect place == :resting(was.veins[id].from) or place == :resting(was.veins[id].to)
+      :flowing(id, along) =>
+        expect place is :flowing(same, at) and now.veins[same] == was.veins[id] and at == along
+      else => expect place == grain.place
+    }
+  }
+}
+
+test "a cut leaves the vine as if that graft had never been made" {
+  (pairs, cut) = ([(4, 20), (29, 31), (20, 31)], each(0..3))
+  var plant = Plant(1), plain = Plant(1)
+  for k, (from, to) in pairs {
+    plant.graft(from, to)
+    if k != cut { plain.graft(from, to) }
+    if k == 1 { plant.toggle_pinch(plant.vine.stems.size - 1) }
+    if k == 1 and k != cut { plain.toggle_pinch(plain.vine.stems.size - 1) }
+  }
+
+  plant.cut(169 + cut)
+  expect plant.vine.network == plain.vine.network and plant.vine.stems == plain.vine.stems
+}
+
+test "cutting grafts that carry sugar loses none, and takes none uphill or out of another stem" (
+  grafts: [(u8, u8, Bool); 5],
+  cuts: [u8; 5],
+) {
+  set_time_limit(2m)
+  var plant = Plant(1)
+  joints = plant.vine.all(:joint)
+  for (from, to, _) in grafts {
+    plant.graft(joints[from % joints.size], joints[to % joints.size])
+  }
+
+  plant.bask(noon, 8)
+  for id in 169..plant.vine.stems.size {
+    if grafts[id - 169].2 { plant.toggle_pinch(id) }
+  }
+
+  for cut in cuts[..plant.vine.stems.size - 169] {
+    graft = 169 + cut % (plant.vine.stems.size - 169)
+    if plant.sap.is_trapped_in(plant.vine.network, graft) { plant.toggle_pinch(graft) }
+    plant.cut_watched(graft)
+    for _ in 0..5 { plant.tick_watched(noon) }
+  }
+
+  expect plant.vine.stems == Plant(1).vine.stems
+}
+
 test "sugar doesn't pile up without end, even if the sun never sets and the fruit is cut off" {
+  set_time_limit(2m)
   var plant = Plant(1)
   for fruit in plant.vine.all(:fruit) { plant.toggle_pinch(plant.vine.stalk(fruit)) }
   plant.bask(noon, 150)

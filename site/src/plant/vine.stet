@@ -140,6 +140,13 @@ pub fn Vine.graft(edit self, from: NodeId, to: NodeId) {
   @stems.push(stem)
 }
 
+pub fn Vine.cut(edit self, graft: VeinId) {
+  require graft < @stems.size and @stems[graft].is_graft
+
+  @network.remove_vein(graft)
+  _ = @stems.remove(graft)
+}
+
 // A graft bows upward, which sets it apart from the stems that it crosses.
 pub fn Stem.graft(start: Vec2, end: Vec2) -> Stem {
   straight = (end - start).normalize_or_zero()

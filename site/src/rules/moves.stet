@@ -1,7 +1,9 @@
 // Where one grain of sugar can be, and where it goes in one tick. laws.stet says what it may do.
 import ./dice { Luck, luck_range }
 import ./laws
-import ./network { Current, Network, Node, NodeId, VeinId, grain_pressure, max_current, max_veins }
+import ./network {
+  Current, Network, Node, NodeId, VeinId, grain_pressure, max_current, max_veins, renumbered,
+}
 
 // A flowing grain is `along` steps from its vein's `from` end. A resting one is loose in the sap of
 // an organ or a joint, and a stored one is locked up in a tuber as starch.
@@ -46,6 +48,18 @@ pub fn next_place(network: Network, stores: [Size], place: Place, luck: Luck) ->
       place
     }
   }
+}
+
+// Where a grain is once a vein has been removed. One that was in it runs out at the lower end, or
+// at the nearer one if they're level.
+pub fn place_without(network: Network, removed: VeinId, place: Place) -> Place {
+  require removed < network.veins.size
+
+  :flowing(id, along) = place else return place
+  if id != removed { return :flowing(renumbered(id, removed), along) }
+  (vein, current) = (network.veins[id], network.current(id))
+  is_forward = if current == 0 { along * 2 >= vein.length } else { current > 0 }
+  :resting(if is_forward { vein.to } else { vein.from })
 }
 
 fn can_bank(node: Node, store: Size) -> Bool {

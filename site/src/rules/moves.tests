@@ -63,3 +63,23 @@ test "a tuber goes by its own vein, even if the rest of the vine is starving" {
   expect rolls_leading(network, :stored(0), :stored(0)) == luck_range
   expect rolls_leading(network, :stored(3), :resting(3)) > 0
 }
+
+test "a removed vein's grains go to its lower end, or to the nearer one if they're level" {
+  level = chain([:leaf, :joint, :leaf])
+  for (network, ends) in [
+    (settled(level, [30, 0, 0]), [1, 1, 1, 1]),
+    (settled(level, [0, 0, 30]), [0, 0, 0, 0]),
+    (level, [0, 0, 1, 1]),
+  ] {
+    for k, along in [0, 499, 500, 1000] {
+      expect place_without(network, 0, :flowing(0, along)) == :resting(ends[k])
+    }
+  }
+}
+
+test "a grain in any other vein stays in it, under that vein's new id" {
+  network = settled(chain([:leaf, :joint, :joint, :root]), [30, 0, 0, 0])
+  expect place_without(network, 1, :flowing(0, 7)) == :flowing(0, 7)
+  expect place_without(network, 1, :flowing(2, 7)) == :flowing(1, 7)
+  expect place_without(network, 1, :resting(2)) == :resting(2)
+}

@@ -106,6 +106,21 @@ pub fn Network.add_vein(edit self, vein: Vein) {
   @veins.push(vein)
 }
 
+// The later veins each move down by one, so whatever names a vein has to be `renumbered` too.
+pub fn Network.remove_vein(edit self, id: VeinId) {
+  require id < @veins.size
+
+  _ = @veins.remove(id)
+  for edit node in @nodes {
+    node.veins = node.veins.filter(k => k != id).map(k => renumbered(k, id))
+  }
+}
+
+// The id that a vein has once another has been removed.
+pub fn renumbered(id: VeinId, removed: VeinId) -> VeinId {
+  if id > removed { id - 1 } else { id }
+}
+
 // Pinches an open vein, or lets go of a pinched one.
 pub fn Network.toggle_pinch(edit self, id: VeinId) {
   require id < @veins.size

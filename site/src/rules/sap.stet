@@ -1,10 +1,10 @@
 // Every grain of sugar in the vine, and the ledger that accounts for them. Other modules can only
-// change a Sap by `make`, `use` and `flow`, so what's claimed here holds whatever they do.
+// change a Sap by `make`, `use`, `flow` and `vacate`, so what's claimed here holds whatever they do.
 import ./balance
 import ./dice { Dice }
 import ./laws
 import ./moves { Place }
-import ./network { Network, NodeId }
+import ./network { Network, NodeId, VeinId }
 import ./passings { Passing, passing_of }
 
 // A grain remembers the leaf that made it. `serial` counts the grains that were made before it.
@@ -127,6 +127,22 @@ pub spec fn follows(network: Network, before: Grain, after: Grain) -> Bool {
   after.serial == before.serial
     and after.leaf == before.leaf
     and laws.is_lawful(network, before.place, after.place)
+}
+
+// Whether a vein is pinched with grains in it, which can't leave until it's let go.
+pub fn Sap.is_trapped_in(self, network: Network, id: VeinId) -> Bool {
+  require id < network.veins.size
+
+  network.veins[id].is_pinched and @grains.any(grain => grain.place is :flowing(vein, _) and vein == id)
+}
+
+// Empties a vein that's about to be removed from the network.
+pub fn Sap.vacate(edit self, network: Network, id: VeinId) {
+  require id < network.veins.size
+  proved require @is_in(network) and not @is_trapped_in(network, id)
+
+  @passings.clear()  // They've been counted, and go by the old ids.
+  for edit grain in @grains { grain.place = moves.place_without(network, id, grain.place) }
 }
 
 // How many grains are resting in each node, and how many are stored there.
