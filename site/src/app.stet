@@ -121,7 +121,7 @@ fn release(event: PointerEvent) {
   @pressed_pointer = none
   @world.release()
 
-  // A pinch or a graft may have changed what's under a mouse. A finger has gone.
+  // A pinch, a graft or a cut may have changed what's under a mouse. A finger has gone.
   if not event.touch { @world.move(touch_of(event)) }
 }
 
@@ -137,7 +137,7 @@ fn press_key(event: KeyEvent) {
   match shortcut {
     :command(command) => obey(command)
     :ring(key) if @pressed_pointer is none => @ring.obey(key, edit @world)
-    :ring(:put_away) => @world.stop_placing()
+    :ring(:put_away) => @world.put_tool_down()
     :ring(_) => {}
   }
 }
@@ -153,7 +153,7 @@ view Page() {
   <main class="dark" on.keydown={press_key(event)}>
     <canvas
       class={
-        if @world.is_placing { "aiming" } else { cursor(@world.hand.grip, @world.hand.target) }
+        if @world.tool is none { cursor(@world.hand.grip, @world.hand.target) } else { "aiming" }
       }
       role="img"
       aria-label="A vine in a sinkhole, crossed by a sunbeam."
@@ -172,7 +172,7 @@ view Page() {
       if @ring.is_shown { <RingMark at={@ring.at}/> }
       <Accounts readout={@readout}/>
       <p class="caption">{@readout.caption}</p>
-      <div role="presentation" on.click={@world.stop_placing()}>
+      <div role="presentation" on.click={@world.put_tool_down()}>
         <Controls readout={@readout} on.command={obey(value)} on.save={save_readings()}/>
         <Cards cards={@readout.cards} on.zero={zero_gauge(value)} on.remove={remove_gauge(value)}/>
       </div>

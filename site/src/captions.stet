@@ -7,14 +7,17 @@ import ./plant/plant { Plant }
 import ./plant/vine { Vine, most_grafts }
 import ./rules/moves
 import ./rules/network { NodeId, VeinId }
-import ./world { World }
+import ./world { CutRefusal, Tool, World }
 
 const invitation = "Drag the sunbeam. Click a stem to pinch it, or drag from stem to stem to graft. Point at a leaf to follow its sugar."
 
 pub fn about_world(world: World) -> Text {
-  if world.refused is some(target) { return about_gauge(world.gauges, target, is_placing: false) }
-  if world.is_placing and world.hand.grip is :open | :pressing(_) {
-    return about_gauge(world.gauges, world.hand.target, is_placing: true)
+  if world.refused is some(attempt) {
+    return about_tool(world, attempt.tool, attempt.target, is_aiming: false)
+  }
+
+  if world.tool is some(tool) and world.hand.grip is :open | :pressing(_) {
+    return about_tool(world, tool, world.hand.target, is_aiming: true)
   }
 
   if world.is_sun_waiting()
@@ -38,15 +41,35 @@ fn caption(hand: Hand, plant: Plant) -> Text {
   }
 }
 
-fn about_gauge(gauges: Gauges, target: Target, is_placing: Bool) -> Text {
-  :stem(id) = target else {
-    if not is_placing {
-      return "A gauge only goes on a stem or a graft. Move the ring to one."
-    }
+fn about_tool(world: World, tool: Tool, target: Target, is_aiming: Bool) -> Text {
+  proved require target.is_on(world.plant.vine)
 
-    return "Click a stem or a graft to set a gauge on it. Escape cancels."
+  :stem(id) = target else return off_stem(tool, is_aiming)
+  match tool {
+    :gauge => about_gauge(world.gauges, id)
+    :knife => about_cut(world.cut_refusal(id))
   }
+}
 
+table off_stem(tool: Tool, is_aiming: Bool) -> Str {
+  :gauge | true  => "Click a stem or a graft to set a gauge on it. Escape cancels."
+  :gauge | false => "A gauge only goes on a stem or a graft. Move the ring to one."
+  :knife | true  => "Click a graft to cut it off. Escape cancels."
+  :knife | false => "Only a graft can be cut. Move the ring to one."
+}
+
+fn about_cut(refusal: CutRefusal?) -> Text {
+  match refusal {
+    some(:own_stem) => "This is one of the vine's own stems. Only a graft can be cut."
+    some(:has_gauge(letter)) =>
+      "This graft has gauge {letter.label}. Remove that first, and then you can cut it."
+    some(:traps_grains) =>
+      "Grains are caught in this graft's pinch. Let it go first, and then you can cut it."
+    none => "Click to cut this graft off."
+  }
+}
+
+fn about_gauge(gauges: Gauges, id: VeinId) -> Text {
   match gauges.offer(id) {
     :free(letter) => "Click to set gauge {letter.label} here."
     :already_has(letter) => "This stem already has gauge {letter.label}, and takes only one."
@@ -59,7 +82,7 @@ fn about_graft(vine: Vine, from: NodeId, to: NodeId?) -> Text {
   match vine.graft_refusal(from, joint) {
     some(:already_joined) => "These two are already joined."
     some(:too_many) =>
-      "The vine can't take more than {most_grafts} grafts. Start over to try others."
+      "The vine can't take more than {most_grafts} grafts. Cut one to make room for another."
     none => "Let go to graft them together."
   }
 }

@@ -10,6 +10,7 @@ pub table Command | label: Str                    | keys: shortcuts.Keys | repea
   pause           | "Pause, or go on"             | "k"                  | false
   step            | "Run for one second"          | "l"                  | false
   add_gauge       | "Add a gauge, or cancel that" | ""                   | false
+  cut_graft       | "Cut a graft, or cancel that" | ""                   | false
   start_over      | "Start over"                  | ""                   | false
 }
 
@@ -21,6 +22,7 @@ pub table RingKey | label: Str                    | keys: shortcuts.Keys | repea
   right           | "Point right"                 | "d"                  | true
   pinch           | "Pinch a stem, or let it go"  | "p"                  | false
   graft           | "Begin a graft, or tie it on" | "g"                  | false
+  cut             | "Cut a graft off"             | "x"                  | false
   gauge           | "Set a gauge on a stem"       | "m"                  | false
   put_away        | "Stop pointing, or cancel"    | "escape"             | false
 }

@@ -11,48 +11,48 @@ import ./rules/network { NodeId, VeinId }
 import ./rules/sap { Ledger }
 import ./world { World, are_alike, mouse, ring_near, wait }
 
-const trunk = mouse(614, 581)
+pub const trunk = mouse(614, 581)
 const leaf_stalk = mouse(662, 496)
 const tuber_stalk = mouse(593, 692)
 const other_trunk = mouse(740, 580)
-const air = mouse(600, 180)
+pub const air = mouse(600, 180)
 
-fn paused() -> World {
+pub fn paused() -> World {
   var world = World()
   world.obey(:pause)
   world.obey(:start_over)
   world
 }
 
-fn click(edit world: World, at: Touch) { drag(edit world, at, at) }
+pub fn click(edit world: World, at: Touch) { drag(edit world, at, at) }
 
-fn pinches(world: World) -> Int {
+pub fn pinches(world: World) -> Int {
   world.plant.vine.network.veins.count(vein => vein.is_pinched)
 }
 
-fn add_gauges(edit world: World, places: [Touch]) {
+pub fn add_gauges(edit world: World, places: [Touch]) {
   for place in places {
     world.obey(:add_gauge)
     click(edit world, place)
   }
 }
 
-fn drag(edit world: World, from: Touch, to: Touch) {
+pub fn drag(edit world: World, from: Touch, to: Touch) {
   world.press(from)
   world.move(to)
   world.release()
 }
 
-fn step(edit world: World, seconds: Size) {
+pub fn step(edit world: World, seconds: Size) {
   for _ in 0..seconds { world.obey(:step) }
 }
 
-fn gauge(world: World, letter: Letter) -> Gauge {
+pub fn gauge(world: World, letter: Letter) -> Gauge {
   world.gauges.by_letter.get(letter) else panic("there's no gauge {letter.label}")
 }
 
 // Toward the base, toward the tips, and turns.
-fn counts(world: World, letter: Letter) -> (Int, Int, Int) {
+pub fn counts(world: World, letter: Letter) -> (Int, Int, Int) {
   tally = gauge(world, letter).tally
   (tally.counts.toward_base, tally.counts.toward_tips, tally.turns)
 }
@@ -175,7 +175,7 @@ test "a click that's canceled halfway neither sets a gauge nor pinches" {
   var world = paused()
   world.obey(:add_gauge)
   world.press(trunk)
-  world.stop_placing()
+  world.put_tool_down()
   world.release()
   expect world.gauges.by_letter.is_empty() and pinches(world) == 0
 }
@@ -198,7 +198,7 @@ test "P still pinches while a gauge is being added, and M needs the ring to show
   ring = ring_near(trunk.at, edit world)
   world.obey(:add_gauge)
   ring.obey(:pinch, edit world)
-  expect world.gauges.by_letter.is_empty() and pinches(world) == 1 and not world.is_placing
+  expect world.gauges.by_letter.is_empty() and pinches(world) == 1 and world.tool is none
 }
 
 test "a skip to night skips no seconds, and Start over clears the gauges and the charts" {

@@ -60,7 +60,7 @@ pub view Controls(readout: Readout, on.command: Command, on.save) {
       <button
         id="add-gauge"
         class="ghost small"
-        aria-pressed={readout.is_placing}
+        aria-pressed={readout.tool == :gauge}
         on.click={
           event.stop_propagation()  // Any other click on a button cancels.
           on.command(:add_gauge)

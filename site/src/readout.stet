@@ -3,7 +3,7 @@ import ./captions
 import ./gauges/cards { Card, cards_of }
 import ./gauges/tags { Tag, tags_on }
 import ./rules/sap { Ledger }
-import ./world { World }
+import ./world { Tool, World }
 
 pub data Readout {
   ledger: Ledger,
@@ -12,7 +12,7 @@ pub data Readout {
   skips_to_night: Bool,
   is_sun_held: Bool,
   is_paused: Bool,
-  is_placing: Bool,
+  tool: Tool?,
   caption: Text,
   tags: List<Tag>,
   cards: List<Card>,
@@ -31,7 +31,7 @@ pub fn Readout.new(world: World) -> Readout {
     skips_to_night: world.bound_for().is_up(),
     is_sun_held: world.is_sun_held,
     is_paused: world.is_paused,
-    is_placing: world.is_placing,
+    tool: world.tool,
     caption: captions.about_world(world),
     tags: tags_on(world),
     cards: cards_of(world),

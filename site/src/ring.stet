@@ -30,22 +30,23 @@ pub fn Ring.obey(edit self, key: RingKey, edit world: World) {
     :right => @step(vec2(1, 0), world.plant.vine)
 
     // A hidden ring shows itself first, so that no key changes a stem that nobody chose.
-    :pinch | :graft | :gauge if not @is_shown => @step(Vec2.zero(), world.plant.vine)
+    :pinch | :graft | :cut | :gauge if not @is_shown => @step(Vec2.zero(), world.plant.vine)
     :pinch => {
-      world.stop_placing()
+      world.put_tool_down()
       world.press(@touch())
       world.release()
     }
     :graft => @graft(edit world)
-    :gauge => world.place_gauge(@touch())
+    :cut => world.use_at(:knife, @touch())
+    :gauge => world.use_at(:gauge, @touch())
     :put_away => {
       @hide()
-      world.stop_placing()
+      world.put_tool_down()
       world.withdraw()
     }
   }
 
-  // Even if it hasn't moved, a pinch or a graft may have changed what it's on.
+  // Even if it hasn't moved, a pinch, a graft or a cut may have changed what it's on.
   if @is_shown { world.move(@touch()) }
 }
 

@@ -11,8 +11,13 @@ import ./rules/network { Network, NodeId, VeinId }
 import ./rules/sap { Sap }
 import ./sun { Sun }
 
+// What the next click on a stem can be meant for, in place of a pinch.
+pub type Tool = gauge | knife
+
+pub data Attempt { tool: Tool, target: Target }
+
 // The sun hurries to `sun_goal` if it has one, and otherwise keeps its own pace unless it's held.
-// While it `is_placing`, a click sets a gauge. `refused` is where one has just been turned down.
+// While it has a `tool`, a click uses that. `refused` is a use that has just been turned down.
 pub type World {
   pub readonly plant: Plant,
   pub readonly sun: Sun,
@@ -22,17 +27,19 @@ pub type World {
   pub readonly is_paused: Bool = false,
   pub readonly gauges: Gauges = Gauges(),
   pub readonly diary: Diary = Diary(),
-  pub readonly is_placing: Bool = false,
-  pub readonly refused: Target? = none,
+  pub readonly tool: Tool? = none,
+  pub readonly refused: Attempt? = none,
   sun_goal: Sun? = none,
 }
   // The census goes stale partway through a tick, but the page never sees it then.
   claim @plant.census.counts(@plant.sap.grains)
   claim @hand.is_on(@plant.vine) and @gauges.are_within(@plant.vine.stems.size)
-  // Only time or starting over changes the sugar, and only those or a finished gesture change the
-  // vine. Each of the exceptions has claims of its own.
-  claim every method except [tick, keep_time, step, obey] { @plant.has_sugar_of(old @plant) }
-  claim every method except [tick, keep_time, step, obey, release] { identical(@plant, old @plant) }
+  claim if @refused is some(attempt) { attempt.target.is_on(@plant.vine) }
+  // Only time, starting over or a finished gesture changes the plant. Each of the exceptions has
+  // claims of its own.
+  claim every method except [tick, keep_time, step, obey, release, use_at, use_on] {
+    identical(@plant, old @plant)
+  }
   // Nothing that's done to a gauge touches the sun, or the clock.
   claim every method except [tick, keep_time, step, obey, move, follow_hand, move_sun] {
     @has_sky_of(old self)
@@ -180,7 +187,7 @@ pub fn World.obey(edit self, command: Command) {
     @gauges.by_letter.is_empty() and @is_paused == old @is_paused
   }
 
-  claim if command is :pause | :add_gauge { @has_sky_of(old self) }
+  claim if command is :pause | :add_gauge | :cut_graft { @has_sky_of(old self) }
   claim never panics except [World.tick, Sap.make, Diary.tick, Tally.add, Counts.add]
 
   @refused = none
@@ -192,7 +199,8 @@ pub fn World.obey(edit self, command: Command) {
     :skip => @sun_goal = if bound_for.is_up() { sun.nightfall } else { sun.morning }
     :pause => @is_paused = not @is_paused
     :step => @step()
-    :add_gauge => if @is_placing { @stop_placing() } else { @start_placing() }
+    :add_gauge => @toggle_tool(:gauge)
+    :cut_graft => @toggle_tool(:knife)
     :start_over => self = World { ..World(), is_paused: @is_paused }
   }
 }
@@ -209,24 +217,26 @@ pub fn World.move(edit self, touch: Touch) {
 
   @hand.move(touch, @plant)
   @follow_hand()  // It may let go before the next tick.
-  if @hand.target != :air and @refused != @hand.target { @refused = none }
+  if @hand.target != :air and @refused?.target != @hand.target { @refused = none }
 }
 
 pub fn World.release(edit self) {
   // A click changes just the stem that was clicked, and a drag between joints adds just that graft.
-  // A click that's meant for a gauge pinches nothing, even if the gauge is refused.
+  // A click that's meant for a tool pinches nothing, even if it's refused.
   claim match (old @hand.grip, old @hand.target) {
-    (:pressing(_), :stem(id)) if not old @is_placing => @plant.vine.is_toggled(old @plant.vine, id)
+    (:pressing(_), :stem(id)) if old @tool is none => @plant.vine.is_toggled(old @plant.vine, id)
+    (:pressing(_), :stem(_)) if old @tool == :knife => @plant.sap.ledger() == old @plant.sap.ledger()
     (:grafting(from, some(to), _), _) => @plant.vine.is_grafted(old @plant.vine, from, to)
     else => identical(@plant, old @plant)
   }
 
+  // Only a cut changes any sugar.
+  claim (old @tool == :knife and old @hand.grip is :pressing(_)) or @plant.has_sugar_of(old @plant)
   claim never panics
 
-  is_gauging = @is_placing and @hand.grip is :pressing(_)
-  if is_gauging { @is_placing = false }
+  clicked_with = if @hand.grip is :pressing(_) { @tool.take() } else { none }
   match @hand.release() {
-    some(:pinch(vein)) if is_gauging => @set_gauge(vein)
+    some(:pinch(vein)) if clicked_with is some(tool) => @use_on(tool, vein)
     some(:pinch(vein)) => {
       @diary.mark(if @plant.vine.network.veins[vein].is_pinched { :letting_go } else { :pinch })
       @plant.toggle_pinch(vein)
@@ -242,33 +252,62 @@ pub fn World.release(edit self) {
 // The pointer has gone, so whatever it had begun comes to nothing.
 pub fn World.withdraw(edit self) { @hand = Hand() }
 
-// Sets a gauge without a click, as M does, in place of any gesture that had begun.
-pub fn World.place_gauge(edit self, touch: Touch) {
+// Uses a tool without a click, as M and X do, in place of any gesture that had begun.
+pub fn World.use_at(edit self, tool: Tool, touch: Touch) {
+  claim tool == :knife or identical(@plant, old @plant)
   claim never panics
 
-  (@hand, @is_placing) = (Hand(), false)
+  (@hand, @tool) = (Hand(), none)
   @hand.move(touch, @plant)
-  if @hand.target is :stem(id) { @set_gauge(id) } else { @refused = @hand.target }
+  if @hand.target is :stem(id) {
+    @use_on(tool, id)
+  } else {
+    @refused = Attempt { tool, target: @hand.target }
+  }
 }
 
-fn World.set_gauge(edit self, stem: VeinId) {
+fn World.use_on(edit self, tool: Tool, stem: VeinId) {
   proved require stem < @plant.vine.stems.size
+  claim tool == :knife or identical(@plant, old @plant)
 
-  @refused = if @gauges.set(stem) is :free(_) { none } else { :stem(stem) }
+  @refused = none
+  match tool {
+    :gauge => if @gauges.set(stem) is :free(_) { return }
+    :knife => if @cut_refusal(stem) is none {
+      @hand = Hand()  // What it was on has gone.
+      @gauges.renumber(stem)
+      @plant.cut(stem)
+      return
+    }
+  }
+
+  @refused = Attempt { tool, target: :stem(stem) }
 }
 
-// The stem that a finger last tapped stays chosen, but it isn't where this gauge is meant to go.
-fn World.start_placing(edit self) {
+pub type CutRefusal = own_stem | has_gauge(Letter) | traps_grains
+
+pub fn World.cut_refusal(self, stem: VeinId) -> CutRefusal? {
+  require stem < @plant.vine.stems.size
+
+  if not @plant.vine.stems[stem].is_graft { return :own_stem }
+  if @gauges.offer(stem) is :already_has(letter) { return :has_gauge(letter) }
+  if @plant.sap.is_trapped_in(@plant.vine.network, stem) { :traps_grains } else { none }
+}
+
+fn World.toggle_tool(edit self, tool: Tool) {
+  if @tool == tool { return @put_tool_down() }
+
+  // The stem that a finger last tapped stays chosen, but it isn't what this tool is meant for.
   if @hand.grip == :open { @withdraw() }
-  @is_placing = true
+  @tool = tool
 }
 
-// A click that has already begun was meant for the gauge, so it mustn't end as a pinch.
-pub fn World.stop_placing(edit self) {
+// A click that has already begun was meant for the tool, so it mustn't end as a pinch.
+pub fn World.put_tool_down(edit self) {
   claim never panics
 
-  if @is_placing and @hand.grip is :pressing(_) { @withdraw() }
-  (@is_placing, @refused) = (false, none)
+  if @tool is not none and @hand.grip is :pressing(_) { @withdraw() }
+  (@tool, @refused) = (none, none)
 }
 
 pub fn World.zero_gauge(edit self, letter: Letter) {
@@ -286,5 +325,5 @@ pub fn World.remove_gauge(edit self, letter: Letter) {
 
 // What a click would pinch, if it's a stem.
 pub fn World.pinch_target(self) -> Target {
-  if @is_placing { :air } else { @hand.target }
+  if @tool is none { @hand.target } else { :air }
 }

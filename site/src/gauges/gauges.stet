@@ -1,6 +1,6 @@
 // The gauges that are on the vine. They're only ever shown the sap, and can't change it.
 import ../rules/balance { count_of }
-import ../rules/network { Network, Pressure, VeinId, grain_pressure }
+import ../rules/network { Network, Pressure, VeinId, grain_pressure, renumbered }
 import ../rules/passings { Passing }
 import ./diary { chart_seconds }
 import ./tally { Counts, Tally }
@@ -110,6 +110,13 @@ pub fn Gauges.zero(edit self, letter: Letter) {
 }
 
 pub fn Gauges.remove(edit self, letter: Letter) { _ = @by_letter.swap_remove(letter) }
+
+// Keeps each gauge on its own stem, when one that has no gauge is removed.
+pub fn Gauges.renumber(edit self, removed: VeinId) {
+  proved require every _, gauge in @by_letter { gauge.stem != removed }
+
+  for _, edit gauge in @by_letter { gauge.stem = renumbered(gauge.stem, removed) }
+}
 
 // `passings` are those of one tick, in the whole vine.
 pub fn Gauges.watch(edit self, passings: [Passing]) {

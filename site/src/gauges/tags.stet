@@ -15,7 +15,7 @@ pub fn tags_on(world: World) -> List<Tag> {
     tags.push(Tag(letter, world.plant.vine.stems[gauge.stem], tags))
   }
 
-  if world.is_placing
+  if world.tool == :gauge
       and world.hand.target is :stem(id)
       and world.gauges.offer(id) is :free(letter) {
     tags.push(Tag { ..Tag(letter, world.plant.vine.stems[id], tags), is_faint: true })
