@@ -51,6 +51,9 @@ canvas { position: fixed; inset: 0; width: 100%; height: 100%; touch-action: non
 .buttons button { justify-content: start; font-size: inherit; white-space: nowrap; color: #f6ead0; pointer-events: auto; }
 .buttons button[aria-pressed="true"] { color: #ffd070; }
 
+/* Three share a row, since a fifth row would reach the top leaves. */
+.trio { grid-column: 1 / -1; display: flex; }
+
 .legend { width: fit-content; margin: 0.7em 0.6em 0 auto; padding: 0; list-style: none; font-size: 0.9em; }
 .legend li { margin: 0; }
 .legend li::before { content: ""; display: inline-block; width: 1.5em; height: 0.5em; margin-right: 0.6em; border-radius: 1em; }
@@ -105,6 +108,8 @@ canvas { position: fixed; inset: 0; width: 100%; height: 100%; touch-action: non
 .chart .pinch { fill: white; stroke: white; stroke-width: 0.7; }
 .chart .letting_go { fill: #071019; stroke: white; stroke-width: 0.7; }
 .chart .graft { fill: #c9a0f0; stroke: #c9a0f0; stroke-width: 0.7; }
+.chart .cut { stroke: #ff8a8a; stroke-width: 0.7; }
+.chart path.cut { stroke-width: 1.5; }
 
 dialog h2:focus { outline: none; }
 
@@ -131,6 +136,8 @@ dialog h2:focus { outline: none; }
   .controls { inset: auto 0 5.8em; display: grid; justify-items: center; }
   .buttons { grid-template-columns: auto 9.8em auto; font-size: min(13px, 3.6vw); background: none; }
   .buttons button { padding-inline: 0.4em; }
+  .trio { display: contents; }
+  #cut-graft { order: 1; }
   .legend { display: grid; grid: auto auto / auto auto; grid-auto-flow: column; column-gap: 1em; margin-inline: 0; }
   .gauge.lone { inset: 128px auto auto calc(50vw - 11.75em); font-size: clamp(10.5px, 1.7vh, 16px); }
 }
@@ -142,4 +149,9 @@ dialog h2:focus { outline: none; }
   .controls { bottom: 5.4em; }
   .buttons button { min-height: 0; height: 24px; }
   .legend { margin-top: 0.3em; }
+}
+
+/* With less still, the buttons go below the legend, so that their last row clears the tubers. */
+@media (max-aspect-ratio: 4/5) and (max-height: 510px) {
+  .legend { order: -1; }
 }

@@ -139,6 +139,30 @@ test "a graft shows while it's dragged, and then is tied on and carries grains" 
   expect grains_seen(tab, graft) > 0
 }
 
+test "a cut takes a graft out of the picture, with its twine and its clip" {
+  set_time_limit(8m)
+  tab = open_world()
+  tab.click("Pause")
+  wait(200ms)
+  graft = Stem.graft(stem_near(vec2(-19, 41)).curve.end, stem_near(vec2(0, 57.5)).curve.end)
+  places = [graft.curve.at(0.6), graft.beside(0, 1), graft.beside(1, 1), graft.beside(0.5, -1.5)]
+  bare = places.map(at => color(tab, at))
+  for (from, to) in [(graft.curve.start, graft.curve.end), (graft.middle(), graft.middle())] {
+    drag(tab, from, to)
+    tab.pointer_up()
+  }
+
+  tab.click("Cut a graft")
+  wait(200ms)
+  for k, at in places { expect color(tab, at) != bare[k] }
+
+  drag(tab, graft.middle(), graft.middle())
+  tab.pointer_up()
+  point(tab, left_air)
+  wait(200ms)
+  expect places.map(at => color(tab, at)) == bare
+}
+
 test "the ledger shows the vine's own figures, which add up by day and by night" {
   set_time_limit(8m)
   tab = open_world()

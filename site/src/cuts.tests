@@ -2,6 +2,7 @@
 import ./captions { about_world }
 import ./commands { RingKey }
 import ./experiments { add_gauges, air, click, counts, drag, gauge, paused, pinches, step, trunk }
+import ./gauges/diary { Mark }
 import ./gauges/tags { tags_on }
 import ./hand { Touch }
 import ./ring { Ring }
@@ -40,6 +41,7 @@ test "a graft that's cut at once leaves the day as it would have been" {
 
   step(edit world, 108)
   expect counts(world, :a) is (1778, 1612, _) and world.plant.sap.ledger() == ungrafted_day
+  expect world.diary.marks == [Mark { tick: 0, act: :graft }, Mark { tick: 0, act: :cut }]
 }
 
 test "a graft that was pinched before any time ran is cut with its clip" {
@@ -109,7 +111,9 @@ test "the vine's own stem and a gauged graft are refused, and each refusal uses 
     cut(edit world, at)
     world.move(air)
     expect about_world(world) == reason and world.tool is none
-    expect are_alike(world, before) and world.gauges == before.gauges
+    expect are_alike(world, before)
+      and world.gauges == before.gauges
+      and world.diary == before.diary
   }
 
   world.remove_gauge(:a)

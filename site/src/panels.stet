@@ -51,12 +51,25 @@ pub view Controls(readout: Readout, on.command: Command, on.save) {
           <Icon name={icons.sunrise}/>"Skip to morning"
         }
       </button>
-      <button class="ghost small" aria-pressed={readout.is_paused} on.click={on.command(:pause)}>
-        <Icon name={icons.pause}/>"Pause"
-      </button>
-      <button class="ghost small" on.click={on.command(:step)}>
-        <Icon name={icons.step_forward}/>"Step"
-      </button>
+      <div class="trio">
+        <button class="ghost small" aria-pressed={readout.is_paused} on.click={on.command(:pause)}>
+          <Icon name={icons.pause}/>"Pause"
+        </button>
+        <button class="ghost small" on.click={on.command(:step)}>
+          <Icon name={icons.step_forward}/>"Step"
+        </button>
+        <button
+          id="cut-graft"
+          class="ghost small"
+          aria-pressed={readout.tool == :knife}
+          on.click={
+            event.stop_propagation()
+            on.command(:cut_graft)
+          }
+        >
+          <Icon name={icons.scissors}/>"Cut a graft"
+        </button>
+      </div>
       <button
         id="add-gauge"
         class="ghost small"
@@ -111,11 +124,19 @@ view Guide(on.close) {
         "tips. Pause to read it, Step to go on by a second, and Save readings for a spreadsheet. "
         "Start over keeps a pause, so you can repeat an experiment exactly."
       </p>
+      <h3>"Cutting a graft"</h3>
+      <p>
+        "Press Cut a graft, and then click one. It comes off with its twine and any clip, and the "
+        "grains in it run out at the end where the pressure is lower. Each chart marks the cut. "
+        "If it has a gauge, remove that first, and if grains are caught in its pinch, let it go. "
+        "The vine's own stems can't be cut."
+      </p>
       <h3>"Things to try"</h3>
       <ul>
         <li>"Drag the beam from side to side, and watch the trunk reverse."</li>
         <li>"Hold the sun on one cane, and grow fruit of a single color."</li>
         <li>"Pinch a shaded cane till it wilts, and then save it with a graft."</li>
+        <li>"Cut that graft off, and watch the cane wilt again."</li>
         <li>"Pinch off all four tubers, and see how the vine bears the night."</li>
         <li>
           "Pause, start over, and put a gauge on the trunk, just left of the base. "

@@ -1,5 +1,5 @@
 import test_tabs { css, wait }
-import ./viewer { add_gauges, click_at, figures, open_paused, three_stems }
+import ./viewer { add_gauges, click_at, figures, make_graft, open_paused, three_stems }
 
 with test_tabs
 
@@ -67,13 +67,69 @@ test "Escape, the same button, another button or a click in the air cancels Add 
   expect tab.is_visible("Nothing gets through this pinch. Click to let it go.")
 }
 
+test "Cut a graft is canceled as Add a gauge is, and each cancels the other" {
+  set_time_limit(8m)
+  tab = open_paused()
+  make_graft(tab)
+  for way in 0..4 {
+    tab.click("Cut a graft")
+    expect tab.attribute("Cut a graft", "aria-pressed") == "true"
+    expect tab.is_visible("Click a graft to cut it off. Escape cancels.")
+    match way {
+      0 => tab.press("escape")
+      1 => tab.click("Cut a graft")
+      2 => tab.click("Hold the sun")
+      else => click_at(tab, 600.0, 180.0)
+    }
+
+    wait(200ms)
+    expect tab.attribute("Cut a graft", "aria-pressed") == "false"
+    click_at(tab, 596.0, 419.0)
+    expect tab.has_text(
+      css(".caption"),
+      if way % 2 == 0 { "this pinch" } else { "crossing a graft" },
+    )
+  }
+
+  for (first, second) in [("Add a gauge", "Cut a graft"), ("Cut a graft", "Add a gauge")] {
+    for label in ["Hold the sun", first, second] { tab.click(label) }
+    expect [first, second].map(label => tab.attribute(label, "aria-pressed") == "true")
+      == [false, true]
+  }
+
+  click_at(tab, 596.0, 419.0)
+  expect tab.texts(css(".tag text")) == ["A"] and tab.count(css(".arrow")) == 1
+}
+
+test "a tap cuts a graft once its gauge is removed, and X cuts one too" {
+  set_time_limit(8m)
+  tab = open_paused()
+  make_graft(tab)
+  add_gauges(tab, [(596.0, 419.0), (614.0, 581.0)])
+  for (x, y, reason) in [(614.0, 581.0, "the vine's own stems"), (596.0, 419.0, "has gauge A")] {
+    tab.click("Cut a graft")
+    click_at(tab, x, y)
+    expect tab.has_text(css(".caption"), reason)
+  }
+
+  tab.click("Remove gauge A")
+  tab.click("Cut a graft")
+  tab.finger_down(css("canvas"), 596.0, 419.0)
+  tab.finger_up()
+  wait(200ms)
+  expect tab.count(css(".mark.cut")) == 1
+
+  // The first X only shows the ring, at the crown.
+  make_graft(tab)
+  for key in ("x" + "w".repeat(25) + "a".repeat(8) + "x").chars { tab.press("{key}") }
+  wait(200ms)
+  expect tab.count(css(".mark.cut")) == 2 and tab.count(css(".mark.pinch")) == 0
+}
+
 test "a gauge's tag is by its stem and lets a click through, and a graft's has an arrow" {
   set_time_limit(8m)
   tab = open_paused()
-  tab.point_at(css("canvas"), 521.0, 376.0)
-  tab.pointer_down()
-  tab.point_at(css("canvas"), 672.0, 508.0)
-  tab.pointer_up()
+  make_graft(tab)
   add_gauges(tab, [(614.0, 581.0)])
   expect tab.texts(css(".tag text")) == ["A"] and tab.count(css(".arrow")) == 0
   tag = tab.bounding_box(css(".tag text"))
@@ -93,13 +149,20 @@ test "a gauge's tag is by its stem and lets a click through, and a graft's has a
   expect tab.is_visible("Nothing gets through this pinch. Click to let it go.")
 }
 
-test "the legend has a graft, and the guide has gauges and their keys" {
+test "the legend has a graft, and the guide has gauges, cutting and their keys" {
   set_time_limit(8m)
   tab = open_paused()
   expect tab.texts(css(".legend li"))
     == ["Sap running toward the base", "Sap running toward the tips", "A graft"]
   tab.click("How it works")
-  for words in ["Gauges", "Pause, or go on", "Run for one second", "Set a gauge on a stem"] {
+  for words in [
+    "Gauges",
+    "Pause, or go on",
+    "Run for one second",
+    "Set a gauge on a stem",
+    "Cutting a graft",
+    "Cut a graft off",
+  ] {
     expect tab.is_visible(words)
   }
 

@@ -225,7 +225,8 @@ pub fn World.release(edit self) {
   // A click that's meant for a tool pinches nothing, even if it's refused.
   claim match (old @hand.grip, old @hand.target) {
     (:pressing(_), :stem(id)) if old @tool is none => @plant.vine.is_toggled(old @plant.vine, id)
-    (:pressing(_), :stem(_)) if old @tool == :knife => @plant.sap.ledger() == old @plant.sap.ledger()
+    (:pressing(_), :stem(_)) if old @tool == :knife =>
+      @plant.sap.ledger() == old @plant.sap.ledger()
     (:grafting(from, some(to), _), _) => @plant.vine.is_grafted(old @plant.vine, from, to)
     else => identical(@plant, old @plant)
   }
@@ -275,6 +276,7 @@ fn World.use_on(edit self, tool: Tool, stem: VeinId) {
     :gauge => if @gauges.set(stem) is :free(_) { return }
     :knife => if @cut_refusal(stem) is none {
       @hand = Hand()  // What it was on has gone.
+      @diary.mark(:cut)
       @gauges.renumber(stem)
       @plant.cut(stem)
       return

@@ -3,7 +3,7 @@ import test_tabs { BoundingBox, BrowserTab, css, role, wait }
 import ../plant/growth
 import ../plant/vine { Stem }
 import ../sinkhole
-import ../viewer { add_gauges, click_at, figures, open_paused, three_stems }
+import ../viewer { add_gauges, click_at, figures, make_graft, open_paused, three_stems }
 
 with test_tabs
 
@@ -63,15 +63,34 @@ test "a card shows the pressures behind a pinch, and Zero clears its counts" {
 test "a graft's card says back and forward" {
   set_time_limit(8m)
   tab = open_paused()
-  tab.point_at(css("canvas"), 521.0, 376.0)
-  tab.pointer_down()
-  tab.point_at(css("canvas"), 672.0, 508.0)
-  tab.pointer_up()
+  make_graft(tab)
   add_gauges(tab, [(614.0, 581.0), (596.0, 419.0)])
   step(tab, 108)
   expect tab.texts(css(".gauge-b dt"))[..2] == ["Back", "Forward"]
   expect read(tab, "B").starts_with("752 584 ") and read(tab, "B").ends_with(" 2 turns")
   expect tab.count(css(".mark.graft")) == 2
+}
+
+test "each chart marks a cut at its own second, and the key has room for its sign" {
+  set_time_limit(8m)
+  tab = open_paused()
+  add_gauges(tab, three_stems)
+  make_graft(tab)
+  step(tab, 10)
+  ledger = figures(tab)
+  tab.click("Cut a graft")
+  click_at(tab, 596.0, 419.0)
+  expect figures(tab) == ledger
+  expect [".mark", ".mark.graft", ".mark.cut"].map(mark => tab.count(css(mark))) == [6, 3, 3]
+
+  (axis, cut) = (tab.bounding_boxes(css(".rule"))[1], tab.bounding_box(css(".gauge-a .mark.cut")))
+  expect (((cut.x + cut.width / 2.0) - axis.x) / axis.width * 217.0 - 10.0).abs() < 0.5
+  expect tab.texts(css(".gauge-a .key text"))
+    == ["Grains a second", "pinch", "let go", "graft", "cut", "night"]
+  (key, chart) =
+    (tab.bounding_boxes(css(".gauge-a .key *")), tab.bounding_box(css(".gauge-a .chart")))
+  expect key.size == 11 and key[10].x + key[10].width <= chart.x + chart.width
+  for k in 1..11 { expect key[k - 1].x + key[k - 1].width <= key[k].x }
 }
 
 test "the caption explains a refusal, and the keyboard can remove a gauge and set another" {
@@ -150,6 +169,13 @@ fn outline_of_vine() -> List<Vec2> {
   ) + joints.flat_map(from => joints.map(to => Stem.graft(from, to).middle()))
 }
 
+fn covers(box: BoundingBox, outline: [Vec2], width: Int, height: Int) -> Bool {
+  camera = sinkhole.camera(F32(width) / F32(height))
+  outline
+    .map(at => (at - camera.top_left) * (F32(width) / camera.size.x))
+    .any(at => 0.0 < F64(at.x) - box.x < box.width and 0.0 < F64(at.y) - box.y < box.height)
+}
+
 test "no card covers the vine, the ledger, a button or another card, or moves the picture" {
   set_time_limit(8m)
   tab = open_paused()
@@ -164,15 +190,29 @@ test "no card covers the vine, the ledger, a button or another card, or moves th
     window = BoundingBox { x: 0.0, y: 0.0, width: F64(width), height: F64(height) }
     expect tab.bounding_box(css("canvas")) == window and tab.count(css(".gauge")) == count
 
-    camera = sinkhole.camera(F32(width) / F32(height))
-    places = outline.map(at => (at - camera.top_left) * (F32(width) / camera.size.x))
     boxes = tab.bounding_boxes(css(".gauge, .accounts, .buttons, .legend, .caption"))
     for box in tab.bounding_boxes(css(".gauge, .buttons")) {
       expect 0.0 <= box.x <= window.width - box.width and 0.0 <= box.y <= window.height - box.height
       expect boxes.count(other => other.overlaps(box)) == 1
-      expect not places.any(
-        at => 0.0 < F64(at.x) - box.x < box.width and 0.0 < F64(at.y) - box.y < box.height
-      )
+      expect not covers(box, outline, width, height)
     }
+  }
+}
+
+test "Cut a graft covers no card and no part of the vine, even in a small window" {
+  set_time_limit(8m)
+  tab = open_paused()
+  add_gauges(tab, three_stems)
+  outline = outline_of_vine()
+  for (width, height) in [
+    (1344, 848), (1240, 620), (844, 620), (781, 390), (740, 360), (568, 320), (600, 600),
+    (390, 800), (375, 520), (320, 454),
+  ] {
+    tab.resize(width, height)
+    wait(200ms)
+    box = tab.bounding_box("Cut a graft")
+    expect 0.0 <= box.x <= F64(width) - box.width and 0.0 <= box.y <= F64(height) - box.height
+    expect not tab.bounding_boxes(css(".gauge")).any(card => card.overlaps(box))
+    expect not covers(box, outline, width, height)
   }
 }

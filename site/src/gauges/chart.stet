@@ -84,6 +84,7 @@ pub view Chart(gauge: Gauge, diary: Diary) {
 table height_of(act: Act) -> F64 {
   :pinch      => 0.0
   :graft      => 0.15
+  :cut        => 0.78
   :letting_go => 0.95
 }
 
@@ -92,19 +93,22 @@ view Sign(act: Act, x: F64, y: F64) {
     :pinch => <path class="pinch" d="M{x} {y} m-3 -3 h6 l-3 6 z"/>
     :letting_go => <path class="letting_go" d="M{x} {y} m-3 3 h6 l-3 -6 z"/>
     :graft => <path class="graft" d="M{x} {y} m-3.5 0 l3.5 -3.5 l3.5 3.5 l-3.5 3.5 z"/>
+    :cut => <path class="cut" d="M{x} {y} m-3 -3 l6 6 m0 -6 l-6 6"/>
   }
 }
 
 view Key() {
-  <g transform="translate(0 82)">
+  <g class="key" transform="translate(0 82)">
     <text>"Grains a second"</text>
-    <Sign act={:pinch} x={92.0} y={-3.0}/>
-    <text x="98">"pinch"</text>
-    <Sign act={:letting_go} x={134.0} y={-3.0}/>
-    <text x="140">"let go"</text>
-    <Sign act={:graft} x={177.0} y={-3.0}/>
-    <text x="183">"graft"</text>
-    <path class="night" d="M213 -7 h9 v8 h-9 z"/>
-    <text x="225">"night"</text>
+    <Sign act={:pinch} x={82.0} y={-3.0}/>
+    <text x="87">"pinch"</text>
+    <Sign act={:letting_go} x={120.0} y={-3.0}/>
+    <text x="125">"let go"</text>
+    <Sign act={:graft} x={159.0} y={-3.0}/>
+    <text x="164">"graft"</text>
+    <Sign act={:cut} x={194.0} y={-3.0}/>
+    <text x="199">"cut"</text>
+    <path class="night" d="M219 -7 h7 v8 h-7 z"/>
+    <text x="228">"night"</text>
   </g>
 }

@@ -4,7 +4,7 @@ import ../plant/plant { ticks_per_second }
 // A chart keeps this many finished seconds, which is two days and two nights.
 pub const chart_seconds = 216
 
-pub type Act = pinch | letting_go | graft
+pub type Act = pinch | letting_go | graft | cut
 
 pub data Mark { tick: Int, act: Act }
 

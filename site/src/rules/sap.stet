@@ -1,5 +1,6 @@
 // Every grain of sugar in the vine, and the ledger that accounts for them. Other modules can only
-// change a Sap by `make`, `use`, `flow` and `vacate`, so what's claimed here holds whatever they do.
+// change a Sap by `make`, `use`, `flow` and `vacate`, so what's claimed here holds whatever they
+// do.
 import ./balance
 import ./dice { Dice }
 import ./laws
@@ -133,7 +134,8 @@ pub spec fn follows(network: Network, before: Grain, after: Grain) -> Bool {
 pub fn Sap.is_trapped_in(self, network: Network, id: VeinId) -> Bool {
   require id < network.veins.size
 
-  network.veins[id].is_pinched and @grains.any(grain => grain.place is :flowing(vein, _) and vein == id)
+  network.veins[id].is_pinched
+    and @grains.any(grain => grain.place is :flowing(vein, _) and vein == id)
 }
 
 // Empties a vein that's about to be removed from the network.
