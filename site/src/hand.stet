@@ -100,7 +100,7 @@ fn joint_for(touch: Touch, plant: Plant) -> NodeId? {
 
 // A stem's middle belongs to it, whatever graft or clip lies over it, so that it can always be
 // pinched. Fruit and tubers keep their clicks.
-fn target_of(touch: Touch, plant: Plant) -> Target {
+pub fn target_of(touch: Touch, plant: Plant) -> Target {
   claim result.is_on(plant.vine)
 
   // Within half a unit of a stem's middle, that stem only loses to one whose middle is as near, or

@@ -3,7 +3,7 @@ import ./commands { Command }
 import ./gauges/diary { Diary }
 import ./gauges/gauges { Gauges, Letter }
 import ./gauges/tally { Counts, Tally }
-import ./hand { Hand, Target, Touch }
+import ./hand { Hand, Target, Touch, target_of }
 import ./plant/plant { Plant, tick_seconds, ticks_per_second }
 import ./plant/tick_laws
 import ./rules/balance
@@ -225,8 +225,7 @@ pub fn World.release(edit self) {
   // A click that's meant for a tool pinches nothing, even if it's refused.
   claim match (old @hand.grip, old @hand.target) {
     (:pressing(_), :stem(id)) if old @tool is none => @plant.vine.is_toggled(old @plant.vine, id)
-    (:pressing(_), :stem(_)) if old @tool == :knife =>
-      @plant.sap.ledger() == old @plant.sap.ledger()
+    (:pressing(_), :stem(id)) if old @tool == :knife => @is_cut(old self, id)
     (:grafting(from, some(to), _), _) => @plant.vine.is_grafted(old @plant.vine, from, to)
     else => identical(@plant, old @plant)
   }
@@ -255,7 +254,11 @@ pub fn World.withdraw(edit self) { @hand = Hand() }
 
 // Uses a tool without a click, as M and X do, in place of any gesture that had begun.
 pub fn World.use_at(edit self, tool: Tool, touch: Touch) {
-  claim tool == :knife or identical(@plant, old @plant)
+  claim match (tool, target_of(touch, old @plant)) {
+    (:knife, :stem(id)) => @is_cut(old self, id)
+    else => identical(@plant, old @plant)
+  }
+
   claim never panics
 
   (@hand, @tool) = (Hand(), none)
@@ -269,7 +272,14 @@ pub fn World.use_at(edit self, tool: Tool, touch: Touch) {
 
 fn World.use_on(edit self, tool: Tool, stem: VeinId) {
   proved require stem < @plant.vine.stems.size
-  claim tool == :knife or identical(@plant, old @plant)
+  claim if tool == :knife { @is_cut(old self, stem) } else { identical(@plant, old @plant) }
+
+  // Whatever has been renumbered, each gauge is still on the very stem that it was set on.
+  claim every letter, was in old @gauges.by_letter {
+    @gauges.by_letter.get(letter) is some(now)
+      and @plant.vine.network.veins[now.stem] == (old @plant).vine.network.veins[was.stem]
+      and identical(@plant.vine.stems[now.stem], (old @plant).vine.stems[was.stem])
+  }
 
   @refused = none
   match tool {
@@ -286,10 +296,30 @@ fn World.use_on(edit self, tool: Tool, stem: VeinId) {
   @refused = Attempt { tool, target: :stem(stem) }
 }
 
+// Whether just this graft has come off, if it could be cut. Otherwise all is as it was.
+spec fn World.is_cut(self, earlier: World, stem: VeinId) -> Bool {
+  if earlier.can_cut(stem) {
+    @plant.is_cut(earlier.plant, stem) and @gauges.survive_cut(earlier.gauges, stem)
+  } else {
+    identical(@plant, earlier.plant) and identical(@gauges, earlier.gauges)
+  }
+}
+
+spec fn World.can_cut(self, stem: VeinId) -> Bool {
+  is_empty = every grain in @plant.sap.grains {
+    if grain.place is :flowing(id, _) { id != stem }
+  }
+
+  @plant.vine.stems[stem].is_graft
+    and (every _, gauge in @gauges.by_letter { gauge.stem != stem })
+    and (is_empty or not @plant.vine.network.veins[stem].is_pinched)
+}
+
 pub type CutRefusal = own_stem | has_gauge(Letter) | traps_grains
 
 pub fn World.cut_refusal(self, stem: VeinId) -> CutRefusal? {
   require stem < @plant.vine.stems.size
+  claim (result is none) == @can_cut(stem)
 
   if not @plant.vine.stems[stem].is_graft { return :own_stem }
   if @gauges.offer(stem) is :already_has(letter) { return :has_gauge(letter) }

@@ -111,9 +111,21 @@ pub fn Gauges.zero(edit self, letter: Letter) {
 
 pub fn Gauges.remove(edit self, letter: Letter) { _ = @by_letter.swap_remove(letter) }
 
+// Whether there are the same gauges with the same readings, and the stems after this one have each
+// moved down by one.
+pub spec fn Gauges.survive_cut(self, earlier: Gauges, cut: VeinId) -> Bool {
+  (every letter, _ in @by_letter { earlier.by_letter.has(letter) })
+    and every letter, was in earlier.by_letter {
+      @by_letter.get(letter) is some(now)
+        and now == Gauge { ..was, stem: now.stem }
+        and now.stem == if was.stem < cut { was.stem } else { was.stem - 1 }
+    }
+}
+
 // Keeps each gauge on its own stem, when one that has no gauge is removed.
 pub fn Gauges.renumber(edit self, removed: VeinId) {
   proved require every _, gauge in @by_letter { gauge.stem != removed }
+  claim @survive_cut(old self, removed)
 
   for _, edit gauge in @by_letter { gauge.stem = renumbered(gauge.stem, removed) }
 }

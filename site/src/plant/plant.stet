@@ -97,10 +97,22 @@ pub fn Plant.graft(edit self, from: NodeId, to: NodeId) {
 pub fn Plant.cut(edit self, graft: VeinId) {
   require graft < @vine.stems.size and @vine.stems[graft].is_graft
   proved require not @sap.is_trapped_in(@vine.network, graft)
+  claim @is_cut(old self, graft) and @census.counts(@sap.grains)
+  claim balance.is_kept_by_cut(old @sap, @sap, old @vine.network.veins, @vine.network.veins, graft)
 
   @sap.vacate(@vine.network, graft)
   @vine.cut(graft)
   @census = @sap.census(@vine.sites.size)
+  proof balance.cuts_keep_the_books(old @sap, @sap, old @vine.network, @vine.network, graft)
+}
+
+// Whether nothing differs but that one stem has gone, and its grains have run out of it.
+pub spec fn Plant.is_cut(self, earlier: Plant, id: VeinId) -> Bool {
+  @vine.is_cut(earlier.vine, id)
+    and @sap.survives_cut(earlier.sap, earlier.vine.network, id)
+    and identical(@conditions, earlier.conditions)
+    and identical(@orchard, earlier.orchard)
+    and identical(@dice, earlier.dice)
 }
 
 // Whether the grains, the ledger, the fruit and the state of each organ are all the same.

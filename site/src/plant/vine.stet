@@ -43,6 +43,11 @@ pub type Vine {
   // Only a bare crown has no vein. An organ has just one, so a tuber has one to call its own.
   claim every node in @network.nodes { node.veins.size > 0 or @sites.size == 1 }
   claim every node in @network.nodes { node.organ == :joint or node.veins.size == 1 }
+  // A graft only joins joints, and no node hangs by one, so cutting it leaves each node a vein.
+  claim every id, stem in @stems {
+    not stem.is_graft or @network.has(@network.veins[id].to, :joint)
+  }
+  claim every node in @network.nodes { node.veins.size == 0 or not @stems[node.veins[0]].is_graft }
   claim @stems.count(stem => stem.is_graft) <= 12
   claim @stems.size - @stems.count(stem => stem.is_graft) + 1 == @sites.size <= max_nodes
 
@@ -140,9 +145,18 @@ pub fn Vine.graft(edit self, from: NodeId, to: NodeId) {
   @stems.push(stem)
 }
 
+// Whether nothing differs but that one stem has gone.
+pub spec fn Vine.is_cut(self, earlier: Vine, id: VeinId) -> Bool {
+  @network.is_without(earlier.network, id)
+    and identical(@stems[..], earlier.stems[..id] + earlier.stems[id + 1..])
+    and identical(@sites, earlier.sites)
+}
+
 pub fn Vine.cut(edit self, graft: VeinId) {
   require graft < @stems.size and @stems[graft].is_graft
+  claim @is_cut(old self, graft)
 
+  prove every node in @network.nodes { node.veins.size == 0 or node.veins[0] != graft }
   @network.remove_vein(graft)
   _ = @stems.remove(graft)
 }

@@ -1,7 +1,7 @@
 // The books of one part of the vine, which a gauge on the only way in has to agree with. Only
 // claims use these. A part is a set of nodes, with the nearer half of each vein that meets them.
 import ./moves { Place }
-import ./network { NodeId, Vein, VeinId }
+import ./network { Network, NodeId, Vein, VeinId }
 import ./passings { Passing, Way }
 import ./sap { Sap }
 
@@ -69,4 +69,51 @@ pub spec fn is_kept(before: Sap, after: Sap, veins: [Vein]) -> Bool {
 // Making sugar and using it bring none in, and take none out.
 pub spec fn is_unchanged(before: Sap, after: Sap, veins: [Vein]) -> Bool {
   every part: Set<NodeId> { imports(after, veins, part) == imports(before, veins, part) }
+}
+
+// Nor does a cut, for a part whose only way in is some other stem. `rest` are the veins it leaves.
+pub spec fn is_kept_by_cut(
+  before: Sap,
+  after: Sap,
+  veins: [Vein],
+  rest: [Vein],
+  cut: VeinId,
+) -> Bool {
+  every part: Set<NodeId> {
+    every stem: VeinId {
+      if stem != cut and is_only_way(veins, part, stem) {
+        imports(after, rest, part) == imports(before, veins, part)
+      }
+    }
+  }
+}
+
+pub proof fn cuts_keep_the_books(
+  before: Sap,
+  after: Sap,
+  network: Network,
+  rest: Network,
+  cut: VeinId,
+) {
+  require rest.is_without(network, cut) and after.survives_cut(before, network, cut)
+  require before.is_in(network) and every grain in before.eaten { grain.place is :resting(_) }
+  claim is_kept_by_cut(before, after, network.veins, rest.veins, cut)
+
+  prove every part: Set<NodeId> {
+    if network.veins[cut].is_pinched
+        or part.has(network.veins[cut].from) == part.has(network.veins[cut].to) {
+      imports(after, rest.veins, part) == imports(before, network.veins, part)
+    }
+  } by {
+    prove every k, grain in before.grains {
+      is_in(rest.veins, part, after.grains[k].place) == is_in(network.veins, part, grain.place)
+    }
+
+    prove after.grains.count(grain => is_in(rest.veins, part, grain.place))
+      == before.grains.count(grain => is_in(network.veins, part, grain.place))
+    prove after.grains.count(grain => part.has(grain.leaf))
+      == before.grains.count(grain => part.has(grain.leaf))
+    prove after.eaten.count(grain => is_in(rest.veins, part, grain.place))
+      == before.eaten.count(grain => is_in(network.veins, part, grain.place))
+  }
 }

@@ -1,7 +1,7 @@
 // The laws that every move of every grain obeys, in the words of SPEC.md. Only claims use these,
 // and they share no function or limit with moves.stet, which is proved to keep them.
 import ./moves { Place }
-import ./network { Network, Organ, grain_pressure }
+import ./network { Network, Organ, VeinId, grain_pressure }
 import ./passings { Passing }
 
 pub spec fn is_lawful(network: Network, before: Place, after: Place) -> Bool {
@@ -90,6 +90,42 @@ pub proof fn pinches_seal_off(network: Network, is_inside: [Bool], before: Place
 
   require is_lawful(network, before, after)
   claim is_inside[node_of(network, before)] == is_inside[node_of(network, after)]
+}
+
+// What a cut may do to a grain. One that's in the cut vein makes a lawful move to an end of it, or
+// goes to the nearer end if they're level and it isn't pinched. Any other stays where it is, though
+// the veins after that one each move down by one.
+pub spec fn is_lawful_cut(network: Network, cut: Int, before: Place, after: Place) -> Bool {
+  :flowing(id, along) = before else return after == before
+  if id != cut {
+    return after is :flowing(same, at)
+      and at == along
+      and same == if id < cut { id } else { id - 1 }
+  }
+
+  :resting(node) = after else return false
+  if falls(network, id) or rises(network, id) { return is_lawful(network, before, after) }
+  vein = network.veins[id]
+  not vein.is_pinched and node == if along * 2 < vein.length { vein.from } else { vein.to }
+}
+
+// So a cut can't let sugar in or out of a ring of pinches either, even if the cut vein is in it.
+pub proof fn cuts_break_no_seal(
+  network: Network,
+  cut: VeinId,
+  rest: Network,
+  is_inside: [Bool],
+  before: Place,
+  after: Place,
+) {
+  require is_inside.size == network.nodes.size
+  require every vein in network.veins {
+    vein.is_pinched or is_inside[vein.from] == is_inside[vein.to]
+  }
+
+  require rest.is_without(network, cut) and exists(network, before)
+  require is_lawful_cut(network, cut, before, after)
+  claim is_inside[node_of(network, before)] == is_inside[node_of(rest, after)]
 }
 
 // Whether a part of the vine is ringed by pinches, and has no organ whose sugar could take a

@@ -54,6 +54,9 @@ pub fn next_place(network: Network, stores: [Size], place: Place, luck: Luck) ->
 // at the nearer one if they're level.
 pub fn place_without(network: Network, removed: VeinId, place: Place) -> Place {
   require removed < network.veins.size
+  proved require laws.exists(network, place)
+  proved require if place is :flowing(id, _) and id == removed { not network.veins[id].is_pinched }
+  claim laws.is_lawful_cut(network, removed, place, result)
 
   :flowing(id, along) = place else return place
   if id != removed { return :flowing(renumbered(id, removed), along) }

@@ -80,6 +80,14 @@ pub spec fn Network.is_toggled(self, earlier: Network, id: VeinId) -> Bool {
   }
 }
 
+// Whether nothing differs but that one vein has gone. The rest keep their order and their pinches.
+pub spec fn Network.is_without(self, earlier: Network, id: VeinId) -> Bool {
+  id < earlier.veins.size
+    and @veins == earlier.veins[..id] + earlier.veins[id + 1..]
+    and @nodes.size == earlier.nodes.size
+    and @keeps_nodes(earlier)
+}
+
 pub fn Network.new() -> Network { Network { nodes: [], veins: [] } }
 
 // Whether there's such a node, and it's this kind of organ.
@@ -109,11 +117,26 @@ pub fn Network.add_vein(edit self, vein: Vein) {
 // The later veins each move down by one, so whatever names a vein has to be `renumbered` too.
 pub fn Network.remove_vein(edit self, id: VeinId) {
   require id < @veins.size
+  claim @is_without(old self, id)
+  claim every n, node in old @nodes {
+    node.veins.size == 0
+      or node.veins[0] == id
+      or @nodes[n].veins.first() == renumbered(node.veins[0], id)
+  }
 
   _ = @veins.remove(id)
-  for edit node in @nodes {
-    node.veins = node.veins.filter(k => k != id).map(k => renumbered(k, id))
+  for edit node in @nodes { node.veins = ids_without(node.veins, id) }
+}
+
+fn ids_without(ids: [VeinId], removed: VeinId) -> List<VeinId> {
+  proved require every k in 1..ids.size { ids[k - 1] < ids[k] }
+  claim every k in 1..result.size { result[k - 1] < result[k] }
+  claim every id in ids { id == removed or result.has(renumbered(id, removed)) }
+  claim every kept in result {
+    any id in ids { id != removed and kept == renumbered(id, removed) }
   }
+
+  ids.filter(id => id != removed).map(id => renumbered(id, removed))
 }
 
 // The id that a vein has once another has been removed.

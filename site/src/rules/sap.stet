@@ -142,9 +142,21 @@ pub fn Sap.is_trapped_in(self, network: Network, id: VeinId) -> Bool {
 pub fn Sap.vacate(edit self, network: Network, id: VeinId) {
   require id < network.veins.size
   proved require @is_in(network) and not @is_trapped_in(network, id)
+  claim @survives_cut(old self, network, id)
 
   @passings.clear()  // They've been counted, and go by the old ids.
   for edit grain in @grains { grain.place = moves.place_without(network, id, grain.place) }
+}
+
+// Whether the ledger and each grain are the same, but for what cutting this vein may do to them.
+pub spec fn Sap.survives_cut(self, earlier: Sap, network: Network, cut: VeinId) -> Bool {
+  @ledger() == earlier.ledger()
+    and @eaten == earlier.eaten
+    and @grains.size == earlier.grains.size
+    and every k, before in earlier.grains {
+      (@grains[k].serial, @grains[k].leaf) == (before.serial, before.leaf)
+        and laws.is_lawful_cut(network, cut, before.place, @grains[k].place)
+    }
 }
 
 // How many grains are resting in each node, and how many are stored there.
