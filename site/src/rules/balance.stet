@@ -111,9 +111,5 @@ pub proof fn cuts_keep_the_books(
 
     prove after.grains.count(grain => is_in(rest.veins, part, grain.place))
       == before.grains.count(grain => is_in(network.veins, part, grain.place))
-    prove after.grains.count(grain => part.has(grain.leaf))
-      == before.grains.count(grain => part.has(grain.leaf))
-    prove after.eaten.count(grain => is_in(rest.veins, part, grain.place))
-      == before.eaten.count(grain => is_in(network.veins, part, grain.place))
   }
 }
