@@ -54,6 +54,7 @@ A refusal uses up the click, pinches nothing, and is explained in the caption. T
 - The picture can't be zoomed, so stems are small on an upright phone.
 - Leaves don't shade each other, so a leaf in another's shadow can be a feeder. A wilted leaf's light is measured where it stood upright.
 - A window that's under 1240 by 620, or taller than it's wide, shows one gauge's card at a time. On a phone that's on its side, or in a window as small, that card covers part of the vine.
+- In an upright window that's under about 600 pixels tall, the legend or the upper buttons can lie over the roots.
 - A reload loses pinches, grafts and gauges, and Start over doesn't ask first.
 - A stem or a joint has room for any number of grains. So hundreds can gather behind a pinch, where they're drawn on top of each other.
 
@@ -78,9 +79,16 @@ The organs:
 
 The hand:
 
-- A click changes the pinch on just the stem that the hand is on, unless it's meant for a gauge. Then it pinches nothing, even if the gauge is refused. A graft adds just one open stem between two joints, unless they're the same, they're already joined or the vine has twelve. It's picked up at a joint of the stem that was pressed, and over another stem it only snaps to one of that stem's joints.
+- A click changes the pinch on just the stem that the hand is on, unless it's meant for a gauge or a cut. Then it pinches nothing, even if it's refused. A graft adds just one open stem between two joints, unless they're the same, they're already joined or the vine has twelve. It's picked up at a joint of the stem that was pressed, and over another stem it only snaps to one of that stem's joints.
 - Within 4 pixels of a stem's middle, in a window of 1344 by 848, the pointer finds that stem or one whose middle is as near, whatever is grafted or pinched. The one exception is a fruit or a tuber that's in its reach. Where the middles and the fruit lie, and what the pointer finds elsewhere, are only tested.
-- Neither a click nor a graft changes a grain, the ledger, a fruit or a pressure. Pointing, moving the beam and every button but Step and Start over leave the whole plant as it was, until the next tick.
+- No gesture changes the ledger, a fruit or a pressure, and none but a cut changes a grain. Pointing, moving the beam and every button but Step and Start over leave the whole plant as it was, until the next tick.
+
+The cuts:
+
+- A cut takes off just the graft that the hand is on. Every other stem stays, with its own pinch, and each gauge stays on its own stem, with its readings. That X acts where the ring is, is only tested.
+- A cut is refused just when the stem is the vine's own, has a gauge, or is pinched with grains in it. Then the plant and the gauges are as they were.
+- Each grain in a cut graft goes to its lower end, or to the nearer end if they're level, and keeps the name of its leaf. No other grain moves.
+- So a cut lets no sugar in or out of a part of the vine that's ringed by pinches, or one whose only open way in is a gauge's stem.
 
 The gauges:
 
@@ -102,6 +110,7 @@ Most of those say what may happen, so a vine that made no sugar would keep them.
 - Pressure follows the sugar, and sap comes to rest where it has nowhere to go. Grains do leave a rich organ, and divide at a fork as the sap does.
 - Lit leaves do make sugar, in step with their light, and nothing is lit at night. Shaded leaves, roots and fruit do use it, and leaves wilt without it. Tubers do bank by day and release at night. Fallen fruit rots away.
 - The page ticks the world and passes it the pointer, one finger at a time. Away from the stems' middles, the pointer finds the front one of the parts that overlap. The beam, the buttons, the keys, the captions, the traces and the figures on the page do what's said above.
+- Cut a graft is canceled, its refusals are explained and its cuts are marked as described above. A cut graft leaves the picture, with its twine and clip. At ten sizes of window, the button covers no card and none of the vine.
 - A gauge's turns, Zero, its chart's bars, nights and marks, its tag and the saved readings are as they're described above. At 1344 by 848 and seven other sizes, no card covers the vine, the ledger or a button.
 - Each of the vine's own 169 stems can be pinched and let go, by a click or by the ring, with twelve grafts over it. No fruit or tuber ever covers the middle of one.
 - The picture shows the beam, stems, grains, leaves, fruit, tubers, pinches, grafts and traces. The tests look for each in its pixels.
@@ -118,7 +127,7 @@ It's all in site/src. Start with rules/laws.stet, which states the laws of motio
 |-|-|
 | rules/ | Pressures and grains, in whole numbers |
 | plant/ | The vine's shape, and when its organs make and use sugar |
-| world.stet, sun.stet, hand.stet, ring.stet | Time, the beam, and gestures by pointer or keyboard |
+| world.stet, sun.stet, hand.stet, ring.stet | Time, the beam, and gestures and cuts by pointer or keyboard |
 | gauges/ | The gauges, and their tags, cards, charts and readings |
 | draw/ | The shaders, which scene.stet puts together |
 | app.stet, panels.stet, captions.stet | The page and its words |
