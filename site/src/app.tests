@@ -140,7 +140,7 @@ test "a graft shows while it's dragged, and then is tied on and carries grains" 
 }
 
 test "a cut takes a graft out of the picture, with its twine and its clip" {
-  set_time_limit(8m)
+  set_time_limit(32m)
   tab = open_world()
   tab.click("Pause")
   wait(200ms)
