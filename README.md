@@ -60,13 +60,15 @@ A refusal uses up the click, pinches nothing, and is explained in the caption. T
 
 ## The rules
 
-These are **proved** of the world that the page runs, for any gestures, any beam and any rolls of the dice.
+These are **proved** of the world that the page runs, for any gestures, any beam and any rolls of the dice. Its time passes in ticks, 60 to a second.
+
+The proofs begin once a stem or an action has been chosen. It's only tested that a click or a key chooses the stem under the pointer or the ring, and that each button and key chooses the right action.
 
 The grains:
 
 - Sugar made always equals sugar moving, stored and used. "Moving" is every grain that isn't in a tuber's store, even if it's waiting in an organ or a pinch.
 - Each tick gives each grain one move, by the pressures and pinches that the vine has at the end of that tick. A grain keeps the name of the leaf that made it, and is only gone if it was used.
-- No grain moves toward higher pressure, and none jumps from one vein to another. A grain in an open vein always moves if the pressures at its ends differ, so it turns around as soon as they do.
+- No grain moves toward higher pressure, and none jumps from one vein to another. A grain in an open vein always moves if the pressures at its ends differ, so it turns around as soon as the other end is the lower.
 - No grain moves into, along or out of a pinched stem. So none enters or leaves a part of the vine that's ringed by pinches. Nor does pressure get in or out: it stays between the lowest and the highest that the part had, or that its own organs' sugar makes.
 - A tuber releases a grain, and its store falls, only while its one stalk is open and both ends of it are below what six and a half grains give a leaf. It never banks sugar while its own end is below that, it holds 800 grains at most, and nothing else stores any.
 
@@ -77,27 +79,32 @@ The organs:
 - Only a shaded leaf, a root or a fruit uses sugar, and only a grain that's resting in it.
 - A fruit's count of each tint, and its list of the leaves that fed it, are exactly those of the grains that it has used since it set. It drops at its 320th grain, with their tints. Drawing those counts as bands is only tested.
 
-The hand:
+The gestures:
 
-- A click changes the pinch on just the stem that the hand is on, unless it's meant for a gauge or a cut. Then it pinches nothing, even if it's refused. A graft adds just one open stem between two joints, unless they're the same, they're already joined or the vine has twelve. It's picked up at a joint of the stem that was pressed, and over another stem it only snaps to one of that stem's joints.
-- Within 4 pixels of a stem's middle, in a window of 1344 by 848, the pointer finds that stem or one whose middle is as near, whatever is grafted or pinched. The one exception is a fruit or a tuber that's in its reach. Where the middles and the fruit lie, and what the pointer finds elsewhere, are only tested.
+- A click pinches or lets go of just the chosen stem. One that's meant for a gauge or a cut pinches nothing, even if it's refused.
+- A graft adds just one open stem between two joints, unless they're the same, they're already joined or the vine has twelve. It starts at a joint of the stem that was pressed, and over another stem it only snaps to one of that stem's joints.
+- A spot within 4 pixels of a stem's middle, in a window of 1344 by 848, belongs to that stem, whatever is grafted or pinched. Only a middle that's as near, or a fruit or a tuber in the pointer's reach, can take it. Where the middles and the fruit lie is only tested.
 - No gesture changes the ledger, a fruit or a pressure, and none but a cut changes a grain. Pointing, moving the beam and every button but Step and Start over leave the whole plant as it was, until the next tick.
 
 The cuts:
 
-- A cut takes off just the graft that the hand is on. Every other stem stays, with its own pinch, and each gauge stays on its own stem, with its readings. That X acts where the ring is, is only tested.
+- A cut takes off just the chosen graft. Every other stem stays, with its own pinch, and each gauge stays on its own stem, with its readings.
 - A cut is refused just when the stem is the vine's own, has a gauge, or is pinched with grains in it. Then the plant and the gauges are as they were.
 - Each grain in a cut graft goes to its lower end, or to the nearer end if they're level, and keeps the name of its leaf. No other grain moves.
 - So a cut lets no sugar in or out of a part of the vine that's ringed by pinches, or one whose only open way in is a gauge's stem.
 
 The gauges:
 
-- In each tick, a gauge counts each grain that passes its stem's middle once, the right way, and counts nothing else.
-- So where its stem is the only open way into a part of the vine, each tick's grains in less grains out is exactly what that part gained, plus what it used, less what it made. The part reaches to the middle of that stem, and of any pinched one that leads into it.
-- Setting, zeroing or removing a gauge, and pausing, leave the plant and the sun as they were. Two vines that differ only in their gauges and their pauses are still alike after a tick.
-- The page's clock and Step change the vine only by whole ticks. Each beat of the clock leaves the world just as one tick would, or changes nothing while it's paused. A step leaves it just as 60 ticks would, and paused, with no refusal in the caption. Start over removes the gauges and keeps a pause.
-- There are three gauges at most, and one to a stem. A new one starts from 0, takes the first free letter, and is refused only if its stem has one or there are three. That a click or M asks for one on the right stem is only tested.
+- In each tick, a gauge counts each grain that passes its stem's middle once, the right way, and counts nothing else. That's proved of the two counts on its card. The chart and the saved readings are counted separately, and are only tested. It isn't proved that a pinch or a new graft leaves the counts alone.
+- Where a gauge's stem is the only open way into a part of the vine, each tick's grains in less grains out is exactly what that part gained, plus what it used, less what it made. The part reaches to the middle of that stem, and of any pinched one that leads into it.
+- There are three gauges at most, and one to a stem. A new one starts from 0, takes the first free letter, and is refused only if its stem has one or there are three.
 - A pressure is rounded to the nearest hundredth. That it's read from the right end, at the right time, is only tested.
+- Setting, zeroing or removing a gauge, and pausing, leave the plant and the sun as they were. Two vines that differ only in their gauges and their pauses are still alike after a tick.
+
+The clock:
+
+- The page's clock and Step change the vine only by whole ticks. Each beat of the clock runs exactly one tick, or does nothing during a pause. Step runs exactly 60, and leaves the vine paused.
+- Start over removes the gauges and keeps a pause.
 
 Keeping going:
 
