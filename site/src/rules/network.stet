@@ -1,6 +1,7 @@
 // The vine's plumbing: nodes that have a pressure, and the veins that join them. It's all in whole
 // numbers, and knows nothing of where things are in the picture.
 import ./laws
+import ./rest
 
 // The pressure that one grain of sugar builds up in an organ whose volume is 1.
 pub const grain_pressure = 10_000
@@ -188,6 +189,18 @@ pub fn Network.settle(edit self, sugar: [Size]) {
         if laws.is_cut_off(old self, is_inside, sugar, low, high)
             and laws.is_within(old self, is_inside, low, high) {
           laws.is_within(self, is_inside, low, high)
+        }
+      }
+    }
+  }
+
+  // In bare stems that are pinched off, the highest pressure that sap runs from keeps losing
+  // ground.
+  claim every is_inside: List<Bool> {
+    every top: Pressure {
+      if rest.is_bare(old self, is_inside) and rest.is_still_above(old self, is_inside, top) {
+        every id, node in @nodes {
+          not is_inside[id] or rest.ebbs(old self, id, node.pressure, top)
         }
       }
     }

@@ -53,6 +53,39 @@ test "sap comes to rest wherever it has nowhere to go" (shoots: [Shoot; 5], leve
   }
 }
 
+test "sap comes to rest in any tangle of loops, unless its organs' sugar differs" (
+  shoots: [(Shoot, u8); 7],
+  grafts: [(u8, Shoot); 3],
+  organs: [Organ; 2],
+  level: u8,
+) {
+  set_time_limit(2m)
+  var network = chain([:joint])
+  for k, (shoot, start) in shoots {
+    to = network.add_node(if k >= 5 { organs[k - 5] } else { :joint })
+    network.nodes[to].pressure = Int(start) * 1000
+    network.add_vein(shoot.vein(min(to, 6), to))
+  }
+
+  for (end, graft) in grafts {
+    if graft.parent % 6 != end % 6 { network.add_vein(graft.vein(6, end % 6)) }
+  }
+
+  sugar: List<Size> = network.nodes.map(node => node.organ.volume * (level % 41))
+  for _ in 0..200 {
+    if network.is_level() { break }
+    network = settled(network, sugar)
+  }
+
+  expect network.is_level()
+}
+
+fn Shoot.vein(self, parents: Size, to: NodeId) -> Vein {
+  Vein { from: @parent % parents, to, length: 1000, bore: 11 + Int(@girth) * 4 }
+}
+
+fn Network.is_level(self) -> Bool { @nodes.all(node => node.pressure == @nodes[0].pressure) }
+
 // Whether any roll of the dice makes this move in a tuber, given the state of its stalk.
 fn can_move(
   from: Place,
