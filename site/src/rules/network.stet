@@ -2,6 +2,7 @@
 // numbers, and knows nothing of where things are in the picture.
 import ./laws
 import ./rest
+import ./supply { Supply }
 
 // The pressure that one grain of sugar builds up in an organ whose volume is 1.
 pub const grain_pressure = 10_000
@@ -27,6 +28,11 @@ pub table Organ | volume: Size | push: Size | pull: Size {
   root          | 1            | 20         | 2
   fruit         | 1            | 20         | 7
   tuber         | 5            | 300        | 200
+}
+
+// The pressure that this many resting grains make in an organ.
+pub fn Organ.osmotic(self, sugar: Size) -> Pressure {
+  min(sugar, full_leaf * @volume) * grain_pressure / @volume
 }
 
 // `veins` are those that meet here.
@@ -206,10 +212,24 @@ pub fn Network.settle(edit self, sugar: [Size]) {
     }
   }
 
-  for id in 0..@nodes.size { @nodes[id].pressure = @balance(id, sugar[id]) }
+  supplies = supply.of_parts(self, sugar)
+  for id in 0..@nodes.size {
+    invariant every k in id..@nodes.size { @nodes[k].pressure == (old @nodes)[k].pressure }
+    invariant every is_inside: List<Bool> {
+      every top: Pressure {
+        if rest.is_bare(old self, is_inside) and rest.is_still_above(old self, is_inside, top) {
+          every k in 0..id {
+            not is_inside[k] or rest.ebbs(old self, k, @nodes[k].pressure, top)
+          }
+        }
+      }
+    }
+
+    @nodes[id].pressure = @balance(id, sugar[id], supplies[id])
+  }
 }
 
-fn Network.balance(self, id: NodeId, sugar: Size) -> Pressure {
+fn Network.balance(self, id: NodeId, sugar: Size, part: Supply) -> Pressure {
   require id < @nodes.size
   claim every low: Pressure {
     every high: Pressure {
@@ -217,15 +237,29 @@ fn Network.balance(self, id: NodeId, sugar: Size) -> Pressure {
     }
   }
 
+  claim every top: Pressure {
+    if part.highest == 0 and @nodes[id].organ == :joint and @is_fed_within(id, sugar, 0, top) {
+      rest.ebbs(self, id, result, top)
+    }
+  }
+
   node = @nodes[id]
-  osmotic = min(sugar, full_leaf * node.organ.volume) * grain_pressure / node.organ.volume
+  osmotic = node.organ.osmotic(sugar)
   strength = if osmotic > node.pressure { node.organ.push } else { node.organ.pull }
   var total = node.pressure * inertia + osmotic * strength, weight = inertia + strength
-  for vein_id in node.veins {
+  for done, vein_id in node.veins {
     invariant 0 <= total <= max_pressure * weight
     invariant every low: Pressure {
       every high: Pressure {
         if @is_fed_within(id, sugar, low, high) { low * weight <= total <= high * weight }
+      }
+    }
+
+    invariant every top: Pressure {
+      if @is_fed_within(id, sugar, 0, top) and total == top * weight {
+        node.pressure == top and every k in node.veins[..done] {
+          @veins[k].is_pinched or @nodes[@veins[k].other_end(id)].pressure == top
+        }
       }
     }
 
@@ -235,9 +269,17 @@ fn Network.balance(self, id: NodeId, sugar: Size) -> Pressure {
     weight += vein.bore
   }
 
-  // This rounds away from the present pressure, so that a dead end catches up with its neighbor. If
-  // it stopped just short, sap would run into it for ever.
-  if total / weight < node.pressure { total / weight } else { total.ceil_div(weight) }
+  // While sugar drives the sap, this rounds away from the present pressure, so that a dead end
+  // catches up with its neighbor. With nothing to drive it, that would let neighbors chase each
+  // other around a loop for ever, so they all round toward one level: their organs', or 0 if there
+  // are none.
+  rounds_down = if part.is_driving() {
+    total / weight < node.pressure
+  } else {
+    total / weight >= part.highest
+  }
+
+  if rounds_down { total / weight } else { total.ceil_div(weight) }
 }
 
 // Whether a node's own pressure and sugar, and its open neighbors, are all within limits.
