@@ -1,6 +1,7 @@
 // A student leaves the sap nothing to drive it, in the pixels of a window of 1344 by 848.
 import ./captions { about_world }
-import ./experiments { add_gauges, click, counts, drag, paused, pinches, step }
+import ./commands { Command }
+import ./experiments { add_gauges, click, counts, drag, paused, pinches, step, trunk }
 import ./world { World, mouse }
 
 fn is_said_to_be_still(world: World) -> Bool {
@@ -45,4 +46,22 @@ test "sap rests in a grafted loop at the crown that's pinched off" {
   step(edit world, 60)
   expect world.plant.vine.stems.size == 170 and pinches(world) == 5
   expect counts(world, :a) == (0, 0, 0)
+}
+
+test "a starved vine comes to rest, and its sap runs again in the morning" {
+  set_time_limit(2m)
+  var world = paused()
+  for command in [Command.hold_sun, :skip] { world.obey(command) }
+  step(edit world, 600)
+  world.move(trunk)
+  expect is_said_to_be_still(world)
+
+  // A stem is only amber or teal while it has a flow.
+  for id in 0..169 { expect world.plant.vine.flow(id) == 0 }
+  ledger = world.plant.sap.ledger()
+  expect ledger.made == ledger.moving + ledger.stored + ledger.used
+
+  for command in [Command.skip, :hold_sun] { world.obey(command) }
+  step(edit world, 10)
+  expect about_world(world).starts_with("The sap here runs toward the base.")
 }
