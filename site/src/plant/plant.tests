@@ -106,6 +106,36 @@ test "in endless dark, the vine wilts" {
   expect plant.conditions.all(condition => condition.vigor == 0)
 }
 
+fn Plant.is_still(self) -> Bool {
+  @vine.network.nodes.all(node => node.veins.all(id => @vine.network.current(id) == 0))
+}
+
+test "in endless dark, the sap comes to rest, wherever its sugar was and whatever is grafted" (
+  seed: u16,
+  sunlit: u8,
+  grafts: [(u8, u8); 3],
+  is_fruit_pinched: Bool,
+) {
+  set_time_limit(8m)
+  var plant = Plant(seed)
+  joints = plant.vine.all(:joint)
+  for (from, to) in grafts {
+    plant.graft(joints[from % joints.size], joints[to % joints.size])
+  }
+
+  if is_fruit_pinched {
+    for fruit in plant.vine.all(:fruit) { plant.toggle_pinch(plant.vine.stalk(fruit)) }
+  }
+
+  plant.bask(Sun { clock: 10 + F32(sunlit % 60) }, 1)
+  for _ in 0..600 {
+    if plant.is_still() { break }
+    plant.bask(midnight, 1)
+  }
+
+  expect plant.is_still()
+}
+
 test "fruit takes on the tints of the leaves that were lit, and no others" {
   var plant = Plant(1)
   plant.bask(evening, 40)
