@@ -2,22 +2,34 @@
 import ./network { Network, Organ, Pressure, max_pressure }
 import ./rest
 
-// The lowest and the highest pressure that the sugar in a part's organs makes. The defaults are for
-// bare stems.
-pub data Supply { lowest: Pressure = max_pressure, highest: Pressure = 0 }
+// The lowest and the highest pressure that the sugar in a part's organs makes. Its users are its
+// leaves, roots and fruit, and it's fed if any of them has a grain. The defaults are for bare stems.
+pub data Supply {
+  lowest: Pressure = max_pressure,
+  highest: Pressure = 0,
+  has_users: Bool = false,
+  is_fed: Bool = false,
+}
 
 fn Supply.new(organ: Organ, sugar: Size) -> Supply {
   if organ == :joint { return Supply {} }
-  own = organ.osmotic(sugar)
-  Supply { lowest: own, highest: own }
+  (own, is_user) = (organ.osmotic(sugar), organ != :tuber)
+  Supply { lowest: own, highest: own, has_users: is_user, is_fed: is_user and sugar > 0 }
 }
 
 fn Supply.joined(self, other: Supply) -> Supply {
-  Supply { lowest: min(@lowest, other.lowest), highest: max(@highest, other.highest) }
+  Supply {
+    lowest: min(@lowest, other.lowest),
+    highest: max(@highest, other.highest),
+    has_users: @has_users or other.has_users,
+    is_fed: @is_fed or other.is_fed,
+  }
 }
 
 // Whether some organs are richer than others, so that sap has somewhere to go.
 pub fn Supply.is_driving(self) -> Bool { @highest > @lowest }
+
+pub fn Supply.is_starved(self) -> Bool { @has_users and not @is_fed }
 
 // The supply of the part that each node is in. `sugar` has the grains that are resting in each.
 pub fn of_parts(network: Network, sugar: [Size]) -> List<Supply> {
