@@ -1,5 +1,6 @@
 import test_tabs { css, wait }
-import ./viewer { add_gauges, click_at, figures, make_graft, open_paused, three_stems }
+import ./plant/growth
+import ./viewer { add_gauges, click_at, figures, make_graft, open_paused, slide, three_stems }
 
 with test_tabs
 
@@ -124,6 +125,36 @@ test "a tap cuts a graft once its gauge is removed, and X cuts one too" {
   for key in ("x" + "w".repeat(25) + "a".repeat(8) + "x").chars { tab.press("{key}") }
   wait(200ms)
   expect tab.count(css(".mark.cut")) == 2 and tab.count(css(".mark.pinch")) == 0
+}
+
+test "a refused cut or gauge is explained, even if the mouse slips during the click" {
+  set_time_limit(8m)
+  tab = open_paused()
+  add_gauges(tab, three_stems)
+  for (button, reason) in [
+    ("Cut a graft", "This is one of the vine's own stems. Only a graft can be cut."),
+    ("Add a gauge", "The vine can't take more than three gauges. Remove one to set another."),
+  ] {
+    tab.click(button)
+    slide(tab, (1000.0, 611.0), (1002.0, 611.0))
+    wait(1s)
+    expect tab.texts(css(".caption")) == [reason] and tab.count(css(".mark")) == 0
+  }
+}
+
+test "a thirteenth graft's refusal is still explained once it's let go" {
+  set_time_limit(8m)
+  tab = open_paused()
+  vine = growth.grow()
+  roots = vine.all(:joint).map(id => vine.sites[id].at).filter(at => at.y > 76)
+  pixels = roots.map(at => (F64(at.x + 84) * 8.0, F64(at.y + 6) * 8.0))
+  for k in 0..12 { slide(tab, pixels[k], pixels[k + 5]) }
+  add_gauges(tab, three_stems[..1])
+  make_graft(tab)
+  wait(1s)
+  expect tab.texts(css(".caption"))
+    == ["The vine can't take more than 12 grafts. Cut one to make room for another."]
+  expect tab.count(css(".mark")) == tab.count(css(".mark.graft")) == 12
 }
 
 test "a gauge's tag is by its stem and lets a click through, and a graft's has an arrow" {

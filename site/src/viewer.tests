@@ -123,13 +123,16 @@ pub fn add_gauges(tab: BrowserTab, places: [(F64, F64)]) {
   }
 }
 
-// Its middle is at 596, 419.
-pub fn make_graft(tab: BrowserTab) {
-  tab.point_at(css("canvas"), 521.0, 376.0)
+// Presses the mouse at one pixel, and lets go at another.
+pub fn slide(tab: BrowserTab, from: (F64, F64), to: (F64, F64)) {
+  tab.point_at(css("canvas"), from.0, from.1)
   tab.pointer_down()
-  tab.point_at(css("canvas"), 672.0, 508.0)
+  tab.point_at(css("canvas"), to.0, to.1)
   tab.pointer_up()
 }
+
+// Its middle is at 596, 419.
+pub fn make_graft(tab: BrowserTab) { slide(tab, (521.0, 376.0), (672.0, 508.0)) }
 
 // The trunk, a leaf's stalk and a tuber's stalk, in a window of 1344 by 848.
 pub const three_stems: List<(F64, F64)> = [(614.0, 581.0), (662.0, 496.0), (593.0, 692.0)]
