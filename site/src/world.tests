@@ -21,6 +21,9 @@ fn World.pinches(self) -> Int { @plant.vine.network.veins.count(vein => vein.is_
 
 fn World.grafts(self) -> Int { @plant.vine.stems.count(stem => stem.is_graft) }
 
+// A world with no head start, which is much quicker to make.
+pub fn unstarted() -> World { World { plant: Plant(1), sun: sun.morning, hand: Hand() } }
+
 const open_air: Vec2 = vec2(-10, 18)
 
 test "a drag through the air holds the beam, and the day goes on from where it's let go" {
@@ -192,7 +195,7 @@ test "only a fruit, a tuber or a stem's middle takes a click from a graft" (
   first: u8,
   further: u8,
 ) {
-  var world = World { plant: Plant(1), sun: sun.morning, hand: Hand() }
+  var world = unstarted()
   (joints, graft) = (world.plant.vine.all(:joint), world.plant.vine.stems.size)
   world.plant.graft(joints[first % joints.size], joints[(Int(first) + further) % joints.size])
   stem = world.plant.vine.stems.get(graft) else return
@@ -293,7 +296,7 @@ test "a click at any stem's middle pinches just that stem, whatever is grafted o
   pinches: List<OwnStem>,
 ) {
   set_time_limit(2m)
-  var world = World { plant: Plant(1), sun: sun.morning, hand: Hand() }
+  var world = unstarted()
   joints = world.plant.vine.all(:joint)
   for (graft, is_pinched) in grafts {
     match graft {
@@ -318,7 +321,7 @@ test "a click at any stem's middle pinches just that stem, whatever is grafted o
 test "each stem's spot is 8 pixels across, and the nearer middle wins where spots meet" {
   set_time_limit(2m)
   crossed = each(0..169)
-  var world = World { plant: Plant(1), sun: sun.morning, hand: Hand() }
+  var world = unstarted()
   for _ in 0..3 { world.graft_over(crossed) }
   for id in 169..172 { world.plant.toggle_pinch(id) }
   for id in [crossed, 169, 170, 171] {
@@ -385,7 +388,7 @@ test "the ring can pinch a leaf's stalk that three grafts cross" {
 }
 
 fn World.crowded(stem: Size) -> World {
-  var world = World { plant: Plant(1), sun: sun.morning, hand: Hand() }
+  var world = unstarted()
   for k in 0..12 {
     world.graft_over(stem)
     if k % 2 == 0 { world.plant.toggle_pinch(169 + k) }
