@@ -119,6 +119,7 @@ fn press(event: PointerEvent) {
 fn release(event: PointerEvent) {
   if @pressed_pointer != event.id { return }
   @pressed_pointer = none
+  @world.move(touch_of(event))
   @world.release()
 
   // A pinch, a graft or a cut may have changed what's under a mouse. A finger has gone.

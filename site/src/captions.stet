@@ -12,8 +12,11 @@ import ./world { CutRefusal, Tool, World }
 const invitation = "Drag the sunbeam. Click a stem to pinch it, or drag from stem to stem to graft. Point at a leaf to follow its sugar."
 
 pub fn about_world(world: World) -> Text {
-  if world.refused is some(attempt) {
-    return about_tool(world, attempt.tool, attempt.target, is_aiming: false)
+  if world.refused is some(refusal) {
+    return match refusal.attempt {
+      :tool(tool, target) => about_tool(world, tool, target, is_aiming: false)
+      :graft(from, to) => about_graft(world.plant.vine, from, to)
+    }
   }
 
   if world.tool is some(tool) and world.hand.grip is :open | :pressing(_) {

@@ -20,7 +20,8 @@ pub type Grip =
 // What a finished gesture asks for.
 pub type Deed = pinch(VeinId) | graft(from: NodeId, to: NodeId)
 
-pub type Hand { pub readonly target: Target = :air, pub readonly grip: Grip = :open }
+// `at` is where the pointer last was.
+pub type Hand { pub readonly target: Target = :air, pub readonly grip: Grip = :open, pub readonly at: Vec2 = Vec2.zero() }
 
 pub fn Hand.new() -> Hand { Hand {} }
 
@@ -41,7 +42,7 @@ pub spec fn Grip.is_on(self, vine: Vine) -> Bool {
 }
 
 pub fn Hand.press(edit self, touch: Touch, plant: Plant) {
-  self = Hand { target: target_of(touch, plant), grip: :pressing(touch.at) }
+  self = Hand { target: target_of(touch, plant), grip: :pressing(touch.at), at: touch.at }
 }
 
 pub fn Hand.move(edit self, touch: Touch, plant: Plant) {
@@ -56,6 +57,7 @@ pub fn Hand.move(edit self, touch: Touch, plant: Plant) {
     plant.vine.network.nodes[to else from].veins.has(id)
   }
 
+  @at = touch.at
   match @grip {
     :open => @target = target_of(touch, plant)
     :pressing(start) if (touch.at - start).length() < touch.reach => {}

@@ -47,8 +47,9 @@ fn begin(edit world: World, refused: Refused, stem: u8, slip: Slip) -> Touch {
       click(edit world, on_stem)
     }
     :thirteenth => {
-      roots = world.plant.vine.sites[69..].map(site => Touch { ..trunk, at: site.at })
-      for k in 0..12 { drag(edit world, roots[k], roots[k + 14]) }
+      joints =
+        world.plant.vine.all(:joint).map(id => Touch { ..trunk, at: world.plant.vine.sites[id].at })
+      for k in 70..82 { drag(edit world, joints[k], joints[k + 5]) }
     }
     :own_stem | :same_graft => {}
   }

@@ -1,4 +1,5 @@
 // Everything that changes as time passes. None of it is on the GPU, so it outlasts the loss of one.
+import shading { Vec2 }
 import ./commands { Command }
 import ./gauges/diary { Diary }
 import ./gauges/gauges { Gauges, Letter }
@@ -14,10 +15,19 @@ import ./sun { Sun }
 // What the next click on a stem can be meant for, in place of a pinch.
 pub type Tool = gauge | knife
 
-pub data Attempt { tool: Tool, target: Target }
+pub type Attempt = tool(Tool, Target) | graft(from: NodeId, to: NodeId)
+
+// An attempt that has just been turned down, and where the pointer was then.
+pub data Refusal { attempt: Attempt, at: Vec2 }
+
+// Its reason shows until the pointer is out of reach of that place, and on some other part.
+fn Refusal.is_left(self, hand: Hand, reach: F32) -> Bool {
+  is_on_same = @attempt is :tool(_, target) and target == hand.target
+  (hand.at - @at).length() >= reach and hand.target != :air and not is_on_same
+}
 
 // The sun hurries to `sun_goal` if it has one, and otherwise keeps its own pace unless it's held.
-// While it has a `tool`, a click uses that. `refused` is a use that has just been turned down.
+// While it has a `tool`, a click uses that.
 pub type World {
   pub readonly plant: Plant,
   pub readonly sun: Sun,
@@ -28,13 +38,13 @@ pub type World {
   pub readonly gauges: Gauges = Gauges(),
   pub readonly diary: Diary = Diary(),
   pub readonly tool: Tool? = none,
-  pub readonly refused: Attempt? = none,
+  pub readonly refused: Refusal? = none,
   sun_goal: Sun? = none,
 }
   // The census goes stale partway through a tick, but the page never sees it then.
   claim @plant.census.counts(@plant.sap.grains)
   claim @hand.is_on(@plant.vine) and @gauges.are_within(@plant.vine.stems.size)
-  claim if @refused is some(attempt) { attempt.target.is_on(@plant.vine) }
+  claim if @refused is some(refusal) and refusal.attempt is :tool(_, target) { target.is_on(@plant.vine) }
   // Only time, starting over or a finished gesture changes the plant. Each of the exceptions has
   // claims of its own.
   claim every method except [tick, keep_time, step, obey, release, use_at, use_on] {
@@ -217,7 +227,7 @@ pub fn World.move(edit self, touch: Touch) {
 
   @hand.move(touch, @plant)
   @follow_hand()  // It may let go before the next tick.
-  if @hand.target != :air and @refused?.target != @hand.target { @refused = none }
+  if @refused is some(refusal) and refusal.is_left(@hand, touch.reach) { @refused = none }
 }
 
 pub fn World.release(edit self) {
@@ -242,7 +252,7 @@ pub fn World.release(edit self) {
       @plant.toggle_pinch(vein)
     }
     some(:graft(from, to)) => {
-      if @plant.vine.graft_refusal(from, to) is none { @diary.mark(:graft) }
+      if @plant.vine.graft_refusal(from, to) is none { @diary.mark(:graft) } else { @refuse(:graft(from, to)) }
       @plant.graft(from, to)
     }
     none => {}
@@ -266,7 +276,7 @@ pub fn World.use_at(edit self, tool: Tool, touch: Touch) {
   if @hand.target is :stem(id) {
     @use_on(tool, id)
   } else {
-    @refused = Attempt { tool, target: @hand.target }
+    @refuse(:tool(tool, @hand.target))
   }
 }
 
@@ -293,7 +303,13 @@ fn World.use_on(edit self, tool: Tool, stem: VeinId) {
     }
   }
 
-  @refused = Attempt { tool, target: :stem(stem) }
+  @refuse(:tool(tool, :stem(stem)))
+}
+
+fn World.refuse(edit self, attempt: Attempt) {
+  proved require if attempt is :tool(_, target) { target.is_on(@plant.vine) }
+
+  @refused = Refusal { attempt, at: @hand.at }
 }
 
 // Whether just this graft has come off, if it could be cut. Otherwise all is as it was.
