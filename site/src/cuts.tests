@@ -74,6 +74,15 @@ test "a later graft keeps its gauge and its tag when an earlier one is cut" {
     == Ledger { made: 12_772, moving: 1449, stored: 776, used: 10_547 }
 }
 
+test "where two grafts cross, a cut takes the front one, except at the other's middle" {
+  (at, kept) = each((mouse(575, 403), 1), (mouse(570, 404), 1), (mouse(603, 404), 0))
+  var world = grafted()
+  drag(edit world, mouse(521, 414), mouse(685, 432))
+  both = copy world.plant.vine.stems
+  cut(edit world, at)
+  expect both.size == 171 and world.plant.vine.stems[169..] == [both[169 + kept]]
+}
+
 // Drags a graft between two joints, and returns what the caption said before it was let go.
 fn graft_joints(edit world: World, from: Size, to: Size) -> Text {
   world.press(Touch { at: world.plant.vine.sites[from].at, reach: 1 })

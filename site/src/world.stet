@@ -44,7 +44,9 @@ pub type World {
   // The census goes stale partway through a tick, but the page never sees it then.
   claim @plant.census.counts(@plant.sap.grains)
   claim @hand.is_on(@plant.vine) and @gauges.are_within(@plant.vine.stems.size)
-  claim if @refused is some(refusal) and refusal.attempt is :tool(_, target) { target.is_on(@plant.vine) }
+  claim if @refused is some(refusal) and refusal.attempt is :tool(_, target) {
+    target.is_on(@plant.vine)
+  }
   // Only time, starting over or a finished gesture changes the plant. Each of the exceptions has
   // claims of its own.
   claim every method except [tick, keep_time, step, obey, release, use_at, use_on] {
@@ -252,7 +254,12 @@ pub fn World.release(edit self) {
       @plant.toggle_pinch(vein)
     }
     some(:graft(from, to)) => {
-      if @plant.vine.graft_refusal(from, to) is none { @diary.mark(:graft) } else { @refuse(:graft(from, to)) }
+      if @plant.vine.graft_refusal(from, to) is none {
+        @diary.mark(:graft)
+      } else {
+        @refuse(:graft(from, to))
+      }
+
       @plant.graft(from, to)
     }
     none => {}
@@ -273,11 +280,7 @@ pub fn World.use_at(edit self, tool: Tool, touch: Touch) {
 
   (@hand, @tool) = (Hand(), none)
   @hand.move(touch, @plant)
-  if @hand.target is :stem(id) {
-    @use_on(tool, id)
-  } else {
-    @refuse(:tool(tool, @hand.target))
-  }
+  if @hand.target is :stem(id) { @use_on(tool, id) } else { @refuse(:tool(tool, @hand.target)) }
 }
 
 fn World.use_on(edit self, tool: Tool, stem: VeinId) {

@@ -232,6 +232,19 @@ pub fn mouse(x: F32, y: F32) -> Touch {
   Touch { at: vec2(x / 8 - 84, y / 8 - 6), reach: 7.0 / 8.0 }
 }
 
+test "pointing near a leaf's edge finds that leaf, and not the one behind or beside it" {
+  (edge, middle, tint) = each(
+    (mouse(320, 538), mouse(315, 515), Tint.pink),
+    (mouse(408, 604), mouse(390, 600), Tint.red),
+  )
+
+  var world = World()
+  world.move(middle)
+  :organ(leaf) = world.hand.target else panic("there's no leaf there")
+  world.move(edge)
+  expect world.hand.target == :organ(leaf) and world.plant.vine.sites[leaf].tint == tint
+}
+
 fn World.pinched(self) -> List<Int> {
   var found = List<Int>()
   for id, vein in @plant.vine.network.veins {
