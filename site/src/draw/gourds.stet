@@ -51,10 +51,9 @@ fn draw(edit pass: RenderPass, gourds: [Gourd], light: Light) {
 }
 
 fn Gourd.color_at(self, pixel: Fragment, light: Light) -> Rgba? {
-  // The gourd is a ball whose radius is 1 here, and which is drawn in toward its stalk.
   local = organs.local(pixel.uv)
-  on_ball = vec2(local.x * 1.94 - 0.94, local.y / (0.3 + 0.17 * smoothstep(0, 0.7, local.x)))
-  coverage = light.coverage((on_ball.length() - 1) * @site.size * 0.45)
+  on_ball = ball_place(local)
+  coverage = light.coverage(gap_at(local, @site))
   if coverage == 0 { return none }
 
   facing = sqrt(saturate(1 - on_ball.length_squared()))
@@ -66,6 +65,13 @@ fn Gourd.color_at(self, pixel: Fragment, light: Light) -> Rgba? {
     * (0.6 + 0.4 * sqrt(rib))
   (lit + falling * (gloss(on_ball) * rib)).with_alpha(coverage * @opacity)
 }
+
+// The gourd is a ball whose radius is 1 here, and which is drawn in toward its stalk.
+fn ball_place(local: Vec2) -> Vec2 {
+  vec2(local.x * 1.94 - 0.94, local.y / (0.3 + 0.17 * smoothstep(0, 0.7, local.x)))
+}
+
+fn gap_at(local: Vec2, site: Site) -> F32 { (ball_place(local).length() - 1) * site.size * 0.45 }
 
 fn gloss(on_ball: Vec2) -> F32 {
   smoothstep(0.42, 0, (on_ball - vec2(-0.35, 0.4)).length()).powi(2)

@@ -17,3 +17,8 @@ test "each of the seven tints gets its band, in its own color" {
 
   expect Gourd { ..gourd, shares: shares_of([0; 7]) }.band_color(0.5) == unripe
 }
+
+pub fn is_painted_at(point: Vec2, site: Site, light: Light) -> Bool {
+  uv = organs.uv_at(point, organs.quad(site, light.time)) else return false
+  gap_at(organs.local(uv), site) < 0
+}

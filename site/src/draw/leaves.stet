@@ -45,8 +45,7 @@ pub fn draw(edit pass: RenderPass, plant: Plant, traced: Map<NodeId, F32>, light
 }
 
 fn Blade.color_at(self, pixel: Fragment, light: Light) -> Rgba? {
-  // A wilted leaf curls up, and so looks narrower.
-  on_leaf = organs.local(pixel.uv) * vec2(1, mix(1.7, 1, @vigor))
+  on_leaf = @uncurled(organs.local(pixel.uv))
   inside = depth_inside(on_leaf)
   coverage = light.coverage(-inside * @site.size)
   if coverage == 0 { return none }
@@ -60,6 +59,9 @@ fn Blade.color_at(self, pixel: Fragment, light: Light) -> Rgba? {
     blade.mix(@vein_color(on_leaf, falling, light.time), on_vein * smoothstep(0, 0.06, inside))
   veined.mix(@tint * 2.5 + 0.7, @outline_at(inside)).with_alpha(coverage)
 }
+
+// A wilted leaf curls up, and so looks narrower.
+fn Blade.uncurled(self, local: Vec2) -> Vec2 { local * vec2(1, mix(1.7, 1, @vigor)) }
 
 // A stronger outline is wider and brighter. Even the weakest shows.
 fn Blade.outline_at(self, inside: F32) -> F32 {

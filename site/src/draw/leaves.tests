@@ -41,3 +41,9 @@ test "an outline grows wider and brighter with its strength" {
 
   expect blades.map(blade => blade.outline_at(0.035)) == [0, 0, 0, 1]
 }
+
+pub fn is_painted_at(point: Vec2, plant: Plant, leaf: NodeId, light: Light) -> Bool {
+  blade = Blade(plant, leaf, 0, light.time)
+  uv = organs.uv_at(point, organs.quad(blade.site, light.time)) else return false
+  depth_inside(blade.uncurled(organs.local(uv))) > 0
+}

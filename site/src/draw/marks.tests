@@ -1,6 +1,7 @@
 import ../hand { Hand, Touch }
 import ../plant/plant { Plant }
 import ../sun
+import ./organs
 
 test "each clip takes a click wherever it's drawn, except at another stem's middle" {
   var plant = Plant(1), hand = Hand(), solid_points = 0
@@ -31,4 +32,20 @@ test "the clip of the stem that a click would pinch or let go is drawn over the 
   expect clips_on(plant.vine, :stem(0)) == [Mark(last, 0.5), Mark(first, 0.5)]
   expect clips_on(plant.vine, :stem(1))
     == [Mark(first, 0.5), Mark(last, 0.5), Mark(faint, 0.5, opacity: 0.2)]
+}
+
+pub fn is_twine_at(point: Vec2, graft: Stem, light: Light) -> Bool {
+  [Mark(graft, 0), Mark(graft, 1)].any(twine => {
+    uv = organs.uv_at(point, twine.quad(light.time)) else return false
+    twine.twine_color((uv * 2 - 1) * reach, light).a > 0.5
+  })
+}
+
+// The stem whose clip is painted last at a point, if any is. A clip's soft shadow doesn't count.
+pub fn clip_at(point: Vec2, vine: Vine, chosen: Target, light: Light) -> Size? {
+  front = try clips_on(vine, chosen).last_where(clip => {
+    uv = organs.uv_at(point, clip.quad(light.time)) else return false
+    clip.clip_color((uv * 2 - 1) * reach, light).a == 1
+  })
+  vine.stems.find_where(stem => Mark(stem, 0.5) == front)
 }

@@ -53,14 +53,25 @@ pub fn waist(t: F32, is_pinched: Bool) -> F32 {
   if is_pinched { 0.15 + 0.85 * smoothstep(0, 0.4, abs(t - 0.5)) } else { 1 }
 }
 
+// Branches are drawn before the stems that they come from, which hide their cut ends. Grafts lie
+// over them all.
+pub fn back_to_front(vine: Vine) -> List<VeinId> {
+  claim every id in result { id < vine.stems.size }
+
+  var ids = List<VeinId>()
+  for is_graft in [false, true] {
+    for id, stem in reverse vine.stems {
+      if stem.is_graft == is_graft { ids.push(id) }
+    }
+  }
+
+  ids
+}
+
 pub fn draw(edit pass: RenderPass, vine: Vine, grip: Grip, light: Light) {
   proved require grip.is_on(vine)
 
-  // Branches are drawn before the stems that they come from, which hide their cut ends. Grafts
-  // lie over them all.
-  count = vine.stems.size
-  var tubes = List.filled_by(count, k => Tube(vine, count - 1 - k))
-  tubes.sort_by(tube => tube.stem.is_graft)
+  var tubes = back_to_front(vine).map(id => Tube(vine, id))
   if Tube.offered(vine, grip) is some(tube) { tubes.push(tube) }
   draw_tubes(edit pass, gpu.Buffer.of(tubes), light)
 }
@@ -73,10 +84,8 @@ fn draw_tubes(edit pass: RenderPass, tubes: gpu.Buffer<Tube>, light: Light) {
     tubes.size,
     :alpha,
     (corner, k) => {
-      (stem, t) = (tube_at(tubes, k).stem, F32(corner / 2) / pieces)
-      off_center = (F32(corner % 2) * 2 - 1) * (stem.radius(t) + margin)
-      at = breeze.sway(stem.beside(t, off_center), light.time)
-      (camera.project(at), Spot { at, t, off_center })
+      spot = strip_corner(tube_at(tubes, k).stem, corner, light.time)
+      (camera.project(spot.at), spot)
     },
     (_, spot, k) => tube_at(tubes, k).color_at(spot, light),
   )
@@ -89,6 +98,12 @@ fn tube_at(tubes: gpu.Buffer<Tube>, instance: Size) -> Tube {
 
 // A point on a stem, both in the world and measured along and across the stem.
 data Spot { at: Vec2, t: F32, off_center: F32 }
+
+fn strip_corner(stem: Stem, corner: Size, time: F32) -> Spot {
+  t = F32(corner / 2) / pieces
+  off_center = (F32(corner % 2) * 2 - 1) * (stem.radius(t) + margin)
+  Spot { at: breeze.sway(stem.beside(t, off_center), time), t, off_center }
+}
 
 fn Tube.color_at(self, spot: Spot, light: Light) -> Rgba {
   (radius, along) = (@stem.radius(spot.t) * waist(spot.t, @is_pinched), spot.t * @length)

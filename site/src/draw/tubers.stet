@@ -32,13 +32,18 @@ pub fn draw(edit pass: RenderPass, plant: Plant, light: Light) {
 
 fn Tuber.color_at(self, pixel: Fragment, light: Light) -> Rgba {
   (at, offset) = (pixel.position_2d(), organs.local(pixel.uv) - vec2(0.5, 0))
-  taper = 1 + offset.x * offset.x * 1.1
-  edge = vec2(offset.x / 0.55, offset.y / 0.31 * taper).length() + (noise(at * 0.4) - 0.5) * 0.12
+  edge = edge_at(at, offset)
   glow = smoothstep(0.7, -0.2, (offset / store_reach).length() - sqrt(@fullness)) * sqrt(@fullness)
   flesh = rgb(0.045, 0.016, 0.012) * (1 + 0.2 * sin(edge * 30)) + rgb(0.42, 0.13, 0.015) * glow
   skin = rgb(0.3, 0.075, 0.07) * ((0.45 + @fullness * 0.7) * (0.6 + noise(at * 2.5) * 0.6))
   flesh.mix(skin, smoothstep(0.8, 0.92, edge))
     .with_alpha(light.coverage((edge - 1) * @site.size * 0.35))
+}
+
+// This runs from about 0 at a tuber's middle to 1 at its lumpy outline.
+fn edge_at(at: Vec2, offset: Vec2) -> F32 {
+  taper = 1 + offset.x * offset.x * 1.1
+  vec2(offset.x / 0.55, offset.y / 0.31 * taper).length() + (noise(at * 0.4) - 0.5) * 0.12
 }
 
 fn draw_beads(edit pass: RenderPass, site: Site, count: Size, light: Light) {
