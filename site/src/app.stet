@@ -73,6 +73,7 @@ task refresh_readout {
 
   loop {
     await sleep(125ms)
+    @world.look_again()
     @readout = Readout(@world)
   }
 }

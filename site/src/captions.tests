@@ -1,5 +1,5 @@
 import shading { Vec2 }
-import ./hand { Touch }
+import ./hand { Look, Touch }
 import ./sun { Sun }
 
 fn basked(clock: F32, seconds: Size, take from: Plant? = none) -> Plant {
@@ -10,7 +10,7 @@ fn basked(clock: F32, seconds: Size, take from: Plant? = none) -> Plant {
 
 fn caption_at(at: Vec2, plant: Plant) -> Text {
   var hand = Hand()
-  hand.move(Touch { at, reach: 1 }, plant)
+  hand.move(Touch { at, reach: 1 }, plant, Look {})
   caption(hand, plant)
 }
 

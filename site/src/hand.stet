@@ -1,15 +1,23 @@
 // Reads the pointer's gestures. A click on a stem pinches it, a drag from a stem grafts it to
 // another, and a drag from anywhere else moves the beam.
 import shading { Vec2 }
-import ./plant/curve { distance_to_line }
 import ./plant/plant { Plant }
-import ./plant/vine { Site, Stem, Vine }
-import ./rules/network { NodeId, Organ, VeinId }
+import ./plant/vine { Vine }
+import ./rules/network { NodeId, VeinId }
+import ./draw/gourds
+import ./draw/stems
+import ./draw/marks
+import ./draw/leaves
+import ./draw/tubers
 
 // `reach` is how far the pointer may be off and still count, which is more for a finger.
 pub data Touch { at: Vec2, reach: F32 }
 
 pub type Target = air | stem(VeinId) | organ(NodeId)
+
+// What the picture depends on, besides the plant. The breeze goes by the `time`, and the `chosen`
+// stem's clip is drawn over the others.
+pub data Look { time: F32 = 0, chosen: Target = :air }
 
 pub type Grip =
   | open
@@ -20,8 +28,13 @@ pub type Grip =
 // What a finished gesture asks for.
 pub type Deed = pinch(VeinId) | graft(from: NodeId, to: NodeId)
 
-// `at` is where the pointer last was.
-pub type Hand { pub readonly target: Target = :air, pub readonly grip: Grip = :open, pub readonly at: Vec2 = Vec2.zero() }
+// `at` is where the pointer last was. A mouse or the ring that's just pointing is `resting` there.
+pub type Hand {
+  pub readonly target: Target = :air,
+  pub readonly grip: Grip = :open,
+  pub readonly at: Vec2 = Vec2.zero(),
+  resting: Touch? = none,
+}
 
 pub fn Hand.new() -> Hand { Hand {} }
 
@@ -41,11 +54,11 @@ pub spec fn Grip.is_on(self, vine: Vine) -> Bool {
   vine.network.has(from, :joint) and vine.network.has(to else from, :joint)
 }
 
-pub fn Hand.press(edit self, touch: Touch, plant: Plant) {
-  self = Hand { target: target_of(touch, plant), grip: :pressing(touch.at), at: touch.at }
+pub fn Hand.press(edit self, touch: Touch, plant: Plant, look: Look) {
+  self = Hand { target: target_of(touch, plant, look), grip: :pressing(touch.at), at: touch.at }
 }
 
-pub fn Hand.move(edit self, touch: Touch, plant: Plant) {
+pub fn Hand.move(edit self, touch: Touch, plant: Plant, look: Look) {
   proved require @is_on(plant.vine)
 
   // A graft runs from the stem that was pressed to the stem that the pointer is on.
@@ -53,17 +66,17 @@ pub fn Hand.move(edit self, touch: Touch, plant: Plant) {
     plant.vine.network.nodes[from].veins.has(id)
   }
 
-  claim if (target_of(touch, plant), @grip) is (:stem(id), :grafting(from, to, _)) {
+  claim if (target_of(touch, plant, look), @grip) is (:stem(id), :grafting(from, to, _)) {
     plant.vine.network.nodes[to else from].veins.has(id)
   }
 
   @at = touch.at
   match @grip {
-    :open => @target = target_of(touch, plant)
+    :open => (@target, @resting) = (target_of(touch, plant, look), touch)
     :pressing(start) if (touch.at - start).length() < touch.reach => {}
     :pressing(start) => {
       @grip = if @target is :stem(id) {
-        reach_from(plant.vine.joint_of(id, start), touch, plant)
+        reach_from(plant.vine.joint_of(id, start), touch, plant, look)
       } else {
         :on_beam(touch.at)
       }
@@ -71,8 +84,16 @@ pub fn Hand.move(edit self, touch: Touch, plant: Plant) {
       @target = :air
     }
     :on_beam(_) => @grip = :on_beam(touch.at)
-    :grafting(from, _, _) => @grip = reach_from(from, touch, plant)
+    :grafting(from, _, _) => @grip = reach_from(from, touch, plant, look)
   }
+}
+
+// A stem can sway under a pointer that's resting, or out from under it, and what's shown should be
+// what a click would get. A leaf that's being traced isn't lost just because it has moved.
+pub fn Hand.look_again(edit self, plant: Plant, look: Look) {
+  touch = @resting else return
+  now = target_of(touch, plant, look)
+  if now is :stem(_) or @target is :stem(_) { @target = now }
 }
 
 pub fn Hand.release(edit self) -> Deed? {
@@ -86,23 +107,23 @@ pub fn Hand.release(edit self) -> Deed? {
 // A graft's end that isn't on any stem still snaps to a joint that's this near.
 const snap_distance: F32 = 2.7
 
-fn reach_from(from: NodeId, touch: Touch, plant: Plant) -> Grip {
-  if joint_for(touch, plant) is some(joint) and joint != from {
+fn reach_from(from: NodeId, touch: Touch, plant: Plant, look: Look) -> Grip {
+  if joint_for(touch, plant, look) is some(joint) and joint != from {
     :grafting(from, joint, plant.vine.sites[joint].at)
   } else {
     :grafting(from, none, touch.at)
   }
 }
 
-fn joint_for(touch: Touch, plant: Plant) -> NodeId? {
-  if target_of(touch, plant) is :stem(id) { return plant.vine.joint_of(id, touch.at) }
+fn joint_for(touch: Touch, plant: Plant, look: Look) -> NodeId? {
+  if target_of(touch, plant, look) is :stem(id) { return plant.vine.joint_of(id, touch.at) }
   joint = plant.vine.nearest_joint(touch.at)
   if plant.vine.distance(joint, touch.at) < snap_distance + touch.reach { joint } else { none }
 }
 
 // A stem's middle belongs to it, whatever graft or clip lies over it, so that it can always be
 // pinched. Fruit and tubers keep their clicks.
-pub fn target_of(touch: Touch, plant: Plant) -> Target {
+pub fn target_of(touch: Touch, plant: Plant, look: Look) -> Target {
   claim result.is_on(plant.vine)
 
   // Within half a unit of a stem's middle, that stem only loses to one whose middle is as near, or
@@ -113,18 +134,19 @@ pub fn target_of(touch: Touch, plant: Plant) -> Target {
       match result {
         :air => false
         :stem(id) => (plant.vine.stems[id].middle() - touch.at).length() <= off_middle
-        :organ(id) => plant.vine.organ(id) is :fruit | :tuber and is_in_reach(id, touch, plant)
+        :organ(id) =>
+          plant.vine.organ(id) is :fruit | :tuber and is_in_reach(id, touch, plant, look)
       }
     }
   }
 
-  front = front_part(touch, plant)
+  front = front_part(touch, plant, look)
   if front is :organ(id) and plant.vine.organ(id) is :fruit | :tuber { return front }
   if owner_of_spot(touch.at, plant.vine) is some(id) { :stem(id) } else { front }
 }
 
-spec fn is_in_reach(organ: NodeId, touch: Touch, plant: Plant) -> Bool {
-  gap = gap_to_organ(plant.vine.organ(organ), plant.site(organ), touch.at)
+spec fn is_in_reach(organ: NodeId, touch: Touch, plant: Plant, look: Look) -> Bool {
+  gap = gap_to_organ(touch.at, plant, organ, look.time)
   gap <= 0 or gap < touch.reach
 }
 
@@ -153,56 +175,65 @@ fn owner_of_spot(point: Vec2, vine: Vine) -> VeinId? {
   owner
 }
 
-// The order that the vine's parts are drawn in, from front to back.
-type Layer = clips | fruit_and_tubers | grafts | stems | leaves_and_roots
-
 // The pointer is `gap` outside this part, or inside it if that's negative.
-data Candidate { target: Target, layer: Layer, gap: F32 }
+data Candidate { target: Target, gap: F32 }
 
 // The front one of the parts that the pointer is right on, or else the nearest that's in reach.
-fn front_part(touch: Touch, plant: Plant) -> Target {
+// This goes through them from back to front, as scene.stet draws them.
+fn front_part(touch: Touch, plant: Plant, look: Look) -> Target {
   claim result.is_on(plant.vine)
-  claim if result is :organ(id) { is_in_reach(id, touch, plant) }
+  claim if result is :organ(id) { is_in_reach(id, touch, plant, look) }
 
-  var best = Candidate { target: :air, layer: :clips, gap: touch.reach }
-  for id, stem in plant.vine.stems {
-    best.consider(:stem(id), if stem.is_graft { :grafts } else { :stems }, stem.gap_to(touch.at))
-    if plant.vine.network.veins[id].is_pinched {
-      best.consider(:stem(id), :clips, gap_to_clip(stem, touch.at))
+  (vine, point, time) = (plant.vine, touch.at, look.time)
+  var best = Candidate { target: :air, gap: touch.reach }
+  is_hidden = plant.orchard.fallen.any(
+    windfall => windfall.freshness() > 0.5 and gourds.gap_to(point, windfall.site, time) <= 0
+  )
+  if not is_hidden {
+    for id in vine.all(:root) + vine.all(:leaf) {
+      best.consider(:organ(id), gap_to_organ(point, plant, id, time))
     }
   }
 
-  for id, node in plant.vine.network.nodes {
-    invariant best.gap <= 0 or best.gap < touch.reach or identical(best.gap, touch.reach)
+  for id in stems.back_to_front(vine) {
+    best.consider(:stem(id), stems.gap_to(point, vine, id, time))
+  }
 
-    if node.organ == :joint { continue }
-    layer = if node.organ is :fruit | :tuber { Layer.fruit_and_tubers } else { :leaves_and_roots }
-    best.consider(:organ(id), layer, gap_to_organ(node.organ, plant.site(id), touch.at))
+  // Twine is drawn over fruit and tubers, but they keep their clicks.
+  for id, stem in vine.stems {
+    if stem.is_graft {
+      best.consider(:stem(id), marks.gap_to_twine(point, stem, time))
+    }
+  }
+
+  for id in vine.all(:fruit) + vine.all(:tuber) {
+    best.consider(:organ(id), gap_to_organ(point, plant, id, time))
+  }
+
+  for is_chosen in [false, true] {
+    for id, stem in vine.stems {
+      if vine.network.veins[id].is_pinched and is_chosen == (look.chosen == :stem(id)) {
+        best.consider(:stem(id), marks.gap_to_clip(point, stem, time))
+      }
+    }
   }
 
   best.target
 }
 
-fn Candidate.consider(edit self, target: Target, layer: Layer, gap: F32) {
-  is_overlap = gap <= 0 and @gap <= 0 and layer != @layer
-  is_better = if is_overlap { Int(layer) < Int(@layer) } else { gap < @gap }
-  if is_better { self = Candidate { target, layer, gap } }
+fn Candidate.consider(edit self, target: Target, gap: F32) {
+  if gap <= 0 or gap < @gap { self = Candidate { target, gap } }
 }
 
-// How far a clip's jaws stand out from its stem.
-pub const clip_overhang: F32 = 1.1
+fn gap_to_organ(point: Vec2, plant: Plant, id: NodeId, time: F32) -> F32 {
+  require id < plant.vine.sites.size
 
-fn gap_to_clip(stem: Stem, point: Vec2) -> F32 {
-  jaw = stem.radius(0.5) + clip_overhang
-  distance_to_line(point, stem.beside(0.5, -jaw), stem.beside(0.5, jaw)) - jaw * 0.4
-}
+  match plant.vine.organ(id) {
+    :leaf => leaves.gap_to(point, plant, id, time)
+    :fruit => gourds.gap_to(point, plant.site(id), time)
+    :tuber => tubers.gap_to(point, plant.site(id), time)
 
-// A tuber is long, and the other organs are roughly round.
-fn gap_to_organ(organ: Organ, site: Site, point: Vec2) -> F32 {
-  if organ != :tuber {
-    return (site.center() - point).length() - max(site.size * 0.4, 1)
+    // A root has no picture of its own, so it's the space around the tip of its stem.
+    :root | :joint => (plant.site(id).center() - point).length() - 1
   }
-
-  half_spine = site.heading * (site.size * 0.26)
-  distance_to_line(point, site.center() - half_spine, site.center() + half_spine) - site.size * 0.29
 }

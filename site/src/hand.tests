@@ -4,17 +4,17 @@ import ./plant/orchard { Fruit }
 // clear.
 test "no fruit of any size, and no tuber, comes near the middle of one of the vine's own stems" {
   plant = Plant(1)
-  vine = plant.vine
-  var organs = vine.all(:tuber).map(id => (Organ.tuber, vine.sites[id]))
-  for _, fruit in plant.orchard.hanging {
-    for grains in 0..=u16(320) {
-      organs.push((:fruit, Fruit { ..fruit, diet: [grains, 0, 0, 0, 0, 0, 0] }.grown_site()))
-    }
+  (vine, time) = (plant.vine, F32(each(0..64)))
+  for id in vine.all(:tuber) {
+    expect vine.stems.all(stem => tubers.gap_to(stem.middle(), vine.sites[id], time) > 1)
   }
 
-  expect organs.size == 4 + 8 * 321
-  for (organ, site) in organs {
-    expect vine.stems.all(stem => gap_to_organ(organ, site, stem.middle()) > 1)
+  expect vine.all(:tuber).size == 4 and plant.orchard.hanging.size == 8
+  for _, fruit in plant.orchard.hanging {
+    for grains in 0..=u16(320) {
+      site = Fruit { ..fruit, diet: [grains, 0, 0, 0, 0, 0, 0] }.grown_site()
+      expect vine.stems.all(stem => gourds.gap_to(stem.middle(), site, time) > 1)
+    }
   }
 }
 
@@ -24,8 +24,8 @@ test "a graft can be picked up at any joint, and dropped on any other" {
   for k, from in joints {
     to = joints[(k + 40) % joints.size]
     var hand = Hand()
-    hand.press(Touch { at: plant.vine.sites[from].at, reach: 1 }, plant)
-    hand.move(Touch { at: plant.vine.sites[to].at, reach: 1 }, plant)
+    hand.press(Touch { at: plant.vine.sites[from].at, reach: 1 }, plant, Look {})
+    hand.move(Touch { at: plant.vine.sites[to].at, reach: 1 }, plant, Look {})
     expect hand.release() == :graft(from, to)
   }
 }

@@ -8,7 +8,6 @@ import ./draw/stems
 import ./draw/tubers
 import ./experiments { click, drag }
 import ./hand { Target, Touch }
-import ./plant/plant { tick_seconds }
 import ./world { World, unstarted }
 
 // In a window of 1344 by 848.
@@ -19,15 +18,11 @@ fn mouse_at(at: Vec2) -> Touch { Touch { at, reach: 7 * pixel } }
 // The last part that's painted at a point. Twine is painted over fruit and tubers, but they keep
 // their clicks.
 fn painted_at(point: Vec2, world: World) -> Target {
-  light = Light(world.sun, F32(world.ticks) * tick_seconds, pixel)
+  light = Light(world.sun, world.look().time, pixel)
   (plant, vine) = (world.plant, world.plant.vine)
   var front = Target.air
   for id in vine.all(:leaf) {
     if leaves.is_painted_at(point, plant, id, light) { front = :organ(id) }
-  }
-
-  for windfall in plant.orchard.fallen {
-    if gourds.is_painted_at(point, windfall.site, light) { front = :air }
   }
 
   for id in stems.back_to_front(vine) {
@@ -46,11 +41,7 @@ fn painted_at(point: Vec2, world: World) -> Target {
     if tubers.is_painted_at(point, vine.sites[id], light) { front = :organ(id) }
   }
 
-  if marks.clip_at(point, vine, world.pinch_target(), light) is some(id) {
-    :stem(id)
-  } else {
-    front
-  }
+  if marks.clip_at(point, vine, world.look().chosen, light) is some(id) { :stem(id) } else { front }
 }
 
 // Presses at a point, and expects to get what was painted there, unless that's a stem's middle or

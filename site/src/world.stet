@@ -4,7 +4,7 @@ import ./commands { Command }
 import ./gauges/diary { Diary }
 import ./gauges/gauges { Gauges, Letter }
 import ./gauges/tally { Counts, Tally }
-import ./hand { Hand, Target, Touch, target_of }
+import ./hand { Hand, Look, Target, Touch, target_of }
 import ./plant/plant { Plant, tick_seconds, ticks_per_second }
 import ./plant/tick_laws
 import ./rules/balance
@@ -220,16 +220,22 @@ pub fn World.obey(edit self, command: Command) {
 pub fn World.press(edit self, touch: Touch) {
   claim never panics
 
-  @hand.press(touch, @plant)
+  @hand.press(touch, @plant, @look())
   @refused = none
 }
 
 pub fn World.move(edit self, touch: Touch) {
   claim never panics
 
-  @hand.move(touch, @plant)
+  @hand.move(touch, @plant, @look())
   @follow_hand()  // It may let go before the next tick.
   if @refused is some(refusal) and refusal.is_left(@hand, touch.reach) { @refused = none }
+}
+
+pub fn World.look_again(edit self) {
+  claim never panics
+
+  @hand.look_again(@plant, @look())
 }
 
 pub fn World.release(edit self) {
@@ -271,15 +277,16 @@ pub fn World.withdraw(edit self) { @hand = Hand() }
 
 // Uses a tool without a click, as M and X do, in place of any gesture that had begun.
 pub fn World.use_at(edit self, tool: Tool, touch: Touch) {
-  claim match (tool, target_of(touch, old @plant)) {
+  claim match (tool, target_of(touch, old @plant, old @look())) {
     (:knife, :stem(id)) => @is_cut(old self, id)
     else => identical(@plant, old @plant)
   }
 
   claim never panics
 
+  seen = @look()
   (@hand, @tool) = (Hand(), none)
-  @hand.move(touch, @plant)
+  @hand.move(touch, @plant, seen)
   if @hand.target is :stem(id) { @use_on(tool, id) } else { @refuse(:tool(tool, @hand.target)) }
 }
 
@@ -377,4 +384,12 @@ pub fn World.remove_gauge(edit self, letter: Letter) {
 // What a click would pinch, if it's a stem.
 pub fn World.pinch_target(self) -> Target {
   if @tool is none { @hand.target } else { :air }
+}
+
+// The picture's clock starts again each hour, before an F32 gets too coarse to animate by.
+const ticks_per_hour = 3600 * ticks_per_second
+
+// The picture and the pointer both go by this.
+pub fn World.look(self) -> Look {
+  Look { time: F32(@ticks % ticks_per_hour) * tick_seconds, chosen: @pinch_target() }
 }

@@ -1,5 +1,7 @@
 import shading { Vec2, direction, vec2 }
 import ./commands { RingKey }
+import ./draw/gourds
+import ./draw/leaves
 import ./hand { Target }
 import ./plant/plan { Tint }
 import ./plant/vine { Stem }
@@ -145,7 +147,7 @@ test "every organ can be pointed at" {
 
 fn World.target_at(self, at: Vec2) -> Target {
   var hand = Hand()
-  hand.move(touch(at), @plant)
+  hand.move(touch(at), @plant, @look())
   hand.target
 }
 
@@ -154,6 +156,34 @@ test "a fruit is pointed at, and not the leaf behind it" {
   fruit = world.plant.vine.all(:fruit)[4]
   site = world.plant.site(fruit)
   expect world.target_at(site.at + site.heading * (site.size * 0.2)) == :organ(fruit)
+}
+
+test "a leaf can't be pointed at through a fruit that has fallen in front of it" {
+  var world = World()
+  world.run(80)
+  plant = world.plant
+  hidden = plant.orchard.fallen
+    .map(windfall => windfall.site.center())
+    .filter(
+      at => plant.vine.all(:leaf).any(leaf => leaves.gap_to(at, plant, leaf, world.look().time) < 0)
+    )
+  expect not hidden.is_empty() and hidden.all(at => world.target_at(at) is not :organ(_))
+}
+
+test "as the vine sways under a resting mouse, the stem that's shown is what a click would get" {
+  var world = World(), shown = Set<Target>()
+  pointer = touch(world.plant.vine.stems[41].curve.end)
+  world.move(pointer)
+  for _ in 0..10 {
+    world.run(1)
+    world.look_again()
+    var pressed = copy world
+    pressed.press(pointer)
+    expect world.hand.target == pressed.hand.target
+    shown.add(world.hand.target)
+  }
+
+  expect shown.size > 1
 }
 
 test "a click pinches a graft, and not the cane behind it" {
@@ -340,16 +370,32 @@ test "each stem's spot is 8 pixels across, and the nearer middle wins where spot
   for id in [crossed, 169, 170, 171] {
     for k in 0..20 {
       at = world.plant.vine.stems[id].curve.at(0.5) + direction(F32(k)) * (F32(k % 5) / 8)
-      expect world.target_at(at) == :stem(world.spot_at(at) else panic("that's in a spot"))
+      owner = world.spot_at(at) else panic("that's in a spot")
+      target = world.target_at(at)
+      is_under_fruit = target is :organ(fruit)
+        and world.plant.vine.organ(fruit) == :fruit
+        and gourds.gap_to(at, world.plant.site(fruit), 0) <= 0
+      expect target == :stem(owner) or is_under_fruit
     }
   }
 }
 
-test "a fruit or a tuber keeps its click where a graft's middle is behind it" {
+test "a fruit keeps its click where a graft's middle is behind it" {
   var world = World()
-  organ = world.plant.vine.all(each(:fruit, :tuber))[1]
-  world.graft_near(world.plant.site(organ).center())
-  expect world.target_at(world.plant.vine.stems[169].curve.at(0.5)) == :organ(organ)
+  fruit = world.plant.vine.all(:fruit)[1]
+  world.graft_near(world.plant.site(fruit).center())
+  expect world.target_at(world.plant.vine.stems[169].curve.at(0.5)) == :organ(fruit)
+}
+
+// No graft's middle can be behind a tuber. This is the nearest, at 3 pixels from its skin.
+test "a tuber keeps its click where a graft is behind it, and not where the graft shows" {
+  var world = World()
+  tuber = world.plant.vine.all(:tuber)[1]
+  world.graft_near(world.plant.site(tuber).center())
+  graft = world.plant.vine.stems[169]
+  behind = graft.curve.at(0.43) + vec2(0, 0.5)
+  expect graft.gap_to(behind) < 0 and world.target_at(behind) == :organ(tuber)
+  expect world.target_at(graft.middle()) == :stem(169)
 }
 
 // Takes the ring from the crown to the stop that's nearest to a point.

@@ -50,6 +50,11 @@ fn draw(edit pass: RenderPass, gourds: [Gourd], light: Light) {
   )
 }
 
+// About how far a point of the picture is outside a fruit. It's negative inside.
+pub fn gap_to(point: Vec2, site: Site, time: F32) -> F32 {
+  gap_at(organs.local_at(point, site, time), site)
+}
+
 fn Gourd.color_at(self, pixel: Fragment, light: Light) -> Rgba? {
   local = organs.local(pixel.uv)
   on_ball = ball_place(local)

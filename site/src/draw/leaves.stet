@@ -44,6 +44,15 @@ pub fn draw(edit pass: RenderPass, plant: Plant, traced: Map<NodeId, F32>, light
   )
 }
 
+// About how far a point of the picture is outside a leaf. It's negative inside.
+pub fn gap_to(point: Vec2, plant: Plant, id: NodeId, time: F32) -> F32 {
+  require id < plant.vine.sites.size
+
+  blade = Blade(plant, id, 0, time)
+  on_leaf = blade.uncurled(organs.local_at(point, blade.site, time))
+  max(-depth_inside(on_leaf), on_leaf.x - 1) * blade.site.size
+}
+
 fn Blade.color_at(self, pixel: Fragment, light: Light) -> Rgba? {
   on_leaf = @uncurled(organs.local(pixel.uv))
   inside = depth_inside(on_leaf)

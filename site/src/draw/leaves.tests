@@ -1,4 +1,4 @@
-import ../hand { Hand, Touch }
+import ../hand { Hand, Look, Touch }
 import ../sun
 
 test "a starved leaf droops and turns brown" {
@@ -17,7 +17,7 @@ test "a starved leaf is pointed at where it hangs" {
   var plant = Plant(1), hand = Hand()
   for _ in 0..31 * 60 { plant.tick(sun.nightfall.beam()) }
   leaf = plant.vine.all(:leaf).min_by(id => plant.site(id).at.y) else panic("there are no leaves")
-  hand.move(Touch { at: Blade(plant, leaf, 0, 0).site.center(), reach: 0.7 }, plant)
+  hand.move(Touch { at: Blade(plant, leaf, 0, 0).site.center(), reach: 0.7 }, plant, Look {})
   expect hand.target == :organ(leaf)
 }
 

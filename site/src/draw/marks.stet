@@ -3,7 +3,7 @@
 import gpu
 import graphics { RenderPass }
 import shading { Quad, Rgba, Vec2, abs, clamp, rgb, sin, smoothstep, vec2 }
-import ../hand { Target, clip_overhang }
+import ../hand { Target }
 import ../plant/vine { Stem, Vine }
 import ./breeze
 import ./light { Light }
@@ -17,6 +17,9 @@ fn Mark.new(stem: Stem, t: F32, opacity: F32 = 1) -> Mark {
 
 // Half the width of a mark's quad.
 const reach: F32 = 4
+
+// How far a clip's jaws stand out from its stem.
+const clip_overhang: F32 = 1.1
 
 // The clip of the stem that the hand is on comes last, so that no other hides it.
 fn clips_on(vine: Vine, target: Target) -> List<Mark> {
@@ -62,16 +65,45 @@ fn Mark.quad(self, time: F32) -> Quad {
   }
 }
 
-// Two jaws that close on the stem. x runs along the stem, and y across it.
-fn Mark.clip_color(self, offset: Vec2, light: Light) -> Rgba {
+// How far a point of the picture is outside a stem's clip. It's negative inside.
+pub fn gap_to_clip(point: Vec2, stem: Stem, time: F32) -> F32 {
+  clip = Mark(stem, 0.5)
+  clip.outside_clip(clip.offset_of(point, time))
+}
+
+// The same for the twine at either end of a graft.
+pub fn gap_to_twine(point: Vec2, graft: Stem, time: F32) -> F32 {
+  (first, last) = (Mark(graft, 0), Mark(graft, 1))
+  min(
+    first.outside_twine(first.offset_of(point, time)),
+    last.outside_twine(last.offset_of(point, time)),
+  )
+}
+
+// An offset's x runs along the stem, and its y across it.
+fn Mark.offset_of(self, point: Vec2, time: F32) -> Vec2 {
+  from_center = point - breeze.sway(@at, time)
+  vec2(from_center.dot(@heading), from_center.dot(@heading.perpendicular()))
+}
+
+// Two jaws that close on the stem.
+fn Mark.outside_clip(self, offset: Vec2) -> F32 {
   along_jaw = clamp(abs(offset.y), 0.3, @radius + clip_overhang)
-  outside = vec2(offset.x, abs(offset.y) - along_jaw).length() - along_jaw * 0.4
+  vec2(offset.x, abs(offset.y) - along_jaw).length() - along_jaw * 0.4
+}
+
+fn Mark.clip_color(self, offset: Vec2, light: Light) -> Rgba {
+  outside = @outside_clip(offset)
   steel = rgb(0.8, 0.95, 1.2) * (light.coverage(outside) * (0.5 - outside * 1.2))
   steel.with_alpha(smoothstep(0.45, 0, outside) * @opacity)
 }
 
+fn Mark.outside_twine(self, offset: Vec2) -> F32 {
+  (offset.abs() - @radius * 0.9).max(Vec2.zero()).length() - 0.6
+}
+
 fn Mark.twine_color(self, offset: Vec2, light: Light) -> Rgba {
-  outside = (offset.abs() - @radius * 0.9).max(Vec2.zero()).length() - 0.6
+  outside = @outside_twine(offset)
   turns = 0.35 + 0.65 * abs(sin(offset.x * 7 + offset.y * 2))
   (rgb(0.62, 0.48, 0.3) * (turns * (1.1 - abs(offset.y) * 0.3))).with_alpha(light.coverage(outside))
 }

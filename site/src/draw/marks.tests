@@ -1,4 +1,4 @@
-import ../hand { Hand, Touch }
+import ../hand { Hand, Look, Touch }
 import ../plant/plant { Plant }
 import ../sun
 import ./organs
@@ -12,8 +12,8 @@ test "each clip takes a click wherever it's drawn, except at another stem's midd
       offset = vec2(F32(k % 5 - 2) * 0.35, F32(k / 5 - 4) * 0.75)
       if clip.clip_color(offset, Light(sun.morning, 0, 0.1)).a < 1 { continue }
       solid_points += 1
-      at = clip.at + offset.rotate(clip.heading)
-      hand.move(Touch { at, reach: 0.3 }, plant)
+      at = clip.quad(0).center + offset.rotate(clip.heading)
+      hand.move(Touch { at, reach: 0.3 }, plant, Look {})
       owner = plant.vine.stems.find_where(stem => (stem.curve.at(0.5) - at).length() < 0.75)
       expect hand.target == :stem(owner else id)
     }
@@ -47,5 +47,6 @@ pub fn clip_at(point: Vec2, vine: Vine, chosen: Target, light: Light) -> Size? {
     uv = organs.uv_at(point, clip.quad(light.time)) else return false
     clip.clip_color((uv * 2 - 1) * reach, light).a == 1
   })
+
   vine.stems.find_where(stem => Mark(stem, 0.5) == front)
 }

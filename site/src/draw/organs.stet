@@ -20,3 +20,9 @@ pub fn quad(site: Site, time: F32) -> Quad {
 
 // A pixel's place on the organ. x runs from 0 at the stalk to 1 at the tip, and y is 0 on its axis.
 pub fn local(uv: Vec2) -> Vec2 { (uv * 2 - 1) * reach + vec2(0.5, 0) }
+
+// The same for a point of the picture, which needn't be in the quad.
+pub fn local_at(point: Vec2, site: Site, time: F32) -> Vec2 {
+  offset = point - breeze.sway(site.at, time)
+  vec2(offset.dot(site.heading), offset.dot(site.heading.perpendicular())) / site.size
+}

@@ -3,7 +3,6 @@ import browser
 import gpu
 import graphics { Extent, Fragment, Frame, RenderPass, Texture }
 import shading { Camera2d, Rgb, black, exp, transparent }
-import ../plant/plant { tick_seconds, ticks_per_second }
 import ../plant/vine { Vine }
 import ../sinkhole
 import ../tracer
@@ -22,9 +21,6 @@ import ./stems
 import ./threads { Stroke }
 import ./tubers
 
-// The shaders' clock starts again each hour, before an F32 gets too coarse to animate by.
-const ticks_per_hour = 3600 * ticks_per_second
-
 // What stays on the GPU from frame to frame.
 pub type Scene { strokes: gpu.Buffer<Stroke>, specks: gpu.Buffer<Speck>, rock: Cave? = none }
 
@@ -36,8 +32,7 @@ pub fn Scene.draw(edit self, canvas: HTMLCanvasElement, world: World) {
   var frame = Frame.new(canvas)
   (width, height) = (frame.width, frame.height)
   camera = sinkhole.camera(F32(width) / F32(height))
-  time = F32(world.ticks % ticks_per_hour) * tick_seconds
-  light = Light(world.sun, time, camera.size.y / F32(height))
+  light = Light(world.sun, world.look().time, camera.size.y / F32(height))
   rock = @rock_for(width, height, camera)
 
   shade = shadows.of(edit frame, world.plant, camera, light)
@@ -63,6 +58,7 @@ fn Scene.rock_for(edit self, width: Extent, height: Extent, camera: Camera2d) ->
   painted
 }
 
+// hand.stet finds what's under the pointer in the same order.
 fn draw_vine(edit pass: RenderPass, world: World, light: Light) {
   target = world.hand.target
   leaves.draw(edit pass, world.plant, tracer.leaves_for(target, world.plant), light)
@@ -75,7 +71,7 @@ fn draw_vine(edit pass: RenderPass, world: World, light: Light) {
     grains.draw_traced(edit pass, world.plant, leaf, light)
   }
 
-  marks.draw(edit pass, world.plant.vine, world.pinch_target(), light)
+  marks.draw(edit pass, world.plant.vine, world.look().chosen, light)
 }
 
 fn backdrop(pixel: Fragment, rock: Cave, shade: Texture, light: Light) -> Rgb {

@@ -53,6 +53,20 @@ pub fn waist(t: F32, is_pinched: Bool) -> F32 {
   if is_pinched { 0.15 + 0.85 * smoothstep(0, 0.4, abs(t - 0.5)) } else { 1 }
 }
 
+// How far a point of the picture is outside a stem, whose ends are cut square. It's negative
+// inside.
+pub fn gap_to(point: Vec2, vine: Vine, id: VeinId, time: F32) -> F32 {
+  require id < vine.stems.size
+
+  (stem, at_rest) = (vine.stems[id], breeze.unsway(point, time))
+  t = stem.curve.nearest_to(at_rest)
+  (offset, heading) = (at_rest - stem.curve.at(t), stem.curve.heading(t))
+  radius = stem.radius(t) * waist(t, vine.network.veins[id].is_pinched)
+  past_end = if t <= 0 { -offset.dot(heading) } else if t >= 1 { offset.dot(heading) } else { 0 }
+  if past_end <= 0 { return offset.length() - radius }
+  vec2(past_end, max(abs(offset.cross(heading)) - radius, 0)).length()
+}
+
 // Branches are drawn before the stems that they come from, which hide their cut ends. Grafts lie
 // over them all.
 pub fn back_to_front(vine: Vine) -> List<VeinId> {

@@ -12,6 +12,7 @@ pub fn is_painted_at(point: Vec2, vine: Vine, id: VeinId, light: Light) -> Bool 
       t: a.t + (b.t - a.t) * u + (c.t - a.t) * v,
       off_center: a.off_center * (1 - u - v) + b.off_center * u + c.off_center * v,
     }
+
     if Tube(vine, id).color_at(spot, light).a > 0.5 { return true }
   }
 

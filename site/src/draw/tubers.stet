@@ -30,6 +30,11 @@ pub fn draw(edit pass: RenderPass, plant: Plant, light: Light) {
   }
 }
 
+// About how far a point of the picture is outside a tuber. It's negative inside.
+pub fn gap_to(point: Vec2, site: Site, time: F32) -> F32 {
+  (edge_at(point, organs.local_at(point, site, time) - vec2(0.5, 0)) - 1) * site.size * 0.35
+}
+
 fn Tuber.color_at(self, pixel: Fragment, light: Light) -> Rgba {
   (at, offset) = (pixel.position_2d(), organs.local(pixel.uv) - vec2(0.5, 0))
   edge = edge_at(at, offset)

@@ -40,7 +40,26 @@ pub fn Curve.distance_to(self, point: Vec2) -> F32 {
   nearest
 }
 
+// The t at which it comes nearest to a point.
+pub fn Curve.nearest_to(self, point: Vec2) -> F32 {
+  var t: F32 = 0, nearest = (point - @start).length(), start = @start
+  for k in 0..pieces {
+    end = @corner(k + 1)
+    distance = distance_to_line(point, start, end)
+    if distance < nearest {
+      (t, nearest) = ((F32(k) + along_line(point, start, end)) / pieces, distance)
+    }
+
+    start = end
+  }
+
+  t
+}
+
 pub fn distance_to_line(point: Vec2, start: Vec2, end: Vec2) -> F32 {
-  along = saturate((point - start).dot(end - start) / max((end - start).length_squared(), 0.0001))
-  (point - start.mix(end, along)).length()
+  (point - start.mix(end, along_line(point, start, end))).length()
+}
+
+fn along_line(point: Vec2, start: Vec2, end: Vec2) -> F32 {
+  saturate((point - start).dot(end - start) / max((end - start).length_squared(), 0.0001))
 }

@@ -246,8 +246,8 @@ fn Network.balance(self, id: NodeId, sugar: Size, part: Supply) -> Pressure {
   node = @nodes[id]
   osmotic = node.organ.osmotic(sugar)
 
-  // A tuber doesn't pull against organs that are starving. If it did, it would draw back each of its
-  // last grains as that left, and they would drive the sap for ever without feeding anything.
+  // A tuber doesn't pull against organs that are starving. If it did, it would draw back each of
+  // its last grains as that left, and they would drive the sap for ever without feeding anything.
   pull = if node.organ == :tuber and part.is_starved() { 0 } else { node.organ.pull }
   strength = if osmotic > node.pressure { node.organ.push } else { pull }
   var total = node.pressure * inertia + osmotic * strength, weight = inertia + strength

@@ -3,7 +3,8 @@ import ./network { Network, Organ, Pressure, max_pressure }
 import ./rest
 
 // The lowest and the highest pressure that the sugar in a part's organs makes. Its users are its
-// leaves, roots and fruit, and it's fed if any of them has a grain. The defaults are for bare stems.
+// leaves, roots and fruit, and it's fed if any of them has a grain. The defaults are for bare
+// stems.
 pub data Supply {
   lowest: Pressure = max_pressure,
   highest: Pressure = 0,
