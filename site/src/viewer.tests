@@ -20,8 +20,9 @@ pub fn open_world() -> BrowserTab {
 }
 
 // The page at 1344 by 848, after Pause and Start over. Nothing is drawn, which is much quicker.
-pub fn open_paused() -> BrowserTab {
+pub fn open_paused(has_touch_screen: Bool = false) -> BrowserTab {
   tab = open_blank_tab()
+  if has_touch_screen { tab.add_touch_screen() }
   tab.add_gpu()
   tab.set_gpu_drawing(false)
   tab.resize(1344, 848)
@@ -113,6 +114,13 @@ pub fn click_at(tab: BrowserTab, x: F64, y: F64) {
   tab.point_at(css("canvas"), x, y)
   tab.pointer_down()
   tab.pointer_up()
+  wait(200ms)
+}
+
+// This taps whatever is at that pixel.
+pub fn tap_at(tab: BrowserTab, x: F64, y: F64) {
+  tab.finger_down(css("html"), x, y)
+  tab.finger_up()
   wait(200ms)
 }
 

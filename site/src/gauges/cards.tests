@@ -3,7 +3,7 @@ import test_tabs { BoundingBox, BrowserTab, css, role, wait }
 import ../plant/growth
 import ../plant/vine { Stem }
 import ../sinkhole
-import ../viewer { add_gauges, click_at, figures, make_graft, open_paused, three_stems }
+import ../viewer { add_gauges, click_at, figures, make_graft, open_paused, tap_at, three_stems }
 
 with test_tabs
 
@@ -215,4 +215,19 @@ test "Cut a graft covers no card and no part of the vine, even in a small window
     expect not tab.bounding_boxes(css(".gauge")).any(card => card.overlaps(box))
     expect not covers(box, outline, width, height)
   }
+}
+
+test "on a small phone that's on its side, a tap near the buttons pinches its stem" {
+  set_time_limit(8m)
+  tab = open_paused(has_touch_screen: true)
+  tab.resize(667, 331)
+  tab.tap("Add a gauge")
+  tap_at(tab, 315.0, 227.0)
+  step(tab, 10)
+  (ledger, card) = (figures(tab), read(tab, "A"))
+  expect card.starts_with("517 0 ")
+
+  tap_at(tab, 450.0, 138.0)
+  expect figures(tab) == ledger and read(tab, "A") == card
+  expect tab.is_visible("Nothing gets through this pinch. Click to let it go.")
 }
