@@ -231,3 +231,61 @@ test "on a small phone that's on its side, a tap near the buttons pinches its st
   expect figures(tab) == ledger and read(tab, "A") == card
   expect tab.is_visible("Nothing gets through this pinch. Click to let it go.")
 }
+
+// Whether each of the nine buttons is on the screen, this tall, and clear of the vine as it sways,
+// of the ledger, of any card and of the other buttons.
+fn are_buttons_clear(
+  tab: BrowserTab,
+  outline: [Vec2],
+  width: Int,
+  height: Int,
+  least: F64,
+) -> Bool {
+  tab.resize(width, height)
+  buttons = tab.bounding_boxes(css(".buttons button"))
+  others = tab.bounding_boxes(css(".gauge.lone, .ledger"))
+  sway = 0.5 * min(F64(width) / 168.0, F64(height) / 106.0)
+  buttons.size == 9 and buttons.all(box => {
+    around = BoundingBox {
+      x: box.x - sway,
+      y: box.y - sway,
+      width: box.width + sway * 2.0,
+      height: box.height + sway * 2.0,
+    }
+
+    within = BoundingBox {
+      x: box.x + 0.1,
+      y: box.y + 0.1,
+      width: box.width - 0.2,
+      height: box.height - 0.2,
+    }
+
+    0.0 <= box.x <= F64(width) - box.width
+      and 0.0 <= box.y <= F64(height) - box.height
+      and box.height >= least
+      and (buttons + others).count(other => other.overlaps(within)) == 1
+      and not covers(around, outline, width, height)
+  })
+}
+
+test "by touch as by mouse, no button covers the vine in any window that's wider than it's tall" {
+  set_time_limit(16m)
+  tab = open_paused(has_touch_screen: each(false, true))
+  add_gauges(tab, three_stems[..1])
+  outline = outline_of_vine()
+  var crowded = List<(Int, Int)>()
+  for (width, height) in [
+    (667, 331), (568, 320), (667, 375), (740, 280), (740, 360), (750, 342), (844, 390), (932, 430),
+    (900, 560), (1024, 600), (1024, 768), (1180, 820), (1280, 720), (1344, 848), (1920, 1080),
+  ] {
+    if not are_buttons_clear(tab, outline, width, height, 24.0) { crowded.push((width, height)) }
+  }
+
+  for width in 480..=960 by 30 {
+    for height in 260..min(width, 600) by 30 {
+      if not are_buttons_clear(tab, outline, width, height, 14.0) { crowded.push((width, height)) }
+    }
+  }
+
+  expect crowded == []
+}
