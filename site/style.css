@@ -34,8 +34,7 @@ canvas { position: fixed; inset: 0; width: 100%; height: 100%; touch-action: non
   user-select: none;
 }
 
-.accounts, .controls { top: var(--words-top); }
-.accounts { left: 1.6em; }
+.accounts { top: var(--words-top); left: 1.6em; }
 .accounts h1 { margin: 0; font-size: 1.9em; font-weight: 400; color: #f6ead0; }
 .roles { margin: 0; }
 
@@ -46,10 +45,32 @@ canvas { position: fixed; inset: 0; width: 100%; height: 100%; touch-action: non
 .ledger dt { font-size: 0.9em; color: inherit; }
 .ledger dd { margin: 0; font-size: 1.2em; line-height: 1.3; font-variant-numeric: tabular-nums; color: #ffd070; }
 
-.controls { right: 1.2em; }
+.controls { --top: var(--words-top); top: var(--top); right: 1.2em; }
 .buttons { display: grid; grid-template-columns: auto 11.5em; }
 .buttons button { justify-content: start; font-size: inherit; white-space: nowrap; color: #f6ead0; pointer-events: auto; }
 .buttons button[aria-pressed="true"] { color: #ffd070; }
+
+/* The four rows are as tall as the pointer would like, unless they'd reach the vine. They have to
+   clear the blue cane's top leaf, 30 units above the middle of the window. That ends 13 units to the
+   right, and then the teal cane is 10 units lower. Past 48.5, the lime one is 11 lower again. */
+@media (min-aspect-ratio: 4001/5000) {
+  .buttons button {
+    --left: calc(50vw - 21.6em);
+    --bottom: calc(
+      50vh - 30 * var(--unit)
+        + clamp(0px, (var(--left) - 13 * var(--unit)) * 5, 10 * var(--unit))
+        + clamp(0px, (var(--left) - 48.5 * var(--unit)) * 5, 11 * var(--unit))
+    );
+    --room: calc((var(--bottom) - var(--top)) / 4);
+    min-height: min(var(--row, 26px), var(--room));
+    max-height: var(--room);
+    padding-block: 0;
+  }
+}
+
+@media (pointer: coarse) {
+  .buttons { --row: 36px; }
+}
 
 /* Three share a row, since a fifth row would reach the top leaves. */
 .trio { grid-column: 1 / -1; display: flex; }
@@ -115,7 +136,7 @@ dialog h2:focus { outline: none; }
 
 /* The buttons stop shrinking in a small window, so they move up to clear the top leaves. */
 @media (max-height: 520px), (max-width: 820px) {
-  .controls { top: max(0px, 50vh - 28 * var(--unit) - 7rem); }
+  .controls { --top: max(0px, 50vh - 28 * var(--unit) - 7rem); }
   .tag { scale: 1.9; }
   .buttons { border-radius: 0.5em; background: #071019b0; }
 }
@@ -135,7 +156,8 @@ dialog h2:focus { outline: none; }
   .accounts { inset: 0 0 auto; display: grid; justify-items: center; padding: 0.8em; background: #071019b0; }
   .controls { inset: auto 0 5.8em; display: grid; justify-items: center; }
   .buttons { grid-template-columns: auto 9.8em auto; font-size: min(13px, 3.6vw); background: none; }
-  .buttons button { padding-inline: 0.4em; }
+  /* Three rows share what the legend and the caption leave of the soil below the tubers. */
+  .buttons button { padding-inline: 0.4em; min-height: clamp(24px, (50vh - 50 * var(--unit) - 127px) / 3, var(--row, 26px)); }
   .trio { display: contents; }
   #cut-graft { order: 1; }
   .legend { display: grid; grid: auto auto / auto auto; grid-auto-flow: column; column-gap: 1em; margin-inline: 0; }

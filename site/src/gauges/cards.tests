@@ -268,7 +268,7 @@ fn are_buttons_clear(
   })
 }
 
-test "by touch as by mouse, no button covers the vine in any window that's wider than it's tall" {
+test "by touch as by mouse, no button covers the vine in any wide window, or in a tall one that has room" {
   set_time_limit(16m)
   tab = open_paused(has_touch_screen: each(false, true))
   add_gauges(tab, three_stems[..1])
@@ -277,6 +277,7 @@ test "by touch as by mouse, no button covers the vine in any window that's wider
   for (width, height) in [
     (667, 331), (568, 320), (667, 375), (740, 280), (740, 360), (750, 342), (844, 390), (932, 430),
     (900, 560), (1024, 600), (1024, 768), (1180, 820), (1280, 720), (1344, 848), (1920, 1080),
+    (390, 690), (412, 700), (390, 800), (640, 800), (768, 1024), (600, 660),
   ] {
     if not are_buttons_clear(tab, outline, width, height, 24.0) { crowded.push((width, height)) }
   }
