@@ -133,6 +133,33 @@ test "a phone shows one card at a time, and its tabs' arrow keys leave the beam 
   expect read(tab, "A") == "70 0 10.04 10.72 0 turns"
 }
 
+test "a double click or tap on Remove removes one gauge, and a click a second later another" {
+  set_time_limit(8m)
+  is_finger = each(false, true)
+  tab = open_paused(has_touch_screen: is_finger)
+  add_gauges(tab, three_stems)
+  step(tab, 30)
+  if is_finger { tab.resize(390, 800) } else { tab.resize(1180, 820) }
+  wait(200ms)
+  box = tab.bounding_box("Remove gauge C")
+  if is_finger {
+    for _ in 0..2 {
+      tap_at(tab, box.x + box.width / 2.0, box.y + box.height / 2.0)
+    }
+  } else {
+    tab.double_click("Remove gauge C")
+  }
+
+  expect tab.texts(css(".tag text")) == ["A", "B"]
+  tab.press_in("Save readings", "enter")
+  rows = tab.downloads()[0].text().lines()
+  expect [",A,", ",B,", ",C,"].map(letter => rows.count(row => row.contains(letter))) == [30, 30, 0]
+
+  wait(1s)
+  if is_finger { tab.tap("Remove gauge A") } else { tab.click("Remove gauge A") }
+  expect tab.texts(css(".tag text")) == ["B"]
+}
+
 // The grains that a chart's bars stand for, going by their heights and its labelled scale.
 fn charted(tab: BrowserTab, card: Str, way: Str) -> Int {
   scale = tab.texts(css("{card} .scale"))[0].to_float() else panic("the scale isn't a number")
