@@ -7,6 +7,7 @@ import gpu
 import graphics
 import shading { vec2 }
 import widgets/shortcuts
+import ./clicks
 import ./commands { Command }
 import ./draw/scene { Scene }
 import ./gauges/cards { Cards }
@@ -111,7 +112,7 @@ fn touch_of(event: PointerEvent) -> Touch {
 fn is_followed(event: PointerEvent) -> Bool { (@pressed_pointer else event.id) == event.id }
 
 fn press(event: PointerEvent) {
-  if event.button != 0 or not is_followed(event) { return }
+  if event.button != 0 or not is_followed(event) or clicks.is_stray(event) { return }
   @pressed_pointer = event.id
   @ring.hide()
   @world.press(touch_of(event))
@@ -152,7 +153,13 @@ table cursor(grip: Grip, target: Target) -> Literal {
 }
 
 view Page() {
-  <main class="dark" on.keydown={press_key(event)}>
+  <main
+    class="dark"
+    on.mount={clicks.stop_strays(element)}
+    on.pointerdown={clicks.note_press(event)}
+    on.pointerup={clicks.note_lift(event)}
+    on.keydown={press_key(event)}
+  >
     <canvas
       class={
         if @world.tool is none { cursor(@world.hand.grip, @world.hand.target) } else { "aiming" }

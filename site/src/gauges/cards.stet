@@ -73,7 +73,12 @@ pub view Cards(cards: List<Card>, on.zero: Letter, on.remove: Letter) {
         view label(letter) { {letter.label} }
       </tabs.Tabs>
       <tabs.Panel id="gauges">
-        <Face card={card} on.zero={on.zero(card.letter)} on.remove={on.remove(card.letter)}/>
+        <Face
+          key={card.letter}
+          card={card}
+          on.zero={on.zero(card.letter)}
+          on.remove={on.remove(card.letter)}
+        />
       </tabs.Panel>
     </section>
   }
