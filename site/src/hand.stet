@@ -179,50 +179,58 @@ fn owner_of_spot(point: Vec2, vine: Vine) -> VeinId? {
 data Candidate { target: Target, gap: F32 }
 
 // The front one of the parts that the pointer is right on, or else the nearest that's in reach.
-// This goes through them from back to front, as scene.stet draws them.
 fn front_part(touch: Touch, plant: Plant, look: Look) -> Target {
   claim result.is_on(plant.vine)
   claim if result is :organ(id) { is_in_reach(id, touch, plant, look) }
 
-  (vine, point, time) = (plant.vine, touch.at, look.time)
-  var best = Candidate { target: :air, gap: touch.reach }
-  is_hidden = plant.orchard.fallen.any(
+  parts = back_to_front(touch.at, plant, look)
+  if parts.last_where(part => part.gap <= 0) is some(front) { return front.target }
+  parts.filter(part => part.gap < touch.reach).min_by(part => part.gap)?.target else :air
+}
+
+// Each part of the vine, in the order that scene.stet draws them.
+fn back_to_front(point: Vec2, plant: Plant, look: Look) -> List<Candidate> {
+  claim every part in result { part.target.is_on(plant.vine) }
+  claim every part in result {
+    if part.target is :organ(id) {
+      identical(part.gap, gap_to_organ(point, plant, id, look.time))
+    }
+  }
+
+  (vine, time) = (plant.vine, look.time)
+  var parts = List<Candidate>()
+  is_behind_windfall = plant.orchard.fallen.any(
     windfall => windfall.freshness() > 0.5 and gourds.gap_to(point, windfall.site, time) <= 0
   )
-  if not is_hidden {
+  if not is_behind_windfall {
     for id in vine.all(:root) + vine.all(:leaf) {
-      best.consider(:organ(id), gap_to_organ(point, plant, id, time))
+      parts.push(Candidate { target: :organ(id), gap: gap_to_organ(point, plant, id, time) })
     }
   }
 
   for id in stems.back_to_front(vine) {
-    best.consider(:stem(id), stems.gap_to(point, vine, id, time))
+    parts.push(Candidate { target: :stem(id), gap: stems.gap_to(point, vine, id, time) })
   }
 
   // Twine is drawn over fruit and tubers, but they keep their clicks.
   for id, stem in vine.stems {
-    if stem.is_graft {
-      best.consider(:stem(id), marks.gap_to_twine(point, stem, time))
-    }
+    if not stem.is_graft { continue }
+    parts.push(Candidate { target: :stem(id), gap: marks.gap_to_twine(point, stem, time) })
   }
 
   for id in vine.all(:fruit) + vine.all(:tuber) {
-    best.consider(:organ(id), gap_to_organ(point, plant, id, time))
+    parts.push(Candidate { target: :organ(id), gap: gap_to_organ(point, plant, id, time) })
   }
 
   for is_chosen in [false, true] {
     for id, stem in vine.stems {
       if vine.network.veins[id].is_pinched and is_chosen == (look.chosen == :stem(id)) {
-        best.consider(:stem(id), marks.gap_to_clip(point, stem, time))
+        parts.push(Candidate { target: :stem(id), gap: marks.gap_to_clip(point, stem, time) })
       }
     }
   }
 
-  best.target
-}
-
-fn Candidate.consider(edit self, target: Target, gap: F32) {
-  if gap <= 0 or gap < @gap { self = Candidate { target, gap } }
+  parts
 }
 
 fn gap_to_organ(point: Vec2, plant: Plant, id: NodeId, time: F32) -> F32 {
