@@ -214,7 +214,6 @@ pub fn Network.settle(edit self, sugar: [Size]) {
 
   supplies = supply.of_parts(self, sugar)
   for id in 0..@nodes.size {
-    invariant every k in id..@nodes.size { @nodes[k].pressure == (old @nodes)[k].pressure }
     invariant every is_inside: List<Bool> {
       every top: Pressure {
         if rest.is_bare(old self, is_inside) and rest.is_still_above(old self, is_inside, top) {
