@@ -4,7 +4,8 @@ A vine lies in a dark sinkhole, and a sunbeam crosses it. Lit leaves make golden
 
 - **Drag** through the air to move the beam, or use the arrow keys. At night, that brings back the sun.
 - **Click a stem** to pinch it, and click it or its clip to let it go. Shaded leaves that get no sugar wilt until they're fed.
-- **A stem's middle** belongs to it, and so does a graft's, even under a graft or another clip. That spot is 12 pixels across in a window of 1344 by 848, and where two overlap, the nearer middle wins. Elsewhere the front part does, and fruit and tubers keep their clicks. A faint clip shows the stem that a click would pinch.
+- **A stem's middle** belongs to it, and so does a graft's, even under a graft or another clip. That spot is 12 pixels across in a window of 1344 by 848, and where two overlap, the nearer middle wins. The spot stays put as the vine sways. Fruit and tubers keep their clicks, except under a clip. A faint clip shows the stem that a click would pinch.
+- **Elsewhere the pointer finds the part that's drawn in front,** as it has swayed, wilted or swollen. Within 2 pixels of an edge, in that window, either part may answer. Twine is its graft's, and a clip its stem's. Grains and tendrils don't count, and a fallen fruit only hides the leaves behind it. If the pointer is on nothing, it takes the nearest part within about 7 pixels, or 14 for a finger.
 - **Drag from stem to stem** to graft them. The vine takes twelve grafts at a time, and **Cut a graft** takes one off.
 - **Point** at a leaf to trace its grains, or at a fruit or a tuber to see which leaves fed it. For a tuber, the more of its store a leaf made, the stronger that leaf's outline is.
 - **The buttons** hold the sun (H), skip to night or morning (N), and start over.
@@ -12,6 +13,12 @@ A vine lies in a dark sinkhole, and a sunbeam crosses it. Lit leaves make golden
 - **With no mouse,** W, A, S and D move a ring that points, and that snaps to each stem's middle as it passes. P pinches, G begins a graft and ties it on, X cuts one, M sets a gauge, and Escape puts the ring away.
 
 A tuber releases a grain only if its stalk is open and low at both ends. Low is below the pressure that six and a half grains give a leaf, and exactly that isn't low. It doesn't matter which way the sap runs.
+
+Sap comes to rest where nothing drives it, and the stems lose their color. Bare stems that are pinched off usually do so in seconds, whatever is grafted. A vine that's kept in the dark takes a few minutes: while none of the leaves, roots and fruit that a tuber can reach has a grain, it stops drawing sap, so its last grains leave. Those are used, or stay where the sap stops.
+
+The caption explains each refusal of a graft, a gauge or a cut. The reason stays until the pointer is 7 pixels from where it was let go, or 14 for a finger, and on another part of the vine. Any other press or button ends it too.
+
+A double click or tap keeps to the card, the guide or the rest of the page, whichever it began on, so it removes one gauge at most. That goes for any press within half a second and 30 pixels of the last.
 
 It's written in Stet, and needs a browser that has WebGPU.
 
@@ -53,9 +60,13 @@ A refusal uses up the click, pinches nothing, and is explained in the caption. T
 
 - The picture can't be zoomed, so stems are small on an upright phone.
 - Leaves don't shade each other, so a leaf in another's shadow can be a feeder. A wilted leaf's light is measured where it stood upright.
-- A window that's under 1240 by 620, or taller than it's wide, shows one gauge's card at a time. On a phone that's on its side, or in a window as small, that card covers part of the vine.
-- In an upright window that's under about 600 pixels tall, the legend or the upper buttons can lie over the roots.
+- A window that's under 1240 by 620, or taller than it's wide, shows one gauge's card at a time. On a phone that's on its side, or in a small window such as 640 by 600, that card can cover part of the vine, and takes the clicks there.
+- In an upright window that's under about 600 pixels tall, or 750 if it's nearly square, the legend or the upper buttons can lie over the roots. In a wide one the buttons shrink to clear the vine, so on a small phone they're only about 25 pixels tall.
 - A reload loses pinches, grafts and gauges, and Start over doesn't ask first.
+- At dawn or dusk, an arrow key can move the beam the other way.
+- Space repeats the button that was last pressed, even Start over.
+- The letter keys need a Latin layout.
+- Sugar in a tuber drives sap for as long as it's there. A part that's pinched off with a tuber and only a root or two can take over 20 minutes to rest, and one that has only tubers may never, if they can't share their grains evenly.
 - A stem or a joint has room for any number of grains. So hundreds can gather behind a pinch, where they're drawn on top of each other.
 
 ## The rules
@@ -70,6 +81,7 @@ The grains:
 - Each tick gives each grain one move, by the pressures and pinches that the vine has at the end of that tick. A grain keeps the name of the leaf that made it, and is only gone if it was used.
 - No grain moves toward higher pressure, and none jumps from one vein to another. A grain in an open vein always moves if the pressures at its ends differ, so it turns around as soon as the other end is the lower.
 - No grain moves into, along or out of a pinched stem. So none enters or leaves a part of the vine that's ringed by pinches. Nor does pressure get in or out: it stays between the lowest and the highest that the part had, or that its own organs' sugar makes.
+- Sap comes to rest in any part that's ringed by pinches and has only bare stems, whatever is grafted. How soon is only tested.
 - A tuber releases a grain, and its store falls, only while its one stalk is open and both ends of it are below what six and a half grains give a leaf. It never banks sugar while its own end is below that, it holds 800 grains at most, and nothing else stores any.
 
 The organs:
@@ -114,11 +126,12 @@ Keeping going:
 
 Most of those say what may happen, so a vine that made no sugar would keep them. These are **only tested**:
 
-- Pressure follows the sugar, and sap comes to rest where it has nowhere to go. Grains do leave a rich organ, and divide at a fork as the sap does.
+- Pressure follows the sugar. Sap comes to rest where the organs' sugar is level, and in a vine that's kept in the dark. Grains do leave a rich organ, and divide at a fork as the sap does.
 - Lit leaves do make sugar, in step with their light, and nothing is lit at night. Shaded leaves, roots and fruit do use it, and leaves wilt without it. Tubers do bank by day and release at night. Fallen fruit rots away.
-- The page ticks the world and passes it the pointer, one finger at a time. Away from the stems' middles, the pointer finds the front one of the parts that overlap. The beam, the buttons, the keys, the captions, the traces and the figures on the page do what's said above.
+- The page ticks the world and passes it the pointer, one finger at a time. Away from the stems' middles, the pointer finds the part that's drawn in front, which is checked against the shaders' own outlines. A double click acts on nothing that its first half uncovered, and each refusal stays explained. The beam, the buttons, the keys, the captions, the traces and the figures on the page do what's said above.
 - Cut a graft is canceled, its refusals are explained and its cuts are marked as described above. A cut graft leaves the picture, with its twine and clip. At ten sizes of window, the button covers no card and none of the vine.
 - A gauge's turns, Zero, its chart's bars, nights and marks, its tag and the saved readings are as they're described above. At 1344 by 848 and seven other sizes, no card covers the vine, the ledger or a button.
+- By touch and by mouse, in some 200 sizes of window from 480 by 260 up, the nine buttons are on the screen and cover none of the vine.
 - Each of the vine's own 169 stems can be pinched and let go, by a click or by the ring, with twelve grafts over it. No fruit or tuber ever covers the middle of one.
 - The picture shows the beam, stems, grains, leaves, fruit, tubers, pinches, grafts and traces. The tests look for each in its pixels.
 
@@ -128,7 +141,7 @@ It's a cartoon of pressure flow, and not a measured model.
 
 ## The code
 
-It's all in site/src. Start with rules/laws.stet, which states the laws of motion, and rules/sap.stet, which has the ledger. rules/balance.stet has the books that a gauge must agree with. plant/tick_laws.stet says what a whole tick may do, and world.stet holds the page's ticks and gestures to their laws.
+It's all in site/src. Start with rules/laws.stet, which states the laws of motion, and rules/sap.stet, which has the ledger. rules/balance.stet has the books that a gauge must agree with, and rules/rest.stet the proof that bare stems come to rest. plant/tick_laws.stet says what a whole tick may do, and world.stet holds the page's ticks and gestures to their laws.
 
 | Where | What |
 |-|-|
@@ -136,7 +149,7 @@ It's all in site/src. Start with rules/laws.stet, which states the laws of motio
 | plant/ | The vine's shape, and when its organs make and use sugar |
 | world.stet, sun.stet, hand.stet, ring.stet | Time, the beam, and gestures and cuts by pointer or keyboard |
 | gauges/ | The gauges, and their tags, cards, charts and readings |
-| draw/ | The shaders, which scene.stet puts together |
-| app.stet, panels.stet, captions.stet | The page and its words |
+| draw/ | The shaders, which scene.stet puts together, and their outlines, which the pointer goes by |
+| app.stet, panels.stet, captions.stet, clicks.stet | The page, its words and its double clicks |
 
 The page uses Stet's look, icons, dialog, tabs and shortcuts. Stet has no part for charts, so those are plain SVG. It leaves out tooltips and toasts, since what it describes is in the canvas and changes all the time, so one caption does that job. It leaves out extra/zoomable, whose drags and arrow keys would take the place of the beam's.

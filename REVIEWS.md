@@ -1,5 +1,7 @@
 # Reviews
 
+Bugs 1 to 5 below have since been fixed, and README.md has the owner's answers to the questions.
+
 ## 2027-01-08, after "Cut a graft off"
 
 Two bugs, both in how the page takes a click. Neither breaks a law of the grains.

@@ -1,14 +1,14 @@
 // Reads the pointer's gestures. A click on a stem pinches it, a drag from a stem grafts it to
 // another, and a drag from anywhere else moves the beam.
 import shading { Vec2 }
+import ./draw/gourds
+import ./draw/leaves
+import ./draw/marks
+import ./draw/stems
+import ./draw/tubers
 import ./plant/plant { Plant }
 import ./plant/vine { Vine }
 import ./rules/network { NodeId, VeinId }
-import ./draw/gourds
-import ./draw/stems
-import ./draw/marks
-import ./draw/leaves
-import ./draw/tubers
 
 // `reach` is how far the pointer may be off and still count, which is more for a finger.
 pub data Touch { at: Vec2, reach: F32 }
