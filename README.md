@@ -66,7 +66,7 @@ A refusal uses up the click, pinches nothing, and is explained in the caption. T
 - At dawn or dusk, an arrow key can move the beam the other way.
 - Space repeats the button that was last pressed, even Start over.
 - The letter keys need a Latin layout.
-- Sugar in a tuber drives sap for as long as it's there. A part that's pinched off with a tuber and only a root or two can take over 20 minutes to rest, and one that has only tubers may never, if they can't share their grains evenly.
+- A tuber's last grains leave slowly if little uses them. So a part that's pinched off with a tuber and only a root or two can take over 20 minutes of dark to rest.
 - A stem or a joint has room for any number of grains. So hundreds can gather behind a pinch, where they're drawn on top of each other.
 
 ## The rules
