@@ -1,6 +1,7 @@
 import shading { Vec2 }
-import ./hand { Look, Touch }
+import ./hand { Look }
 import ./sun { Sun }
+import ./testing/worlds { mouse }
 
 fn basked(clock: F32, seconds: Size, take from: Plant? = none) -> Plant {
   var plant = from else Plant(1)
@@ -10,7 +11,7 @@ fn basked(clock: F32, seconds: Size, take from: Plant? = none) -> Plant {
 
 fn caption_at(at: Vec2, plant: Plant) -> Text {
   var hand = Hand()
-  hand.move(Touch { at, reach: 1 }, plant, Look {})
+  hand.move(mouse(at), plant, Look {})
   caption(hand, plant)
 }
 

@@ -1,31 +1,26 @@
-// A student cuts grafts off, in the pixels of a window of 1344 by 848.
+// A student cuts grafts off.
 import ./captions { about_world }
 import ./commands { RingKey }
-import ./experiments { add_gauges, air, click, counts, drag, gauge, paused, pinches, step, trunk }
 import ./gauges/diary { Mark }
 import ./gauges/tags { tags_on }
-import ./hand { Touch }
 import ./ring { Ring }
 import ./rules/sap { Ledger }
-import ./world { World, are_alike, mouse, ring_near }
+import ./testing/places {
+  air, first_graft, graft_middle, graft_start, on_leaf, own_stems, pixel, trunk,
+}
+import ./testing/worlds {
+  add_gauges, are_alike, click, counts, cut, drag, gauge, graft_count, make_graft, middle_of, mouse,
+  paused, pinches, point, ring_near, start_drag, step,
+}
+import ./world { World }
 
-const graft_middle = mouse(596, 419)
 const ungrafted_day = Ledger { made: 12_700, moving: 1488, stored: 711, used: 10_501 }
-
-fn make_graft(edit world: World) { drag(edit world, mouse(521, 376), mouse(672, 508)) }
 
 fn grafted() -> World {
   var world = paused()
   make_graft(edit world)
   world
 }
-
-fn cut(edit world: World, at: Touch) {
-  world.obey(:cut_graft)
-  click(edit world, at)
-}
-
-fn grafts(world: World) -> Int { world.plant.vine.stems.count(stem => stem.is_graft) }
 
 fn grains_in(stem: Size, world: World) -> Int {
   world.plant.sap.grains.count(grain => grain.place is :flowing(id, _) and id == stem)
@@ -37,7 +32,7 @@ test "a graft that's cut at once leaves the day as it would have been" {
   add_gauges(edit world, [trunk])
   make_graft(edit world)
   cut(edit world, graft_middle)
-  expect grafts(world) == 0 and pinches(world) == 0 and world.tool is none
+  expect graft_count(world) == 0 and pinches(world).is_empty() and world.tool is none
 
   step(edit world, 108)
   expect counts(world, :a) is (1778, 1612, _) and world.plant.sap.ledger() == ungrafted_day
@@ -49,10 +44,10 @@ test "a graft that was pinched before any time ran is cut with its clip" {
   var world = grafted()
   click(edit world, graft_middle)
   step(edit world, 10)
-  expect pinches(world) == 1
+  expect pinches(world).size == 1
 
   cut(edit world, graft_middle)
-  expect grafts(world) == 0 and pinches(world) == 0
+  expect graft_count(world) == 0 and pinches(world).is_empty()
 
   step(edit world, 98)
   expect world.plant.sap.ledger() == ungrafted_day
@@ -61,12 +56,12 @@ test "a graft that was pinched before any time ran is cut with its clip" {
 test "a later graft keeps its gauge and its tag when an earlier one is cut" {
   set_time_limit(2m)
   var world = paused()
-  drag(edit world, mouse(845, 450), mouse(1022, 470))
+  drag(edit world, pixel(845, 450), pixel(1022, 470))
   make_graft(edit world)
   add_gauges(edit world, [trunk, graft_middle])
   tags = tags_on(world)
-  cut(edit world, mouse(938, 440))
-  expect grafts(world) == 1 and tags_on(world) == tags and tags[1].forward is not none
+  cut(edit world, pixel(938, 440))
+  expect graft_count(world) == 1 and tags_on(world) == tags and tags[1].forward is not none
 
   step(edit world, 108)
   expect counts(world, :b) is (752, 584, _)
@@ -75,18 +70,18 @@ test "a later graft keeps its gauge and its tag when an earlier one is cut" {
 }
 
 test "where two grafts cross, a cut takes the front one, except at the other's middle" {
-  (at, kept) = each((mouse(575, 403), 1), (mouse(570, 404), 1), (mouse(603, 404), 0))
+  (at, kept) = each((pixel(575, 403), 1), (pixel(570, 404), 1), (pixel(603, 404), 0))
   var world = grafted()
-  drag(edit world, mouse(521, 414), mouse(685, 432))
+  drag(edit world, pixel(521, 414), pixel(685, 432))
   both = copy world.plant.vine.stems
   cut(edit world, at)
-  expect both.size == 171 and world.plant.vine.stems[169..] == [both[169 + kept]]
+  expect both.size == own_stems + 2
+    and world.plant.vine.stems[first_graft..] == [both[first_graft + kept]]
 }
 
 // Drags a graft between two joints, and returns what the caption said before it was let go.
 fn graft_joints(edit world: World, from: Size, to: Size) -> Text {
-  world.press(Touch { at: world.plant.vine.sites[from].at, reach: 1 })
-  world.move(Touch { at: world.plant.vine.sites[to].at, reach: 1 })
+  start_drag(edit world, world.plant.vine.sites[from].at, world.plant.vine.sites[to].at)
   said = about_world(world)
   world.release()
   said
@@ -97,16 +92,18 @@ test "a cut makes room among the twelve, and the same joints can be grafted agai
   roots = world.plant.vine.all(:joint).filter(id => world.plant.vine.sites[id].at.y > 76)
   for k in 0..11 { _ = graft_joints(edit world, roots[k], roots[k + 5]) }
   full = "The vine can't take more than 12 grafts. Cut one to make room for another."
-  expect grafts(world) == 12 and graft_joints(edit world, 4, 20) == full and grafts(world) == 12
+  expect graft_count(world) == 12
+    and graft_joints(edit world, 4, 20) == full
+    and graft_count(world) == 12
 
-  open = world.plant.vine.network.veins[169]
+  open = world.plant.vine.network.veins[first_graft]
   click(edit world, graft_middle)
   cut(edit world, graft_middle)
-  expect grafts(world) == 11
+  expect graft_count(world) == 11
 
   make_graft(edit world)
-  expect world.plant.vine.network.veins.last() == open and pinches(world) == 0
-  expect graft_joints(edit world, 4, 20) == full and grafts(world) == 12
+  expect world.plant.vine.network.veins.last() == open and pinches(world).is_empty()
+  expect graft_joints(edit world, 4, 20) == full and graft_count(world) == 12
 }
 
 test "the vine's own stem and a gauged graft are refused, and each refusal uses up the click" {
@@ -118,7 +115,7 @@ test "the vine's own stem and a gauged graft are refused, and each refusal uses 
     (graft_middle, "This graft has gauge A. Remove that first, and then you can cut it."),
   ] {
     cut(edit world, at)
-    world.move(air)
+    point(edit world, air)
     expect about_world(world) == reason and world.tool is none
     expect are_alike(world, before)
       and world.gauges == before.gauges
@@ -127,7 +124,7 @@ test "the vine's own stem and a gauged graft are refused, and each refusal uses 
 
   world.remove_gauge(:a)
   cut(edit world, graft_middle)
-  expect grafts(world) == 0 and about_world(world).starts_with("Drag the sunbeam.")
+  expect graft_count(world) == 0 and about_world(world).starts_with("Drag the sunbeam.")
 }
 
 test "a pinched graft that holds grains is refused until it's let go, and then keeps its sugar" {
@@ -141,14 +138,15 @@ test "a pinched graft that holds grains is refused until it's let go, and then k
       == "Grains are caught in this graft's pinch. Let it go first, and then you can cut it."
 
   network = before.plant.vine.network
-  ends =
-    [network.veins[169].from, network.veins[169].to].sorted_by(end => network.nodes[end].pressure)
+  ends = [network.veins[first_graft].from, network.veins[first_graft].to].sorted_by(
+    end => network.nodes[end].pressure
+  )
   click(edit world, graft_middle)
   cut(edit world, graft_middle)
-  expect grafts(world) == 0 and world.plant.sap.ledger() == before.plant.sap.ledger()
-  expect grains_in(169, before) > 0
+  expect graft_count(world) == 0 and world.plant.sap.ledger() == before.plant.sap.ledger()
+  expect grains_in(first_graft, before) > 0
   expect ends.map(end => world.plant.census.resting[end] - before.plant.census.resting[end])
-    == [grains_in(169, before), 0]
+    == [grains_in(first_graft, before), 0]
 }
 
 test "a cane that a graft has saved wilts again once it's cut" {
@@ -156,17 +154,13 @@ test "a cane that a graft has saved wilts again once it's cut" {
   var world = paused()
   world.obey(:hold_sun)
   vine = copy world.plant.vine
-  click(edit world, Touch {
-    at: vine.stems[vine.stalk(vine.nearest_joint(mouse(812, 530).at))].middle(),
-    reach: 1,
-  })
-
-  drag(edit world, mouse(521, 376), mouse(845, 450))
+  click(edit world, middle_of(world, vine.stalk(vine.nearest_joint(pixel(812, 530)))))
+  drag(edit world, graft_start, pixel(845, 450))
   step(edit world, 60)
   cane = vine.all(:leaf).filter(leaf => vine.sites[leaf].tint == :teal)
-  expect pinches(world) == 1 and cane.any(leaf => world.plant.conditions[leaf].vigor > 0.8)
+  expect pinches(world).size == 1 and cane.any(leaf => world.plant.conditions[leaf].vigor > 0.8)
 
-  cut(edit world, Touch { at: world.plant.vine.stems[169].middle(), reach: 1 })
+  cut(edit world, middle_of(world, first_graft))
   step(edit world, 90)
   expect cane.all(leaf => world.plant.conditions[leaf].vigor < 0.3)
 }
@@ -174,71 +168,73 @@ test "a cane that a graft has saved wilts again once it's cut" {
 type Canceling = click_air | click_leaf | escape | button | pinch_key
 
 test "once cutting is canceled, a click pinches the graft" {
-  var world = grafted(), ring = ring_near(air.at, edit world)
+  var world = grafted(), ring = ring_near(edit world, air)
   world.obey(:cut_graft)
   expect about_world(world) == "Click a graft to cut it off. Escape cancels."
-  world.move(graft_middle)
+  point(edit world, graft_middle)
   expect about_world(world) == "Click to cut this graft off." and world.pinch_target() == :air
   expect tags_on(world).is_empty()
   match each(Canceling.click_air, :click_leaf, :escape, :button, :pinch_key) {
     :click_air => click(edit world, air)
-    :click_leaf => click(edit world, mouse(598, 505))
+    :click_leaf => click(edit world, on_leaf)
     :escape => ring.obey(:put_away, edit world)
     :button => world.obey(:cut_graft)
     :pinch_key => ring.obey(:pinch, edit world)
   }
 
   click(edit world, graft_middle)
-  expect grafts(world) == 1 and world.plant.vine.network.veins[169].is_pinched
+  expect graft_count(world) == 1 and world.plant.vine.network.veins[first_graft].is_pinched
 }
 
 test "cutting and adding a gauge cancel each other" {
   var world = grafted()
   world.obey(:add_gauge)
   cut(edit world, graft_middle)
-  expect grafts(world) == 0 and world.gauges.by_letter.is_empty()
+  expect graft_count(world) == 0 and world.gauges.by_letter.is_empty()
 
   make_graft(edit world)
   world.obey(:cut_graft)
   add_gauges(edit world, [graft_middle])
-  expect grafts(world) == 1 and gauge(world, :a).stem == 169 and pinches(world) == 0
+  expect graft_count(world) == 1
+    and gauge(world, :a).stem == first_graft
+    and pinches(world).is_empty()
 }
 
 test "a drag doesn't cancel cutting, and a click that's canceled halfway does nothing" {
   var world = paused()
   world.obey(:cut_graft)
   make_graft(edit world)
-  expect grafts(world) == 1 and world.tool == :knife
+  expect graft_count(world) == 1 and world.tool == :knife
 
-  world.press(graft_middle)
+  world.press(mouse(graft_middle))
   world.put_tool_down()
   world.release()
-  expect grafts(world) == 1 and pinches(world) == 0
+  expect graft_count(world) == 1 and pinches(world).is_empty()
 }
 
 test "X cuts the graft that the ring is on, and nothing else" {
-  var world = grafted(), ring = ring_near(trunk.at, edit world)
+  var world = grafted(), ring = ring_near(edit world, trunk)
   ring.obey(:cut, edit world)
   expect about_world(world).starts_with("This is one of the vine's own stems.")
 
-  ring = ring_near(air.at, edit world)
+  ring = ring_near(edit world, air)
   ring.obey(:cut, edit world)
   expect about_world(world) == "Only a graft can be cut. Move the ring to one."
 
-  ring = ring_near(graft_middle.at, edit world)
+  ring = ring_near(edit world, graft_middle)
   ring.obey(:put_away, edit world)
   ring.obey(:cut, edit world)
-  expect ring.is_shown and grafts(world) == 1
+  expect ring.is_shown and graft_count(world) == 1
 
   // The mouse has wandered off, and a gauge is waiting to be set.
   world.obey(:add_gauge)
-  world.move(trunk)
+  point(edit world, trunk)
   ring.obey(:cut, edit world)
-  expect grafts(world) == 0 and pinches(world) == 0 and world.tool is none
+  expect graft_count(world) == 0 and pinches(world).is_empty() and world.tool is none
 }
 
 test "X gives up a graft that G had begun on the one that it cuts" {
-  var world = grafted(), ring = ring_near(graft_middle.at, edit world)
+  var world = grafted(), ring = ring_near(edit world, graft_middle)
   for key in [RingKey.graft, :cut, :down, :down] { ring.obey(key, edit world) }
-  expect grafts(world) == 0 and world.hand.grip == :open
+  expect graft_count(world) == 0 and world.hand.grip == :open
 }

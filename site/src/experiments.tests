@@ -1,61 +1,21 @@
-// A student's experiments with gauges, in the pixels of a window of 1344 by 848.
-import shading { vec2 }
+// A student's experiments with gauges.
+import shading { Vec2, vec2 }
 import ./captions { about_world }
 import ./gauges/diary { Mark }
-import ./gauges/gauges { Bar, Gauge, Letter }
+import ./gauges/gauges { Bar, Letter }
 import ./gauges/readings
-import ./hand { Touch }
 import ./ring { Ring }
 import ./rules/moves { Place }
 import ./rules/network { NodeId, VeinId }
 import ./rules/sap { Ledger }
-import ./world { World, are_alike, mouse, ring_near, wait }
-
-pub const trunk = mouse(614, 581)
-const leaf_stalk = mouse(662, 496)
-const tuber_stalk = mouse(593, 692)
-const other_trunk = mouse(740, 580)
-pub const air = mouse(600, 180)
-
-pub fn paused() -> World {
-  var world = World()
-  world.obey(:pause)
-  world.obey(:start_over)
-  world
+import ./testing/places {
+  air, graft_middle, leaf_stalk, on_leaf, other_trunk, pixel, three_stems, trunk, tuber_stalk,
 }
-
-pub fn click(edit world: World, at: Touch) { drag(edit world, at, at) }
-
-pub fn pinches(world: World) -> Int {
-  world.plant.vine.network.veins.count(vein => vein.is_pinched)
+import ./testing/worlds {
+  add_gauges, are_alike, click, counts, drag, gauge, make_graft, middle_of, mouse, paused, pinches,
+  point, ring_near, run, step,
 }
-
-pub fn add_gauges(edit world: World, places: [Touch]) {
-  for place in places {
-    world.obey(:add_gauge)
-    click(edit world, place)
-  }
-}
-
-pub fn drag(edit world: World, from: Touch, to: Touch) {
-  world.press(from)
-  world.move(to)
-  world.release()
-}
-
-pub fn step(edit world: World, seconds: Size) {
-  for _ in 0..seconds { world.obey(:step) }
-}
-
-pub fn gauge(world: World, letter: Letter) -> Gauge {
-  world.gauges.by_letter.get(letter) else panic("there's no gauge {letter.label}")
-}
-
-// Toward the base, toward the tips, and turns.
-pub fn counts(world: World, letter: Letter) -> (Int, Int, Int) {
-  tally = gauge(world, letter).tally
-  (tally.counts.toward_base, tally.counts.toward_tips, tally.turns)
-}
+import ./world { World }
 
 fn pressures(world: World, letter: Letter) -> Text {
   read = gauge(world, letter).pressures(world.plant.vine.network)
@@ -71,12 +31,12 @@ test "three gauges read a whole day, by steps or by running, and change nothing"
   set_time_limit(2m)
   var world = paused(), ungauged = World()
   expect world.plant.sap.ledger() == Ledger { made: 3100, moving: 1717, stored: 246, used: 1137 }
-  add_gauges(edit world, [trunk, leaf_stalk, tuber_stalk])
+  add_gauges(edit world, three_stems)
   if each(true, false) {
     step(edit world, 108)
   } else {
     world.obey(:pause)
-    wait(edit world, 108)
+    run(edit world, 108)
   }
 
   expect Letter.all.map(letter => counts(world, letter))
@@ -90,7 +50,7 @@ test "three gauges read a whole day, by steps or by running, and change nothing"
 
   // The page opens 28 seconds into a day of 80, and a night is 28 long.
   expect world.diary.nights.size == 28 and world.diary.nights.all(second => 52 <= second <= 80)
-  wait(edit ungauged, 108)
+  run(edit ungauged, 108)
   expect are_alike(world, ungauged)
 }
 
@@ -118,31 +78,32 @@ test "a pinch stops a gauge's counts, and Zero clears them and its direction" {
 
 test "on a graft, the way that it was dragged counts as toward the tips" {
   var world = paused()
-  drag(edit world, mouse(521, 376), mouse(672, 508))
-  add_gauges(edit world, [trunk, mouse(596, 419)])
+  make_graft(edit world)
+  add_gauges(edit world, [trunk, graft_middle])
   step(edit world, 108)
   expect counts(world, :b) == (752, 584, 2) and counts(world, :a) is (1405, 1026, _)
 }
 
 test "a refused gauge is explained and pinches nothing, and a freed letter starts from 0" {
   var world = paused()
-  add_gauges(edit world, [trunk, leaf_stalk, tuber_stalk, other_trunk])
-  world.move(air)
+  add_gauges(edit world, three_stems + [other_trunk])
+  point(edit world, air)
   expect about_world(world)
     == "The vine can't take more than three gauges. Remove one to set another."
   step(edit world, 1)
   world.remove_gauge(:b)
   add_gauges(edit world, [trunk])
   expect about_world(world) == "This stem already has gauge A, and takes only one."
-  expect world.gauges.by_letter.size == 2 and pinches(world) == 0
+  expect world.gauges.by_letter.size == 2 and pinches(world).is_empty()
 
-  var ring = ring_near(other_trunk.at, edit world)
+  var ring = ring_near(edit world, other_trunk)
   expect about_world(world).starts_with("The sap here")
   ring.obey(:gauge, edit world)
   expect world.hand.target == :stem(gauge(world, :b).stem) and counts(world, :b) == (0, 0, 0)
 
   click(edit world, trunk)
-  expect pinches(world) == 1 and world.plant.vine.network.veins[gauge(world, :a).stem].is_pinched
+  expect pinches(world).size == 1
+    and world.plant.vine.network.veins[gauge(world, :a).stem].is_pinched
 }
 
 type Canceling = click_air | click_leaf | escape | button | start_over
@@ -150,18 +111,18 @@ type Canceling = click_air | click_leaf | escape | button | start_over
 test "once adding a gauge is canceled, a click pinches again" {
   var world = paused(), ring = Ring()
   world.obey(:add_gauge)
-  world.move(trunk)
+  point(edit world, trunk)
   expect about_world(world) == "Click to set gauge A here." and world.pinch_target() == :air
   match each(Canceling.click_air, :click_leaf, :escape, :button, :start_over) {
     :click_air => click(edit world, air)
-    :click_leaf => click(edit world, mouse(598, 505))
+    :click_leaf => click(edit world, on_leaf)
     :escape => ring.obey(:put_away, edit world)
     :button => world.obey(:add_gauge)
     :start_over => world.obey(:start_over)
   }
 
   click(edit world, trunk)
-  expect world.gauges.by_letter.is_empty() and pinches(world) == 1
+  expect world.gauges.by_letter.is_empty() and pinches(world).size == 1
 }
 
 test "a second gauge isn't said to be refused by the stem that a finger tapped for the first" {
@@ -174,31 +135,31 @@ test "a second gauge isn't said to be refused by the stem that a finger tapped f
 test "a click that's canceled halfway neither sets a gauge nor pinches" {
   var world = paused()
   world.obey(:add_gauge)
-  world.press(trunk)
+  world.press(mouse(trunk))
   world.put_tool_down()
   world.release()
-  expect world.gauges.by_letter.is_empty() and pinches(world) == 0
+  expect world.gauges.by_letter.is_empty() and pinches(world).is_empty()
 }
 
 test "a tap that slips into a drag doesn't turn the next one into a pinch" {
   var world = paused()
   world.obey(:add_gauge)
-  drag(edit world, trunk, mouse(614, 571))
+  drag(edit world, trunk, pixel(614, 571))
   click(edit world, trunk)
-  expect world.gauges.by_letter.size == 1 and pinches(world) == 0
+  expect world.gauges.by_letter.size == 1 and pinches(world).is_empty()
 }
 
 test "P still pinches while a gauge is being added, and M needs the ring to show on a stem" {
   var world = paused(), hidden = Ring()
   hidden.obey(:gauge, edit world)
-  var ring = ring_near(air.at, edit world)
+  var ring = ring_near(edit world, air)
   ring.obey(:gauge, edit world)
   expect about_world(world).starts_with("A gauge only goes on a stem or a graft.")
 
-  ring = ring_near(trunk.at, edit world)
+  ring = ring_near(edit world, trunk)
   world.obey(:add_gauge)
   ring.obey(:pinch, edit world)
-  expect world.gauges.by_letter.is_empty() and pinches(world) == 1 and world.tool is none
+  expect world.gauges.by_letter.is_empty() and pinches(world).size == 1 and world.tool is none
 }
 
 test "a skip to night skips no seconds, and Start over clears the gauges and the charts" {
@@ -206,7 +167,7 @@ test "a skip to night skips no seconds, and Start over clears the gauges and the
   add_gauges(edit world, [trunk])
   click(edit world, other_trunk)
   world.obey(:skip)
-  wait(edit world, 60)
+  run(edit world, 60)
   expect gauge(world, :a).bars.is_empty() and counts(world, :a) == (0, 0, 0)
 
   step(edit world, 1)
@@ -231,7 +192,7 @@ test "a gauge that's set partway through a second has the rest of it, under the 
 test "only a graft that takes is marked, and marks and nights go off the chart with their seconds" {
   set_time_limit(2m)
   var world = paused()
-  for _ in 0..2 { drag(edit world, mouse(521, 376), mouse(672, 508)) }
+  for _ in 0..2 { make_graft(edit world) }
   step(edit world, 216)
   expect world.diary.marks == [Mark { tick: 0, act: :graft }]
 
@@ -246,7 +207,7 @@ fn rows(world: World) -> List<Text> {
 test "the readings have a row for each finished second on each chart" {
   set_time_limit(2m)
   var world = paused()
-  add_gauges(edit world, [trunk, leaf_stalk, tuber_stalk])
+  add_gauges(edit world, three_stems)
   expect rows(world).is_empty()
 
   step(edit world, 1)
@@ -265,7 +226,7 @@ test "the readings have a row for each finished second on each chart" {
 
 test "the readings go by second and then by letter, whichever gauge was set first" {
   var world = paused()
-  add_gauges(edit world, [trunk, leaf_stalk, tuber_stalk])
+  add_gauges(edit world, three_stems)
   step(edit world, 1)
   world.remove_gauge(:a)
   add_gauges(edit world, [other_trunk])
@@ -323,17 +284,16 @@ test "grains in less grains out is what the part beyond gained, plus what it use
 type Meddling = pinch(stem: u8) | graft(from: u8, to: u8) | skip | aim(x: i8) | nothing
 type Gauging = add(stem: u8) | zero(Letter) | remove(Letter) | pause
 
-fn middle_of(stem: u8, world: World) -> Touch {
-  stems = world.plant.vine.stems[..]
-  Touch { at: stems[stem % stems.size].middle(), reach: 1 }
+fn some_middle(world: World, choice: u8) -> Vec2 {
+  middle_of(world, choice % world.plant.vine.stems.size)
 }
 
 fn meddle(edit world: World, meddling: Meddling) {
   match meddling {
-    :pinch(stem) => click(edit world, middle_of(stem, world))
-    :graft(from, to) => drag(edit world, middle_of(from, world), middle_of(to, world))
+    :pinch(stem) => click(edit world, some_middle(world, stem))
+    :graft(from, to) => drag(edit world, some_middle(world, from), some_middle(world, to))
     :skip => world.obey(:skip)
-    :aim(x) => drag(edit world, air, Touch { at: vec2(F32(x) / 2, 60), reach: 1 })
+    :aim(x) => drag(edit world, air, vec2(F32(x) / 2, 60))
     :nothing => {}
   }
 }
@@ -345,7 +305,7 @@ test "gauges and pauses change nothing that the vine does" (
   var plain = World(), gauged = World()
   for (meddling, gauging, is_stepped) in seconds {
     match gauging {
-      :add(stem) => add_gauges(edit gauged, [middle_of(stem, gauged)])
+      :add(stem) => add_gauges(edit gauged, [some_middle(gauged, stem)])
       :zero(letter) => gauged.zero_gauge(letter)
       :remove(letter) => gauged.remove_gauge(letter)
       :pause => gauged.obey(:pause)
@@ -353,9 +313,9 @@ test "gauges and pauses change nothing that the vine does" (
 
     meddle(edit plain, meddling)
     meddle(edit gauged, meddling)
-    wait(edit plain, 1)
-    if gauged.is_paused { wait(edit gauged, 3) }
-    if is_stepped or gauged.is_paused { step(edit gauged, 1) } else { wait(edit gauged, 1) }
+    run(edit plain, 1)
+    if gauged.is_paused { run(edit gauged, 3) }
+    if is_stepped or gauged.is_paused { step(edit gauged, 1) } else { run(edit gauged, 1) }
     expect are_alike(plain, gauged)
   }
 }

@@ -1,4 +1,5 @@
 import ./plant/orchard { Fruit }
+import ./testing/worlds { mouse }
 
 // The claim about middles lets fruit and tubers keep their clicks, so it matters that they're
 // clear.
@@ -24,8 +25,8 @@ test "a graft can be picked up at any joint, and dropped on any other" {
   for k, from in joints {
     to = joints[(k + 40) % joints.size]
     var hand = Hand()
-    hand.press(Touch { at: plant.vine.sites[from].at, reach: 1 }, plant, Look {})
-    hand.move(Touch { at: plant.vine.sites[to].at, reach: 1 }, plant, Look {})
+    hand.press(mouse(plant.vine.sites[from].at), plant, Look {})
+    hand.move(mouse(plant.vine.sites[to].at), plant, Look {})
     expect hand.release() == :graft(from, to)
   }
 }

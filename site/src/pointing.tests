@@ -6,19 +6,15 @@ import ./draw/light { Light }
 import ./draw/marks
 import ./draw/stems
 import ./draw/tubers
-import ./experiments { click, drag }
-import ./hand { Target, Touch }
+import ./hand { Target }
+import ./testing/places { pixel_size }
+import ./testing/worlds { click, drag, mouse }
 import ./world { World, unstarted }
-
-// In a window of 1344 by 848.
-const pixel: F32 = 0.125
-
-fn mouse_at(at: Vec2) -> Touch { Touch { at, reach: 7 * pixel } }
 
 // The last part that's painted at a point. Twine is painted over fruit and tubers, but they keep
 // their clicks.
 fn painted_at(point: Vec2, world: World) -> Target {
-  light = Light(world.sun, world.look().time, pixel)
+  light = Light(world.sun, world.look().time, pixel_size)
   (plant, vine) = (world.plant, world.plant.vine)
   var front = Target.air
   for id in vine.all(:leaf) {
@@ -50,13 +46,13 @@ fn press_and_compare(edit world: World, point: Vec2) {
   seen = painted_at(point, world)
   if seen == :air { return }
   is_fruit_or_tuber = seen is :organ(id) and world.plant.vine.organ(id) != :leaf
-  is_middle = world.plant.vine.stems.any(stem => (stem.middle() - point).length() < 6 * pixel)
-  around = List.filled_by(8, k => point + direction(F32(k) * 0.785) * (2 * pixel))
+  is_middle = world.plant.vine.stems.any(stem => (stem.middle() - point).length() < 6 * pixel_size)
+  around = List.filled_by(8, k => point + direction(F32(k) * 0.785) * (2 * pixel_size))
   if (is_middle and not is_fruit_or_tuber) or around.any(at => painted_at(at, world) != seen) {
     return
   }
 
-  world.press(mouse_at(point))
+  world.press(mouse(point))
   expect (point, world.hand.target) == (point, seen)
 }
 
@@ -64,7 +60,7 @@ test "the pointer finds the part that's painted in front, however the vine has s
   place: u8,
   seconds: u8,
   grafts: [(u8, u8); 4],
-  pinches: [u8; 4],
+  pinched: [u8; 4],
   points: [(i8, i8); 40],
   has_tool: Bool,
 ) {
@@ -77,16 +73,12 @@ test "the pointer finds the part that's painted in front, however the vine has s
   center = vine.sites[(Int(place) * 7 + seconds) % vine.sites.size].center()
   joints = vine.all(:joint).map(id => vine.sites[id].at).sorted_by(at => (at - center).length())
   for k, (from, to) in grafts {
-    drag(
-      edit world,
-      mouse_at(joints[(Int(from) + k) % 6]),
-      mouse_at(joints[(Int(to) + k * 3 + 4) % 16]),
-    )
+    drag(edit world, joints[(Int(from) + k) % 6], joints[(Int(to) + k * 3 + 4) % 16])
   }
 
   middles =
     world.plant.vine.stems.map(stem => stem.middle()).sorted_by(at => (at - center).length())
-  for k, pinch in pinches { click(edit world, mouse_at(middles[(Int(pinch) + k) % 8])) }
+  for k, pinch in pinched { click(edit world, middles[(Int(pinch) + k) % 8]) }
   if has_tool { world.obey(:cut_graft) }
   for k, (x, y) in points {
     scatter = direction(F32(k) * 2.4) * (F32(k).sqrt() * 0.8)

@@ -1,10 +1,9 @@
-// Each way that the vine can turn a gesture down, in the pixels of a window of 1344 by 848.
-import shading { direction }
+// Each way that the vine can turn a gesture down.
+import shading { Vec2, direction }
 import ./captions { about_world }
-import ./experiments { add_gauges, click, drag, step, trunk }
-import ./hand { Touch }
-import ./plant/vine { Stem }
-import ./world { World, mouse, unstarted }
+import ./testing/places { air, first_graft, graft_end, graft_start, own_stems, trunk }
+import ./testing/worlds { add_gauges, click, drag, make_graft, middle_of, point, start_drag, step }
+import ./world { World, unstarted }
 
 table Refused   | reason: Str {
   own_stem      | "This is one of the vine's own stems."
@@ -16,53 +15,44 @@ table Refused   | reason: Str {
   thirteenth    | "The vine can't take more than 12 grafts."
 }
 
-const graft_start = mouse(521, 376)
-const graft_end = mouse(672, 508)
-
 // A move of less than 7 pixels.
 data Slip { angle: u8, distance: u8 }
 
-fn Slip.from(self, start: Touch) -> Touch {
-  Touch { ..start, at: start.at + direction(F32(@angle)) * (F32(@distance % 70) / 80) }
+fn Slip.from(self, start: Vec2) -> Vec2 {
+  start + direction(F32(@angle)) * (F32(@distance % 70) / 80)
 }
 
 // Sets the vine up to refuse, presses, and returns where the pointer has got to.
-fn begin(edit world: World, refused: Refused, stem: u8, slip: Slip) -> Touch {
-  if refused is :same_graft | :gauged_graft | :pinched_graft {
-    drag(edit world, graft_start, graft_end)
-  }
+fn begin(edit world: World, refused: Refused, stem: u8, slip: Slip) -> Vec2 {
+  if refused is :same_graft | :gauged_graft | :pinched_graft { make_graft(edit world) }
 
-  stems: List<Stem> = copy world.plant.vine.stems
-  chosen = if refused is :gauged_graft | :pinched_graft { 169 } else { stem % 169 }
-  on_stem = Touch { ..trunk, at: stems[chosen].middle() }
+  chosen = if refused is :gauged_graft | :pinched_graft { first_graft } else { stem % own_stems }
+  on_stem = middle_of(world, chosen)
   match refused {
     :gauged_graft | :second_gauge => add_gauges(edit world, [on_stem])
-    :fourth_gauge => add_gauges(edit world, [1, 2, 3].map(k => Touch {
-      ..trunk,
-      at: stems[(Int(chosen) + k) % 169].middle(),
-    }))
+    :fourth_gauge => {
+      others = [1, 2, 3].map(k => middle_of(world, (Int(chosen) + k) % own_stems))
+      add_gauges(edit world, others)
+    }
     :pinched_graft => {
-      drag(edit world, mouse(600, 180), graft_start)
+      drag(edit world, air, graft_start)
       step(edit world, 4)
       click(edit world, on_stem)
     }
     :thirteenth => {
-      joints =
-        world.plant.vine.all(:joint).map(id => Touch { ..trunk, at: world.plant.vine.sites[id].at })
+      joints = world.plant.vine.all(:joint).map(id => world.plant.vine.sites[id].at)
       for k in 70..82 { drag(edit world, joints[k], joints[k + 5]) }
     }
     :own_stem | :same_graft => {}
   }
 
   if refused is :same_graft | :thirteenth {
-    world.press(graft_start)
-    world.move(graft_end)
+    start_drag(edit world, graft_start, graft_end)
     return graft_end
   }
 
   world.obey(if refused is :second_gauge | :fourth_gauge { :add_gauge } else { :cut_graft })
-  world.press(on_stem)
-  world.move(slip.from(on_stem))
+  start_drag(edit world, on_stem, slip.from(on_stem))
   slip.from(on_stem)
 }
 
@@ -79,11 +69,11 @@ test "each refusal's reason stays after letting go, while the pointer keeps with
   world.release()
   expect world.plant.vine.network == before
   for wandering in wanderings {
-    world.move(wandering.from(let_go))
+    point(edit world, wandering.from(let_go))
     world.tick()
     expect about_world(world).starts_with(refused.reason)
   }
 
-  world.move(if (let_go.at - trunk.at).length() > 3 { trunk } else { graft_start })
+  point(edit world, if (let_go - trunk).length() > 3 { trunk } else { graft_start })
   expect not about_world(world).starts_with(refused.reason)
 }

@@ -1,8 +1,11 @@
-// A student leaves the sap nothing to drive it, in the pixels of a window of 1344 by 848.
+// A student leaves the sap nothing to drive it.
 import ./captions { about_world }
 import ./commands { Command }
-import ./experiments { add_gauges, click, counts, drag, paused, pinches, step, trunk }
-import ./world { World, mouse }
+import ./testing/places { own_stems, pixel, trunk }
+import ./testing/worlds {
+  add_gauges, click, counts, drag, graft_count, paused, pinches, point, step,
+}
+import ./world { World }
 
 fn is_said_to_be_still(world: World) -> Bool {
   about_world(world).starts_with("The sap here is still.")
@@ -11,13 +14,13 @@ fn is_said_to_be_still(world: World) -> Bool {
 test "sap rests in a grafted loop that's pinched off, and runs again once it's let go" {
   set_time_limit(2m)
   var world = paused()
-  ring = [mouse(314, 634), mouse(125, 728), mouse(344, 752), mouse(265, 700)]
+  ring = [pixel(314, 634), pixel(125, 728), pixel(344, 752), pixel(265, 700)]
   step(edit world, 10)
-  drag(edit world, mouse(152, 717), mouse(344, 727))
+  drag(edit world, pixel(152, 717), pixel(344, 727))
   for stem in ring { click(edit world, stem) }
   step(edit world, 60)
-  add_gauges(edit world, [mouse(255, 667)])
-  expect world.plant.vine.stems.size == 170 and pinches(world) == 4
+  add_gauges(edit world, [pixel(255, 667)])
+  expect graft_count(world) == 1 and pinches(world).size == 4
   for _ in 0..60 * 60 {
     world.tick()
     expect is_said_to_be_still(world)
@@ -27,24 +30,24 @@ test "sap rests in a grafted loop that's pinched off, and runs again once it's l
 
   for stem in ring { click(edit world, stem) }
   step(edit world, 108)
-  expect pinches(world) == 0 and counts(world, :a).1 > 0
+  expect pinches(world).is_empty() and counts(world, :a).1 > 0
 }
 
 test "sap rests in a grafted loop at the crown that's pinched off" {
   set_time_limit(2m)
   var world = paused()
   step(edit world, 20)
-  drag(edit world, mouse(598, 568), mouse(701, 600))
+  drag(edit world, pixel(598, 568), pixel(701, 600))
   for stem in [
-    mouse(580, 561), mouse(719, 588), mouse(657, 597), mouse(666, 638), mouse(599, 553),
+    pixel(580, 561), pixel(719, 588), pixel(657, 597), pixel(666, 638), pixel(599, 553),
   ] {
     click(edit world, stem)
   }
 
   step(edit world, 60)
-  add_gauges(edit world, [mouse(647, 605)])
+  add_gauges(edit world, [pixel(647, 605)])
   step(edit world, 60)
-  expect world.plant.vine.stems.size == 170 and pinches(world) == 5
+  expect graft_count(world) == 1 and pinches(world).size == 5
   expect counts(world, :a) == (0, 0, 0)
 }
 
@@ -53,11 +56,11 @@ test "a starved vine comes to rest, and its sap runs again in the morning" {
   var world = paused()
   for command in [Command.hold_sun, :skip] { world.obey(command) }
   step(edit world, 600)
-  world.move(trunk)
+  point(edit world, trunk)
   expect is_said_to_be_still(world)
 
   // A stem is only amber or teal while it has a flow.
-  for id in 0..169 { expect world.plant.vine.flow(id) == 0 }
+  for id in 0..own_stems { expect world.plant.vine.flow(id) == 0 }
   ledger = world.plant.sap.ledger()
   expect ledger.made == ledger.moving + ledger.stored + ledger.used
 
