@@ -1,13 +1,8 @@
 import shading { Vec2 }
 import ./hand { Look }
-import ./sun { Sun }
+import ./testing/places { first_graft }
+import ./testing/plants { afternoon, bask, forenoon, midnight, noon }
 import ./testing/worlds { mouse }
-
-fn basked(clock: F32, seconds: Size, take from: Plant? = none) -> Plant {
-  var plant = from else Plant(1)
-  for _ in 0..seconds * 60 { plant.tick(Sun { clock }.beam()) }
-  plant
-}
 
 fn caption_at(at: Vec2, plant: Plant) -> Text {
   var hand = Hand()
@@ -16,30 +11,40 @@ fn caption_at(at: Vec2, plant: Plant) -> Text {
 }
 
 test "a stem's caption follows its sap" {
-  on_trunk = Plant(1).vine.stems[0].curve.at(0.7)
-  expect caption_at(on_trunk, Plant(1)).starts_with("The sap here is still.")
-  expect caption_at(on_trunk, basked(15, 5)).starts_with("The sap here runs toward the base.")
-  expect caption_at(on_trunk, basked(65, 5)).starts_with("The sap here runs toward the tips.")
+  var plant = Plant(1)
+  on_trunk = plant.vine.stems[0].curve.at(0.7)
+  expect caption_at(on_trunk, plant).starts_with("The sap here is still.")
+
+  (sun, way) = each((forenoon, "base"), (afternoon, "tips"))
+  bask(edit plant, sun, 5)
+  expect caption_at(on_trunk, plant).starts_with("The sap here runs toward the {way}.")
 }
 
 test "a tuber's caption says what it's doing" {
-  tuber = Plant(1).vine.all(:tuber)[0]
-  expect about_tuber(Plant(1), tuber)
+  var plant = Plant(1)
+  tuber = plant.vine.all(:tuber)[0]
+  expect about_tuber(plant, tuber)
     == "This tuber holds 0 of 800 grains. Its vein runs low, but it has nothing to give."
-  expect about_tuber(basked(15, 30), tuber).ends_with("so it's banking any surplus.")
 
-  full = basked(15, 90)
-  expect about_tuber(full, tuber)
+  bask(edit plant, forenoon, 30)
+  expect about_tuber(plant, tuber).ends_with("so it's banking any surplus.")
+
+  bask(edit plant, forenoon, 60)
+  expect about_tuber(plant, tuber)
     == "This tuber holds 800 of 800 grains. It releases none until its own vein runs low."
-  expect about_tuber(basked(90, 35, from: full), tuber)
-    .ends_with("releasing them whenever its vein runs low.")
+
+  bask(edit plant, midnight, 35)
+  expect about_tuber(plant, tuber).ends_with("releasing them whenever its vein runs low.")
 }
 
 test "a tuber that's pinched off isn't said to be supplied, or to be feeding the vine" {
-  var plant = basked(each(15, 90), 20, from: basked(15, each(0, 30, 90)))
+  var plant = Plant(1)
+  bask(edit plant, forenoon, each(0, 30, 90))
+  bask(edit plant, each(forenoon, midnight), 20)
   tuber = plant.vine.all(:tuber)[0]
   plant.toggle_pinch(plant.vine.stalk(tuber))
-  said = about_tuber(basked(90, 20, from: plant), tuber)
+  bask(edit plant, midnight, 20)
+  said = about_tuber(plant, tuber)
   expect said.cut_text("grains. ").1 == "Its stalk is pinched, so no sugar gets in or out."
 }
 
@@ -48,7 +53,7 @@ test "a tuber's vein isn't said to run low while its other end is well supplied"
   tuber = plant.vine.all(:tuber)[0]
   stalk = plant.vine.stalk(tuber)
   plant.toggle_pinch(stalk)
-  plant = basked(15, 30, from: plant)
+  bask(edit plant, forenoon, 30)
   plant.toggle_pinch(stalk)
   network = plant.vine.network
   expect network.nodes[tuber].pressure < moves.low_mark
@@ -78,12 +83,13 @@ test "a graft's caption says whether it will take" {
 test "a graft's sap runs neither toward the base nor toward the tips" {
   var plant = Plant(1)
   plant.graft(4, 20)
-  expect about_stem(basked(15, 5, from: plant).vine, plant.vine.stems.size - 1)
-    .starts_with("The sap here is crossing a graft.")
+  bask(edit plant, forenoon, 5)
+  expect about_stem(plant.vine, first_graft).starts_with("The sap here is crossing a graft.")
 }
 
 test "a leaf's caption follows its role, and leaves out its stored grains" {
-  var plant = basked(40, 20)
+  var plant = Plant(1)
+  bask(edit plant, noon, 20)
   leaf = plant.vine.all(:leaf).first_where(id => plant.vine.sites[id].tint == :blue)
     else panic("there are no blue leaves")
   own = plant.sap.grains.filter(grain => grain.leaf == leaf)
@@ -93,7 +99,12 @@ test "a leaf's caption follows its role, and leaves out its stored grains" {
     == "This blue leaf is a feeder, making sugar in the sun. It has {own.size - stored} grains on the move."
 
   plant.toggle_pinch(plant.vine.stalk(leaf))
-  expect about_leaf(basked(40, 10, from: plant), leaf).contains("is too full of sugar")
-  expect about_leaf(basked(90, 1, from: plant), leaf).contains("using sugar in the shade")
-  expect about_leaf(basked(90, 60, from: plant), leaf).contains("is going hungry")
+  (sun, seconds, role) = each(
+    (noon, 10, "is too full of sugar"),
+    (midnight, 1, "using sugar in the shade"),
+    (midnight, 60, "is going hungry"),
+  )
+
+  bask(edit plant, sun, seconds)
+  expect about_leaf(plant, leaf).contains(role)
 }

@@ -1,5 +1,6 @@
 import ../rules/moves { Place }
 import ../sun { Sun }
+import ../testing/plants { bask, noon }
 
 fn spark_at(place: Place, plant: Plant) -> Spark {
   spark_for(Grain { serial: 7, leaf: 0, place }, plant) else panic("it isn't drawn")
@@ -20,7 +21,7 @@ test "a grain is drawn at the end of the vein that the rules have it at" {
 
 test "a grain's tail points back toward the higher pressure" {
   var plant = Plant(1)
-  for _ in 0..300 { plant.tick(Sun { clock: 40 }.beam()) }
+  bask(edit plant, noon, 5)
   (sites, nodes) = (plant.vine.sites, plant.vine.network.nodes)
   for id, vein in plant.vine.network.veins {
     forward = sites[vein.to].at - sites[vein.from].at
@@ -31,7 +32,7 @@ test "a grain's tail points back toward the higher pressure" {
 
 test "as many grains are drawn loose as the ledger calls moving" {
   var plant = Plant(1)
-  for _ in 0..20 * 60 { plant.tick(Sun { clock: 40 }.beam()) }
+  bask(edit plant, noon, 20)
   ledger = plant.sap.ledger()
   expect ledger.stored > 0
   expect plant.sap.grains.count(grain => spark_for(grain, plant) is not none) == ledger.moving

@@ -1,11 +1,12 @@
 import ../hand { Hand, Look, Touch }
 import ../sun
+import ../testing/plants { bask, midnight }
 
 test "a starved leaf droops and turns brown" {
   var plant = Plant(1)
   leaf = plant.vine.all(:leaf).last() else panic("there are no leaves")
   fresh = Blade(plant, leaf, 0, 0)
-  for _ in 0..31 * 60 { plant.tick(sun.nightfall.beam()) }
+  bask(edit plant, midnight, 31)
   starved = Blade(plant, leaf, 0, 0)
   expect starved.site.heading.y > fresh.site.heading.y + 0.2
 
@@ -15,7 +16,7 @@ test "a starved leaf droops and turns brown" {
 
 test "a starved leaf is pointed at where it hangs" {
   var plant = Plant(1), hand = Hand()
-  for _ in 0..31 * 60 { plant.tick(sun.nightfall.beam()) }
+  bask(edit plant, midnight, 31)
   leaf = plant.vine.all(:leaf).min_by(id => plant.site(id).at.y) else panic("there are no leaves")
   hand.move(Touch { at: Blade(plant, leaf, 0, 0).site.center(), reach: 0.7 }, plant, Look {})
   expect hand.target == :organ(leaf)
@@ -24,7 +25,7 @@ test "a starved leaf is pointed at where it hangs" {
 test "each leaf is drawn where the pointer and its grains find it, however far it has wilted" {
   var plant = Plant(1)
   for _ in 0..8 {
-    for _ in 0..4 * 60 { plant.tick(sun.nightfall.beam()) }
+    bask(edit plant, midnight, 4)
     for leaf in plant.vine.all(:leaf) {
       drawn = Blade(plant, leaf, 0, 0).site
       expect (drawn.center() - plant.site(leaf).center()).length() < 0.3

@@ -2,15 +2,9 @@ import shading { vec2 }
 import ../rules/moves { Place, low_mark, tuber_capacity }
 import ../rules/network { Network }
 import ../sun { Sun }
+import ../testing/places { first_graft, own_stems }
+import ../testing/plants { bask, evening, midnight, noon }
 import ./plan { Tint }
-
-const noon = Sun { clock: 40 }
-const evening = Sun { clock: 72 }
-const midnight = Sun { clock: 94 }
-
-fn Plant.bask(edit self, sun: Sun, seconds: Size) {
-  for _ in 0..seconds * ticks_per_second { @tick(sun.beam()) }
-}
 
 // The current in an organ's stalk, which is positive if it runs into the organ.
 fn Plant.intake(self, organ: NodeId) -> Int { @vine.network.current(@vine.stalk(organ)) }
@@ -22,10 +16,10 @@ fn Plant.middle_leaf(self) -> NodeId {
 
 test "only lit leaves make sugar" {
   var plant = Plant(1)
-  plant.bask(midnight, 2)
+  bask(edit plant, midnight, 2)
   expect plant.sap.ledger().made == 0
 
-  plant.bask(noon, 2)
+  bask(edit plant, noon, 2)
   expect plant.sap.ledger().made > 100
   for grain in plant.sap.grains {
     expect plant.vine.organ(grain.leaf) == :leaf
@@ -58,7 +52,7 @@ test "each lit leaf makes sugar in step with its light, and thrives on it" {
 
 test "every shaded leaf, root and fruit does use sugar" {
   var plant = Plant(1), users = Set<NodeId>()
-  plant.bask(noon, 40)
+  bask(edit plant, noon, 40)
   for _ in 0..20 * ticks_per_second {
     for grain in plant.tick_for_losses(noon) {
       if grain.place is :resting(node) { users.add(node) }
@@ -80,21 +74,21 @@ test "the beam can reach every leaf" {
 test "a leaf turns from a feeder into a dependent when the beam moves on" {
   var plant = Plant(1)
   leaf = plant.middle_leaf()
-  plant.bask(noon, 8)
+  bask(edit plant, noon, 8)
   expect plant.conditions[leaf].is_lit() and plant.intake(leaf) < 0
 
-  plant.bask(evening, 12)
+  bask(edit plant, evening, 12)
   expect not plant.conditions[leaf].is_lit() and plant.intake(leaf) > 0
 }
 
 test "tubers bank sugar by day, and keep the vine fed at night" {
   var plant = Plant(1)
-  plant.bask(noon, 50)
-  plant.bask(midnight, 12)
+  bask(edit plant, noon, 50)
+  bask(edit plant, midnight, 12)
   late = plant.sap.ledger()
   expect late.stored > 500
 
-  plant.bask(midnight, 10)
+  bask(edit plant, midnight, 10)
   later = plant.sap.ledger()
   expect later.made == late.made
   expect later.stored < late.stored - 200 and later.used > late.used + 200
@@ -102,7 +96,7 @@ test "tubers bank sugar by day, and keep the vine fed at night" {
 
 test "in endless dark, the vine wilts" {
   var plant = Plant(1)
-  plant.bask(midnight, 31)
+  bask(edit plant, midnight, 31)
   expect plant.conditions.all(condition => condition.vigor == 0)
 }
 
@@ -127,10 +121,10 @@ test "in endless dark, the sap comes to rest, wherever its sugar was and whateve
     for fruit in plant.vine.all(:fruit) { plant.toggle_pinch(plant.vine.stalk(fruit)) }
   }
 
-  plant.bask(Sun { clock: 10 + F32(sunlit % 60) }, 1)
+  bask(edit plant, Sun { clock: 10 + F32(sunlit % 60) }, 1)
   for _ in 0..600 {
     if plant.is_still() { break }
-    plant.bask(midnight, 1)
+    bask(edit plant, midnight, 1)
   }
 
   expect plant.is_still()
@@ -138,7 +132,7 @@ test "in endless dark, the sap comes to rest, wherever its sugar was and whateve
 
 test "fruit takes on the tints of the leaves that were lit, and no others" {
   var plant = Plant(1)
-  plant.bask(evening, 40)
+  bask(edit plant, evening, 40)
   for _, fruit in plant.orchard.hanging {
     expect fruit.grains() > 0
     for leaf in fruit.feeders { expect plant.conditions[leaf].is_lit() }
@@ -186,11 +180,11 @@ test "each fruit has exactly the tints of the grains that vanished in it, and dr
 
 test "windfalls rot away as time passes, and new fruit hangs in their places" {
   var plant = Plant(1)
-  plant.bask(noon, 70)
+  bask(edit plant, noon, 70)
   expect not plant.orchard.fallen.is_empty()
 
   for fruit in plant.vine.all(:fruit) { plant.toggle_pinch(plant.vine.stalk(fruit)) }
-  plant.bask(midnight, 80)
+  bask(edit plant, midnight, 80)
   expect plant.orchard.fallen.is_empty()
   for node, fruit in plant.orchard.hanging { expect fruit.site == plant.vine.sites[node] }
 }
@@ -207,11 +201,11 @@ fn Plant.pink_vigors(self) -> List<F32> {
 test "a pinched cane starves, and a graft around the pinch revives it" {
   var plant = Plant(1)
   plant.toggle_pinch(plant.pink_base())
-  plant.bask(noon, 35)
+  bask(edit plant, noon, 35)
   expect plant.pink_vigors().all(vigor => vigor == 0)
 
   plant.graft(plant.vine.nearest_joint(vec2(0, 45)), plant.vine.nearest_joint(vec2(-48, 47)))
-  plant.bask(noon, 35)
+  bask(edit plant, noon, 35)
   expect plant.pink_vigors().all(vigor => vigor > 0.5)
 }
 
@@ -236,7 +230,7 @@ test "a lit leaf whose stalk is pinched fills up, and stops making sugar" {
   var plant = Plant(1)
   leaf = plant.middle_leaf()
   plant.toggle_pinch(plant.vine.stalk(leaf))
-  plant.bask(noon, 10)
+  bask(edit plant, noon, 10)
   expect plant.census.resting[leaf] == plant.sap.grains.count(grain => grain.leaf == leaf) == 40
 }
 
@@ -244,7 +238,7 @@ test "a lit leaf that's too full to make sugar doesn't starve" {
   var plant = Plant(1)
   leaf = plant.middle_leaf()
   plant.toggle_pinch(plant.vine.stalk(leaf))
-  plant.bask(noon, 35)
+  bask(edit plant, noon, 35)
   expect plant.is_full(leaf) and plant.conditions[leaf].vigor > 0.9
 }
 
@@ -252,7 +246,7 @@ test "sap stops running into a pinch once the lit cane behind it is full" {
   var plant = Plant(1)
   dead_end = plant.vine.nearest_joint(vec2(6, 33))
   plant.toggle_pinch(plant.vine.stalk(dead_end))
-  plant.bask(noon, 40)
+  bask(edit plant, noon, 40)
   for vein in plant.vine.network.nodes[dead_end].veins {
     expect plant.vine.network.current(vein) == 0
   }
@@ -308,7 +302,7 @@ test "the whole vine keeps the laws, whatever is done to it" (steps: [Meddling; 
   set_time_limit(2m)
   var plant = Plant(1), sun = noon
   joints = plant.vine.all(:joint)
-  plant.bask(sun, 8)
+  bask(edit plant, sun, 8)
   for step in steps {
     match step {
       :pinch(vein) => plant.toggle_pinch(vein % plant.vine.stems.size)
@@ -350,7 +344,7 @@ test "a cut leaves the vine as if that graft had never been made" {
     if k == 1 and k != cut { plain.toggle_pinch(plain.vine.stems.size - 1) }
   }
 
-  plant.cut(169 + cut)
+  plant.cut(first_graft + cut)
   expect plant.vine.network == plain.vine.network and plant.vine.stems == plain.vine.stems
 }
 
@@ -365,13 +359,13 @@ test "cutting grafts that carry sugar loses none, and takes none uphill or out o
     plant.graft(joints[from % joints.size], joints[to % joints.size])
   }
 
-  plant.bask(noon, 8)
-  for id in 169..plant.vine.stems.size {
-    if grafts[id - 169].2 { plant.toggle_pinch(id) }
+  bask(edit plant, noon, 8)
+  for id in first_graft..plant.vine.stems.size {
+    if grafts[id - first_graft].2 { plant.toggle_pinch(id) }
   }
 
-  for cut in cuts[..plant.vine.stems.size - 169] {
-    graft = 169 + cut % (plant.vine.stems.size - 169)
+  for cut in cuts[..plant.vine.stems.size - own_stems] {
+    graft = first_graft + cut % (plant.vine.stems.size - own_stems)
     if plant.sap.is_trapped_in(plant.vine.network, graft) { plant.toggle_pinch(graft) }
     plant.cut_watched(graft)
     for _ in 0..5 { plant.tick_watched(noon) }
@@ -384,10 +378,10 @@ test "sugar doesn't pile up without end, even if the sun never sets and the frui
   set_time_limit(2m)
   var plant = Plant(1)
   for fruit in plant.vine.all(:fruit) { plant.toggle_pinch(plant.vine.stalk(fruit)) }
-  plant.bask(noon, 150)
+  bask(edit plant, noon, 150)
   saturated = plant.sap.grains.size
 
-  plant.bask(noon, 150)
+  bask(edit plant, noon, 150)
   expect plant.sap.grains.size <= saturated
   expect plant.census.stored.all(store => store <= tuber_capacity)
 }
