@@ -7,10 +7,15 @@ import ./plant/growth
 import ./plant/plan
 import ./plant/vine { Stem }
 import ./sinkhole
-import ./viewer {
-  brightness, color, colors_along, drag, figures, grains_seen, is_violet, last_leaf, on_screen,
-  open_world, pass_time, point, stem_near, tip_color, wall_color,
+import ./testing/pages {
+  center_of, click, drag, figures, make_graft, open_world, point, screen_of, start_drag, tap,
+  type_keys,
 }
+import ./testing/pictures {
+  brightness, color, colors_along, grains_seen, is_violet, last_leaf, pass_time, stem_near,
+  tip_color, wall_color,
+}
+import ./testing/places { graft_end, graft_middle, graft_start, leaf_stalk }
 import ./world { World }
 
 with test_tabs
@@ -101,7 +106,7 @@ test "the pointer drags the beam" {
   set_time_limit(8m)
   tab = open_world()
   unlit = brightness(tab, right_air)
-  drag(tab, vec2(-6, 20), right_air)
+  start_drag(tab, vec2(-6, 20), right_air)
   pass_time(tab, 1s)
   expect brightness(tab, left_air) < 70 and brightness(tab, right_air) > unlit + 60
 }
@@ -115,8 +120,7 @@ test "a click puts a clip on a stem, and the stem beyond it runs dry" {
   jaw = pinched.beside(0.5, -1.9)
   expect color(tab, jaw).b < 120 and grains_seen(tab, beyond) > 0 and pinched != beyond
 
-  drag(tab, pinched.curve.at(0.5), pinched.curve.at(0.5))
-  tab.pointer_up()
+  click(tab, pinched.middle())
   point(tab, left_air)
   pass_time(tab, 12s)
   expect color(tab, jaw).b > 200 and grains_seen(tab, beyond) == 0
@@ -127,7 +131,7 @@ test "a graft shows while it's dragged, and then is tied on and carries grains" 
   tab = open_world()
   graft = Stem.graft(stem_near(vec2(-1, 81)).curve.end, stem_near(vec2(47, 80)).curve.end)
   bare = brightness(tab, graft.curve.at(0.75))
-  drag(tab, graft.curve.start, graft.curve.end)
+  start_drag(tab, graft.curve.start, graft.curve.end)
   wait(200ms)
   expect brightness(tab, graft.curve.at(0.75)) > bare + 60
 
@@ -144,20 +148,16 @@ test "a cut takes a graft out of the picture, with its twine and its clip" {
   tab = open_world()
   tab.click("Pause")
   wait(200ms)
-  graft = Stem.graft(stem_near(vec2(-19, 41)).curve.end, stem_near(vec2(0, 57.5)).curve.end)
+  graft = Stem.graft(stem_near(graft_start).curve.end, stem_near(graft_end).curve.end)
   places = [graft.curve.at(0.6), graft.beside(0, 1), graft.beside(1, 1), graft.beside(0.5, -1.5)]
   bare = places.map(at => color(tab, at))
-  for (from, to) in [(graft.curve.start, graft.curve.end), (graft.middle(), graft.middle())] {
-    drag(tab, from, to)
-    tab.pointer_up()
-  }
-
+  drag(tab, graft.curve.start, graft.curve.end)
+  click(tab, graft.middle())
   tab.click("Cut a graft")
   wait(200ms)
   for k, at in places { expect color(tab, at) != bare[k] }
 
-  drag(tab, graft.middle(), graft.middle())
-  tab.pointer_up()
+  click(tab, graft.middle())
   point(tab, left_air)
   wait(200ms)
   expect places.map(at => color(tab, at)) == bare
@@ -232,9 +232,9 @@ test "a key that switches something does so once, however long it's held" {
   expect brightness(tab, vec2(1, 22)) > 120
 }
 
-fn type_keys(tab: BrowserTab, keys: Str) {
-  for key in keys.chars { tab.press("{key}") }
-  wait(200ms)
+fn is_ring_at(tab: BrowserTab, at: Vec2) -> Bool {
+  (drawn, wanted) = (center_of(tab.bounding_box(css(".ring circle"))), screen_of(tab).pixel_at(at))
+  (drawn.0 - wanted.0).abs() < 1.0 and (drawn.1 - wanted.1).abs() < 1.0
 }
 
 test "the keyboard alone can point, pinch and graft" {
@@ -245,8 +245,7 @@ test "the keyboard alone can point, pinch and graft" {
   // The ring starts at the crown, and the taproot is just below that.
   type_keys(tab, "ssp")
   expect tab.has_text(css(".caption"), "Nothing gets through this pinch.")
-  (box, (x, y)) = (tab.bounding_box(css(".ring circle")), on_screen(plan.crown + vec2(0, 2)))
-  expect (box.x + box.width / 2.0 - x).abs() < 1.0 and (box.y + box.height / 2.0 - y).abs() < 1.0
+  expect is_ring_at(tab, plan.crown + vec2(0, 2))
 
   // This carries a graft from there to the trunk on the right, twice.
   (there, back) = ("w".repeat(5) + "d".repeat(11), "s".repeat(5) + "a".repeat(11))
@@ -272,10 +271,7 @@ test "the caption follows the pointer, and a finger works as a mouse does" {
     "This orange leaf is a dependent, using sugar in the shade. It has 0 grains on the move."
   )
 
-  (x, y) = on_screen(stem_near(vec2(10, 68)).curve.at(0.5))
-  tab.finger_down(css("canvas"), x, y)
-  tab.finger_up()
-  wait(200ms)
+  tap(tab, stem_near(vec2(10, 68)).middle())
   expect tab.is_visible("Nothing gets through this pinch. Click to let it go.")
 }
 
@@ -284,43 +280,32 @@ test "a mouse, a finger and the ring all reach a stalk that's under a graft" {
   tab = open_world()
   tab.set_gpu_drawing(false)
   tab.resize(1344, 848)
-  (canvas, caption) = (css("canvas"), css(".caption"))
-  tab.point_at(canvas, 521.0, 376.0)
-  tab.pointer_down()
-  tab.point_at(canvas, 672.0, 508.0)
-  tab.pointer_up()
-  tab.point_at(canvas, 662.0, 496.0)
+  caption = css(".caption")
+  make_graft(tab)
+  point(tab, leaf_stalk)
   wait(200ms)
   expect tab.has_text(caption, "The sap here runs toward the base.")
 
-  tab.pointer_down()
-  tab.pointer_up()
-  wait(200ms)
+  click(tab, leaf_stalk)
   expect tab.has_text(caption, "Nothing gets through this pinch.")
 
-  // This is the graft's own middle.
-  tab.point_at(canvas, 596.0, 420.0)
+  point(tab, graft_middle)
   wait(200ms)
   expect tab.has_text(caption, "The sap here is crossing a graft.")
 
-  tab.finger_down(canvas, 662.0, 496.0)
-  tab.finger_up()
-  wait(200ms)
+  tap(tab, leaf_stalk)
   expect tab.has_text(caption, "The sap here runs toward the base.")
 
   type_keys(tab, "w".repeat(15) + "p")
   expect tab.has_text(caption, "Nothing gets through this pinch.")
-  box = tab.bounding_box(css(".ring circle"))
-  expect (box.x + box.width / 2.0 - 662.0).abs() < 1.0
-  expect (box.y + box.height / 2.0 - 496.0).abs() < 1.0
+  expect is_ring_at(tab, leaf_stalk)
 }
 
 test "the faint clip is on the stalk under a graft when the pointer is at its middle" {
   set_time_limit(8m)
   tab = open_world()
   stalk = growth.grow().stems[136]
-  drag(tab, stem_near(vec2(-19, 41)).curve.end, stem_near(vec2(0, 57.5)).curve.end)
-  tab.pointer_up()
+  make_graft(tab)
   wait(200ms)
   jaw = stalk.beside(0.5, -1.5)
   bare = color(tab, jaw)
@@ -335,7 +320,7 @@ test "once a click has let go of a clip by its jaw, the caption doesn't offer to
   tab.set_gpu_drawing(false)
   stem = stem_near(vec2(-2, 86))
   for at in [stem.middle(), stem.beside(0.5, stem.radius(0.5) + 1.65)] {
-    drag(tab, at, at)
+    start_drag(tab, at, at)
     wait(200ms)
     expect not tab.has_text(css(".caption"), "Drag the sunbeam.")
     tab.pointer_up()
@@ -349,8 +334,8 @@ test "a second finger can't take over a gesture, and an interrupted one does not
   set_time_limit(8m)
   tab = open_world()
   tab.set_gpu_drawing(false)
-  (x, y) = on_screen(stem_near(vec2(10, 68)).curve.at(0.5))
-  (air_x, air_y) = on_screen(left_air)
+  (x, y) = screen_of(tab).pixel_at(stem_near(vec2(10, 68)).curve.at(0.5))
+  (air_x, air_y) = screen_of(tab).pixel_at(left_air)
   tab.finger_down(css("canvas"), x, y)
   tab.cancel_touch()
 

@@ -1,6 +1,10 @@
 import test_tabs { css, wait }
 import ./plant/growth
-import ./viewer { add_gauges, click_at, figures, make_graft, open_paused, slide, three_stems }
+import ./testing/pages {
+  add_gauges, center_of, click, drag, figures, hit, make_graft, open_paused, point, screen_of, tap,
+  type_keys,
+}
+import ./testing/places { air, graft_middle, pixel, three_stems, trunk }
 
 with test_tabs
 
@@ -57,14 +61,14 @@ test "Escape, the same button, another button or a click in the air cancels Add 
       0 => tab.press("escape")
       1 => tab.click("Add a gauge")
       2 => tab.click("Step")
-      else => click_at(tab, 600.0, 180.0)
+      else => click(tab, air)
     }
 
     wait(200ms)
     expect tab.attribute("Add a gauge", "aria-pressed") == "false"
   }
 
-  click_at(tab, 614.0, 581.0)
+  click(tab, trunk)
   expect tab.is_visible("Nothing gets through this pinch. Click to let it go.")
 }
 
@@ -80,12 +84,12 @@ test "Cut a graft is canceled as Add a gauge is, and each cancels the other" {
       0 => tab.press("escape")
       1 => tab.click("Cut a graft")
       2 => tab.click("Hold the sun")
-      else => click_at(tab, 600.0, 180.0)
+      else => click(tab, air)
     }
 
     wait(200ms)
     expect tab.attribute("Cut a graft", "aria-pressed") == "false"
-    click_at(tab, 596.0, 419.0)
+    click(tab, graft_middle)
     expect tab.has_text(
       css(".caption"),
       if way % 2 == 0 { "this pinch" } else { "crossing a graft" },
@@ -98,7 +102,7 @@ test "Cut a graft is canceled as Add a gauge is, and each cancels the other" {
       == [false, true]
   }
 
-  click_at(tab, 596.0, 419.0)
+  click(tab, graft_middle)
   expect tab.texts(css(".tag text")) == ["A"] and tab.count(css(".arrow")) == 1
 }
 
@@ -106,24 +110,21 @@ test "a tap cuts a graft once its gauge is removed, and X cuts one too" {
   set_time_limit(8m)
   tab = open_paused()
   make_graft(tab)
-  add_gauges(tab, [(596.0, 419.0), (614.0, 581.0)])
-  for (x, y, reason) in [(614.0, 581.0, "the vine's own stems"), (596.0, 419.0, "has gauge A")] {
+  add_gauges(tab, [graft_middle, trunk])
+  for (at, reason) in [(trunk, "the vine's own stems"), (graft_middle, "has gauge A")] {
     tab.click("Cut a graft")
-    click_at(tab, x, y)
+    click(tab, at)
     expect tab.has_text(css(".caption"), reason)
   }
 
   tab.click("Remove gauge A")
   tab.click("Cut a graft")
-  tab.finger_down(css("canvas"), 596.0, 419.0)
-  tab.finger_up()
-  wait(200ms)
+  tap(tab, graft_middle)
   expect tab.count(css(".mark.cut")) == 1
 
   // The first X only shows the ring, at the crown.
   make_graft(tab)
-  for key in ("x" + "w".repeat(25) + "a".repeat(8) + "x").chars { tab.press("{key}") }
-  wait(200ms)
+  type_keys(tab, "x" + "w".repeat(25) + "a".repeat(8) + "x")
   expect tab.count(css(".mark.cut")) == 2 and tab.count(css(".mark.pinch")) == 0
 }
 
@@ -136,7 +137,7 @@ test "a refused cut or gauge is explained, even if the mouse slips during the cl
     ("Add a gauge", "The vine can't take more than three gauges. Remove one to set another."),
   ] {
     tab.click(button)
-    slide(tab, (1000.0, 611.0), (1002.0, 611.0))
+    drag(tab, pixel(1000, 611), pixel(1002, 611))
     wait(1s)
     expect tab.texts(css(".caption")) == [reason] and tab.count(css(".mark")) == 0
   }
@@ -147,9 +148,8 @@ test "a thirteenth graft's refusal is still explained once it's let go" {
   tab = open_paused()
   vine = growth.grow()
   roots = vine.all(:joint).map(id => vine.sites[id].at).filter(at => at.y > 76)
-  pixels = roots.map(at => (F64(at.x + 84) * 8.0, F64(at.y + 6) * 8.0))
-  for k in 0..12 { slide(tab, pixels[k], pixels[k + 5]) }
-  add_gauges(tab, three_stems[..1])
+  for k in 0..12 { drag(tab, roots[k], roots[k + 5]) }
+  add_gauges(tab, [trunk])
   make_graft(tab)
   wait(1s)
   expect tab.texts(css(".caption"))
@@ -161,22 +161,19 @@ test "a gauge's tag is by its stem and lets a click through, and a graft's has a
   set_time_limit(8m)
   tab = open_paused()
   make_graft(tab)
-  add_gauges(tab, [(614.0, 581.0)])
+  add_gauges(tab, [trunk])
   expect tab.texts(css(".tag text")) == ["A"] and tab.count(css(".arrow")) == 0
-  tag = tab.bounding_box(css(".tag text"))
-  expect (tag.x - 614.0).abs() < 50.0 and (tag.y - 581.0).abs() < 50.0
+  (tag, (x, y)) = (tab.bounding_box(css(".tag text")), screen_of(tab).pixel_at(trunk))
+  expect (tag.x - x).abs() < 50.0 and (tag.y - y).abs() < 50.0
 
   tab.click("Add a gauge")
-  tab.point_at(css("canvas"), 596.0, 419.0)
+  point(tab, graft_middle)
   wait(200ms)
   expect tab.texts(css(".tag.faint text")) == ["B"]
-  tab.finger_down(css("canvas"), 596.0, 419.0)
-  tab.finger_up()
-  wait(200ms)
+  tap(tab, graft_middle)
   expect tab.texts(css(".tag:not(.faint) text")) == ["A", "B"] and tab.count(css(".arrow")) == 1
 
-  knot = tab.bounding_boxes(css(".knot"))[0]
-  click_at(tab, knot.x + knot.width / 2.0, knot.y + knot.height / 2.0)
+  hit(tab, :mouse, center_of(tab.bounding_boxes(css(".knot"))[0]))
   expect tab.is_visible("Nothing gets through this pinch. Click to let it go.")
 }
 

@@ -1,5 +1,4 @@
 import ../rules/moves { Place }
-import ../sun { Sun }
 import ../testing/plants { bask, noon }
 
 fn spark_at(place: Place, plant: Plant) -> Spark {

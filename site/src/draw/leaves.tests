@@ -1,5 +1,4 @@
 import ../hand { Hand, Look, Touch }
-import ../sun
 import ../testing/plants { bask, midnight }
 
 test "a starved leaf droops and turns brown" {

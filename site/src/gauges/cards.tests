@@ -3,19 +3,13 @@ import test_tabs { BoundingBox, BrowserTab, css, role, wait }
 import ../plant/growth
 import ../plant/vine { Stem }
 import ../sinkhole
-import ../viewer { add_gauges, click_at, figures, make_graft, open_paused, tap_at, three_stems }
+import ../testing/pages {
+  Pointer, add_gauges, center_of, click, figures, hit, make_graft, open_paused, read_card, step,
+  type_keys,
+}
+import ../testing/places { graft_middle, other_trunk, three_stems, trunk }
 
 with test_tabs
-
-fn step(tab: BrowserTab, seconds: Size) {
-  for _ in 0..seconds { tab.press("l") }
-}
-
-// Toward the base, toward the tips, the two pressures, and the turns.
-fn read(tab: BrowserTab, letter: Str) -> Text {
-  card = "[aria-label='Gauge {letter}']"
-  (tab.texts(css("{card} dd")) + tab.texts(css("{card} .turns"))).join(" ")
-}
 
 test "three cards show a whole day" {
   set_time_limit(8m)
@@ -24,9 +18,9 @@ test "three cards show a whole day" {
   step(tab, 108)
   expect tab.texts(css(".gauge-a dt"))
     == ["Toward the base", "Toward the tips", "Base pressure", "Tip pressure"]
-  expect read(tab, "A") == "1,778 1,612 9.65 10.16 2 turns"
-  expect read(tab, "B") == "309 73 9.39 10.85 1 turn"
-  expect read(tab, "C") == "752 871 8.25 7.31 2 turns"
+  expect read_card(tab, "A") == "1,778 1,612 9.65 10.16 2 turns"
+  expect read_card(tab, "B") == "309 73 9.39 10.85 1 turn"
+  expect read_card(tab, "C") == "752 871 8.25 7.31 2 turns"
   expect figures(tab) == [12_700, 1488, 711, 10_501]
   for (card, up, down) in [
     (".gauge-a", 1778, 1612), (".gauge-b", 309, 73), (".gauge-c", 752, 871),
@@ -39,16 +33,16 @@ test "three cards show a whole day" {
 test "a card shows the pressures behind a pinch, and Zero clears its counts" {
   set_time_limit(8m)
   tab = open_paused()
-  add_gauges(tab, three_stems[..1])
+  add_gauges(tab, [trunk])
   step(tab, 10)
-  click_at(tab, 614.0, 581.0)
+  click(tab, trunk)
   step(tab, 20)
-  expect read(tab, "A") == "517 0 11.09 3.91 0 turns"
+  expect read_card(tab, "A") == "517 0 11.09 3.91 0 turns"
 
-  click_at(tab, 614.0, 581.0)
+  click(tab, trunk)
   tab.press_in("Zero gauge A", "enter")
   step(tab, 10)
-  expect read(tab, "A").starts_with("0 485 ") and read(tab, "A").ends_with(" 0 turns")
+  expect read_card(tab, "A").starts_with("0 485 ") and read_card(tab, "A").ends_with(" 0 turns")
 
   // The chart keeps all 40 seconds, and has no bars between its two marks.
   expect charted(tab, ".gauge-a", "up") == 517 and charted(tab, ".gauge-a", "down") == 485
@@ -64,10 +58,10 @@ test "a graft's card says back and forward" {
   set_time_limit(8m)
   tab = open_paused()
   make_graft(tab)
-  add_gauges(tab, [(614.0, 581.0), (596.0, 419.0)])
+  add_gauges(tab, [trunk, graft_middle])
   step(tab, 108)
   expect tab.texts(css(".gauge-b dt"))[..2] == ["Back", "Forward"]
-  expect read(tab, "B").starts_with("752 584 ") and read(tab, "B").ends_with(" 2 turns")
+  expect read_card(tab, "B").starts_with("752 584 ") and read_card(tab, "B").ends_with(" 2 turns")
   expect tab.count(css(".mark.graft")) == 2
 }
 
@@ -79,7 +73,7 @@ test "each chart marks a cut at its own second, and the key has room for its sig
   step(tab, 10)
   ledger = figures(tab)
   tab.click("Cut a graft")
-  click_at(tab, 596.0, 419.0)
+  click(tab, graft_middle)
   expect figures(tab) == ledger
   expect [".mark", ".mark.graft", ".mark.cut"].map(mark => tab.count(css(mark))) == [6, 3, 3]
 
@@ -96,18 +90,18 @@ test "each chart marks a cut at its own second, and the key has room for its sig
 test "the caption explains a refusal, and the keyboard can remove a gauge and set another" {
   set_time_limit(8m)
   tab = open_paused()
-  add_gauges(tab, three_stems + [(740.0, 580.0)])
+  add_gauges(tab, three_stems + [other_trunk])
   expect tab.has_text(css(".caption"), "can't take more than three gauges")
 
   step(tab, 1)
   tab.press_in("Remove gauge B", "enter")
   expect tab.texts(css(".gauge h2")) == ["A", "C"] and tab.is_focused("Add a gauge")
-  add_gauges(tab, three_stems[..1])
+  add_gauges(tab, [trunk])
   expect tab.has_text(css(".caption"), "already has gauge A")
 
-  for key in ["s", "s", "m"] { tab.press(key) }
-  wait(200ms)
-  expect read(tab, "B").starts_with("0 0 ") and read(tab, "A") == "70 0 10.04 10.72 0 turns"
+  type_keys(tab, "ssm")
+  expect read_card(tab, "B").starts_with("0 0 ")
+    and read_card(tab, "A") == "70 0 10.04 10.72 0 turns"
 
   tab.click("Start over")
   expect tab.count(css(".gauge, .tag")) == 0 and tab.attribute("Pause", "aria-pressed") == "true"
@@ -120,32 +114,30 @@ test "a phone shows one card at a time, and its tabs' arrow keys leave the beam 
   step(tab, 1)
   tab.resize(390, 800)
   wait(200ms)
-  expect tab.count(css(".gauge")) == 1 and read(tab, "C") == "0 15 8.28 7.47 0 turns"
+  expect tab.count(css(".gauge")) == 1 and read_card(tab, "C") == "0 15 8.28 7.47 0 turns"
 
   tab.click(role(:tab, "A"))
   tab.press("right")
   tab.point_at(css("canvas"), 20.0, 560.0)
   wait(200ms)
-  expect read(tab, "B") == "11 0 10.13 17.74 0 turns"
+  expect read_card(tab, "B") == "11 0 10.13 17.74 0 turns"
   expect tab.has_text(css(".caption"), "Drag the sunbeam.")
 
   tab.click("Remove gauge B")
-  expect read(tab, "A") == "70 0 10.04 10.72 0 turns"
+  expect read_card(tab, "A") == "70 0 10.04 10.72 0 turns"
 }
 
 test "a double click or tap on Remove removes one gauge, and a click a second later another" {
   set_time_limit(8m)
-  is_finger = each(false, true)
-  tab = open_paused(has_touch_screen: is_finger)
+  pointer = each(Pointer.all)
+  tab = open_paused(pointer: pointer)
   add_gauges(tab, three_stems)
   step(tab, 30)
-  if is_finger { tab.resize(390, 800) } else { tab.resize(1180, 820) }
+  if pointer == :finger { tab.resize(390, 800) } else { tab.resize(1180, 820) }
   wait(200ms)
   box = tab.bounding_box("Remove gauge C")
-  if is_finger {
-    for _ in 0..2 {
-      tap_at(tab, box.x + box.width / 2.0, box.y + box.height / 2.0)
-    }
+  if pointer == :finger {
+    for _ in 0..2 { hit(tab, pointer, center_of(box)) }
   } else {
     tab.double_click("Remove gauge C")
   }
@@ -156,7 +148,7 @@ test "a double click or tap on Remove removes one gauge, and a click a second la
   expect [",A,", ",B,", ",C,"].map(letter => rows.count(row => row.contains(letter))) == [30, 30, 0]
 
   wait(1s)
-  if is_finger { tab.tap("Remove gauge A") } else { tab.click("Remove gauge A") }
+  if pointer == :finger { tab.tap("Remove gauge A") } else { tab.click("Remove gauge A") }
   expect tab.texts(css(".tag text")) == ["B"]
 }
 
@@ -174,11 +166,11 @@ fn charted(tab: BrowserTab, card: Str, way: Str) -> Int {
 test "after two days the chart moves on, and it has the second that's under way" {
   set_time_limit(8m)
   tab = open_paused()
-  add_gauges(tab, three_stems[..1])
+  add_gauges(tab, [trunk])
   tab.press("k")
   wait(500ms)
   tab.press("k")
-  expect read(tab, "A").starts_with("{charted(tab, ".gauge-a", "up")} 0 ")
+  expect read_card(tab, "A").starts_with("{charted(tab, ".gauge-a", "up")} 0 ")
     and tab.count(css("rect.up")) == 1
 
   step(tab, 300)
@@ -246,16 +238,16 @@ test "Cut a graft covers no card and no part of the vine, even in a small window
 
 test "on a small phone that's on its side, a tap near the buttons pinches its stem" {
   set_time_limit(8m)
-  tab = open_paused(has_touch_screen: true)
+  tab = open_paused(pointer: :finger)
   tab.resize(667, 331)
   tab.tap("Add a gauge")
-  tap_at(tab, 315.0, 227.0)
+  hit(tab, :finger, (315.0, 227.0))
   step(tab, 10)
-  (ledger, card) = (figures(tab), read(tab, "A"))
+  (ledger, card) = (figures(tab), read_card(tab, "A"))
   expect card.starts_with("517 0 ")
 
-  tap_at(tab, 450.0, 138.0)
-  expect figures(tab) == ledger and read(tab, "A") == card
+  hit(tab, :finger, (450.0, 138.0))
+  expect figures(tab) == ledger and read_card(tab, "A") == card
   expect tab.is_visible("Nothing gets through this pinch. Click to let it go.")
 }
 
@@ -297,8 +289,8 @@ fn are_buttons_clear(
 
 test "by touch as by mouse, no button covers the vine in any wide window, or in a tall one that has room" {
   set_time_limit(16m)
-  tab = open_paused(has_touch_screen: each(false, true))
-  add_gauges(tab, three_stems[..1])
+  tab = open_paused(pointer: each(Pointer.all))
+  add_gauges(tab, [trunk])
   outline = outline_of_vine()
   var crowded = List<(Int, Int)>()
   for (width, height) in [
