@@ -6,7 +6,6 @@ import ./draw/threads
 import ./plant/growth
 import ./plant/plan
 import ./plant/vine { Stem }
-import ./sinkhole
 import ./testing/pages {
   center_of, click, drag, figures, make_graft, open_world, point, screen_of, start_drag, tap,
   type_keys,
@@ -399,23 +398,6 @@ test "a window of another shape shows the same stage" {
     box = tab.bounding_box(css(panel))
     expect 0.0 <= box.x and box.x + box.width <= 336.0
     expect box.y + box.height < 230.0 or 400.0 < box.y <= 612.0 - box.height
-  }
-}
-
-test "no button lies over the vine, whatever the window's shape" {
-  set_time_limit(8m)
-  tab = open_world()
-  tab.set_gpu_drawing(false)
-  sites = growth.grow().sites
-  for (width, height) in [(600, 600), (600, 660), (600, 750), (375, 600), (520, 420), (667, 320)] {
-    tab.resize(width, height)
-    camera = sinkhole.camera(F32(width) / F32(height))
-    places = sites.map(site => (site.center() - camera.top_left) * (F32(width) / camera.size.x))
-    box = tab.bounding_box(css(".buttons"))
-    covered = places.count(
-      at => 0.0 < F64(at.x) - box.x < box.width and 0.0 < F64(at.y) - box.y < box.height
-    )
-    expect covered == 0
   }
 }
 

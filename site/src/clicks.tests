@@ -1,7 +1,7 @@
 // The first click of two can take a card or the guide away, or bring one up.
 import test_tabs { BrowserTab, css, role, wait }
 import ./plant/growth
-import ./testing/pages { Pointer, add_gauges, center_of, hit, open_paused, screen_of }
+import ./testing/pages { Pointer, add_gauges, center_of, hit, open_paused, screen_of, step }
 import ./testing/places { three_stems, trunk }
 
 with test_tabs
@@ -84,4 +84,29 @@ test "quick taps on one tab and then the next still choose each card" {
     tab.tap(role(:tab, letter))
     expect tab.is_visible("Remove gauge {letter}")
   }
+}
+
+test "a double click or tap on Remove removes one gauge, and a click a second later another" {
+  set_time_limit(8m)
+  pointer = each(Pointer.all)
+  tab = open_paused(pointer: pointer)
+  add_gauges(tab, three_stems)
+  step(tab, 30)
+  if pointer == :finger { tab.resize(390, 800) } else { tab.resize(1180, 820) }
+  wait(200ms)
+  box = tab.bounding_box("Remove gauge C")
+  if pointer == :finger {
+    for _ in 0..2 { hit(tab, pointer, center_of(box)) }
+  } else {
+    tab.double_click("Remove gauge C")
+  }
+
+  expect tab.texts(css(".tag text")) == ["A", "B"]
+  tab.press_in("Save readings", "enter")
+  rows = tab.downloads()[0].text().lines()
+  expect [",A,", ",B,", ",C,"].map(letter => rows.count(row => row.contains(letter))) == [30, 30, 0]
+
+  wait(1s)
+  if pointer == :finger { tab.tap("Remove gauge A") } else { tab.click("Remove gauge A") }
+  expect tab.texts(css(".tag text")) == ["B"]
 }
