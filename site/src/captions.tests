@@ -1,8 +1,8 @@
 import shading { Vec2 }
 import ./hand { Look }
-import ./testing/places { first_graft }
+import ./testing/places { first_graft, on_tuber, pixel }
 import ./testing/plants { afternoon, bask, forenoon, midnight, noon }
-import ./testing/worlds { mouse }
+import ./testing/worlds { mouse, paused, point, step }
 
 fn caption_at(at: Vec2, plant: Plant) -> Text {
   var hand = Hand()
@@ -107,4 +107,23 @@ test "a leaf's caption follows its role, and leaves out its stored grains" {
 
   bask(edit plant, sun, seconds)
   expect about_leaf(plant, leaf).contains(role)
+}
+
+test "after 30 seconds, a fruit, a tuber and a root each say how they stand" {
+  var world = paused()
+  step(edit world, 30)
+  for (at, said) in [
+    (
+      pixel(225, 495),
+      "This fruit is 67% ripe, on grains from 22 leaves: 113 pink, 65 red, 19 violet, 18 blue.",
+    ),
+    (
+      on_tuber,
+      "This tuber holds 647 of 800 grains. Its vein is well supplied, so it's banking any surplus.",
+    ),
+    (pixel(674, 785), "A root never sees the sun, so it's always a dependent."),
+  ] {
+    point(edit world, at)
+    expect about_world(world) == said
+  }
 }

@@ -3,14 +3,13 @@ import ./captions { about_world }
 import ./commands { RingKey }
 import ./gauges/diary { Mark }
 import ./gauges/tags { tags_on }
-import ./ring { Ring }
 import ./rules/sap { Ledger }
 import ./testing/places {
   air, first_graft, graft_middle, graft_start, on_leaf, own_stems, pixel, trunk,
 }
 import ./testing/worlds {
   add_gauges, are_alike, click, counts, cut, drag, gauge, graft_count, make_graft, middle_of, mouse,
-  paused, pinches, point, ring_near, start_drag, step,
+  paused, pinches, point, ring_near, rows, start_drag, step,
 }
 import ./world { World }
 
@@ -51,6 +50,31 @@ test "a graft that was pinched before any time ran is cut with its clip" {
 
   step(edit world, 98)
   expect world.plant.sap.ledger() == ungrafted_day
+}
+
+test "cutting a graft that has carried sap leaves the ledger as it was, and the gauge goes on" {
+  var world = grafted()
+  add_gauges(edit world, [trunk])
+  step(edit world, 20)
+  ledger = Ledger { made: 5962, moving: 1570, stored: 1193, used: 3199 }
+  expect world.plant.sap.ledger() == ledger
+  cut(edit world, graft_middle)
+  expect graft_count(world) == 0 and world.plant.sap.ledger() == ledger
+
+  step(edit world, 20)
+  expect world.plant.sap.ledger() == Ledger { made: 8683, moving: 1261, stored: 2246, used: 5176 }
+  expect counts(world, :a) == (511, 675, 1) and rows(world).last() == "40,A,0,25,8.12,7.91"
+}
+
+test "a cut on a graft's twine takes it off, and a second there finds the vine's own stem" {
+  var world = grafted()
+  twine = pixel(516, 371)
+  cut(edit world, twine)
+  expect graft_count(world) == 0
+
+  cut(edit world, twine)
+  expect about_world(world) == "This is one of the vine's own stems. Only a graft can be cut."
+  expect are_alike(world, paused())
 }
 
 test "a later graft keeps its gauge and its tag when an earlier one is cut" {

@@ -3,7 +3,7 @@ import shading { Vec2, vec2 }
 import ./captions { about_world }
 import ./gauges/diary { Mark }
 import ./gauges/gauges { Bar, Letter }
-import ./gauges/readings
+import ./readout { Readout }
 import ./ring { Ring }
 import ./rules/moves { Place }
 import ./rules/network { NodeId, VeinId }
@@ -13,14 +13,9 @@ import ./testing/places {
 }
 import ./testing/worlds {
   add_gauges, are_alike, click, counts, drag, gauge, make_graft, middle_of, mouse, paused, pinches,
-  point, ring_near, run, step,
+  point, pressures, ring_near, rows, run, step,
 }
 import ./world { World }
-
-fn pressures(world: World, letter: Letter) -> Text {
-  read = gauge(world, letter).pressures(world.plant.vine.network)
-  "{read.base} and {read.tip}"
-}
 
 // What the finished bars add up to, toward the base and toward the tips.
 fn charted(bars: [Bar]) -> (Int, Int) {
@@ -52,6 +47,18 @@ test "three gauges read a whole day, by steps or by running, and change nothing"
   expect world.diary.nights.size == 28 and world.diary.nights.all(second => 52 <= second <= 80)
   run(edit ungauged, 108)
   expect are_alike(world, ungauged)
+}
+
+test "a gauge on the trunk turns once when the sun is held further on" {
+  var world = paused()
+  world.obey(:hold_sun)
+  for _ in 0..10 { world.obey(:beam_right) }
+  add_gauges(edit world, [trunk])
+  step(edit world, 60)
+  readout = Readout(world)
+  expect readout.ledger == Ledger { made: 10_746, moving: 1340, stored: 2550, used: 6856 }
+  expect readout.feeders == 10
+  expect counts(world, :a) == (126, 1779, 1) and pressures(world, :a) == "9.21 and 8.90"
 }
 
 test "a pinch stops a gauge's counts, and Zero clears them and its direction" {
@@ -198,10 +205,6 @@ test "only a graft that takes is marked, and marks and nights go off the chart w
 
   step(edit world, 60)
   expect world.diary.marks.is_empty() and world.diary.nights.first() == 61
-}
-
-fn rows(world: World) -> List<Text> {
-  readings.to_csv(world.gauges).lines()[1..].map(row => "{row}")
 }
 
 test "the readings have a row for each finished second on each chart" {

@@ -6,7 +6,7 @@ import ./plant/vine { Stem }
 import ./testing/pages {
   Pointer, Screen, Screen, Screen, Screen, add_gauges, figures, hit, open_paused, read_card, step,
 }
-import ./testing/places { three_stems }
+import ./testing/places { three_stems, trunk }
 
 with test_tabs
 
@@ -149,5 +149,51 @@ test "no card covers the vine, the ledger, a button or another card, or moves th
     for k, box in boxes {
       expect is_clear(screen, box, 0.0, outline, words + boxes[..k] + boxes[k + 1..])
     }
+  }
+}
+
+// The left, top, width and height of the ledger, the caption, the card, the buttons and the legend.
+fn places_of_panels(tab: BrowserTab) -> Text {
+  [".accounts", ".caption", ".gauge", ".buttons", ".legend"]
+    .map(panel => tab.bounding_box(css(panel)))
+    .map(box => [box.x, box.y, box.width, box.height].map(pixels => pixels.to_fixed(0)).join(" "))
+    .join(", ")
+}
+
+const places_by_mouse: List<(Int, Int, Text)> = [
+  (1344, 848, "22 89 265 99, 15 812 1314 22, 14 190 271 141, 1055 89 273 104, 1141 202 180 52"),
+  (1180, 820, "19 116 233 87, 14 788 1153 19, 467 3 247 128, 926 116 240 104, 1002 228 158 46"),
+  (800, 1000, "0 0 800 126, 14 967 772 20, 212 128 376 194, 229 796 342 78, 269 883 263 36"),
+  (801, 1000, "18 301 217 81, 12 972 777 17, 277 3 247 128, 564 255 224 104, 635 365 147 42"),
+  (640, 600, "18 141 217 81, 12 572 616 17, 3 436 247 128, 403 81 224 104, 474 192 147 42"),
+  (667, 331, "18 35 217 81, 12 303 643 17, 3 167 247 128, 430 0 224 103, 501 110 147 42"),
+  (390, 800, "0 0 390 126, 14 747 362 40, 35 128 320 166, 24 596 342 78, 64 683 263 36"),
+  (375, 600, "0 0 375 109, 14 527 347 60, 64 111 247 128, 17 413 342 72, 56 488 263 36"),
+  (320, 454, "0 0 320 109, 14 381 292 60, 37 111 247 128, 9 306 303 72, 29 270 263 36"),
+]
+
+const places_by_touch: List<(Int, Int, Text)> = [
+  (1344, 848, "22 89 265 99, 15 812 1314 22, 14 190 271 141, 1055 89 273 144, 1141 242 180 52"),
+  (1180, 820, "19 116 233 87, 14 788 1153 19, 467 3 247 128, 926 116 240 144, 1002 268 158 46"),
+  (800, 1000, "0 0 800 126, 14 967 772 20, 212 128 376 194, 229 766 342 108, 269 883 263 36"),
+  (801, 1000, "18 301 217 81, 12 972 777 17, 277 3 247 128, 564 255 224 144, 635 405 147 42"),
+  (640, 600, "18 141 217 81, 12 572 616 17, 3 436 247 128, 403 81 224 142, 474 231 147 42"),
+  (667, 331, "18 35 217 81, 12 303 643 17, 3 167 247 128, 430 0 224 103, 501 110 147 42"),
+  (390, 800, "0 0 390 126, 14 747 362 40, 35 128 320 166, 24 566 342 108, 64 683 263 36"),
+  (375, 600, "0 0 375 109, 14 527 347 60, 64 111 247 128, 17 413 342 72, 56 488 263 36"),
+  (320, 454, "0 0 320 109, 14 381 292 60, 37 111 247 128, 9 306 303 72, 29 270 263 36"),
+]
+
+test "the ledger, the caption, the card, the buttons and the legend each keep their place" {
+  set_time_limit(8m)
+  pointer = each(Pointer.all)
+  tab = open_paused(pointer: pointer)
+  add_gauges(tab, [trunk])
+
+  // The caption's height goes by its words, and this corner is air in any window.
+  tab.point_at(css("canvas"), 1.0, 1.0)
+  for (width, height, places) in if pointer == :mouse { places_by_mouse } else { places_by_touch } {
+    _ = resize(tab, width, height)
+    expect (width, height, places_of_panels(tab)) == (width, height, places)
   }
 }

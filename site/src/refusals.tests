@@ -1,8 +1,10 @@
 // Each way that the vine can turn a gesture down.
 import shading { Vec2, direction }
 import ./captions { about_world }
-import ./testing/places { air, first_graft, graft_end, graft_start, own_stems, trunk }
-import ./testing/worlds { add_gauges, click, drag, make_graft, middle_of, point, start_drag, step }
+import ./testing/places { air, first_graft, graft_end, graft_start, own_stems, pixel, trunk }
+import ./testing/worlds {
+  add_gauges, click, cut, drag, make_graft, middle_of, paused, pinches, point, start_drag, step,
+}
 import ./world { World, unstarted }
 
 table Refused   | reason: Str {
@@ -76,4 +78,18 @@ test "each refusal's reason stays after letting go, while the pointer keeps with
 
   point(edit world, if (let_go - trunk).length() > 3 { trunk } else { graft_start })
   expect not about_world(world).starts_with(refused.reason)
+}
+
+test "a refused cut stays explained over the air, and is forgotten on the next stem" {
+  var world = paused()
+  cut(edit world, trunk)
+  point(edit world, air)
+  expect about_world(world).starts_with(Refused.own_stem.reason)
+  for at in [pixel(630, 594), trunk] {
+    point(edit world, at)
+    expect about_world(world)
+      == "The sap here runs toward the base. Click to pinch it, or drag to graft."
+  }
+
+  expect pinches(world).is_empty()
 }

@@ -1,9 +1,10 @@
 // A student leaves the sap nothing to drive it.
 import ./captions { about_world }
 import ./commands { Command }
+import ./rules/sap { Ledger }
 import ./testing/places { own_stems, pixel, trunk }
 import ./testing/worlds {
-  add_gauges, click, counts, drag, graft_count, paused, pinches, point, step,
+  add_gauges, click, counts, drag, graft_count, paused, pinches, point, pressures, step,
 }
 import ./world { World }
 
@@ -67,4 +68,19 @@ test "a starved vine comes to rest, and its sap runs again in the morning" {
   for command in [Command.skip, :hold_sun] { world.obey(command) }
   step(edit world, 10)
   expect about_world(world).starts_with("The sap here runs toward the base.")
+}
+
+test "in the dark, the trunk's sap still runs after two minutes, and rests after three" {
+  set_time_limit(2m)
+  var world = paused()
+  for command in [Command.hold_sun, :skip] { world.obey(command) }
+  add_gauges(edit world, [trunk])
+  step(edit world, 120)
+  expect world.plant.sap.ledger() == Ledger { made: 3140, moving: 5, stored: 0, used: 3135 }
+  expect about_world(world).starts_with("The sap here runs toward the tips.")
+
+  step(edit world, 60)
+  expect world.plant.sap.ledger() == Ledger { made: 3140, moving: 2, stored: 0, used: 3138 }
+  expect is_said_to_be_still(world)
+  expect counts(world, :a) == (181, 28, 1) and pressures(world, :a) == "0.00 and 0.00"
 }

@@ -1,6 +1,10 @@
 // The tubers of the whole vine, over days and nights.
+import ./captions { about_world }
 import ./plant/plant { ticks_per_second }
-import ./testing/worlds { click, middle_of, pinches, run }
+import ./testing/places { on_tuber, tuber_stalk }
+import ./testing/worlds {
+  add_gauges, click, counts, middle_of, paused, pinches, point, pressures, run, step,
+}
 import ./world { World }
 
 fn stores(world: World) -> List<Size> {
@@ -45,4 +49,21 @@ test "left alone, the tubers give the vine over 1,000 grains in the third night"
   at_dusk = stores(world).sum()
   while not world.sun.is_up() { world.tick() }
   expect at_dusk - stores(world).sum() > 1000
+}
+
+test "a tuber keeps its store behind a pinch, and a gauge sees it leave once that's let go" {
+  var world = paused()
+  step(edit world, 30)
+  click(edit world, tuber_stalk)
+  add_gauges(edit world, [tuber_stalk])
+  step(edit world, 50)
+  point(edit world, on_tuber)
+  expect about_world(world).starts_with("This tuber holds 647 of")
+  expect counts(world, :a) == (0, 0, 0) and pressures(world, :a) == "4.11 and 7.20"
+
+  click(edit world, tuber_stalk)
+  step(edit world, 5)
+  point(edit world, on_tuber)
+  expect about_world(world).starts_with("This tuber holds 488 of")
+  expect counts(world, :a) == (156, 0, 0)
 }

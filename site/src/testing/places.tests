@@ -8,6 +8,7 @@ pub fn pixel(x: F32, y: F32) -> Vec2 { vec2(x * pixel_size - 84, y * pixel_size 
 
 pub const air = pixel(600, 180)
 pub const on_leaf = pixel(598, 505)
+pub const on_tuber = pixel(540, 740)
 
 // These are the middles of stems.
 pub const trunk = pixel(614, 581)

@@ -2,6 +2,7 @@
 // by the same names.
 import shading { Vec2 }
 import ../gauges/gauges { Gauge, Letter }
+import ../gauges/readings
 import ../hand { Hand, Target, Touch }
 import ../plant/plan
 import ../plant/plant { ticks_per_second }
@@ -122,6 +123,16 @@ pub fn gauge(world: World, letter: Letter) -> Gauge {
 pub fn counts(world: World, letter: Letter) -> (Int, Int, Int) {
   tally = gauge(world, letter).tally
   (tally.counts.toward_base, tally.counts.toward_tips, tally.turns)
+}
+
+pub fn pressures(world: World, letter: Letter) -> Text {
+  read = gauge(world, letter).pressures(world.plant.vine.network)
+  "{read.base} and {read.tip}"
+}
+
+// What Save readings would save, without its heading.
+pub fn rows(world: World) -> List<Text> {
+  readings.to_csv(world.gauges).lines()[1..].map(row => "{row}")
 }
 
 // Whether the sun, the sugar and the plumbing are the same.
