@@ -14,9 +14,10 @@ import ./gauges/cards { Cards }
 import ./gauges/gauges { Letter }
 import ./gauges/readings
 import ./gauges/tags { Tags }
-import ./hand { Grip, Target, Touch }
+import ./hand { Grip }
 import ./panels { Accounts, Controls, RingMark }
 import ./plant/plant { ticks_per_second }
+import ./pointing { Target, Touch }
 import ./readout { Readout }
 import ./ring { Ring }
 import ./sinkhole
@@ -74,7 +75,7 @@ task refresh_readout {
 
   loop {
     await sleep(125ms)
-    @world.look_again()
+    @world.refresh_target()
     @readout = Readout(@world)
   }
 }

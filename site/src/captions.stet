@@ -1,10 +1,11 @@
 // The line under the picture, which says what the pointer is on and what it's doing.
 import ./gauges/gauges { Gauges }
-import ./hand { Hand, Target }
+import ./hand { Hand }
 import ./plant/orchard { Fruit }
 import ./plant/plan { Tint }
 import ./plant/plant { Plant }
 import ./plant/vine { Vine, most_grafts }
+import ./pointing { Target }
 import ./rules/moves
 import ./rules/network { NodeId, VeinId }
 import ./world { CutRefusal, Tool, World }

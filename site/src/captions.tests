@@ -1,12 +1,12 @@
 import shading { Vec2 }
-import ./hand { Look }
+import ./pointing { Appearance }
 import ./testing/places { first_graft, on_tuber, pixel }
 import ./testing/plants { afternoon, bask, forenoon, midnight, noon }
 import ./testing/worlds { mouse, paused, point, step }
 
 fn caption_at(at: Vec2, plant: Plant) -> Text {
   var hand = Hand()
-  hand.move(mouse(at), plant, Look {})
+  hand.move(mouse(at), plant, Appearance {})
   caption(hand, plant)
 }
 

@@ -9,8 +9,8 @@ test "a graft can be picked up at any joint, and dropped on any other" {
   for k, from in joints {
     to = joints[(k + 40) % joints.size]
     var hand = Hand()
-    hand.press(mouse(plant.vine.sites[from].at), plant, Look {})
-    hand.move(mouse(plant.vine.sites[to].at), plant, Look {})
+    hand.press(mouse(plant.vine.sites[from].at), plant, Appearance {})
+    hand.move(mouse(plant.vine.sites[to].at), plant, Appearance {})
     expect hand.release() == :graft(from, to)
   }
 }
@@ -73,7 +73,7 @@ test "as the vine sways under a resting mouse, the stem that's shown is what a c
   point(edit world, pointer)
   for _ in 0..10 {
     run(edit world, 1)
-    world.look_again()
+    world.refresh_target()
     var pressed = copy world
     pressed.press(mouse(pointer))
     expect world.hand.target == pressed.hand.target

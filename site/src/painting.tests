@@ -6,7 +6,7 @@ import ./draw/light { Light }
 import ./draw/marks
 import ./draw/stems
 import ./draw/tubers
-import ./hand { Target }
+import ./pointing { Target }
 import ./testing/places { pixel_size }
 import ./testing/worlds { click, drag, mouse }
 import ./world { World, unstarted }
@@ -14,7 +14,7 @@ import ./world { World, unstarted }
 // The last part that's painted at a point. Twine is painted over fruit and tubers, but they keep
 // their clicks.
 fn painted_at(point: Vec2, world: World) -> Target {
-  light = Light(world.sun, world.look().time, pixel_size)
+  light = Light(world.sun, world.appearance().time, pixel_size)
   (plant, vine) = (world.plant, world.plant.vine)
   var front = Target.air
   for id in vine.all(:leaf) {
@@ -37,7 +37,11 @@ fn painted_at(point: Vec2, world: World) -> Target {
     if tubers.is_painted_at(point, vine.sites[id], light) { front = :organ(id) }
   }
 
-  if marks.clip_at(point, vine, world.look().chosen, light) is some(id) { :stem(id) } else { front }
+  if marks.clip_at(point, vine, world.appearance().chosen, light) is some(id) {
+    :stem(id)
+  } else {
+    front
+  }
 }
 
 // Presses at a point, and expects to get what was painted there, unless that's a stem's middle or

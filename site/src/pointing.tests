@@ -1,11 +1,7 @@
-// Which part of the vine is under a point. painting.tests holds that to the picture.
-import shading { Vec2, direction, vec2 }
-import ./draw/gourds
-import ./draw/leaves
-import ./draw/tubers
+// painting.tests holds the pointer to the picture, too.
+import shading { direction, vec2 }
 import ./plant/orchard { Fruit }
 import ./plant/plan { Tint }
-import ./plant/plant { Plant }
 import ./testing/places {
   OwnStem, first_graft, graft_end, graft_start, leaf_stalk, own_stems, pixel,
 }
@@ -46,7 +42,8 @@ test "a leaf can't be pointed at through a fruit that has fallen in front of it"
   hidden = plant.orchard.fallen
     .map(windfall => windfall.site.center())
     .filter(
-      at => plant.vine.all(:leaf).any(leaf => leaves.gap_to(at, plant, leaf, world.look().time) < 0)
+      at => plant.vine.all(:leaf)
+        .any(leaf => leaves.gap_to(at, plant, leaf, world.appearance().time) < 0)
     )
   expect not hidden.is_empty() and hidden.all(at => target_at(world, at) is not :organ(_))
 }

@@ -2,9 +2,9 @@
 // mouse does, so the world holds it to the same laws.
 import shading { Vec2, vec2 }
 import ./commands { RingKey }
-import ./hand { Touch }
 import ./plant/plan
 import ./plant/vine { Vine }
+import ./pointing { Touch }
 import ./sinkhole { stage }
 import ./world { World }
 

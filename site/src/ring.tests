@@ -1,4 +1,4 @@
-import ./hand { Target }
+import ./pointing { Target }
 import ./testing/places { OwnStem, first_graft, own_stems, pixel }
 import ./testing/worlds { drag, graft_count, graft_near, middle_of, pinches, ring_near, target_at }
 import ./world { force_pinch, unstarted }

@@ -1,7 +1,7 @@
 // Follows sugar as a botanist does with a tracer. Point at a leaf to pick out the grains that it
 // made, or at a fruit or a tuber to pick out the leaves that fed it.
-import ./hand { Target }
 import ./plant/plant { Plant }
+import ./pointing { Target }
 import ./rules/network { NodeId }
 
 // The leaves to pick out, and how strongly, up to 1.

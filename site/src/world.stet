@@ -4,9 +4,10 @@ import ./commands { Command }
 import ./gauges/diary { Diary }
 import ./gauges/gauges { Gauges, Letter }
 import ./gauges/tally { Counts, Tally }
-import ./hand { Hand, Look, Target, Touch, target_of }
+import ./hand { Hand }
 import ./plant/plant { Plant, tick_seconds, ticks_per_second }
 import ./plant/tick_laws
+import ./pointing { Appearance, Target, Touch, target_of }
 import ./rules/balance
 import ./rules/network { Network, NodeId, VeinId }
 import ./rules/sap { Sap }
@@ -220,22 +221,22 @@ pub fn World.obey(edit self, command: Command) {
 pub fn World.press(edit self, touch: Touch) {
   claim never panics
 
-  @hand.press(touch, @plant, @look())
+  @hand.press(touch, @plant, @appearance())
   @refused = none
 }
 
 pub fn World.move(edit self, touch: Touch) {
   claim never panics
 
-  @hand.move(touch, @plant, @look())
+  @hand.move(touch, @plant, @appearance())
   @follow_hand()  // It may let go before the next tick.
   if @refused is some(refusal) and refusal.is_left(@hand, touch.reach) { @refused = none }
 }
 
-pub fn World.look_again(edit self) {
+pub fn World.refresh_target(edit self) {
   claim never panics
 
-  @hand.look_again(@plant, @look())
+  @hand.refresh_target(@plant, @appearance())
 }
 
 pub fn World.release(edit self) {
@@ -277,16 +278,16 @@ pub fn World.withdraw(edit self) { @hand = Hand() }
 
 // Uses a tool without a click, as M and X do, in place of any gesture that had begun.
 pub fn World.use_at(edit self, tool: Tool, touch: Touch) {
-  claim match (tool, target_of(touch, old @plant, old @look())) {
+  claim match (tool, target_of(touch, old @plant, old @appearance())) {
     (:knife, :stem(id)) => @is_cut(old self, id)
     else => identical(@plant, old @plant)
   }
 
   claim never panics
 
-  seen = @look()
+  appearance = @appearance()
   (@hand, @tool) = (Hand(), none)
-  @hand.move(touch, @plant, seen)
+  @hand.move(touch, @plant, appearance)
   if @hand.target is :stem(id) { @use_on(tool, id) } else { @refuse(:tool(tool, @hand.target)) }
 }
 
@@ -390,6 +391,6 @@ pub fn World.pinch_target(self) -> Target {
 const ticks_per_hour = 3600 * ticks_per_second
 
 // The picture and the pointer both go by this.
-pub fn World.look(self) -> Look {
-  Look { time: F32(@ticks % ticks_per_hour) * tick_seconds, chosen: @pinch_target() }
+pub fn World.appearance(self) -> Appearance {
+  Appearance { time: F32(@ticks % ticks_per_hour) * tick_seconds, chosen: @pinch_target() }
 }

@@ -1,4 +1,5 @@
-import ../hand { Hand, Look, Touch }
+import ../hand { Hand }
+import ../pointing { Appearance, Touch }
 import ../testing/plants { bask, midnight }
 
 test "a starved leaf droops and turns brown" {
@@ -17,7 +18,7 @@ test "a starved leaf is pointed at where it hangs" {
   var plant = Plant(1), hand = Hand()
   bask(edit plant, midnight, 31)
   leaf = plant.vine.all(:leaf).min_by(id => plant.site(id).at.y) else panic("there are no leaves")
-  hand.move(Touch { at: Blade(plant, leaf, 0, 0).site.center(), reach: 0.7 }, plant, Look {})
+  hand.move(Touch { at: Blade(plant, leaf, 0, 0).site.center(), reach: 0.7 }, plant, Appearance {})
   expect hand.target == :organ(leaf)
 }
 

@@ -3,8 +3,8 @@
 import gpu
 import graphics { RenderPass }
 import shading { Quad, Rgba, Vec2, abs, clamp, rgb, sin, smoothstep, vec2 }
-import ../hand { Target }
 import ../plant/vine { Stem, Vine }
+import ../pointing { Target }
 import ./breeze
 import ./light { Light }
 

@@ -1,5 +1,6 @@
-import ../hand { Hand, Look, Touch }
+import ../hand { Hand }
 import ../plant/plant { Plant }
+import ../pointing { Appearance, Touch }
 import ../sun
 import ./organs
 
@@ -13,7 +14,7 @@ test "each clip takes a click wherever it's drawn, except at another stem's midd
       if clip.clip_color(offset, Light(sun.morning, 0, 0.1)).a < 1 { continue }
       solid_points += 1
       at = clip.quad(0).center + offset.rotate(clip.heading)
-      hand.move(Touch { at, reach: 0.3 }, plant, Look {})
+      hand.move(Touch { at, reach: 0.3 }, plant, Appearance {})
       owner = plant.vine.stems.find_where(stem => (stem.curve.at(0.5) - at).length() < 0.75)
       expect hand.target == :stem(owner else id)
     }

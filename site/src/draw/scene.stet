@@ -32,7 +32,7 @@ pub fn Scene.draw(edit self, canvas: HTMLCanvasElement, world: World) {
   var frame = Frame.new(canvas)
   (width, height) = (frame.width, frame.height)
   camera = sinkhole.camera(F32(width) / F32(height))
-  light = Light(world.sun, world.look().time, camera.size.y / F32(height))
+  light = Light(world.sun, world.appearance().time, camera.size.y / F32(height))
   rock = @rock_for(width, height, camera)
 
   shade = shadows.of(edit frame, world.plant, camera, light)
@@ -58,7 +58,7 @@ fn Scene.rock_for(edit self, width: Extent, height: Extent, camera: Camera2d) ->
   painted
 }
 
-// hand.stet finds what's under the pointer in the same order.
+// pointing.stet finds what's under the pointer in the same order.
 fn draw_vine(edit pass: RenderPass, world: World, light: Light) {
   target = world.hand.target
   leaves.draw(edit pass, world.plant, tracer.leaves_for(target, world.plant), light)
@@ -71,7 +71,7 @@ fn draw_vine(edit pass: RenderPass, world: World, light: Light) {
     grains.draw_traced(edit pass, world.plant, leaf, light)
   }
 
-  marks.draw(edit pass, world.plant.vine, world.look().chosen, light)
+  marks.draw(edit pass, world.plant.vine, world.appearance().chosen, light)
 }
 
 fn backdrop(pixel: Fragment, rock: Cave, shade: Texture, light: Light) -> Rgb {

@@ -3,10 +3,11 @@
 import shading { Vec2 }
 import ../gauges/gauges { Gauge, Letter }
 import ../gauges/readings
-import ../hand { Hand, Target, Touch }
+import ../hand { Hand }
 import ../plant/plan
 import ../plant/plant { ticks_per_second }
 import ../plant/vine { Stem }
+import ../pointing { Target, Touch }
 import ../ring { Ring }
 import ../world { World, force_graft }
 import ./places { graft_end, graft_start, pixel_size }
@@ -99,7 +100,7 @@ pub fn middle_of(world: World, stem: Size) -> Vec2 { world.plant.vine.stems[stem
 // What a mouse would be on there.
 pub fn target_at(world: World, at: Vec2) -> Target {
   var hand = Hand()
-  hand.move(mouse(at), world.plant, world.look())
+  hand.move(mouse(at), world.plant, world.appearance())
   hand.target
 }
 
