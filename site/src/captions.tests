@@ -76,13 +76,13 @@ test "a graft's caption says whether it will take" {
   var plant = Plant(1)
   expect about_graft(plant.vine, 0, 1) == "These two are already joined."
   expect about_graft(plant.vine, 1, 5) == "Let go to graft them together."
-  for joint in plant.vine.all(:joint) { plant.graft(0, joint) }
+  for joint in plant.vine.all(:joint) { _ = plant.graft(0, joint) }
   expect about_graft(plant.vine, 1, 5).starts_with("The vine can't take more than 12 grafts.")
 }
 
 test "a graft's sap runs neither toward the base nor toward the tips" {
   var plant = Plant(1)
-  plant.graft(4, 20)
+  expect plant.graft(4, 20)
   bask(edit plant, forenoon, 5)
   expect about_stem(plant.vine, first_graft).starts_with("The sap here is crossing a graft.")
 }

@@ -1,10 +1,10 @@
-// Reads the pointer's gestures. A click on a stem pinches it, a drag from a stem grafts it to
-// another, and a drag from anywhere else moves the beam.
+// Follows the pointer's gestures: a click, a drag from a stem, which carries a graft, and a drag
+// from anywhere else, which holds the beam. world.stet decides what each one does.
 import shading { Vec2 }
 import ./plant/plant { Plant }
 import ./plant/vine { Vine }
 import ./pointing { Appearance, Target, Touch, target_of }
-import ./rules/network { NodeId, VeinId }
+import ./rules/network { NodeId }
 
 pub type Grip =
   | open
@@ -12,8 +12,8 @@ pub type Grip =
   | on_beam(aim: Vec2)
   | grafting(from: NodeId, to: NodeId?, loose_end: Vec2)
 
-// What a finished gesture asks for.
-pub type Deed = pinch(VeinId) | graft(from: NodeId, to: NodeId)
+// A gesture that has finished: a click on something, or a graft that was let go on a joint.
+pub type Gesture = click(Target) | graft(from: NodeId, to: NodeId)
 
 // `at` is where the pointer last was. A mouse or the ring that's just pointing is `resting` there.
 pub type Hand {
@@ -79,10 +79,10 @@ pub fn Hand.refresh_target(edit self, plant: Plant, appearance: Appearance) {
   if now is :stem(_) or @target is :stem(_) { @target = now }
 }
 
-pub fn Hand.release(edit self) -> Deed? {
-  match (replace(edit @grip, :open), @target) {
-    (:pressing(_), :stem(vein)) => :pinch(vein)
-    (:grafting(from, some(to), _), _) => :graft(from, to)
+pub fn Hand.release(edit self) -> Gesture? {
+  match replace(edit @grip, :open) {
+    :pressing(_) => :click(@target)
+    :grafting(from, some(to), _) => :graft(from, to)
     else => none
   }
 }

@@ -6,6 +6,6 @@ pub fn unstarted() -> World { World { plant: Plant(1), sun: sun.morning, hand: H
 // These set a world up without a gesture, for tests of the gestures themselves.
 pub fn force_sun(edit world: World, sun: Sun) { world.sun = sun }
 
-pub fn force_graft(edit world: World, from: NodeId, to: NodeId) { world.plant.graft(from, to) }
+pub fn force_graft(edit world: World, from: NodeId, to: NodeId) { _ = world.plant.graft(from, to) }
 
 pub fn force_pinch(edit world: World, stem: VeinId) { world.plant.toggle_pinch(stem) }

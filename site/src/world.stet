@@ -253,21 +253,19 @@ pub fn World.release(edit self) {
   claim (old @tool == :knife and old @hand.grip is :pressing(_)) or @plant.has_sugar_of(old @plant)
   claim never panics
 
-  clicked_with = if @hand.grip is :pressing(_) { @tool.take() } else { none }
   match @hand.release() {
-    some(:pinch(vein)) if clicked_with is some(tool) => @use_on(tool, vein)
-    some(:pinch(vein)) => {
-      @diary.mark(if @plant.vine.network.veins[vein].is_pinched { :letting_go } else { :pinch })
-      @plant.toggle_pinch(vein)
+    // Any click uses up the tool, wherever it lands.
+    some(:click(target)) => match (@tool.take(), target) {
+      (some(tool), :stem(id)) => @use_on(tool, id)
+      (none, :stem(id)) => {
+        @diary.mark(if @plant.vine.network.veins[id].is_pinched { :letting_go } else { :pinch })
+        @plant.toggle_pinch(id)
+      }
+      (_, :air | :organ(_)) => {}
     }
     some(:graft(from, to)) => {
-      if @plant.vine.graft_refusal(from, to) is none {
-        @diary.mark(:graft)
-      } else {
-        @refuse(:graft(from, to))
-      }
-
-      @plant.graft(from, to)
+      has_taken = @plant.graft(from, to)
+      if has_taken { @diary.mark(:graft) } else { @refuse(:graft(from, to)) }
     }
     none => {}
   }
@@ -303,18 +301,18 @@ fn World.use_on(edit self, tool: Tool, stem: VeinId) {
   }
 
   @refused = none
+  attempt = Attempt.tool(tool, :stem(stem))
   match tool {
-    :gauge => if @gauges.set(stem) is :free(_) { return }
-    :knife => if @cut_refusal(stem) is none {
+    :gauge => if @gauges.set(stem) is not :free(_) { @refuse(attempt) }
+    :knife => if @cut_refusal(stem) is not none {
+      @refuse(attempt)
+    } else {
       @hand = Hand()  // What it was on has gone.
       @diary.mark(:cut)
       @gauges.renumber(stem)
       @plant.cut(stem)
-      return
     }
   }
-
-  @refuse(:tool(tool, :stem(stem)))
 }
 
 fn World.refuse(edit self, attempt: Attempt) {

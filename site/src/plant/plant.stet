@@ -87,7 +87,7 @@ pub fn Plant.toggle_pinch(edit self, vein: VeinId) {
   @vine.toggle_pinch(vein)
 }
 
-pub fn Plant.graft(edit self, from: NodeId, to: NodeId) {
+pub fn Plant.graft(edit self, from: NodeId, to: NodeId) -> Bool {
   require @vine.network.has(from, :joint) and @vine.network.has(to, :joint)
 
   @vine.graft(from, to)

@@ -114,7 +114,7 @@ test "in endless dark, the sap comes to rest, wherever its sugar was and whateve
   var plant = Plant(seed)
   joints = plant.vine.all(:joint)
   for (from, to) in grafts {
-    plant.graft(joints[from % joints.size], joints[to % joints.size])
+    _ = plant.graft(joints[from % joints.size], joints[to % joints.size])
   }
 
   if is_fruit_pinched {
@@ -204,7 +204,7 @@ test "a pinched cane starves, and a graft around the pinch revives it" {
   bask(edit plant, noon, 35)
   expect plant.pink_vigors().all(vigor => vigor == 0)
 
-  plant.graft(plant.vine.nearest_joint(vec2(0, 45)), plant.vine.nearest_joint(vec2(-48, 47)))
+  expect plant.graft(plant.vine.nearest_joint(vec2(0, 45)), plant.vine.nearest_joint(vec2(-48, 47)))
   bask(edit plant, noon, 35)
   expect plant.pink_vigors().all(vigor => vigor > 0.5)
 }
@@ -255,11 +255,14 @@ test "sap stops running into a pinch once the lit cane behind it is full" {
 test "joints are only grafted if they aren't joined yet, and twelve times at most" {
   var plant = Plant(1)
   (grown, joints) = (plant.vine.stems.size, plant.vine.all(:joint))
-  for to in [0, 1, 5, 5] { plant.graft(0, to) }
-  plant.graft(5, 0)
+  for (to, takes) in [(0, false), (1, false), (5, true), (5, false)] {
+    expect plant.graft(0, to) == takes
+  }
+
+  expect not plant.graft(5, 0)
   expect plant.vine.stems.size == grown + 1
 
-  for joint in joints { plant.graft(0, joint) }
+  for joint in joints { _ = plant.graft(0, joint) }
   expect plant.vine.stems.size == plant.vine.network.veins.size == grown + 12
 }
 
@@ -306,7 +309,7 @@ test "the whole vine keeps the laws, whatever is done to it" (steps: [Meddling; 
   for step in steps {
     match step {
       :pinch(vein) => plant.toggle_pinch(vein % plant.vine.stems.size)
-      :graft(from, to) => plant.graft(joints[from % joints.size], joints[to % joints.size])
+      :graft(from, to) => _ = plant.graft(joints[from % joints.size], joints[to % joints.size])
       :move_sun(seconds) => sun = sun.after(F32(seconds))
     }
 
@@ -338,8 +341,8 @@ test "a cut leaves the vine as if that graft had never been made" {
   (pairs, cut) = ([(4, 20), (29, 31), (20, 31)], each(0..3))
   var plant = Plant(1), plain = Plant(1)
   for k, (from, to) in pairs {
-    plant.graft(from, to)
-    if k != cut { plain.graft(from, to) }
+    expect plant.graft(from, to)
+    if k != cut { expect plain.graft(from, to) }
     if k == 1 { plant.toggle_pinch(plant.vine.stems.size - 1) }
     if k == 1 and k != cut { plain.toggle_pinch(plain.vine.stems.size - 1) }
   }
@@ -356,7 +359,7 @@ test "cutting grafts that carry sugar loses none, and takes none uphill or out o
   var plant = Plant(1)
   joints = plant.vine.all(:joint)
   for (from, to, _) in grafts {
-    plant.graft(joints[from % joints.size], joints[to % joints.size])
+    _ = plant.graft(joints[from % joints.size], joints[to % joints.size])
   }
 
   bask(edit plant, noon, 8)

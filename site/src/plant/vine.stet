@@ -134,15 +134,17 @@ pub spec fn Vine.is_grafted(self, earlier: Vine, from: NodeId, to: NodeId) -> Bo
     and identical(@sites, earlier.sites)
 }
 
-// Joins two joints by a new stem, unless there's a reason to refuse.
-pub fn Vine.graft(edit self, from: NodeId, to: NodeId) {
+// Joins two joints by a new stem, unless there's a reason to refuse. Returns whether it took.
+pub fn Vine.graft(edit self, from: NodeId, to: NodeId) -> Bool {
   require @network.has(from, :joint) and @network.has(to, :joint)
   claim @is_grafted(old self, from, to)
+  claim result == old @can_graft(from, to)
 
-  if @graft_refusal(from, to) is not none { return }
+  if @graft_refusal(from, to) is not none { return false }
   stem = Stem.graft(@sites[from].at, @sites[to].at)
   @network.add_vein(stem.vein(from, to))
   @stems.push(stem)
+  true
 }
 
 // Whether nothing differs but that one stem has gone.
