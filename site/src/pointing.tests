@@ -121,11 +121,11 @@ test "a click pinches a leaf's stalk that's under a graft, and another lets it g
 
   var world = World()
   vine = copy world.plant.vine
-  leaf = vine.all(:leaf).first_where(id => vine.stems[vine.stalk(id)].gap_to(on_stalk) < 0)
+  leaf = vine.all(:leaf).first_where(id => vine.stems[vine.stalk(id)].clearance(on_stalk) < 0)
     else panic("there's no stalk there")
   drag(edit world, from, to)
   graft = world.plant.vine.stems[first_graft]
-  expect vine.sites[leaf].tint == tint and graft.gap_to(on_stalk) < 0
+  expect vine.sites[leaf].tint == tint and graft.clearance(on_stalk) < 0
 
   click(edit world, on_stalk)
   expect pinches(world) == [vine.stalk(leaf)]
@@ -197,7 +197,7 @@ test "a tuber keeps its click where a graft is behind it, and not where the graf
   graft_near(edit world, world.plant.site(tuber).center())
   graft = world.plant.vine.stems[first_graft]
   behind = graft.curve.at(0.43) + vec2(0, 0.5)
-  expect graft.gap_to(behind) < 0 and target_at(world, behind) == :organ(tuber)
+  expect graft.clearance(behind) < 0 and target_at(world, behind) == :organ(tuber)
   expect target_at(world, graft.middle()) == :stem(first_graft)
 }
 

@@ -59,7 +59,7 @@ pub fn gap_to(point: Vec2, vine: Vine, id: VeinId, time: F32) -> F32 {
   require id < vine.stems.size
 
   (stem, at_rest) = (vine.stems[id], breeze.unsway(point, time))
-  t = stem.curve.nearest_to(at_rest)
+  t = stem.curve.nearest_to(at_rest).t
   (offset, heading) = (at_rest - stem.curve.at(t), stem.curve.heading(t))
   radius = stem.radius(t) * waist(t, vine.network.veins[id].is_pinched)
   past_end = if t <= 0 { -offset.dot(heading) } else if t >= 1 { offset.dot(heading) } else { 0 }

@@ -1,6 +1,6 @@
 // Whether a stem is painted at a point. This blends the corners of its triangles, as the GPU does.
 pub fn is_painted_at(point: Vec2, vine: Vine, id: VeinId, light: Light) -> Bool {
-  if vine.stems[id].gap_to(point) > 2 { return false }
+  if vine.stems[id].clearance(point) > 2 { return false }
   strip = List.filled_by(2 * (pieces + 1), k => strip_corner(vine.stems[id], k, light.time))
   for k in 0..2 * pieces {
     (a, b, c) = (strip[k], strip[k + 1], strip[k + 2])

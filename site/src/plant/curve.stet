@@ -31,17 +31,10 @@ pub fn Curve.length(self) -> F32 {
   length
 }
 
-pub fn Curve.distance_to(self, point: Vec2) -> F32 {
-  var nearest = (point - @start).length()
-  for k in 0..pieces {
-    nearest = min(nearest, distance_to_line(point, @corner(k), @corner(k + 1)))
-  }
+// Where a curve comes nearest to a point, and how near that is.
+pub data Approach { t: F32, distance: F32 }
 
-  nearest
-}
-
-// The t at which it comes nearest to a point.
-pub fn Curve.nearest_to(self, point: Vec2) -> F32 {
+pub fn Curve.nearest_to(self, point: Vec2) -> Approach {
   var t: F32 = 0, nearest = (point - @start).length(), start = @start
   for k in 0..pieces {
     end = @corner(k + 1)
@@ -53,7 +46,7 @@ pub fn Curve.nearest_to(self, point: Vec2) -> F32 {
     start = end
   }
 
-  t
+  Approach { t, distance: nearest }
 }
 
 pub fn distance_to_line(point: Vec2, start: Vec2, end: Vec2) -> F32 {

@@ -116,7 +116,7 @@ fn add_leaf(edit vine: Vine, joint: NodeId, tint: Tint) {
   // A stalk that ended behind another stem couldn't be seen or pinched.
   best = choices
       .sorted_by(site => -room_at(vine, site.center()))
-      .first_where(site => vine.stems.all(stem => stem.gap_to(site.at) > 0))
+      .first_where(site => vine.stems.all(stem => stem.clearance(site.at) > 0))
     else return
   if room_at(vine, best.center()) > 1.8 { add_organ(edit vine, joint, :leaf, best, 0.32) }
 }

@@ -32,7 +32,7 @@ test "no stem is hidden by the older ones, which are drawn over it" {
   for id, stem in stems {
     points = List.filled_by(11, k => stem.curve.at(F32(k) / 10))
     in_view = points.count(
-      point => stems[..id].all(older => older.curve.distance_to(point) > older.start_radius)
+      point => stems[..id].all(older => older.curve.nearest_to(point).distance > older.start_radius)
     )
     expect in_view >= 3
   }

@@ -21,8 +21,9 @@ pub fn Stem.radius(self, t: F32) -> F32 { mix(@start_radius, @end_radius, t) }
 // Where its clip sits.
 pub fn Stem.middle(self) -> Vec2 { @curve.at(0.5) }
 
-// How far a point is outside the stem. It's negative inside.
-pub fn Stem.gap_to(self, point: Vec2) -> F32 { @curve.distance_to(point) - @radius(0.5) }
+// Roughly how much room there is between a point and the stem, taken as an even tube at rest. It's
+// negative inside. For the stem as it's drawn, see `gap_to` in draw/stems.stet.
+pub fn Stem.clearance(self, point: Vec2) -> F32 { @curve.nearest_to(point).distance - @radius(0.5) }
 
 pub fn Stem.beside(self, t: F32, off_center: F32) -> Vec2 {
   @curve.at(t) + @curve.heading(t).perpendicular() * off_center
