@@ -8,7 +8,7 @@ import ./hand { Hand }
 import ./plant/plant { Plant, tick_seconds, ticks_per_second }
 import ./plant/tick_laws
 import ./pointing { Appearance, Target, Touch, target_of }
-import ./rules/balance
+import ./rules/books
 import ./rules/network { Network, NodeId, VeinId }
 import ./rules/sap { Sap }
 import ./sun { Sun }
@@ -99,11 +99,11 @@ pub fn World.tick(edit self) {
   spec veins = old @plant.vine.network.veins
   claim every letter, was in old @gauges.by_letter {
     every part: Set<NodeId> {
-      if balance.is_only_way(veins, part, was.stem) and @gauges.by_letter.get(letter) is some(now) {
+      if books.is_only_way(veins, part, was.stem) and @gauges.by_letter.get(letter) is some(now) {
         inward = now.tally.counts.toward_base - was.tally.counts.toward_base
         outward = now.tally.counts.toward_tips - was.tally.counts.toward_tips
-        balance.net_in(veins, part, was.stem, inward, outward)
-          == balance.imports(@plant.sap, veins, part) - balance.imports(old @plant.sap, veins, part)
+        books.net_in(veins, part, was.stem, inward, outward)
+          == books.imports(@plant.sap, veins, part) - books.imports(old @plant.sap, veins, part)
       }
     }
   }

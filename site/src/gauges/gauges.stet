@@ -1,5 +1,5 @@
 // The gauges that are on the vine. They're only ever shown the sap, and can't change it.
-import ../rules/balance { count_of }
+import ../rules/books { count_of }
 import ../rules/network { Network, Pressure, VeinId, grain_pressure, renumbered }
 import ../rules/passings { Passing }
 import ./diary { chart_seconds }

@@ -1,7 +1,7 @@
 // The living vine. Lit leaves make sugar, the sap carries it, and the other organs use it. This
 // only decides when those happen. The modules in rules/ see that they happen lawfully.
 import shading { saturate, sign, smoothstep, vec2 }
-import ../rules/balance
+import ../rules/books
 import ../rules/dice { Dice, luck_range }
 import ../rules/network { NodeId, Organ, VeinId, full_leaf }
 import ../rules/sap { Census, Grain, Sap }
@@ -98,12 +98,12 @@ pub fn Plant.cut(edit self, graft: VeinId) {
   require graft < @vine.stems.size and @vine.stems[graft].is_graft
   proved require not @sap.is_trapped_in(@vine.network, graft)
   claim @is_cut(old self, graft) and @census.counts(@sap.grains)
-  claim balance.is_kept_by_cut(old @sap, @sap, old @vine.network.veins, @vine.network.veins, graft)
+  claim books.is_kept_by_cut(old @sap, @sap, old @vine.network.veins, @vine.network.veins, graft)
 
   @sap.vacate(@vine.network, graft)
   @vine.cut(graft)
   @census = @sap.census(@vine.sites.size)
-  proof balance.cuts_keep_the_books(old @sap, @sap, old @vine.network, @vine.network, graft)
+  proof books.cuts_keep_the_books(old @sap, @sap, old @vine.network, @vine.network, graft)
 }
 
 // Whether nothing differs but that one stem has gone, and its grains have run out of it.
@@ -156,7 +156,7 @@ fn Plant.make_sugar(edit self, beam: Beam) {
   }
 
   claim tick_laws.keeps_the_stores(old self, self)
-  claim balance.is_unchanged(old @sap, @sap, @vine.network.veins)
+  claim books.is_unchanged(old @sap, @sap, @vine.network.veins)
   claim tick_laws.knows_its_light(self, beam)
   claim every id, condition in old @conditions { @conditions[id].vigor >= condition.vigor }
 
@@ -188,7 +188,7 @@ fn Plant.use_sugar(edit self) {
   claim @sap.made == old @sap.made and every grain in @sap.grains { (old @sap.grains).has(grain) }
   claim tick_laws.loses_no_grain(old self, self)
   claim tick_laws.keeps_the_stores(old self, self)
-  claim balance.is_unchanged(old @sap, @sap, @vine.network.veins)
+  claim books.is_unchanged(old @sap, @sap, @vine.network.veins)
   claim @sap.comes_after(old @sap)
   claim every grain in @sap.eaten[old @sap.eaten.size..] {
     (old @sap.grains).has(grain) and grain.place is :resting(node) and old @hunger(node) != 0
@@ -203,7 +203,7 @@ fn Plant.use_sugar(edit self) {
     invariant every id, condition in old @conditions { @conditions[id].vigor >= condition.vigor }
 
     // The prover finds this by itself, but takes three times as long.
-    invariant balance.is_unchanged(old @sap, @sap, @vine.network.veins)
+    invariant books.is_unchanged(old @sap, @sap, @vine.network.veins)
 
     // The record of what's used only grows, and each grain is either still here or on it.
     invariant @sap.comes_after(old @sap)

@@ -1,5 +1,5 @@
 // What one tick of the whole plant may do. Only claims use these.
-import ../rules/balance
+import ../rules/books
 import ../rules/laws
 import ../rules/network { NodeId }
 import ../rules/sap { count_at, follows }
@@ -11,7 +11,7 @@ pub spec fn is_lawful(before: Plant, after: Plant, beam: Beam) -> Bool {
   keeps_the_vine(before, after)
     and moves_each_grain_once(before, after)
     and loses_no_grain(before, after)
-    and balance.is_kept(before.sap, after.sap, after.vine.network.veins)
+    and books.is_kept(before.sap, after.sap, after.vine.network.veins)
     and stores_fall_only_when_low(before, after)
     and only_lit_leaves_make(before, after, beam)
     and only_dependents_use(before, after, beam)

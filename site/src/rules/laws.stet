@@ -113,7 +113,7 @@ pub spec fn is_lawful_cut(network: Network, cut: Int, before: Place, after: Plac
 pub proof fn cuts_break_no_seal(
   network: Network,
   cut: VeinId,
-  rest: Network,
+  remaining: Network,
   is_inside: [Bool],
   before: Place,
   after: Place,
@@ -123,9 +123,9 @@ pub proof fn cuts_break_no_seal(
     vein.is_pinched or is_inside[vein.from] == is_inside[vein.to]
   }
 
-  require rest.is_without(network, cut) and exists(network, before)
+  require remaining.is_without(network, cut) and exists(network, before)
   require is_lawful_cut(network, cut, before, after)
-  claim is_inside[node_of(network, before)] == is_inside[node_of(rest, after)]
+  claim is_inside[node_of(network, before)] == is_inside[node_of(remaining, after)]
 }
 
 // Whether a part of the vine is ringed by pinches, and has no organ whose sugar could take a

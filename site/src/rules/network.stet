@@ -1,7 +1,7 @@
 // The vine's plumbing: nodes that have a pressure, and the veins that join them. It's all in whole
 // numbers, and knows nothing of where things are in the picture.
 import ./laws
-import ./rest
+import ./stillness
 import ./supply { Supply }
 
 // The pressure that one grain of sugar builds up in an organ whose volume is 1.
@@ -204,9 +204,10 @@ pub fn Network.settle(edit self, sugar: [Size]) {
   // ground.
   claim every is_inside: List<Bool> {
     every top: Pressure {
-      if rest.is_bare(old self, is_inside) and rest.is_still_above(old self, is_inside, top) {
+      if stillness.is_bare(old self, is_inside)
+          and stillness.is_still_above(old self, is_inside, top) {
         every id, node in @nodes {
-          not is_inside[id] or rest.ebbs(old self, id, node.pressure, top)
+          not is_inside[id] or stillness.ebbs(old self, id, node.pressure, top)
         }
       }
     }
@@ -216,9 +217,10 @@ pub fn Network.settle(edit self, sugar: [Size]) {
   for id in 0..@nodes.size {
     invariant every is_inside: List<Bool> {
       every top: Pressure {
-        if rest.is_bare(old self, is_inside) and rest.is_still_above(old self, is_inside, top) {
+        if stillness.is_bare(old self, is_inside)
+            and stillness.is_still_above(old self, is_inside, top) {
           every k in 0..id {
-            not is_inside[k] or rest.ebbs(old self, k, @nodes[k].pressure, top)
+            not is_inside[k] or stillness.ebbs(old self, k, @nodes[k].pressure, top)
           }
         }
       }
@@ -238,7 +240,7 @@ fn Network.balance(self, id: NodeId, sugar: Size, part: Supply) -> Pressure {
 
   claim every top: Pressure {
     if part.highest == 0 and @nodes[id].organ == :joint and @is_fed_within(id, sugar, 0, top) {
-      rest.ebbs(self, id, result, top)
+      stillness.ebbs(self, id, result, top)
     }
   }
 

@@ -1,7 +1,7 @@
 // Every grain of sugar in the vine, and the ledger that accounts for them. Other modules can only
 // change a Sap by `make`, `use`, `flow` and `vacate`, so what's claimed here holds whatever they
 // do.
-import ./balance
+import ./books
 import ./dice { Dice }
 import ./laws
 import ./moves { Place }
@@ -105,11 +105,11 @@ pub fn Sap.flow(edit self, network: Network, edit dice: Dice) {
 
   // Each grain that passes a middle is noted once, the right way, and nothing else is.
   claim every passing: Passing {
-    balance.count_of(@passings, passing.vein, passing.way) == range_list(0, @grains.size)
+    books.count_of(@passings, passing.vein, passing.way) == range_list(0, @grains.size)
       .count(k => laws.passes(network, (old @grains)[k].place, @grains[k].place, passing))
   }
 
-  claim balance.is_kept(old self, self, network.veins)
+  claim books.is_kept(old self, self, network.veins)
 
   @passings.clear()
   var stores = @census(network.nodes.size).stored

@@ -1,6 +1,6 @@
 // What drives the sap in each part of the vine. A part is all that's joined by open veins.
 import ./network { Network, Organ, Pressure, max_pressure }
-import ./rest
+import ./stillness
 
 // The lowest and the highest pressure that the sugar in a part's organs makes. Its users are its
 // leaves, roots and fruit, and it's fed if any of them has a grain. The defaults are for bare
@@ -37,7 +37,7 @@ pub fn of_parts(network: Network, sugar: [Size]) -> List<Supply> {
   require sugar.size == network.nodes.size
   claim result.size == sugar.size
   claim every is_inside: List<Bool> {
-    if rest.is_bare(network, is_inside) {
+    if stillness.is_bare(network, is_inside) {
       every id, part in result { not is_inside[id] or part.highest == 0 }
     }
   }

@@ -71,18 +71,18 @@ pub spec fn is_unchanged(before: Sap, after: Sap, veins: [Vein]) -> Bool {
   every part: Set<NodeId> { imports(after, veins, part) == imports(before, veins, part) }
 }
 
-// Nor does a cut, for a part whose only way in is some other stem. `rest` are the veins it leaves.
+// Nor does a cut, for a part whose only way in is some other stem. It leaves the `remaining` veins.
 pub spec fn is_kept_by_cut(
   before: Sap,
   after: Sap,
   veins: [Vein],
-  rest: [Vein],
+  remaining: [Vein],
   cut: VeinId,
 ) -> Bool {
   every part: Set<NodeId> {
     every stem: VeinId {
       if stem != cut and is_only_way(veins, part, stem) {
-        imports(after, rest, part) == imports(before, veins, part)
+        imports(after, remaining, part) == imports(before, veins, part)
       }
     }
   }
@@ -92,24 +92,24 @@ pub proof fn cuts_keep_the_books(
   before: Sap,
   after: Sap,
   network: Network,
-  rest: Network,
+  remaining: Network,
   cut: VeinId,
 ) {
-  require rest.is_without(network, cut) and after.survives_cut(before, network, cut)
+  require remaining.is_without(network, cut) and after.survives_cut(before, network, cut)
   require before.is_in(network) and every grain in before.eaten { grain.place is :resting(_) }
-  claim is_kept_by_cut(before, after, network.veins, rest.veins, cut)
+  claim is_kept_by_cut(before, after, network.veins, remaining.veins, cut)
 
   prove every part: Set<NodeId> {
     if network.veins[cut].is_pinched
         or part.has(network.veins[cut].from) == part.has(network.veins[cut].to) {
-      imports(after, rest.veins, part) == imports(before, network.veins, part)
+      imports(after, remaining.veins, part) == imports(before, network.veins, part)
     }
   } by {
     prove every k, grain in before.grains {
-      is_in(rest.veins, part, after.grains[k].place) == is_in(network.veins, part, grain.place)
+      is_in(remaining.veins, part, after.grains[k].place) == is_in(network.veins, part, grain.place)
     }
 
-    prove after.grains.count(grain => is_in(rest.veins, part, grain.place))
+    prove after.grains.count(grain => is_in(remaining.veins, part, grain.place))
       == before.grains.count(grain => is_in(network.veins, part, grain.place))
   }
 }
