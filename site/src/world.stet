@@ -10,6 +10,7 @@ import ./plant/tick_laws
 import ./pointing { Appearance, Target, Touch, target_of }
 import ./rules/books
 import ./rules/network { Network, NodeId, VeinId }
+import ./rules/parts { Part }
 import ./rules/sap { Sap }
 import ./sun { Sun }
 
@@ -98,7 +99,7 @@ pub fn World.tick(edit self) {
   // that part gained, plus what it used, less what it made.
   spec veins = old @plant.vine.network.veins
   claim every letter, was in old @gauges.by_letter {
-    every part: Set<NodeId> {
+    every part: Part {
       if books.is_only_way(veins, part, was.stem) and @gauges.by_letter.get(letter) is some(now) {
         inward = now.tally.counts.toward_base - was.tally.counts.toward_base
         outward = now.tally.counts.toward_tips - was.tally.counts.toward_tips

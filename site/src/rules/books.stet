@@ -1,12 +1,13 @@
 // The books of one part of the vine, which a gauge on the only way in has to agree with. Only
-// claims use these. A part is a set of nodes, with the nearer half of each vein that meets them.
+// claims use these. Here a part takes in the nearer half of each vein that meets its nodes.
 import ./moves { Place }
 import ./network { Network, NodeId, Vein, VeinId }
+import ./parts { Part, leads_into }
 import ./passings { Passing, Way }
 import ./sap { Sap }
 
 // What a part holds, plus what it has used, less what its own leaves have made.
-pub spec fn imports(sap: Sap, veins: [Vein], part: Set<NodeId>) -> Int {
+pub spec fn imports(sap: Sap, veins: [Vein], part: Part) -> Int {
   held = sap.grains.count(grain => is_in(veins, part, grain.place))
   used = sap.eaten.count(grain => is_in(veins, part, grain.place))
   made =
@@ -14,7 +15,7 @@ pub spec fn imports(sap: Sap, veins: [Vein], part: Set<NodeId>) -> Int {
   held + used - made
 }
 
-pub spec fn is_in(veins: [Vein], part: Set<NodeId>, place: Place) -> Bool {
+pub spec fn is_in(veins: [Vein], part: Part, place: Place) -> Bool {
   match place {
     :resting(node) | :stored(node) => part.has(node)
     :flowing(id, along) => veins.get(id) is some(vein)
@@ -23,9 +24,9 @@ pub spec fn is_in(veins: [Vein], part: Set<NodeId>, place: Place) -> Bool {
 }
 
 // Whether a stem leads into a part, and any other that does is pinched.
-pub spec fn is_only_way(veins: [Vein], part: Set<NodeId>, stem: VeinId) -> Bool {
+pub spec fn is_only_way(veins: [Vein], part: Part, stem: VeinId) -> Bool {
   stem < veins.size and every id, vein in veins {
-    leads_in = part.has(vein.from) != part.has(vein.to)
+    leads_in = leads_into(vein, part)
     if id == stem { leads_in } else { vein.is_pinched or not leads_in }
   }
 }
@@ -33,7 +34,7 @@ pub spec fn is_only_way(veins: [Vein], part: Set<NodeId>, stem: VeinId) -> Bool 
 // Grains in less grains out, whichever end of the stem the part is at.
 pub spec fn net_in(
   veins: [Vein],
-  part: Set<NodeId>,
+  part: Part,
   stem: VeinId,
   toward_base: Int,
   toward_tips: Int,
@@ -51,7 +52,7 @@ pub spec fn count_of(passings: [Passing], stem: VeinId, way: Way) -> Int {
 
 // Whether the latest passings account for all that any such part has gained or lost.
 pub spec fn is_kept(before: Sap, after: Sap, veins: [Vein]) -> Bool {
-  every part: Set<NodeId> {
+  every part: Part {
     every stem: VeinId {
       if is_only_way(veins, part, stem) {
         imports(after, veins, part) - imports(before, veins, part) == net_in(
@@ -68,7 +69,7 @@ pub spec fn is_kept(before: Sap, after: Sap, veins: [Vein]) -> Bool {
 
 // Making sugar and using it bring none in, and take none out.
 pub spec fn is_unchanged(before: Sap, after: Sap, veins: [Vein]) -> Bool {
-  every part: Set<NodeId> { imports(after, veins, part) == imports(before, veins, part) }
+  every part: Part { imports(after, veins, part) == imports(before, veins, part) }
 }
 
 // Nor does a cut, for a part whose only way in is some other stem. It leaves the `remaining` veins.
@@ -79,7 +80,7 @@ pub spec fn is_kept_by_cut(
   remaining: [Vein],
   cut: VeinId,
 ) -> Bool {
-  every part: Set<NodeId> {
+  every part: Part {
     every stem: VeinId {
       if stem != cut and is_only_way(veins, part, stem) {
         imports(after, remaining, part) == imports(before, veins, part)
@@ -99,9 +100,8 @@ pub proof fn cuts_keep_the_books(
   require before.is_in(network) and every grain in before.eaten { grain.place is :resting(_) }
   claim is_kept_by_cut(before, after, network.veins, remaining.veins, cut)
 
-  prove every part: Set<NodeId> {
-    if network.veins[cut].is_pinched
-        or part.has(network.veins[cut].from) == part.has(network.veins[cut].to) {
+  prove every part: Part {
+    if network.veins[cut].is_pinched or not leads_into(network.veins[cut], part) {
       imports(after, remaining.veins, part) == imports(before, network.veins, part)
     }
   } by {

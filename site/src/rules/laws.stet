@@ -2,6 +2,7 @@
 // and they share no function or limit with moves.stet, which is proved to keep them.
 import ./moves { Place }
 import ./network { Network, Organ, VeinId, grain_pressure }
+import ./parts { Part, is_ringed }
 import ./passings { Passing }
 
 pub spec fn is_lawful(network: Network, before: Place, after: Place) -> Bool {
@@ -81,15 +82,10 @@ spec fn is_low(network: Network, node: Int) -> Bool {
 }
 
 // What the laws mean for someone who rings part of the vine with pinches: no sugar gets in or out.
-// `is_inside` says which nodes are in that part.
-pub proof fn pinches_seal_off(network: Network, is_inside: [Bool], before: Place, after: Place) {
-  require is_inside.size == network.nodes.size
-  require every vein in network.veins {
-    vein.is_pinched or is_inside[vein.from] == is_inside[vein.to]
-  }
-
+pub proof fn pinches_seal_off(network: Network, part: Part, before: Place, after: Place) {
+  require is_ringed(network, part)
   require is_lawful(network, before, after)
-  claim is_inside[node_of(network, before)] == is_inside[node_of(network, after)]
+  claim part.has(node_of(network, before)) == part.has(node_of(network, after))
 }
 
 // What a cut may do to a grain. One that's in the cut vein makes a lawful move to an end of it, or
@@ -114,35 +110,23 @@ pub proof fn cuts_break_no_seal(
   network: Network,
   cut: VeinId,
   remaining: Network,
-  is_inside: [Bool],
+  part: Part,
   before: Place,
   after: Place,
 ) {
-  require is_inside.size == network.nodes.size
-  require every vein in network.veins {
-    vein.is_pinched or is_inside[vein.from] == is_inside[vein.to]
-  }
-
+  require is_ringed(network, part)
   require remaining.is_without(network, cut) and exists(network, before)
   require is_lawful_cut(network, cut, before, after)
-  claim is_inside[node_of(network, before)] == is_inside[node_of(remaining, after)]
+  claim part.has(node_of(network, before)) == part.has(node_of(remaining, after))
 }
 
 // Whether a part of the vine is ringed by pinches, and has no organ whose sugar could take a
 // pressure outside these limits.
-pub spec fn is_cut_off(
-  network: Network,
-  is_inside: [Bool],
-  sugar: [Size],
-  low: Int,
-  high: Int,
-) -> Bool {
-  is_inside.size == sugar.size == network.nodes.size
-    and (every vein in network.veins {
-      vein.is_pinched or is_inside[vein.from] == is_inside[vein.to]
-    })
+pub spec fn is_cut_off(network: Network, part: Part, sugar: [Size], low: Int, high: Int) -> Bool {
+  sugar.size == network.nodes.size
+    and is_ringed(network, part)
     and every id, node in network.nodes {
-      not is_inside[id] or presses_within(node.organ, sugar[id], low, high)
+      not part.has(id) or presses_within(node.organ, sugar[id], low, high)
     }
 }
 
@@ -151,9 +135,8 @@ pub spec fn presses_within(organ: Organ, sugar: Size, low: Int, high: Int) -> Bo
   organ == :joint or low <= min(sugar, 40 * organ.volume) * grain_pressure / organ.volume <= high
 }
 
-pub spec fn is_within(network: Network, is_inside: [Bool], low: Int, high: Int) -> Bool {
-  is_inside.size == network.nodes.size
-    and every id, node in network.nodes { not is_inside[id] or low <= node.pressure <= high }
+pub spec fn is_within(network: Network, part: Part, low: Int, high: Int) -> Bool {
+  every id, node in network.nodes { not part.has(id) or low <= node.pressure <= high }
 }
 
 // Whether a move takes a grain from one side of a vein's middle to the other, and that way.

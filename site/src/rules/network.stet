@@ -1,6 +1,7 @@
 // The vine's plumbing: nodes that have a pressure, and the veins that join them. It's all in whole
 // numbers, and knows nothing of where things are in the picture.
 import ./laws
+import ./parts { Part }
 import ./stillness
 import ./supply { Supply }
 
@@ -189,12 +190,12 @@ pub fn Network.settle(edit self, sugar: [Size]) {
   claim @has_plumbing_of(old self)
 
   // No pressure gets in or out through a ring of pinches, however high or low it is outside.
-  claim every is_inside: List<Bool> {
+  claim every part: Part {
     every low: Pressure {
       every high: Pressure {
-        if laws.is_cut_off(old self, is_inside, sugar, low, high)
-            and laws.is_within(old self, is_inside, low, high) {
-          laws.is_within(self, is_inside, low, high)
+        if laws.is_cut_off(old self, part, sugar, low, high)
+            and laws.is_within(old self, part, low, high) {
+          laws.is_within(self, part, low, high)
         }
       }
     }
@@ -202,25 +203,23 @@ pub fn Network.settle(edit self, sugar: [Size]) {
 
   // In bare stems that are pinched off, the highest pressure that sap runs from keeps losing
   // ground.
-  claim every is_inside: List<Bool> {
+  claim every part: Part {
     every top: Pressure {
-      if stillness.is_bare(old self, is_inside)
-          and stillness.is_still_above(old self, is_inside, top) {
+      if stillness.is_bare(old self, part) and stillness.is_still_above(old self, part, top) {
         every id, node in @nodes {
-          not is_inside[id] or stillness.ebbs(old self, id, node.pressure, top)
+          not part.has(id) or stillness.ebbs(old self, id, node.pressure, top)
         }
       }
     }
   }
 
-  supplies = supply.of_parts(self, sugar)
+  supplies = supply.at_each_node(self, sugar)
   for id in 0..@nodes.size {
-    invariant every is_inside: List<Bool> {
+    invariant every part: Part {
       every top: Pressure {
-        if stillness.is_bare(old self, is_inside)
-            and stillness.is_still_above(old self, is_inside, top) {
+        if stillness.is_bare(old self, part) and stillness.is_still_above(old self, part, top) {
           every k in 0..id {
-            not is_inside[k] or stillness.ebbs(old self, k, @nodes[k].pressure, top)
+            not part.has(k) or stillness.ebbs(old self, k, @nodes[k].pressure, top)
           }
         }
       }
@@ -230,7 +229,7 @@ pub fn Network.settle(edit self, sugar: [Size]) {
   }
 }
 
-fn Network.balance(self, id: NodeId, sugar: Size, part: Supply) -> Pressure {
+fn Network.balance(self, id: NodeId, sugar: Size, supply_here: Supply) -> Pressure {
   require id < @nodes.size
   claim every low: Pressure {
     every high: Pressure {
@@ -239,7 +238,9 @@ fn Network.balance(self, id: NodeId, sugar: Size, part: Supply) -> Pressure {
   }
 
   claim every top: Pressure {
-    if part.highest == 0 and @nodes[id].organ == :joint and @is_fed_within(id, sugar, 0, top) {
+    if supply_here.highest == 0
+        and @nodes[id].organ == :joint
+        and @is_fed_within(id, sugar, 0, top) {
       stillness.ebbs(self, id, result, top)
     }
   }
@@ -249,7 +250,7 @@ fn Network.balance(self, id: NodeId, sugar: Size, part: Supply) -> Pressure {
 
   // A tuber doesn't pull against organs that are starving. If it did, it would draw back each of
   // its last grains as that left, and they would drive the sap for ever without feeding anything.
-  pull = if node.organ == :tuber and part.is_starved() { 0 } else { node.organ.pull }
+  pull = if node.organ == :tuber and supply_here.is_starved() { 0 } else { node.organ.pull }
   strength = if osmotic > node.pressure { node.organ.push } else { pull }
   var total = node.pressure * inertia + osmotic * strength, weight = inertia + strength
   for done, vein_id in node.veins {
@@ -278,10 +279,10 @@ fn Network.balance(self, id: NodeId, sugar: Size, part: Supply) -> Pressure {
   // catches up with its neighbor. With nothing to drive it, that would let neighbors chase each
   // other around a loop for ever, so they all round toward one level: their organs', or 0 if there
   // are none.
-  rounds_down = if part.is_driving() {
+  rounds_down = if supply_here.is_driving() {
     total / weight < node.pressure
   } else {
-    total / weight >= part.highest
+    total / weight >= supply_here.highest
   }
 
   if rounds_down { total / weight } else { total.ceil_div(weight) }

@@ -1,9 +1,10 @@
-// What drives the sap in each part of the vine. A part is all that's joined by open veins.
+// What drives the sap at each node. That's the sugar of all the organs that open veins join it to.
 import ./network { Network, Organ, Pressure, max_pressure }
+import ./parts { Part }
 import ./stillness
 
-// The lowest and the highest pressure that the sugar in a part's organs makes. Its users are its
-// leaves, roots and fruit, and it's fed if any of them has a grain. The defaults are for bare
+// The lowest and the highest pressure that the sugar in those organs makes. The users are the
+// leaves, roots and fruit, and they're fed if any of them has a grain. The defaults are for bare
 // stems.
 pub data Supply {
   lowest: Pressure = max_pressure,
@@ -32,13 +33,13 @@ pub fn Supply.is_driving(self) -> Bool { @highest > @lowest }
 
 pub fn Supply.is_starved(self) -> Bool { @has_users and not @is_fed }
 
-// The supply of the part that each node is in. `sugar` has the grains that are resting in each.
-pub fn of_parts(network: Network, sugar: [Size]) -> List<Supply> {
+// `sugar` has the grains that are resting in each node.
+pub fn at_each_node(network: Network, sugar: [Size]) -> List<Supply> {
   require sugar.size == network.nodes.size
   claim result.size == sugar.size
-  claim every is_inside: List<Bool> {
-    if stillness.is_bare(network, is_inside) {
-      every id, part in result { not is_inside[id] or part.highest == 0 }
+  claim every part: Part {
+    if stillness.is_bare(network, part) {
+      every id, supply in result { not part.has(id) or supply.highest == 0 }
     }
   }
 
