@@ -1,9 +1,12 @@
 // The vine's plumbing: nodes that have a pressure, and the veins that join them. It's all in whole
-// numbers, and knows nothing of where things are in the picture.
+// numbers, and knows nothing of where things are in the picture. pressure.stet works out the
+// pressures.
 import ./laws
 import ./parts { Part }
 import ./stillness
 import ./supply { Supply }
+
+part pressure
 
 // The pressure that one grain of sugar builds up in an organ whose volume is 1.
 pub const grain_pressure = 10_000
@@ -178,124 +181,4 @@ pub fn Network.outflow(self, node: NodeId, id: VeinId) -> Current {
 
   if node == @veins[id].from { return max(@current(id), 0) }
   if node == @veins[id].to { max(-@current(id), 0) } else { 0 }
-}
-
-// How much a node's pressure resists change, which smooths over the arrival of single grains.
-const inertia = 400
-
-// Moves each pressure a little toward a balance between the node's own sugar and its neighbors.
-// `sugar` has the number of grains that are resting in each node.
-pub fn Network.settle(edit self, sugar: [Size]) {
-  require sugar.size == @nodes.size
-  claim @has_plumbing_of(old self)
-
-  // No pressure gets in or out through a ring of pinches, however high or low it is outside.
-  claim every part: Part {
-    every low: Pressure {
-      every high: Pressure {
-        if laws.is_cut_off(old self, part, sugar, low, high)
-            and laws.is_within(old self, part, low, high) {
-          laws.is_within(self, part, low, high)
-        }
-      }
-    }
-  }
-
-  // In bare stems that are pinched off, the highest pressure that sap runs from keeps losing
-  // ground.
-  claim every part: Part {
-    every top: Pressure {
-      if stillness.is_bare(old self, part) and stillness.is_still_above(old self, part, top) {
-        every id, node in @nodes {
-          not part.has(id) or stillness.ebbs(old self, id, node.pressure, top)
-        }
-      }
-    }
-  }
-
-  supplies = supply.at_each_node(self, sugar)
-  for id in 0..@nodes.size {
-    invariant every part: Part {
-      every top: Pressure {
-        if stillness.is_bare(old self, part) and stillness.is_still_above(old self, part, top) {
-          every k in 0..id {
-            not part.has(k) or stillness.ebbs(old self, k, @nodes[k].pressure, top)
-          }
-        }
-      }
-    }
-
-    @nodes[id].pressure = @balance(id, sugar[id], supplies[id])
-  }
-}
-
-fn Network.balance(self, id: NodeId, sugar: Size, supply_here: Supply) -> Pressure {
-  require id < @nodes.size
-  claim every low: Pressure {
-    every high: Pressure {
-      if @is_fed_within(id, sugar, low, high) { low <= result <= high }
-    }
-  }
-
-  claim every top: Pressure {
-    if supply_here.highest == 0
-        and @nodes[id].organ == :joint
-        and @is_fed_within(id, sugar, 0, top) {
-      stillness.ebbs(self, id, result, top)
-    }
-  }
-
-  node = @nodes[id]
-  osmotic = node.organ.osmotic(sugar)
-
-  // A tuber doesn't pull against organs that are starving. If it did, it would draw back each of
-  // its last grains as that left, and they would drive the sap for ever without feeding anything.
-  pull = if node.organ == :tuber and supply_here.is_starved() { 0 } else { node.organ.pull }
-  strength = if osmotic > node.pressure { node.organ.push } else { pull }
-  var total = node.pressure * inertia + osmotic * strength, weight = inertia + strength
-  for done, vein_id in node.veins {
-    invariant 0 <= total <= max_pressure * weight
-    invariant every low: Pressure {
-      every high: Pressure {
-        if @is_fed_within(id, sugar, low, high) { low * weight <= total <= high * weight }
-      }
-    }
-
-    invariant every top: Pressure {
-      if @is_fed_within(id, sugar, 0, top) and total == top * weight {
-        node.pressure == top and every k in node.veins[..done] {
-          @veins[k].is_pinched or @nodes[@veins[k].other_end(id)].pressure == top
-        }
-      }
-    }
-
-    vein = @veins[vein_id]
-    if vein.is_pinched { continue }
-    total += @nodes[vein.other_end(id)].pressure * vein.bore
-    weight += vein.bore
-  }
-
-  // While sugar drives the sap, this rounds away from the present pressure, so that a dead end
-  // catches up with its neighbor. With nothing to drive it, that would let neighbors chase each
-  // other around a loop for ever, so they all round toward one level: their organs', or 0 if there
-  // are none.
-  rounds_down = if supply_here.is_driving() {
-    total / weight < node.pressure
-  } else {
-    total / weight >= supply_here.highest
-  }
-
-  if rounds_down { total / weight } else { total.ceil_div(weight) }
-}
-
-// Whether a node's own pressure and sugar, and its open neighbors, are all within limits.
-spec fn Network.is_fed_within(self, id: NodeId, sugar: Size, low: Int, high: Int) -> Bool {
-  require id < @nodes.size
-
-  node = @nodes[id]
-  low <= node.pressure <= high
-    and laws.presses_within(node.organ, sugar, low, high)
-    and every k in node.veins {
-      @veins[k].is_pinched or low <= @nodes[@veins[k].other_end(id)].pressure <= high
-    }
 }
