@@ -7,7 +7,7 @@ import gpu
 import graphics
 import shading { vec2 }
 import widgets/shortcuts
-import ./clicks
+import ./clicks { IgnoreStrays }
 import ./commands { Command }
 import ./draw/scene { Scene }
 import ./gauges/cards { Cards }
@@ -113,7 +113,7 @@ fn touch_of(event: PointerEvent) -> Touch {
 fn is_followed(event: PointerEvent) -> Bool { (@pressed_pointer else event.id) == event.id }
 
 fn press(event: PointerEvent) {
-  if event.button != 0 or not is_followed(event) or clicks.is_stray(event) { return }
+  if not clicks.admit(event) or event.button != 0 or not is_followed(event) { return }
   @pressed_pointer = event.id
   @ring.hide()
   @world.press(touch_of(event))
@@ -154,38 +154,38 @@ table cursor(grip: Grip, target: Target) -> Literal {
 }
 
 view Page() {
-  <main
-    class="dark"
-    on.mount={clicks.stop_strays(element)}
-    on.pointerdown={clicks.note_press(event)}
-    on.pointerup={clicks.note_lift(event)}
-    on.keydown={press_key(event)}
-  >
-    <canvas
-      class={
-        if @world.tool is none { cursor(@world.hand.grip, @world.hand.target) } else { "aiming" }
+  <main class="dark" on.keydown={press_key(event)}>
+    <IgnoreStrays>
+      <canvas
+        class={
+          if @world.tool is none { cursor(@world.hand.grip, @world.hand.target) } else { "aiming" }
+        }
+        role="img"
+        aria-label="A vine in a sinkhole, crossed by a sunbeam."
+        on.mount={@screen = element}
+        on.pointerdown={press(event)}
+        on.pointermove={if is_followed(event) { @world.move(touch_of(event)) }}
+        on.pointerup={release(event)}
+        on.pointercancel={withdraw(event)}
+        // A finger leaves as soon as it lifts, and what it tapped should stay chosen.
+        on.pointerleave={if not event.touch { withdraw(event) }}
+      ></canvas>
+      if @has_gpu == false {
+        <p class="caption" role="alert">"This page needs a browser that has WebGPU."</p>
+      } else {
+        <Tags tags={@readout.tags}/>
+        if @ring.is_shown { <RingMark at={@ring.at}/> }
+        <Accounts readout={@readout}/>
+        <p class="caption">{@readout.caption}</p>
+        <div role="presentation" on.click={@world.put_tool_down()}>
+          <Controls readout={@readout} on.command={obey(value)} on.save={save_readings()}/>
+          <Cards
+            cards={@readout.cards}
+            on.zero={zero_gauge(value)}
+            on.remove={remove_gauge(value)}
+          />
+        </div>
       }
-      role="img"
-      aria-label="A vine in a sinkhole, crossed by a sunbeam."
-      on.mount={@screen = element}
-      on.pointerdown={press(event)}
-      on.pointermove={if is_followed(event) { @world.move(touch_of(event)) }}
-      on.pointerup={release(event)}
-      on.pointercancel={withdraw(event)}
-      // A finger leaves as soon as it lifts, and what it tapped should stay chosen.
-      on.pointerleave={if not event.touch { withdraw(event) }}
-    ></canvas>
-    if @has_gpu == false {
-      <p class="caption" role="alert">"This page needs a browser that has WebGPU."</p>
-    } else {
-      <Tags tags={@readout.tags}/>
-      if @ring.is_shown { <RingMark at={@ring.at}/> }
-      <Accounts readout={@readout}/>
-      <p class="caption">{@readout.caption}</p>
-      <div role="presentation" on.click={@world.put_tool_down()}>
-        <Controls readout={@readout} on.command={obey(value)} on.save={save_readings()}/>
-        <Cards cards={@readout.cards} on.zero={zero_gauge(value)} on.remove={remove_gauge(value)}/>
-      </div>
-    }
+    </IgnoreStrays>
   </main>
 }

@@ -1,59 +1,88 @@
-// The first click of two can remove a card, bring one up or close the guide, and the second would
-// then land on something that nobody had seen. Stet only drops it when one control has taken
-// another's place, and the canvas and the guide's backdrop aren't controls. So a run of clicks
-// keeps to the layer where it began, and one that strays on to another is ignored.
+// Ignores a click that strays. The first click of two can remove a card, bring one up or close the
+// guide, and the second would then land on something that nobody had seen. So a run of clicks keeps
+// to the layer where it began. A press on any other takes no focus, clicks no button, and starts no
+// gesture on the canvas.
+//
+// Stet itself drops the second click when one control has taken another's place, which is why the
+// lone card in gauges/cards.stet has a key. But the canvas and the guide's backdrop aren't
+// controls.
 import browser
 
 // A press goes on with a run if it's this soon and this near, in milliseconds and pixels.
 const repeat_time = 500.0
 const repeat_distance = 30.0
 
-// Where a run began, and where and when its pointer last lifted.
-data Run { layer: Text, x: F64, y: F64, time: F64 }
+// Where and when a pointer went down or up.
+data Contact { layer: Text, x: F64, y: F64, time: F64 }
 
-var run: Run? = none
-var is_straying = false
-var last_clicked_layer = ""
+// The latest run of clicks. Its `last_lift` is counted as on the layer where it began.
+type Run { last_lift: Contact? = none, is_straying: Bool = false, clicked_layer: Text = "" }
 
-// Each card is a layer, and so is the guide. The tabs stay put as the cards change, so they're
-// another.
-fn layer_of(event: Event?) -> Text {
-  event?.target_element?.closest("[role=tablist], .gauge, dialog")?.get_attribute("aria-label")
-    else ""
+fn Run.press(edit self, press: Contact) {
+  @is_straying = @last_lift is some(lift)
+    and press.time - lift.time <= repeat_time
+    and (press.x - lift.x).hypot(press.y - lift.y) <= repeat_distance
+    and press.layer != lift.layer
 }
 
-pub fn is_stray(press: PointerEvent) -> Bool {
-  last = @run else return false
-  press.time_stamp - last.time <= repeat_time
-    and (press.client_x - last.x).hypot(press.client_y - last.y) <= repeat_distance
-    and layer_of(browser.event_of(press.handle)) != last.layer
+fn Run.lift(edit self, take lift: Contact) {
+  if @is_straying and @last_lift is some(last) { lift.layer = last.layer }
+  @last_lift = lift
 }
 
-pub fn note_press(event: PointerEvent) { @is_straying = is_stray(event) }
+// Returns whether to let a click through. `count` is the browser's count of clicks in a row, or 0
+// for a key. That goes on for longer than `repeat_time` if the mouse is set so, and by then the
+// lift has begun a new run. So such a click is held to the layer of the last one that was let
+// through.
+fn Run.click(edit self, layer: Str, count: Int) -> Bool {
+  was_straying = replace(edit @is_straying, false)
+  if (count > 0 and was_straying) or (count > 1 and layer != @clicked_layer) { return false }
+  @clicked_layer = layer
+  true
+}
 
-pub fn note_lift(event: PointerEvent) {
-  layer = if @is_straying and @run is some(last) {
-    last.layer
-  } else {
-    layer_of(browser.event_of(event.handle))
-  }
+var run = Run {}
 
-  @run = Run { layer, x: event.client_x, y: event.client_y, time: event.time_stamp }
+// This goes around the canvas and all that lies over it.
+pub view IgnoreStrays(children: view()) {
+  <div
+    role="presentation"
+    on.mount={screen_clicks(element)}
+    on.pointerdown={if not is_on_canvas(event) { _ = admit(event) }}
+    on.pointerup={@run.lift(contact_of(event))}
+  >
+    children()
+  </div>
+}
+
+// Judges a press, and returns whether to act on it. The canvas acts before the view above would
+// hear of a press, so it calls this itself.
+pub fn admit(press: PointerEvent) -> Bool {
+  @run.press(contact_of(press))
+  not @run.is_straying
 }
 
 // These listeners come before any button's handler. The first keeps a stray from taking the focus.
-pub fn stop_strays(page: HTMLElement) {
-  page.on_mousedown(event => if @is_straying { event.prevent_default() }, capture: true)
-  page.on_click(event => screen_click(event), capture: true)
+fn screen_clicks(page: HTMLElement) {
+  page.on_mousedown(event => if @run.is_straying { event.prevent_default() }, capture: true)
+  page.on_click(
+    event => if not @run.click(layer_of(event), event.detail) { event.stop_propagation() },
+    capture: true,
+  )
 }
 
-// The browser counts clicks in a row too, and allows longer between them if the mouse is set so.
-// Its count is 0 for a key.
-fn screen_click(event: MouseEvent) {
-  (was_straying, layer) = (replace(edit @is_straying, false), layer_of(event))
-  if (event.detail > 0 and was_straying) or (event.detail > 1 and layer != @last_clicked_layer) {
-    event.stop_propagation()
-  } else {
-    @last_clicked_layer = layer
-  }
+fn is_on_canvas(event: PointerEvent) -> Bool {
+  browser.event_of(event.handle)?.target_element?.closest("canvas") is not none
+}
+
+fn contact_of(event: PointerEvent) -> Contact {
+  layer = layer_of(browser.event_of(event.handle))
+  Contact { layer, x: event.client_x, y: event.client_y, time: event.time_stamp }
+}
+
+// Each card is a layer, and so is the guide. The tabs stay put as the cards change, so they're
+// another. All the rest of the page is the layer with no name.
+fn layer_of(event: Event?) -> Text {
+  event?.target_element?.closest("[role=tablist], .gauge, dialog")?.get_attribute("aria-label")
+    else ""
 }

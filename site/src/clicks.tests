@@ -4,7 +4,28 @@ import ./plant/growth
 import ./testing/pages { Pointer, add_gauges, center_of, hit, open_paused, screen_of, step }
 import ./testing/places { three_stems, trunk }
 
-with test_tabs
+// Presses and lifts at one time and place, and returns whether the click is let through.
+fn Run.try_click(edit self, layer: Str, x: F64, time: F64, count: Int) -> Bool {
+  contact = Contact { layer, x, y: 0.0, time }
+  @press(contact)
+  @lift(contact)
+  @click(layer, count)
+}
+
+test "a click on another layer is ignored within half a second and 30 pixels, and not beyond" {
+  (x, time, is_let_through) = each((30.0, 500.0, false), (31.0, 500.0, true), (30.0, 501.0, true))
+  var clicks = Run {}
+  expect clicks.try_click("Gauge C", 0.0, 0.0, 1)
+  expect clicks.try_click("Gauge A", x, time, 1) == is_let_through
+}
+
+test "a slow double or triple click keeps to its layer too, if the browser counts it as one" {
+  var clicks = Run {}
+  expect clicks.try_click("Gauge C", 0.0, 0.0, 1)
+  expect not clicks.try_click("Gauge A", 0.0, 800.0, 2)
+  expect not clicks.try_click("Gauge A", 0.0, 1600.0, 3)
+  expect clicks.try_click("Gauge A", 0.0, 3000.0, 1) and clicks.try_click("Gauge A", 0.0, 3800.0, 2)
+}
 
 // The ledger, the gauges, the card that shows and the pinches that it has marked.
 fn readings(tab: BrowserTab) -> Text {
@@ -22,7 +43,8 @@ fn hit_repeatedly(tab: BrowserTab, pointer: Pointer, pixel: (F64, F64)) {
   }
 }
 
-test "more clicks on Remove never act on the next card, or on the vine that was behind the last" {
+test "more clicks on Remove never act on the next card, or on the vine that was behind the last"
+    with test_tabs {
   set_time_limit(16m)
   pointer = each(Pointer.all)
   tab = open_paused(pointer: pointer)
@@ -48,7 +70,8 @@ test "more clicks on Remove never act on the next card, or on the vine that was 
   expect tab.count(css(".mark")) == 0
 }
 
-test "more clicks never act on a card that the first brought up, or on what the guide hid" {
+test "more clicks never act on a card that the first brought up, or on what the guide hid"
+    with test_tabs {
   set_time_limit(16m)
   pointer = each(Pointer.all)
   tab = open_paused(pointer: pointer)
@@ -74,7 +97,7 @@ test "more clicks never act on a card that the first brought up, or on what the 
   expect tab.texts(css(".tag text")) == ["A"] and tab.count(css(".mark")) == 0
 }
 
-test "quick taps on one tab and then the next still choose each card" {
+test "quick taps on one tab and then the next still choose each card" with test_tabs {
   set_time_limit(8m)
   tab = open_paused(pointer: :finger)
   add_gauges(tab, three_stems)
@@ -86,7 +109,8 @@ test "quick taps on one tab and then the next still choose each card" {
   }
 }
 
-test "a double click or tap on Remove removes one gauge, and a click a second later another" {
+test "a double click or tap on Remove removes one gauge, and a click a second later another"
+    with test_tabs {
   set_time_limit(8m)
   pointer = each(Pointer.all)
   tab = open_paused(pointer: pointer)

@@ -73,6 +73,8 @@ pub view Cards(cards: List<Card>, on.zero: Letter, on.remove: Letter) {
         view label(letter) { {letter.label} }
       </tabs.Tabs>
       <tabs.Panel id="gauges">
+        // With a key, the next card's Remove is a new control, so Stet drops the second half of a
+        // double click on the last one's. clicks.stet has the whole rule.
         <Face
           key={card.letter}
           card={card}
