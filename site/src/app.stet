@@ -21,6 +21,7 @@ import ./pointing { Target, Touch }
 import ./readout { Readout }
 import ./ring { Ring }
 import ./sinkhole
+import ./tools { PutsToolDown }
 import ./world { World }
 
 // A hidden tab gets no frames, so the world doesn't try to catch up by more than this.
@@ -177,14 +178,14 @@ view Page() {
         if @ring.is_shown { <RingMark at={@ring.at}/> }
         <Accounts readout={@readout}/>
         <p class="caption">{@readout.caption}</p>
-        <div role="presentation" on.click={@world.put_tool_down()}>
+        <PutsToolDown on.put_down={@world.put_tool_down()}>
           <Controls readout={@readout} on.command={obey(value)} on.save={save_readings()}/>
           <Cards
             cards={@readout.cards}
             on.zero={zero_gauge(value)}
             on.remove={remove_gauge(value)}
           />
-        </div>
+        </PutsToolDown>
       }
     </IgnoreStrays>
   </main>

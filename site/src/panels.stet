@@ -6,6 +6,7 @@ import widgets/shortcuts
 import ./commands { Command }
 import ./readout { Readout }
 import ./sinkhole { stage }
+import ./tools { ToolButton }
 
 // A viewBox fits the stage into the window just as the camera does.
 pub view RingMark(at: Vec2) {
@@ -58,29 +59,21 @@ pub view Controls(readout: Readout, on.command: Command, on.save) {
         <button class="ghost small" on.click={on.command(:step)}>
           <Icon name={icons.step_forward}/>"Step"
         </button>
-        <button
+        <ToolButton
           id="cut-graft"
-          class="ghost small"
-          aria-pressed={readout.tool == :knife}
-          on.click={
-            event.stop_propagation()
-            on.command(:cut_graft)
-          }
+          is_in_hand={readout.tool == :knife}
+          on.toggle={on.command(:cut_graft)}
         >
           <Icon name={icons.scissors}/>"Cut a graft"
-        </button>
+        </ToolButton>
       </div>
-      <button
+      <ToolButton
         id="add-gauge"
-        class="ghost small"
-        aria-pressed={readout.tool == :gauge}
-        on.click={
-          event.stop_propagation()  // Any other click on a button cancels.
-          on.command(:add_gauge)
-        }
+        is_in_hand={readout.tool == :gauge}
+        on.toggle={on.command(:add_gauge)}
       >
         <Icon name={icons.gauge}/>"Add a gauge"
-      </button>
+      </ToolButton>
       <button class="ghost small" on.click={on.save()}>
         <Icon name={icons.download}/>"Save readings"
       </button>

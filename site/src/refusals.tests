@@ -1,6 +1,9 @@
 // Each way that the vine can turn a gesture down.
 import shading { Vec2, direction }
+import test_tabs { css, wait }
 import ./captions { about_world }
+import ./plant/growth
+import ./testing/pages
 import ./testing/places { air, first_graft, graft_end, graft_start, own_stems, pixel, trunk }
 import ./testing/worlds {
   add_gauges, click, cut, drag, make_graft, middle_of, paused, pinches, point, start_drag, step,
@@ -92,4 +95,18 @@ test "a refused cut stays explained over the air, and is forgotten on the next s
   }
 
   expect pinches(world).is_empty()
+}
+
+test "a thirteenth graft's refusal is still explained once it's let go" with test_tabs {
+  set_time_limit(8m)
+  tab = pages.open_paused()
+  vine = growth.grow()
+  roots = vine.all(:joint).map(id => vine.sites[id].at).filter(at => at.y > 76)
+  for k in 0..12 { pages.drag(tab, roots[k], roots[k + 5]) }
+  pages.add_gauges(tab, [trunk])
+  pages.make_graft(tab)
+  wait(1s)
+  expect tab.texts(css(".caption"))
+    == ["The vine can't take more than 12 grafts. Cut one to make room for another."]
+  expect tab.count(css(".mark")) == tab.count(css(".mark.graft")) == 12
 }

@@ -1,3 +1,5 @@
+import test_tabs { css, wait }
+import ../testing/pages
 import ../testing/places { graft_end, graft_middle, graft_start, trunk }
 import ../testing/worlds { drag, mouse }
 
@@ -21,4 +23,25 @@ test "the tags of three stems that are side by side don't hide each other" {
     places = tags_on(world).map(tag => tag.middle + tag.offset)
     for k in 0..3 { expect (places[k] - places[(k + 1) % 3]).length() > 2.7 }
   }
+}
+
+test "a gauge's tag is by its stem and lets a click through, and a graft's has an arrow"
+    with test_tabs {
+  set_time_limit(8m)
+  tab = pages.open_paused()
+  pages.make_graft(tab)
+  pages.add_gauges(tab, [trunk])
+  expect tab.texts(css(".tag text")) == ["A"] and tab.count(css(".arrow")) == 0
+  (tag, (x, y)) = (tab.bounding_box(css(".tag text")), pages.screen_of(tab).pixel_at(trunk))
+  expect (tag.x - x).abs() < 50.0 and (tag.y - y).abs() < 50.0
+
+  tab.click("Add a gauge")
+  pages.point(tab, graft_middle)
+  wait(200ms)
+  expect tab.texts(css(".tag.faint text")) == ["B"]
+  pages.tap(tab, graft_middle)
+  expect tab.texts(css(".tag:not(.faint) text")) == ["A", "B"] and tab.count(css(".arrow")) == 1
+
+  pages.hit(tab, :mouse, pages.center_of(tab.bounding_boxes(css(".knot"))[0]))
+  expect tab.is_visible("Nothing gets through this pinch. Click to let it go.")
 }
