@@ -1,4 +1,4 @@
-// painting.tests holds the pointer to the picture, too.
+// Which part the pointer finds. painting.tests also checks that against the picture.
 import shading { direction, vec2 }
 import ./plant/orchard { Fruit }
 import ./plant/plan { Tint }

@@ -1,4 +1,4 @@
-import test_tabs { BoundingBox, BrowserTab, css, role, wait }
+import test_tabs { BrowserTab, css, role, wait }
 import ../testing/pages {
   add_gauges, click, figures, make_graft, open_paused, read_card, step, type_keys,
 }

@@ -1,7 +1,7 @@
 // The books of one part of the vine, which a gauge on the only way in has to agree with. Only
 // claims use these. Here a part takes in the nearer half of each vein that meets its nodes.
 import ./moves { Place }
-import ./network { Network, NodeId, Vein, VeinId }
+import ./network { Network, Vein, VeinId }
 import ./parts { Part, leads_into }
 import ./passings { Passing, Way }
 import ./sap { Sap }

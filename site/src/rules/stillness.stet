@@ -1,6 +1,6 @@
 // Sap comes to rest in bare stems that are pinched off, whatever loops they make. Only proofs use
 // this.
-import ./network { Network, NodeId, Pressure, Vein, max_pressure }
+import ./network { Network, NodeId, Vein, max_pressure }
 import ./parts { Part, is_ringed }
 
 // Whether the part is ringed by pinches, and has no leaf, root, fruit or tuber.
