@@ -10,7 +10,7 @@ The page is written in Stet, and needs a browser that has WebGPU. Run the first 
 
     stet run      # serves the page
     stet prove    # proves the claims
-    stet test     # runs the tests, which take about 20 minutes on a software GPU
+    stet test     # runs the tests, which take about a quarter of an hour on a software GPU
 
 ## A first experiment
 
